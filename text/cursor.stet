@@ -1,0 +1,94 @@
+// A position among a text's pieces. It's cheap to copy, so code tries a pattern on a copy, and
+// drops the copy if the pattern isn't there.
+
+import ./pieces { Piece }
+
+pub type Cursor { pieces: [Piece], pub readonly index: Size } where index <= pieces.size
+
+pub fn Cursor.new(pieces: [Piece]) -> Cursor { Cursor { pieces, index: 0 } }
+
+// Returns the next piece, or one that's further ahead. With -1, it's the one just passed.
+pub fn Cursor.peek(self, ahead: Int = 0) -> Piece {
+  @pieces.get(@index + ahead) else Piece { shape: :edge, text: "", start: 0 }
+}
+
+pub fn Cursor.is_at_end(self) -> Bool { @index == @pieces.size }
+
+// The byte offset in the text.
+pub fn Cursor.offset(self) -> Size {
+  if not @is_at_end() { return @pieces[@index].start }
+  if @pieces.last() is some(last) { last.start + last.text.size } else { 0 }
+}
+
+pub fn Cursor.moved(self, count: Int) -> Cursor {
+  Cursor { pieces: @pieces, index: @index + count }
+}
+
+pub fn Cursor.advance(edit self) { @index += 1 }
+
+// Each `eat` method moves past the next piece if it's the one that's asked for.
+pub fn Cursor.eat(edit self, text: Str) -> Bool { @eat_if(@peek().text == text) }
+
+pub fn Cursor.eat_any(edit self, texts: [Str]) -> Bool { @eat_if(texts.has(@peek().text)) }
+
+pub fn Cursor.eat_any_case(edit self, text: Str) -> Bool {
+  @eat_if(@peek().text.equals_no_case_ascii(text))
+}
+
+pub fn Cursor.eat_gap(edit self) -> Bool { @eat_if(@peek().shape is :gap) }
+
+pub fn Cursor.eat_dash(edit self) -> Bool { @eat_any(["-", "–"]) }
+
+pub fn Cursor.eat_digits(edit self) -> Str? {
+  piece = @peek()
+  if @eat_if(piece.shape is :digits) { piece.text } else { none }
+}
+
+// Reads a number that's written with `fewest` to `most` digits.
+pub fn Cursor.eat_int(edit self, fewest: Int, most: Int) -> Int? {
+  piece = @peek()
+  if @eat_if(piece.shape is :digits and fewest <= piece.text.size <= most) {
+    piece.text.to_int()
+  } else {
+    none
+  }
+}
+
+fn Cursor.eat_if(edit self, is_wanted: Bool) -> Bool {
+  if is_wanted { @advance() }
+  is_wanted
+}
+
+// Whether a token may end here. It may before the period in "3.", but not in "3.4".
+pub fn Cursor.is_at_break(self) -> Bool {
+  (before, here, after) = (@peek(-1), @peek(), @peek(1))
+  if here.is_alphanumeric() { return false }
+  if not after.is_alphanumeric() { return true }
+
+  match here.text {
+    "-" | "–" | "/" => @is_bare_word(-1) or @is_bare_word(1)
+    "," | ":" => before.shape is not :digits or after.shape is not :digits
+    "'" | "’" => after.text == "s"
+    // This is a sentence that has lost the space before it.
+    "." => before.text.size > 1
+      and after.is_capitalized()
+      and after.text != after.text.upper_ascii()
+    "://" | "\\" | "_" | "*" | "@" | "#" | "$" | "%" | "^" | "°" => false
+    else => true
+  }
+}
+
+// Whether a piece is made of letters, and touches no digit.
+fn Cursor.is_bare_word(self, ahead: Int) -> Bool {
+  @peek(ahead).shape is :letters
+    and not @peek(ahead - 1).is_alphanumeric()
+    and not @peek(ahead + 1).is_alphanumeric()
+}
+
+// Returns the end of the token that starts here.
+pub fn Cursor.token_end(self) -> Cursor {
+  var end = @moved(1)
+  if not @peek().is_alphanumeric() { return end }
+  while not end.is_at_end() and not end.is_at_break() { end.advance() }
+  end
+}
