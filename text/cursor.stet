@@ -20,9 +20,9 @@ pub fn Cursor.offset(self) -> Size {
   if @pieces.last() is some(last) { last.start + last.text.size } else { 0 }
 }
 
-pub fn Cursor.moved(self, count: Int) -> Cursor {
-  Cursor { pieces: @pieces, index: @index + count }
-}
+pub fn Cursor.at(self, index: Int) -> Cursor { Cursor { pieces: @pieces, index } }
+
+pub fn Cursor.moved(self, count: Int) -> Cursor { @at(@index + count) }
 
 pub fn Cursor.advance(edit self) { @index += 1 }
 

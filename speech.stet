@@ -1,0 +1,67 @@
+// The speakable text, and the phrases that tie it to its source. All output is written here, so
+// this is where digits are kept out of it.
+
+import unicode
+
+pub type Kind =
+  | word         // An ordinary word, unchanged.
+  | punctuation  // A mark that isn't spoken, unchanged.
+  | symbol       // A mark that's spoken, such as "&".
+  | spelled      // A token that fits no class, read character by character.
+
+// Byte offsets, from `start` up to but not including `end`.
+pub data Span { start: Size, end: Size }
+
+// `source` is a span of the text that was read, and `spoken` is one of the Speech's text.
+pub data Phrase { kind: Kind, source: Span, spoken: Span }
+
+pub type Speech { pub readonly text: Text, pub readonly phrases: List<Phrase> }
+
+// Returns what's said for one of this speech's phrases.
+pub fn Speech.words(self, phrase: Phrase) -> Str {
+  from self
+
+  @text[phrase.spoken.start..phrase.spoken.end]
+}
+
+internal fn empty() -> Speech { Speech { text: "", phrases: [] } }
+
+internal fn Speech.add_space(edit self, space: Str) { write(edit @text, space) }
+
+internal fn Speech.add_phrase(edit self, kind: Kind, source: Span, words: Str) {
+  // Without this space, "2+2" would be "twoplustwo".
+  if @phrases.last() is some(last) and last.source.end == source.start {
+    if last.kind is not :punctuation and kind is not :punctuation { write(edit @text, " ") }
+  }
+
+  start = @text.size
+  write(edit @text, words)
+  @phrases.push(Phrase { kind, source, spoken: Span { start, end: @text.size } })
+}
+
+// Whether a character is a digit of any script, or another sign for a number, such as ² or ½.
+pub fn is_numeral(c: Char) -> Bool {
+  if Int(c) < 128 { return c is '0'..='9' }
+  unicode.category(c) is :decimal_number | :letter_number | :other_number
+}
+
+// Appends `words`, with a name in place of each numeral.
+fn write(edit text: Text, words: Str) {
+  for c in words.chars {
+    if is_numeral(c) { text.add(digit_name(unicode.digit_value(c))) } else { text.push_char(c) }
+  }
+}
+
+table digit_name(value: Int?) -> Str {
+  some(0) => "zero"
+  some(1) => "one"
+  some(2) => "two"
+  some(3) => "three"
+  some(4) => "four"
+  some(5) => "five"
+  some(6) => "six"
+  some(7) => "seven"
+  some(8) => "eight"
+  some(9) => "nine"
+  else    => "numeral"
+}
