@@ -2,6 +2,7 @@
 
 pub module
 
+import ./classes/classify
 import ./classes/plain
 import ./region
 import ./speech
@@ -36,7 +37,7 @@ pub fn Reader.read(self, source: Str) -> Speech {
       continue
     }
 
-    reading = plain.read(cursor, source)
+    reading = classify.best_reading(cursor, @region) else plain.read(cursor, source)
     start = cursor.offset()
     cursor = cursor.at(reading.end)
     spoken.add_phrase(reading.kind, Span { start, end: cursor.offset() }, reading.words)

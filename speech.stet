@@ -7,7 +7,9 @@ pub type Kind =
   | word         // An ordinary word, unchanged.
   | punctuation  // A mark that isn't spoken, unchanged.
   | symbol       // A mark that's spoken, such as "&".
-  | spelled      // A token that fits no class, read character by character.
+  | number
+  | ordinal
+  | spelled  // A token that fits no class, read character by character.
 
 // Byte offsets, from `start` up to but not including `end`.
 pub data Span { start: Size, end: Size }

@@ -26,6 +26,14 @@ pub fn Cursor.moved(self, count: Int) -> Cursor { @at(@index + count) }
 
 pub fn Cursor.advance(edit self) { @index += 1 }
 
+// Runs `read`, and moves back again if it finds nothing.
+pub fn Cursor.attempt<T>(edit self, read: fn(edit Cursor) -> T?) -> T? {
+  start = @index
+  found = read(edit self)
+  if found is none { @index = start }
+  found
+}
+
 // Each `eat` method moves past the next piece if it's the one that's asked for.
 pub fn Cursor.eat(edit self, text: Str) -> Bool { @eat_if(@peek().text == text) }
 

@@ -1,0 +1,56 @@
+// Numbers that stand by themselves: cardinals, decimals, ranges, ratios and ordinals.
+
+import ./amounts
+import ./reading { Reading }
+import ../region { Region }
+import ../text/cursor { Cursor }
+import ../words/numbers
+
+pub fn read(start: Cursor, region: Region) -> Reading? {
+  var cursor = copy start
+  label = if cursor.eat("#") { "number " } else { "" }
+  if is_identifier(cursor) { return none }
+  quantity = try amounts.eat_quantity(edit cursor, region)
+  Reading(:number, label + quantity.words, cursor)
+}
+
+// Whether digits look like an account number or a part number, and not like a count or a range.
+fn is_identifier(start: Cursor) -> Bool {
+  var cursor = copy start
+  first = cursor.eat_digits() else return false
+  if cursor.eat("-") and cursor.eat_digits() is some(second) {
+    is_falling = (first.size, first) >= (second.size, second)
+    return is_falling and first.size > 3
+  }
+
+  first.size > 7 and not first.ends_with("000") and start.moved(1).is_at_break()
+}
+
+// Reads "16:9". Clock times are a class of their own.
+pub fn read_ratio(start: Cursor, region: Region) -> Reading? {
+  var cursor = copy start
+  left = try amounts.eat_number(edit cursor, region)
+  if not cursor.eat(":") { return none }
+  right = try amounts.eat_number(edit cursor, region)
+  looks_like_time = left.is_plain_integer() and left.whole.size <= 2 and right.whole.size == 2
+  if looks_like_time or left.has_leading_zero() or right.has_leading_zero() { return none }
+  Reading(:number, "{left.words(region)} to {right.words(region)}", cursor)
+}
+
+pub fn read_ordinal(start: Cursor, region: Region) -> Reading? {
+  var cursor = copy start
+  number = try amounts.eat_number(edit cursor, region)
+  if not number.decimals.is_empty() or number.has_leading_zero() { return none }
+  if not cursor.eat_any_case(ordinal_suffix(number.whole)) { return none }
+  Reading(:ordinal, numbers.to_ordinal(number.words(region)), cursor)
+}
+
+fn ordinal_suffix(digits: Str) -> Text {
+  if ["11", "12", "13"].has(digits.last_bytes(2)) { return "th" }
+  match digits.last_bytes(1) {
+    "1" => "st"
+    "2" => "nd"
+    "3" => "rd"
+    else => "th"
+  }
+}

@@ -1,0 +1,43 @@
+import aloud { Reader, Region }
+import ./helpers { classes, uk, us }
+
+test "cardinals" {
+  expect us("I have 3.") == "I have three."
+  expect us("1,234 or 2,00,000") == "one thousand two hundred thirty-four or two hundred thousand"
+  expect uk("101 dogs") == "one hundred and one dogs"
+  expect us("25000000") == "twenty-five million"
+  expect us("#1") == "number one"
+}
+
+test "decimals" {
+  expect us("3.140, 0.5 and .25") == "three point one four zero, zero point five and point two five"
+  expect us("0.123456789") == "zero point one two three four five six seven eight nine"
+  expect us("wait...5") == "wait...five"
+}
+
+test "a region may write a decimal comma" {
+  reader = Reader.new(Region { ..aloud.british, decimal_mark: :comma })
+  expect reader.read("1.000,5, then 2").text == "one thousand point five, then two"
+}
+
+test "a hyphen is a minus sign only where a number starts" {
+  expect us("-5 and (−0.5)") == "minus five and (minus zero point five)"
+  expect us("an F-16, a 3-year-old") == "an F-sixteen, a three-year-old"
+  expect us("2+2=4") == "two plus two equals four"
+}
+
+test "ranges, scores and ratios" {
+  expect us("pages 10-12, 1.5–2") == "pages ten to twelve, one point five to two"
+  expect us("won 3-2 at 16:9") == "won three to two at sixteen to nine"
+}
+
+test "ordinals" {
+  expect us("1st 22ND 3rd 11th 112th") == "first twenty-second third eleventh one hundred twelfth"
+  expect us("the 1,000th") == "the one thousandth"
+}
+
+test "digits that aren't an amount are spelled" {
+  expect us("007") == "zero zero seven"
+  expect classes(each("1,23", "1,2,3", "0,123", "2st", "41111111", "94103-1234", "1-2-3", "1e9"))
+    == [:spelled]
+}
