@@ -9,6 +9,7 @@ pub type Kind =
   | symbol       // A mark that's spoken, such as "&".
   | number
   | ordinal
+  | year
   | spelled  // A token that fits no class, read character by character.
 
 // Byte offsets, from `start` up to but not including `end`.

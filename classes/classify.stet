@@ -2,6 +2,7 @@
 
 import ./numbers
 import ./reading { Reading }
+import ./years
 import ../region { Region }
 import ../text/cursor { Cursor }
 
@@ -9,6 +10,8 @@ import ../text/cursor { Cursor }
 // tie goes to the class that's asked first.
 pub fn best_reading(start: Cursor, region: Region) -> Reading? {
   var best: Reading? = none
+  offer(edit best, start, years.read(start, region))
+  offer(edit best, start, years.read_decade(start, region))
   offer(edit best, start, numbers.read_ordinal(start, region))
   offer(edit best, start, numbers.read_ratio(start, region))
   offer(edit best, start, numbers.read(start, region))

@@ -1,0 +1,63 @@
+// Years and decades. "1984" is a year or a count, depending on the words around it.
+
+import ./reading { Reading }
+import ../region { Region }
+import ../text/context { is_one_of }
+import ../text/cursor { Cursor }
+import ../words/numbers { Year }
+
+pub fn eat_year(edit cursor: Cursor) -> Year? { Year.of(try cursor.eat_int(4, 4)) }
+
+pub fn read(start: Cursor, region: Region) -> Reading? {
+  var cursor = copy start
+  year = try eat_year(edit cursor)
+  last = cursor.attempt((edit next) => eat_last_year(edit next, year, region))
+  if not is_year_here(year, start, cursor) { return none }
+  first = numbers.year(year, region)
+  Reading(:year, if last is some(words) { "{first} to {words}" } else { first }, cursor)
+}
+
+// Reads the end of "1990-1995", "1990-95" or "2019/20".
+fn eat_last_year(edit cursor: Cursor, first: Year, region: Region) -> Text? {
+  is_season = cursor.eat("/")
+  if not is_season and not cursor.eat_dash() { return none }
+
+  short = cursor.eat_int(2, 2)
+  last = if short is some(n) {
+    try Year.of(first / 100 * 100 + n)
+  } else {
+    try eat_year(edit cursor)
+  }
+
+  if last <= first or (is_season and last > first + 1) { return none }
+  if short is some(n) { numbers.digit_pair(n) } else { numbers.year(last, region) }
+}
+
+fn is_year_here(year: Year, start: Cursor, end: Cursor) -> Bool {
+  (before, after) = (context.previous(start).text, context.next(end))
+  if ["AD", "BC", "BCE", "CE"].has(after.text) or before == "AD" { return true }
+  if year >= 2200 { return false }
+  if is_one_of(before, "in since until till during year circa © copyright") { return true }
+  year >= 1500 and not context.is_plural_noun(after)
+}
+
+// Reads "1990s", "'90s" and "the 90s".
+pub fn read_decade(start: Cursor, region: Region) -> Reading? {
+  var cursor = copy start
+  has_apostrophe = cursor.eat_any(["'", "’", "‘"])
+  n = try cursor.eat_int(2, if has_apostrophe { 2 } else { 4 })
+  _ = cursor.eat_any(["'", "’"])
+  if n % 10 != 0 or not cursor.eat("s") { return none }
+
+  if Year.of(n) is some(year) {
+    words = if year == 1000 { "thousand" } else { numbers.year(year, region) }
+    return Reading(:year, numbers.to_plural(words), cursor)
+  }
+
+  // Without such a word before it, "30s" is likelier to be thirty seconds.
+  is_introduced =
+    is_one_of(context.previous(start).text, "the my your his her our their early mid late and or -")
+
+  if not (10 <= n <= 90 and (has_apostrophe or is_introduced)) { return none }
+  Reading(:year, numbers.to_plural(numbers.below_hundred(n)), cursor)
+}

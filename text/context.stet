@@ -1,0 +1,37 @@
+// What a token's neighbors say about it.
+
+import ./cursor { Cursor }
+import ./pieces { Piece }
+
+// Whether `word` is among `words`, which have spaces between them, in either case.
+pub fn is_one_of(word: Str, words: Str) -> Bool {
+  words.words().any(other => other.equals_no_case_ascii(word))
+}
+
+// Returns the piece before the cursor, looking past a gap.
+pub fn previous(cursor: Cursor) -> Piece {
+  cursor.peek(if cursor.peek(-1).shape is :gap { -2 } else { -1 })
+}
+
+// Returns the piece after the cursor, looking past a gap.
+pub fn next(cursor: Cursor) -> Piece {
+  cursor.peek(if cursor.peek().shape is :gap { 1 } else { 0 })
+}
+
+// Whether a word only holds a sentence together, so that it's neither a noun nor a name.
+pub fn is_function_word(word: Str) -> Bool {
+  is_one_of(word, """
+    a about after ago all also although an and any are as at away be because before both but by
+    can could did do does each every for from had has have he her here his how however i if in
+    into is it it's its later less more my near no nor not now of off on once only or our over
+    per perhaps please plus she since so some than that the their then there these they this
+    those though thus to today too under until up was we were what when where which while who why
+    with would yes yet you your
+    """)
+}
+
+pub fn is_plural_noun(piece: Piece) -> Bool {
+  if not piece.is_lower_case() or is_function_word(piece.text) { return false }
+  is_one_of(piece.text, "people men women children feet")
+    or (piece.text.ends_with("s") and not ["ss", "us", "is", "'s"].has(piece.text.last_bytes(2)))
+}
