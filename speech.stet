@@ -10,6 +10,7 @@ pub type Kind =
   | number
   | ordinal
   | year
+  | fraction
   | spelled  // A token that fits no class, read character by character.
 
 // Byte offsets, from `start` up to but not including `end`.

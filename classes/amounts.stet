@@ -1,6 +1,7 @@
 // The amounts that numbers, measurements and money share. A function here that returns none may
 // have moved its cursor.
 
+import ./fractions { Fraction }
 import ../region { Region }
 import ../text/cursor { Cursor }
 import ../words/numbers
@@ -9,6 +10,8 @@ import ../words/numbers
 pub data Number { whole: Text, decimals: Text = "", is_grouped: Bool = false }
 
 pub fn Number.is_plain_integer(self) -> Bool { @decimals.is_empty() and not @is_grouped }
+
+pub fn Number.is_one(self) -> Bool { @whole == "1" and @decimals.is_empty() }
 
 pub fn Number.has_leading_zero(self) -> Bool { @whole.size > 1 and @whole.starts_with("0") }
 
@@ -59,24 +62,50 @@ pub fn eat_sign(edit cursor: Cursor) -> Text {
   if cursor.eat_any(["-", "−"]) { "minus " } else { "" }
 }
 
+// How an amount goes with a unit: "one inch", "three quarters of an inch" or "two inches".
+pub type Count = one | part | many
+
 // An amount, or a range of two, with its sign.
-pub data Quantity { words: Text }
+pub data Quantity { words: Text, count: Count, has_fraction: Bool = false }
 
 pub fn eat_quantity(edit cursor: Cursor, region: Region) -> Quantity? {
   sign = eat_sign(edit cursor)
   first = try eat_amount(edit cursor, region)
-  second = cursor.attempt((edit next) => if next.eat_dash() {
-    eat_amount(edit next, region)
-  } else {
-    none
+  second = cursor.attempt((edit next) => {
+    if next.eat_dash() { eat_amount(edit next, region) } else { none }
   })
 
-  last = second else return Quantity { words: sign + first.words }
-  Quantity { words: "{sign}{first.words} to {last.words}" }
+  last = second else return Quantity { ..first, words: sign + first.words }
+  Quantity {
+    words: "{sign}{first.words} to {last.words}",
+    count: if last.count is :part { :part } else { :many },
+    has_fraction: first.has_fraction or last.has_fraction,
+  }
 }
 
 fn eat_amount(edit cursor: Cursor, region: Region) -> Quantity? {
+  if cursor.attempt((edit next) => fractions.eat(edit next)) is some(fraction) {
+    count: Count = if fraction.is_proper() { :part } else { :many }
+    return Quantity { words: fraction.words(region), count, has_fraction: true }
+  }
+
   number = try eat_number(edit cursor, region)
   if number.has_leading_zero() { return none }
-  Quantity { words: number.words(region) }
+  if cursor.attempt((edit next) => eat_added_fraction(edit next, number)) is some(fraction) {
+    words = "{number.words(region)} and {fraction.words_after_whole(region)}"
+    return Quantity { words, count: :many, has_fraction: true }
+  }
+
+  Quantity { words: number.words(region), count: if number.is_one() { :one } else { :many } }
+}
+
+// Reads the end of "1 1/2", "1-1/2" or "1½".
+fn eat_added_fraction(edit cursor: Cursor, whole: Number) -> Fraction? {
+  if not whole.is_plain_integer() or whole.whole.size > 3 { return none }
+  _ = cursor.eat_any([" ", "\u{a0}", "-"])
+  fraction = try fractions.eat(edit cursor)
+
+  // In "5 1/2/2024", what follows the 5 is a date.
+  has_third_field = cursor.peek().text == "/" and cursor.peek(1).shape is :digits
+  if fraction.is_proper() and not has_third_field { fraction } else { none }
 }

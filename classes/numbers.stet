@@ -1,4 +1,4 @@
-// Numbers that stand by themselves: cardinals, decimals, ranges, ratios and ordinals.
+// Numbers that stand by themselves: cardinals, decimals, fractions, ranges, ratios and ordinals.
 
 import ./amounts
 import ./reading { Reading }
@@ -11,7 +11,7 @@ pub fn read(start: Cursor, region: Region) -> Reading? {
   label = if cursor.eat("#") { "number " } else { "" }
   if is_identifier(cursor) { return none }
   quantity = try amounts.eat_quantity(edit cursor, region)
-  Reading(:number, label + quantity.words, cursor)
+  Reading(if quantity.has_fraction { :fraction } else { :number }, label + quantity.words, cursor)
 }
 
 // Whether digits look like an account number or a part number, and not like a count or a range.
