@@ -37,7 +37,7 @@ pub fn Reader.read(self, source: Str) -> Speech {
       continue
     }
 
-    reading = classify.best_reading(cursor, @region) else plain.read(cursor, source)
+    reading = classify.best_reading(cursor, @region) else plain.read(cursor)
     start = cursor.offset()
     cursor = cursor.at(reading.end)
     spoken.add_phrase(reading.kind, Span { start, end: cursor.offset() }, reading.words)

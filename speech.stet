@@ -11,6 +11,7 @@ pub type Kind =
   | ordinal
   | year
   | fraction
+  | date
   | spelled  // A token that fits no class, read character by character.
 
 // Byte offsets, from `start` up to but not including `end`.

@@ -72,7 +72,9 @@ pub fn eat_quantity(edit cursor: Cursor, region: Region) -> Quantity? {
   sign = eat_sign(edit cursor)
   first = try eat_amount(edit cursor, region)
   second = cursor.attempt((edit next) => {
-    if next.eat_dash() { eat_amount(edit next, region) } else { none }
+    // "1/2-1" is a range, but "3/4-2024" isn't.
+    if not next.eat_dash() or (first.has_fraction and next.peek().text.size > 3) { return none }
+    eat_amount(edit next, region)
   })
 
   last = second else return Quantity { ..first, words: sign + first.words }

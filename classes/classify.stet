@@ -1,5 +1,6 @@
 // Chooses among the classes.
 
+import ./dates
 import ./numbers
 import ./reading { Reading }
 import ./years
@@ -10,6 +11,7 @@ import ../text/cursor { Cursor }
 // tie goes to the class that's asked first.
 pub fn best_reading(start: Cursor, region: Region) -> Reading? {
   var best: Reading? = none
+  offer(edit best, start, dates.read(start, region))
   offer(edit best, start, years.read(start, region))
   offer(edit best, start, years.read_decade(start, region))
   offer(edit best, start, numbers.read_ordinal(start, region))

@@ -5,9 +5,9 @@ import ../speech { is_numeral }
 import ../text/cursor { Cursor }
 import ../words/characters
 
-pub fn read(start: Cursor, source: Str) -> Reading {
+pub fn read(start: Cursor) -> Reading {
   end = start.token_end()
-  token = source[start.offset()..end.offset()]
+  token = start.text_until(end)
   if end.index > start.index + 1 or token.char_list().any(is_numeral) {
     return Reading(:spelled, characters.spell(token), end)
   }

@@ -13,6 +13,14 @@ pub fn previous(cursor: Cursor) -> Piece {
   cursor.peek(if cursor.peek(-1).shape is :gap { -2 } else { -1 })
 }
 
+// Returns the word before the cursor, looking past a gap and the marks in "Mon., " or "Date: ".
+pub fn word_before(cursor: Cursor) -> Text {
+  var back = if cursor.peek(-1).shape is :gap { -2 } else { -1 }
+  if cursor.peek(back).text is "," | ":" { back -= 1 }
+  if cursor.peek(back).text == "." and cursor.peek(back - 1).is_capitalized() { back -= 1 }
+  cursor.peek(back).text
+}
+
 // Returns the piece after the cursor, looking past a gap.
 pub fn next(cursor: Cursor) -> Piece {
   cursor.peek(if cursor.peek().shape is :gap { 1 } else { 0 })

@@ -20,6 +20,10 @@ pub fn Cursor.offset(self) -> Size {
   if @pieces.last() is some(last) { last.start + last.text.size } else { 0 }
 }
 
+pub fn Cursor.text_until(self, end: Cursor) -> Text {
+  @pieces[@index..end.index].map(piece => piece.text).join("")
+}
+
 pub fn Cursor.at(self, index: Int) -> Cursor { Cursor { pieces: @pieces, index } }
 
 pub fn Cursor.moved(self, count: Int) -> Cursor { @at(@index + count) }

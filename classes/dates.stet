@@ -1,0 +1,104 @@
+// Dates. What has the shape of a date but isn't on the calendar is claimed here too, and spelled,
+// so that no other class can make it sound like one.
+
+import ./plain
+import ./reading { Reading }
+import ./years
+import ../region { DateOrder, Region }
+import ../text/context { is_one_of }
+import ../text/cursor { Cursor }
+import ../words/calendar { Day, Year }
+
+// A date as it's written, which may be impossible. `order` is the order to say it in.
+data Fields { year: Year, month: Int, day: Int, order: DateOrder }
+
+pub fn read(start: Cursor, region: Region) -> Reading? {
+  var cursor = copy start
+  fields = try (cursor.attempt((edit next) => eat_year_first(edit next, region))
+    else eat_numeric(edit cursor, region))
+
+  day = Day.of(fields.year, fields.month, fields.day) else return spell(start, cursor)
+  Reading(:date, words(day, fields.order, start, region), cursor)
+}
+
+fn words(day: Day, order: DateOrder, start: Cursor, region: Region) -> Text {
+  day_and_month = match order {
+    :month_first => "{day.month_name()} {day.ordinal()}"
+    :day_first => {
+      has_article = is_one_of(context.previous(start).text, "the a an its my our their your his")
+      "{if has_article { "" } else { "the " }}{day.ordinal()} of {day.month_name()}"
+    }
+  }
+
+  day_and_month + day.year_ending(region)
+}
+
+// Reads each token up to `end` with no class, which spells those that have digits.
+fn spell(start: Cursor, end: Cursor) -> Reading {
+  var cursor = copy start, spelled = ""
+  while cursor.index < end.index {
+    token = plain.read(cursor)
+    spelled.add(token.words)
+    cursor = cursor.at(token.end)
+  }
+
+  Reading(:spelled, spelled, cursor)
+}
+
+// Reads "2024-03-04".
+fn eat_year_first(edit cursor: Cursor, region: Region) -> Fields? {
+  year = try years.eat_year(edit cursor)
+  separator = cursor.peek().text
+  if not cursor.eat_any(["-", "/", "."]) { return none }
+  month = try cursor.eat_int(1, 2)
+  if not cursor.eat(separator) { return none }
+  Fields { year: :full(year), month, day: try cursor.eat_int(1, 2), order: region.date_order }
+}
+
+// Reads "3/4/2024", "3/4/24" and, where the context calls for a date, "3/4".
+fn eat_numeric(edit cursor: Cursor, region: Region) -> Fields? {
+  start = copy cursor
+  first = try cursor.eat_int(1, 2)
+  separator = cursor.peek().text
+  if not cursor.eat_any(["/", "-", "."]) { return none }
+  second = try cursor.eat_int(1, 2)
+  year = cursor.attempt((edit next) => eat_numeric_year(edit next, separator)) else :unstated
+  if year is :unstated and not (separator == "/" and is_short_date(start, first, second)) {
+    return none
+  }
+
+  match region.date_order {
+    :month_first => Fields { year, month: first, day: second, order: :month_first }
+    :day_first => Fields { year, month: second, day: first, order: :day_first }
+  }
+}
+
+fn eat_numeric_year(edit cursor: Cursor, separator: Str) -> Year? {
+  if not cursor.eat(separator) { return none }
+
+  // "1.2.10" is likelier to be a version, and "10-12-14" a code.
+  if separator == "/" and cursor.eat_int(2, 2) is some(short) { return :short(short) }
+  :full(try years.eat_year(edit cursor))
+}
+
+const weekdays = "monday tuesday wednesday thursday friday saturday sunday"
+const short_weekdays = "mon tue tues wed thu thur thurs fri sat sun"
+
+// Whether the "3/4" at `start` is a date, and not a fraction.
+fn is_short_date(start: Cursor, first: Int, second: Int) -> Bool {
+  if start.peek().text.starts_with("0") and start.peek().text.size == 2 { return true }
+  if start.peek(2).text.starts_with("0") and start.peek(2).text.size == 2 { return true }
+
+  after = context.next(start.moved(3))
+  if is_one_of(after.text, "of cup cups inch mile teaspoon tablespoon pound") { return false }
+
+  before = context.word_before(start)
+  if is_one_of(before, weekdays) or is_one_of(before, short_weekdays) { return true }
+  if is_one_of(before, "on until till since due dated date born starting ends expires") {
+    return true
+  }
+
+  // "By 1/2" is usually an amount, and "by 6/15" a deadline.
+  is_common_fraction = first < second and second is 2 | 3 | 4 | 5 | 8 | 10 | 16
+  is_one_of(before, "by from before after through") and not is_common_fraction and first <= 31
+}
