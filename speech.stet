@@ -12,6 +12,7 @@ pub type Kind =
   | year
   | fraction
   | date
+  | abbreviation
   | spelled  // A token that fits no class, read character by character.
 
 // Byte offsets, from `start` up to but not including `end`.

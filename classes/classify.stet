@@ -12,6 +12,8 @@ import ../text/cursor { Cursor }
 pub fn best_reading(start: Cursor, region: Region) -> Reading? {
   var best: Reading? = none
   offer(edit best, start, dates.read(start, region))
+  offer(edit best, start, dates.read_month_and_year(start, region))
+  offer(edit best, start, dates.read_weekday(start, region))
   offer(edit best, start, years.read(start, region))
   offer(edit best, start, years.read_decade(start, region))
   offer(edit best, start, numbers.read_ordinal(start, region))

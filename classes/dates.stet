@@ -1,36 +1,48 @@
 // Dates. What has the shape of a date but isn't on the calendar is claimed here too, and spelled,
 // so that no other class can make it sound like one.
 
+part named_dates
+
 import ./plain
 import ./reading { Reading }
 import ./years
 import ../region { DateOrder, Region }
 import ../text/context { is_one_of }
 import ../text/cursor { Cursor }
-import ../words/calendar { Day, Year }
+import ../words/calendar { Day, Month, Year }
+import ../words/numbers
 
-// A date as it's written, which may be impossible. `order` is the order to say it in.
-data Fields { year: Year, month: Int, day: Int, order: DateOrder }
+// A date as it's written, which may be impossible. `order` is the order to say it in, and
+// `last_day` is the 5 in "March 3-5".
+data Fields { year: Year, month: Int, day: Int, order: DateOrder, last_day: Int? = none }
 
 pub fn read(start: Cursor, region: Region) -> Reading? {
   var cursor = copy start
   fields = try (cursor.attempt((edit next) => eat_year_first(edit next, region))
-    else eat_numeric(edit cursor, region))
+    else cursor.attempt((edit next) => eat_numeric(edit next, region))
+    else cursor.attempt((edit next) => eat_month_first(edit next))
+    else eat_day_first(edit cursor))
 
-  day = Day.of(fields.year, fields.month, fields.day) else return spell(start, cursor)
-  Reading(:date, words(day, fields.order, start, region), cursor)
-}
-
-fn words(day: Day, order: DateOrder, start: Cursor, region: Region) -> Text {
-  day_and_month = match order {
-    :month_first => "{day.month_name()} {day.ordinal()}"
-    :day_first => {
-      has_article = is_one_of(context.previous(start).text, "the a an its my our their your his")
-      "{if has_article { "" } else { "the " }}{day.ordinal()} of {day.month_name()}"
-    }
+  first = Day.of(fields.year, fields.month, fields.day) else return spell(start, cursor)
+  var days = first.ordinal()
+  if fields.last_day is some(day) {
+    last = Day.of(fields.year, fields.month, day) else return spell(start, cursor)
+    days.add(" to {if fields.order is :day_first { "the " } else { "" }}{last.ordinal()}")
   }
 
-  day_and_month + day.year_ending(region)
+  // "March the 3rd" and "3rd day of March" keep their words, and need only their ordinals read.
+  if start.text_until(cursor).words().any(word => is_one_of(word, "the day")) { return none }
+
+  day_and_month = match fields.order {
+    :month_first => "{first.month_name()} {days}"
+    :day_first => "{if has_article(start) { "" } else { "the " }}{days} of {first.month_name()}"
+  }
+
+  Reading(:date, day_and_month + first.year_ending(region), cursor)
+}
+
+fn has_article(start: Cursor) -> Bool {
+  is_one_of(context.previous(start).text, "the a an its my our their your his")
 }
 
 // Reads each token up to `end` with no class, which spells those that have digits.
@@ -45,14 +57,21 @@ fn spell(start: Cursor, end: Cursor) -> Reading {
   Reading(:spelled, spelled, cursor)
 }
 
-// Reads "2024-03-04".
+// Reads "2024-03-04" and "2024 Mar 4".
 fn eat_year_first(edit cursor: Cursor, region: Region) -> Fields? {
   year = try years.eat_year(edit cursor)
   separator = cursor.peek().text
-  if not cursor.eat_any(["-", "/", "."]) { return none }
-  month = try cursor.eat_int(1, 2)
+  if not cursor.eat_any(["-", "/", ".", " "]) { return none }
+  month = if separator != " " and cursor.eat_int(1, 2) is some(n) {
+    n
+  } else {
+    try eat_month(edit cursor)
+  }
+
   if not cursor.eat(separator) { return none }
-  Fields { year: :full(year), month, day: try cursor.eat_int(1, 2), order: region.date_order }
+  day = try cursor.eat_int(1, 2)
+  _ = eat_ordinal_suffix(edit cursor)
+  Fields { year: :full(year), month, day, order: region.date_order }
 }
 
 // Reads "3/4/2024", "3/4/24" and, where the context calls for a date, "3/4".
@@ -81,9 +100,6 @@ fn eat_numeric_year(edit cursor: Cursor, separator: Str) -> Year? {
   :full(try years.eat_year(edit cursor))
 }
 
-const weekdays = "monday tuesday wednesday thursday friday saturday sunday"
-const short_weekdays = "mon tue tues wed thu thur thurs fri sat sun"
-
 // Whether the "3/4" at `start` is a date, and not a fraction.
 fn is_short_date(start: Cursor, first: Int, second: Int) -> Bool {
   if start.peek().text.starts_with("0") and start.peek().text.size == 2 { return true }
@@ -93,7 +109,7 @@ fn is_short_date(start: Cursor, first: Int, second: Int) -> Bool {
   if is_one_of(after.text, "of cup cups inch mile teaspoon tablespoon pound") { return false }
 
   before = context.word_before(start)
-  if is_one_of(before, weekdays) or is_one_of(before, short_weekdays) { return true }
+  if weekday_named(before) is not none { return true }
   if is_one_of(before, "on until till since due dated date born starting ends expires") {
     return true
   }

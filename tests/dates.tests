@@ -27,3 +27,60 @@ test "an impossible date is spelled" {
 
 expect classes(each("1.2.10", "3/4-2024", "3/4/2024/5", "3/4/202")) == [:spelled]
 expect us("5 1/2/2024") == "five January second, twenty twenty-four"
+
+test "a date with a named month is said in the order that it's written" {
+  expect uk("March 3rd, 2024") == "March third, twenty twenty-four"
+  expect us("Sept. 21 1999") == "September twenty-first, nineteen ninety-nine"
+  expect us("3 March 2024") == "the third of March, twenty twenty-four"
+  expect us("on the 22nd of May.") == "on the twenty-second of May."
+  expect us("3-Mar-24, Mar 3 '24") == "the third of March, twenty-four, March third, twenty-four"
+  expect us("2024-Mar-03") == "March third, twenty twenty-four"
+  expect us("by 5 Jan. Then") == "by the fifth of January. Then"
+  expect us("May the 4th, the 1st day of June") == "May the fourth, the first day of June"
+  expect us("Feb. 2024") == "February twenty twenty-four"
+}
+
+test "a range of days" {
+  expect us("March 3-5, 2024") == "March third to fifth, twenty twenty-four"
+  expect us("3–5 March") == "the third to the fifth of March"
+}
+
+test "a number beside a month isn't always its day or its year" {
+  expect us("In May 20 people came") == "In May twenty people came"
+  expect us("3 may march 5 miles") == "three may march five miles"
+  expect us("June 45") == "June forty-five"
+  expect us("March 3, 10 people") == "March third, ten people"
+  expect us("Room 12 March 3rd") == "Room twelve March third"
+  expect us("June 31,000") == "June thirty-one thousand"
+}
+
+test "a short weekday is expanded before a date" {
+  expect us("Sat., May 4 or Sun 5/5") == "Saturday, May fourth or Sunday May fifth"
+  expect us("The Sun. Sat down") == "The Sun. Sat down"
+}
+
+test "an impossible date keeps its month, and has its numbers spelled" {
+  expect us("February 30") == "February three zero"
+  expect us("Feb 29, 2023") == "Feb two nine, two zero two three"
+  expect us("the 31st of April") == "the three one S T of April"
+
+  text = each(
+    "February 29th of 2023",
+    "february the 30th",
+    "29 February 1900",
+    "29-Feb-23",
+    "Feb 29 '23",
+    "29 Feb 23",
+    "2023 Feb 29",
+    "Feb 28-30",
+    "28-30 Feb",
+    "May 32nd",
+    "march 32nd",
+    "March 0, 2024",
+    "30th day of February",
+    "February\n30",
+    "Feb 30th, 2023x",
+  )
+
+  expect classes(text) == [:spelled]
+}

@@ -43,3 +43,12 @@ pub fn is_plural_noun(piece: Piece) -> Bool {
   is_one_of(piece.text, "people men women children feet")
     or (piece.text.ends_with("s") and not ["ss", "us", "is", "'s"].has(piece.text.last_bytes(2)))
 }
+
+// Whether the period just before the cursor may end a sentence, as well as an abbreviation.
+pub fn ends_sentence(cursor: Cursor) -> Bool {
+  var ahead = 0
+  if cursor.peek().text is ")" | "]" | "\"" | "”" | "'" | "’" { ahead += 1 }
+  if cursor.peek(ahead).shape is :gap { ahead += 1 }
+  if cursor.peek(ahead).text is "\"" | "“" | "'" | "‘" { ahead += 1 }
+  cursor.peek(ahead).shape is :edge | :wide_gap or cursor.peek(ahead).is_capitalized()
+}

@@ -1,0 +1,160 @@
+// Dates whose month is a word.
+
+part of dates
+
+// Reads "March 3", "Mar. 3rd, 2024", "March the 3rd" and "March 3-5".
+fn eat_month_first(edit cursor: Cursor) -> Fields? {
+  start = copy cursor
+  month = try eat_month(edit cursor)
+  separator = try eat_separator(edit cursor)
+  if cursor.eat_any_case("the") and not cursor.eat_gap() { return none }
+  days = try eat_days(edit cursor, allows_range: separator == " ")
+  year = eat_year_after(edit cursor, separator)
+
+  if year is :unstated and not days.has_suffix {
+    // "In May 20 people came" counts people.
+    is_count =
+      is_one_of(context.previous(start).text, "in") and context.next(cursor).is_lower_case()
+    if is_count or not is_likely_date(start.peek().text, days, cursor) { return none }
+  }
+
+  Fields { year, month, day: days.first, last_day: days.last, order: :month_first }
+}
+
+// Reads "3 March", "3rd of March 2024", "3-Mar-24" and "3-5 March".
+fn eat_day_first(edit cursor: Cursor) -> Fields? {
+  days = try eat_days(edit cursor, allows_range: true)
+  separator = try eat_separator(edit cursor)
+  if days.has_suffix and cursor.eat_any_case("day") and not cursor.eat_gap() { return none }
+  has_of = cursor.eat_any_case("of")
+  if has_of and not cursor.eat_gap() { return none }
+
+  // In "Room 12 March 3rd", the month belongs with the day after it.
+  var rest = copy cursor
+  if eat_month_first(edit rest) is some(other) {
+    if other.year is not :unstated or rest.peek(-1).shape is :letters { return none }
+  }
+
+  month_word = cursor.peek().text
+  month = try eat_month(edit cursor)
+  year = eat_year_after(edit cursor, separator)
+  if year is :unstated and not (has_of and days.has_suffix) {
+    if not is_likely_date(month_word, days, cursor) { return none }
+  }
+
+  Fields { year, month, day: days.first, last_day: days.last, order: :day_first }
+}
+
+// Judges a month and a number that have nothing else to mark them as a date, as in "3 may go".
+fn is_likely_date(month_word: Str, days: Days, end: Cursor) -> Bool {
+  month_word is not "may" | "march" | "mar"
+    and (days.has_suffix or 1 <= days.first <= 31)
+    and end.is_at_break()
+    and end.peek().text != "%"
+}
+
+data Days { first: Int, last: Int?, has_suffix: Bool }
+
+fn eat_days(edit cursor: Cursor, allows_range: Bool) -> Days? {
+  first = try cursor.eat_int(1, 2)
+  has_suffix = eat_ordinal_suffix(edit cursor)
+  last = cursor.attempt((edit next) => {
+    if not allows_range or not next.eat_dash() { return none }
+    day = try next.eat_int(1, 2)
+    _ = eat_ordinal_suffix(edit next)
+    day
+  })
+
+  Days { first, last, has_suffix }
+}
+
+fn eat_ordinal_suffix(edit cursor: Cursor) -> Bool {
+  ["st", "nd", "rd", "th"].any(suffix => cursor.eat_any_case(suffix))
+}
+
+// Returns "-" or "/", or " " for any gap.
+fn eat_separator(edit cursor: Cursor) -> Text? {
+  if cursor.eat_gap() { return " " }
+  if cursor.eat_any(["-", "/"]) { cursor.peek(-1).text } else { none }
+}
+
+// Returns the month's number, from 1 to 12.
+fn eat_month(edit cursor: Cursor) -> Int? {
+  word = cursor.peek()
+  if word.shape is not :letters { return none }
+  name = if word.text.equals_no_case_ascii("sept") { "sep" } else { word.text }
+  month = try Month.all.first_where(month => {
+    name.equals_no_case_ascii(month.title) or name.equals_no_case_ascii(month.short)
+  })
+
+  cursor.advance()
+  is_shortened = name.size < month.title.size
+  if is_shortened and cursor.peek().text == "." and not context.ends_sentence(cursor.moved(1)) {
+    cursor.advance()
+  }
+
+  Int(month) + 1
+}
+
+// Reads the year that may follow a day and a month, which have `separator` between them.
+fn eat_year_after(edit cursor: Cursor, separator: Str) -> Year {
+  cursor.attempt((edit next) => {
+    if separator == " " {
+      has_comma = next.eat(",")
+      if not next.eat_gap() and not has_comma { return none }
+      if next.eat_any_case("of") and not next.eat_gap() { return none }
+    } else if not next.eat(separator) {
+      return none
+    }
+
+    eat_written_year(edit next)
+  }) else :unstated
+}
+
+fn eat_written_year(edit cursor: Cursor) -> Year? {
+  if cursor.peek().text.size == 4 { return :full(try years.eat_year(edit cursor)) }
+  has_apostrophe = cursor.eat_any(["'", "’", "‘"])
+  short = try cursor.eat_int(2, 2)
+
+  // The 10 in "March 3, 10 people" or "March 3, 10:30" isn't a year.
+  after = context.next(cursor)
+  is_count = after.shape is :letters and not context.is_function_word(after.text)
+  if has_apostrophe or (cursor.is_at_break() and not is_count) { :short(short) } else { none }
+}
+
+// Reads "March 2024" and "Mar. 2024".
+pub fn read_month_and_year(start: Cursor, region: Region) -> Reading? {
+  var cursor = copy start
+  if not start.peek().is_capitalized() { return none }
+  month = try eat_month(edit cursor)
+  if not cursor.eat_gap() { return none }
+  year = try years.eat_year(edit cursor)
+  Reading(:date, "{Month.all[month - 1].title} {numbers.year(year, region)}", cursor)
+}
+
+// "Sat" and "Sun" are words too, so a short weekday is expanded only before a date.
+pub fn read_weekday(start: Cursor, region: Region) -> Reading? {
+  weekday = try weekday_named(start.peek().text)
+  if weekday.size == start.peek().text.size { return none }
+
+  var end = start.moved(1)
+  _ = end.eat(".")
+  var date = copy end
+  _ = date.eat(",")
+  if date.eat_gap() and read(date, region) is not none {
+    Reading(:abbreviation, weekday, end)
+  } else {
+    none
+  }
+}
+
+table weekday_named(word: Str) -> Str? {
+  "Monday" or "Mon"                        => "Monday"
+  "Tuesday" or "Tue" or "Tues"             => "Tuesday"
+  "Wednesday" or "Wed"                     => "Wednesday"
+  "Thursday" or "Thu" or "Thur" or "Thurs" => "Thursday"
+  "Friday" or "Fri"                        => "Friday"
+  "Saturday" or "Sat"                      => "Saturday"
+  "Sunday" or "Sun"                        => "Sunday"
+  else                                     => none
+}
