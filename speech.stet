@@ -12,6 +12,8 @@ pub type Kind =
   | year
   | fraction
   | date
+  | time
+  | telephone
   | abbreviation
   | spelled  // A token that fits no class, read character by character.
 

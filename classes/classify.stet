@@ -3,6 +3,8 @@
 import ./dates
 import ./numbers
 import ./reading { Reading }
+import ./telephones
+import ./times
 import ./years
 import ../region { Region }
 import ../text/cursor { Cursor }
@@ -11,9 +13,11 @@ import ../text/cursor { Cursor }
 // tie goes to the class that's asked first.
 pub fn best_reading(start: Cursor, region: Region) -> Reading? {
   var best: Reading? = none
-  offer(edit best, start, dates.read(start, region))
+  offer(edit best, start, read_one_or_range(start, cursor => dates.read(cursor, region)))
   offer(edit best, start, dates.read_month_and_year(start, region))
   offer(edit best, start, dates.read_weekday(start, region))
+  offer(edit best, start, times.read(start))
+  offer(edit best, start, telephones.read(start))
   offer(edit best, start, years.read(start, region))
   offer(edit best, start, years.read_decade(start, region))
   offer(edit best, start, numbers.read_ordinal(start, region))
@@ -27,4 +31,14 @@ fn offer(edit best: Reading?, start: Cursor, take candidate: Reading?) {
   if reading.end > (best?.end else start.index) and start.at(reading.end).is_at_break() {
     best = reading
   }
+}
+
+// Reads "3/4/2024-3/9/2024" as one phrase, with "to" for the dash.
+fn read_one_or_range(start: Cursor, read: fn(Cursor) -> Reading?) -> Reading? {
+  first = try read(start)
+  var cursor = start.at(first.end)
+  if first.kind is :spelled or not cursor.eat_dash() { return first }
+  last = read(cursor) else return first
+  if last.kind != first.kind or not start.at(last.end).is_at_break() { return first }
+  Reading { ..last, words: "{first.words} to {last.words}" }
 }

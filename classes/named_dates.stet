@@ -88,11 +88,7 @@ fn eat_month(edit cursor: Cursor) -> Int? {
   })
 
   cursor.advance()
-  is_shortened = name.size < month.title.size
-  if is_shortened and cursor.peek().text == "." and not context.ends_sentence(cursor.moved(1)) {
-    cursor.advance()
-  }
-
+  if name.size < month.title.size { context.eat_inner_period(edit cursor) }
   Int(month) + 1
 }
 

@@ -84,3 +84,9 @@ test "an impossible date keeps its month, and has its numbers spelled" {
 
   expect classes(text) == [:spelled]
 }
+
+test "a dash between two dates is read as to" {
+  expect us("May 30-June 2") == "May thirtieth to June second"
+  expect us("1/2/24–1/3/24") == "January second, twenty-four to January third, twenty-four"
+  expect us("Feb 28-Feb 30") == "February twenty-eighth-Feb three zero"
+}

@@ -52,3 +52,8 @@ pub fn ends_sentence(cursor: Cursor) -> Bool {
   if cursor.peek(ahead).text is "\"" | "“" | "'" | "‘" { ahead += 1 }
   cursor.peek(ahead).shape is :edge | :wide_gap or cursor.peek(ahead).is_capitalized()
 }
+
+// Moves past the period after an abbreviation, unless the sentence needs it.
+pub fn eat_inner_period(edit cursor: Cursor) {
+  if cursor.peek().text == "." and not ends_sentence(cursor.moved(1)) { cursor.advance() }
+}

@@ -1,0 +1,53 @@
+// Telephone numbers, which are read digit by digit with a pause between groups.
+
+import ./reading { Reading }
+import ../text/cursor { Cursor }
+import ../words/numbers
+
+// The international standard, E.164, allows no more.
+const most_digits = 15
+
+// Reads "555-0142", "(212) 555-0142", "1-800-555-0142" and "+44 20 7946 0958".
+pub fn read(start: Cursor) -> Reading? {
+  var cursor = copy start
+  is_international = not start.peek(-1).is_alphanumeric() and cursor.eat("+")
+
+  var groups: List<Text> = [try eat_group(edit cursor)]
+  while cursor.attempt((edit next) => eat_next_group(edit next, is_international)) is some(group) {
+    groups.push(group)
+    if groups.sum(digits => digits.size) > most_digits { return none }
+  }
+
+  is_telephone = if is_international {
+    groups.size > 2 and groups.sum(digits => digits.size) >= 8 or groups[0].size >= 10
+  } else {
+    is_north_american(groups, start)
+  }
+
+  if not is_telephone { return none }
+  words = groups.map(digits => numbers.each_digit(digits)).join(", ")
+  Reading(:telephone, if is_international { "plus {words}" } else { words }, cursor)
+}
+
+fn is_north_american(groups: [Text], start: Cursor) -> Bool {
+  match groups.map(digits => digits.size) {
+    [3, 3, 4] | [1, 3, 3, 4] => true
+    // "500-1000" is a range, and "555.0142" a decimal.
+    [3, 4] => start.peek(1).text == "-" and not groups.all(digits => digits.ends_with("0"))
+    else => false
+  }
+}
+
+fn eat_group(edit cursor: Cursor) -> Text? {
+  is_bracketed = cursor.eat("(")
+  digits = try cursor.eat_digits()
+  if is_bracketed and not cursor.eat(")") { none } else { digits }
+}
+
+// A space joins two groups only beside brackets or after a "+", as it also comes between numbers.
+fn eat_next_group(edit cursor: Cursor, is_international: Bool) -> Text? {
+  is_after_bracket = cursor.peek(-1).text == ")"
+  may_have_space = is_international or is_after_bracket or cursor.peek(1).text == "("
+  is_joined = cursor.eat_any(["-", "."]) or (may_have_space and cursor.eat(" "))
+  if is_joined or is_after_bracket { eat_group(edit cursor) } else { none }
+}
