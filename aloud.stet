@@ -4,10 +4,12 @@ pub module
 
 import ./classes/classify
 import ./classes/plain
+import ./classes/settings { Settings }
 import ./region
 import ./speech
 import ./text/cursor { Cursor }
 import ./text/pieces
+import ./words/units
 
 pub type Region = region.Region
 pub type DateOrder = region.DateOrder
@@ -23,9 +25,11 @@ pub const american: Region = region.american
 pub const british: Region = region.british
 
 // Holds a caller's preferences. Make one, and use it for any number of texts.
-pub type Reader { region: Region }
+pub type Reader { settings: Settings }
 
-pub fn Reader.new(preferences: Region = american) -> Reader { Reader { region: preferences } }
+pub fn Reader.new(preferences: Region = american) -> Reader {
+  Reader { settings: Settings { region: preferences, units: units.known(preferences.spelling) } }
+}
 
 pub fn Reader.read(self, source: Str) -> Speech {
   all = pieces.split(source)
@@ -37,7 +41,7 @@ pub fn Reader.read(self, source: Str) -> Speech {
       continue
     }
 
-    reading = classify.best_reading(cursor, @region) else plain.read(cursor)
+    reading = classify.best_reading(cursor, @settings) else plain.read(cursor)
     start = cursor.offset()
     cursor = cursor.at(reading.end)
     spoken.add_phrase(reading.kind, Span { start, end: cursor.offset() }, reading.words)

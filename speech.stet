@@ -14,6 +14,7 @@ pub type Kind =
   | date
   | time
   | telephone
+  | measurement
   | abbreviation
   | spelled  // A token that fits no class, read character by character.
 

@@ -3,6 +3,7 @@
 
 import ./fractions { Fraction }
 import ../region { Region }
+import ../text/context { is_one_of }
 import ../text/cursor { Cursor }
 import ../words/numbers
 
@@ -110,4 +111,15 @@ fn eat_added_fraction(edit cursor: Cursor, whole: Number) -> Fraction? {
   // In "5 1/2/2024", what follows the 5 is a date.
   has_third_field = cursor.peek().text == "/" and cursor.peek(1).shape is :digits
   if fraction.is_proper() and not has_third_field { fraction } else { none }
+}
+
+// Reads the second word of "5 million".
+pub fn eat_scale_word(edit cursor: Cursor) -> Text? {
+  if not cursor.eat_gap() { return none }
+  word = cursor.peek().text
+  if is_one_of(word, "hundred thousand million billion trillion lakh crore") and cursor.eat(word) {
+    word
+  } else {
+    none
+  }
 }

@@ -1,17 +1,19 @@
 // Chooses among the classes.
 
 import ./dates
+import ./measurements
 import ./numbers
 import ./reading { Reading }
+import ./settings { Settings }
 import ./telephones
 import ./times
 import ./years
-import ../region { Region }
 import ../text/cursor { Cursor }
 
 // Asks every class, and returns the longest reading that doesn't stop in the middle of a token. A
 // tie goes to the class that's asked first.
-pub fn best_reading(start: Cursor, region: Region) -> Reading? {
+pub fn best_reading(start: Cursor, settings: Settings) -> Reading? {
+  region = settings.region
   var best: Reading? = none
   offer(edit best, start, read_one_or_range(start, cursor => dates.read(cursor, region)))
   offer(edit best, start, dates.read_month_and_year(start, region))
@@ -20,6 +22,8 @@ pub fn best_reading(start: Cursor, region: Region) -> Reading? {
   offer(edit best, start, telephones.read(start))
   offer(edit best, start, years.read(start, region))
   offer(edit best, start, years.read_decade(start, region))
+  offer(edit best, start, measurements.read(start, region, settings.units))
+  offer(edit best, start, measurements.read_feet_and_inches(start, region))
   offer(edit best, start, numbers.read_ordinal(start, region))
   offer(edit best, start, numbers.read_ratio(start, region))
   offer(edit best, start, numbers.read(start, region))

@@ -57,3 +57,12 @@ pub fn ends_sentence(cursor: Cursor) -> Bool {
 pub fn eat_inner_period(edit cursor: Cursor) {
   if cursor.peek().text == "." and not ends_sentence(cursor.moved(1)) { cursor.advance() }
 }
+
+// Whether the amount between two cursors describes a noun, as in "a 5 kg bag". Its unit is then
+// singular.
+pub fn is_modifier(start: Cursor, end: Cursor) -> Bool {
+  noun = next(end)
+  is_one_of(previous(start).text, "a an")
+    and noun.shape is :letters
+    and not is_function_word(noun.text)
+}

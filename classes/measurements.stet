@@ -1,0 +1,127 @@
+// An amount and its unit, such as "5 km/h" or "3/4 in."
+
+import ./amounts
+import ./reading { Reading }
+import ../region { Region }
+import ../text/context { is_one_of }
+import ../text/cursor { Cursor }
+import ../text/glossary { Glossary }
+import ../words/units { Unit }
+
+pub fn read(start: Cursor, region: Region, units: Glossary<Unit>) -> Reading? {
+  var cursor = copy start
+  var quantity = try amounts.eat_quantity(edit cursor, region)
+  if cursor.attempt((edit next) => amounts.eat_scale_word(edit next)) is some(scale) {
+    quantity.words.add(" {scale}")
+    quantity.count = :many
+  }
+
+  is_hyphenated = cursor.eat("-")
+  if not is_hyphenated { _ = cursor.eat_gap() }
+  if is_preposition(cursor, start) { return none }
+  unit = try eat_unit(edit cursor, units)
+  rate = eat_rate(edit cursor, units)
+  if cursor.peek(-1).shape is :letters { context.eat_inner_period(edit cursor) }
+
+  name = if is_hyphenated or context.is_modifier(start, cursor) {
+    unit.singular
+  } else {
+    match quantity.count {
+      :one => unit.singular
+      :part => "of {article(unit.singular)} {unit.singular}"
+      :many => unit.plural
+    }
+  }
+
+  Reading(:measurement, "{quantity.words} {name}{rate}", cursor)
+}
+
+fn article(noun: Str) -> Text {
+  word = noun.lower_ascii()
+  has_vowel_sound = word.first_bytes(1) is "a" | "e" | "i" | "o" or word.starts_with("hour")
+  if has_vowel_sound { "an" } else { "a" }
+}
+
+// Whether the cursor is at the "in" of "5 in the morning", and not that of "5 in long".
+fn is_preposition(cursor: Cursor, amount: Cursor) -> Bool {
+  if cursor.peek().text != "in" or cursor.peek(-1).shape is :digits { return false }
+  after = context.next(cursor.moved(1))
+  is_inch = is_one_of(after.text, ". , ) ² ³ × x long wide tall high deep thick")
+    or (context.previous(amount).text == "ft" and not after.is_alphanumeric())
+  not is_inch
+}
+
+// Reads a unit with its power, as in "sq ft" or "m³".
+fn eat_unit(edit cursor: Cursor, units: Glossary<Unit>) -> Unit? {
+  prefix = cursor.attempt((edit next) => eat_power_prefix(edit next))
+  unit = try units.eat(edit cursor, (_, _) => true)
+  power = prefix else cursor.attempt((edit next) => eat_exponent(edit next)) else return unit
+  if unit.singular == "second" {
+    Unit { ..unit, singular: "second {power.after}", plural: "seconds {power.after}" }
+  } else {
+    Unit { ..unit, singular: "{power.name} {unit.singular}", plural: "{power.name} {unit.plural}" }
+  }
+}
+
+table Power | after: Str {
+  square    | "squared"
+  cubic     | "cubed"
+}
+
+fn eat_power_prefix(edit cursor: Cursor) -> Power? {
+  power: Power = if cursor.eat("sq") {
+    :square
+  } else if cursor.eat("cu") {
+    :cubic
+  } else {
+    return none
+  }
+
+  _ = cursor.eat(".")
+  _ = cursor.eat_gap()
+  power
+}
+
+fn eat_exponent(edit cursor: Cursor) -> Power? {
+  // A plain digit is a power in "m2", but not in "1h2" or "5°2".
+  takes_digit = is_one_of(cursor.peek(-1).text, "mm cm m km in ft yd mi s")
+  if (cursor.eat("^") or takes_digit) and cursor.eat_any(["2", "3"]) or cursor.eat_any(["²", "³"]) {
+    if cursor.peek(-1).text is "2" | "²" { :square } else { :cubic }
+  } else {
+    none
+  }
+}
+
+// Reads "/kg/day" as " per kilogram per day". Returns nothing if there's no rate.
+pub fn eat_rate(edit cursor: Cursor, units: Glossary<Unit>) -> Text {
+  var words = ""
+  while cursor.attempt((edit next) => eat_divisor(edit next, units)) is some(name) {
+    words.add(" per {name}")
+  }
+
+  words
+}
+
+fn eat_divisor(edit cursor: Cursor, units: Glossary<Unit>) -> Text? {
+  if not cursor.eat("/") { return none }
+  if cursor.attempt((edit next) => eat_unit(edit next, units)) is some(unit) {
+    return unit.singular
+  }
+
+  word = cursor.peek()
+  if word.is_lower_case() and cursor.eat(word.text) { word.text } else { none }
+}
+
+// Reads a height such as 5'11".
+pub fn read_feet_and_inches(start: Cursor, region: Region) -> Reading? {
+  var cursor = copy start
+  feet = try amounts.eat_quantity(edit cursor, region)
+  if not cursor.eat_any(["'", "’", "′"]) { return none }
+  _ = cursor.eat_gap()
+  inches = try amounts.eat_quantity(edit cursor, region)
+  if not cursor.eat_any(["\"", "”", "\u{2033}"]) { return none }
+
+  foot = if feet.count is :one { "foot" } else { "feet" }
+  inch = if inches.count is :many { "inches" } else { "inch" }
+  Reading(:measurement, "{feet.words} {foot} {inches.words} {inch}", cursor)
+}
