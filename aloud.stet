@@ -9,7 +9,6 @@ import ./region
 import ./speech
 import ./text/cursor { Cursor }
 import ./text/pieces
-import ./words/units
 
 pub type Region = region.Region
 pub type DateOrder = region.DateOrder
@@ -28,7 +27,7 @@ pub const british: Region = region.british
 pub type Reader { settings: Settings }
 
 pub fn Reader.new(preferences: Region = american) -> Reader {
-  Reader { settings: Settings { region: preferences, units: units.known(preferences.spelling) } }
+  Reader { settings: Settings(preferences) }
 }
 
 pub fn Reader.read(self, source: Str) -> Speech {

@@ -15,6 +15,7 @@ pub type Kind =
   | time
   | telephone
   | measurement
+  | money
   | abbreviation
   | spelled  // A token that fits no class, read character by character.
 

@@ -113,13 +113,28 @@ fn eat_added_fraction(edit cursor: Cursor, whole: Number) -> Fraction? {
   if fraction.is_proper() and not has_third_field { fraction } else { none }
 }
 
-// Reads the second word of "5 million".
+// Reads the second word of "5 million" or "5-million".
 pub fn eat_scale_word(edit cursor: Cursor) -> Text? {
-  if not cursor.eat_gap() { return none }
+  if not cursor.eat_gap() and not cursor.eat("-") { return none }
   word = cursor.peek().text
   if is_one_of(word, "hundred thousand million billion trillion lakh crore") and cursor.eat(word) {
     word
   } else {
     none
   }
+}
+
+// Reads the letters of "$5bn".
+pub fn eat_scale_letters(edit cursor: Cursor) -> Text? {
+  scale = try scale_of(cursor.peek().text)
+  cursor.advance()
+  scale
+}
+
+table scale_of(letters: Str) -> Str? {
+  "k" or "K"                 => "thousand"
+  "m" or "M" or "mn" or "MM" => "million"
+  "b" or "B" or "bn"         => "billion"
+  "T" or "tn"                => "trillion"
+  else                       => none
 }

@@ -2,6 +2,7 @@
 
 import ./dates
 import ./measurements
+import ./money
 import ./numbers
 import ./reading { Reading }
 import ./settings { Settings }
@@ -22,6 +23,9 @@ pub fn best_reading(start: Cursor, settings: Settings) -> Reading? {
   offer(edit best, start, telephones.read(start))
   offer(edit best, start, years.read(start, region))
   offer(edit best, start, years.read_decade(start, region))
+  offer(edit best, start, money.read(start, settings))
+  offer(edit best, start, money.read_pence(start))
+  offer(edit best, start, numbers.read_scaled(start, region))
   offer(edit best, start, measurements.read(start, region, settings.units))
   offer(edit best, start, measurements.read_feet_and_inches(start, region))
   offer(edit best, start, numbers.read_ordinal(start, region))

@@ -3,6 +3,7 @@
 import ./amounts
 import ./reading { Reading }
 import ../region { Region }
+import ../text/context
 import ../text/cursor { Cursor }
 import ../words/numbers
 
@@ -24,6 +25,20 @@ fn is_identifier(start: Cursor) -> Bool {
   }
 
   first.size > 7 and not first.ends_with("000") and start.moved(1).is_at_break()
+}
+
+// Reads "5bn", and "5m people", where the noun shows that it isn't a length.
+pub fn read_scaled(start: Cursor, region: Region) -> Reading? {
+  var cursor = copy start
+  quantity = try amounts.eat_quantity(edit cursor, region)
+  letters = cursor.peek().text
+  scale = try amounts.eat_scale_letters(edit cursor)
+  is_count = context.is_plural_noun(context.next(cursor)) and letters is "k" | "K" | "m" | "M"
+  if is_count or letters == "bn" {
+    Reading(:number, "{quantity.words} {scale}", cursor)
+  } else {
+    none
+  }
 }
 
 // Reads "16:9". Clock times are a class of their own.

@@ -58,11 +58,10 @@ pub fn eat_inner_period(edit cursor: Cursor) {
   if cursor.peek().text == "." and not ends_sentence(cursor.moved(1)) { cursor.advance() }
 }
 
-// Whether the amount between two cursors describes a noun, as in "a 5 kg bag". Its unit is then
-// singular.
+// Whether the amount between two cursors describes a noun, as in "a 5 kg bag" or "2 $5 bills". Its
+// unit is then singular.
 pub fn is_modifier(start: Cursor, end: Cursor) -> Bool {
-  noun = next(end)
-  is_one_of(previous(start).text, "a an")
-    and noun.shape is :letters
-    and not is_function_word(noun.text)
+  (before, noun) = (previous(start), next(end))
+  if before.shape is :digits { return is_plural_noun(noun) }
+  is_one_of(before.text, "a an") and noun.shape is :letters and not is_function_word(noun.text)
 }

@@ -1,0 +1,116 @@
+// Sums of money. Wherever the currency is written, it's said after the amount.
+
+import ./amounts { Number }
+import ./measurements
+import ./reading { Reading }
+import ./settings { Settings }
+import ../region { Region }
+import ../text/context
+import ../text/cursor { Cursor }
+import ../words/currencies { Currency }
+import ../words/numbers
+
+// `scale` is a word such as "million".
+data Sum { number: Number, scale: Text? }
+
+// `high` is the end of a range.
+data Price { currency: Currency, low: Sum, high: Sum? }
+
+pub fn read(start: Cursor, settings: Settings) -> Reading? {
+  var cursor = copy start
+  var sign = amounts.eat_sign(edit cursor)
+  leading = eat_currency(edit cursor, settings)
+  if leading is not none {
+    _ = cursor.eat_gap()
+    if sign.is_empty() and cursor.eat_any(["-", "−"]) { sign = "minus " }
+  }
+
+  low = try eat_sum(edit cursor, settings.region)
+  high = cursor.attempt((edit next) => eat_range_end(edit next, leading, settings))
+  trailing = cursor.attempt((edit next) => eat_trailing_currency(edit next, leading, settings))
+  price = Price { currency: try (trailing else leading), low, high }
+  rate = measurements.eat_rate(edit cursor, settings.units)
+  words = price.words(context.is_modifier(start, cursor), settings.region)
+  Reading(:money, "{sign}{words}{rate}", cursor)
+}
+
+fn eat_currency(edit cursor: Cursor, settings: Settings) -> Currency? {
+  settings.currencies.eat(edit cursor, (_, _) => true)
+}
+
+fn eat_sum(edit cursor: Cursor, region: Region) -> Sum? {
+  number = try amounts.eat_number(edit cursor, region)
+  scale = cursor.attempt((edit next) => amounts.eat_scale_word(edit next))
+    else amounts.eat_scale_letters(edit cursor)
+  Sum { number, scale }
+}
+
+// Reads the end of "$5-10" or "$5-$10".
+fn eat_range_end(edit cursor: Cursor, leading: Currency?, settings: Settings) -> Sum? {
+  if not cursor.eat_dash() { return none }
+  if eat_currency(edit cursor, settings) is some(repeated) and repeated != leading { return none }
+  eat_sum(edit cursor, settings.region)
+}
+
+// Reads the end of "5 €", or of "$5 CAD", where it says which dollar is meant.
+fn eat_trailing_currency(edit cursor: Cursor, leading: Currency?, settings: Settings) -> Currency? {
+  has_gap = cursor.eat_gap()
+  currency = try eat_currency(edit cursor, settings)
+
+  // In "2 $5 bills", the sign belongs to the amount after it.
+  if has_gap and context.next(cursor).shape is :digits { return none }
+  if cursor.peek().text == "." and cursor.peek(1).shape is :digits { return none }
+  match leading {
+    none => currency
+    some(:dollar) if currency.singular.ends_with("dollar") => currency
+    some(same) => if same == currency { currency } else { none }
+  }
+}
+
+// With `is_modifier`, the currency is singular, as in "a five dollar bill".
+fn Price.words(self, is_modifier: Bool, region: Region) -> Text {
+  high = @high else return @low.words(@currency, is_modifier, region)
+
+  // "$5-10 million" shares its scale and its currency, but each end of "$1.50-$2" needs its own.
+  has_cents =
+    high.scale is none and (@low.cents(@currency) is not none or high.cents(@currency) is not none)
+  low = if has_cents { @low.words(@currency, is_modifier, region) } else { @low.amount(region) }
+  "{low} to {high.words(@currency, is_modifier, region)}"
+}
+
+fn Sum.amount(self, region: Region) -> Text {
+  if @scale is some(scale) { "{@number.words(region)} {scale}" } else { @number.words(region) }
+}
+
+// Only two decimals are cents, so "$3.5" and "$3.599" have none.
+fn Sum.cents(self, currency: Currency) -> Int? {
+  has_cents = @scale is none and @number.decimals.size == 2 and not currency.cent.is_empty()
+  if has_cents { @number.decimals.to_int() } else { none }
+}
+
+fn Sum.words(self, currency: Currency, is_modifier: Bool, region: Region) -> Text {
+  cents = @cents(currency) else {
+    is_singular = is_modifier or (@number.is_one() and @scale is none)
+    return "{@amount(region)} {if is_singular { currency.singular } else { currency.plural }}"
+  }
+
+  whole = Sum { number: Number { whole: @number.whole }, scale: none }
+  major = whole.words(currency, is_modifier, region)
+  if cents == 0 { return major }
+
+  cent = if is_modifier or cents == 1 { currency.cent } else { currency.cents }
+  minor = "{numbers.below_hundred(cents)} {cent}"
+  if @number.whole.bytes.all(digit => digit == '0') { minor } else { "{major} and {minor}" }
+}
+
+// Reads "50p". With three digits, as in "720p", it's seldom money.
+pub fn read_pence(start: Cursor) -> Reading? {
+  var cursor = copy start
+  pence = try cursor.eat_int(1, 2)
+  if not cursor.eat("p") { return none }
+  Reading(
+    :money,
+    "{numbers.below_hundred(pence)} {if pence == 1 { "penny" } else { "pence" }}",
+    cursor,
+  )
+}

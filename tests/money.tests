@@ -1,0 +1,42 @@
+import aloud { Reader, Region }
+import ./helpers { classes, uk, us }
+
+test "the currency is said after its amount" {
+  expect us("It's $3.50.") == "It's three dollars and fifty cents."
+  expect us("$1, $1.00, $1.01") == "one dollar, one dollar, one dollar and one cent"
+  expect us("$0.99, $.05, $0.00") == "ninety-nine cents, five cents, zero dollars"
+  expect uk("£101.01, 50p") == "one hundred and one pounds and one penny, fifty pence"
+  expect us(each("€5", "5€", "5 €", "EUR 5", "5 EUR", "€5 EUR")) == "five euros"
+  expect us("US$5, $5 CAD, 5¢") == "five U S dollars, five Canadian dollars, five cents"
+  expect us(each("-$5", "$-5")) == "minus five dollars"
+  expect classes("$1984") == [:money]
+}
+
+test "only two decimals are cents" {
+  expect us("$3.5, $3.599") == "three point five dollars, three point five nine nine dollars"
+  expect us("¥1.50") == "one point five zero yen"
+}
+
+test "a scale comes before the currency" {
+  expect us(each("$1.25 million", "$1.25m")) == "one point two five million dollars"
+  expect us("£1bn, $40K") == "one billion pounds, forty thousand dollars"
+  expect us("5m people, 5m away, 2bn") == "five million people, five meters away, two billion"
+}
+
+test "ranges and rates" {
+  expect us(each("$5-10 million", "$5–$10m")) == "five to ten million dollars"
+  expect us("$0.50-$2") == "fifty cents to two dollars"
+  expect us("$5-€6") == "five dollars-six euros"
+  expect us("$15/hr or $2/ticket") == "fifteen dollars per hour or two dollars per ticket"
+}
+
+test "the neighbors decide what a sign goes with, and whether it's plural" {
+  expect us("2 $5 tickets") == "two five dollar tickets"
+  expect us("a $5 bill, a $2-million deal") == "a five dollar bill, a two million dollar deal"
+  expect us("paid in USD or $") == "paid in USD or dollar sign"
+}
+
+test "a region may write a decimal comma" {
+  reader = Reader.new(Region { ..aloud.british, decimal_mark: :comma })
+  expect reader.read("1.000,50 €").text == "one thousand euros and fifty cents"
+}
