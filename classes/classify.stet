@@ -1,5 +1,6 @@
 // Chooses among the classes.
 
+import ./abbreviations
 import ./dates
 import ./measurements
 import ./money
@@ -19,6 +20,8 @@ pub fn best_reading(start: Cursor, settings: Settings) -> Reading? {
   offer(edit best, start, read_one_or_range(start, cursor => dates.read(cursor, region)))
   offer(edit best, start, dates.read_month_and_year(start, region))
   offer(edit best, start, dates.read_weekday(start, region))
+  offer(edit best, start, abbreviations.read(start, settings.abbreviations))
+  offer(edit best, start, abbreviations.read_initials(start))
   offer(edit best, start, times.read(start))
   offer(edit best, start, telephones.read(start))
   offer(edit best, start, years.read(start, region))
@@ -36,9 +39,14 @@ pub fn best_reading(start: Cursor, settings: Settings) -> Reading? {
 
 fn offer(edit best: Reading?, start: Cursor, take candidate: Reading?) {
   reading = candidate else return
-  if reading.end > (best?.end else start.index) and start.at(reading.end).is_at_break() {
-    best = reading
+  end = start.at(reading.end)
+  is_whole = if reading.kind is :abbreviation {
+    abbreviations.may_end(end)
+  } else {
+    end.is_at_break()
   }
+
+  if is_whole and reading.end > (best?.end else start.index) { best = reading }
 }
 
 // Reads "3/4/2024-3/9/2024" as one phrase, with "to" for the dash.
