@@ -2,6 +2,7 @@
 
 pub module
 
+import unicode
 import ./classes/classify
 import ./classes/plain
 import ./classes/settings { Settings }
@@ -9,11 +10,17 @@ import ./region
 import ./speech
 import ./text/cursor { Cursor }
 import ./text/pieces
+import ./words/abbreviations
+import ./words/units
 
 pub type Region = region.Region
 pub type DateOrder = region.DateOrder
 pub type Spelling = region.Spelling
 pub type DecimalMark = region.DecimalMark
+
+pub type Unit = units.Unit
+pub type Abbreviation = abbreviations.Abbreviation
+pub type Place = abbreviations.Place
 
 pub type Speech = speech.Speech
 pub type Phrase = speech.Phrase
@@ -28,6 +35,41 @@ pub type Reader { settings: Settings }
 
 pub fn Reader.new(preferences: Region = american) -> Reader {
   Reader { settings: Settings(preferences) }
+}
+
+// Why a unit or an abbreviation was refused. Each case holds the text that's at fault.
+pub type InvalidEntry = bad_form(Text) | no_words(Text) | digit_in_words(Text)
+
+InvalidEntry is Shown {
+  fn text(self) -> Text {
+    match self {
+      :bad_form(written) => "\"{written}\" is empty, or has white space at one end"
+      :no_words(written) => "there's nothing to say for \"{written}\""
+      :digit_in_words(words) => "\"{words}\" has a digit, which has to be written as a word"
+    }
+  }
+}
+
+// Teaches the reader a unit, in place of any that's written the same way.
+pub fn Reader.add_unit(edit self, unit: Unit) fails InvalidEntry {
+  check_entry(unit.written, unit.singular)
+  check_entry(unit.written, unit.plural)
+  @settings.units.add(unit.written, unit)
+}
+
+// Teaches the reader an abbreviation. Where its place fits, it comes before any earlier meaning.
+pub fn Reader.add_abbreviation(edit self, abbreviation: Abbreviation) fails InvalidEntry {
+  check_entry(abbreviation.written, abbreviation.spoken)
+  abbreviations.add(edit @settings.abbreviations, abbreviation)
+}
+
+fn check_entry(written: Str, words: Str) fails InvalidEntry {
+  // A phrase never starts or ends with white space, so such a form could never be found.
+  if written.is_empty() or unicode.trim(written) != written { fail :bad_form(written) }
+  if unicode.trim(words).is_empty() { fail :no_words(written) }
+
+  // Reading "24 hour" as "two four hour" would be a silent guess.
+  if words.char_list().any(speech.is_numeral) { fail :digit_in_words(words) }
 }
 
 pub fn Reader.read(self, source: Str) -> Speech {

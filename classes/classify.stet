@@ -13,14 +13,14 @@ import ./years
 import ../text/cursor { Cursor }
 
 // Asks every class, and returns the longest reading that doesn't stop in the middle of a token. A
-// tie goes to the class that's asked first.
+// tie goes to the class that's asked first, so that a caller's own abbreviation wins it.
 pub fn best_reading(start: Cursor, settings: Settings) -> Reading? {
   region = settings.region
   var best: Reading? = none
+  offer(edit best, start, abbreviations.read(start, settings.abbreviations))
   offer(edit best, start, read_one_or_range(start, cursor => dates.read(cursor, region)))
   offer(edit best, start, dates.read_month_and_year(start, region))
   offer(edit best, start, dates.read_weekday(start, region))
-  offer(edit best, start, abbreviations.read(start, settings.abbreviations))
   offer(edit best, start, abbreviations.read_initials(start))
   offer(edit best, start, times.read(start))
   offer(edit best, start, telephones.read(start))
