@@ -89,18 +89,20 @@ fn Sum.cents(self, currency: Currency) -> Int? {
 }
 
 fn Sum.words(self, currency: Currency, is_modifier: Bool, region: Region) -> Text {
-  cents = @cents(currency) else {
-    is_singular = is_modifier or (@number.is_one() and @scale is none)
-    return "{@amount(region)} {if is_singular { currency.singular } else { currency.plural }}"
-  }
+  cents = @cents(currency) else return @in_main_unit(currency, is_modifier, region)
 
   whole = Sum { number: Number { whole: @number.whole }, scale: none }
-  major = whole.words(currency, is_modifier, region)
+  major = whole.in_main_unit(currency, is_modifier, region)
   if cents == 0 { return major }
 
   cent = if is_modifier or cents == 1 { currency.cent } else { currency.cents }
   minor = "{numbers.below_hundred(cents)} {cent}"
   if @number.whole.bytes.all(digit => digit == '0') { minor } else { "{major} and {minor}" }
+}
+
+fn Sum.in_main_unit(self, currency: Currency, is_modifier: Bool, region: Region) -> Text {
+  is_singular = is_modifier or (@number.is_one() and @scale is none)
+  "{@amount(region)} {if is_singular { currency.singular } else { currency.plural }}"
 }
 
 // Reads "50p". With three digits, as in "720p", it's seldom money.
