@@ -20,14 +20,17 @@ pub fn read(start: Cursor, region: Region) -> Reading? {
   var cursor = copy start
   fields = try (cursor.attempt((edit next) => eat_year_first(edit next, region))
     else cursor.attempt((edit next) => eat_numeric(edit next, region))
-    else cursor.attempt((edit next) => eat_month_first(edit next))
-    else eat_day_first(edit cursor))
+    else eat_named(edit cursor))
 
   first = Day.of(fields.year, fields.month, fields.day) else return spell(start, cursor)
   var days = first.ordinal()
   if fields.last_day is some(day) {
     last = Day.of(fields.year, fields.month, day) else return spell(start, cursor)
     days.add(" to {if fields.order is :day_first { "the " } else { "" }}{last.ordinal()}")
+  }
+
+  if fields.year is :unstated and impossible_sequel(fields, cursor) is some(end) {
+    return spell(start, start.at(end))
   }
 
   // "March the 3rd" and "3rd day of March" keep their words, and need only their ordinals read.
@@ -39,6 +42,20 @@ pub fn read(start: Cursor, region: Region) -> Reading? {
   }
 
   Reading(:date, day_and_month + first.year_ending(region), cursor)
+}
+
+// The words after a date can make it impossible, as in "February 28 to 30" or "February 29 in
+// 2023". If they do, this returns the index at which they end.
+fn impossible_sequel(fields: Fields, date_end: Cursor) -> Size? {
+  var cursor = copy date_end, days: List<Int> = [fields.day]
+  if fields.last_day is some(day) { days.push(day) }
+  while fields.order is :month_first
+      and cursor.attempt((edit next) => eat_further_day(edit next)) is some(day) {
+    days.push(day)
+  }
+
+  year = cursor.attempt((edit next) => eat_later_year(edit next, fields.month)) else :unstated
+  if days.any(day => Day.of(year, fields.month, day) is none) { cursor.index } else { none }
 }
 
 fn has_article(start: Cursor) -> Bool {

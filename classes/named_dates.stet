@@ -2,6 +2,10 @@
 
 part of dates
 
+fn eat_named(edit cursor: Cursor) -> Fields? {
+  cursor.attempt((edit next) => eat_month_first(edit next)) else eat_day_first(edit cursor)
+}
+
 // Reads "March 3", "Mar. 3rd, 2024", "March the 3rd" and "March 3-5".
 fn eat_month_first(edit cursor: Cursor) -> Fields? {
   start = copy cursor
@@ -72,10 +76,10 @@ fn eat_ordinal_suffix(edit cursor: Cursor) -> Bool {
   ["st", "nd", "rd", "th"].any(suffix => cursor.eat_any_case(suffix))
 }
 
-// Returns "-" or "/", or " " for any gap.
+// Returns "-", "/" or ".", or " " for any gap.
 fn eat_separator(edit cursor: Cursor) -> Text? {
   if cursor.eat_gap() { return " " }
-  if cursor.eat_any(["-", "/"]) { cursor.peek(-1).text } else { none }
+  if cursor.eat_any(["-", "/", "."]) { cursor.peek(-1).text } else { none }
 }
 
 // Returns the month's number, from 1 to 12.
@@ -88,23 +92,32 @@ fn eat_month(edit cursor: Cursor) -> Int? {
   })
 
   cursor.advance()
-  if name.size < month.title.size { context.eat_inner_period(edit cursor) }
+
+  // In "3.Mar.2024" the period is a separator.
+  if name.size < month.title.size and cursor.peek(1).shape is not :digits {
+    context.eat_inner_period(edit cursor)
+  }
+
   Int(month) + 1
 }
 
 // Reads the year that may follow a day and a month, which have `separator` between them.
 fn eat_year_after(edit cursor: Cursor, separator: Str) -> Year {
   cursor.attempt((edit next) => {
-    if separator == " " {
-      has_comma = next.eat(",")
-      if not next.eat_gap() and not has_comma { return none }
-      if next.eat_any_case("of") and not next.eat_gap() { return none }
-    } else if not next.eat(separator) {
-      return none
+    // The 30 in "30 January-30 March" isn't a year.
+    is_joined = if separator is "-" | "/" {
+      next.eat(separator)
+    } else {
+      next.eat(".") or eat_comma_or_gap(edit next)
     }
 
-    eat_written_year(edit next)
+    if is_joined { eat_written_year(edit next) } else { none }
   }) else :unstated
+}
+
+fn eat_comma_or_gap(edit cursor: Cursor) -> Bool {
+  has_comma = cursor.eat(",")
+  cursor.eat_gap() or has_comma
 }
 
 fn eat_written_year(edit cursor: Cursor) -> Year? {
@@ -112,10 +125,51 @@ fn eat_written_year(edit cursor: Cursor) -> Year? {
   has_apostrophe = cursor.eat_any(["'", "’", "‘"])
   short = try cursor.eat_int(2, 2)
 
-  // The 10 in "March 3, 10 people" or "March 3, 10:30" isn't a year.
-  after = context.next(cursor)
-  is_count = after.shape is :letters and not context.is_function_word(after.text)
-  if has_apostrophe or (cursor.is_at_break() and not is_count) { :short(short) } else { none }
+  if has_apostrophe or stands_alone(cursor) { :short(short) } else { none }
+}
+
+// Whether the number before the cursor could be part of a date. The 10 in "March 3, 10 people" or
+// "March 3, 10:30" couldn't.
+fn stands_alone(end: Cursor) -> Bool {
+  after = context.next(end)
+  end.is_at_break() and (after.shape is not :letters or context.is_function_word(after.text))
+}
+
+// Reads the "and 30th" of "February 29th and 30th".
+fn eat_further_day(edit cursor: Cursor) -> Int? {
+  if not eat_link(edit cursor) { return none }
+  day = try cursor.eat_int(1, 2)
+  _ = eat_ordinal_suffix(edit cursor)
+
+  // In "February 28 to 30th of March", the day has a month of its own.
+  if 1 <= day <= 31 and stands_alone(cursor) and context.next(cursor).text != "of" {
+    day
+  } else {
+    none
+  }
+}
+
+// Reads the year that follows a date in "in 2023", "(2023)" or "to March 1, 2023".
+fn eat_later_year(edit cursor: Cursor, month: Int) -> Year? {
+  range_end =
+    cursor.attempt((edit next) => if eat_link(edit next) { eat_named(edit next) } else { none })
+
+  // A range that ends in an earlier month began the year before.
+  if range_end is some(last) {
+    return if last.month >= month { last.year } else { none }
+  }
+
+  if not eat_comma_or_gap(edit cursor) { return none }
+  if cursor.eat_any(["in", "of"]) { _ = cursor.eat_gap() } else { _ = cursor.eat("(") }
+  :full(try years.eat_year(edit cursor))
+}
+
+// Reads what joins two days in a range or a list.
+fn eat_link(edit cursor: Cursor) -> Bool {
+  _ = cursor.eat_gap()
+  is_link = cursor.eat_dash() or cursor.eat_any(["to", "through", "until", "and", "or", "&"])
+  _ = cursor.eat_gap()
+  is_link
 }
 
 // Reads "March 2024" and "Mar. 2024".

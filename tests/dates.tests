@@ -90,3 +90,27 @@ test "a dash between two dates is read as to" {
   expect us("1/2/24–1/3/24") == "January second, twenty-four to January third, twenty-four"
   expect us("Feb 28-Feb 30") == "February twenty-eighth-Feb three zero"
 }
+
+test "the words after a date can make it impossible" {
+  text = each(
+    "February 29th in 2023",
+    "Feb 29 (2023)",
+    "February 28th to 30th",
+    "February 28 and 29, 2023",
+    "February 29-March 1, 2023",
+    "29 February to 1 March 2023",
+  )
+
+  expect classes(text) == [:spelled]
+}
+
+test "the words after a possible date are left to their own classes" {
+  expect us("Feb 29 of 2024") == "February twenty-ninth of twenty twenty-four"
+  expect us("Feb 28 and 30 others") == "February twenty-eighth and thirty others"
+  expect classes(each("Feb 29 to Jan 5, 2025", "Feb 28 to 30th of March")) == [:date, :date]
+}
+
+test "periods may separate a date's parts" {
+  expect us("3.Mar.2024, Mar.3") == "the third of March, twenty twenty-four, March third"
+  expect classes(each("30.Feb.2024", "Feb.30")) == [:spelled]
+}
