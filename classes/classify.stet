@@ -20,6 +20,7 @@ pub fn best_reading(start: Cursor, settings: Settings) -> Reading? {
   offer(edit best, start, abbreviations.read(start, settings.abbreviations))
   offer(edit best, start, read_one_or_range(start, cursor => dates.read(cursor, region)))
   offer(edit best, start, dates.read_month_and_year(start, region))
+  offer(edit best, start, dates.read_numeric_month(start, region))
   offer(edit best, start, dates.read_weekday(start, region))
   offer(edit best, start, abbreviations.read_initials(start))
   offer(edit best, start, times.read(start))
@@ -29,9 +30,13 @@ pub fn best_reading(start: Cursor, settings: Settings) -> Reading? {
   offer(edit best, start, money.read(start, settings))
   offer(edit best, start, money.read_pence(start))
   offer(edit best, start, numbers.read_scaled(start, region))
-  offer(edit best, start, measurements.read(start, region, settings.units))
+  offer(
+    edit best,
+    start,
+    read_one_or_range(start, cursor => measurements.read(cursor, region, settings.units)),
+  )
   offer(edit best, start, measurements.read_feet_and_inches(start, region))
-  offer(edit best, start, numbers.read_ordinal(start, region))
+  offer(edit best, start, read_one_or_range(start, cursor => numbers.read_ordinal(cursor, region)))
   offer(edit best, start, numbers.read_ratio(start, region))
   offer(edit best, start, numbers.read(start, region))
   best
@@ -49,7 +54,7 @@ fn offer(edit best: Reading?, start: Cursor, take candidate: Reading?) {
   if is_whole and reading.end > (best?.end else start.index) { best = reading }
 }
 
-// Reads "3/4/2024-3/9/2024" as one phrase, with "to" for the dash.
+// Reads "May 30-June 2" or "5kg-10kg" as one phrase, with "to" for the dash.
 fn read_one_or_range(start: Cursor, read: fn(Cursor) -> Reading?) -> Reading? {
   first = try read(start)
   var cursor = start.at(first.end)

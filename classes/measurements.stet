@@ -46,7 +46,7 @@ fn article(noun: Str) -> Text {
 fn is_preposition(cursor: Cursor, amount: Cursor) -> Bool {
   if cursor.peek().text != "in" or cursor.peek(-1).shape is :digits { return false }
   after = context.next(cursor.moved(1))
-  is_inch = is_one_of(after.text, ". , ) ² ³ × x long wide tall high deep thick")
+  is_inch = is_one_of(after.text, ". ) ² ³ × x long wide tall high deep thick")
     or (context.previous(amount).text == "ft" and not after.is_alphanumeric())
   not is_inch
 }

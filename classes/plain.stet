@@ -2,6 +2,7 @@
 
 import ./reading { Reading }
 import ../speech { is_numeral }
+import ../text/context
 import ../text/cursor { Cursor }
 import ../words/characters
 
@@ -14,5 +15,23 @@ pub fn read(start: Cursor) -> Reading {
 
   if start.peek().shape is :letters { return Reading(:word, token, end) }
   if characters.symbol_words(token) is some(words) { return Reading(:symbol, words, end) }
+  if comparison_words(token) is some(words) and is_comparison(start) {
+    return Reading(:symbol, words, end)
+  }
+
   Reading(:punctuation, token, end)
+}
+
+table comparison_words(mark: Str) -> Str? {
+  "<"  => "less than"
+  ">"  => "greater than"
+  "~"  => "about"
+  else => none
+}
+
+// These marks are spoken before an amount, but not in "<b>5" or where ">" quotes a line.
+fn is_comparison(start: Cursor) -> Bool {
+  (before, after) = (start.peek(-1), context.next(start.moved(1)))
+  if after.shape is not :digits and after.text is not "$" | "£" | "€" { return false }
+  start.peek().text != ">" or not (before.shape is :letters | :edge or before.text.has('\n'))
 }

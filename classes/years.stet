@@ -35,9 +35,9 @@ fn eat_last_year(edit cursor: Cursor, first: Year, region: Region) -> Text? {
 
 fn is_year_here(year: Year, start: Cursor, end: Cursor) -> Bool {
   (before, after) = (context.previous(start).text, context.next(end))
-  if ["AD", "BC", "BCE", "CE"].has(after.text) or before == "AD" { return true }
+  if ["AD", "BC", "BCE", "CE"].has(after.text) or before is "AD" | "year" { return true }
   if year >= 2200 { return false }
-  if is_one_of(before, "in since until till during year circa © copyright") { return true }
+  if is_one_of(before, "in since until till during circa © copyright") { return true }
   year >= 1500 and not context.is_plural_noun(after)
 }
 

@@ -38,6 +38,7 @@ test "a date with a named month is said in the order that it's written" {
   expect us("by 5 Jan. Then") == "by the fifth of January. Then"
   expect us("May the 4th, the 1st day of June") == "May the fourth, the first day of June"
   expect us("Feb. 2024") == "February twenty twenty-four"
+  expect us("3/2024, 1/2000") == "March twenty twenty-four, one over two thousand"
 }
 
 test "a range of days" {

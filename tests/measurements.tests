@@ -28,3 +28,5 @@ test "a word is a unit only where it can be one" {
 
 expect us("Add 2 lbs. of it. Add 2 lbs. Stir") == "Add two pounds of it. Add two pounds. Stir"
 expect us("5'11\"") == "five feet eleven inches"
+expect us("5kg-10kg, 1%-2%") == "five kilograms to ten kilograms, one percent to two percent"
+expect us("I put 20 in, then left") == "I put twenty in, then left"

@@ -41,3 +41,11 @@ test "digits that aren't an amount are spelled" {
   expect classes(each("1,23", "1,2,3", "0,123", "2st", "41111111", "94103-1234", "1-2-3", "1e9"))
     == [:spelled]
 }
+
+expect us("1st-3rd") == "first to third"
+
+test "a comparison is spoken before an amount" {
+  expect us("p < 0.5, >3, ~$4")
+    == "p less than zero point five, greater than three, about four dollars"
+  expect us("> 5 <b>6</b>") == "> five <b>six</b>"
+}

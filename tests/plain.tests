@@ -33,3 +33,9 @@ test "each phrase has its span in the source and in the speech" {
   pairs = speech.phrases.map(p => (source[p.source.start..p.source.end], speech.words(p)))
   expect pairs == [("Né", "Né"), ("à", "à"), ("B2", "B two"), (",", ","), ("&", "and"), ("c", "c")]
 }
+
+test "a web address is one token" {
+  expect us("(ftp://a.b/c?d=1).")
+    == "(F T P colon slash slash A dot B slash C question mark D equals one)."
+  expect classes("www.a.b/my-page") == [:spelled]
+}

@@ -10,6 +10,7 @@ test "times" {
 
 test "the last period of p.m. stays if it ends the sentence" {
   expect us("at 5 p.m. sharp") == "at five P M sharp"
+  expect us("at 5 p.m. EST") == "at five P M EST"
   expect us("at 5 p.m. We left") == "at five P M. We left"
 }
 

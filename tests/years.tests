@@ -23,3 +23,5 @@ test "decades" {
   expect us("'80s music in her mid-30s") == "eighties music in her mid-thirties"
   expect us("1000s of bees") == "thousands of bees"
 }
+
+expect us("the year 2525") == "the year twenty-five twenty-five"

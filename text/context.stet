@@ -50,7 +50,11 @@ pub fn ends_sentence(cursor: Cursor) -> Bool {
   if cursor.peek().text is ")" | "]" | "\"" | "”" | "'" | "’" { ahead += 1 }
   if cursor.peek(ahead).shape is :gap { ahead += 1 }
   if cursor.peek(ahead).text is "\"" | "“" | "'" | "‘" { ahead += 1 }
-  cursor.peek(ahead).shape is :edge | :wide_gap or cursor.peek(ahead).is_capitalized()
+  after = cursor.peek(ahead)
+
+  // An acronym, as in "5 p.m. EST", has its capitals wherever it stands.
+  is_acronym = after.text.size > 1 and after.text == after.text.upper_ascii()
+  after.shape is :edge | :wide_gap or (after.is_capitalized() and not is_acronym)
 }
 
 // Moves past the period after an abbreviation, unless the sentence needs it.

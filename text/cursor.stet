@@ -101,6 +101,21 @@ fn Cursor.is_bare_word(self, ahead: Int) -> Bool {
 pub fn Cursor.token_end(self) -> Cursor {
   var end = @moved(1)
   if not @peek().is_alphanumeric() { return end }
+  if end.peek().text == "://" or (@peek().text == "www" and not end.is_at_break()) {
+    return end.address_end()
+  }
+
   while not end.is_at_end() and not end.is_at_break() { end.advance() }
   end
+}
+
+// A web address holds marks that would end any other token. Those at its end are punctuation.
+fn Cursor.address_end(self) -> Cursor {
+  var end = @index, at = @index
+  while at < @pieces.size and not @pieces[at].is_blank() {
+    at += 1
+    if @pieces[at - 1].is_alphanumeric() { end = at }
+  }
+
+  @at(end)
 }

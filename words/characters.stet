@@ -36,6 +36,10 @@ table mark_name(mark: Str) -> Str? {
   "%"               => "percent"
   "^"               => "caret"
   "°"               => "degree sign"
+  "?"               => "question mark"
+  "&"               => "ampersand"
+  "+"               => "plus"
+  "~"               => "tilde"
   "="               => "equals"
   else              => none
 }
