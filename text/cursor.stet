@@ -99,6 +99,8 @@ fn Cursor.is_bare_word(self, ahead: Int) -> Bool {
 
 // Returns the end of the token that starts here.
 pub fn Cursor.token_end(self) -> Cursor {
+  require not @is_at_end()
+
   var end = @moved(1)
   if not @peek().is_alphanumeric() { return end }
   if end.peek().text == "://" or (@peek().text == "www" and not end.is_at_break()) {

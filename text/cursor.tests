@@ -1,6 +1,8 @@
 import ./pieces
 
 fn first_token(source: Str) -> Text {
+  require not source.is_empty()
+
   all = pieces.split(source)
   source[..Cursor.new(all).token_end().offset()]
 }

@@ -32,11 +32,15 @@ pub fn digit_pair(n: BelowHundred) -> Text {
 }
 
 pub fn each_digit(digits: Str) -> Text {
+  require digits.bytes.all(byte => byte.is_digit())
+
   digits.bytes.map(digit => below_twenty[digit - '0']).join(" ")
 }
 
 // A number that's too large to have a name is read digit by digit.
 pub fn cardinal(digits: Str, region: Region) -> Text {
+  require digits.bytes.all(byte => byte.is_digit())
+
   significant = digits.trim_start_chars("0")
   if significant.is_empty() { return "zero" }
 

@@ -1,0 +1,154 @@
+// The rules in NOTES.md, tried on generated text and on whole ranges of input.
+
+import aloud { Reader, Region }
+import random
+import unicode
+
+// Random text seldom holds a date or a price, so it's built from these as well.
+const fragments: List<Text> = (
+  "0|1|2|5|12|29|30|31|00|007|100|1990|2023|9999|1234567| | | |\n|\t|.|,|:|/|-|–|'|\"|(|)|+|#|%|°|$|£|"
+    + "€|½|²|٣|Ⅳ|\u{301}|St|Dr|No|e|g|a|p|m|pm|s|st|th|in|on|of|the|to|and|Feb|February|May|Mon|kg|sq|USD|"
+    + "million|Paul|cats|www|://"
+).split('|').map(fragment => copy fragment)
+
+type Part = known(u8) | pair(u8, u8) | other(Text)
+
+fn text_of(parts: [Part]) -> Text {
+  parts
+    .map(part => match part {
+      :known(n) => copy fragments[n % fragments.size]
+      :pair(a, b) => "{fragments[a % fragments.size]} {fragments[b % fragments.size]}"
+      :other(text) => copy text
+    })
+    .join("")
+}
+
+fn is_space(text: Str) -> Bool { unicode.trim(text).is_empty() }
+
+fn check_rules(reader: Reader, source: Str) {
+  speech = reader.read(source)
+  for c in speech.text.chars { expect not unicode.category(c).label.starts_with("N") }
+
+  var source_at = 0, spoken_at = 0
+  for phrase in speech.phrases {
+    expect source_at <= phrase.source.start < phrase.source.end
+    (written, words) = (source[phrase.source.start..phrase.source.end], speech.words(phrase))
+    expect not is_space(words)
+    if phrase.kind is :word | :punctuation { expect words == written }
+
+    // White space is kept, and a space may be added where there was none.
+    gap = source[source_at..phrase.source.start]
+    spoken_gap = speech.text[spoken_at..phrase.spoken.start]
+    expect is_space(gap) and (spoken_gap == gap or (gap == "" and spoken_gap == " "))
+    source_at = phrase.source.end
+    spoken_at = phrase.spoken.end
+  }
+
+  expect is_space(source[source_at..]) and source[source_at..] == speech.text[spoken_at..]
+}
+
+test "no digit is left, and the spans cover the text in order" (parts: List<Part>, region: Region) {
+  check_rules(Reader.new(region), text_of(parts))
+}
+
+test "the same holds for many dense mixtures" {
+  reader = Reader.new(each(aloud.american, aloud.british))
+  var rng = random.new(1)
+  for _ in 0..10_000 {
+    check_rules(reader, List.filled_by(8, _ => copy fragments[rng.below(fragments.size)]).join(""))
+  }
+}
+
+test "the same holds for every numeral and every space in Unicode" {
+  reader = Reader.new()
+  for code in 0..0x20000 {
+    c = Char.of(u32(code)) else continue
+    if unicode.category(c).label[0] is 'N' | 'Z' or code < 256 {
+      check_rules(reader, "{c} a{c}b 1{c} kg")
+    }
+  }
+}
+
+test "prose with no digits or abbreviations is unchanged, even with months and units in it" (
+  picks: List<u8>,
+) {
+  words =
+    "May march Sun sat in m kg no No fig Gen cats don't USD million the A I café".words().list()
+  endings = [" ", ", ", "; ", "? ", "—", "\n", "\" ", ") ("]
+  prose = picks.map(n => "{words[n % words.size]}{endings[n / 32]}").join("")
+  expect Reader.new().read(prose).text == prose
+}
+
+// This calendar is written apart from the package's.
+fn exists(year: Int, month: Int, day: Int) -> Bool {
+  is_leap = if year % 100 == 0 { year % 400 == 0 } else { year % 4 == 0 }
+  lengths = [0, 31, if is_leap { 29 } else { 28 }, 31, 30, 31, 30, 31, 31, 30, 31, 30, 31, 0]
+  1 <= day <= lengths[month]
+}
+
+test "in every format, a date is read as one exactly when it's on the calendar" {
+  names = "- January February March April May June July August September October November December"
+  (us, uk) = (Reader.new(aloud.american), Reader.new(aloud.british))
+  year = each(1900, 2000, 2023, 2024)
+  for month in 0..=13 {
+    for day in 0..=32 {
+      (mm, dd) = (month.zero_pad(2), day.zero_pad(2))
+      var speeches: List<aloud.Speech> = [
+        us.read("{month}/{day}/{year}"),
+        us.read("{mm}-{dd}-{year}"),
+        uk.read("{day}/{month}/{year}"),
+        uk.read("{dd}.{mm}.{year}"),
+        uk.read("{year}-{mm}-{dd}"),
+      ]
+
+      name = names.words().get(month) else "-"
+      if name != "-" {
+        short = name[..3]
+        for text in [
+          "{name} {day}, {year}",
+          "{short} {day}th {year}",
+          "{day} {name} {year}",
+          "{dd}-{short}-{year}",
+        ] {
+          speeches.push(us.read(text))
+        }
+      }
+
+      for speech in speeches {
+        kinds = speech.phrases.map(phrase => phrase.kind)
+        expect kinds == if exists(year, month, day) { [:date] } else { [:spelled] }
+        if exists(year, month, day) {
+          expect speech.text.contains(name) and speech.text.contains(ordinals[day - 1])
+        }
+      }
+    }
+  }
+}
+
+const ordinals: List<Text> = """
+  first second third fourth fifth sixth seventh eighth ninth tenth eleventh twelfth thirteenth
+  fourteenth fifteenth sixteenth seventeenth eighteenth nineteenth twentieth twenty-first
+  twenty-second twenty-third twenty-fourth twenty-fifth twenty-sixth twenty-seventh twenty-eighth
+  twenty-ninth thirtieth thirty-first
+  """.words()
+  .map(word => copy word)
+
+type Cents = Int where 1 <= it <= 99
+
+test "a price has the same numbers as its dollars and cents have alone" (
+  dollars: u32,
+  cents: Cents,
+) {
+  reader = Reader.new()
+  grouped = (Int(dollars) + 2).with_commas()
+  noun = if cents == 1 { "cent" } else { "cents" }
+  expect reader.read("${grouped}.{cents.zero_pad(2)}").text
+    == "{reader.read(grouped).text} dollars and {reader.read("{cents}").text} {noun}"
+}
+
+test "a code is spelled with every character in order" (picks: List<u8>) {
+  written = ["q", "Z", "0", "7", "_9", ".3", "@x"]
+  spoken = ["Q", "Z", "zero", "seven", "underscore nine", "dot three", "at X"]
+  code = "x1" + picks.map(n => written[n % 7]).join("")
+  expect Reader.new().read(code).text == "X one" + picks.map(n => " {spoken[n % 7]}").join("")
+}
