@@ -4,7 +4,6 @@ pub module
 
 import unicode
 import ./classes/classify
-import ./classes/plain
 import ./classes/settings { Settings }
 import ./region
 import ./speech
@@ -72,20 +71,25 @@ fn check_entry(written: Str, words: Str) fails InvalidEntry {
   if words.char_list().any(speech.is_numeral) { fail :digit_in_words(words) }
 }
 
+// Any text can be read, so this never fails.
 pub fn Reader.read(self, source: Str) -> Speech {
+  claim result.ends_by(source.size)
+
   all = pieces.split(source)
-  var spoken = speech.empty(), cursor = Cursor.new(all)
-  while not cursor.is_at_end() {
-    if cursor.peek().is_blank() {
-      spoken.add_space(cursor.peek().text)
-      cursor.advance()
+  var spoken = speech.empty(), at = 0
+  while at < all.size {
+    invariant spoken.ends_by(if at < all.size { all[at].start } else { source.size })
+
+    if all[at].is_blank() {
+      spoken.add_space(all[at].text)
+      at += 1
       continue
     }
 
-    reading = classify.best_reading(cursor, @settings) else plain.read(cursor)
-    start = cursor.offset()
-    cursor = cursor.at(reading.end)
-    spoken.add_phrase(reading.kind, Span { start, end: cursor.offset() }, reading.words)
+    reading = classify.read(Cursor.new(all).at(at), @settings)
+    end = if reading.end < all.size { all[reading.end].start } else { source.size }
+    spoken.add_phrase(reading.kind, Span { start: all[at].start, end }, reading.words)
+    at = reading.end
   }
 
   spoken

@@ -26,6 +26,29 @@ pub data Span { start: Size, end: Size }
 pub data Phrase { kind: Kind, source: Span, spoken: Span }
 
 pub type Speech { pub readonly text: Text, pub readonly phrases: List<Phrase> }
+  claim is_speakable(@text)
+
+  // No source span is empty, and each starts at or after the end of every earlier one.
+  claim every phrase in @phrases { phrase.source.start < phrase.source.end }
+  claim every i in 0..@phrases.size {
+    every j in 0..i { @phrases[j].source.end <= @phrases[i].source.start }
+  }
+
+// This is written apart from is_numeral, so that a slip there can't let a digit through.
+spec fn is_speakable(text: Str) -> Bool {
+  every c in text.chars {
+    if Int(c) < 128 {
+      not c.is_digit()
+    } else {
+      unicode.category(c) is not :decimal_number | :letter_number | :other_number
+    }
+  }
+}
+
+// Whether all the phrases come from the source before `offset`.
+internal spec fn Speech.ends_by(self, offset: Int) -> Bool {
+  every phrase in @phrases { phrase.source.end <= offset }
+}
 
 // Returns what's said for one of this speech's phrases.
 pub fn Speech.words(self, phrase: Phrase) -> Str {
@@ -39,6 +62,9 @@ internal fn empty() -> Speech { Speech { text: "", phrases: [] } }
 internal fn Speech.add_space(edit self, space: Str) { write(edit @text, space) }
 
 internal fn Speech.add_phrase(edit self, kind: Kind, source: Span, words: Str) {
+  proved require source.start < source.end and @ends_by(source.start)
+  claim @ends_by(source.end)
+
   // Without this space, "2+2" would be "twoplustwo".
   if @phrases.last() is some(last) and last.source.end == source.start {
     if last.kind is not :punctuation and kind is not :punctuation { write(edit @text, " ") }
@@ -57,6 +83,8 @@ pub fn is_numeral(c: Char) -> Bool {
 
 // Appends `words`, with a name in place of each numeral.
 fn write(edit text: Text, words: Str) {
+  claim if is_speakable(old text) { is_speakable(text) }
+
   for c in words.chars {
     if is_numeral(c) { text.add(digit_name(unicode.digit_value(c))) } else { text.push_char(c) }
   }

@@ -5,6 +5,7 @@ import ./dates
 import ./measurements
 import ./money
 import ./numbers
+import ./plain
 import ./reading { Reading }
 import ./settings { Settings }
 import ./telephones
@@ -13,8 +14,11 @@ import ./years
 import ../text/cursor { Cursor }
 
 // Asks every class, and returns the longest reading that doesn't stop in the middle of a token. A
-// tie goes to the class that's asked first, so that a caller's own abbreviation wins it.
-pub fn best_reading(start: Cursor, settings: Settings) -> Reading? {
+// tie goes to the class that's asked first, so that a caller's own abbreviation wins it. If no
+// class fits, the token is read plainly.
+pub fn read(start: Cursor, settings: Settings) -> Reading {
+  claim result.end > start.index
+
   region = settings.region
   var best: Reading? = none
   offer(edit best, start, abbreviations.read(start, settings.abbreviations))
@@ -39,10 +43,12 @@ pub fn best_reading(start: Cursor, settings: Settings) -> Reading? {
   offer(edit best, start, read_one_or_range(start, cursor => numbers.read_ordinal(cursor, region)))
   offer(edit best, start, numbers.read_ratio(start, region))
   offer(edit best, start, numbers.read(start, region))
-  best
+  best else plain.read(start)
 }
 
 fn offer(edit best: Reading?, start: Cursor, take candidate: Reading?) {
+  claim if is_ahead(old best, start) { is_ahead(best, start) }
+
   reading = candidate else return
   end = start.at(reading.end)
   is_whole = if reading.kind is :abbreviation {
@@ -54,12 +60,16 @@ fn offer(edit best: Reading?, start: Cursor, take candidate: Reading?) {
   if is_whole and reading.end > (best?.end else start.index) { best = reading }
 }
 
+spec fn is_ahead(best: Reading?, start: Cursor) -> Bool {
+  if best is some(reading) { reading.end > start.index } else { true }
+}
+
 // Reads "May 30-June 2" or "5kg-10kg" as one phrase, with "to" for the dash.
-fn read_one_or_range(start: Cursor, read: fn(Cursor) -> Reading?) -> Reading? {
-  first = try read(start)
+fn read_one_or_range(start: Cursor, read_one: fn(Cursor) -> Reading?) -> Reading? {
+  first = try read_one(start)
   var cursor = start.at(first.end)
   if first.kind is :spelled or not cursor.eat_dash() { return first }
-  last = read(cursor) else return first
+  last = read_one(cursor) else return first
   if last.kind != first.kind or not start.at(last.end).is_at_break() { return first }
   Reading { ..last, words: "{first.words} to {last.words}" }
 }

@@ -7,6 +7,8 @@ import ../text/cursor { Cursor }
 import ../words/characters
 
 pub fn read(start: Cursor) -> Reading {
+  claim result.end > start.index
+
   end = start.token_end()
   token = start.text_until(end)
   if end.index > start.index + 1 or token.char_list().any(is_numeral) {

@@ -14,12 +14,6 @@ pub fn Cursor.peek(self, ahead: Int = 0) -> Piece {
 
 pub fn Cursor.is_at_end(self) -> Bool { @index == @pieces.size }
 
-// The byte offset in the text.
-pub fn Cursor.offset(self) -> Size {
-  if not @is_at_end() { return @pieces[@index].start }
-  if @pieces.last() is some(last) { last.start + last.text.size } else { 0 }
-}
-
 pub fn Cursor.text_until(self, end: Cursor) -> Text {
   @pieces[@index..end.index].map(piece => piece.text).join("")
 }
@@ -100,6 +94,7 @@ fn Cursor.is_bare_word(self, ahead: Int) -> Bool {
 // Returns the end of the token that starts here.
 pub fn Cursor.token_end(self) -> Cursor {
   require not @is_at_end()
+  claim result.index > @index
 
   var end = @moved(1)
   if not @peek().is_alphanumeric() { return end }
@@ -113,6 +108,8 @@ pub fn Cursor.token_end(self) -> Cursor {
 
 // A web address holds marks that would end any other token. Those at its end are punctuation.
 fn Cursor.address_end(self) -> Cursor {
+  claim result.index >= @index
+
   var end = @index, at = @index
   while at < @pieces.size and not @pieces[at].is_blank() {
     at += 1

@@ -4,7 +4,8 @@ fn first_token(source: Str) -> Text {
   require not source.is_empty()
 
   all = pieces.split(source)
-  source[..Cursor.new(all).token_end().offset()]
+  start = Cursor.new(all)
+  start.text_until(start.token_end())
 }
 
 test "punctuation around a token isn't part of it" {
@@ -29,5 +30,5 @@ test "eating moves on only when the piece is the one that's asked for" {
   expect cursor.eat_int(4, 4) is none and not cursor.eat_gap()
   expect cursor.eat_int(1, 2) == 12 and cursor.eat_gap()
   expect not cursor.eat("pm") and cursor.eat_any_case("pm")
-  expect cursor.is_at_end() and cursor.offset() == 5 and cursor.eat_digits() is none
+  expect cursor.is_at_end() and cursor.eat_digits() is none
 }

@@ -26,8 +26,16 @@ pub fn Piece.is_capitalized(self) -> Bool {
 pub fn Piece.is_lower_case(self) -> Bool { @shape is :letters and not @is_capitalized() }
 
 pub fn split(source: Str) -> List<Piece> {
+  claim every i, piece in result {
+    piece.start < source.size and every j in 0..i { result[j].start < piece.start }
+  }
+
   var pieces = List<Piece>(), start = 0
   while start < source.size {
+    invariant every i, piece in pieces {
+      piece.start < min(start, source.size) and every j in 0..i { pieces[j].start < piece.start }
+    }
+
     (shape, size) = first_piece(source[start..])
     pieces.push(Piece { shape, text: source[start..start + size], start })
     start += size
@@ -38,6 +46,8 @@ pub fn split(source: Str) -> List<Piece> {
 
 // Returns the shape and the size in bytes of the piece that `text` begins with.
 fn first_piece(text: Str) -> (Shape, Size) {
+  claim result.1 > 0
+
   first = first_char(text) else panic("there's text left")
   if unicode.is_letter(first) { return (:letters, word_size(text)) }
   if first.is_digit() { return (:digits, run_size(text, c => c.is_digit())) }
@@ -55,6 +65,8 @@ fn first_piece(text: Str) -> (Shape, Size) {
 
 // A word keeps its accents, and the apostrophes and soft hyphens between its letters.
 fn word_size(text: Str) -> Size {
+  claim result > 0
+
   var size = run_size(text, is_letter_or_accent)
   while first_char(text[size..]) is some(link) and is_word_link(link) {
     rest = text[size + link.utf8_size()..]
@@ -70,8 +82,11 @@ fn first_char(text: Str) -> Char? {
   rest.next_char()
 }
 
+// Returns the size of the first character together with those after it that belong.
 fn run_size(text: Str, belongs: fn(Char) -> Bool) -> Size {
-  unicode.split_prefix_where(text, belongs).0.size
+  var rest = text
+  first = rest.next_char() else panic("there's text left")
+  first.utf8_size() + unicode.split_prefix_where(rest, belongs).0.size
 }
 
 fn is_letter_or_accent(c: Char) -> Bool {
