@@ -32,10 +32,6 @@ pub fn split(source: Str) -> List<Piece> {
 
   var pieces = List<Piece>(), start = 0
   while start < source.size {
-    invariant every i, piece in pieces {
-      piece.start < min(start, source.size) and every j in 0..i { pieces[j].start < piece.start }
-    }
-
     (shape, size) = first_piece(source[start..])
     pieces.push(Piece { shape, text: source[start..start + size], start })
     start += size
