@@ -19,9 +19,11 @@ pub fn read(start: Cursor, known: Glossary<Abbreviation>) -> Reading? {
   Reading(:abbreviation, found.spoken, if is_last { cursor.moved(-1) } else { cursor })
 }
 
-// An abbreviation's own period can end it, as in "No.5" and "Dr.Smith", but not in "etc.txt".
+// An abbreviation's own last mark can end it, as in "w/milk" and "No.5", but not in "etc.txt".
 pub fn may_end(end: Cursor) -> Bool {
-  end.is_at_break() or (end.peek(-1).text == "." and not end.peek().is_lower_case())
+  last = end.peek(-1)
+  end.is_at_break()
+    or (last.shape is :mark and not (last.text == "." and end.peek().is_lower_case()))
 }
 
 // These lead in to what follows them, even if that has a capital.

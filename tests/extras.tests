@@ -34,3 +34,9 @@ test "an entry that can't be found or can't be spoken is refused, and changes no
   )
   expect reader.read("2 x").text == "two x"
 }
+
+test "an added sign needs no spaces around it" {
+  var reader = Reader.new()
+  reader.add_abbreviation(Abbreviation { written: "→", spoken: "leads to" })
+  expect reader.read("rain→mud w/ice").text == "rain leads to mud with ice"
+}

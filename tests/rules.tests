@@ -1,6 +1,6 @@
 // The rules in NOTES.md, tried on generated text and on whole ranges of input.
 
-import aloud { Reader, Region }
+import aloud { Abbreviation, Place, Reader, Region, Unit }
 import random
 import unicode
 
@@ -49,6 +49,22 @@ fn check_rules(reader: Reader, source: Str) {
 
 test "no digit is left, and the spans cover the text in order" (parts: List<Part>, region: Region) {
   check_rules(Reader.new(region), text_of(parts))
+}
+
+test "the same holds whatever a caller adds" (
+  form: List<Part>,
+  words: Text,
+  place: Place,
+  parts: List<Part>,
+) {
+  var reader = Reader.new()
+  written = text_of(form.first_items(2))
+
+  // An entry that's refused has to leave the reader sound too.
+  reader.add_abbreviation(Abbreviation { written, spoken: "x{words}", place }) catch _ {}
+  reader.add_unit(Unit { written, singular: "x{words}", plural: "xs" }) catch _ {}
+  rest = text_of(parts)
+  check_rules(reader, "{written}{rest} Elm {written} 1/2 {written}{rest}{written}")
 }
 
 test "the same holds for many dense mixtures" {
