@@ -12,3 +12,21 @@
 4. Source spans never overlap or go backward, and only white space lies outside them.
 5. The number that I hear is the number that was written.
 6. A token that fits no class is read character by character, with none left out.
+
+## Other rules that a user would notice
+- The longest reading at a position wins. A caller's abbreviation wins a tie.
+- A date with no year may be February 29. A two-digit year is a leap year if it divides by four.
+- A weekday isn't checked against its date.
+- A date with a named month is said in the order that it's written. A numeric one is said in the region's order.
+- "3/4" is a date after a word such as "on", "due" or a weekday, or if it has a leading zero. Otherwise it's a fraction.
+- A number from 1500 to 2199 with no comma is a year unless a plural noun follows. Words such as "in" and "BC" make more numbers years.
+- A bare run of digits is read one by one if it has a leading zero, or has eight or more digits and doesn't end in 000. So is any number of more than 36 digits.
+- Only exactly two decimals are cents, so "$3.5" is "three point five dollars".
+- "$" is just "dollars" in every region.
+- A unit is expanded only after a number, and its case matters.
+- An abbreviation that starts in lower case is also found with a capital, unless it's a single letter.
+- An abbreviation's period stays as punctuation if it may end the sentence.
+- Letters that are spelled out are capitals. A web or mail address is spelled out.
+- Digits of other scripts are read one by one. A numeral with no plain form, such as ❶, is read as "numeral".
+- Marks with a usual name, such as & and +, are spoken. Other marks and emoji pass through.
+- A phrase may run across one line break, but not across a tab or a blank line.
