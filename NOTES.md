@@ -1,9 +1,7 @@
 # Notes
 
 ## Open questions about the spec
-- **Is 13/4/2024 an impossible date for an American reader?** Here it is. The region alone decides which field is the month, since swapping them would be a silent guess.
-- **How should an impossible date with a named month sound?** "February thirtieth" would be heard as a date, so the month stays as it's written and the numbers are read character by character.
-- **Is "FBI" an ordinary word?** Here any run of letters is, unless it's a known abbreviation or unit. So acronyms and Roman numerals pass through unchanged.
+None.
 
 ## Rules that must always hold
 1. My synthesizer is never handed a digit, in any script.
@@ -15,6 +13,8 @@
 
 ## Other rules that a user would notice
 - The longest reading at a position wins. A caller's abbreviation wins a tie.
+- The region alone decides which field is the month, so 13/4/2024 is impossible for an American reader.
+- An impossible date keeps its month as it's written, and has its numbers read character by character.
 - A date with no year may be February 29. A two-digit year is a leap year if it divides by four.
 - A weekday isn't checked against its date.
 - A date with a named month is said in the order that it's written. A numeric one is said in the region's order.
