@@ -1,0 +1,48 @@
+import ./helpers { classes, uk, us }
+
+test "where the first of a run is a date, so are the rest" {
+  expect us("Closed from 12/24 to 12/26.")
+    == "Closed from December twenty-fourth to December twenty-sixth."
+  expect us("Closed on 12/24, 12/25 and 1/1.")
+    == "Closed on December twenty-fourth, December twenty-fifth and January first."
+  expect us("ON 3/4 THROUGH 3/8&3/9") == "ON March fourth THROUGH March eighth and March ninth"
+  expect us("on 3/4, 3/5, or 3/6/24") == "on March fourth, March fifth, or March sixth, twenty-four"
+  expect us("on 3/4, and 3/5.") == "on March fourth, and March fifth."
+  expect us("on 3/4, 03/05 to 3/8") == "on March fourth, March fifth to March eighth"
+}
+
+test "each short date is checked against the calendar on its own" {
+  expect us("from 2/28 to 2/30") == "from February twenty-eighth to two slash three zero"
+  expect us("on 2/28-2/30") == "on February twenty-eighth-two slash three zero"
+  expect us("on 2/30-3/1") == "on two slash three zero-March first"
+  expect classes(each("on 2/28 to 2/30", "on 2/28 or 2/29 in 2023")) == [:date, :spelled]
+}
+
+test "a dash between two real dates is said as to, with or without spaces" {
+  dash = each("-", "–", " - ", " – ", " -", "– ")
+  expect us("On 3/4{dash}3/8") == "On March fourth to March eighth"
+  expect uk("Closed on 3/4{dash}8/4.") == "Closed on the third of April to the eighth of April."
+  expect us("May 30{dash}June 2{dash}July 4") == "May thirtieth to June second to July fourth"
+  expect us("1/2/24{dash}1/3/24") == "January second, twenty-four to January third, twenty-four"
+}
+
+test "any other dash beside a date stays" {
+  expect us("Feb 28 - Feb 30") == "February twenty-eighth - Feb three zero"
+  expect us("- June 5\n- June 7") == "- June fifth\n- June seventh"
+}
+
+test "a fraction near a date stays a fraction" {
+  expect us("On 3/4, 1/2 the class left.") == "On March fourth, one half the class left."
+  expect us("From 3/4 to 3/8") == "From three quarters to three eighths"
+  expect classes(each("on 1/4-1/2 cup", "on 1/4-1/2 of it")) == [:fraction]
+  expect classes("on 3/4 and 1/2 lb") == [:date, :measurement]
+  expect classes("on 3/4, 1/2 to 3/4 left") == [:date, :fraction, :fraction]
+
+  rest = each(" and 1/2 of them", " or 1/2 cup", " and 1/2-inch nails", ", and 1/2 the class left")
+  expect classes("on 3/4{rest}") == [:date, :fraction]
+}
+
+test "an abbreviation wins a tie in a run too" {
+  expect us("on 3/4 and 24/7") == "on March fourth and twenty-four seven"
+  expect us("on 24/7 and 1/2 price") == "on twenty-four seven and one half price"
+}
