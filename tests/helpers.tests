@@ -1,4 +1,5 @@
 import aloud { Kind, Reader }
+import random
 
 pub fn us(text: Str) -> Text { Reader.new().read(text).text }
 
@@ -9,3 +10,44 @@ pub fn classes(text: Str) -> List<Kind> {
   kinds = Reader.new().read(text).phrases.map(phrase => phrase.kind)
   kinds.filter(kind => kind is not :word | :punctuation)
 }
+
+// This calendar is written apart from the package's.
+pub fn exists(year: Int, month: Int, day: Int) -> Bool {
+  is_leap = if year % 100 == 0 { year % 400 == 0 } else { year % 4 == 0 }
+  lengths = [0, 31, if is_leap { 29 } else { 28 }, 31, 30, 31, 30, 31, 31, 30, 31, 30, 31, 0]
+  1 <= day <= lengths[month]
+}
+
+pub const months: List<Text> =
+  "January February March April May June July August September October November December".words()
+    .map(word => copy word)
+
+pub const ordinals: List<Text> = """
+  first second third fourth fifth sixth seventh eighth ninth tenth eleventh twelfth thirteenth
+  fourteenth fifteenth sixteenth seventeenth eighteenth nineteenth twentieth twenty-first
+  twenty-second twenty-third twenty-fourth twenty-fifth twenty-sixth twenty-seventh twenty-eighth
+  twenty-ninth thirtieth thirty-first
+  """.words()
+  .map(word => copy word)
+
+pub fn pick(edit rng: random.Rng, choices: [Str]) -> Text { choices[rng.below(choices.size)] }
+
+// Draws what joins each item of a run to the one before it. The first item has nothing before it.
+pub fn draw_links(edit rng: random.Rng, item_count: Int) -> List<Text> {
+  var links: List<Text> = [""]
+  while links.size < item_count {
+    if links.size + 1 < item_count and rng.below(3) == 0 {
+      for _ in 0..=rng.below(item_count - links.size - 1) { links.push(", ") }
+      links.push(pick(edit rng, [" and ", " or ", " & ", ", and ", ", or "]))
+    } else {
+      links.push(pick(edit rng, [
+        "-", "–", " - ", " – ", " to ", " through ", " until ", " and ", " or ", " & ", " To ",
+        "\nAND  ",
+      ]))
+    }
+  }
+
+  links
+}
+
+pub fn is_dash(link: Str) -> Bool { link.trim() is "-" | "–" }

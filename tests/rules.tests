@@ -3,12 +3,13 @@
 import aloud { Abbreviation, Place, Reader, Region, Unit }
 import random
 import unicode
+import ./helpers { exists, months, ordinals }
 
 // Random text seldom holds a date or a price, so it's built from these as well.
 const fragments: List<Text> = (
   "0|1|2|5|12|29|30|31|00|007|100|1990|2023|9999|1234567| | | |\n|\t|.|,|:|/|-|–|'|\"|(|)|+|#|%|°|$|£|"
     + "€|½|²|٣|Ⅳ|\u{301}|St|Dr|No|e|g|a|p|m|pm|s|st|th|in|on|of|the|to|and|Feb|February|May|Mon|kg|sq|USD|"
-    + "million|Paul|cats|www|://"
+    + "million|Paul|cats|www|://|on 2/28|2/30| and |, | - |&"
 ).split('|').map(fragment => copy fragment)
 
 type Part = known(u8) | pair(u8, u8) | other(Text)
@@ -95,15 +96,7 @@ test "prose with no digits or abbreviations is unchanged, even with months and u
   expect Reader.new().read(prose).text == prose
 }
 
-// This calendar is written apart from the package's.
-fn exists(year: Int, month: Int, day: Int) -> Bool {
-  is_leap = if year % 100 == 0 { year % 400 == 0 } else { year % 4 == 0 }
-  lengths = [0, 31, if is_leap { 29 } else { 28 }, 31, 30, 31, 30, 31, 31, 30, 31, 30, 31, 0]
-  1 <= day <= lengths[month]
-}
-
 test "in every format, a date is read as one exactly when it's on the calendar" {
-  names = "- January February March April May June July August September October November December"
   (us, uk) = (Reader.new(aloud.american), Reader.new(aloud.british))
   year = each(1900, 2000, 2023, 2024)
   for month in 0..=13 {
@@ -117,7 +110,7 @@ test "in every format, a date is read as one exactly when it's on the calendar" 
         uk.read("{year}-{mm}-{dd}"),
       ]
 
-      name = names.words().get(month) else "-"
+      name = months.get(month - 1) else "-"
       if name != "-" {
         short = name[..3]
         for text in [
@@ -140,14 +133,6 @@ test "in every format, a date is read as one exactly when it's on the calendar" 
     }
   }
 }
-
-const ordinals: List<Text> = """
-  first second third fourth fifth sixth seventh eighth ninth tenth eleventh twelfth thirteenth
-  fourteenth fifteenth sixteenth seventeenth eighteenth nineteenth twentieth twenty-first
-  twenty-second twenty-third twenty-fourth twenty-fifth twenty-sixth twenty-seventh twenty-eighth
-  twenty-ninth thirtieth thirty-first
-  """.words()
-  .map(word => copy word)
 
 type Cents = Int where 1 <= it <= 99
 

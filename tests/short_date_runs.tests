@@ -1,4 +1,6 @@
-import ./helpers { classes, uk, us }
+import aloud { Reader }
+import random
+import ./helpers { classes, draw_links, exists, is_dash, months, ordinals, pick, uk, us }
 
 test "where the first of a run is a date, so are the rest" {
   expect us("Closed from 12/24 to 12/26.")
@@ -45,4 +47,50 @@ test "a fraction near a date stays a fraction" {
 test "an abbreviation wins a tie in a run too" {
   expect us("on 3/4 and 24/7") == "on March fourth and twenty-four seven"
   expect us("on 24/7 and 1/2 price") == "on twenty-four seven and one half price"
+}
+
+fn spelled(written: Str) -> Text {
+  names = "zero one two three four five six seven eight nine".words().list()
+  written.bytes.map(c => copy (if c == '/' { "slash" } else { names[c - '0'] })).join(" ")
+}
+
+test "in any run, real days are said as dates, others are spelled, and links are kept" (seed: u64) {
+  region = each(aloud.american, aloud.british)
+  reader = Reader.new(region)
+  var rng = random.new(seed)
+  for _ in 0..50 {
+    cue = pick(edit rng, ["on ", "Due ", "Monday, "])
+    var written = copy cue, spoken = copy cue, was_real = false
+    for link in draw_links(edit rng, 2 + rng.below(5)) {
+      month = 1 + rng.below(13)
+      day = if rng.below(2) == 0 { 28 + rng.below(5) } else { 1 + rng.below(23) }
+      is_real = exists(2024, month, day)
+      date = if region.date_order is :month_first { "{month}/{day}" } else { "{day}/{month}" }
+      written.add(link + date)
+
+      spoken.add(
+        if is_dash(link) and was_real and is_real { " to " } else { link.replace("&", "and") }
+      )
+      spoken.add(
+        if not is_real {
+          spelled(date)
+        } else if region.date_order is :month_first {
+          "{months[month - 1]} {ordinals[day - 1]}"
+        } else {
+          "the {ordinals[day - 1]} of {months[month - 1]}"
+        }
+      )
+
+      was_real = is_real
+    }
+
+    ending = pick(edit rng, ["", ".", " we close", ", they say"])
+    expect reader.read(written + ending).text == spoken + ending
+  }
+}
+
+// Searching the rest of the list again from each item would take far longer than a test may.
+test "a long list is read in one pass" {
+  expect classes("on " + "3/4, ".repeat(20_000) + "and 3/5").all(kind => kind is :date)
+  expect classes("03/04, 1/2, ".repeat(20_000)).count(kind => kind is :fraction) == 20_000
 }
