@@ -5,8 +5,8 @@ None.
 
 ## Rules that must always hold
 1. My synthesizer is never handed a digit, in any script.
-2. I never hear a date that isn't on the calendar.
-3. My ordinary words come out exactly as I wrote them.
+2. I never hear a day that isn't on the calendar, wherever it stands in a run.
+3. My ordinary words, and the words that join a run, come out exactly as I wrote them.
 4. Source spans never overlap or go backward, and only white space lies outside them.
 5. The number that I hear is the number that was written.
 6. A token that fits no class is read character by character, with none left out.
@@ -18,7 +18,11 @@ None.
 - A date with no year may be February 29. A two-digit year is a leap year if it divides by four.
 - A weekday isn't checked against its date.
 - A date with a named month is said in the order that it's written. A numeric one is said in the region's order.
-- "3/4" is a date after a word such as "on", "due" or a weekday, or if it has a leading zero. Otherwise it's a fraction.
+- "3/4" is a date after a word such as "on", "due" or a weekday, or if it has a leading zero. Otherwise it's a fraction, unless a run makes it a date.
+- The words that join a run may be in either case. A dash is a hyphen or an en dash, but not a hyphen that starts a line as a bullet does.
+- A comma may come before a list's "and". With only two items, that joins them only if no word follows the second, since "On 3/4, and 1/2 the class left" has two clauses.
+- Each short date in a run is a phrase of its own, except that real dates with a dash between them are one.
+- An abbreviation such as "24/7" stays one in a run.
 - A number from 1500 to 2199 with no comma is a year unless a plural noun follows. Words such as "in" and "BC" make more numbers years.
 - A bare run of digits is read one by one if it has a leading zero, or has eight or more digits and doesn't end in 000. So is any number of more than 36 digits.
 - Only exactly two decimals are cents, so "$3.5" is "three point five dollars".

@@ -33,6 +33,7 @@ To try it on your own text, build the demo with `stet build demo/main.stet -o tm
 | `£5-10m` | five to ten million pounds |
 | `3/4 of it` | three quarters of it |
 | `on 3/4` | on March fourth |
+| `on 12/24 and 1/1` | on December twenty-fourth and January first |
 | `3 Mar. 2024` | the third of March, twenty twenty-four |
 | `Feb 30` | Feb three zero |
 | `in 1984` | in nineteen eighty-four |
@@ -46,6 +47,14 @@ To try it on your own text, build the demo with `stet build demo/main.stet -o tm
 | `XJ9-42` | X J nine dash four two |
 
 It judges by a few neighboring words and doesn't parse the sentence, so it can choose the wrong reading: "Let 5 in." is taken for inches. Acronyms and Roman numerals pass through as words.
+
+### Runs
+Items are a *run* when they're joined by a dash, "to", "through", "until", "and", "or" or "&". Commas join them too, in a list whose last item comes after "and", "or" or "&". A dash between two real dates is said "to", and the joining words are kept.
+
+**Short dates.** If the first of a run such as `12/24 to 12/26` would be a date by itself, so are the rest, and each is checked against the calendar on its own. One that's followed by "of", "cup" or the like, or by a unit such as "lb", stays a fraction and ends the run. The limits:
+- `on 3/4 and 1/2 the class left` has two dates.
+- `From 3/4 to 3/8` has two fractions, and `from 12/24 to 12/26 of this year` ends in one.
+- A date with a year or a named month doesn't start such a run, so `12/24/2024 to 12/26` ends in a fraction too.
 
 ## Calls
 | Call | What it does |
@@ -81,6 +90,7 @@ The calendar check is proved to accept exactly the days that exist, leap years i
 ## What's only tested
 - Ordinary words and punctuation are unchanged, only white space lies outside the source spans, the spoken spans are right, and `read` returns without a panic. These are tried on generated text.
 - In nine formats, every month and day of four years is read as a date exactly when it exists.
+- In generated runs of short dates, real days are said as dates, impossible ones are spelled, and the joining words are kept.
 - The words for a number of up to 36 digits add up to that number.
 - A token that fits no class is read character by character.
 - Which class a token gets, and its wording, are tested by examples.

@@ -4,6 +4,7 @@ pub module
 
 import unicode
 import ./classes/classify
+import ./classes/dates
 import ./classes/settings { Settings }
 import ./region
 import ./speech
@@ -76,7 +77,7 @@ pub fn Reader.read(self, source: Str) -> Speech {
   claim result.ends_by(source.size)
 
   all = pieces.split(source)
-  var spoken = speech.empty(), at = 0
+  var spoken = speech.empty(), run = dates.Run.new(), at = 0
   while at < all.size {
     invariant spoken.ends_by(if at < all.size { all[at].start } else { source.size })
 
@@ -86,7 +87,7 @@ pub fn Reader.read(self, source: Str) -> Speech {
       continue
     }
 
-    reading = classify.read(Cursor.new(all).at(at), @settings)
+    reading = classify.read(Cursor.new(all).at(at), @settings, edit run)
     end = if reading.end < all.size { all[reading.end].start } else { source.size }
     spoken.add_phrase(reading.kind, Span { start: all[at].start, end }, reading.words)
     at = reading.end

@@ -15,14 +15,22 @@ import ../text/cursor { Cursor }
 
 // Asks every class, and returns the longest reading that doesn't stop in the middle of a token. A
 // tie goes to the class that's asked first, so that a caller's own abbreviation wins it. If no
-// class fits, the token is read plainly.
-pub fn read(start: Cursor, settings: Settings) -> Reading {
+// class fits, the token is read plainly. `run` is kept from one phrase of a text to the next.
+pub fn read(start: Cursor, settings: Settings, edit run: dates.Run) -> Reading {
   claim result.end > start.index
 
   region = settings.region
   var best: Reading? = none
   offer(edit best, start, abbreviations.read(start, settings.abbreviations))
-  offer(edit best, start, read_one_or_range(start, cursor => dates.read(cursor, region)))
+
+  // A run holds only dates and links, and it may divide a token such as "2/28-2/30".
+  run.look_ahead(start, settings)
+  if run.covers(start) {
+    if dates.read(start, region, run) is some(date) { keep_longer(edit best, start, date) }
+    return best else plain.read(start)
+  }
+
+  offer(edit best, start, dates.read(start, region, run))
   offer(edit best, start, dates.read_month_and_year(start, region))
   offer(edit best, start, dates.read_numeric_month(start, region))
   offer(edit best, start, dates.read_weekday(start, region))
@@ -57,19 +65,25 @@ fn offer(edit best: Reading?, start: Cursor, take candidate: Reading?) {
     end.is_at_break()
   }
 
-  if is_whole and reading.end > (best?.end else start.index) { best = reading }
+  if is_whole { keep_longer(edit best, start, reading) }
+}
+
+fn keep_longer(edit best: Reading?, start: Cursor, take reading: Reading) {
+  claim if is_ahead(old best, start) { is_ahead(best, start) }
+
+  if reading.end > (best?.end else start.index) { best = reading }
 }
 
 spec fn is_ahead(best: Reading?, start: Cursor) -> Bool {
   if best is some(reading) { reading.end > start.index } else { true }
 }
 
-// Reads "May 30-June 2" or "5kg-10kg" as one phrase, with "to" for the dash.
+// Reads "5kg-10kg" or "1st-3rd" as one phrase, with "to" for the dash.
 fn read_one_or_range(start: Cursor, read_one: fn(Cursor) -> Reading?) -> Reading? {
   first = try read_one(start)
   var cursor = start.at(first.end)
-  if first.kind is :spelled or not cursor.eat_dash() { return first }
+  if not cursor.eat_dash() { return first }
   last = read_one(cursor) else return first
-  if last.kind != first.kind or not start.at(last.end).is_at_break() { return first }
+  if not start.at(last.end).is_at_break() { return first }
   Reading { ..last, words: "{first.words} to {last.words}" }
 }

@@ -1,28 +1,59 @@
 // Dates. What has the shape of a date but isn't on the calendar is claimed here too, and spelled,
 // so that no other class can make it sound like one.
 
-part named_dates
+part named_dates, short_date_runs
 
+import ./abbreviations
+import ./measurements
 import ./plain
 import ./reading { Reading }
+import ./settings { Settings }
 import ./years
 import ../region { DateOrder, Region }
 import ../text/context { is_one_of }
 import ../text/cursor { Cursor }
+import ../text/runs
 import ../words/calendar { Day, Month, Year }
+import ../words/characters
 import ../words/numbers
 
 // A date as it's written, which may be impossible. `order` is the order to say it in, and
 // `last_day` is the 5 in "March 3-5".
 data Fields { year: Year, month: Int, day: Int, order: DateOrder, last_day: Int? = none }
 
-pub fn read(start: Cursor, region: Region) -> Reading? {
+// Reads a date, or real dates with dashes between them, which are one phrase with "to" for each.
+pub fn read(start: Cursor, region: Region, run: Run) -> Reading? {
+  var whole = try read_one(start, region, is_in_run: run.covers(start))
+  var cursor = start.at(whole.end), unfinished = ""
+  while whole.kind is :date and runs.eat_link(edit cursor) == :dash {
+    next = read_one(cursor, region, is_in_run: run.covers(cursor)) else break
+    if next.kind is not :date { break }
+    unfinished.add(" to {next.words}")
+    cursor = cursor.at(next.end)
+    if cursor.is_at_break() or run.covers(cursor) {
+      whole.words.add(replace(edit unfinished, ""))
+      whole.end = next.end
+    }
+  }
+
+  whole
+}
+
+fn read_one(start: Cursor, region: Region, is_in_run: Bool) -> Reading? {
   var cursor = copy start
   fields = try (cursor.attempt((edit next) => eat_year_first(edit next, region))
-    else cursor.attempt((edit next) => eat_numeric(edit next, region))
+    else cursor.attempt((edit next) => eat_numeric(edit next, region, is_in_run))
     else eat_named(edit cursor))
 
-  first = Day.of(fields.year, fields.month, fields.day) else return spell(start, cursor)
+  first = Day.of(fields.year, fields.month, fields.day) else {
+    // In "2/30-3/1" the token goes on into the next date, which may be real.
+    if is_in_run {
+      return Reading(:spelled, characters.spell(start.text_until(cursor)), cursor)
+    }
+
+    return spell(start, cursor)
+  }
+
   var days = first.ordinal()
   if fields.last_day is some(day) {
     last = Day.of(fields.year, fields.month, day) else return spell(start, cursor)
@@ -92,15 +123,15 @@ fn eat_year_first(edit cursor: Cursor, region: Region) -> Fields? {
 }
 
 // Reads "3/4/2024", "3/4/24" and, where the context calls for a date, "3/4".
-fn eat_numeric(edit cursor: Cursor, region: Region) -> Fields? {
+fn eat_numeric(edit cursor: Cursor, region: Region, is_in_run: Bool) -> Fields? {
   start = copy cursor
   first = try cursor.eat_int(1, 2)
   separator = cursor.peek().text
   if not cursor.eat_any(["/", "-", "."]) { return none }
   second = try cursor.eat_int(1, 2)
   year = cursor.attempt((edit next) => eat_numeric_year(edit next, separator)) else :unstated
-  if year is :unstated and not (separator == "/" and is_short_date(start, first, second)) {
-    return none
+  if year is :unstated {
+    if separator != "/" or not (is_in_run or is_short_date(start, first, second)) { return none }
   }
 
   match region.date_order {
@@ -122,8 +153,7 @@ fn is_short_date(start: Cursor, first: Int, second: Int) -> Bool {
   if start.peek().text.starts_with("0") and start.peek().text.size == 2 { return true }
   if start.peek(2).text.starts_with("0") and start.peek(2).text.size == 2 { return true }
 
-  after = context.next(start.moved(3))
-  if is_one_of(after.text, "of cup cups inch mile teaspoon tablespoon pound") { return false }
+  if is_before_measure(start.moved(3)) { return false }
 
   before = context.word_before(start)
   if weekday_named(before) is not none { return true }
@@ -134,4 +164,8 @@ fn is_short_date(start: Cursor, first: Int, second: Int) -> Bool {
   // "By 1/2" is usually an amount, and "by 6/15" a deadline.
   is_common_fraction = first < second and second is 2 | 3 | 4 | 5 | 8 | 10 | 16
   is_one_of(before, "by from before after through") and not is_common_fraction and first <= 31
+}
+
+fn is_before_measure(end: Cursor) -> Bool {
+  is_one_of(context.next(end).text, "of cup cups inch mile teaspoon tablespoon pound")
 }

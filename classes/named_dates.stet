@@ -164,12 +164,9 @@ fn eat_later_year(edit cursor: Cursor, month: Int) -> Year? {
   :full(try years.eat_year(edit cursor))
 }
 
-// Reads what joins two days in a range or a list.
+// Reads what joins two days without a comma.
 fn eat_link(edit cursor: Cursor) -> Bool {
-  _ = cursor.eat_gap()
-  is_link = cursor.eat_dash() or cursor.eat_any(["to", "through", "until", "and", "or", "&"])
-  _ = cursor.eat_gap()
-  is_link
+  runs.eat_link(edit cursor) is some(:dash | :bullet | :range | :conjunction)
 }
 
 // Reads "March 2024" and "Mar. 2024".
@@ -201,7 +198,7 @@ pub fn read_weekday(start: Cursor, region: Region) -> Reading? {
   _ = end.eat(".")
   var date = copy end
   _ = date.eat(",")
-  if date.eat_gap() and read(date, region) is not none {
+  if date.eat_gap() and read_one(date, region, is_in_run: false) is not none {
     Reading(:abbreviation, weekday, end)
   } else {
     none

@@ -1,0 +1,79 @@
+// Finds runs, which are items joined as in "3/4 to 3/8" or "5, 6 and 7".
+
+import ./context { is_one_of }
+import ./cursor { Cursor }
+
+pub type Link =
+  | dash
+  | bullet       // A hyphen that starts a line, which is likelier to begin an entry in a list.
+  | range        // "to", "through" or "until".
+  | conjunction  // "and", "or" or "&".
+  | comma
+  | comma_and_conjunction
+
+// Reads what may join two items, with the gaps around it.
+pub fn eat_link(edit cursor: Cursor) -> Link? {
+  has_comma = cursor.eat(",")
+  starts_line = cursor.peek().text.has('\n')
+  _ = cursor.eat_gap()
+
+  link: Link = if cursor.eat("&") or eat_word(edit cursor, "and or") {
+    if has_comma { :comma_and_conjunction } else { :conjunction }
+  } else if has_comma {
+    :comma
+  } else if eat_word(edit cursor, "to through until") {
+    :range
+  } else if starts_line and cursor.peek(1).shape is :gap and cursor.eat("-") {
+    :bullet
+  } else if cursor.eat_dash() {
+    :dash
+  } else {
+    return none
+  }
+
+  _ = cursor.eat_gap()
+  link
+}
+
+fn eat_word(edit cursor: Cursor, words: Str) -> Bool {
+  word = cursor.peek().text
+  is_alone = not cursor.peek(-1).is_alphanumeric() and cursor.peek(1).shape is :gap
+  is_alone and is_one_of(word, words) and cursor.eat(word)
+}
+
+// An item after a run's first. `start` is past its link.
+pub data Item { link: Link, start: Cursor, end: Cursor }
+
+// Returns the other items of the longest run whose first item ends at `first_end`. `eat_item` reads
+// an item, given the link before it, and `may_be_last` judges one by what follows it.
+pub fn rest(
+  first_end: Cursor,
+  eat_item: fn(edit Cursor, Link) -> Bool,
+  may_be_last: fn(Item) -> Bool,
+) -> List<Item> {
+  var cursor = copy first_end, items = List<Item>(), run_size = 0, awaits_conjunction = false
+  while eat_link(edit cursor) is some(link) and link is not :bullet {
+    start = copy cursor
+    if not eat_item(edit cursor, link) { break }
+
+    match link {
+      :comma => awaits_conjunction = true
+      :conjunction => awaits_conjunction = false
+      :comma_and_conjunction => {
+        // "On 3/4, and 1/2 the class left" has two clauses, and no list.
+        if items.is_empty() and context.next(cursor).shape is :letters { break }
+        awaits_conjunction = false
+      }
+      :dash | :bullet | :range => {}
+    }
+
+    item = Item { link, start, end: cursor }
+    items.push(item)
+    if not awaits_conjunction and cursor.is_at_break() and may_be_last(item) {
+      run_size = items.size
+    }
+  }
+
+  items.truncate(run_size)
+  items
+}
