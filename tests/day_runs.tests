@@ -1,0 +1,92 @@
+import ./helpers { classes, uk, us }
+
+test "days after a month share it, and its year" {
+  expect us("June 5 and 6") == "June fifth and sixth"
+  expect us("June 5 – 7") == "June fifth to seventh"
+  expect us("The fair is on June 10, 11 and 12, 2024.")
+    == "The fair is on June tenth, eleventh and twelfth, twenty twenty-four."
+  expect us("Jun. 5-7 & 10-12 '24") == "June fifth to seventh and tenth to twelfth, twenty-four"
+  expect us("June 5th, 6th, 7th 2024") == "June fifth, sixth, seventh, twenty twenty-four"
+  expect us("2024 June 5&6") == "June fifth and sixth, twenty twenty-four"
+  expect us("May 30 and 31 - June 2") == "May thirtieth and thirty-first to June second"
+}
+
+test "days before a month share it, and its year" {
+  expect us("from 5 to 7 June") == "from the fifth to the seventh of June"
+  expect uk("the 5th, 6th, 7th of may") == "the fifth, the sixth, the seventh of May"
+  expect uk("28 May, 10 and 11 June")
+    == "the twenty-eighth of May, the tenth and the eleventh of June"
+  expect uk("1, 2, or 3 Feb 2024")
+    == "the first, the second, or the third of February, twenty twenty-four"
+}
+
+test "one impossible day has the whole run spelled" {
+  expect us("April 29th, 30th and 31st") == "April two nine T H, three zero T H and three one S T"
+  expect us("27, 28 and 29 February 2023")
+    == "two seven, two eight and two nine February two zero two three"
+  expect us("Feb 28&30") == "Feb two eight and three zero"
+  expect us("29 to 31 April and 2 May") == "two nine to three one April and the second of May"
+
+  text = each(
+    "April 29th, 31st",
+    "April 30th and 31st may be wet",
+    "April 30th and 31st anniversaries",
+    "April 30th and the 31st",
+    "April 30th, 29th and 31st",
+    "April the 29th, 30th and 31st",
+    "February 27, 28 and 29 in 2023",
+    "February 28th and 29th of 2023",
+    "2023 Feb 28th and 29th",
+    "29th and 30th of February",
+    "29th and the 30th of February",
+  )
+
+  expect classes(text) == [:spelled]
+}
+
+test "a bare number after the month is a day before punctuation, the end or a small word" {
+  after =
+    each("", ".", "?", ")", " in town", " were hot", " will be hot", " of this year", "\n\nNext")
+  expect us("June 5 and 6{after}") == "June fifth and sixth{after}"
+  expect us("In June 5 and 6 were hot") == "In June fifth and sixth were hot"
+}
+
+test "any other number after the month keeps its own reading" {
+  expect us("Feb 28 and 30 others") == "February twenty-eighth and thirty others"
+
+  other = each(
+    "6 people",
+    "6%",
+    "6 °C",
+    "6 €",
+    "6 a.m.",
+    "6:30",
+    "6.5",
+    "6 1/2",
+    "6-8 pm",
+    "6-year-olds",
+    "6 July",
+    "6 of July",
+    "6th of July",
+    "6th Avenue",
+    "4",
+    "5",
+    "32",
+  )
+  link = each("and", "to")
+  expect us("June 5 {link} {other}") == "June fifth {link} {us(other)}"
+}
+
+test "numbers that aren't a run of days keep their readings" {
+  expect us("June 5, 6 in all") == "June fifth, six in all"
+  expect us("On June 5, 10 or 12 people came") == "On June fifth, ten or twelve people came"
+  expect us("On June 5, and 12 were hurt") == "On June fifth, and twelve were hurt"
+  expect us("In May 20 to 30 people came") == "In May twenty to thirty people came"
+  expect us("5 or 6 may go") == "five or six may go"
+  expect us("28 to 3 June") == "twenty-eight to the third of June"
+  expect us("3 Mar 24 to 28 Mar 24")
+    == "the third of March, twenty-four to the twenty-eighth of March, twenty-four"
+  expect us("Rooms 11 and 12 March 3rd and 4").starts_with("Rooms eleven and twelve March third")
+  expect us("Feb 2nd, the 30th anniversary") == "February second, the thirtieth anniversary"
+  expect us("June the 5th and the 6th") == "June the fifth and the sixth"
+}
