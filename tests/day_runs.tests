@@ -1,4 +1,6 @@
-import ./helpers { classes, uk, us }
+import aloud { Reader }
+import random
+import ./helpers { classes, draw_links, exists, is_dash, months, ordinals, pick, uk, us }
 
 test "days after a month share it, and its year" {
   expect us("June 5 and 6") == "June fifth and sixth"
@@ -89,4 +91,86 @@ test "numbers that aren't a run of days keep their readings" {
   expect us("Rooms 11 and 12 March 3rd and 4").starts_with("Rooms eleven and twelve March third")
   expect us("Feb 2nd, the 30th anniversary") == "February second, the thirtieth anniversary"
   expect us("June the 5th and the 6th") == "June the fifth and the sixth"
+}
+
+fn with_suffix(day: Int) -> Text { "{day}{ordinals[day - 1].last_bytes(2)}" }
+
+// Draws two or more rising days, often from the end of a month.
+fn draw_days(edit rng: random.Rng) -> List<Int> {
+  var all = List.filled_by(if rng.below(2) == 0 { 7 } else { 31 }, i => 31 - i)
+  rng.shuffle(edit all)
+  all[..2 + rng.below(4)].sorted()
+}
+
+fn joining_words(text: Str) -> List<Text> {
+  text.words()
+    .map(word => copy word)
+    .filter(word => word is "to" | "To" | "through" | "until" | "and" | "AND" | "or")
+}
+
+test "any run of days is said as dates with its links kept, or else is spelled whole" (seed: u64) {
+  (is_day_first, has_suffixes) = (each(false, true), each(false, true))
+  reader = Reader.new()
+  var rng = random.new(seed)
+  for _ in 0..50 {
+    (month, days) = (1 + rng.below(12), draw_days(edit rng))
+    var written = "", spoken = ""
+    for i, link in draw_links(edit rng, days.size) {
+      written.add(link + if has_suffixes { with_suffix(days[i]) } else { "{days[i]}" })
+      spoken.add(if is_dash(link) { " to " } else { link.replace("&", "and") })
+      spoken.add("{if is_day_first { "the " } else { "" }}{ordinals[days[i] - 1]}")
+    }
+
+    name = months[month - 1]
+    written = if is_day_first { "{written} {name}" } else { "{name} {written}" }
+    spoken = if is_day_first { "{spoken} of {name}" } else { "{name} {spoken}" }
+
+    year = 2023 + rng.below(2)
+    if year == 2023 {
+      written.add(pick(edit rng, [" 2023", ", 2023"]))
+      spoken.add(", twenty twenty-three")
+    }
+
+    ending = pick(edit rng, ["", ".", " at noon", "; they say"])
+    speech = reader.read("on {written}{ending}")
+    if days.all(day => exists(year, month, day)) {
+      expect speech.text == "on {spoken}{ending}"
+    } else {
+      run = speech.phrases[1]
+      expect run.kind is :spelled and run.source.end - run.source.start == written.size
+      expect joining_words(speech.words(run)) == joining_words(written.replace("&", "and"))
+    }
+  }
+}
+
+test "no impossible day is heard, wherever it stands in a run" {
+  reader = Reader.new()
+  link = each(
+    "-",
+    " – ",
+    " to ",
+    " through ",
+    " until ",
+    " and ",
+    " or ",
+    " & ",
+    ", ",
+    ", and ",
+    " and the ",
+  )
+  for month, name in months {
+    for day in 29..=31 {
+      if exists(2023, month + 1, day) { continue }
+      for days in [[27, 28, day], [28, day, 31], [day, 30, 31]] {
+        run = days.map(with_suffix).join(link)
+        var texts: List<Text> = ["{name} {run}, 2023"]
+
+        // Before a month, a day that doesn't rise may be in an earlier month.
+        if days[0] < days[1] < days[2] { texts.push("the {run} of {name} 2023") }
+        for text in texts {
+          expect not reader.read(text).text.contains(ordinals[day - 1])
+        }
+      }
+    }
+  }
 }
