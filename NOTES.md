@@ -1,7 +1,8 @@
 # Notes
 
 ## Open questions about the spec
-None.
+- **Is the 31st in "31st and 30th of April" a day of April?** Here it isn't, and it's read as a plain ordinal. The days don't rise, and "31st and 1st of April" starts in March.
+- **Is the 32nd in "May 30th and 32nd" a day?** Here it isn't, since no day of a run is above 31. It's read as a plain ordinal.
 
 ## Rules that must always hold
 1. My synthesizer is never handed a digit, in any script.
@@ -22,6 +23,8 @@ None.
 - The words that join a run may be in either case. A dash is a hyphen or an en dash, but not a hyphen that starts a line as a bullet does.
 - A comma may come before a list's "and". With only two items, that joins them only if no word follows the second, since "On 3/4, and 1/2 the class left" has two clauses.
 - Each short date in a run is a phrase of its own, except that real dates with a dash between them are one.
+- A run of days with a named month is one phrase. Before the month, each day has its own "the".
+- A day after the month that doesn't rise, or that has a "the", isn't one of the run. It still has the run spelled if it's impossible, as in "April 30th and the 31st".
 - An abbreviation such as "24/7" stays one in a run.
 - A number from 1500 to 2199 with no comma is a year unless a plural noun follows. Words such as "in" and "BC" make more numbers years.
 - A bare run of digits is read one by one if it has a leading zero, or has eight or more digits and doesn't end in 000. So is any number of more than 36 digits.

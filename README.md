@@ -35,6 +35,7 @@ To try it on your own text, build the demo with `stet build demo/main.stet -o tm
 | `on 3/4` | on March fourth |
 | `on 12/24 and 1/1` | on December twenty-fourth and January first |
 | `3 Mar. 2024` | the third of March, twenty twenty-four |
+| `June 5 and 6` | June fifth and sixth |
 | `Feb 30` | Feb three zero |
 | `in 1984` | in nineteen eighty-four |
 | `1984 people` | one thousand nine hundred eighty-four people |
@@ -55,6 +56,11 @@ Items are a *run* when they're joined by a dash, "to", "through", "until", "and"
 - `on 3/4 and 1/2 the class left` has two dates.
 - `From 3/4 to 3/8` has two fractions, and `from 12/24 to 12/26 of this year` ends in one.
 - A date with a year or a named month doesn't start such a run, so `12/24/2024 to 12/26` ends in a fraction too.
+
+**Days that share a month.** A run of rising numbers, none above 31, just after or just before a named month, is that month's days, and shares any year. Days written like "30th" need only commas between them. After the month, a bare number is a day only before punctuation, the end or a small word such as "in" or "were", and one like "30th" is a day unless a name or its own month follows. If any day is impossible, the whole run is spelled. The limits:
+- `On June 5 and 6 were hurt` and `Gate 3 and 5 June` have two days each.
+- `the June 5 and 6 meetings` and `June 5, 6, 7` have one, and so does `June 5, 6 and July 7` in June.
+- `April 30th and 31st John came` and `31st and 30th of April` have "thirty-first" as a plain ordinal.
 
 ## Calls
 | Call | What it does |
@@ -90,7 +96,7 @@ The calendar check is proved to accept exactly the days that exist, leap years i
 ## What's only tested
 - Ordinary words and punctuation are unchanged, only white space lies outside the source spans, the spoken spans are right, and `read` returns without a panic. These are tried on generated text.
 - In nine formats, every month and day of four years is read as a date exactly when it exists.
-- In generated runs of short dates, real days are said as dates, impossible ones are spelled, and the joining words are kept.
+- In generated runs of short dates and of days that share a month, real days are said as dates, impossible ones are spelled, and the joining words are kept.
 - The words for a number of up to 36 digits add up to that number.
 - A token that fits no class is read character by character.
 - Which class a token gets, and its wording, are tested by examples.

@@ -1,10 +1,9 @@
 // Abbreviations, whose neighbors decide among their meanings.
 
 import ./reading { Reading }
-import ../text/context { is_one_of }
+import ../text/context { is_name, is_one_of }
 import ../text/cursor { Cursor }
 import ../text/glossary { Glossary }
-import ../text/pieces { Piece }
 import ../words/abbreviations { Abbreviation, Place }
 
 pub fn read(start: Cursor, known: Glossary<Abbreviation>) -> Reading? {
@@ -40,10 +39,6 @@ fn fits(place: Place, start: Cursor, end: Cursor) -> Bool {
     :before_name => has_name_after
     :after_name => follows_name(start) and (not has_name_after or is_in_address(start))
   }
-}
-
-fn is_name(piece: Piece) -> Bool {
-  piece.is_capitalized() and not context.is_function_word(piece.text)
 }
 
 // Whether the next word is like the "A." in "Dr. A. Smith".

@@ -1,13 +1,14 @@
 // Dates. What has the shape of a date but isn't on the calendar is claimed here too, and spelled,
 // so that no other class can make it sound like one.
 
-part named_dates, short_date_runs
+part day_runs, named_dates, short_date_runs
 
 import ./abbreviations
 import ./measurements
 import ./plain
 import ./reading { Reading }
 import ./settings { Settings }
+import ./times
 import ./years
 import ../region { DateOrder, Region }
 import ../text/context { is_one_of }
@@ -17,9 +18,21 @@ import ../words/calendar { Day, Month, Year }
 import ../words/characters
 import ../words/numbers
 
-// A date as it's written, which may be impossible. `order` is the order to say it in, and
-// `last_day` is the 5 in "March 3-5".
-data Fields { year: Year, month: Int, day: Int, order: DateOrder, last_day: Int? = none }
+// A date as it's written, which may be impossible. `order` is the order to say it in.
+data Fields { year: Year, month: Int, days: Days, order: DateOrder }
+
+// `last` is the 5 in "March 3-5", and `further` has the rest of a run. `has_suffix` is whether the
+// first is written like "3rd".
+data Days {
+  first: Int,
+  last: Int? = none,
+  further: List<FurtherDay> = [],
+  has_suffix: Bool = false,
+}
+
+fn Days.after_first(self) -> List<FurtherDay> {
+  if @last is some(day) { [FurtherDay { link: " to ", day }] + @further } else { @further }
+}
 
 // Reads a date, or real dates with dashes between them, which are one phrase with "to" for each.
 pub fn read(start: Cursor, region: Region, run: Run) -> Reading? {
@@ -45,7 +58,11 @@ fn read_one(start: Cursor, region: Region, is_in_run: Bool) -> Reading? {
     else cursor.attempt((edit next) => eat_numeric(edit next, region, is_in_run))
     else eat_named(edit cursor))
 
-  first = Day.of(fields.year, fields.month, fields.day) else {
+  if fields.year is :unstated and impossible_sequel(fields, cursor) is some(end) {
+    return spell(start, start.at(end))
+  }
+
+  first = Day.of(fields.year, fields.month, fields.days.first) else {
     // In "2/30-3/1" the token goes on into the next date, which may be real.
     if is_in_run {
       return Reading(:spelled, characters.spell(start.text_until(cursor)), cursor)
@@ -55,13 +72,9 @@ fn read_one(start: Cursor, region: Region, is_in_run: Bool) -> Reading? {
   }
 
   var days = first.ordinal()
-  if fields.last_day is some(day) {
-    last = Day.of(fields.year, fields.month, day) else return spell(start, cursor)
-    days.add(" to {if fields.order is :day_first { "the " } else { "" }}{last.ordinal()}")
-  }
-
-  if fields.year is :unstated and impossible_sequel(fields, cursor) is some(end) {
-    return spell(start, start.at(end))
+  for further in fields.days.after_first() {
+    day = Day.of(fields.year, fields.month, further.day) else return spell(start, cursor)
+    days.add("{further.link}{if fields.order is :day_first { "the " } else { "" }}{day.ordinal()}")
   }
 
   // "March the 3rd" and "3rd day of March" keep their words, and need only their ordinals read.
@@ -75,13 +88,22 @@ fn read_one(start: Cursor, region: Region, is_in_run: Bool) -> Reading? {
   Reading(:date, day_and_month + first.year_ending(region), cursor)
 }
 
-// The words after a date can make it impossible, as in "February 28 to 30" or "February 29 in
-// 2023". If they do, this returns the index at which they end.
+// The words after a date can make it impossible, as in "February 29 in 2023", or add an impossible
+// day that's no part of its run, as in "April 30th and the 31st". If they do, this returns the
+// index at which they end.
 fn impossible_sequel(fields: Fields, date_end: Cursor) -> Size? {
-  var cursor = copy date_end, days: List<Int> = [fields.day]
-  if fields.last_day is some(day) { days.push(day) }
+  var cursor = copy date_end, days: List<Int> = [fields.days.first]
+  if fields.days.last is some(day) { days.push(day) }
+  further = fields.days.further.map(other => other.day)
+
+  // What's impossible by the time that its month is named is spelled whatever follows it.
+  is_impossible = days.any(day => Day.of(:unstated, fields.month, day) is none)
+    or (fields.order is :day_first
+      and further.any(day => Day.of(:unstated, fields.month, day) is none))
+  if is_impossible { days.clear() } else { days.extend(further) }
+
   while fields.order is :month_first
-      and cursor.attempt((edit next) => eat_further_day(edit next)) is some(day) {
+      and cursor.attempt((edit next) => eat_stray_day(edit next)) is some(day) {
     days.push(day)
   }
 
@@ -95,9 +117,13 @@ fn has_article(start: Cursor) -> Bool {
 
 // Reads each token up to `end` with no class, which spells those that have digits.
 fn spell(start: Cursor, end: Cursor) -> Reading {
-  var cursor = copy start, spelled = ""
+  var cursor = copy start, spelled = "", was_spoken = false
   while cursor.index < end.index {
     token = plain.read(cursor)
+
+    // Without this space, "28&30" would be "two eightandthree zero".
+    if was_spoken and token.kind is not :punctuation { spelled.push(' ') }
+    was_spoken = token.kind is not :punctuation
     spelled.add(token.words)
     cursor = cursor.at(token.end)
   }
@@ -117,9 +143,9 @@ fn eat_year_first(edit cursor: Cursor, region: Region) -> Fields? {
   }
 
   if not cursor.eat(separator) { return none }
-  day = try cursor.eat_int(1, 2)
-  _ = eat_ordinal_suffix(edit cursor)
-  Fields { year: :full(year), month, day, order: region.date_order }
+  var days = try eat_days(edit cursor, allows_range: false)
+  if separator == " " { eat_run_after_month(edit cursor, edit days) }
+  Fields { year: :full(year), month, days, order: region.date_order }
 }
 
 // Reads "3/4/2024", "3/4/24" and, where the context calls for a date, "3/4".
@@ -135,8 +161,8 @@ fn eat_numeric(edit cursor: Cursor, region: Region, is_in_run: Bool) -> Fields? 
   }
 
   match region.date_order {
-    :month_first => Fields { year, month: first, day: second, order: :month_first }
-    :day_first => Fields { year, month: second, day: first, order: :day_first }
+    :month_first => Fields { year, month: first, days: Days { first: second }, order: :month_first }
+    :day_first => Fields { year, month: second, days: Days { first }, order: :day_first }
   }
 }
 

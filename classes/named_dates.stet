@@ -6,58 +6,63 @@ fn eat_named(edit cursor: Cursor) -> Fields? {
   cursor.attempt((edit next) => eat_month_first(edit next)) else eat_day_first(edit cursor)
 }
 
-// Reads "March 3", "Mar. 3rd, 2024", "March the 3rd" and "March 3-5".
+// Reads "March 3", "Mar. 3rd, 2024", "March the 3rd", "March 3-5" and "March 3 and 5".
 fn eat_month_first(edit cursor: Cursor) -> Fields? {
   start = copy cursor
   month = try eat_month(edit cursor)
   separator = try eat_separator(edit cursor)
   if cursor.eat_any_case("the") and not cursor.eat_gap() { return none }
-  days = try eat_days(edit cursor, allows_range: separator == " ")
+  var days = try eat_days(edit cursor, allows_range: separator == " ")
+  if separator == " " { eat_run_after_month(edit cursor, edit days) }
   year = eat_year_after(edit cursor, separator)
 
   if year is :unstated and not days.has_suffix {
     // "In May 20 people came" counts people.
-    is_count =
-      is_one_of(context.previous(start).text, "in") and context.next(cursor).is_lower_case()
+    is_count = days.further.is_empty()
+      and is_one_of(context.previous(start).text, "in")
+      and context.next(cursor).is_lower_case()
     if is_count or not is_likely_date(start.peek().text, days, cursor) { return none }
   }
 
-  Fields { year, month, day: days.first, last_day: days.last, order: :month_first }
+  Fields { year, month, days, order: :month_first }
 }
 
-// Reads "3 March", "3rd of March 2024", "3-Mar-24" and "3-5 March".
+// Reads "3 March", "3rd of March 2024", "3-Mar-24", "3-5 March" and "3 and 5 March".
 fn eat_day_first(edit cursor: Cursor) -> Fields? {
-  days = try eat_days(edit cursor, allows_range: true)
+  days = try eat_run_before_month(edit cursor)
+  has_suffix = if days.further.is_empty() { days.has_suffix } else { runs.is_after_ordinal(cursor) }
   separator = try eat_separator(edit cursor)
-  if days.has_suffix and cursor.eat_any_case("day") and not cursor.eat_gap() { return none }
+  if has_suffix and cursor.eat_any_case("day") and not cursor.eat_gap() { return none }
   has_of = cursor.eat_any_case("of")
   if has_of and not cursor.eat_gap() { return none }
 
   // In "Room 12 March 3rd", the month belongs with the day after it.
   var rest = copy cursor
   if eat_month_first(edit rest) is some(other) {
-    if other.year is not :unstated or rest.peek(-1).shape is :letters { return none }
+    has_ordinal = other.days.has_suffix or runs.is_after_ordinal(rest)
+    is_list = other.days.further.size > 1
+    if other.year is not :unstated or has_ordinal or is_list { return none }
   }
 
   month_word = cursor.peek().text
   month = try eat_month(edit cursor)
   year = eat_year_after(edit cursor, separator)
-  if year is :unstated and not (has_of and days.has_suffix) {
+  if year is :unstated and not (has_of and has_suffix) {
     if not is_likely_date(month_word, days, cursor) { return none }
   }
 
-  Fields { year, month, day: days.first, last_day: days.last, order: :day_first }
+  Fields { year, month, days, order: :day_first }
 }
 
 // Judges a month and a number that have nothing else to mark them as a date, as in "3 may go".
 fn is_likely_date(month_word: Str, days: Days, end: Cursor) -> Bool {
-  month_word is not "may" | "march" | "mar"
+  not is_ordinary_word(month_word)
     and (days.has_suffix or 1 <= days.first <= 31)
     and end.is_at_break()
     and end.peek().text != "%"
 }
 
-data Days { first: Int, last: Int?, has_suffix: Bool }
+fn is_ordinary_word(month_word: Str) -> Bool { month_word is "may" | "march" | "mar" }
 
 fn eat_days(edit cursor: Cursor, allows_range: Bool) -> Days? {
   first = try cursor.eat_int(1, 2)
@@ -103,6 +108,7 @@ fn eat_month(edit cursor: Cursor) -> Int? {
 
 // Reads the year that may follow a day and a month, which have `separator` between them.
 fn eat_year_after(edit cursor: Cursor, separator: Str) -> Year {
+  has_comma = cursor.peek().text == ","
   cursor.attempt((edit next) => {
     // The 30 in "30 January-30 March" isn't a year.
     is_joined = if separator is "-" | "/" {
@@ -111,6 +117,8 @@ fn eat_year_after(edit cursor: Cursor, separator: Str) -> Year {
       next.eat(".") or eat_comma_or_gap(edit next)
     }
 
+    // Nor is the 10 in "28 May, 10 and 11 June".
+    if has_comma and starts_run_before_month(next) { return none }
     if is_joined { eat_written_year(edit next) } else { none }
   }) else :unstated
 }
@@ -135,24 +143,25 @@ fn stands_alone(end: Cursor) -> Bool {
   end.is_at_break() and (after.shape is not :letters or context.is_function_word(after.text))
 }
 
-// Reads the "and 30th" of "February 29th and 30th".
-fn eat_further_day(edit cursor: Cursor) -> Int? {
-  if not eat_link(edit cursor) { return none }
-  day = try cursor.eat_int(1, 2)
-  _ = eat_ordinal_suffix(edit cursor)
+// Reads a day that a listener would take for the month's, though it doesn't rise or has a "the", as
+// in "February 29th and the 30th".
+fn eat_stray_day(edit cursor: Cursor) -> Int? {
+  follows_ordinal = runs.is_after_ordinal(cursor)
+  link = try runs.eat_link(edit cursor)
+  day = try eat_day(edit cursor, allows_article: true)
+  if link.has_comma() and not (follows_ordinal and runs.is_after_ordinal(cursor)) { return none }
 
   // In "February 28 to 30th of March", the day has a month of its own.
-  if 1 <= day <= 31 and stands_alone(cursor) and context.next(cursor).text != "of" {
-    day
-  } else {
-    none
-  }
+  if context.next(cursor).text == "of" or is_before_month(cursor) { return none }
+  if day >= 1 and cursor.is_at_break() and is_before_pause(cursor) { day } else { none }
 }
 
 // Reads the year that follows a date in "in 2023", "(2023)" or "to March 1, 2023".
 fn eat_later_year(edit cursor: Cursor, month: Int) -> Year? {
-  range_end =
-    cursor.attempt((edit next) => if eat_link(edit next) { eat_named(edit next) } else { none })
+  range_end = cursor.attempt((edit next) => {
+    link = try runs.eat_link(edit next)
+    if link.has_comma() { none } else { eat_named(edit next) }
+  })
 
   // A range that ends in an earlier month began the year before.
   if range_end is some(last) {
@@ -162,11 +171,6 @@ fn eat_later_year(edit cursor: Cursor, month: Int) -> Year? {
   if not eat_comma_or_gap(edit cursor) { return none }
   if cursor.eat_any(["in", "of"]) { _ = cursor.eat_gap() } else { _ = cursor.eat("(") }
   :full(try years.eat_year(edit cursor))
-}
-
-// Reads what joins two days without a comma.
-fn eat_link(edit cursor: Cursor) -> Bool {
-  runs.eat_link(edit cursor) is some(:dash | :bullet | :range | :conjunction)
 }
 
 // Reads "March 2024" and "Mar. 2024".

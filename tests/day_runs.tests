@@ -10,6 +10,8 @@ test "days after a month share it, and its year" {
   expect us("Jun. 5-7 & 10-12 '24") == "June fifth to seventh and tenth to twelfth, twenty-four"
   expect us("June 5th, 6th, 7th 2024") == "June fifth, sixth, seventh, twenty twenty-four"
   expect us("2024 June 5&6") == "June fifth and sixth, twenty twenty-four"
+  expect us("Room 12 June 10, 11 and 12") == "Room twelve June tenth, eleventh and twelfth"
+  expect us("May 28 and 30-June 2") == "May twenty-eighth and thirtieth to June second"
   expect us("May 30 and 31 - June 2") == "May thirtieth and thirty-first to June second"
 }
 
@@ -35,6 +37,8 @@ test "one impossible day has the whole run spelled" {
     "April 30th and 31st anniversaries",
     "April 30th and the 31st",
     "April 30th, 29th and 31st",
+    "February 30th and the 31st",
+    "February 28th to 30th in 2023",
     "April the 29th, 30th and 31st",
     "February 27, 28 and 29 in 2023",
     "February 28th and 29th of 2023",

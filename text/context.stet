@@ -38,6 +38,8 @@ pub fn is_function_word(word: Str) -> Bool {
     """)
 }
 
+pub fn is_name(piece: Piece) -> Bool { piece.is_capitalized() and not is_function_word(piece.text) }
+
 pub fn is_plural_noun(piece: Piece) -> Bool {
   if not piece.is_lower_case() or is_function_word(piece.text) { return false }
   is_one_of(piece.text, "people men women children feet")

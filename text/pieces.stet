@@ -25,6 +25,13 @@ pub fn Piece.is_capitalized(self) -> Bool {
 
 pub fn Piece.is_lower_case(self) -> Bool { @shape is :letters and not @is_capitalized() }
 
+// Unicode counts "%", the slash and the primes as punctuation, but they belong with an amount.
+pub fn Piece.is_punctuation(self) -> Bool {
+  first_char(@text) is some(c)
+    and unicode.category(c).label.starts_with("P")
+    and c is not '%' | '‰' | '/' | '′' | '\u{2033}'
+}
+
 pub fn split(source: Str) -> List<Piece> {
   claim every i, piece in result {
     piece.start < source.size and every j in 0..i { result[j].start < piece.start }

@@ -11,6 +11,8 @@ pub type Link =
   | comma
   | comma_and_conjunction
 
+pub fn Link.has_comma(self) -> Bool { self is :comma | :comma_and_conjunction }
+
 // Reads what may join two items, with the gaps around it.
 pub fn eat_link(edit cursor: Cursor) -> Link? {
   has_comma = cursor.eat(",")
@@ -41,8 +43,19 @@ fn eat_word(edit cursor: Cursor, words: Str) -> Bool {
   is_alone and is_one_of(word, words) and cursor.eat(word)
 }
 
+// What's said for a link: "to" for a dash, "and" for "&", and otherwise what was written.
+fn Link.words(self, written: Str) -> Text {
+  if self is :dash { return " to " }
+  (before, some(after)) = written.cut('&') else return written
+  gap_before = if before is "" | "," { " " } else { "" }
+  "{before}{gap_before}and{if after.is_empty() { " " } else { after }}"
+}
+
+// Whether the item that ends here is written like "30th".
+pub fn is_after_ordinal(end: Cursor) -> Bool { end.peek(-1).shape is :letters }
+
 // An item after a run's first. `start` is past its link.
-pub data Item { link: Link, start: Cursor, end: Cursor }
+pub data Item { link_words: Text, start: Cursor, end: Cursor }
 
 // Returns the other items of the longest run whose first item ends at `first_end`. `eat_item` reads
 // an item, given the link before it, and `may_be_last` judges one by what follows it.
@@ -52,22 +65,29 @@ pub fn rest(
   may_be_last: fn(Item) -> Bool,
 ) -> List<Item> {
   var cursor = copy first_end, items = List<Item>(), run_size = 0, awaits_conjunction = false
-  while eat_link(edit cursor) is some(link) and link is not :bullet {
+  loop {
+    link_start = copy cursor
+    link = eat_link(edit cursor) else break
     start = copy cursor
-    if not eat_item(edit cursor, link) { break }
+    if link is :bullet or not eat_item(edit cursor, link) { break }
 
+    // Days such as "29th, 30th" need only commas between them.
+    joins_ordinals = is_after_ordinal(link_start) and is_after_ordinal(cursor)
     match link {
-      :comma => awaits_conjunction = true
+      :comma => if not joins_ordinals { awaits_conjunction = true }
       :conjunction => awaits_conjunction = false
       :comma_and_conjunction => {
         // "On 3/4, and 1/2 the class left" has two clauses, and no list.
-        if items.is_empty() and context.next(cursor).shape is :letters { break }
+        if items.is_empty() and not joins_ordinals and context.next(cursor).shape is :letters {
+          break
+        }
+
         awaits_conjunction = false
       }
       :dash | :bullet | :range => {}
     }
 
-    item = Item { link, start, end: cursor }
+    item = Item { link_words: link.words(link_start.text_until(start)), start, end: cursor }
     items.push(item)
     if not awaits_conjunction and cursor.is_at_break() and may_be_last(item) {
       run_size = items.size

@@ -1,0 +1,97 @@
+// Runs of days that share a named month, such as "June 10, 11 and 12" and "5 to 7 June".
+
+part of dates
+
+// A day that a run adds. `link` is what's said before it.
+data FurtherDay { link: Text, day: Int }
+
+// Reads the rest of a run whose month comes first.
+fn eat_run_after_month(edit cursor: Cursor, edit days: Days) {
+  eat_rising_days(edit cursor, edit days, allows_article: false, item => may_be_last_day(item))
+}
+
+// Reads the days that may come before a month.
+fn eat_run_before_month(edit cursor: Cursor) -> Days? {
+  var days = try eat_days(edit cursor, allows_range: true)
+  eat_rising_days(edit cursor, edit days, allows_article: true, _ => true)
+  days
+}
+
+fn eat_rising_days(
+  edit cursor: Cursor,
+  edit days: Days,
+  allows_article: Bool,
+  may_be_last: fn(runs.Item) -> Bool,
+) {
+  if days.last is some(last) and last <= days.first { return }
+  var rising = List<Int>()
+  items = runs.rest(
+    cursor,
+    (edit next, _) => {
+      day = eat_day(edit next, allows_article) else return false
+      if day <= (rising.last() else days.last else days.first) { return false }
+      rising.push(day)
+      true
+    },
+    item => may_be_last(item),
+  )
+
+  for i, item in items {
+    days.further.push(FurtherDay { link: item.link_words, day: rising[i] })
+  }
+
+  if items.last() is some(last) { cursor = cursor.at(last.end.index) }
+}
+
+// Reads "30" or "30th", or with `allows_article`, "the 30th".
+fn eat_day(edit cursor: Cursor, allows_article: Bool) -> Int? {
+  has_the = allows_article and cursor.eat_any_case("the") and cursor.eat_gap()
+  day = try cursor.eat_int(1, 2)
+  has_suffix = eat_ordinal_suffix(edit cursor)
+  if day <= 31 and (has_suffix or not has_the) { day } else { none }
+}
+
+// Whether a number after a month is one of its days, going by what follows the number.
+fn may_be_last_day(item: runs.Item) -> Bool {
+  if is_before_month(item.end) { return false }
+  if runs.is_after_ordinal(item.end) { return not context.is_name(context.next(item.end)) }
+
+  // The "a" of "6 a.m." isn't a small word.
+  is_before_pause(item.end) and times.read(item.start) is none
+}
+
+// Whether what follows a number is punctuation, the end, a small word or a year.
+fn is_before_pause(end: Cursor) -> Bool {
+  after = context.next(end)
+  match after.shape {
+    :edge | :wide_gap => true
+    :letters => context.is_function_word(after.text)
+      or is_one_of(after.text, "between during may might must shall should through till will")
+    :digits => after.text.size == 4
+    :mark => after.is_punctuation() and not is_before_compound(end)
+    :gap | :other_digits => false
+  }
+}
+
+// Whether a hyphen ties a number to a word, as in "6-year-olds", but not in "6-July 2".
+fn is_before_compound(end: Cursor) -> Bool {
+  var cursor = copy end
+  if not cursor.eat("-") or cursor.peek().shape is not :letters { return false }
+  not (eat_month(edit cursor) is not none and cursor.eat_gap() and cursor.eat_int(1, 2) is not none)
+}
+
+// Whether the day before the cursor is followed by a month of its own.
+fn is_before_month(end: Cursor) -> Bool {
+  var cursor = copy end
+  if not cursor.eat_gap() { return false }
+  if cursor.eat_any_case("day") { _ = cursor.eat_gap() }
+  has_of = cursor.eat_any_case("of") and cursor.eat_gap()
+  (has_of or not is_ordinary_word(cursor.peek().text)) and eat_month(edit cursor) is not none
+}
+
+// Whether the cursor is at the 10 of "10 and 11 June".
+fn starts_run_before_month(start: Cursor) -> Bool {
+  var cursor = copy start
+  days = eat_run_before_month(edit cursor) else return false
+  not days.further.is_empty() and is_before_month(cursor)
+}
