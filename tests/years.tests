@@ -25,3 +25,18 @@ test "decades" {
 }
 
 expect us("the year 2525") == "the year twenty-five twenty-five"
+
+test "a year may come before a plural, after the or a possessive" {
+  expect us("The 1968 riots hurt Ford's 1969 sales.")
+    == "The nineteen sixty-eight riots hurt Ford's nineteen sixty-nine sales."
+  expect us("their 1990-95 seasons") == "their nineteen ninety to ninety-five seasons"
+}
+
+test "before a plural, any other number is still an amount" {
+  expect us("It's 1750 miles, and 1984 people came.")
+    == "It's one thousand seven hundred fifty miles, and one thousand nine hundred eighty-four people came."
+  expect classes(each("the 1,968 riots", "the 1499 riots", "the 2200 riots", "the 1500 miles"))
+    == [:number]
+  expect classes("the 1500 lbs") == [:measurement]
+  expect classes("the 1500 USD") == [:money]
+}
