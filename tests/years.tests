@@ -1,3 +1,4 @@
+import aloud { Reader, Unit }
 import ./helpers { classes, uk, us }
 
 test "the neighbors tell a year from a count" {
@@ -39,4 +40,36 @@ test "before a plural, any other number is still an amount" {
     == [:number]
   expect classes("the 1500 lbs") == [:measurement]
   expect classes("the 1500 USD") == [:money]
+}
+
+const owners: List<Text> = [
+  "the", "The", "my", "your", "his", "her", "its", "Our", "their", "Ford's", "Ford’s", "IBM's",
+  "WHO's", "O'Neil's", "the Beatles'", "the U.S.'s",
+]
+
+const others: List<Text> = [
+  "It's", "That’s", "There's", "Here's", "He's", "What's", "Who's", "Let's", "IT'S", "it's",
+  "the firm's", "Ford", "about", "these", "'Ford'",
+]
+
+test "before a plural, a number sounds as it does alone exactly when it has an owner" {
+  reader = Reader.new(each(aloud.american, aloud.british))
+  for n in 1490..2210 {
+    (alone, count) = (reader.read("{n}").text, reader.read(n.with_commas()).text)
+    noun = ["riots", "people", "sales"][n % 3]
+    (owner, other) = (owners[n % owners.size], others[n % others.size])
+    expect reader.read("{owner} {n} {noun}").text.ends_with(" {alone} {noun}")
+    expect reader.read("{other} {n} {noun}").text == "{other} {count} {noun}"
+  }
+}
+
+test "with a unit or a currency in words, a number is an amount whatever its owner" {
+  var reader = Reader.new(each(aloud.american, aloud.british))
+  reader.add_unit(Unit { written: "kn", singular: "knot", plural: "knots" })
+  count = reader.read("1,750").text
+  for noun in "miles feet meters metres litres years degrees dollars euros francs cents knots".words() {
+    for owner in owners {
+      expect reader.read("{owner} 1750 {noun}").text.ends_with(" {count} {noun}")
+    }
+  }
 }
