@@ -26,7 +26,8 @@
 - A run of days with a named month is one phrase. Before the month, each day has its own "the".
 - A day after the month that doesn't rise, or that has a "the", isn't one of the run. It still has the run spelled if it's impossible, as in "April 30th and the 31st".
 - An abbreviation such as "24/7" stays one in a run.
-- A number from 1500 to 2199 with no comma is a year unless a plural noun follows. Words such as "in" and "BC" make more numbers years.
+- A number from 1500 to 2199 with no comma is a year unless a plural noun follows, and even then after "the" or a possessive. Words such as "in" and "BC" make more numbers years.
+- A name's possessive may also be like "Jones'" or "U.S.'s". A unit or a currency keeps such a number an amount even if it's written out, as in "the 1500 miles".
 - A bare run of digits is read one by one if it has a leading zero, or has eight or more digits and doesn't end in 000. So is any number of more than 36 digits.
 - Only exactly two decimals are cents, so "$3.5" is "three point five dollars".
 - "$" is just "dollars" in every region.

@@ -38,6 +38,7 @@ To try it on your own text, build the demo with `stet build demo/main.stet -o tm
 | `June 5 and 6` | June fifth and sixth |
 | `Feb 30` | Feb three zero |
 | `in 1984` | in nineteen eighty-four |
+| `the 1968 riots` | the nineteen sixty-eight riots |
 | `1984 people` | one thousand nine hundred eighty-four people |
 | `3:05 pm` | three oh five P M |
 | `9.8 m/s²` | nine point eight meters per second squared |
@@ -61,6 +62,12 @@ Items are a *run* when they're joined by a dash, "to", "through", "until", "and"
 - `On June 5 and 6 were hurt` and `Gate 3 and 5 June` have two days each.
 - `the June 5 and 6 meetings` and `June 5, 6, 7` have one, and so does `June 5, 6 and July 7` in June.
 - `April 30th and 31st John came` and `31st and 30th of April` have "thirty-first" as a plain ordinal.
+
+### Years before a plural
+A number from 1500 to 2199 with no comma is a year, even before a plural noun, after "the", "my", "your", "his", "her", "its", "our", "their" or a name's possessive such as "Ford's". With a unit or a currency that the reader knows, short or written out, it's still an amount. The limits:
+- `the 1750 soldiers` and `the 1750 acres` are read as years. Write `1,750` for a count.
+- `Ford's 1750 miles` is an amount, and so is `the 1968 minutes`.
+- `the firm's 1969 sales` is a count, as is the second number in `the 1968 and 1969 riots`.
 
 ## Calls
 | Call | What it does |

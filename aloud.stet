@@ -54,7 +54,7 @@ InvalidEntry is Shown {
 pub fn Reader.add_unit(edit self, unit: Unit) fails InvalidEntry {
   check_entry(unit.written, unit.singular)
   check_entry(unit.written, unit.plural)
-  @settings.units.add(unit.written, unit)
+  @settings.add_unit(unit)
 }
 
 // Teaches the reader an abbreviation. Where its place fits, it comes before any earlier meaning.

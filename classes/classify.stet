@@ -37,7 +37,7 @@ pub fn read(start: Cursor, settings: Settings, edit run: dates.Run) -> Reading {
   offer(edit best, start, abbreviations.read_initials(start))
   offer(edit best, start, times.read(start))
   offer(edit best, start, telephones.read(start))
-  offer(edit best, start, years.read(start, region))
+  offer(edit best, start, years.read(start, settings))
   offer(edit best, start, years.read_decade(start, region))
   offer(edit best, start, money.read(start, settings))
   offer(edit best, start, money.read_pence(start))

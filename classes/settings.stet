@@ -10,7 +10,14 @@ pub data Settings {
   units: Glossary<Unit>,
   currencies: Glossary<Currency>,
   abbreviations: Glossary<Abbreviation>,
+  measure_words: Set<Text>,  // Words that make the number before them an amount, such as "miles".
 }
+
+const known_measure_words: Set<Text> = Set.of(
+  units.plurals.map(plural => first_word(plural)) + Currency.all.flat_map(
+    currency => "{currency.plural} {currency.cents}".words().map(word => copy word)
+  )
+)
 
 pub fn Settings.new(region: Region) -> Settings {
   Settings {
@@ -18,5 +25,13 @@ pub fn Settings.new(region: Region) -> Settings {
     units: units.known(region.spelling),
     currencies: currencies.known(),
     abbreviations: abbreviations.known(),
+    measure_words: known_measure_words,
   }
 }
+
+pub fn Settings.add_unit(edit self, unit: Unit) {
+  @units.add(unit.written, unit)
+  @measure_words.add(first_word(unit.plural))
+}
+
+fn first_word(name: Str) -> Text { name.trim().cut(' ').0 }

@@ -1,6 +1,7 @@
 // Years and decades. "1984" is a year or a count, depending on the words around it.
 
 import ./reading { Reading }
+import ./settings { Settings }
 import ../region { Region }
 import ../text/context { is_one_of }
 import ../text/cursor { Cursor }
@@ -8,11 +9,12 @@ import ../words/numbers { Year }
 
 pub fn eat_year(edit cursor: Cursor) -> Year? { Year.of(try cursor.eat_int(4, 4)) }
 
-pub fn read(start: Cursor, region: Region) -> Reading? {
+pub fn read(start: Cursor, settings: Settings) -> Reading? {
+  region = settings.region
   var cursor = copy start
   year = try eat_year(edit cursor)
   last = cursor.attempt((edit next) => eat_last_year(edit next, year, region))
-  if not is_year_here(year, start, cursor) { return none }
+  if not is_year_here(year, start, cursor, settings) { return none }
   first = numbers.year(year, region)
   Reading(:year, if last is some(words) { "{first} to {words}" } else { first }, cursor)
 }
@@ -33,12 +35,21 @@ fn eat_last_year(edit cursor: Cursor, first: Year, region: Region) -> Text? {
   if short is some(n) { numbers.digit_pair(n) } else { numbers.year(last, region) }
 }
 
-fn is_year_here(year: Year, start: Cursor, end: Cursor) -> Bool {
+fn is_year_here(year: Year, start: Cursor, end: Cursor, settings: Settings) -> Bool {
   (before, after) = (context.previous(start).text, context.next(end))
   if ["AD", "BC", "BCE", "CE"].has(after.text) or before is "AD" | "year" { return true }
   if year >= 2200 { return false }
   if is_one_of(before, "in since until till during circa © copyright") { return true }
-  year >= 1500 and not context.is_plural_noun(after)
+  if year < 1500 { return false }
+
+  // "1968 riots" is a count and "the 1968 riots" has a year, but "the 1500 miles" is an amount.
+  not context.is_plural_noun(after)
+    or (follows_determiner(start) and not settings.measure_words.has(after.text))
+}
+
+fn follows_determiner(start: Cursor) -> Bool {
+  is_one_of(context.previous(start).text, "the my your his her its our their")
+    or context.follows_possessive_name(start)
 }
 
 // Reads "1990s", "'90s" and "the 90s".

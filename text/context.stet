@@ -40,6 +40,28 @@ pub fn is_function_word(word: Str) -> Bool {
 
 pub fn is_name(piece: Piece) -> Bool { piece.is_capitalized() and not is_function_word(piece.text) }
 
+// Whether the cursor comes after a word like "Ford's", "Jones'" or "U.S.'s", but not "It's".
+pub fn follows_possessive_name(cursor: Cursor) -> Bool {
+  if cursor.peek(-1).shape is not :gap { return false }
+  (last, before) = (cursor.peek(-2), cursor.peek(-3))
+  if is_apostrophe(last.text) {
+    return is_name(before) and before.text.last_bytes(1).equals_no_case_ascii("s")
+  }
+
+  if last.text == "s" and is_apostrophe(before.text) {
+    return cursor.peek(-4).text == "." and cursor.peek(-5).is_capitalized()
+  }
+
+  word = last.text.replace("’", "'")
+  (stem, some("s" | "S")) = word.cut_last('\'') else return false
+
+  // "WHO's" is an acronym's, but "WHO'S" is just in capitals.
+  is_acronym = stem == stem.upper_ascii() and word.ends_with("s")
+  last.is_capitalized() and (is_acronym or not (is_function_word(stem) or is_one_of(stem, "let")))
+}
+
+fn is_apostrophe(mark: Str) -> Bool { mark is "'" | "’" }
+
 pub fn is_plural_noun(piece: Piece) -> Bool {
   if not piece.is_lower_case() or is_function_word(piece.text) { return false }
   is_one_of(piece.text, "people men women children feet")

@@ -85,12 +85,19 @@ table Known     | forms: Str     | singular: Str = name    | plural: Str = "" {
 pub fn known(spelling: Spelling) -> Glossary<Unit> {
   var units = Glossary<Unit>.new()
   for unit in Known.all {
-    singular = respell(unit.singular, spelling)
-    plural = if unit.plural.is_empty() { "{singular}s" } else { respell(unit.plural, spelling) }
+    (singular, plural) = (respell(unit.singular, spelling), unit.plural_in(spelling))
     for written in unit.forms.split(',') { units.add(written, Unit { written, singular, plural }) }
   }
 
   units
+}
+
+// The known units as they're written out after a number, in either spelling.
+pub const plurals: List<Text> =
+  Known.all.flat_map(unit => Spelling.all.map(spelling => unit.plural_in(spelling)))
+
+fn Known.plural_in(self, spelling: Spelling) -> Text {
+  respell(if @plural.is_empty() { "{@singular}s" } else { @plural }, spelling)
 }
 
 fn respell(name: Str, spelling: Spelling) -> Text {
