@@ -32,6 +32,8 @@
 - Only exactly two decimals are cents, so "$3.5" is "three point five dollars".
 - "$" is just "dollars" in every region.
 - A unit is expanded only after a number, and its case matters.
+- A letter in an address has a space between it and its number. A hyphenated word, an initial and an abbreviation each count as one word of a street's name.
+- A letter with a period isn't a street's name where a sentence seems to start after it, as in "60 W. Drive carefully".
 - An abbreviation that starts in lower case is also found with a capital, unless it's a single letter.
 - An abbreviation's period stays as punctuation if it may end the sentence.
 - Letters that are spelled out are capitals. A web or mail address is spelled out.

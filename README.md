@@ -45,6 +45,7 @@ To try it on your own text, build the demo with `stet build demo/main.stet -o tm
 | `1 1/2 lb` | one and a half pounds |
 | `a 5 kg bag` | a five kilogram bag |
 | `St. Paul is on Elm St.` | Saint Paul is on Elm Street. |
+| `100 W. Main St.` | one hundred West Main Street. |
 | `555-0142` | five five five, zero one four two |
 | `XJ9-42` | X J nine dash four two |
 
@@ -68,6 +69,12 @@ A number from 1500 to 2199 with no comma is a year, even before a plural noun, a
 - `the 1750 soldiers` and `the 1750 acres` are read as years. Write `1,750` for a count.
 - `Ford's 1750 miles` is an amount, and so is `the 1968 minutes`.
 - `the firm's 1969 sales` is a count, as is the second number in `the 1968 and 1969 riots`.
+
+### Addresses
+A street is up to three capitalized words or an ordinal, and then Street, Avenue, Road, Boulevard or Drive, written out or from an abbreviation that's read that way. A lone capital letter between a number and a street is never a unit. N, S, E and W are North, South, East and West there. Any other letter stays, and so does one that's the street's name, as in `100 E St.` The limits:
+- `It draws 60 W. Then Main Street went dark` is taken for an address.
+- `100 W. Oak Lane`, `100 W. Broadway`, `100W Main St.` and `100 W. Martin Luther King Jr. Blvd.` still have watts.
+- So does `100 W. Oak St. Chicago`, since "St." before a name is read as "Saint" there.
 
 ## Calls
 | Call | What it does |
@@ -104,6 +111,7 @@ The calendar check is proved to accept exactly the days that exist, leap years i
 - Ordinary words and punctuation are unchanged, only white space lies outside the source spans, the spoken spans are right, and `read` returns without a panic. These are tried on generated text.
 - In nine formats, every month and day of four years is read as a date exactly when it exists.
 - In generated runs of short dates and of days that share a month, real days are said as dates, impossible ones are spelled, and the joining words are kept.
+- Every year from 1500 to 2199 is tried before a plural, and every capital letter before a range of streets.
 - The words for a number of up to 36 digits add up to that number.
 - A token that fits no class is read character by character.
 - Which class a token gets, and its wording, are tested by examples.

@@ -8,6 +8,7 @@ import ./numbers
 import ./plain
 import ./reading { Reading }
 import ./settings { Settings }
+import ./streets
 import ./telephones
 import ./times
 import ./years
@@ -35,6 +36,7 @@ pub fn read(start: Cursor, settings: Settings, edit run: dates.Run) -> Reading {
   offer(edit best, start, dates.read_numeric_month(start, region))
   offer(edit best, start, dates.read_weekday(start, region))
   offer(edit best, start, abbreviations.read_initials(start))
+  offer(edit best, start, streets.read_direction(start, settings))
   offer(edit best, start, times.read(start))
   offer(edit best, start, telephones.read(start))
   offer(edit best, start, years.read(start, settings))
@@ -42,11 +44,7 @@ pub fn read(start: Cursor, settings: Settings, edit run: dates.Run) -> Reading {
   offer(edit best, start, money.read(start, settings))
   offer(edit best, start, money.read_pence(start))
   offer(edit best, start, numbers.read_scaled(start, region))
-  offer(
-    edit best,
-    start,
-    read_one_or_range(start, cursor => measurements.read(cursor, region, settings.units)),
-  )
+  offer(edit best, start, read_one_or_range(start, cursor => measurements.read(cursor, settings)))
   offer(edit best, start, measurements.read_feet_and_inches(start, region))
   offer(edit best, start, read_one_or_range(start, cursor => numbers.read_ordinal(cursor, region)))
   offer(edit best, start, numbers.read_ratio(start, region))

@@ -2,15 +2,17 @@
 
 import ./amounts
 import ./reading { Reading }
+import ./settings { Settings }
+import ./streets
 import ../region { Region }
 import ../text/context { is_one_of }
 import ../text/cursor { Cursor }
 import ../text/glossary { Glossary }
 import ../words/units { Unit }
 
-pub fn read(start: Cursor, region: Region, units: Glossary<Unit>) -> Reading? {
+pub fn read(start: Cursor, settings: Settings) -> Reading? {
   var cursor = copy start
-  var quantity = try amounts.eat_quantity(edit cursor, region)
+  var quantity = try amounts.eat_quantity(edit cursor, settings.region)
   if cursor.attempt((edit next) => amounts.eat_scale_word(edit next)) is some(scale) {
     quantity.words.add(" {scale}")
     quantity.count = :many
@@ -18,9 +20,12 @@ pub fn read(start: Cursor, region: Region, units: Glossary<Unit>) -> Reading? {
 
   is_hyphenated = cursor.eat("-")
   if not is_hyphenated { _ = cursor.eat_gap() }
-  if is_preposition(cursor, start) { return none }
-  unit = try eat_unit(edit cursor, units)
-  rate = eat_rate(edit cursor, units)
+  if is_preposition(cursor, start) or streets.letter_role(cursor, settings) is not none {
+    return none
+  }
+
+  unit = try eat_unit(edit cursor, settings.units)
+  rate = eat_rate(edit cursor, settings.units)
   if cursor.peek(-1).shape is :letters { context.eat_inner_period(edit cursor) }
 
   name = if is_hyphenated or context.is_modifier(start, cursor) {

@@ -40,6 +40,6 @@ fn is_fraction(item: runs.Item, settings: Settings) -> Bool {
   var after = copy item.end
   _ = after.eat("-")
   is_before_measure(after)
-    or (measurements.read(item.start, settings.region, settings.units) is some(measurement)
+    or (measurements.read(item.start, settings) is some(measurement)
       and after.at(measurement.end).is_at_break())
 }
