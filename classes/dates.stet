@@ -37,6 +37,8 @@ fn Days.after_first(self) -> List<FurtherDay> {
 // Reads a date, or real dates with dashes between them, which are one phrase with "to" for each.
 pub fn read(start: Cursor, region: Region, run: Run) -> Reading? {
   var whole = try read_one(start, region, is_in_run: run.covers(start))
+
+  // `unfinished` holds the words of dates that haven't yet reached a place where a phrase may end.
   var cursor = start.at(whole.end), unfinished = ""
   while whole.kind is :date and runs.eat_link(edit cursor) == :dash {
     next = read_one(cursor, region, is_in_run: run.covers(cursor)) else break
@@ -95,12 +97,15 @@ fn impossible_sequel(fields: Fields, date_end: Cursor) -> Size? {
   var cursor = copy date_end, days: List<Int> = [fields.days.first]
   if fields.days.last is some(day) { days.push(day) }
   further = fields.days.further.map(other => other.day)
+  if fields.order is :day_first { days.extend(further) }
 
-  // What's impossible by the time that its month is named is spelled whatever follows it.
-  is_impossible = days.any(day => Day.of(:unstated, fields.month, day) is none)
-    or (fields.order is :day_first
-      and further.any(day => Day.of(:unstated, fields.month, day) is none))
-  if is_impossible { days.clear() } else { days.extend(further) }
+  // "Feb 30" and "28 to 30 Feb" are spelled anyway, so a year or a real date after them is left
+  // alone. In "Feb 28 to 30", the 30 counts among the words after the date.
+  if days.any(day => Day.of(:unstated, fields.month, day) is none) {
+    days.clear()
+  } else if fields.order is :month_first {
+    days.extend(further)
+  }
 
   while fields.order is :month_first
       and cursor.attempt((edit next) => eat_stray_day(edit next)) is some(day) {
