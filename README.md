@@ -52,7 +52,7 @@ To try it on your own text, build the demo with `stet build demo/main.stet -o tm
 It judges by a few neighboring words and doesn't parse the sentence, so it can choose the wrong reading: "Let 5 in." is taken for inches. Acronyms and Roman numerals pass through as words.
 
 ### Runs
-Items are a *run* when they're joined by a dash, "to", "through", "until", "and", "or" or "&". Commas join them too, in a list whose last item comes after "and", "or" or "&". A dash between two real dates is said "to", and the joining words are kept.
+Items are a *run* when they're joined by a dash, "to", "through", "until", "and", "or" or "&". Commas join them too, in a list whose last item comes after "and", "or" or "&". A dash between two real dates is said "to", and the joining words are kept. Two items with ", and" between them are taken for two clauses if a word follows, as in `on June 5, and 12 were hurt`.
 
 **Short dates.** If the first of a run such as `12/24 to 12/26` would be a date by itself, so are the rest, and each is checked against the calendar on its own. One that's followed by "of", "cup" or the like, or by a unit such as "lb", stays a fraction and ends the run. The limits:
 - `on 3/4 and 1/2 the class left` has two dates.
