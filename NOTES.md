@@ -1,8 +1,7 @@
 # Notes
 
 ## Open questions about the spec
-- **Is the 31st in "31st and 30th of April" a day of April?** Here it isn't, and it's read as a plain ordinal. The days don't rise, and "31st and 1st of April" starts in March.
-- **Is the 32nd in "May 30th and 32nd" a day?** Here it isn't, since no day of a run is above 31. It's read as a plain ordinal.
+None.
 
 ## Rules that must always hold
 1. My synthesizer is never handed a digit, in any script.
@@ -25,6 +24,7 @@
 - Each short date in a run is a phrase of its own, except that real dates with a dash between them are one.
 - A run of days with a named month is one phrase. Before the month, each day has its own "the".
 - A day after the month that doesn't rise, or that has a "the", isn't one of the run. It still has the run spelled if it's impossible, as in "April 30th and the 31st".
+- "31st and 30th of April" (not rising) and "May 30th and 32nd" (above 31) aren't runs of days. The 31st and the 32nd are plain ordinals there.
 - An abbreviation such as "24/7" stays one in a run.
 - A number from 1500 to 2199 with no comma is a year unless a plural noun follows, and even then after "the" or a possessive. Words such as "in" and "BC" make more numbers years.
 - A name's possessive may also be like "Jones'" or "U.S.'s". A unit or a currency keeps such a number an amount even if it's written out, as in "the 1500 miles".

@@ -97,6 +97,11 @@ test "numbers that aren't a run of days keep their readings" {
   expect us("June the 5th and the 6th") == "June the fifth and the sixth"
 }
 
+test "ordinals that fall before a month, or pass 31, aren't its days" {
+  expect us("31st and 30th of April") == "thirty-first and the thirtieth of April"
+  expect us("May 30th and 32nd") == "May thirtieth and thirty-second"
+}
+
 fn with_suffix(day: Int) -> Text { "{day}{ordinals[day - 1].last_bytes(2)}" }
 
 // Draws two or more rising days, often from the end of a month.
