@@ -8,7 +8,7 @@ None.
 2. I never hear a day that isn't on the calendar, wherever it stands in a run.
 3. My ordinary words, and the words that join a run, come out exactly as I wrote them.
 4. Source spans never overlap or go backward, and only white space lies outside them.
-5. The number that I hear is the number that was written.
+5. The number that I hear is the number that was written, whether its unit is singular or plural.
 6. A token that fits no class is read character by character, with none left out.
 
 ## Other rules that a user would notice
@@ -29,6 +29,7 @@ None.
 - A number from 1500 to 2199 with no comma is a year unless a plural noun follows, and even then after "the" or a possessive. Words such as "in" and "BC" make more numbers years.
 - A name's possessive may also be like "Jones'" or "U.S.'s". A unit or a currency keeps such a number an amount even if it's written out, as in "the 1500 miles".
 - A bare run of digits is read one by one if it has a leading zero, or has eight or more digits and doesn't end in 000. So is any number of more than 36 digits.
+- The small words that keep an amount plural after "the" or a possessive include "will", "without", "back" and contractions such as "she'd" and "isn't". A hyphenated word is judged by its first part.
 - Only exactly two decimals are cents, so "$3.5" is "three point five dollars".
 - "$" is just "dollars" in every region.
 - A unit is expanded only after a number, and its case matters.

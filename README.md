@@ -44,6 +44,7 @@ To try it on your own text, build the demo with `stet build demo/main.stet -o tm
 | `9.8 m/s²` | nine point eight meters per second squared |
 | `1 1/2 lb` | one and a half pounds |
 | `a 5 kg bag` | a five kilogram bag |
+| `the $2 billion deal` | the two billion dollar deal |
 | `St. Paul is on Elm St.` | Saint Paul is on Elm Street. |
 | `100 W. Main St.` | one hundred West Main Street. |
 | `555-0142` | five five five, zero one four two |
@@ -69,6 +70,13 @@ A number from 1500 to 2199 with no comma is a year, even before a plural noun, a
 - `the 1750 soldiers` and `the 1750 acres` are read as years. Write `1,750` for a count.
 - `Ford's 1750 miles` is an amount, and so is `the 1968 minutes`.
 - `the firm's 1969 sales` is a count, as is the second number in `the 1968 and 1969 riots`.
+
+### Amounts before a noun
+A price or a measurement has a singular unit between "a" and a noun. So it has straight after "the", "my", "your", "his", "its", "our", "their" or a name's possessive, if a lower-case word follows. It stays plural if that word is a small one such as "in" or "she", ends in "ed", or is "spent", "paid", "lost", "left" or "due". The limits:
+- `the $5 given to me` and `Ann's 5 kg heavier` are singular.
+- `the 60 mph speed limit`, `the 12 oz can`, `the $500 down payment` and `the $5 Netflix plan` are plural.
+- So are `her $5 fee`, `the firm's $5 fee` and `the new $5 fee`.
+- `the 20 sec delay` is "the twenty second delay", which a voice may say much like "twenty-second".
 
 ### Addresses
 A street is up to three capitalized words or an ordinal, and then Street, Avenue, Road, Boulevard or Drive, written out or from an abbreviation that's read that way. A lone capital letter between a number and a street is never a unit. N, S, E and W are North, South, East and West there. Any other letter stays, and so does one that's the street's name, as in `100 E St.` The limits:
@@ -112,6 +120,7 @@ The calendar check is proved to accept exactly the days that exist, leap years i
 - In nine formats, every month and day of four years is read as a date exactly when it exists.
 - In generated runs of short dates and of days that share a month, real days are said as dates, impossible ones are spelled, and the joining words are kept.
 - Every year from 1500 to 2199 is tried before a plural, and every capital letter before a range of streets.
+- A range of prices and measurements is tried between a range of neighbors. Generated numbers have the same words before a singular unit as before a plural one.
 - The words for a number of up to 36 digits add up to that number.
 - A token that fits no class is read character by character.
 - Which class a token gets, and its wording, are tested by examples.

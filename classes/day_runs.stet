@@ -65,8 +65,7 @@ fn is_before_pause(end: Cursor) -> Bool {
   after = context.next(end)
   match after.shape {
     :edge | :wide_gap => true
-    :letters => context.is_function_word(after.text)
-      or is_one_of(after.text, "between during may might must shall should through till will")
+    :letters => context.is_small_word(after.text)
     :digits => after.text.size == 4
     :mark => after.is_punctuation() and not is_before_compound(end)
     :gap | :other_digits => false

@@ -43,13 +43,9 @@ fn is_year_here(year: Year, start: Cursor, end: Cursor, settings: Settings) -> B
   if year < 1500 { return false }
 
   // "1968 riots" is a count and "the 1968 riots" has a year, but "the 1500 miles" is an amount.
-  not context.is_plural_noun(after)
-    or (follows_determiner(start) and not settings.measure_words.has(after.text))
-}
-
-fn follows_determiner(start: Cursor) -> Bool {
-  is_one_of(context.previous(start).text, "the my your his her its our their")
-    or context.follows_possessive_name(start)
+  if not context.is_plural_noun(after) { return true }
+  (context.follows_determiner(start) or is_one_of(before, "her"))
+    and not settings.measure_words.has(after.text)
 }
 
 // Reads "1990s", "'90s" and "the 90s".

@@ -38,10 +38,22 @@ pub fn is_function_word(word: Str) -> Bool {
     """)
 }
 
+// Whether a word is too small to be what the number before it counts.
+pub fn is_small_word(word: Str) -> Bool {
+  is_function_word(word)
+    or is_one_of(word, "between during may might must shall should through till will")
+}
+
 pub fn is_name(piece: Piece) -> Bool { piece.is_capitalized() and not is_function_word(piece.text) }
 
+// Whether the cursor comes after "the" or a possessive. "Her" may be an object, so it's left out.
+pub fn follows_determiner(cursor: Cursor) -> Bool {
+  is_one_of(previous(cursor).text, "the my your his its our their")
+    or follows_possessive_name(cursor)
+}
+
 // Whether the cursor comes after a word like "Ford's", "Jones'" or "U.S.'s", but not "It's".
-pub fn follows_possessive_name(cursor: Cursor) -> Bool {
+fn follows_possessive_name(cursor: Cursor) -> Bool {
   if cursor.peek(-1).shape is not :gap { return false }
   (last, before) = (cursor.peek(-2), cursor.peek(-3))
   if is_apostrophe(last.text) {
@@ -86,10 +98,29 @@ pub fn eat_inner_period(edit cursor: Cursor) {
   if cursor.peek().text == "." and not ends_sentence(cursor.moved(1)) { cursor.advance() }
 }
 
-// Whether the amount between two cursors describes a noun, as in "a 5 kg bag" or "2 $5 bills". Its
-// unit is then singular.
+// Whether the amount between two cursors describes a noun, as in "a 5 kg bag", "the $5 fee" or
+// "2 $5 bills". Its unit is then singular.
 pub fn is_modifier(start: Cursor, end: Cursor) -> Bool {
   (before, noun) = (previous(start), next(end))
   if before.shape is :digits { return is_plural_noun(noun) }
-  is_one_of(before.text, "a an") and noun.shape is :letters and not is_function_word(noun.text)
+  if is_one_of(before.text, "a an") {
+    return noun.shape is :letters and not is_function_word(noun.text)
+  }
+
+  follows_determiner(start) and noun.is_lower_case() and not ends_noun_phrase(noun.text)
+}
+
+// Whether a word shows that the amount before it is a noun itself, as in "the $5 she'd lent", "my
+// $5 back" or "the $5 raised".
+fn ends_noun_phrase(word: Str) -> Bool {
+  plain = word.replace("’", "'")
+  is_small_word(plain.cut('\'').0)
+    or plain.ends_with("n't")
+    or word.ends_with("ed")
+    or is_one_of(word, "spent paid lost left due")
+    or is_one_of(word, """
+      above across again against along among around back been behind being below beside beyond
+      cannot down either except him itself me neither never onto out them toward towards unless
+      upon us via whether whom whose within without
+      """)
 }
