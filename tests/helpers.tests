@@ -1,4 +1,4 @@
-import aloud { Kind, Reader }
+import aloud { Kind, Reader, Region }
 import random
 
 pub fn us(text: Str) -> Text { Reader.new().read(text).text }
@@ -29,6 +29,28 @@ pub const ordinals: List<Text> = """
   twenty-ninth thirtieth thirty-first
   """.words()
   .map(word => copy word)
+
+// Writes a short date with one day, or with the two ends of a range.
+pub fn short_date(region: Region, month: Int, days: [Int]) -> Text {
+  range = days.map(day => "{day}").join("-")
+  if region.date_order is :month_first { "{month}/{range}" } else { "{range}/{month}" }
+}
+
+pub fn short_date_words(region: Region, month: Int, days: [Int]) -> Text {
+  names = days.map(day => copy ordinals[day - 1])
+  match region.date_order {
+    :month_first => "{months[month - 1]} {names.join(" to ")}"
+    :day_first => "the {names.join(" to the ")} of {months[month - 1]}"
+  }
+}
+
+// How a short date sounds when it's read character by character.
+pub fn spelled(written: Str) -> Text {
+  names = "zero one two three four five six seven eight nine slash dash".words().list()
+  written.bytes
+    .map(c => copy names["0123456789/-".find(c) else panic("it's a short date")])
+    .join(" ")
+}
 
 pub fn pick(edit rng: random.Rng, choices: [Str]) -> Text { choices[rng.below(choices.size)] }
 

@@ -1,6 +1,7 @@
 // Short dates whose day is a range, such as "12/24-26".
 
-import ./helpers { classes, uk, us }
+import aloud { Reader }
+import ./helpers { classes, exists, short_date, short_date_words, spelled, uk, us }
 
 test "the day of a short date may be a range" {
   expect us("Closed on 12/24-26 and 1/1.")
@@ -35,4 +36,53 @@ test "what isn't a range of days keeps its reading" {
   expect classes(each("on 1/2-3 cups", "on 3/4-4", "on 3/4-32", "on 4/29-31.5")) == [:fraction]
   expect classes(each("on 1/2-3 lb", "on 4/29-31kg")) == [:measurement]
   expect classes("on 3/4 and 1/2-3 cups") == [:date, :fraction]
+}
+
+test "every range is said as dates if both its days exist, and is spelled if either doesn't" {
+  region = each(aloud.american, aloud.british)
+  reader = Reader.new(region)
+  for month in 0..=13 {
+    for last in 1..=31 {
+      for first in 0..last {
+        written = short_date(region, month, [first, last])
+        is_real = exists(2024, month, first) and exists(2024, month, last)
+        words = if is_real {
+          short_date_words(region, month, [first, last])
+        } else {
+          spelled(written)
+        }
+
+        expect reader.read("on {written}.").text == "on {words}."
+      }
+    }
+  }
+}
+
+fn date_count(reader: Reader, text: Str) -> Int {
+  reader.read(text).phrases.count(phrase => phrase.kind is :date)
+}
+
+test "a range is a date exactly where its first day alone would be" {
+  region = each(aloud.american, aloud.british)
+  reader = Reader.new(region)
+  for before in ["", "on ", "Date: ", "Mon, ", "by ", "from ", "add ", "(", "on 1/1 and "] {
+    for after in ["", ".", " we close", " of it", " cups", " lb", "kg", "%", " and 5/6"] {
+      for (month, first, last) in [
+        ("3", "4", "8"),
+        ("4", "3", "8"),
+        ("12", "25", "26"),
+        ("03", "4", "8"),
+        ("3", "04", "08"),
+        ("3", "4", "08"),
+      ] {
+        (alone, range) = match region.date_order {
+          :month_first => ("{month}/{first}", "{month}/{first}-{last}")
+          :day_first => ("{first}/{month}", "{first}–{last}/{month}")
+        }
+
+        expect date_count(reader, "{before}{range}{after}")
+          == date_count(reader, "{before}{alone}{after}")
+      }
+    }
+  }
 }

@@ -1,6 +1,8 @@
 import aloud { Reader }
 import random
-import ./helpers { classes, draw_links, exists, is_dash, months, ordinals, pick, uk, us }
+import ./helpers {
+  classes, draw_links, exists, is_dash, pick, short_date, short_date_words, spelled, uk, us,
+}
 
 test "where the first of a run is a date, so are the rest" {
   expect us("Closed from 12/24 to 12/26.")
@@ -49,13 +51,8 @@ test "an abbreviation wins a tie in a run too" {
   expect us("on 24/7 and 1/2 price") == "on twenty-four seven and one half price"
 }
 
-fn spelled(written: Str) -> Text {
-  names = "zero one two three four five six seven eight nine".words().list()
-  written.bytes.map(c => copy (if c == '/' { "slash" } else { names[c - '0'] })).join(" ")
-}
-
 test "in any run, real days are said as dates, others are spelled, and links are kept" (seed: u64) {
-  region = each(aloud.american, aloud.british)
+  (region, has_ranges) = (each(aloud.american, aloud.british), each(false, true))
   reader = Reader.new(region)
   var rng = random.new(seed)
   for _ in 0..50 {
@@ -64,23 +61,16 @@ test "in any run, real days are said as dates, others are spelled, and links are
     for link in draw_links(edit rng, 2 + rng.below(5)) {
       month = 1 + rng.below(13)
       day = if rng.below(2) == 0 { 28 + rng.below(5) } else { 1 + rng.below(23) }
-      is_real = exists(2024, month, day)
-      date = if region.date_order is :month_first { "{month}/{day}" } else { "{day}/{month}" }
+      var days: List<Int> = [day]
+      if has_ranges and day < 31 and rng.below(2) == 0 { days.push(31 - rng.below(31 - day)) }
+      is_real = days.all(end => exists(2024, month, end))
+      date = short_date(region, month, days)
       written.add(link + date)
 
       spoken.add(
         if is_dash(link) and was_real and is_real { " to " } else { link.replace("&", "and") }
       )
-      spoken.add(
-        if not is_real {
-          spelled(date)
-        } else if region.date_order is :month_first {
-          "{months[month - 1]} {ordinals[day - 1]}"
-        } else {
-          "the {ordinals[day - 1]} of {months[month - 1]}"
-        }
-      )
-
+      spoken.add(if is_real { short_date_words(region, month, days) } else { spelled(date) })
       was_real = is_real
     }
 
