@@ -34,6 +34,7 @@ To try it on your own text, build the demo with `stet build demo/main.stet -o tm
 | `3/4 of it` | three quarters of it |
 | `on 3/4` | on March fourth |
 | `on 12/24 and 1/1` | on December twenty-fourth and January first |
+| `on 12/24-26` | on December twenty-fourth to twenty-sixth |
 | `3 Mar. 2024` | the third of March, twenty twenty-four |
 | `June 5 and 6` | June fifth and sixth |
 | `Feb 30` | Feb three zero |
@@ -59,6 +60,11 @@ Items are a *run* when they're joined by a dash, "to", "through", "until", "and"
 - `on 3/4 and 1/2 the class left` has two dates.
 - `From 3/4 to 3/8` has two fractions, and `from 12/24 to 12/26 of this year` ends in one.
 - A date with a year or a named month doesn't start such a run, so `12/24/2024 to 12/26` ends in a fraction too.
+
+**A short date's range of days.** The day of a short date may be two rising numbers, neither above 31, with a dash and no spaces between them, as in `12/24-26` or a British `24-26/12`. That's a range of days wherever the date with only its first day would be a date, in a run too. If either day is impossible, the whole is spelled. `On 3/4-3/8` is two dates. The limits:
+- `on 3/4-8 hours of sleep` and a British `on 2-3/4 acres` have ranges of days.
+- `Closed 12/24-26`, `on 12/24-26 of this year` and `on 12/30-2` have fractions.
+- With a numeric year, as in `12/24-26/2024`, it isn't a short date, and has no range of days.
 
 **Days that share a month.** A run of rising numbers, none above 31, just after or just before a named month, is that month's days, and shares any year. Days written like "30th" need only commas between them. After the month, a bare number is a day only before punctuation, the end or a small word such as "in" or "were", and one like "30th" is a day unless a name or its own month follows. If any day is impossible, the whole run is spelled. The limits:
 - `On June 5 and 6 were hurt` and `Gate 3 and 5 June` have two days each.
@@ -119,6 +125,7 @@ The calendar check is proved to accept exactly the days that exist, leap years i
 - Ordinary words and punctuation are unchanged, only white space lies outside the source spans, the spoken spans are right, and `read` returns without a panic. These are tried on generated text.
 - In nine formats, every month and day of four years is read as a date exactly when it exists.
 - In generated runs of short dates and of days that share a month, real days are said as dates, impossible ones are spelled, and the joining words are kept.
+- Every range of days in a short date is read as dates exactly when both of its days exist.
 - Every year from 1500 to 2199 is tried before a plural, and every capital letter before a range of streets.
 - A range of prices and measurements is tried between a range of neighbors. Generated numbers have the same words before a singular unit as before a plural one.
 - The words for a number of up to 36 digits add up to that number.

@@ -27,14 +27,14 @@ pub fn read(start: Cursor, settings: Settings, edit run: dates.Run) -> Reading {
   // A run holds only dates and links, and it may divide a token such as "2/28-2/30".
   run.look_ahead(start, settings)
   if run.covers(start) {
-    if dates.read(start, region, run) is some(date) { keep_longer(edit best, start, date) }
+    if dates.read(start, settings, run) is some(date) { keep_longer(edit best, start, date) }
     return best else plain.read(start)
   }
 
-  offer(edit best, start, dates.read(start, region, run))
+  offer(edit best, start, dates.read(start, settings, run))
   offer(edit best, start, dates.read_month_and_year(start, region))
   offer(edit best, start, dates.read_numeric_month(start, region))
-  offer(edit best, start, dates.read_weekday(start, region))
+  offer(edit best, start, dates.read_weekday(start, settings))
   offer(edit best, start, abbreviations.read_initials(start))
   offer(edit best, start, streets.read_direction(start, settings))
   offer(edit best, start, times.read(start))

@@ -1,7 +1,7 @@
 // Dates. What has the shape of a date but isn't on the calendar is claimed here too, and spelled,
 // so that no other class can make it sound like one.
 
-part day_runs, named_dates, short_date_runs
+part day_runs, named_dates, short_date_ranges, short_date_runs
 
 import ./abbreviations
 import ./measurements
@@ -35,13 +35,13 @@ fn Days.after_first(self) -> List<FurtherDay> {
 }
 
 // Reads a date, or real dates with dashes between them, which are one phrase with "to" for each.
-pub fn read(start: Cursor, region: Region, run: Run) -> Reading? {
-  var whole = try read_one(start, region, is_in_run: run.covers(start))
+pub fn read(start: Cursor, settings: Settings, run: Run) -> Reading? {
+  var whole = try read_one(start, settings, is_in_run: run.covers(start))
 
   // `unfinished` holds the words of dates that haven't yet reached a place where a phrase may end.
   var cursor = start.at(whole.end), unfinished = ""
   while whole.kind is :date and runs.eat_link(edit cursor) == :dash {
-    next = read_one(cursor, region, is_in_run: run.covers(cursor)) else break
+    next = read_one(cursor, settings, is_in_run: run.covers(cursor)) else break
     if next.kind is not :date { break }
     unfinished.add(" to {next.words}")
     cursor = cursor.at(next.end)
@@ -54,28 +54,24 @@ pub fn read(start: Cursor, region: Region, run: Run) -> Reading? {
   whole
 }
 
-fn read_one(start: Cursor, region: Region, is_in_run: Bool) -> Reading? {
+fn read_one(start: Cursor, settings: Settings, is_in_run: Bool) -> Reading? {
+  region = settings.region
   var cursor = copy start
   fields = try (cursor.attempt((edit next) => eat_year_first(edit next, region))
-    else cursor.attempt((edit next) => eat_numeric(edit next, region, is_in_run))
+    else cursor.attempt((edit next) => eat_numeric(edit next, settings, is_in_run))
     else eat_named(edit cursor))
 
   if fields.year is :unstated and impossible_sequel(fields, cursor) is some(end) {
     return spell(start, start.at(end))
   }
 
-  first = Day.of(fields.year, fields.month, fields.days.first) else {
-    // In "2/30-3/1" the token goes on into the next date, which may be real.
-    if is_in_run {
-      return Reading(:spelled, characters.spell(start.text_until(cursor)), cursor)
-    }
-
-    return spell(start, cursor)
-  }
+  first = Day.of(fields.year, fields.month, fields.days.first)
+    else return spell_date(start, cursor, is_in_run)
 
   var days = first.ordinal()
   for further in fields.days.after_first() {
-    day = Day.of(fields.year, fields.month, further.day) else return spell(start, cursor)
+    day = Day.of(fields.year, fields.month, further.day)
+      else return spell_date(start, cursor, is_in_run)
     days.add("{further.link}{if fields.order is :day_first { "the " } else { "" }}{day.ordinal()}")
   }
 
@@ -120,6 +116,12 @@ fn has_article(start: Cursor) -> Bool {
   is_one_of(context.previous(start).text, "the a an its my our their your his")
 }
 
+// In a run such as "2/30-3/1", the token goes on into the next date, which may be real.
+fn spell_date(start: Cursor, end: Cursor, is_in_run: Bool) -> Reading {
+  if not is_in_run { return spell(start, end) }
+  Reading(:spelled, characters.spell(start.text_until(end)), end)
+}
+
 // Reads each token up to `end` with no class, which spells those that have digits.
 fn spell(start: Cursor, end: Cursor) -> Reading {
   var cursor = copy start, spelled = "", was_spoken = false
@@ -153,22 +155,41 @@ fn eat_year_first(edit cursor: Cursor, region: Region) -> Fields? {
   Fields { year: :full(year), month, days, order: region.date_order }
 }
 
-// Reads "3/4/2024", "3/4/24" and, where the context calls for a date, "3/4".
-fn eat_numeric(edit cursor: Cursor, region: Region, is_in_run: Bool) -> Fields? {
+// Reads "3/4/2024", "3/4/24" and, where the context calls for a date, "3/4" and "3/4-8".
+fn eat_numeric(edit cursor: Cursor, settings: Settings, is_in_run: Bool) -> Fields? {
+  cursor.attempt((edit next) => eat_short_range(edit next, settings, is_in_run))
+    else eat_numeric_day(edit cursor, settings.region, is_in_run)
+}
+
+// Reads a numeric date that has a single day.
+fn eat_numeric_day(edit cursor: Cursor, region: Region, is_in_run: Bool) -> Fields? {
   start = copy cursor
-  first = try cursor.eat_int(1, 2)
+  first = try eat_field(edit cursor)
   separator = cursor.peek().text
   if not cursor.eat_any(["/", "-", "."]) { return none }
-  second = try cursor.eat_int(1, 2)
+  second = try eat_field(edit cursor)
   year = cursor.attempt((edit next) => eat_numeric_year(edit next, separator)) else :unstated
   if year is :unstated {
-    if separator != "/" or not (is_in_run or is_short_date(start, first, second)) { return none }
+    if separator != "/" or not (is_in_run or is_short_date(start, cursor, first, second)) {
+      return none
+    }
   }
 
-  match region.date_order {
-    :month_first => Fields { year, month: first, days: Days { first: second }, order: :month_first }
-    :day_first => Fields { year, month: second, days: Days { first }, order: :day_first }
-  }
+  numeric_fields(year, first, second, region.date_order)
+}
+
+fn numeric_fields(year: Year, first: Field, second: Field, order: DateOrder) -> Fields {
+  (month, day) = if order is :month_first { (first, second) } else { (second, first) }
+  Fields { year, month: month.value, days: Days { first: day.value }, order }
+}
+
+// A numeric date's month or day.
+data Field { value: Int, has_leading_zero: Bool }
+
+fn eat_field(edit cursor: Cursor) -> Field? {
+  written = cursor.peek().text
+  value = try cursor.eat_int(1, 2)
+  Field { value, has_leading_zero: written.size == 2 and value < 10 }
 }
 
 fn eat_numeric_year(edit cursor: Cursor, separator: Str) -> Year? {
@@ -179,12 +200,11 @@ fn eat_numeric_year(edit cursor: Cursor, separator: Str) -> Year? {
   :full(try years.eat_year(edit cursor))
 }
 
-// Whether the "3/4" at `start` is a date, and not a fraction.
-fn is_short_date(start: Cursor, first: Int, second: Int) -> Bool {
-  if start.peek().text.starts_with("0") and start.peek().text.size == 2 { return true }
-  if start.peek(2).text.starts_with("0") and start.peek(2).text.size == 2 { return true }
-
-  if is_before_measure(start.moved(3)) { return false }
+// Whether the "3/4" or "3/4-8" between two cursors is a date, and not a fraction. A range's last
+// day has no say in it.
+fn is_short_date(start: Cursor, end: Cursor, first: Field, second: Field) -> Bool {
+  if first.has_leading_zero or second.has_leading_zero { return true }
+  if is_before_measure(end) { return false }
 
   before = context.word_before(start)
   if weekday_named(before) is not none { return true }
@@ -193,8 +213,8 @@ fn is_short_date(start: Cursor, first: Int, second: Int) -> Bool {
   }
 
   // "By 1/2" is usually an amount, and "by 6/15" a deadline.
-  is_common_fraction = first < second and second is 2 | 3 | 4 | 5 | 8 | 10 | 16
-  is_one_of(before, "by from before after through") and not is_common_fraction and first <= 31
+  is_common_fraction = first.value < second.value and second.value is 2 | 3 | 4 | 5 | 8 | 10 | 16
+  is_one_of(before, "by from before after through") and not is_common_fraction and first.value <= 31
 }
 
 fn is_before_measure(end: Cursor) -> Bool {

@@ -18,13 +18,8 @@ pub fn read(start: Cursor, settings: Settings) -> Reading? {
     quantity.count = :many
   }
 
-  is_hyphenated = cursor.eat("-")
-  if not is_hyphenated { _ = cursor.eat_gap() }
-  if is_preposition(cursor, start) or streets.letter_role(cursor, settings) is not none {
-    return none
-  }
-
-  unit = try eat_unit(edit cursor, settings.units)
+  is_hyphenated = cursor.peek().text == "-"
+  unit = try eat_unit_of(edit cursor, start, settings)
   rate = eat_rate(edit cursor, settings.units)
   if cursor.peek(-1).shape is :letters { context.eat_inner_period(edit cursor) }
 
@@ -39,6 +34,22 @@ pub fn read(start: Cursor, settings: Settings) -> Reading? {
   }
 
   Reading(:measurement, "{quantity.words} {name}{rate}", cursor)
+}
+
+// Whether the number between two cursors has a unit.
+pub fn has_unit(start: Cursor, end: Cursor, settings: Settings) -> Bool {
+  var cursor = copy end
+  eat_unit_of(edit cursor, start, settings) is not none and cursor.is_at_break()
+}
+
+// Reads the unit of the number that starts at `amount`, with the hyphen or the gap before it.
+fn eat_unit_of(edit cursor: Cursor, amount: Cursor, settings: Settings) -> Unit? {
+  if not cursor.eat("-") { _ = cursor.eat_gap() }
+  if is_preposition(cursor, amount) or streets.letter_role(cursor, settings) is not none {
+    return none
+  }
+
+  eat_unit(edit cursor, settings.units)
 }
 
 fn article(noun: Str) -> Text {

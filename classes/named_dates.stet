@@ -194,7 +194,7 @@ pub fn read_numeric_month(start: Cursor, region: Region) -> Reading? {
 }
 
 // "Sat" and "Sun" are words too, so a short weekday is expanded only before a date.
-pub fn read_weekday(start: Cursor, region: Region) -> Reading? {
+pub fn read_weekday(start: Cursor, settings: Settings) -> Reading? {
   weekday = try weekday_named(start.peek().text)
   if weekday.size == start.peek().text.size { return none }
 
@@ -202,7 +202,7 @@ pub fn read_weekday(start: Cursor, region: Region) -> Reading? {
   _ = end.eat(".")
   var date = copy end
   _ = date.eat(",")
-  if date.eat_gap() and read_one(date, region, is_in_run: false) is not none {
+  if date.eat_gap() and read_one(date, settings, is_in_run: false) is not none {
     Reading(:abbreviation, weekday, end)
   } else {
     none

@@ -9,6 +9,7 @@ test "the day of a short date may be a range" {
   expect uk("Closed on 24-26/12.") == "Closed on the twenty-fourth to the twenty-sixth of December."
   expect us("Sat 5/4–5") == "Saturday May fourth to fifth"
   expect us("on 3/1 and 3/4-8") == "on March first and March fourth to eighth"
+  expect us("on 3/4-5 and 6 June") == "on March fourth to fifth and the sixth of June"
   expect uk("on 24-26/7") == "on the twenty-fourth to the twenty-sixth of July"
 }
 
@@ -35,6 +36,7 @@ test "what isn't a range of days keeps its reading" {
   expect us("on 12/24 - 26") == "on December twenty-fourth - twenty-six"
   expect classes(each("on 1/2-3 cups", "on 3/4-4", "on 3/4-32", "on 4/29-31.5")) == [:fraction]
   expect classes(each("on 1/2-3 lb", "on 4/29-31kg")) == [:measurement]
+  expect classes("on 3/4-08 lb") == [:spelled]
   expect classes("on 3/4 and 1/2-3 cups") == [:date, :fraction]
 }
 
