@@ -22,6 +22,27 @@ pub const months: List<Text> =
   "January February March April May June July August September October November December".words()
     .map(word => copy word)
 
+// Each way to write a weekday, with its full name.
+pub const weekday_forms: List<(Text, Text)> = [
+  ("Mon", "Monday"),
+  ("Tue", "Tuesday"),
+  ("Tues", "Tuesday"),
+  ("Wed", "Wednesday"),
+  ("Thu", "Thursday"),
+  ("Thur", "Thursday"),
+  ("Thurs", "Thursday"),
+  ("Fri", "Friday"),
+  ("Sat", "Saturday"),
+  ("Sun", "Sunday"),
+  ("Monday", "Monday"),
+  ("Tuesday", "Tuesday"),
+  ("Wednesday", "Wednesday"),
+  ("Thursday", "Thursday"),
+  ("Friday", "Friday"),
+  ("Saturday", "Saturday"),
+  ("Sunday", "Sunday"),
+]
+
 pub const ordinals: List<Text> = """
   first second third fourth fifth sixth seventh eighth ninth tenth eleventh twelfth thirteenth
   fourteenth fifteenth sixteenth seventeenth eighteenth nineteenth twentieth twenty-first

@@ -1,6 +1,8 @@
 // Weekdays and months that have no day of the month beside them.
 
-import ./helpers { classes, us }
+import aloud { Reader }
+import random
+import ./helpers { classes, draw_links, is_dash, months, pick, us, weekday_forms }
 
 test "weekdays in a run are said in full" {
   expect us("Open Mon-Fri") == "Open Monday to Friday"
@@ -49,3 +51,83 @@ test "anywhere else, a weekday or a month is an ordinary word" {
 expect us("Sun 9 miles off") == "Sun nine miles off"
 expect us("a_Sat, Sun") == "A underscore S A T, Sun"
 expect us("Sun-Sat9") == "Sun-S A T nine"
+
+fn spoken_link(link: Str) -> Text {
+  if is_dash(link) { " to " } else { link.replace("&", "and") }
+}
+
+test "any run of weekdays is said in full, with its links kept" (seed: u64) {
+  reader = Reader.new(each(aloud.american, aloud.british))
+  var rng = random.new(seed)
+  for _ in 0..50 {
+    (count, has_only_commas) = (2 + rng.below(5), rng.below(4) == 0)
+    var written = "Open ", spoken = "Open ", has_period = false
+    for i, drawn in draw_links(edit rng, count) {
+      link: Text = if has_only_commas and i > 0 { ", " } else { drawn }
+      (form, full) = weekday_forms[rng.below(weekday_forms.size)]
+
+      // Between a period and a full name, "To" starts a sentence.
+      if has_period and link == " To " and form == full { _ = written.pop() }
+      has_period = form != full and rng.below(2) == 0
+      written.add("{link}{form}{if has_period { "." } else { "" }}")
+      spoken.add(spoken_link(link) + full)
+    }
+
+    ending = pick(edit rng, ["", " Call us", "\n\nnext", " only", ", they say", "; yes"])
+    if has_period and ending is "" | " Call us" | "\n\nnext" { spoken.add(".") }
+    expect reader.read(written + ending).text == spoken + ending
+  }
+}
+
+test "any short weekday is said in full before any time" {
+  reader = Reader.new()
+  time = each("9am", "9 a.m.", "9:30", "9.30 PM", "9-5pm", "09:00–17:00")
+  for (form, full) in weekday_forms {
+    for period in ["", "."] {
+      if form == full and period == "." { continue }
+      expect reader.read("{form}{period} {time}").text == "{full} {reader.read(time).text}"
+    }
+  }
+}
+
+test "any two months are said in full if a dash joins them, and otherwise as they are alone" {
+  reader = Reader.new()
+  link = each("-", "–", " - ", " – ", " to ", " and ", " or ", ", ", " ")
+  forms: List<(Text, Text)> = months.flat_map(full => {
+    short = full[..3]
+    [
+      (copy full, copy full),
+      (copy short, copy full),
+      (if short == full { copy short } else { "{short}." }, copy full),
+    ]
+  })
+
+  for (first, first_full) in forms {
+    for (last, last_full) in forms {
+      speech = reader.read("for {first}{link}{last} only").text
+      if is_dash(link) {
+        expect speech == "for {first_full} to {last_full} only"
+      } else {
+        expect speech
+          == reader.read("for {first}{link}X").text.trim_suffix("X")
+            + reader.read("{last} only").text
+      }
+    }
+  }
+}
+
+test "Sun, Sat, Wed and Jan are unchanged with no weekday, month, date or time beside them" {
+  reader = Reader.new()
+  word = each("Sun", "Sat", "Wed", "Jan")
+  neighbors = ["Moon", "Lee", "down", "sun", "may", "Sunny", "Marge", "Mondrian"]
+  for link in [" ", ", ", ". ", "., ", ": ", "-", ".-", " – ", " to ", " and ", ", or ", "\n"] {
+    for other in neighbors {
+      text = "{other}{link}{word}{link}{other}"
+      expect reader.read(text).text == text
+    }
+
+    for amount in ["45", "$9", "90 kg", "40%", "99.30"] {
+      expect reader.read("{word}{link} {amount}").text.starts_with("{word}{link} ")
+    }
+  }
+}
