@@ -2,6 +2,7 @@
 
 ## Open questions about the spec
 - **May a range of days have a numeric year, as in "24-26/12/2024"?** Here it may not, since a short date has no year. That one is spelled, and "12/24-26/2024" is a range of fractions.
+- **Is "MON-FRI" a run of capitalized weekdays?** Here it isn't. A weekday in capitals passes through as an acronym does, as it does before a date, since "SAT" is one. A month in capitals is a month, so "JAN-MAR" is expanded.
 
 ## Rules that must always hold
 1. My synthesizer is never handed a digit, in any script.
@@ -10,6 +11,7 @@
 4. Source spans never overlap or go backward, and only white space lies outside them.
 5. The number that I hear is the number that was written, whether its unit is singular or plural.
 6. A token that fits no class is read character by character, with none left out.
+7. "Sun", "Sat", "Wed" and "Jan" come out as I wrote them where they're ordinary words or names with no weekday, month, date or time beside them.
 
 ## Other rules that a user would notice
 - The longest reading at a position wins. A caller's abbreviation wins a tie.
@@ -20,13 +22,16 @@
 - A date with a named month is said in the order that it's written. A numeric one is said in the region's order.
 - "3/4" is a date after a word such as "on", "due" or a weekday, or if it has a leading zero. Otherwise it's a fraction, unless a run makes it a date.
 - The words that join a run may be in either case. A dash is a hyphen or an en dash, but not a hyphen that starts a line as a bullet does.
-- A comma may come before a list's "and". With only two items, that joins them only if no word follows the second, since "On 3/4, and 1/2 the class left" has two clauses.
+- A comma may come before a list's "and". With only two items, that joins them only if no word follows the second, since "On 3/4, and 1/2 the class left" has two clauses. It always joins two ordinals or two weekdays.
 - Each short date in a run is a phrase of its own, except that real dates with a dash between them are one.
 - A number that starts a date of its own isn't the last day of a short date's range, so "on 5/28-30 June" has two dates.
 - A run of days with a named month is one phrase. Before the month, each day has its own "the".
 - A day after the month that doesn't rise, or that has a "the", isn't one of the run. It still has the run spelled if it's impossible, as in "April 30th and the 31st".
 - "31st and 30th of April" (not rising) and "May 30th and 32nd" (above 31) aren't runs of days. The 31st and the 32nd are plain ordinals there.
 - An abbreviation such as "24/7" stays one in a run. A British "24-26/7" is still a range of days.
+- Each weekday or month in a run is a phrase of its own, and so is a dash between them, which is a symbol.
+- After a short weekday's period, a joining word with a capital starts a sentence unless the next weekday is short too. So "Mon. Through Fri." is a run, and "the Sun. And Monday" isn't.
+- A comma or a colon may come between a short weekday and its time, as in "Sat: 9am".
 - A number from 1500 to 2199 with no comma is a year unless a plural noun follows, and even then after "the" or a possessive. Words such as "in" and "BC" make more numbers years.
 - A name's possessive may also be like "Jones'" or "U.S.'s". A unit or a currency keeps such a number an amount even if it's written out, as in "the 1500 miles".
 - A bare run of digits is read one by one if it has a leading zero, or has eight or more digits and doesn't end in 000. So is any number of more than 36 digits.

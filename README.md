@@ -37,6 +37,8 @@ To try it on your own text, build the demo with `stet build demo/main.stet -o tm
 | `on 12/24-26` | on December twenty-fourth to twenty-sixth |
 | `3 Mar. 2024` | the third of March, twenty twenty-four |
 | `June 5 and 6` | June fifth and sixth |
+| `Mon-Fri` | Monday to Friday |
+| `Jan.-Mar. 2024` | January to March twenty twenty-four |
 | `Feb 30` | Feb three zero |
 | `in 1984` | in nineteen eighty-four |
 | `the 1968 riots` | the nineteen sixty-eight riots |
@@ -70,6 +72,11 @@ Items are a *run* when they're joined by a dash, "to", "through", "until", "and"
 - `On June 5 and 6 were hurt` and `Gate 3 and 5 June` have two days each.
 - `the June 5 and 6 meetings` and `June 5, 6, 7` have one, and so does `June 5, 6 and July 7` in June.
 - `April 30th and 31st John came` and `31st and 30th of April` have "thirty-first" as a plain ordinal.
+
+**Weekdays and months.** In a run of two or more capitalized weekdays, each is said in full, and a dash is said "to". Weekdays need only commas between them. A short weekday just before a date or a time is said in full too. Two capitalized months are treated the same way, but only with a dash between them, since Jan and April are also names. A short form's period goes, unless it may end the sentence. The limits:
+- `On Monday, Sun Microsystems fell` has a Sunday, and `the Jan-April feud` has a range of months.
+- `Jan to Mar`, `Mon/Wed`, `Mon Wed Fri`, `Mon thru Fri` and `MON-FRI` come out as they went in.
+- So does the weekday in `Sat 9-5`, `Sat 9 to 5pm` and `9am Sat`.
 
 ### Years before a plural
 A number from 1500 to 2199 with no comma is a year, even before a plural noun, after "the", "my", "your", "his", "her", "its", "our", "their" or a name's possessive such as "Ford's". With a unit or a currency that the reader knows, short or written out, it's still an amount. The limits:
@@ -126,6 +133,7 @@ The calendar check is proved to accept exactly the days that exist, leap years i
 - In nine formats, every month and day of four years is read as a date exactly when it exists.
 - In generated runs of short dates and of days that share a month, real days are said as dates, impossible ones are spelled, and the joining words are kept.
 - Every range of days in a short date is read as dates exactly when both of its days exist.
+- Generated runs of weekdays, and every pair of months, are said in full where they should be. "Sun", "Sat", "Wed" and "Jan" are unchanged among a range of ordinary neighbors.
 - Every year from 1500 to 2199 is tried before a plural, and every capital letter before a range of streets.
 - A range of prices and measurements is tried between a range of neighbors. Generated numbers have the same words before a singular unit as before a plural one.
 - The words for a number of up to 36 digits add up to that number.

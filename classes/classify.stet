@@ -31,10 +31,14 @@ pub fn read(start: Cursor, settings: Settings, edit run: dates.Run) -> Reading {
     return best else plain.read(start)
   }
 
+  // This dash is a token by itself, even if it touches the next word.
+  if dates.read_dash_between_names(start) is some(dash) { keep_longer(edit best, start, dash) }
+
   offer(edit best, start, dates.read(start, settings, run))
   offer(edit best, start, dates.read_month_and_year(start, region))
   offer(edit best, start, dates.read_numeric_month(start, region))
   offer(edit best, start, dates.read_weekday(start, settings))
+  offer(edit best, start, dates.read_name_in_run(start))
   offer(edit best, start, abbreviations.read_initials(start))
   offer(edit best, start, streets.read_direction(start, settings))
   offer(edit best, start, times.read(start))

@@ -1,7 +1,7 @@
 // Dates. What has the shape of a date but isn't on the calendar is claimed here too, and spelled,
 // so that no other class can make it sound like one.
 
-part day_runs, named_dates, short_date_ranges, short_date_runs
+part day_runs, named_dates, short_date_ranges, short_date_runs, weekdays_and_months
 
 import ./abbreviations
 import ./measurements

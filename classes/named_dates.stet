@@ -192,30 +192,3 @@ pub fn read_numeric_month(start: Cursor, region: Region) -> Reading? {
   if not (1900 < year < 2100) or (year == 2000 and start.peek().text == "1") { return none }
   Reading(:date, "{month.title} {numbers.year(year, region)}", cursor)
 }
-
-// "Sat" and "Sun" are words too, so a short weekday is expanded only before a date.
-pub fn read_weekday(start: Cursor, settings: Settings) -> Reading? {
-  weekday = try weekday_named(start.peek().text)
-  if weekday.size == start.peek().text.size { return none }
-
-  var end = start.moved(1)
-  _ = end.eat(".")
-  var date = copy end
-  _ = date.eat(",")
-  if date.eat_gap() and read_one(date, settings, is_in_run: false) is not none {
-    Reading(:abbreviation, weekday, end)
-  } else {
-    none
-  }
-}
-
-table weekday_named(word: Str) -> Str? {
-  "Monday" or "Mon"                        => "Monday"
-  "Tuesday" or "Tue" or "Tues"             => "Tuesday"
-  "Wednesday" or "Wed"                     => "Wednesday"
-  "Thursday" or "Thu" or "Thur" or "Thurs" => "Thursday"
-  "Friday" or "Fri"                        => "Friday"
-  "Saturday" or "Sat"                      => "Saturday"
-  "Sunday" or "Sun"                        => "Sunday"
-  else                                     => none
-}

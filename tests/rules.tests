@@ -94,7 +94,20 @@ test "prose with no digits or abbreviations is unchanged, even with months and u
     "May march Sun sat in m kg no No fig Gen cats don't USD million the A I café".words().list()
   endings = [" ", ", ", "; ", "? ", "—", "\n", "\" ", ") ("]
   prose = picks.map(n => "{words[n % words.size]}{endings[n / 32]}").join("")
-  expect Reader.new().read(prose).text == prose
+
+  // Two weekdays with a comma between them are a run, so there "Sun" is an abbreviation.
+  is_sun = picks.map(n => words[n % words.size] == "Sun")
+  joins_next = List.filled_by(
+    picks.size,
+    i => is_sun[i] and endings[picks[i] / 32] == ", " and is_sun.get(i + 1) == true,
+  )
+  var expected = ""
+  for i, n in picks {
+    is_in_run = joins_next[i] or joins_next.get(i - 1) == true
+    expected.add("{words[n % words.size]}{if is_in_run { "day" } else { "" }}{endings[n / 32]}")
+  }
+
+  expect Reader.new().read(prose).text == expected
 }
 
 test "in every format, a date is read as one exactly when it's on the calendar" {

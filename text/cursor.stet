@@ -84,6 +84,12 @@ pub fn Cursor.is_at_break(self) -> Bool {
   }
 }
 
+// Whether a token may start here. One may at the "b" in "a, b", but not in "a_b".
+pub fn Cursor.starts_token(self) -> Bool {
+  if @peek(-1).is_alphanumeric() { return false }
+  not @peek(-2).is_alphanumeric() or @moved(-1).is_at_break()
+}
+
 // Whether a piece is made of letters, and touches no digit.
 fn Cursor.is_bare_word(self, ahead: Int) -> Bool {
   @peek(ahead).shape is :letters
