@@ -14,6 +14,21 @@ test "the last period of p.m. stays if it ends the sentence" {
   expect us("at 5 p.m. We left") == "at five P M. We left"
 }
 
+test "the last period of a.m. or p.m. goes before the time's day or zone" {
+  expect us("The vote is at 10 a.m. Tuesday, or 9 p.m. Eastern.")
+    == "The vote is at ten A M Tuesday, or nine P M Eastern."
+  expect us("It opens at 10 a.m. Jan. 5 in the hall.")
+    == "It opens at ten A M January fifth in the hall."
+}
+
+test "any other period after a time still ends the sentence" {
+  expect us("We left at 5 p.m. April stayed.") == "We left at five P M. April stayed."
+  expect us("We left at 5 pm. Tuesday was wet.") == "We left at five P M. Tuesday was wet."
+  expect us("We left at 5:30. Tuesday was wet.") == "We left at five thirty. Tuesday was wet."
+  expect us("at 5 p.m.\n\nTuesday") == "at five P M.\n\nTuesday"
+  expect us("\"At 5 p.m.\" Tuesday came") == "\"At five P M.\" Tuesday came"
+}
+
 expect classes(each("25:00", "24:01", "3:61", "13pm", "1:02:60")) == [:spelled]
 
 test "telephone numbers" {
