@@ -1,4 +1,5 @@
-import ./helpers { classes, us }
+import aloud { Reader }
+import ./helpers { classes, months, us, weekday_forms }
 
 test "times" {
   expect us("3:45, 3:05, 3:00") == "three forty-five, three oh five, three o'clock"
@@ -27,6 +28,39 @@ test "any other period after a time still ends the sentence" {
   expect us("We left at 5:30. Tuesday was wet.") == "We left at five thirty. Tuesday was wet."
   expect us("at 5 p.m.\n\nTuesday") == "at five P M.\n\nTuesday"
   expect us("\"At 5 p.m.\" Tuesday came") == "\"At five P M.\" Tuesday came"
+}
+
+test "a time runs on into any weekday, date or zone, and stops before any other name" {
+  reader = Reader.new(each(aloud.american, aloud.british))
+  var sequels: List<Text> = ["Eastern", "Central time", "Mountain", "Pacific Time", "Mon-Fri"]
+  var sentences: List<Text> = ["We left", "Western did", "Tuesday's vote", "Pacifica", "Jan left"]
+  for (form, _) in weekday_forms { sequels.push(form) }
+  for month in months {
+    for rest in ["5", "5th, 2024", "the 5th", "5 and 6", "31", "2024"] {
+      sequels.push("{month} {rest}")
+    }
+
+    sequels.push("{month[..3]} 5")
+    for rest in ["stayed", "45", "20% off"] { sentences.push("{month} {rest}") }
+  }
+
+  for time in ["10 a.m.", "9:30 P.M.", "5p.m.", "9-5 p.m.", "9 a.m.–5 p.m."] {
+    words = reader.read(time).text.trim_suffix(".")
+    for gap in [" ", "\n"] {
+      for next in sequels + sentences {
+        period = if sequels.has(next) { "" } else { "." }
+        expect reader.read("{time}{gap}{next}").text
+          == "{words}{period}{gap}{reader.read(next).text}"
+      }
+    }
+  }
+}
+
+// A time looks ahead for a date, and a run of days looks ahead for a time. If either followed the
+// other down the text, this would take far longer than a test may.
+test "a long chain of times and dates is read in one pass" {
+  expect us("June 5 and 6 a.m. ".repeat(10_000) + "Tuesday")
+    == "June fifth and six A M ".repeat(10_000) + "Tuesday"
 }
 
 expect classes(each("25:00", "24:01", "3:61", "13pm", "1:02:60")) == [:spelled]
