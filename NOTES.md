@@ -32,6 +32,7 @@
 - Each weekday or month in a run is a phrase of its own, and so is a dash between them, which is a symbol.
 - After a short weekday's period, a joining word with a capital starts a sentence unless the next weekday is short too. So "Mon. Through Fri." is a run, and "the Sun. And Monday" isn't.
 - A comma or a colon may come between a short weekday and its time, as in "Sat: 9am".
+- The period of "a.m." also goes before the month of an impossible date, and before a month with only a year.
 - A number from 1500 to 2199 with no comma is a year unless a plural noun follows, and even then after "the" or a possessive. Words such as "in" and "BC" make more numbers years.
 - A name's possessive may also be like "Jones'" or "U.S.'s". A unit or a currency keeps such a number an amount even if it's written out, as in "the 1500 miles".
 - A bare run of digits is read one by one if it has a leading zero, or has eight or more digits and doesn't end in 000. So is any number of more than 36 digits.

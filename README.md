@@ -44,6 +44,7 @@ To try it on your own text, build the demo with `stet build demo/main.stet -o tm
 | `the 1968 riots` | the nineteen sixty-eight riots |
 | `1984 people` | one thousand nine hundred eighty-four people |
 | `3:05 pm` | three oh five P M |
+| `10 a.m. Tuesday` | ten A M Tuesday |
 | `9.8 m/s²` | nine point eight meters per second squared |
 | `1 1/2 lb` | one and a half pounds |
 | `a 5 kg bag` | a five kilogram bag |
@@ -77,6 +78,11 @@ Items are a *run* when they're joined by a dash, "to", "through", "until", "and"
 - `On Monday, Sun Microsystems fell` has a Sunday, and `the Jan-April feud` has a range of months.
 - `Jan to Mar`, `Mon/Wed`, `Mon Wed Fri`, `Mon thru Fri` and `MON-FRI` come out as they went in.
 - So does the weekday in `Sat 9-5`, `Sat 9 to 5pm` and `9am Sat`.
+
+### A time before its day
+The last period of "a.m." or "p.m." goes when the next word is a capitalized weekday, the month of a date, or Eastern, Central, Mountain or Pacific. Before any other capitalized word but an acronym, it ends the sentence. The limits:
+- `We left at 5 p.m. Tuesday was wet` and `We left at 5 p.m. Central Park was dark` lose the end of their first sentence.
+- `10 a.m. Tuesdays`, `10 a.m. Christmas Day` and `9 p.m. London time` still stop after the time.
 
 ### Years before a plural
 A number from 1500 to 2199 with no comma is a year, even before a plural noun, after "the", "my", "your", "his", "her", "its", "our", "their" or a name's possessive such as "Ford's". With a unit or a currency that the reader knows, short or written out, it's still an amount. The limits:
@@ -134,6 +140,7 @@ The calendar check is proved to accept exactly the days that exist, leap years i
 - In generated runs of short dates and of days that share a month, real days are said as dates, impossible ones are spelled, and the joining words are kept.
 - Every range of days in a short date is read as dates exactly when both of its days exist.
 - Generated runs of weekdays, and every pair of months, are said in full where they should be. "Sun", "Sat", "Wed" and "Jan" are unchanged among a range of ordinary neighbors.
+- A range of times is tried before every weekday, month and zone.
 - Every year from 1500 to 2199 is tried before a plural, and every capital letter before a range of streets.
 - A range of prices and measurements is tried between a range of neighbors. Generated numbers have the same words before a singular unit as before a plural one.
 - The words for a number of up to 36 digits add up to that number.

@@ -57,7 +57,7 @@ fn may_be_last_day(item: runs.Item) -> Bool {
   if runs.is_after_ordinal(item.end) { return not context.is_name(context.next(item.end)) }
 
   // The "a" of "6 a.m." isn't a small word.
-  is_before_pause(item.end) and times.read(item.start) is none
+  is_before_pause(item.end) and times.read_alone(item.start) is none
 }
 
 // Whether what follows a number is punctuation, the end, a small word or a year.

@@ -1,6 +1,8 @@
 // Clock times, such as "3:05 pm", "15:00" and "9-5pm".
 
+import ./dates
 import ./reading { Reading }
+import ../region { Region }
 import ../text/context
 import ../text/cursor { Cursor }
 import ../words/numbers { BelowHundred }
@@ -14,7 +16,25 @@ data Time {
   has_colon: Bool = false,
 }
 
-pub fn read(start: Cursor) -> Reading? {
+// Reads a time, with the last period of "a.m." if the time's day or zone comes next.
+pub fn read(start: Cursor, region: Region) -> Reading? {
+  time = try read_alone(start)
+  var end = start.at(time.end)
+  if not (end.peek(-1).text is "m" | "M" and end.eat(".")) { return time }
+  var next = copy end
+  if not next.eat_gap() { return time }
+
+  is_zone = next.peek().text is "Eastern" | "Central" | "Mountain" | "Pacific"
+  if is_zone or dates.is_at_weekday_or_date(next, region) {
+    Reading { ..time, end: end.index }
+  } else {
+    time
+  }
+}
+
+// Reads a time without looking for a date after it. Dates look for times with this, so that the two
+// don't follow each other down the text.
+pub fn read_alone(start: Cursor) -> Reading? {
   var cursor = copy start
   first = try eat_time(edit cursor)
   second = cursor.attempt((edit next) => {

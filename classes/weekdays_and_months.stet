@@ -15,6 +15,14 @@ table weekday_named(word: Str) -> Str? {
   else                                     => none
 }
 
+// Whether the cursor is at a weekday, or at the month that starts a date, even an impossible one.
+pub fn is_at_weekday_or_date(start: Cursor, region: Region) -> Bool {
+  var cursor = copy start
+  weekday_named(start.peek().text) is not none
+    or eat_month_first(edit cursor) is not none
+    or read_month_and_year(start, region) is not none
+}
+
 // Reads the "Sat." of "Sat. May 4" or "Sat. 9am".
 pub fn read_weekday(start: Cursor, settings: Settings) -> Reading? {
   weekday = try weekday_named(start.peek().text)
@@ -27,7 +35,7 @@ pub fn read_weekday(start: Cursor, settings: Settings) -> Reading? {
   _ = next.eat(",")
   if not next.eat_gap() { return none }
   is_before_date = not has_colon and read_one(next, settings, is_in_run: false) is not none
-  is_before_time = times.read(next) is some(time) and next.at(time.end).is_at_break()
+  is_before_time = times.read_alone(next) is some(time) and next.at(time.end).is_at_break()
   if is_before_date or is_before_time { Reading(:abbreviation, weekday, end) } else { none }
 }
 
