@@ -157,6 +157,7 @@ fn eat_year_first(edit cursor: Cursor, region: Region) -> Fields? {
 
 // Reads "3/4/2024", "3/4/24" and, where the context calls for a date, "3/4" and "3/4-8".
 fn eat_numeric(edit cursor: Cursor, settings: Settings, is_in_run: Bool) -> Fields? {
+  if cursor.peek().shape is not :digits { return none }
   cursor.attempt((edit next) => eat_short_range(edit next, settings, is_in_run))
     else eat_numeric_day(edit cursor, settings.region, is_in_run)
 }

@@ -43,10 +43,15 @@ pub fn read_weekday(start: Cursor, settings: Settings) -> Reading? {
 data Name { full: Text, is_weekday: Bool, is_short: Bool, end: Cursor }
 
 fn name_at(start: Cursor) -> Name? {
-  (word, weekday) = (start.peek(), weekday_named(start.peek().text))
+  word = start.peek()
+
+  // Every phrase is tried here, and this test turns most of them away at once.
+  if word.text.size < 3 or word.text[0] is not 'A'..='Z' { return none }
+
+  weekday = weekday_named(word.text)
   var month = copy start
   full: Text = weekday else Month.all[(try eat_month(edit month)) - 1].title
-  if not word.is_capitalized() or not start.starts_token() { return none }
+  if not start.starts_token() { return none }
 
   is_short = word.text.size < full.size
   var end = start.moved(1)
