@@ -1,4 +1,5 @@
 import ../region { american, british }
+import ../tests/listener
 
 expect cardinal("0", american) == "zero"
 expect cardinal("40", american) == "forty"
@@ -22,37 +23,9 @@ expect year(2000, american) == "two thousand"
 expect year(2007, british) == "two thousand and seven"
 expect year(2010, american) == "twenty ten"
 
-// Works out the number that a listener would write down. It shares no table with the code.
-fn heard(words: Str) -> i128 {
-  units = "zero one two three four five six seven eight nine".words().list()
-  teens = "ten eleven twelve thirteen fourteen fifteen sixteen seventeen eighteen nineteen"
-  tens = "twenty thirty forty fifty sixty seventy eighty ninety".words().list()
-  scales = "thousand m b tr quadr quint sext sept oct non dec".words().list()
-
-  var total: i128 = 0, group: i128 = 0
-  for word in words.replace("-", " ").words() {
-    if units.find(word) is some(n) {
-      group += n
-    } else if teens.words().list().find(word) is some(n) {
-      group += 10 + n
-    } else if tens.find(word) is some(n) {
-      group += 20 + 10 * n
-    } else if word == "hundred" {
-      group *= 100
-    } else if word != "and" {
-      scale = scales.find(word.trim_suffix("illion")) else panic("{word} isn't a number")
-      for _ in 0..=scale { group *= 1000 }
-      total += group
-      group = 0
-    }
-  }
-
-  total + group
-}
-
 test "every number up to 2,100 is heard as itself" {
   region = each(american, british)
-  for n in 0..=2100 { expect heard(cardinal("{n}", region)) == n }
+  for n in 0..=2100 { expect listener.whole(cardinal("{n}", region)) == n }
 }
 
 type Group = Int where 0 <= it <= 999
@@ -60,5 +33,5 @@ type Group = Int where 0 <= it <= 999
 test "a number of any size is heard as itself" (groups: List<Group>, is_british: Bool) {
   var n: i128 = 0
   for group in groups.first_items(12) { n = n * 1000 + group }
-  expect heard(cardinal("{n}", if is_british { british } else { american })) == n
+  expect listener.whole(cardinal("{n}", if is_british { british } else { american })) == n
 }

@@ -1,0 +1,152 @@
+// The number that's heard is the number that was written, going by a listener who knows only
+// English.
+
+import aloud { DecimalMark, Reader, Region }
+import random
+import ./helpers { pick }
+import ./listener
+
+// Zeros are common, since they're where the words of a number are left out.
+fn draw_digits(edit rng: random.Rng, count: Int) -> Text {
+  List.filled_by(count, _ => "{if rng.below(2) == 0 { 0 } else { rng.below(10) }}").join("")
+}
+
+fn draw_whole(edit rng: random.Rng) -> Text {
+  size = if rng.below(2) == 0 { rng.below(4) } else { rng.below(36) }
+  "{1 + rng.below(9)}{draw_digits(edit rng, size)}"
+}
+
+// Draws a number in the form that the listener writes, such as "1200.50".
+fn draw_decimal(edit rng: random.Rng, place_count: Int) -> Text {
+  if place_count == 0 { return draw_whole(edit rng) }
+  whole = if rng.below(4) == 0 { pick(edit rng, ["", "0"]) } else { draw_whole(edit rng) }
+  "{whole}.{draw_digits(edit rng, place_count)}"
+}
+
+// Writes such a number with a region's marks, and with its digits in groups.
+fn grouped(number: Str, mark: DecimalMark) -> Text {
+  (point, separator) = if mark is :point { (".", ",") } else { (",", ".") }
+  (whole, places) = number.cut('.')
+  var written = ""
+  for i in 0..whole.size {
+    if i > 0 and (whole.size - i) % 3 == 0 { written.add(separator) }
+    written.push(whole[i])
+  }
+
+  if places is some(digits) { "{written}{point}{digits}" } else { written }
+}
+
+// Returns the words for `amount`, having checked those before and after them.
+fn words_for(reader: Reader, amount: Str, frame: (Str, Str)) -> Text {
+  spoken = reader.read(frame.0.replace("_", amount)).text
+  (before, some(after)) = frame.1.cut('_') else panic("a frame has a blank")
+  expect spoken.starts_with(before) and spoken.ends_with(after)
+  spoken[before.size..spoken.size - after.size]
+}
+
+const unit_frames: [(Str, Str)] = [
+  ("_ kg", "_ kilograms"),
+  ("_kg", "_ kilograms"),
+  ("a _ kg load", "a _ kilogram load"),
+  ("the _-ft wall", "the _ foot wall"),
+  ("_ °C", "_ degrees Celsius"),
+  ("_ mi/h", "_ miles per hour"),
+  ("_ sq ft", "_ square feet"),
+  ("_ million kg", "_ million kilograms"),
+]
+
+const price_frames: [(Str, Str)] = [
+  ("$_", "_ dollars"),
+  ("_ €", "_ euros"),
+  ("EUR _", "_ euros"),
+  ("the £_ fee", "the _ pound fee"),
+  ("$_/hr", "_ dollars per hour"),
+]
+
+test "a measurement or a price is heard as its number" (region: Region, seed: u64) {
+  reader = Reader.new(region)
+  var rng = random.new(seed)
+  for frame in unit_frames + price_frames + [("¥_", "_ yen"), ("$_bn", "_ billion dollars")] {
+    for place_count in 0..=4 {
+      // Cents and a singular "one" have tests of their own.
+      number = draw_decimal(edit rng, place_count)
+      if number == "1" or (place_count == 2 and price_frames.has(frame)) { continue }
+      words = words_for(reader, grouped(number, region.decimal_mark), frame)
+      expect listener.decimal(words) == number
+    }
+  }
+}
+
+test "a sign and both ends of a range are heard" (region: Region, seed: u64) {
+  reader = Reader.new(region)
+  var rng = random.new(seed)
+  for frame in unit_frames + price_frames {
+    (sign, dash) = (pick(edit rng, ["", "-"]), pick(edit rng, ["-", "–"]))
+    (low, high) = (draw_decimal(edit rng, 1), draw_decimal(edit rng, 3))
+    range = "{sign}{grouped(low, region.decimal_mark)}{dash}{grouped(high, region.decimal_mark)}"
+    heard = words_for(reader, range, frame).split_text(" to ").map(end => listener.decimal(end))
+    expect heard == ["{sign}{low}", high]
+  }
+}
+
+// Hears a sum of dollars and cents as a count of cents.
+fn heard_cents(spoken: Str) -> i128? {
+  words = spoken.replace("dollars", "dollar").replace("cents", "cent")
+  if words.strip_suffix(" dollar") is some(dollars) { return 100 * (try listener.whole(dollars)) }
+  (first, second) = (try words.strip_suffix(" cent")).cut_text(" dollar and ")
+  cents = second else return listener.whole(first)
+  100 * (try listener.whole(first)) + (try listener.whole(cents))
+}
+
+test "every count of cents is heard as itself" {
+  reader = Reader.new(each(aloud.american, aloud.british))
+  frame = each(("$_", "_"), ("a $_ fee", "a _ fee"))
+  for dollars in [0, 1, 2, 10, 20, 100, 101, 1000, 1_234_567] {
+    for cents in 0..100 {
+      words = words_for(reader, "{dollars.with_commas()}.{cents.zero_pad(2)}", frame)
+      expect heard_cents(words) == 100 * dollars + cents
+    }
+  }
+}
+
+test "each letter for a scale is heard as its word" {
+  (letters, word) =
+    each(("k K", "thousand"), ("m M mn MM", "million"), ("b B bn", "billion"), ("T tn", "trillion"))
+
+  for scale in letters.words() {
+    expect Reader.new().read("$1.25{scale}").text == "one point two five {word} dollars"
+  }
+}
+
+test "ordinals, years and ratios are heard as their numbers" {
+  reader = Reader.new(each(aloud.american, aloud.british))
+  for n in 1..=2100 {
+    suffix = if n / 10 % 10 == 1 { "th" } else { ["th", "st", "nd", "rd"].get(n % 10) else "th" }
+    expect listener.ordinal(reader.read("{n}{suffix}").text) == n
+    expect reader.read("{n}:{n + 100}").text.split_text(" to ").map(side => listener.whole(side))
+      == [n, n + 100]
+  }
+
+  for n in 1000..=9999 {
+    expect listener.year(words_for(reader, "{n}", ("_ BC", "_ BC"))) == n
+  }
+}
+
+test "every minute of the day is heard as itself" {
+  reader = Reader.new()
+  for hour in 0..24 {
+    for minute in 0..60 {
+      spoken = reader.read("{hour}:{minute.zero_pad(2)}").text
+      (first, some(rest)) = spoken.cut(' ') else panic("a time has two parts")
+      expect listener.whole(first) == hour
+      expect if rest is "o'clock" | "hundred" { minute == 0 } else { listener.pair(rest) == minute }
+    }
+  }
+}
+
+test "a telephone number is heard digit for digit" (seed: u64) {
+  var rng = random.new(seed)
+  groups = [3, 3, 4].map(size => draw_digits(edit rng, size))
+  spoken = Reader.new().read(groups.join("-")).text
+  expect spoken.split_text(", ").filter_map(group => listener.digits(group)) == groups
+}
