@@ -95,7 +95,7 @@ fn eat_amount(edit cursor: Cursor, region: Region) -> Quantity? {
   number = try eat_number(edit cursor, region)
   if number.has_leading_zero() { return none }
   if cursor.attempt((edit next) => eat_added_fraction(edit next, number)) is some(fraction) {
-    words = "{number.words(region)} and {fraction.words_after_whole(region)}"
+    words = "{number.words(region)} {fraction.words_after(number.whole, region)}"
     return Quantity { words, count: :many, has_fraction: true }
   }
 

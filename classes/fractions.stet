@@ -29,11 +29,11 @@ fn eat_term(edit cursor: Cursor) -> Int? {
 
 pub fn Fraction.is_proper(self) -> Bool { 0 < @numerator < @denominator }
 
-// "Twenty hundred-firsts" would be heard as another number, and "120/80" is seldom a fraction at
-// all, so those are read with "over".
+// "Twenty hundred-firsts" would be heard as another number, "two hundred thousandths" may be
+// 200/1000 or 2/100000, and "120/80" is seldom a fraction at all, so those are read with "over".
 fn Fraction.has_name(self) -> Bool {
-  is_small = 2 <= @denominator <= 100 or @denominator is 1000 | 10_000 | 100_000 | 1_000_000
-  is_small and (@is_proper() or (@numerator < 10 and @denominator < 10))
+  is_small = 2 <= @denominator <= 100 or @denominator is 1000 | 10_000 | 1_000_000
+  is_small and @numerator < 100 and (@is_proper() or (@numerator < 10 and @denominator < 10))
 }
 
 pub fn Fraction.words(self, region: Region) -> Text {
@@ -51,10 +51,12 @@ pub fn Fraction.words(self, region: Region) -> Text {
   if is_single { "one {part}" } else { "{above} {part}s" }
 }
 
-// Says "a half" in place of "one half", as in "two and a half".
-pub fn Fraction.words_after_whole(self, region: Region) -> Text {
+// Says what follows the whole number whose digits are given, such as "and a half".
+pub fn Fraction.words_after(self, whole: Str, region: Region) -> Text {
+  // "One hundred and five thousandths" would be heard as 105/1000.
+  link = if whole.ends_with("00") and @denominator > 100 { "plus" } else { "and" }
   words = @words(region)
-  if @numerator != 1 or not @has_name() { return words }
+  if @numerator != 1 or not @has_name() { return "{link} {words}" }
   part = words.trim_prefix("one ")
-  if part.starts_with("e") { "an {part}" } else { "a {part}" }
+  if part.starts_with("e") { "{link} an {part}" } else { "{link} a {part}" }
 }

@@ -1,4 +1,4 @@
-import ./helpers { classes, us }
+import ./helpers { classes, uk, us }
 
 test "fractions" {
   expect us("1/2, 3/4, 2/3, 5/16") == "one half, three quarters, two thirds, five sixteenths"
@@ -19,6 +19,16 @@ test "a fraction with no usual name is read with over" {
   expect us("120/80") == "one hundred twenty over eighty"
   expect us("20/101") == "twenty over one hundred one"
   expect us("1/0 5/1") == "one over zero five over one"
+}
+
+test "fractions that would sound alike are told apart" {
+  expect us("200/1000") == "two hundred over one thousand"
+  expect us("2/100000") == "two over one hundred thousand"
+  expect us("110/1000") == "one hundred ten over one thousand"
+  expect us("99/10000") == "ninety-nine ten thousandths"
+  expect uk("105/128") == "one hundred and five over one hundred and twenty-eight"
+  expect uk("100 5/128") == "one hundred plus five over one hundred and twenty-eight"
+  expect uk("100 5/8") == "one hundred and five eighths"
 }
 
 expect classes(each("1/2/3/4", "1/007", "1/99999999999999999999")) == [:spelled]

@@ -4,7 +4,7 @@
 import aloud { DecimalMark, Reader, Region }
 import random
 import ./helpers { pick }
-import ./listener
+import ./listener { Fraction }
 
 // Zeros are common, since they're where the words of a number are left out.
 fn draw_digits(edit rng: random.Rng, count: Int) -> Text {
@@ -149,4 +149,33 @@ test "a telephone number is heard digit for digit" (seed: u64) {
   groups = [3, 3, 4].map(size => draw_digits(edit rng, size))
   spoken = Reader.new().read(groups.join("-")).text
   expect spoken.split_text(", ").filter_map(group => listener.digits(group)) == groups
+}
+
+// The numbers at which a term's words change their form.
+const terms = [
+  1, 2, 3, 4, 5, 8, 9, 10, 11, 12, 20, 21, 22, 32, 99, 100, 101, 105, 110, 120, 128, 200, 375, 999,
+  1000, 1001, 1005, 1100, 2000, 5000, 10_000, 20_000, 100_000, 200_000, 1_000_000, 1_000_000_000,
+]
+
+test "a fraction can be heard only as itself" {
+  reader = Reader.new(each(aloud.american, aloud.british))
+  for denominator in terms {
+    for numerator in terms {
+      // These are a month and a year.
+      if numerator <= 12 and denominator == 2000 { continue }
+      spoken = reader.read("{numerator}/{denominator}").text
+      expect listener.fractions(spoken) == [Fraction { numerator, denominator }]
+    }
+  }
+}
+
+test "a whole number and its fraction can be heard only as themselves" {
+  reader = Reader.new(each(aloud.american, aloud.british))
+  whole = each(1, 20, 100, 105, 900)
+  for denominator in terms {
+    for numerator in terms.filter(term => term < denominator) {
+      spoken = words_for(reader, "{whole} {numerator}/{denominator}", ("_ lb", "_ pounds"))
+      expect listener.fractions(spoken) == [Fraction { whole, numerator, denominator }]
+    }
+  }
 }

@@ -118,3 +118,50 @@ pub fn year(spoken: Str) -> i128? {
   (century, rest) = spoken.cut(' ')
   i128(100 * (try pair(century)) + if rest == "hundred" { 0 } else { try pair(try rest) })
 }
+
+pub data Fraction { whole: i128 = 0, numerator: i128, denominator: i128 }
+
+// Returns each fraction that the words could be, since nothing says where a numerator ends.
+pub fn fractions(spoken: Str) -> List<Fraction> {
+  var found = simple_fractions(spoken)
+
+  // All of "one hundred and twenty" is above the line in "one hundred and twenty over eighty".
+  if spoken.contains(" over ") and not found.is_empty() { return found }
+
+  for (before, after) in cuts(spoken) {
+    (link, some(rest)) = after.cut(' ') else continue
+    if link is not "and" | "plus" { continue }
+    n = whole(before) else continue
+    for part in simple_fractions(rest) {
+      if part.numerator < part.denominator { found.push(Fraction { ..part, whole: n }) }
+    }
+  }
+
+  // Nobody takes "one hundred and five eighths" for 105/8.
+  proper = found.filter(fraction => fraction.numerator < fraction.denominator)
+  if proper.is_empty() { found } else { proper }
+}
+
+fn simple_fractions(spoken: Str) -> List<Fraction> {
+  cuts(spoken).filter_map(((above, below)) => {
+    numerator: i128 = if above is "a" | "an" { 1 } else { try whole(above) }
+    Fraction { numerator, denominator: try denominator(below, is_plural: numerator != 1) }
+  })
+}
+
+fn denominator(spoken: Str, is_plural: Bool) -> i128? {
+  if spoken.strip_prefix("over ") is some(number) { return whole(number) }
+  if spoken == (if is_plural { "halves" } else { "half" }) { return 2 }
+  name = if is_plural { try spoken.strip_suffix("s") } else { spoken }
+  if name == "quarter" { 4 } else { ordinal(name) else ordinal("one {name}") }
+}
+
+// Returns each way to cut some words in two.
+fn cuts(spoken: Str) -> List<(Str, Str)> {
+  var all = List<(Str, Str)>()
+  for i, byte in spoken.bytes {
+    if byte == ' ' { all.push((spoken[..i], spoken[i + 1..])) }
+  }
+
+  all
+}
