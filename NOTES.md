@@ -18,6 +18,7 @@
 - The region alone decides which field is the month, so 13/4/2024 is impossible for an American reader.
 - An impossible date keeps its month as it's written, and has its numbers read character by character.
 - A date with no year may be February 29. A two-digit year is a leap year if it divides by four.
+- Two digits after a day and a named month aren't its year if they start a time, a price or a measurement, as in "June 5, 10 a.m.", "10 to 11 a.m." or "10%". Four digits always are.
 - A weekday isn't checked against its date.
 - A date with a named month is said in the order that it's written. A numeric one is said in the region's order.
 - "3/4" is a date after a word such as "on", "due" or a weekday, or if it has a leading zero. Otherwise it's a fraction, unless a run makes it a date.

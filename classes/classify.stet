@@ -41,7 +41,7 @@ pub fn read(start: Cursor, settings: Settings, edit run: dates.Run) -> Reading {
   offer(edit best, start, dates.read_name_in_run(start))
   offer(edit best, start, abbreviations.read_initials(start))
   offer(edit best, start, streets.read_direction(start, settings))
-  offer(edit best, start, times.read(start, region))
+  offer(edit best, start, times.read(start, settings))
   offer(edit best, start, telephones.read(start))
   offer(edit best, start, years.read(start, settings))
   offer(edit best, start, years.read_decade(start, region))

@@ -5,6 +5,7 @@ part day_runs, named_dates, short_date_ranges, short_date_runs, weekdays_and_mon
 
 import ./abbreviations
 import ./measurements
+import ./money
 import ./plain
 import ./reading { Reading }
 import ./settings { Settings }
@@ -59,9 +60,9 @@ fn read_one(start: Cursor, settings: Settings, is_in_run: Bool) -> Reading? {
   var cursor = copy start
   fields = try (cursor.attempt((edit next) => eat_year_first(edit next, region))
     else cursor.attempt((edit next) => eat_numeric(edit next, settings, is_in_run))
-    else eat_named(edit cursor))
+    else eat_named(edit cursor, settings))
 
-  if fields.year is :unstated and impossible_sequel(fields, cursor) is some(end) {
+  if fields.year is :unstated and impossible_sequel(fields, cursor, settings) is some(end) {
     return spell(start, start.at(end))
   }
 
@@ -89,7 +90,7 @@ fn read_one(start: Cursor, settings: Settings, is_in_run: Bool) -> Reading? {
 // The words after a date can make it impossible, as in "February 29 in 2023", or add an impossible
 // day that's no part of its run, as in "April 30th and the 31st". If they do, this returns the
 // index at which they end.
-fn impossible_sequel(fields: Fields, date_end: Cursor) -> Size? {
+fn impossible_sequel(fields: Fields, date_end: Cursor, settings: Settings) -> Size? {
   var cursor = copy date_end, days: List<Int> = [fields.days.first]
   if fields.days.last is some(day) { days.push(day) }
   further = fields.days.further.map(other => other.day)
@@ -108,7 +109,8 @@ fn impossible_sequel(fields: Fields, date_end: Cursor) -> Size? {
     days.push(day)
   }
 
-  year = cursor.attempt((edit next) => eat_later_year(edit next, fields.month)) else :unstated
+  year =
+    cursor.attempt((edit next) => eat_later_year(edit next, fields.month, settings)) else :unstated
   if days.any(day => Day.of(year, fields.month, day) is none) { cursor.index } else { none }
 }
 

@@ -2,19 +2,20 @@
 
 part of dates
 
-fn eat_named(edit cursor: Cursor) -> Fields? {
-  cursor.attempt((edit next) => eat_month_first(edit next)) else eat_day_first(edit cursor)
+fn eat_named(edit cursor: Cursor, settings: Settings) -> Fields? {
+  cursor.attempt((edit next) => eat_month_first(edit next, settings))
+    else eat_day_first(edit cursor, settings)
 }
 
 // Reads "March 3", "Mar. 3rd, 2024", "March the 3rd", "March 3-5" and "March 3 and 5".
-fn eat_month_first(edit cursor: Cursor) -> Fields? {
+fn eat_month_first(edit cursor: Cursor, settings: Settings) -> Fields? {
   start = copy cursor
   month = try eat_month(edit cursor)
   separator = try eat_separator(edit cursor)
   if cursor.eat_any_case("the") and not cursor.eat_gap() { return none }
   var days = try eat_days(edit cursor, allows_range: separator == " ")
   if separator == " " { eat_run_after_month(edit cursor, edit days) }
-  year = eat_year_after(edit cursor, separator)
+  year = eat_year_after(edit cursor, separator, settings)
 
   if year is :unstated and not days.has_suffix {
     // "In May 20 people came" counts people.
@@ -28,7 +29,7 @@ fn eat_month_first(edit cursor: Cursor) -> Fields? {
 }
 
 // Reads "3 March", "3rd of March 2024", "3-Mar-24", "3-5 March" and "3 and 5 March".
-fn eat_day_first(edit cursor: Cursor) -> Fields? {
+fn eat_day_first(edit cursor: Cursor, settings: Settings) -> Fields? {
   days = try eat_run_before_month(edit cursor)
   has_suffix = if days.further.is_empty() { days.has_suffix } else { runs.is_after_ordinal(cursor) }
   separator = try eat_separator(edit cursor)
@@ -38,7 +39,7 @@ fn eat_day_first(edit cursor: Cursor) -> Fields? {
 
   // In "Room 12 March 3rd", the month belongs with the day after it.
   var rest = copy cursor
-  if eat_month_first(edit rest) is some(other) {
+  if eat_month_first(edit rest, settings) is some(other) {
     has_ordinal = other.days.has_suffix or runs.is_after_ordinal(rest)
     is_list = other.days.further.size > 1
     if other.year is not :unstated or has_ordinal or is_list { return none }
@@ -46,7 +47,7 @@ fn eat_day_first(edit cursor: Cursor) -> Fields? {
 
   month_word = cursor.peek().text
   month = try eat_month(edit cursor)
-  year = eat_year_after(edit cursor, separator)
+  year = eat_year_after(edit cursor, separator, settings)
   if year is :unstated and not (has_of and has_suffix) {
     if not is_likely_date(month_word, days, cursor) { return none }
   }
@@ -107,7 +108,7 @@ fn eat_month(edit cursor: Cursor) -> Int? {
 }
 
 // Reads the year that may follow a day and a month, which have `separator` between them.
-fn eat_year_after(edit cursor: Cursor, separator: Str) -> Year {
+fn eat_year_after(edit cursor: Cursor, separator: Str, settings: Settings) -> Year {
   has_comma = cursor.peek().text == ","
   cursor.attempt((edit next) => {
     // The 30 in "30 January-30 March" isn't a year.
@@ -119,7 +120,7 @@ fn eat_year_after(edit cursor: Cursor, separator: Str) -> Year {
 
     // Nor is the 10 in "28 May, 10 and 11 June".
     if has_comma and starts_run_before_month(next) { return none }
-    if is_joined { eat_written_year(edit next) } else { none }
+    if is_joined { eat_written_year(edit next, settings) } else { none }
   }) else :unstated
 }
 
@@ -128,12 +129,15 @@ fn eat_comma_or_gap(edit cursor: Cursor) -> Bool {
   cursor.eat_gap() or has_comma
 }
 
-fn eat_written_year(edit cursor: Cursor) -> Year? {
+fn eat_written_year(edit cursor: Cursor, settings: Settings) -> Year? {
+  start = copy cursor
   if cursor.peek().text.size == 4 { return :full(try years.eat_year(edit cursor)) }
   has_apostrophe = cursor.eat_any(["'", "’", "‘"])
   short = try cursor.eat_int(2, 2)
 
-  if has_apostrophe or stands_alone(cursor) { :short(short) } else { none }
+  is_year = has_apostrophe
+    or (stands_alone(cursor) and not is_hour(start, short) and not is_amount(start, settings))
+  if is_year { :short(short) } else { none }
 }
 
 // Whether the number before the cursor could be part of a date. The 10 in "March 3, 10 people" or
@@ -141,6 +145,20 @@ fn eat_written_year(edit cursor: Cursor) -> Year? {
 fn stands_alone(end: Cursor) -> Bool {
   after = context.next(end)
   end.is_at_break() and (after.shape is not :letters or context.is_function_word(after.text))
+}
+
+// Whether the number at `start` is the hour in "10 a.m." or "10 to 11 a.m."
+fn is_hour(start: Cursor, number: Int) -> Bool {
+  if times.read_alone(start) is not none { return true }
+  var cursor = start.moved(1)
+  link = runs.eat_link(edit cursor) else return false
+  number <= 12 and link is :dash | :range | :conjunction and times.read_alone(cursor) is not none
+}
+
+// Whether the cursor is at a price or a measurement, such as "10 €" or "10%".
+fn is_amount(start: Cursor, settings: Settings) -> Bool {
+  reading = money.read(start, settings) else measurements.read(start, settings) else return false
+  start.at(reading.end).is_at_break()
 }
 
 // Reads a day that a listener would take for the month's, though it doesn't rise or has a "the", as
@@ -157,10 +175,10 @@ fn eat_stray_day(edit cursor: Cursor) -> Int? {
 }
 
 // Reads the year that follows a date in "in 2023", "(2023)" or "to March 1, 2023".
-fn eat_later_year(edit cursor: Cursor, month: Int) -> Year? {
+fn eat_later_year(edit cursor: Cursor, month: Int, settings: Settings) -> Year? {
   range_end = cursor.attempt((edit next) => {
     link = try runs.eat_link(edit next)
-    if link.has_comma() { none } else { eat_named(edit next) }
+    if link.has_comma() { none } else { eat_named(edit next, settings) }
   })
 
   // A range that ends in an earlier month began the year before.

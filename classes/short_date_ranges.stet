@@ -11,7 +11,7 @@ fn eat_short_range(edit cursor: Cursor, settings: Settings, is_in_run: Bool) -> 
   second = try eat_field(edit cursor)
   if order is :month_first {
     last = try eat_last_day(edit cursor, second)
-    if starts_date(cursor.moved(-1), settings.region) { return none }
+    if starts_date(cursor.moved(-1), settings) { return none }
   }
 
   // A dash may lead on to the next date of a run.
@@ -37,8 +37,9 @@ fn eat_last_day(edit cursor: Cursor, first: Field) -> Int? {
 
 // Whether a number starts a date, as the 5 does in "3/4-5/6" and "3/4-5 June". In "3/4-5 and 6
 // June", it's closer to the first month than to the second.
-fn starts_date(start: Cursor, region: Region) -> Bool {
+fn starts_date(start: Cursor, settings: Settings) -> Bool {
   var cursor = copy start
-  cursor.attempt((edit next) => eat_numeric_day(edit next, region, is_in_run: true)) is not none
-    or (eat_named(edit cursor) is some(date) and date.days.further.is_empty())
+  cursor.attempt((edit next) => eat_numeric_day(edit next, settings.region, is_in_run: true))
+      is not none
+    or (eat_named(edit cursor, settings) is some(date) and date.days.further.is_empty())
 }

@@ -2,7 +2,7 @@
 
 import ./dates
 import ./reading { Reading }
-import ../region { Region }
+import ./settings { Settings }
 import ../text/context
 import ../text/cursor { Cursor }
 import ../words/numbers { BelowHundred }
@@ -17,7 +17,7 @@ data Time {
 }
 
 // Reads a time, with the last period of "a.m." if the time's day or zone comes next.
-pub fn read(start: Cursor, region: Region) -> Reading? {
+pub fn read(start: Cursor, settings: Settings) -> Reading? {
   time = try read_alone(start)
   var end = start.at(time.end)
   if not (end.peek(-1).text is "m" | "M" and end.eat(".")) { return time }
@@ -25,7 +25,7 @@ pub fn read(start: Cursor, region: Region) -> Reading? {
   if not next.eat_gap() { return time }
 
   is_zone = next.peek().text is "Eastern" | "Central" | "Mountain" | "Pacific"
-  if is_zone or dates.is_at_weekday_or_date(next, region) {
+  if is_zone or dates.is_at_weekday_or_date(next, settings) {
     Reading { ..time, end: end.index }
   } else {
     time

@@ -16,11 +16,11 @@ table weekday_named(word: Str) -> Str? {
 }
 
 // Whether the cursor is at a weekday, or at the month that starts a date, even an impossible one.
-pub fn is_at_weekday_or_date(start: Cursor, region: Region) -> Bool {
+pub fn is_at_weekday_or_date(start: Cursor, settings: Settings) -> Bool {
   var cursor = copy start
   weekday_named(start.peek().text) is not none
-    or eat_month_first(edit cursor) is not none
-    or read_month_and_year(start, region) is not none
+    or eat_month_first(edit cursor, settings) is not none
+    or read_month_and_year(start, settings.region) is not none
 }
 
 // Reads the "Sat." of "Sat. May 4" or "Sat. 9am".
