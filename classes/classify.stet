@@ -35,6 +35,7 @@ pub fn read(start: Cursor, settings: Settings, edit run: dates.Run) -> Reading {
   if dates.read_dash_between_names(start) is some(dash) { keep_longer(edit best, start, dash) }
 
   offer(edit best, start, dates.read(start, settings, run))
+  offer(edit best, start, dates.read_loose_days(start, settings))
   offer(edit best, start, dates.read_month_and_year(start, region))
   offer(edit best, start, dates.read_numeric_month(start, region))
   offer(edit best, start, dates.read_weekday(start, settings))

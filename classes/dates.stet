@@ -1,7 +1,7 @@
 // Dates. What has the shape of a date but isn't on the calendar is claimed here too, and spelled,
 // so that no other class can make it sound like one.
 
-part day_runs, named_dates, short_date_ranges, short_date_runs, weekdays_and_months
+part day_runs, loose_dates, named_dates, short_date_ranges, short_date_runs, weekdays_and_months
 
 import ./abbreviations
 import ./measurements
@@ -35,6 +35,17 @@ fn Days.after_first(self) -> List<FurtherDay> {
   if @last is some(day) { [FurtherDay { link: " to ", day }] + @further } else { @further }
 }
 
+// Returns the first day, and each other one with its link, unless any of them is impossible.
+fn Fields.on_calendar(self) -> (Day, List<(Text, Day)>)? {
+  first = try Day.of(@year, @month, @days.first)
+  var others = List<(Text, Day)>()
+  for further in @days.after_first() {
+    others.push((further.link, try Day.of(@year, @month, further.day)))
+  }
+
+  (first, others)
+}
+
 // Reads a date, or real dates with dashes between them, which are one phrase with "to" for each.
 pub fn read(start: Cursor, settings: Settings, run: Run) -> Reading? {
   var whole = try read_one(start, settings, is_in_run: run.covers(start))
@@ -66,14 +77,10 @@ fn read_one(start: Cursor, settings: Settings, is_in_run: Bool) -> Reading? {
     return spell(start, start.at(end))
   }
 
-  first = Day.of(fields.year, fields.month, fields.days.first)
-    else return spell_date(start, cursor, is_in_run)
-
+  (first, others) = fields.on_calendar() else return spell_date(start, cursor, is_in_run)
   var days = first.ordinal()
-  for further in fields.days.after_first() {
-    day = Day.of(fields.year, fields.month, further.day)
-      else return spell_date(start, cursor, is_in_run)
-    days.add("{further.link}{if fields.order is :day_first { "the " } else { "" }}{day.ordinal()}")
+  for (link, day) in others {
+    days.add("{link}{if fields.order is :day_first { "the " } else { "" }}{day.ordinal()}")
   }
 
   // "March the 3rd" and "3rd day of March" keep their words, and need only their ordinals read.

@@ -92,19 +92,22 @@ fn eat_separator(edit cursor: Cursor) -> Text? {
 fn eat_month(edit cursor: Cursor) -> Int? {
   word = cursor.peek()
   if word.shape is not :letters { return none }
-  name = if word.text.equals_no_case_ascii("sept") { "sep" } else { word.text }
-  month = try Month.all.first_where(month => {
-    name.equals_no_case_ascii(month.title) or name.equals_no_case_ascii(month.short)
-  })
-
+  month = try month_named(word.text)
   cursor.advance()
 
   // In "3.Mar.2024" the period is a separator.
-  if name.size < month.title.size and cursor.peek(1).shape is not :digits {
+  if word.text.size < month.title.size and cursor.peek(1).shape is not :digits {
     context.eat_inner_period(edit cursor)
   }
 
   Int(month) + 1
+}
+
+fn month_named(word: Str) -> Month? {
+  name = if word.equals_no_case_ascii("sept") { "sep" } else { word }
+  Month.all.first_where(month => {
+    name.equals_no_case_ascii(month.title) or name.equals_no_case_ascii(month.short)
+  })
 }
 
 // Reads the year that may follow a day and a month, which have `separator` between them.

@@ -1,0 +1,71 @@
+// Ordinals that stand beside a month without making a date with it, as in "June, 31st". The two are
+// read apart, but a listener still takes them for a date, so an impossible day is spelled.
+
+part of dates
+
+// A real date that starts with the ordinal is longer than this reading, so it wins.
+pub fn read_loose_days(start: Cursor, settings: Settings) -> Reading? {
+  if start.peek().shape is not :digits { return none }
+  var end = copy start
+  days = try eat_run_before_month(edit end)
+  if not runs.is_after_ordinal(end) { return none }
+
+  is_impossible =
+    misfits_month_before(start, days, end, settings) or misfits_month_after(days, end, settings)
+  if is_impossible { spell(start, end) } else { none }
+}
+
+// Judges the days in "June, 31st", "June (31st)" and "February: the 29th, 2023".
+fn misfits_month_before(start: Cursor, days: Days, end: Cursor, settings: Settings) -> Bool {
+  has_the = is_one_of(context.previous(start).text, "the")
+  month = month_before(start, if has_the { -3 } else { -1 }) else return false
+
+  // "In June, 31st Street closed" has no day, and nor has "In June, the 31st anniversary came".
+  if context.is_name(context.next(end)) or is_before_month(end) { return false }
+  if (has_the or days.first > 31) and not is_before_pause(end) { return false }
+
+  var cursor = copy end
+  _ = cursor.eat(")")
+  year = eat_year_after(edit cursor, " ", settings)
+  is_impossible(Fields { year, month, days, order: :month_first }, cursor, settings)
+}
+
+// Judges the days in "31st, June", "29th - February 2023" and "the 31st of June's days".
+fn misfits_month_after(days: Days, end: Cursor, settings: Settings) -> Bool {
+  var cursor = copy end
+  _ = cursor.eat_gap()
+  has_mark = cursor.eat_any(loose_marks)
+  _ = cursor.eat_gap()
+  if cursor.eat_any_case("day") { _ = cursor.eat_gap() }
+  if cursor.eat_any_case("of") { _ = cursor.eat_gap() }
+
+  // In "She came 31st, June 5", the month has a day of its own.
+  var rest = copy cursor
+  if has_mark and eat_month_first(edit rest, settings) is not none { return false }
+  if not cursor.peek().is_capitalized() { return false }
+  month = eat_month(edit cursor) else return false
+  year = eat_year_after(edit cursor, " ", settings)
+  is_impossible(Fields { year, month, days, order: :day_first }, cursor, settings)
+}
+
+const loose_marks: [Str] = [",", ":", "(", "-", "--", "–", "—", "/"]
+
+// Returns the month that's `back` pieces from the cursor, looking past gaps and one mark.
+fn month_before(start: Cursor, back: Int) -> Int? {
+  var at = back
+  if start.peek(at).shape is :gap { at -= 1 }
+  if loose_marks.has(start.peek(at).text) { at -= 1 }
+  if start.peek(at).shape is :gap { at -= 1 }
+  has_period = start.peek(at).text == "."
+  word = start.peek(if has_period { at - 1 } else { at })
+  month = try month_named(word.text)
+
+  // The period in "June. 31st" ends a sentence.
+  is_sentence_end = has_period and word.text.size == month.title.size
+  if word.is_capitalized() and not is_sentence_end { Int(month) + 1 } else { none }
+}
+
+fn is_impossible(fields: Fields, end: Cursor, settings: Settings) -> Bool {
+  fields.on_calendar() is none
+    or (fields.year is :unstated and impossible_sequel(fields, end, settings) is not none)
+}
