@@ -18,7 +18,8 @@
 - The region alone decides which field is the month, so 13/4/2024 is impossible for an American reader.
 - An impossible date keeps its month as it's written, and has its numbers read character by character.
 - An ordinal that's beside a capitalized month without making a date, as in "June, 31st" or "31st - June", is spelled if that month has no such day. A comma, colon, dash, slash or opening bracket may come between them.
-- After the month, such an ordinal is left alone before a name. If it has a "the" or is above 31, it's spelled only before punctuation, the end or a small word.
+- After the month, such an ordinal is left alone before a name, unless that's a weekday or starts a date. If it has a "the" or is above 31, it's also left alone before any word but a small one.
+- A day with a month on each side, as in "May 5-31st June", is spelled if either month has no such day, unless the second starts a date of its own.
 - A date with no year may be February 29. A two-digit year is a leap year if it divides by four.
 - Two digits after a day and a named month aren't its year if they start a time, a price or a measurement, as in "June 5, 10 a.m.", "10 to 11 a.m." or "10%". Four digits always are.
 - A weekday isn't checked against its date.

@@ -69,7 +69,7 @@ Items are a *run* when they're joined by a dash, "to", "through", "until", "and"
 - `Closed 12/24-26`, `on 12/24-26 of this year` and `on 12/30-2` have fractions.
 - With a numeric year, as in `12/24-26/2024`, it isn't a short date, and has no range of days.
 
-**Days that share a month.** A run of rising numbers, none above 31, just after or just before a named month, is that month's days, and shares any year. Days written like "30th" need only commas between them. After the month, a bare number is a day only before punctuation, the end or a small word such as "in" or "were", and one like "30th" is a day unless a name or its own month follows. If any day is impossible, the whole run is spelled. The limits:
+**Days that share a month.** A run of rising numbers, none above 31, just after or just before a named month, is that month's days, and shares any year. Days written like "30th" need only commas between them. After the month, a bare number is a day only before punctuation, the end or a small word such as "in" or "were", and one like "30th" is a day unless its own month or a name other than a weekday follows. If any day is impossible, the whole run is spelled. The limits:
 - `On June 5 and 6 were hurt` and `Gate 3 and 5 June` have two days each.
 - `the June 5 and 6 meetings` and `June 5, 6, 7` have one, and so does `June 5, 6 and July 7` in June.
 - `April 30th and 31st John came` and `31st and 30th of April` have "thirty-first" as a plain ordinal.

@@ -77,6 +77,10 @@ fn read_one(start: Cursor, settings: Settings, is_in_run: Bool) -> Reading? {
     return spell(start, start.at(end))
   }
 
+  if fields.order is :month_first and last_day_misfits_next_month(fields, cursor, settings) {
+    return spell_date(start, cursor, is_in_run)
+  }
+
   (first, others) = fields.on_calendar() else return spell_date(start, cursor, is_in_run)
   var days = first.ordinal()
   for (link, day) in others {

@@ -54,7 +54,10 @@ fn eat_day(edit cursor: Cursor, allows_article: Bool) -> Int? {
 // Whether a number after a month is one of its days, going by what follows the number.
 fn may_be_last_day(item: runs.Item) -> Bool {
   if is_before_month(item.end) { return false }
-  if runs.is_after_ordinal(item.end) { return not context.is_name(context.next(item.end)) }
+  if runs.is_after_ordinal(item.end) {
+    after = context.next(item.end)
+    return not context.is_name(after) or weekday_named(after.text) is not none
+  }
 
   // The "a" of "6 a.m." isn't a small word.
   is_before_pause(item.end) and times.read_alone(item.start) is none

@@ -21,8 +21,13 @@ fn misfits_month_before(start: Cursor, days: Days, end: Cursor, settings: Settin
   month = month_before(start, if has_the { -3 } else { -1 }) else return false
 
   // "In June, 31st Street closed" has no day, and nor has "In June, the 31st anniversary came".
-  if context.is_name(context.next(end)) or is_before_month(end) { return false }
-  if (has_the or days.first > 31) and not is_before_pause(end) { return false }
+  after = context.next(end)
+  is_before_noun = after.shape is :letters and not context.is_small_word(after.text)
+  if is_before_noun and (has_the or days.first > 31 or context.is_name(after)) {
+    if not is_at_weekday_or_date(end.moved(1), settings) { return false }
+  }
+
+  if has_own_month(end, settings) { return false }
 
   var cursor = copy end
   _ = cursor.eat(")")
@@ -30,7 +35,7 @@ fn misfits_month_before(start: Cursor, days: Days, end: Cursor, settings: Settin
   is_impossible(Fields { year, month, days, order: :month_first }, cursor, settings)
 }
 
-// Judges the days in "31st, June", "29th - February 2023" and "the 31st of June's days".
+// Judges the days in "31st, June", "29th - February 2023" and "31st June 5th Avenue".
 fn misfits_month_after(days: Days, end: Cursor, settings: Settings) -> Bool {
   var cursor = copy end
   _ = cursor.eat_gap()
@@ -46,6 +51,19 @@ fn misfits_month_after(days: Days, end: Cursor, settings: Settings) -> Bool {
   month = eat_month(edit cursor) else return false
   year = eat_year_after(edit cursor, " ", settings)
   is_impossible(Fields { year, month, days, order: :day_first }, cursor, settings)
+}
+
+// Judges the 31st in "May 5-31st June", which is read with May but heard with June.
+fn last_day_misfits_next_month(fields: Fields, end: Cursor, settings: Settings) -> Bool {
+  if fields.year is not :unstated or not has_own_month(end, settings) { return false }
+  last = fields.days.after_first().last()?.day else fields.days.first
+  misfits_month_after(Days { first: last }, end, settings)
+}
+
+// Whether the day before the cursor is followed by a month that doesn't start another date.
+fn has_own_month(end: Cursor, settings: Settings) -> Bool {
+  var rest = copy end
+  is_before_month(end) and rest.eat_gap() and eat_month_first(edit rest, settings) is none
 }
 
 const loose_marks: [Str] = [",", ":", "(", "-", "--", "–", "—", "/"]

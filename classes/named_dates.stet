@@ -37,9 +37,10 @@ fn eat_day_first(edit cursor: Cursor, settings: Settings) -> Fields? {
   has_of = cursor.eat_any_case("of")
   if has_of and not cursor.eat_gap() { return none }
 
-  // In "Room 12 March 3rd", the month belongs with the day after it.
+  // In "Room 12 March 3rd", the month belongs with the day after it. In "5 May-30th June", that day
+  // has a month of its own.
   var rest = copy cursor
-  if eat_month_first(edit rest, settings) is some(other) {
+  if eat_month_first(edit rest, settings) is some(other) and not is_before_month(rest) {
     has_ordinal = other.days.has_suffix or runs.is_after_ordinal(rest)
     is_list = other.days.further.size > 1
     if other.year is not :unstated or has_ordinal or is_list { return none }

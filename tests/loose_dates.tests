@@ -9,6 +9,7 @@ test "an impossible ordinal beside a month is spelled" {
   expect us("Feb (29th), 2023") == "Feb (two nine T H), twenty twenty-three"
   expect us("February: 29th in 2023") == "February: two nine T H in twenty twenty-three"
   expect us("May, 32nd.") == "May, three two N D."
+  expect us("June, 31st July 2nd") == "June, three one S T July second"
   expect us("5 June, 31st") == "the fifth of June, three one S T"
 }
 
@@ -53,6 +54,49 @@ test "an ordinal beside a month is heard exactly when it's a day of that month" 
           spoken = reader.read("on {date}{ending}").text
           expect spoken.contains(ordinal) == exists(year, month + 1, day)
         }
+      }
+    }
+  }
+}
+
+test "a day between two months goes with the one after it" {
+  expect us("5th May-30th June") == "the fifth of May to the thirtieth of June"
+  expect us("31st of June-2nd of July") == "three one S T of June-the second of July"
+}
+
+test "a day that's read with one month is spelled if the month after it has no such day" {
+  expect us("May 5-31st June") == "May five dash three one S T June"
+  expect us("May 31 June 5") == "May thirty-first June fifth"
+}
+
+test "no neighbor lets an impossible day be heard" {
+  reader = Reader.new(each(aloud.american, aloud.british))
+  (month, day, year, ordinal) = each(
+    ("June", "31st", "", "thirty-first"),
+    ("Sept.", "31st", "", "thirty-first"),
+    ("Feb", "29th", ", 2023", "twenty-ninth"),
+  )
+
+  forms = [
+    "M D", "M, D", "M - D", "M/D", "M the D", "M, the D", "M 27th-D", "M 27 or D", "D M", "D of M",
+    "D day of M", "27th and D of M",
+  ]
+
+  befores = [
+    "", "In ", "the ", "Sat. ", "(", "10 a.m. ", "May 5 to ", "May 5-", "May 5th, ", "5 May-",
+    "5th of May - ", "Room 12 ", "on 3/4 and ", "on 3/4-", "Jan-", "$5 ", "1st ",
+  ]
+
+  afters = [
+    "", ".", " at noon", ", 10 a.m.", " 10:30", " - 2nd July", "-July 2nd", " to July 2",
+    ", 2nd July", " and 1st July", ", 5 kg", ", 5th Avenue", " Tuesday",
+  ]
+
+  for form in forms {
+    date = form.replace("D", day).replace("M", month) + year
+    for before in befores {
+      for after in afters {
+        expect not reader.read("{before}{date}{after}").text.contains(ordinal)
       }
     }
   }
