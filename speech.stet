@@ -45,6 +45,14 @@ spec fn is_speakable(text: Str) -> Bool {
   }
 }
 
+// Unicode's White_Space characters are written out here, apart from the code that finds them.
+pub spec fn is_white_space(text: [u8]) -> Bool {
+  is_utf8(text) and every code in utf8_chars(text) {
+    code is 0x9..=0xd | 0x20 | 0x85 | 0xa0 | 0x1680 | 0x2000..=0x200a | 0x2028 | 0x2029 | 0x202f
+      | 0x205f | 0x3000
+  }
+}
+
 // Whether all the phrases come from the source before `offset`.
 internal spec fn Speech.ends_by(self, offset: Int) -> Bool {
   every phrase in @phrases { phrase.source.end <= offset }

@@ -8,9 +8,7 @@ pub type Cursor { pieces: [Piece], pub readonly index: Size } where index <= pie
 pub fn Cursor.new(pieces: [Piece]) -> Cursor { Cursor { pieces, index: 0 } }
 
 // Returns the next piece, or one that's further ahead. With -1, it's the one just passed.
-pub fn Cursor.peek(self, ahead: Int = 0) -> Piece {
-  @pieces.get(@index + ahead) else Piece { shape: :edge, text: "", start: 0 }
-}
+pub fn Cursor.peek(self, ahead: Int = 0) -> Piece { @pieces.get(@index + ahead) else pieces.edge() }
 
 pub fn Cursor.is_at_end(self) -> Bool { @index == @pieces.size }
 

@@ -2,6 +2,7 @@
 // "$3.50", is made of one or more of them.
 
 import unicode
+import ../speech { is_white_space }
 
 pub type Shape =
   | letters
@@ -13,7 +14,19 @@ pub type Shape =
   | edge          // What lies beyond either end of the text.
 
 // `start` is the piece's byte offset in the text.
-pub data Piece { shape: Shape, text: Str, start: Size }
+pub type Piece { pub readonly shape: Shape, pub readonly text: Str, pub readonly start: Size }
+  claim fits_shape(@text, @shape)
+
+spec fn fits_shape(text: [u8], shape: Shape) -> Bool {
+  match shape {
+    :edge => text.size == 0
+    :digits => text.size > 0 and every byte in text { byte.is_digit() }
+    :gap | :wide_gap => text.size > 0 and is_white_space(text)
+    :letters | :other_digits | :mark => text.size > 0
+  }
+}
+
+pub fn edge() -> Piece { Piece { shape: :edge, text: "", start: 0 } }
 
 pub fn Piece.is_alphanumeric(self) -> Bool { @shape is :letters | :digits | :other_digits }
 
@@ -32,13 +45,31 @@ pub fn Piece.is_punctuation(self) -> Bool {
     and c is not '%' | '‰' | '/' | '′' | '\u{2033}'
 }
 
+// Whether the pieces, end to end, are exactly the source up to `end`.
+pub spec fn are_cut_from(pieces: [Piece], source: [u8], end: Int) -> Bool {
+  start_of(pieces, 0, end) == 0 and every i, piece in pieces {
+    piece.shape is not :edge
+      and piece.start + piece.text.size == start_of(pieces, i + 1, end)
+      and piece.start + piece.text.size <= end <= source.size
+      and piece.text == source[piece.start..piece.start + piece.text.size]
+      and source.is_boundary(piece.start)
+  }
+}
+
+pub spec fn start_of(pieces: [Piece], index: Int, end: Int) -> Int {
+  if 0 <= index < pieces.size { pieces[index].start } else { end }
+}
+
 pub fn split(source: Str) -> List<Piece> {
+  claim are_cut_from(result, source, source.size)
   claim every i, piece in result {
-    piece.start < source.size and every j in 0..i { result[j].start < piece.start }
+    every j in 0..i { result[j].start < piece.start }
   }
 
   var pieces = List<Piece>(), start = 0
   while start < source.size {
+    invariant are_cut_from(pieces, source, start) and source.is_boundary(start)
+
     (shape, size) = first_piece(source[start..])
     pieces.push(Piece { shape, text: source[start..start + size], start })
     start += size
@@ -47,16 +78,19 @@ pub fn split(source: Str) -> List<Piece> {
   pieces
 }
 
+const digits = ascii_set("0123456789")
+
 // Returns the shape and the size in bytes of the piece that `text` begins with.
 fn first_piece(text: Str) -> (Shape, Size) {
-  claim result.1 > 0
+  claim 0 < result.1 <= text.size and text.is_boundary(result.1)
+  claim result.0 is not :edge and fits_shape(text[..result.1], result.0)
 
   first = first_char(text) else panic("there's text left")
   if unicode.is_letter(first) { return (:letters, word_size(text)) }
-  if first.is_digit() { return (:digits, run_size(text, c => c.is_digit())) }
+  if first.is_digit() { return (:digits, text.bytes.skip(0, digits)) }
   if is_other_digit(first) { return (:other_digits, run_size(text, is_other_digit)) }
-  if is_space(first) {
-    size = run_size(text, is_space)
+  if first.is_space() {
+    size = space_size(text)
     is_wide = text[..size].has('\t') or text[..size].count("\n") > 1
     return (if is_wide { :wide_gap } else { :gap }, size)
   }
@@ -68,7 +102,7 @@ fn first_piece(text: Str) -> (Shape, Size) {
 
 // A word keeps its accents, and the apostrophes and soft hyphens between its letters.
 fn word_size(text: Str) -> Size {
-  claim result > 0
+  claim 0 < result <= text.size and text.is_boundary(result)
 
   var size = run_size(text, is_letter_or_accent)
   while first_char(text[size..]) is some(link) and is_word_link(link) {
@@ -100,6 +134,17 @@ fn is_word_link(c: Char) -> Bool { c is '\'' | '’' | '\u{ad}' | '\u{200c}' | '
 
 fn is_other_digit(c: Char) -> Bool { unicode.is_digit(c) and not c.is_digit() }
 
-fn is_space(c: Char) -> Bool {
-  c.is_space() or unicode.category(c) is :space_separator | :line_separator | :paragraph_separator
+fn space_size(text: Str) -> Size {
+  claim result <= text.size and text.is_boundary(result) and is_white_space(text[..result])
+  claim if first_char(text) is some(first) and first.is_space() { result > 0 }
+
+  var size = 0
+  while first_char(text[size..]) is some(c) and c.is_space() {
+    invariant 0 <= size <= text.size and text.is_boundary(size) and is_white_space(text[..size])
+
+    proof utf8_chars_join(text[..size], text[size..size + c.utf8_size()])
+    size += c.utf8_size()
+  }
+
+  size
 }

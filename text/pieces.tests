@@ -19,3 +19,10 @@ test "the pieces are the whole text, in order" (source: Text) {
 
   expect joined == source
 }
+
+test "every separator in Unicode is a gap" {
+  for code in 0..0x10000 {
+    c = Char.of(u32(code)) else continue
+    if unicode.category(c).label[0] == 'Z' { expect split("{c}")[0].shape == :gap }
+  }
+}
