@@ -75,21 +75,31 @@ fn check_entry(written: Str, words: Str) fails InvalidEntry {
 // Any text can be read, so this never fails.
 pub fn Reader.read(self, source: Str) -> Speech {
   claim result.ends_by(source.size)
+  claim result.accounts_for(source, source.size)
 
   all = pieces.split(source)
   var spoken = speech.empty(), run = dates.Run.new(), at = 0
   while at < all.size {
-    invariant spoken.ends_by(if at < all.size { all[at].start } else { source.size })
+    invariant spoken.accounts_for(source, pieces.start_of(all, at, source.size))
 
     if all[at].is_blank() {
-      spoken.add_space(all[at].text)
+      spoken.add_space(source, Span {
+        start: all[at].start,
+        end: all[at].start + all[at].text.size,
+      })
+
       at += 1
       continue
     }
 
     reading = classify.read(Cursor.new(all).at(at), @settings, edit run)
     end = if reading.end < all.size { all[reading.end].start } else { source.size }
-    spoken.add_phrase(reading.kind, Span { start: all[at].start, end }, reading.words)
+    spoken.add_phrase(
+      proof_only(source.bytes),
+      Span { start: all[at].start, end },
+      reading.kind,
+      reading.words,
+    )
     at = reading.end
   }
 

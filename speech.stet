@@ -34,8 +34,23 @@ pub type Speech { pub readonly text: Text, pub readonly phrases: List<Phrase> }
     every j in 0..i { @phrases[j].source.end <= @phrases[i].source.start }
   }
 
+  // Each spoken span is a part of the text, and they're in order too.
+  claim every phrase in @phrases { phrase.spoken.is_in(@text) }
+  claim every i in 0..@phrases.size {
+    every j in 0..i { @phrases[j].spoken.end <= @phrases[i].spoken.start }
+  }
+
+// Whether a text can be sliced by this span, which then cuts no character in two.
+pub spec fn Span.is_in(self, text: [u8]) -> Bool {
+  @start <= @end and text.is_boundary(@start) and text.is_boundary(@end)
+}
+
+pub spec fn Span.of(self, text: [u8]) -> [u8] {
+  if @is_in(text) { text[@start..@end] } else { [] }
+}
+
 // This is written apart from is_numeral, so that a slip there can't let a digit through.
-spec fn is_speakable(text: Str) -> Bool {
+pub spec fn is_speakable(text: Str) -> Bool {
   every c in text.chars {
     if Int(c) < 128 {
       not c.is_digit()
@@ -58,6 +73,38 @@ internal spec fn Speech.ends_by(self, offset: Int) -> Bool {
   every phrase in @phrases { phrase.source.end <= offset }
 }
 
+// Whether nothing in the source before `end` is lost. What's in no phrase is white space, which is
+// copied, and so are words and punctuation.
+internal spec fn Speech.accounts_for(self, source: [u8], end: Int) -> Bool {
+  (source_at, spoken_at) = @ends_before(@phrases.size)
+  source_at <= end <= source.size
+    and is_white_space(source[source_at..end])
+    and @text.bytes[spoken_at..] == source[source_at..end]
+    and every i in 0..@phrases.size { @accounts_for_phrase(source, i) }
+}
+
+// Judges a phrase and the gap before it. A space may be said where there was no gap.
+spec fn Speech.accounts_for_phrase(self, source: [u8], index: Int) -> Bool {
+  require 0 <= index < @phrases.size
+
+  phrase = @phrases[index]
+  if not phrase.source.is_in(source) { return false }
+  (source_at, spoken_at) = @ends_before(index)
+  gap = source[source_at..phrase.source.start]
+  spoken_gap = @text.bytes[spoken_at..phrase.spoken.start]
+  is_white_space(gap)
+    and (spoken_gap == gap or (gap == "" and spoken_gap == " "))
+    and if phrase.kind is :word | :punctuation {
+      phrase.spoken.of(@text) == phrase.source.of(source)
+    }
+}
+
+// Where the phrases before `index` end, in the source and in the speech.
+spec fn Speech.ends_before(self, index: Int) -> (Int, Int) {
+  last = @phrases.get(index - 1) else return (0, 0)
+  (last.source.end, last.spoken.end)
+}
+
 // Returns what's said for one of this speech's phrases.
 pub fn Speech.words(self, phrase: Phrase) -> Str {
   from self
@@ -67,20 +114,39 @@ pub fn Speech.words(self, phrase: Phrase) -> Str {
 
 internal fn empty() -> Speech { Speech { text: "", phrases: [] } }
 
-internal fn Speech.add_space(edit self, space: Str) { write(edit @text, space) }
+// Each `add` method accounts for one more span of `source`, which is the text that's being read.
+internal fn Speech.add_space(edit self, source: Str, span: Span) {
+  proved require span.is_in(source) and is_white_space(span.of(source))
+  proved require @accounts_for(source, span.start)
+  claim @accounts_for(source, span.end)
 
-internal fn Speech.add_phrase(edit self, kind: Kind, source: Span, words: Str) {
-  proved require source.start < source.end and @ends_by(source.start)
-  claim @ends_by(source.end)
+  proof white_space_is_speakable(source[span.start..span.end])
+  proof utf8_chars_join(source.bytes[@ends_before(@phrases.size).0..span.start], span.of(source))
+  write(edit @text, source[span.start..span.end])
+}
+
+internal fn Speech.add_phrase(
+  edit self,
+  source: ProofOnly<List<u8>>,
+  span: Span,
+  kind: Kind,
+  words: Str,
+) {
+  proved require span.start < span.end and span.is_in(source) and @accounts_for(source, span.start)
+  proved require if kind is :word | :punctuation {
+    words == span.of(source) and is_speakable(words)
+  }
+
+  claim @accounts_for(source, span.end)
 
   // Without this space, "2+2" would be "twoplustwo".
-  if @phrases.last() is some(last) and last.source.end == source.start {
+  if @phrases.last() is some(last) and last.source.end == span.start {
     if last.kind is not :punctuation and kind is not :punctuation { write(edit @text, " ") }
   }
 
   start = @text.size
   write(edit @text, words)
-  @phrases.push(Phrase { kind, source, spoken: Span { start, end: @text.size } })
+  @phrases.push(Phrase { kind, source: span, spoken: Span { start, end: @text.size } })
 }
 
 // Whether a character is a digit of any script, or another sign for a number, such as ² or ½.
@@ -89,11 +155,31 @@ pub fn is_numeral(c: Char) -> Bool {
   unicode.category(c) is :decimal_number | :letter_number | :other_number
 }
 
+proof fn white_space_is_speakable(text: Str) {
+  require is_white_space(text)
+  claim is_speakable(text)
+
+  spec chars = text.char_list()
+  prove every i in 0..chars.size { Int(chars[i]) == utf8_chars(text)[i] }
+  prove every i in 0..chars.size { chars[i].is_space() }
+  prove every c in text.chars { c.is_space() }
+  prove every c in text.chars { not is_numeral(c) } by { space_is_no_numeral(c) }
+}
+
+proof fn space_is_no_numeral(c: Char) {
+  require c.is_space()
+  claim not is_numeral(c)
+}
+
 // Appends `words`, with a name in place of each numeral.
 fn write(edit text: Text, words: Str) {
   claim if is_speakable(old text) { is_speakable(text) }
+  claim (old text).bytes.is_prefix_of(text) and text.is_boundary(old text.size)
+  claim if is_speakable(words) { text == old text + words }
 
   for c in words.chars {
+    invariant if is_speakable(words) { is_speakable(_rest) and text + _rest == old text + words }
+
     if is_numeral(c) { text.add(digit_name(unicode.digit_value(c))) } else { text.push_char(c) }
   }
 }

@@ -18,7 +18,7 @@ import ../text/cursor { Cursor }
 // tie goes to the class that's asked first, so that a caller's own abbreviation wins it. If no
 // class fits, the token is read plainly. `run` is kept from one phrase of a text to the next.
 pub fn read(start: Cursor, settings: Settings, edit run: dates.Run) -> Reading {
-  claim result.end > start.index
+  claim result.end > start.index and result.is_faithful(start)
 
   region = settings.region
   var best: Reading? = none
@@ -58,6 +58,7 @@ pub fn read(start: Cursor, settings: Settings, edit run: dates.Run) -> Reading {
 }
 
 fn offer(edit best: Reading?, start: Cursor, take candidate: Reading?) {
+  proved require if candidate is some(found) { found.is_expansion() }
   claim if is_ahead(old best, start) { is_ahead(best, start) }
 
   reading = candidate else return
@@ -72,13 +73,14 @@ fn offer(edit best: Reading?, start: Cursor, take candidate: Reading?) {
 }
 
 fn keep_longer(edit best: Reading?, start: Cursor, take reading: Reading) {
+  proved require reading.is_expansion()
   claim if is_ahead(old best, start) { is_ahead(best, start) }
 
   if reading.end > (best?.end else start.index) { best = reading }
 }
 
 spec fn is_ahead(best: Reading?, start: Cursor) -> Bool {
-  if best is some(reading) { reading.end > start.index } else { true }
+  if best is some(reading) { reading.end > start.index and reading.is_expansion() } else { true }
 }
 
 // Reads "5kg-10kg" or "1st-3rd" as one phrase, with "to" for the dash.

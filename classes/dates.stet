@@ -48,6 +48,8 @@ fn Fields.on_calendar(self) -> (Day, List<(Text, Day)>)? {
 
 // Reads a date, or real dates with dashes between them, which are one phrase with "to" for each.
 pub fn read(start: Cursor, settings: Settings, run: Run) -> Reading? {
+  claim if result is some(found) { found.kind is :date | :spelled }
+
   var whole = try read_one(start, settings, is_in_run: run.covers(start))
 
   // `unfinished` holds the words of dates that haven't yet reached a place where a phrase may end.
@@ -67,6 +69,8 @@ pub fn read(start: Cursor, settings: Settings, run: Run) -> Reading? {
 }
 
 fn read_one(start: Cursor, settings: Settings, is_in_run: Bool) -> Reading? {
+  claim if result is some(found) { found.kind is :date | :spelled }
+
   region = settings.region
   var cursor = copy start
   fields = try (cursor.attempt((edit next) => eat_year_first(edit next, region))
@@ -137,6 +141,8 @@ fn spell_date(start: Cursor, end: Cursor, is_in_run: Bool) -> Reading {
 
 // Reads each token up to `end` with no class, which spells those that have digits.
 fn spell(start: Cursor, end: Cursor) -> Reading {
+  claim result.kind is :spelled
+
   var cursor = copy start, spelled = "", was_spoken = false
   while cursor.index < end.index {
     token = plain.read(cursor)

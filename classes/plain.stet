@@ -7,7 +7,7 @@ import ../text/cursor { Cursor }
 import ../words/characters
 
 pub fn read(start: Cursor) -> Reading {
-  claim result.end > start.index
+  claim result.end > start.index and result.is_faithful(start)
 
   end = start.token_end()
   token = start.text_until(end)

@@ -3,7 +3,8 @@
 
 import ./pieces { Piece }
 
-pub type Cursor { pieces: [Piece], pub readonly index: Size } where index <= pieces.size
+pub type Cursor { pub readonly pieces: [Piece], pub readonly index: Size }
+  where index <= pieces.size
 
 pub fn Cursor.new(pieces: [Piece]) -> Cursor { Cursor { pieces, index: 0 } }
 
