@@ -5,10 +5,18 @@ import ./fractions { Fraction }
 import ../region { Region }
 import ../text/context { is_one_of }
 import ../text/cursor { Cursor }
+import ../text/pieces { are_digits }
 import ../words/numbers
 
 // The digits on each side of the decimal mark. Either side may be empty.
-pub data Number { whole: Text, decimals: Text = "", is_grouped: Bool = false }
+pub type Number {
+  pub readonly whole: Text,
+  pub readonly decimals: Text = "",
+  is_grouped: Bool = false,
+}
+  claim are_digits(@whole) and are_digits(@decimals)
+
+pub fn Number.whole_part(self) -> Number { Number { whole: @whole } }
 
 pub fn Number.is_plain_integer(self) -> Bool { @decimals.is_empty() and not @is_grouped }
 
@@ -44,15 +52,20 @@ pub fn eat_number(edit cursor: Cursor, region: Region) -> Number? {
 // Reads the groups that follow a number's first digits. They have three digits each, or in the
 // Indian style, two in all but the last.
 fn eat_groups(edit cursor: Cursor, region: Region) -> Text? {
-  var groups = List<Text>()
+  claim if result is some(found) { are_digits(found) }
+
+  var digits = "", sizes = List<Size>()
   while cursor.peek(1).shape is :digits and cursor.eat(region.decimal_mark.group_separator) {
-    groups.push(try cursor.eat_digits())
+    invariant are_digits(digits)
+
+    group = try cursor.eat_digits()
+    digits.add(group)
+    sizes.push(group.size)
   }
 
-  last = try groups.last()
-  others = groups[..groups.size - 1]
-  is_even = others.all(group => group.size == 3) or others.all(group => group.size == 2)
-  if last.size == 3 and is_even { groups.join("") } else { none }
+  last = try sizes.pop()
+  is_even = sizes.all(size => size == 3) or sizes.all(size => size == 2)
+  if last == 3 and is_even { digits } else { none }
 }
 
 // Returns the words for a leading sign with a space after them, or nothing if there's no sign. The

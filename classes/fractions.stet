@@ -5,7 +5,9 @@ import ../region { Region }
 import ../text/cursor { Cursor }
 import ../words/numbers
 
-pub data Fraction { numerator: Int, denominator: Int }
+pub type Term = Int where it >= 0
+
+pub data Fraction { numerator: Term, denominator: Term }
 
 pub fn eat(edit cursor: Cursor) -> Fraction? {
   if cursor.peek().shape is :mark {
@@ -14,7 +16,7 @@ pub fn eat(edit cursor: Cursor) -> Fraction? {
     plain = unicode.nfkd(cursor.peek().text)
     (above, below) = plain.cut_text("\u{2044}")
     cursor.advance()
-    return Fraction { numerator: try above.to_int(), denominator: try (try below).to_int() }
+    return Fraction { numerator: try term(above), denominator: try term(try below) }
   }
 
   numerator = try eat_term(edit cursor)
@@ -22,10 +24,12 @@ pub fn eat(edit cursor: Cursor) -> Fraction? {
   Fraction { numerator, denominator: try eat_term(edit cursor) }
 }
 
-fn eat_term(edit cursor: Cursor) -> Int? {
+fn eat_term(edit cursor: Cursor) -> Term? {
   digits = try cursor.eat_digits()
-  if digits.size > 1 and digits.starts_with("0") { none } else { digits.to_int() }
+  if digits.size > 1 and digits.starts_with("0") { none } else { term(digits) }
 }
+
+fn term(digits: Str) -> Term? { Term.of(try digits.to_int()) }
 
 pub fn Fraction.is_proper(self) -> Bool { 0 < @numerator < @denominator }
 

@@ -8,7 +8,7 @@ import ../region { Region }
 import ../text/context
 import ../text/cursor { Cursor }
 import ../words/currencies { Currency }
-import ../words/numbers
+import ../words/numbers { BelowHundred }
 
 // `scale` is a word such as "million".
 data Sum { number: Number, scale: Text? }
@@ -83,15 +83,16 @@ fn Sum.amount(self, region: Region) -> Text {
 }
 
 // Only two decimals are cents, so "$3.5" and "$3.599" have none.
-fn Sum.cents(self, currency: Currency) -> Int? {
+fn Sum.cents(self, currency: Currency) -> BelowHundred? {
   has_cents = @scale is none and @number.decimals.size == 2 and not currency.cent.is_empty()
-  if has_cents { @number.decimals.to_int() } else { none }
+  if not has_cents { return none }
+  10 * Int(@number.decimals[0] - '0') + Int(@number.decimals[1] - '0')
 }
 
 fn Sum.words(self, currency: Currency, is_modifier: Bool, region: Region) -> Text {
   cents = @cents(currency) else return @in_main_unit(currency, is_modifier, region)
 
-  whole = Sum { number: Number { whole: @number.whole }, scale: none }
+  whole = Sum { number: @number.whole_part(), scale: none }
   major = whole.in_main_unit(currency, is_modifier, region)
   if cents == 0 { return major }
 

@@ -2,6 +2,7 @@
 
 import ./reading { Reading }
 import ../text/cursor { Cursor }
+import ../text/pieces { are_digits }
 import ../words/numbers
 
 // The international standard, E.164, allows no more.
@@ -13,13 +14,17 @@ pub fn read(start: Cursor) -> Reading? {
   is_international = not start.peek(-1).is_alphanumeric() and cursor.eat("+")
 
   var groups: List<Text> = [try eat_group(edit cursor)]
+  var digit_count = groups[0].size
   while cursor.attempt((edit next) => eat_next_group(edit next, is_international)) is some(group) {
+    invariant groups.size > 0 and every digits in groups { are_digits(digits) }
+
+    digit_count += group.size
     groups.push(group)
-    if groups.sum(digits => digits.size) > most_digits { return none }
+    if digit_count > most_digits { return none }
   }
 
   is_telephone = if is_international {
-    groups.size > 2 and groups.sum(digits => digits.size) >= 8 or groups[0].size >= 10
+    groups.size > 2 and digit_count >= 8 or groups[0].size >= 10
   } else {
     is_north_american(groups, start)
   }

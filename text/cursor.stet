@@ -1,7 +1,7 @@
 // A position among a text's pieces. It's cheap to copy, so code tries a pattern on a copy, and
 // drops the copy if the pattern isn't there.
 
-import ./pieces { Piece }
+import ./pieces { Piece, are_digits }
 
 pub type Cursor { pub readonly pieces: [Piece], pub readonly index: Size }
   where index <= pieces.size
@@ -45,12 +45,16 @@ pub fn Cursor.eat_gap(edit self) -> Bool { @eat_if(@peek().shape is :gap) }
 pub fn Cursor.eat_dash(edit self) -> Bool { @eat_any(["-", "–"]) }
 
 pub fn Cursor.eat_digits(edit self) -> Str? {
+  claim if result is some(digits) { digits.size > 0 and are_digits(digits) }
+
   piece = @peek()
   if @eat_if(piece.shape is :digits) { piece.text } else { none }
 }
 
 // Reads a number that's written with `fewest` to `most` digits.
 pub fn Cursor.eat_int(edit self, fewest: Int, most: Int) -> Int? {
+  claim if result is some(n) { 0 <= n and (most > 2 or n <= 99) }
+
   piece = @peek()
   if @eat_if(piece.shape is :digits and fewest <= piece.text.size <= most) {
     piece.text.to_int()

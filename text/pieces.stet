@@ -20,10 +20,14 @@ pub type Piece { pub readonly shape: Shape, pub readonly text: Str, pub readonly
 spec fn fits_shape(text: [u8], shape: Shape) -> Bool {
   match shape {
     :edge => text.size == 0
-    :digits => text.size > 0 and every byte in text { byte.is_digit() }
+    :digits => text.size > 0 and are_digits(text)
     :gap | :wide_gap => text.size > 0 and is_white_space(text)
     :letters | :other_digits | :mark => text.size > 0
   }
+}
+
+pub spec fn are_digits(text: [u8]) -> Bool {
+  every byte in text { byte.is_digit() }
 }
 
 pub fn edge() -> Piece { Piece { shape: :edge, text: "", start: 0 } }
