@@ -2,6 +2,10 @@
 
 pub module
 
+// Any text may be passed in, so no call may crash or hang on one.
+must not panic
+must terminate
+
 import unicode
 import ./classes/classify
 import ./classes/dates

@@ -105,9 +105,10 @@ spec fn Speech.ends_before(self, index: Int) -> (Int, Int) {
   (last.source.end, last.spoken.end)
 }
 
-// Returns what's said for one of this speech's phrases.
+// Returns what's said for one of this speech's phrases. Another speech's phrase may panic.
 pub fn Speech.words(self, phrase: Phrase) -> Str {
   from self
+  require @text.slice(phrase.spoken.start, phrase.spoken.end) is not none
 
   @text[phrase.spoken.start..phrase.spoken.end]
 }

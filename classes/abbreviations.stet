@@ -1,12 +1,14 @@
 // Abbreviations, whose neighbors decide among their meanings.
 
-import ./reading { Reading }
+import ./reading { Reading, is_sound }
 import ../text/context { is_name, is_one_of }
 import ../text/cursor { Cursor }
 import ../text/glossary { Glossary }
 import ../words/abbreviations { Abbreviation, Place }
 
 pub fn read(start: Cursor, known: Glossary<Abbreviation>) -> Reading? {
+  claim is_sound(result, start)
+
   var cursor = copy start
   found = try known.eat(edit cursor, (entry, end) => may_end(end) and fits(entry.place, start, end))
 
@@ -72,6 +74,8 @@ fn is_in_address(start: Cursor) -> Bool {
 
 // Reads "U.S." and "a.m." as their letters.
 pub fn read_initials(start: Cursor) -> Reading? {
+  claim is_sound(result, start)
+
   var cursor = copy start, letters = List<Text>()
   while cursor.peek().shape is :letters and cursor.peek().text.size == 1 {
     letters.push(cursor.peek().text.upper_ascii())

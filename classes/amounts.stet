@@ -31,6 +31,8 @@ pub fn Number.words(self, region: Region) -> Text {
 }
 
 pub fn eat_number(edit cursor: Cursor, region: Region) -> Number? {
+  claim cursor.is_from(old cursor)
+
   is_after_token = cursor.peek(-1).is_alphanumeric()
   var number = Number { whole: cursor.eat_digits() else "" }
   if 1 <= number.whole.size <= 3 and not number.whole.starts_with("0") {
@@ -83,6 +85,8 @@ pub type Count = one | part | many
 pub data Quantity { words: Text, count: Count, has_fraction: Bool = false }
 
 pub fn eat_quantity(edit cursor: Cursor, region: Region) -> Quantity? {
+  claim cursor.is_from(old cursor)
+
   sign = eat_sign(edit cursor)
   first = try eat_amount(edit cursor, region)
   second = cursor.attempt((edit next) => {

@@ -6,7 +6,7 @@ import ./measurements
 import ./money
 import ./numbers
 import ./plain
-import ./reading { Reading }
+import ./reading { Reading, is_sound }
 import ./settings { Settings }
 import ./streets
 import ./telephones
@@ -18,7 +18,8 @@ import ../text/cursor { Cursor }
 // tie goes to the class that's asked first, so that a caller's own abbreviation wins it. If no
 // class fits, the token is read plainly. `run` is kept from one phrase of a text to the next.
 pub fn read(start: Cursor, settings: Settings, edit run: dates.Run) -> Reading {
-  claim result.end > start.index and result.is_faithful(start)
+  require not start.is_at_end()
+  claim start.index < result.end <= start.pieces.size and result.is_faithful(start)
 
   region = settings.region
   var best: Reading? = none
@@ -58,7 +59,7 @@ pub fn read(start: Cursor, settings: Settings, edit run: dates.Run) -> Reading {
 }
 
 fn offer(edit best: Reading?, start: Cursor, take candidate: Reading?) {
-  proved require if candidate is some(found) { found.is_expansion() }
+  proved require is_sound(candidate, start)
   claim if is_ahead(old best, start) { is_ahead(best, start) }
 
   reading = candidate else return
@@ -73,14 +74,14 @@ fn offer(edit best: Reading?, start: Cursor, take candidate: Reading?) {
 }
 
 fn keep_longer(edit best: Reading?, start: Cursor, take reading: Reading) {
-  proved require reading.is_expansion()
+  proved require is_sound(reading, start)
   claim if is_ahead(old best, start) { is_ahead(best, start) }
 
   if reading.end > (best?.end else start.index) { best = reading }
 }
 
 spec fn is_ahead(best: Reading?, start: Cursor) -> Bool {
-  if best is some(reading) { reading.end > start.index and reading.is_expansion() } else { true }
+  is_sound(best, start) and if best is some(reading) { reading.end > start.index }
 }
 
 // Reads "5kg-10kg" or "1st-3rd" as one phrase, with "to" for the dash.

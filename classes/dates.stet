@@ -7,7 +7,7 @@ import ./abbreviations
 import ./measurements
 import ./money
 import ./plain
-import ./reading { Reading }
+import ./reading { Reading, is_sound }
 import ./settings { Settings }
 import ./times
 import ./years
@@ -48,13 +48,16 @@ fn Fields.on_calendar(self) -> (Day, List<(Text, Day)>)? {
 
 // Reads a date, or real dates with dashes between them, which are one phrase with "to" for each.
 pub fn read(start: Cursor, settings: Settings, run: Run) -> Reading? {
-  claim if result is some(found) { found.kind is :date | :spelled }
+  claim is_sound(result, start)
 
   var whole = try read_one(start, settings, is_in_run: run.covers(start))
 
   // `unfinished` holds the words of dates that haven't yet reached a place where a phrase may end.
   var cursor = start.at(whole.end), unfinished = ""
   while whole.kind is :date and runs.eat_link(edit cursor) == :dash {
+    decreases cursor.pieces.size - cursor.index
+    invariant cursor.is_from(start) and is_sound(whole, start)
+
     next = read_one(cursor, settings, is_in_run: run.covers(cursor)) else break
     if next.kind is not :date { break }
     unfinished.add(" to {next.words}")
@@ -69,7 +72,7 @@ pub fn read(start: Cursor, settings: Settings, run: Run) -> Reading? {
 }
 
 fn read_one(start: Cursor, settings: Settings, is_in_run: Bool) -> Reading? {
-  claim if result is some(found) { found.kind is :date | :spelled }
+  claim is_sound(result, start)
 
   region = settings.region
   var cursor = copy start
@@ -106,6 +109,8 @@ fn read_one(start: Cursor, settings: Settings, is_in_run: Bool) -> Reading? {
 // day that's no part of its run, as in "April 30th and the 31st". If they do, this returns the
 // index at which they end.
 fn impossible_sequel(fields: Fields, date_end: Cursor, settings: Settings) -> Size? {
+  claim if result is some(end) { date_end.index <= end <= date_end.pieces.size }
+
   var cursor = copy date_end, days: List<Int> = [fields.days.first]
   if fields.days.last is some(day) { days.push(day) }
   further = fields.days.further.map(other => other.day)
@@ -135,13 +140,16 @@ fn has_article(start: Cursor) -> Bool {
 
 // In a run such as "2/30-3/1", the token goes on into the next date, which may be real.
 fn spell_date(start: Cursor, end: Cursor, is_in_run: Bool) -> Reading {
+  proved require end.is_from(start)
+
   if not is_in_run { return spell(start, end) }
   Reading(:spelled, characters.spell(start.text_until(end)), end)
 }
 
 // Reads each token up to `end` with no class, which spells those that have digits.
 fn spell(start: Cursor, end: Cursor) -> Reading {
-  claim result.kind is :spelled
+  proved require end.is_from(start)
+  claim is_sound(result, start)
 
   var cursor = copy start, spelled = "", was_spoken = false
   while cursor.index < end.index {
@@ -159,6 +167,8 @@ fn spell(start: Cursor, end: Cursor) -> Reading {
 
 // Reads "2024-03-04" and "2024 Mar 4".
 fn eat_year_first(edit cursor: Cursor, region: Region) -> Fields? {
+  claim cursor.is_from(old cursor)
+
   year = try years.eat_year(edit cursor)
   separator = cursor.peek().text
   if not cursor.eat_any(["-", "/", ".", " "]) { return none }
@@ -176,6 +186,8 @@ fn eat_year_first(edit cursor: Cursor, region: Region) -> Fields? {
 
 // Reads "3/4/2024", "3/4/24" and, where the context calls for a date, "3/4" and "3/4-8".
 fn eat_numeric(edit cursor: Cursor, settings: Settings, is_in_run: Bool) -> Fields? {
+  claim cursor.is_from(old cursor)
+
   if cursor.peek().shape is not :digits { return none }
   cursor.attempt((edit next) => eat_short_range(edit next, settings, is_in_run))
     else eat_numeric_day(edit cursor, settings.region, is_in_run)

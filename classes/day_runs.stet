@@ -23,6 +23,8 @@ fn eat_rising_days(
   allows_article: Bool,
   may_be_last: fn(runs.Item) -> Bool,
 ) {
+  claim cursor.is_from(old cursor)
+
   if days.last is some(last) and last <= days.first { return }
   var rising = List<Int>()
   items = runs.rest(
@@ -45,6 +47,8 @@ fn eat_rising_days(
 
 // Reads "30" or "30th", or with `allows_article`, "the 30th".
 fn eat_day(edit cursor: Cursor, allows_article: Bool) -> Int? {
+  claim cursor.is_from(old cursor)
+
   has_the = allows_article and cursor.eat_any_case("the") and cursor.eat_gap()
   day = try cursor.eat_int(1, 2)
   has_suffix = eat_ordinal_suffix(edit cursor)

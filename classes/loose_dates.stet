@@ -5,6 +5,8 @@ part of dates
 
 // A real date that starts with the ordinal is longer than this reading, so it wins.
 pub fn read_loose_days(start: Cursor, settings: Settings) -> Reading? {
+  claim is_sound(result, start)
+
   if start.peek().shape is not :digits { return none }
   var end = copy start
   days = try eat_run_before_month(edit end)
@@ -18,7 +20,7 @@ pub fn read_loose_days(start: Cursor, settings: Settings) -> Reading? {
 // Judges the days in "June, 31st", "June (31st)" and "February: the 29th, 2023".
 fn misfits_month_before(start: Cursor, days: Days, end: Cursor, settings: Settings) -> Bool {
   has_the = is_one_of(context.previous(start).text, "the")
-  month = month_before(start, if has_the { -3 } else { -1 }) else return false
+  month = month_before(start, has_the) else return false
 
   // "In June, 31st Street closed" has no day, and nor has "In June, the 31st anniversary came".
   after = context.next(end)
@@ -68,9 +70,9 @@ fn has_own_month(end: Cursor, settings: Settings) -> Bool {
 
 const loose_marks: [Str] = [",", ":", "(", "-", "--", "–", "—", "/"]
 
-// Returns the month that's `back` pieces from the cursor, looking past gaps and one mark.
-fn month_before(start: Cursor, back: Int) -> Int? {
-  var at = back
+// Returns the month before the cursor, looking past any "the", gaps and one mark.
+fn month_before(start: Cursor, has_the: Bool) -> Int? {
+  var at = if has_the { -3 } else { -1 }
   if start.peek(at).shape is :gap { at -= 1 }
   if loose_marks.has(start.peek(at).text) { at -= 1 }
   if start.peek(at).shape is :gap { at -= 1 }

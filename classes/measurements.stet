@@ -1,7 +1,7 @@
 // An amount and its unit, such as "5 km/h" or "3/4 in."
 
 import ./amounts
-import ./reading { Reading }
+import ./reading { Reading, is_sound }
 import ./settings { Settings }
 import ./streets
 import ../region { Region }
@@ -11,6 +11,8 @@ import ../text/glossary { Glossary }
 import ../words/units { Unit }
 
 pub fn read(start: Cursor, settings: Settings) -> Reading? {
+  claim is_sound(result, start)
+
   var cursor = copy start
   var quantity = try amounts.eat_quantity(edit cursor, settings.region)
   if cursor.attempt((edit next) => amounts.eat_scale_word(edit next)) is some(scale) {
@@ -44,6 +46,8 @@ pub fn has_unit(start: Cursor, end: Cursor, settings: Settings) -> Bool {
 
 // Reads the unit of the number that starts at `amount`, with the hyphen or the gap before it.
 fn eat_unit_of(edit cursor: Cursor, amount: Cursor, settings: Settings) -> Unit? {
+  claim cursor.is_from(old cursor)
+
   if not cursor.eat("-") { _ = cursor.eat_gap() }
   if is_preposition(cursor, amount) or streets.letter_role(cursor, settings) is not none {
     return none
@@ -69,6 +73,8 @@ fn is_preposition(cursor: Cursor, amount: Cursor) -> Bool {
 
 // Reads a unit with its power, as in "sq ft" or "m³".
 fn eat_unit(edit cursor: Cursor, units: Glossary<Unit>) -> Unit? {
+  claim cursor.is_from(old cursor)
+
   prefix = cursor.attempt((edit next) => eat_power_prefix(edit next))
   unit = try units.eat(edit cursor, (_, _) => true)
   power = prefix else cursor.attempt((edit next) => eat_exponent(edit next)) else return unit
@@ -110,6 +116,8 @@ fn eat_exponent(edit cursor: Cursor) -> Power? {
 
 // Reads "/kg/day" as " per kilogram per day". Returns nothing if there's no rate.
 pub fn eat_rate(edit cursor: Cursor, units: Glossary<Unit>) -> Text {
+  claim cursor.is_from(old cursor)
+
   var words = ""
   while cursor.attempt((edit next) => eat_divisor(edit next, units)) is some(name) {
     words.add(" per {name}")
@@ -119,6 +127,9 @@ pub fn eat_rate(edit cursor: Cursor, units: Glossary<Unit>) -> Text {
 }
 
 fn eat_divisor(edit cursor: Cursor, units: Glossary<Unit>) -> Text? {
+  claim cursor.is_from(old cursor)
+  claim if result is not none { cursor.index > old cursor.index }
+
   if not cursor.eat("/") { return none }
   if cursor.attempt((edit next) => eat_unit(edit next, units)) is some(unit) {
     return unit.singular
@@ -130,6 +141,8 @@ fn eat_divisor(edit cursor: Cursor, units: Glossary<Unit>) -> Text? {
 
 // Reads a height such as 5'11".
 pub fn read_feet_and_inches(start: Cursor, region: Region) -> Reading? {
+  claim is_sound(result, start)
+
   var cursor = copy start
   feet = try amounts.eat_quantity(edit cursor, region)
   if not cursor.eat_any(["'", "’", "′"]) { return none }

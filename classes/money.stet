@@ -2,7 +2,7 @@
 
 import ./amounts { Number }
 import ./measurements
-import ./reading { Reading }
+import ./reading { Reading, is_sound }
 import ./settings { Settings }
 import ../region { Region }
 import ../text/context
@@ -17,6 +17,8 @@ data Sum { number: Number, scale: Text? }
 data Price { currency: Currency, low: Sum, high: Sum? }
 
 pub fn read(start: Cursor, settings: Settings) -> Reading? {
+  claim is_sound(result, start)
+
   var cursor = copy start
   var sign = amounts.eat_sign(edit cursor)
   leading = eat_currency(edit cursor, settings)
@@ -35,10 +37,14 @@ pub fn read(start: Cursor, settings: Settings) -> Reading? {
 }
 
 fn eat_currency(edit cursor: Cursor, settings: Settings) -> Currency? {
+  claim cursor.is_from(old cursor)
+
   settings.currencies.eat(edit cursor, (_, _) => true)
 }
 
 fn eat_sum(edit cursor: Cursor, region: Region) -> Sum? {
+  claim cursor.is_from(old cursor)
+
   number = try amounts.eat_number(edit cursor, region)
   scale = cursor.attempt((edit next) => amounts.eat_scale_word(edit next))
     else amounts.eat_scale_letters(edit cursor)
@@ -47,6 +53,8 @@ fn eat_sum(edit cursor: Cursor, region: Region) -> Sum? {
 
 // Reads the end of "$5-10" or "$5-$10".
 fn eat_range_end(edit cursor: Cursor, leading: Currency?, settings: Settings) -> Sum? {
+  claim cursor.is_from(old cursor)
+
   if not cursor.eat_dash() { return none }
   if eat_currency(edit cursor, settings) is some(repeated) and repeated != leading { return none }
   eat_sum(edit cursor, settings.region)
@@ -54,6 +62,8 @@ fn eat_range_end(edit cursor: Cursor, leading: Currency?, settings: Settings) ->
 
 // Reads the end of "5 €", or of "$5 CAD", where it says which dollar is meant.
 fn eat_trailing_currency(edit cursor: Cursor, leading: Currency?, settings: Settings) -> Currency? {
+  claim cursor.is_from(old cursor)
+
   has_gap = cursor.eat_gap()
   currency = try eat_currency(edit cursor, settings)
 

@@ -3,12 +3,16 @@
 part of dates
 
 fn eat_named(edit cursor: Cursor, settings: Settings) -> Fields? {
+  claim cursor.is_from(old cursor)
+
   cursor.attempt((edit next) => eat_month_first(edit next, settings))
     else eat_day_first(edit cursor, settings)
 }
 
 // Reads "March 3", "Mar. 3rd, 2024", "March the 3rd", "March 3-5" and "March 3 and 5".
 fn eat_month_first(edit cursor: Cursor, settings: Settings) -> Fields? {
+  claim cursor.is_from(old cursor)
+
   start = copy cursor
   month = try eat_month(edit cursor)
   separator = try eat_separator(edit cursor)
@@ -30,6 +34,8 @@ fn eat_month_first(edit cursor: Cursor, settings: Settings) -> Fields? {
 
 // Reads "3 March", "3rd of March 2024", "3-Mar-24", "3-5 March" and "3 and 5 March".
 fn eat_day_first(edit cursor: Cursor, settings: Settings) -> Fields? {
+  claim cursor.is_from(old cursor)
+
   days = try eat_run_before_month(edit cursor)
   has_suffix = if days.further.is_empty() { days.has_suffix } else { runs.is_after_ordinal(cursor) }
   separator = try eat_separator(edit cursor)
@@ -67,6 +73,8 @@ fn is_likely_date(month_word: Str, days: Days, end: Cursor) -> Bool {
 fn is_ordinary_word(month_word: Str) -> Bool { month_word is "may" | "march" | "mar" }
 
 fn eat_days(edit cursor: Cursor, allows_range: Bool) -> Days? {
+  claim cursor.is_from(old cursor)
+
   first = try cursor.eat_int(1, 2)
   has_suffix = eat_ordinal_suffix(edit cursor)
   last = cursor.attempt((edit next) => {
@@ -113,6 +121,8 @@ fn month_named(word: Str) -> Month? {
 
 // Reads the year that may follow a day and a month, which have `separator` between them.
 fn eat_year_after(edit cursor: Cursor, separator: Str, settings: Settings) -> Year {
+  claim cursor.is_from(old cursor)
+
   has_comma = cursor.peek().text == ","
   cursor.attempt((edit next) => {
     // The 30 in "30 January-30 March" isn't a year.
@@ -153,6 +163,8 @@ fn stands_alone(end: Cursor) -> Bool {
 
 // Whether the number at `start` is the hour in "10 a.m." or "10 to 11 a.m."
 fn is_hour(start: Cursor, number: Int) -> Bool {
+  require not start.is_at_end()
+
   if times.read_alone(start) is not none { return true }
   var cursor = start.moved(1)
   link = runs.eat_link(edit cursor) else return false
@@ -168,6 +180,8 @@ fn is_amount(start: Cursor, settings: Settings) -> Bool {
 // Reads a day that a listener would take for the month's, though it doesn't rise or has a "the", as
 // in "February 29th and the 30th".
 fn eat_stray_day(edit cursor: Cursor) -> Int? {
+  claim cursor.is_from(old cursor)
+
   follows_ordinal = runs.is_after_ordinal(cursor)
   link = try runs.eat_link(edit cursor)
   day = try eat_day(edit cursor, allows_article: true)
@@ -180,6 +194,8 @@ fn eat_stray_day(edit cursor: Cursor) -> Int? {
 
 // Reads the year that follows a date in "in 2023", "(2023)" or "to March 1, 2023".
 fn eat_later_year(edit cursor: Cursor, month: Int, settings: Settings) -> Year? {
+  claim cursor.is_from(old cursor)
+
   range_end = cursor.attempt((edit next) => {
     link = try runs.eat_link(edit next)
     if link.has_comma() { none } else { eat_named(edit next, settings) }

@@ -1,13 +1,15 @@
 // Numbers that stand by themselves: cardinals, decimals, fractions, ranges, ratios and ordinals.
 
 import ./amounts
-import ./reading { Reading }
+import ./reading { Reading, is_sound }
 import ../region { Region }
 import ../text/context
 import ../text/cursor { Cursor }
 import ../words/numbers
 
 pub fn read(start: Cursor, region: Region) -> Reading? {
+  claim is_sound(result, start)
+
   var cursor = copy start
   label = if cursor.eat("#") { "number " } else { "" }
   if is_identifier(cursor) { return none }
@@ -29,6 +31,8 @@ fn is_identifier(start: Cursor) -> Bool {
 
 // Reads "5bn", and "5m people", where the noun shows that it isn't a length.
 pub fn read_scaled(start: Cursor, region: Region) -> Reading? {
+  claim is_sound(result, start)
+
   var cursor = copy start
   quantity = try amounts.eat_quantity(edit cursor, region)
   letters = cursor.peek().text
@@ -43,6 +47,8 @@ pub fn read_scaled(start: Cursor, region: Region) -> Reading? {
 
 // Reads "16:9". Clock times are a class of their own.
 pub fn read_ratio(start: Cursor, region: Region) -> Reading? {
+  claim is_sound(result, start)
+
   var cursor = copy start
   left = try amounts.eat_number(edit cursor, region)
   if not cursor.eat(":") { return none }
@@ -53,6 +59,8 @@ pub fn read_ratio(start: Cursor, region: Region) -> Reading? {
 }
 
 pub fn read_ordinal(start: Cursor, region: Region) -> Reading? {
+  claim is_sound(result, start)
+
   var cursor = copy start
   number = try amounts.eat_number(edit cursor, region)
   if not number.decimals.is_empty() or number.has_leading_zero() { return none }

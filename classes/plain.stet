@@ -7,7 +7,8 @@ import ../text/cursor { Cursor }
 import ../words/characters
 
 pub fn read(start: Cursor) -> Reading {
-  claim result.end > start.index and result.is_faithful(start)
+  require not start.is_at_end()
+  claim start.index < result.end <= start.pieces.size and result.is_faithful(start)
 
   end = start.token_end()
   token = start.text_until(end)
@@ -33,6 +34,8 @@ table comparison_words(mark: Str) -> Str? {
 
 // These marks are spoken before an amount, but not in "<b>5" or where ">" quotes a line.
 fn is_comparison(start: Cursor) -> Bool {
+  require not start.is_at_end()
+
   (before, after) = (start.peek(-1), context.next(start.moved(1)))
   if after.shape is not :digits and after.text is not "$" | "£" | "€" { return false }
   start.peek().text != ">" or not (before.shape is :letters | :edge or before.text.has('\n'))

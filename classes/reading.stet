@@ -6,6 +6,13 @@ pub data Reading { kind: Kind, words: Text, end: Size }
 
 pub spec fn Reading.is_expansion(self) -> Bool { @kind is not :word | :punctuation }
 
+// Whether what a class found at `start` is an expansion that ends in the text, and no further back.
+pub spec fn is_sound(found: Reading?, start: Cursor) -> Bool {
+  if found is some(reading) {
+    reading.is_expansion() and start.index <= reading.end <= start.pieces.size
+  }
+}
+
 // Whether a reading that calls itself a word or punctuation is just the piece at `start`.
 pub spec fn Reading.is_faithful(self, start: Cursor) -> Bool {
   @is_expansion()

@@ -24,12 +24,14 @@ pub fn Settings.new(region: Region) -> Settings {
     region,
     units: units.known(region.spelling),
     currencies: currencies.known(),
-    abbreviations: abbreviations.known(),
+    abbreviations: abbreviations.known,
     measure_words: known_measure_words,
   }
 }
 
 pub fn Settings.add_unit(edit self, unit: Unit) {
+  require not unit.written.is_empty()
+
   @units.add(unit.written, unit)
   @measure_words.add(first_word(unit.plural))
 }

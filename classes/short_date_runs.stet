@@ -41,5 +41,5 @@ fn is_fraction(item: runs.Item, settings: Settings) -> Bool {
   _ = after.eat("-")
   is_before_measure(after)
     or (measurements.read(item.start, settings) is some(measurement)
-      and after.at(measurement.end).is_at_break())
+      and item.start.at(measurement.end).is_at_break())
 }

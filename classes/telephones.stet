@@ -1,6 +1,6 @@
 // Telephone numbers, which are read digit by digit with a pause between groups.
 
-import ./reading { Reading }
+import ./reading { Reading, is_sound }
 import ../text/cursor { Cursor }
 import ../text/pieces { are_digits }
 import ../words/numbers
@@ -10,6 +10,8 @@ const most_digits = 15
 
 // Reads "555-0142", "(212) 555-0142", "1-800-555-0142" and "+44 20 7946 0958".
 pub fn read(start: Cursor) -> Reading? {
+  claim is_sound(result, start)
+
   var cursor = copy start
   is_international = not start.peek(-1).is_alphanumeric() and cursor.eat("+")
 

@@ -1,7 +1,7 @@
 // Clock times, such as "3:05 pm", "15:00" and "9-5pm".
 
 import ./dates
-import ./reading { Reading }
+import ./reading { Reading, is_sound }
 import ./settings { Settings }
 import ../text/context
 import ../text/cursor { Cursor }
@@ -18,6 +18,8 @@ data Time {
 
 // Reads a time, with the last period of "a.m." if the time's day or zone comes next.
 pub fn read(start: Cursor, settings: Settings) -> Reading? {
+  claim is_sound(result, start)
+
   time = try read_alone(start)
   var end = start.at(time.end)
   if not (end.peek(-1).text is "m" | "M" and end.eat(".")) { return time }
@@ -35,6 +37,8 @@ pub fn read(start: Cursor, settings: Settings) -> Reading? {
 // Reads a time without looking for a date after it. Dates look for times with this, so that the two
 // don't follow each other down the text.
 pub fn read_alone(start: Cursor) -> Reading? {
+  claim is_sound(result, start)
+
   var cursor = copy start
   first = try eat_time(edit cursor)
   second = cursor.attempt((edit next) => {
@@ -53,6 +57,8 @@ pub fn read_alone(start: Cursor) -> Reading? {
 fn Time.is_clearly_time(self) -> Bool { @has_colon or @half is not none }
 
 fn eat_time(edit cursor: Cursor) -> Time? {
+  claim cursor.is_from(old cursor)
+
   var time = Time { hour: try cursor.eat_int(1, 2), has_colon: cursor.peek().text == ":" }
   time.minute = cursor.attempt((edit next) => eat_sixtieths(edit next, [":", "."]))
   if time.minute is none { time.has_colon = false }

@@ -1,6 +1,6 @@
 // Years and decades. "1984" is a year or a count, depending on the words around it.
 
-import ./reading { Reading }
+import ./reading { Reading, is_sound }
 import ./settings { Settings }
 import ../region { Region }
 import ../text/context { is_one_of }
@@ -10,6 +10,8 @@ import ../words/numbers { Year }
 pub fn eat_year(edit cursor: Cursor) -> Year? { Year.of(try cursor.eat_int(4, 4)) }
 
 pub fn read(start: Cursor, settings: Settings) -> Reading? {
+  claim is_sound(result, start)
+
   region = settings.region
   var cursor = copy start
   year = try eat_year(edit cursor)

@@ -8,26 +8,50 @@ pub type Cursor { pub readonly pieces: [Piece], pub readonly index: Size }
 
 pub fn Cursor.new(pieces: [Piece]) -> Cursor { Cursor { pieces, index: 0 } }
 
+// No class looks further than this from where it is.
+pub type Offset = Int where -8 <= it <= 8
+
 // Returns the next piece, or one that's further ahead. With -1, it's the one just passed.
-pub fn Cursor.peek(self, ahead: Int = 0) -> Piece { @pieces.get(@index + ahead) else pieces.edge() }
+pub fn Cursor.peek(self, ahead: Offset = 0) -> Piece {
+  @pieces.get(@index + ahead) else pieces.edge()
+}
+
+// Whether this cursor is in the same text as `start`, and no further back.
+pub spec fn Cursor.is_from(self, start: Cursor) -> Bool {
+  identical(@pieces, start.pieces) and @index >= start.index
+}
 
 pub fn Cursor.is_at_end(self) -> Bool { @index == @pieces.size }
 
 pub fn Cursor.text_until(self, end: Cursor) -> Text {
+  require @index <= end.index <= @pieces.size
+
   @pieces[@index..end.index].map(piece => piece.text).join("")
 }
 
-pub fn Cursor.at(self, index: Int) -> Cursor { Cursor { pieces: @pieces, index } }
+pub fn Cursor.at(self, index: Size) -> Cursor {
+  require index <= @pieces.size
 
-pub fn Cursor.moved(self, count: Int) -> Cursor { @at(@index + count) }
+  Cursor { pieces: @pieces, index }
+}
 
-pub fn Cursor.advance(edit self) { @index += 1 }
+pub fn Cursor.moved(self, count: Offset) -> Cursor {
+  require 0 <= @index + count <= @pieces.size
+
+  @at(@index + count)
+}
+
+pub fn Cursor.advance(edit self) {
+  require not @is_at_end()
+
+  @index += 1
+}
 
 // Runs `read`, and moves back again if it finds nothing.
 pub fn Cursor.attempt<T>(edit self, read: fn(edit Cursor) -> T?) -> T? {
-  start = @index
+  start = copy self
   found = read(edit self)
-  if found is none { @index = start }
+  if found is none { self = start }
   found
 }
 
@@ -64,8 +88,9 @@ pub fn Cursor.eat_int(edit self, fewest: Int, most: Int) -> Int? {
 }
 
 fn Cursor.eat_if(edit self, is_wanted: Bool) -> Bool {
-  if is_wanted { @advance() }
-  is_wanted
+  if not is_wanted or @is_at_end() { return false }
+  @advance()
+  true
 }
 
 // Whether a token may end here. It may before the period in "3.", but not in "3.4".
@@ -94,7 +119,9 @@ pub fn Cursor.starts_token(self) -> Bool {
 }
 
 // Whether a piece is made of letters, and touches no digit.
-fn Cursor.is_bare_word(self, ahead: Int) -> Bool {
+fn Cursor.is_bare_word(self, ahead: Offset) -> Bool {
+  require -1 <= ahead <= 1
+
   @peek(ahead).shape is :letters
     and not @peek(ahead - 1).is_alphanumeric()
     and not @peek(ahead + 1).is_alphanumeric()

@@ -86,10 +86,11 @@ const digits = ascii_set("0123456789")
 
 // Returns the shape and the size in bytes of the piece that `text` begins with.
 fn first_piece(text: Str) -> (Shape, Size) {
+  require not text.is_empty()
   claim 0 < result.1 <= text.size and text.is_boundary(result.1)
   claim result.0 is not :edge and fits_shape(text[..result.1], result.0)
 
-  first = first_char(text) else panic("there's text left")
+  first = first_char(text) else never
   if unicode.is_letter(first) { return (:letters, word_size(text)) }
   if first.is_digit() { return (:digits, text.bytes.skip(0, digits)) }
   if is_other_digit(first) { return (:other_digits, run_size(text, is_other_digit)) }
@@ -106,6 +107,7 @@ fn first_piece(text: Str) -> (Shape, Size) {
 
 // A word keeps its accents, and the apostrophes and soft hyphens between its letters.
 fn word_size(text: Str) -> Size {
+  require not text.is_empty()
   claim 0 < result <= text.size and text.is_boundary(result)
 
   var size = run_size(text, is_letter_or_accent)
@@ -125,8 +127,10 @@ fn first_char(text: Str) -> Char? {
 
 // Returns the size of the first character together with those after it that belong.
 fn run_size(text: Str, belongs: fn(Char) -> Bool) -> Size {
+  require not text.is_empty()
+
   var rest = text
-  first = rest.next_char() else panic("there's text left")
+  first = rest.next_char() else never
   first.utf8_size() + unicode.split_prefix_where(rest, belongs).0.size
 }
 

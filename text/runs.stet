@@ -15,6 +15,9 @@ pub fn Link.has_comma(self) -> Bool { self is :comma | :comma_and_conjunction }
 
 // Reads what may join two items, with the gaps around it.
 pub fn eat_link(edit cursor: Cursor) -> Link? {
+  claim cursor.is_from(old cursor)
+  claim if result is not none { cursor.index > old cursor.index }
+
   has_comma = cursor.eat(",")
   starts_line = cursor.peek().text.has('\n')
   _ = cursor.eat_gap()
@@ -64,8 +67,18 @@ pub fn rest(
   eat_item: fn(edit Cursor, Link) -> Bool,
   may_be_last: fn(Item) -> Bool,
 ) -> List<Item> {
+  claim every item in result {
+    item.start.is_from(first_end) and item.end.is_from(item.start)
+  }
+
   var cursor = copy first_end, items = List<Item>(), run_size = 0, awaits_conjunction = false
   loop {
+    decreases cursor.pieces.size - cursor.index
+    invariant cursor.is_from(first_end)
+    invariant every item in items {
+      item.start.is_from(first_end) and item.end.is_from(item.start)
+    }
+
     link_start = copy cursor
     link = eat_link(edit cursor) else break
     start = copy cursor

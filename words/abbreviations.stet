@@ -40,8 +40,13 @@ const before_number = """
   apt.=apartment; ext.=extension; c.,ca.=circa; est.=established
   """
 
+type BadEntry { entry: Text }
+
+// This is worked out by the build, which a slip in the lists would stop.
+pub const known: Glossary<Abbreviation> = glossary_of_lists()
+
 // Where two meanings fit, the one that's added later wins.
-pub fn known() -> Glossary<Abbreviation> {
+fn glossary_of_lists() -> Glossary<Abbreviation> {
   var all = Glossary<Abbreviation>.new()
   add_list(edit all, anywhere, :anywhere)
   add_list(edit all, before_number, :before_number)
@@ -52,14 +57,19 @@ pub fn known() -> Glossary<Abbreviation> {
 
 fn add_list(edit all: Glossary<Abbreviation>, list: Str, place: Place) {
   for entry in list.split(';') {
-    (forms, some(spoken)) = entry.trim().cut('=') else panic("each entry has a meaning")
-    for written in forms.split(',') { add(edit all, Abbreviation { written, spoken, place }) }
+    (forms, some(spoken)) = entry.trim().cut('=') else fail BadEntry { entry }
+    for written in forms.split(',') {
+      if written.is_empty() { fail BadEntry { entry } }
+      add(edit all, Abbreviation { written, spoken, place })
+    }
   }
 }
 
 // One that's written in lower case is also added with a capital, as it would begin a sentence. A
 // single letter isn't, since "P." is an initial.
 pub fn add(edit all: Glossary<Abbreviation>, abbreviation: Abbreviation) {
+  require not abbreviation.written.is_empty()
+
   written = capitalized(abbreviation.written)
   if written != abbreviation.written and written.trim_suffix(".").size > 1 {
     spoken = capitalized(abbreviation.spoken)

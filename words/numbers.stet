@@ -51,7 +51,7 @@ pub fn cardinal(digits: Str, region: Region) -> Text {
   var words = List<Text>()
   for power in reverse 0..group_count {
     end = significant.size - 3 * power
-    group = significant[max(end - 3, 0)..end].to_int() else panic("a number has only digits")
+    group = significant[max(end - 3, 0)..end].to_int() else never
     if group >= 100 { words.push("{below_twenty[group / 100]} hundred") }
     if group % 100 > 0 {
       if region.says_and and (group >= 100 or (power == 0 and group_count > 1)) {
