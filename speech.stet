@@ -159,17 +159,6 @@ pub fn is_numeral(c: Char) -> Bool {
 proof fn white_space_is_speakable(text: Str) {
   require is_white_space(text)
   claim is_speakable(text)
-
-  spec chars = text.char_list()
-  prove every i in 0..chars.size { Int(chars[i]) == utf8_chars(text)[i] }
-  prove every i in 0..chars.size { chars[i].is_space() }
-  prove every c in text.chars { c.is_space() }
-  prove every c in text.chars { not is_numeral(c) } by { space_is_no_numeral(c) }
-}
-
-proof fn space_is_no_numeral(c: Char) {
-  require c.is_space()
-  claim not is_numeral(c)
 }
 
 // Appends `words`, with a name in place of each numeral.
