@@ -15,7 +15,7 @@ import ../region { DateOrder, Region }
 import ../text/context { is_one_of }
 import ../text/cursor { Cursor }
 import ../text/runs
-import ../words/calendar { Day, Month, Year }
+import ../words/calendar { Day, Month, Year, is_on_calendar }
 import ../words/characters
 import ../words/numbers
 
@@ -37,6 +37,20 @@ fn Days.after_first(self) -> List<FurtherDay> {
 
 // Returns the first day, and each other one with its link, unless any of them is impossible.
 fn Fields.on_calendar(self) -> (Day, List<(Text, Day)>)? {
+  claim (result is not none)
+    == (is_on_calendar(@year, @month, @days.first)
+      and (if @days.last is some(last) { is_on_calendar(@year, @month, last) })
+      and every further in @days.further { is_on_calendar(@year, @month, further.day) })
+
+  // The days that are said are the ones that were written.
+  claim if result is some((first, others)) {
+    first.falls_on(@year, @month, @days.first)
+      and others.size == @days.after_first().size
+      and every i, further in @days.after_first() {
+        others[i].1.falls_on(@year, @month, further.day)
+      }
+  }
+
   first = try Day.of(@year, @month, @days.first)
   var others = List<(Text, Day)>()
   for further in @days.after_first() {

@@ -77,6 +77,7 @@ pub fn Cursor.eat_digits(edit self) -> Str? {
 
 // Reads a number that's written with `fewest` to `most` digits.
 pub fn Cursor.eat_int(edit self, fewest: Int, most: Int) -> Int? {
+  claim if result is some(n) { parsed_int((old self).peek().text) == n }
   claim if result is some(n) { 0 <= n and (most > 2 or n <= 99) }
 
   piece = @peek()

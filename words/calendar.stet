@@ -27,9 +27,7 @@ pub type Day { year: Year, month: Int, day: Int }
 
 pub fn Day.of(year: Year, month: Int, day: Int) -> Day? {
   claim (result is not none) == is_on_calendar(year, month, day)
-  claim if result is some(found) {
-    found.year == year and found.month == month and found.day == day
-  }
+  claim if result is some(found) { found.falls_on(year, month, day) }
 
   // 2000 was a leap year, so February 29 needs no year.
   number = match year {
@@ -45,7 +43,7 @@ pub fn Day.of(year: Year, month: Int, day: Int) -> Day? {
   }
 }
 
-spec fn is_on_calendar(year: Year, month: Int, day: Int) -> Bool {
+pub spec fn is_on_calendar(year: Year, month: Int, day: Int) -> Bool {
   may_be_leap = match year {
     :full(n) => n % 400 == 0 or (n % 4 == 0 and n % 100 != 0)
     :short(n) => n % 4 == 0
@@ -58,6 +56,10 @@ spec fn is_on_calendar(year: Year, month: Int, day: Int) -> Bool {
     2 => day <= 28 or (day == 29 and may_be_leap)
     else => false
   }
+}
+
+pub spec fn Day.falls_on(self, year: Year, month: Int, day: Int) -> Bool {
+  @year == year and @month == month and @day == day
 }
 
 pub fn Day.month_name(self) -> Text { Month.all[@month - 1].title }
