@@ -2,7 +2,6 @@
 // one that's too long for an Int.
 
 import ../region { Region }
-import ../text/pieces { are_digits }
 
 const below_twenty: List<Text> = [
   "zero", "one", "two", "three", "four", "five", "six", "seven", "eight", "nine", "ten", "eleven",
@@ -33,14 +32,14 @@ pub fn digit_pair(n: BelowHundred) -> Text {
 }
 
 pub fn each_digit(digits: Str) -> Text {
-  proved require are_digits(digits)
+  require digits.bytes.all(byte => byte.is_digit())
 
   digits.bytes.map(digit => below_twenty[digit - '0']).join(" ")
 }
 
 // A number that's too large to have a name is read digit by digit.
 pub fn cardinal(digits: Str, region: Region) -> Text {
-  proved require are_digits(digits)
+  require digits.bytes.all(byte => byte.is_digit())
 
   significant = digits.trim_start_chars("0")
   if significant.is_empty() { return "zero" }
