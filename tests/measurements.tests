@@ -28,5 +28,7 @@ test "a word is a unit only where it can be one" {
 
 expect us("Add 2 lbs. of it. Add 2 lbs. Stir") == "Add two pounds of it. Add two pounds. Stir"
 expect us("5'11\"") == "five feet eleven inches"
+expect us("1'1\"") == "one foot one inch"
+expect us("2 m³, 2 cm3") == "two cubic meters, two cubic centimeters"
 expect us("5kg-10kg, 1%-2%") == "five kilograms to ten kilograms, one percent to two percent"
 expect us("I put 20 in, then left") == "I put twenty in, then left"

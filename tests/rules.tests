@@ -10,7 +10,7 @@ const fragments: List<Text> = (
   "0|1|2|5|12|29|30|31|00|007|100|1990|2023|9999|1234567| | | |\n|\t|.|,|:|/|-|–|'|\"|(|)|+|#|%|°|$|£|"
     + "€|½|²|٣|Ⅳ|\u{301}|St|Dr|No|e|g|a|p|m|pm|s|st|th|in|on|of|the|to|and|Feb|February|May|Mon|kg|sq|USD|"
     + "million|Paul|cats|www|://|on 2/28|2/30| and |, | - |&|April 30th|31st|28 and 29|9 W|Main St|"
-    + "on 4/29-31|on 2-3/4|Sat.|Mon-Fri|Jan.-Mar"
+    + "on 4/29-31|on 2-3/4|Sat.|Mon-Fri|Jan.-Mar|June, |29th| a.m."
 ).split('|').map(fragment => copy fragment)
 
 type Part = known(u8) | pair(u8, u8) | other(Text)
@@ -27,6 +27,18 @@ fn text_of(parts: [Part]) -> Text {
 
 fn is_space(text: Str) -> Bool { unicode.trim(text).is_empty() }
 
+// Each letter and digit of a spelled phrase has to be said, in order.
+fn check_spelling(written: Str, words: Str) {
+  names = "zero one two three four five six seven eight nine".words().list()
+  var rest = words.lower_ascii()
+  for byte in written.lower_ascii().bytes {
+    if not byte.is_digit() and not byte.is_letter() { continue }
+    said: Text = if byte.is_digit() { names[byte - '0'] } else { "{Char(byte)}" }
+    expect rest.contains(said)
+    rest = rest.cut_text(said).1 else ""
+  }
+}
+
 fn check_rules(reader: Reader, source: Str) {
   speech = reader.read(source)
   for c in speech.text.chars { expect not unicode.category(c).label.starts_with("N") }
@@ -37,6 +49,7 @@ fn check_rules(reader: Reader, source: Str) {
     (written, words) = (source[phrase.source.start..phrase.source.end], speech.words(phrase))
     expect not is_space(words)
     if phrase.kind is :word | :punctuation { expect words == written }
+    if phrase.kind is :spelled { check_spelling(written, words) }
 
     // White space is kept, and a space may be added where there was none.
     gap = source[source_at..phrase.source.start]
@@ -166,4 +179,17 @@ test "a code is spelled with every character in order" (picks: List<u8>) {
   spoken = ["Q", "Z", "zero", "seven", "underscore nine", "dot three", "at X"]
   code = "x1" + picks.map(n => written[n % 7]).join("")
   expect Reader.new().read(code).text == "X one" + picks.map(n => " {spoken[n % 7]}").join("")
+}
+
+test "no character of a web address is left out" {
+  reader = Reader.new()
+  for code in 33..0x3000 {
+    c = Char.of(u32(code)) else continue
+    if c.is_space() { continue }
+
+    // An accent is said with the letter that it's on, and anything else is a word of its own.
+    spoken = reader.read("www.q{c}q").text
+    expect spoken.starts_with("W W W dot Q") and spoken.ends_with("Q")
+    expect not is_space(spoken["W W W dot Q".size..spoken.size - 1])
+  }
 }

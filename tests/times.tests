@@ -4,6 +4,7 @@ import ./helpers { classes, months, us, weekday_forms }
 test "times" {
   expect us("3:45, 3:05, 3:00") == "three forty-five, three oh five, three o'clock"
   expect us("15:00 or 09:30:01") == "fifteen hundred or nine thirty and one second"
+  expect us("9:30:45") == "nine thirty and forty-five seconds"
   expect us("7am, 3:00 PM, 3.30pm") == "seven A M, three P M, three thirty P M"
   expect us("9-5:30pm, 9:00–17:00") == "nine to five thirty P M, nine o'clock to seventeen hundred"
   expect us("At 5: go") == "At five: go"
