@@ -12,24 +12,31 @@ pub fn read_loose_days(start: Cursor, settings: Settings) -> Reading? {
   days = try eat_run_before_month(edit end)
   if not runs.is_after_ordinal(end) { return none }
 
-  is_impossible =
-    misfits_month_before(start, days, end, settings) or misfits_month_after(days, end, settings)
+  // In "March the 30th, February was cold", the 30th is March's.
+  has_the = is_one_of(context.previous(start).text, "the")
+  is_impossible = match month_before(start, has_the) {
+    some(month) if not has_own_month(end, settings) =>
+      misfits_month_before(month, days, has_the, end, settings)
+    else => misfits_month_after(days, end, settings)
+  }
+
   if is_impossible { spell(start, end) } else { none }
 }
 
 // Judges the days in "June, 31st", "June (31st)" and "February: the 29th, 2023".
-fn misfits_month_before(start: Cursor, days: Days, end: Cursor, settings: Settings) -> Bool {
-  has_the = is_one_of(context.previous(start).text, "the")
-  month = month_before(start, has_the) else return false
-
+fn misfits_month_before(
+  month: Int,
+  days: Days,
+  has_the: Bool,
+  end: Cursor,
+  settings: Settings,
+) -> Bool {
   // "In June, 31st Street closed" has no day, and nor has "In June, the 31st anniversary came".
   after = context.next(end)
   is_before_noun = after.shape is :letters and not context.is_small_word(after.text)
   if is_before_noun and (has_the or days.first > 31 or context.is_name(after)) {
     if not is_at_weekday_or_date(end.moved(1), settings) { return false }
   }
-
-  if has_own_month(end, settings) { return false }
 
   var cursor = copy end
   _ = cursor.eat(")")

@@ -20,6 +20,7 @@ test "an ordinal that's plainly no day of that month is left alone" {
   expect us("It was June. 31st was Ann") == "It was June. thirty-first was Ann"
   expect us("She came 31st, June 5") == "She came thirty-first, June fifth"
   expect us("May 31st, June was hot") == "May thirty-first, June was hot"
+  expect us("March the 30th, February was cold") == "March the thirtieth, February was cold"
   expect us("June, 31st July") == "June, the thirty-first of July"
   expect us("the 31st may go") == "the thirty-first may go"
 }
@@ -100,4 +101,11 @@ test "no neighbor lets an impossible day be heard" {
       }
     }
   }
+}
+
+// If each ordinal searched the rest of the text, this would take far longer than a test may.
+test "a long chain of months and ordinals is read in one pass" {
+  expect us("June, 30th and 29th; ".repeat(10_000))
+    == "June, thirtieth and twenty-ninth; ".repeat(10_000)
+  expect us("June, " + "30th and ".repeat(10_000)) == "June, " + "thirtieth and ".repeat(10_000)
 }
