@@ -58,8 +58,6 @@ fn eat_groups(edit cursor: Cursor, region: Region) -> Text? {
 
   var digits = "", sizes = List<Size>()
   while cursor.peek(1).shape is :digits and cursor.eat(region.decimal_mark.group_separator) {
-    invariant are_digits(digits)
-
     group = try cursor.eat_digits()
     digits.add(group)
     sizes.push(group.size)

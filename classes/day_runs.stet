@@ -38,8 +38,10 @@ fn eat_rising_days(
     item => may_be_last(item),
   )
 
-  for i, item in items {
-    days.further.push(FurtherDay { link: item.link_words, day: rising[i] })
+  // The run may have stopped short of the last days that were read.
+  for i, day in rising {
+    item = items.get(i) else break
+    days.further.push(FurtherDay { link: item.link_words, day })
   }
 
   if items.last() is some(last) { cursor = cursor.at(last.end.index) }

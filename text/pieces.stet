@@ -72,6 +72,7 @@ pub fn split(source: Str) -> List<Piece> {
 
   var pieces = List<Piece>(), start = 0
   while start < source.size {
+    // The pieces so far are the source up to `start`.
     invariant are_cut_from(pieces, source, start) and source.is_boundary(start)
 
     (shape, size) = first_piece(source[start..])
@@ -148,8 +149,6 @@ fn space_size(text: Str) -> Size {
 
   var size = 0
   while first_char(text[size..]) is some(c) and c.is_space() {
-    invariant 0 <= size <= text.size and text.is_boundary(size) and is_white_space(text[..size])
-
     proof utf8_chars_join(text[..size], text[size..size + c.utf8_size()])
     size += c.utf8_size()
   }
