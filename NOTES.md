@@ -1,6 +1,8 @@
 # Notes
 
 ## Open questions about the spec
+- **Should something be said between two numbers that stand side by side?** Here nothing is, since white space is copied as it is. So "20 $5 bills" is "twenty five dollar bills", which can be heard as 25, against rule 5. A comma would mend that.
+- **How far apart may the parts of an impossible date be?** Here one mark may come between a month and an ordinal. With more, as in "the 31st in June" or "In 2023, February 29th", the parts may be unrelated, so each is read alone.
 - **May a range of days have a numeric year, as in "24-26/12/2024"?** Here it may not, since a short date has no year. That one is spelled, and "12/24-26/2024" is a range of fractions.
 - **Is "MON-FRI" a run of capitalized weekdays?** Here it isn't. A weekday in capitals passes through as an acronym does, as it does before a date, since "SAT" is one. A month in capitals is a month, so "JAN-MAR" is expanded.
 
@@ -12,6 +14,7 @@
 5. The number that I hear is the number that was written, whether its unit is singular or plural.
 6. A token that fits no class is read character by character, with none left out.
 7. "Sun", "Sat", "Wed" and "Jan" come out as I wrote them where they're ordinary words or names with no weekday, month, date or time beside them.
+8. No text makes the reader crash or hang.
 
 ## Other rules that a user would notice
 - The longest reading at a position wins. A caller's abbreviation wins a tie.

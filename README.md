@@ -54,7 +54,7 @@ To try it on your own text, build the demo with `stet build demo/main.stet -o tm
 | `555-0142` | five five five, zero one four two |
 | `XJ9-42` | X J nine dash four two |
 
-It judges by a few neighboring words and doesn't parse the sentence, so it can choose the wrong reading: "Let 5 in." is taken for inches. Acronyms and Roman numerals pass through as words.
+It judges by a few neighboring words and doesn't parse the sentence, so it can choose the wrong reading: "Let 5 in." is taken for inches. Two numbers side by side are each read alone, so `20 $5 bills` is "twenty five dollar bills". Acronyms and Roman numerals pass through as words.
 
 ### Runs
 Items are a *run* when they're joined by a dash, "to", "through", "until", "and", "or" or "&". Commas join them too, in a list whose last item comes after "and", "or" or "&". A dash between two real dates is said "to", and the joining words are kept. Two items with ", and" between them are taken for two clauses if a word follows, as in `on June 5, and 12 were hurt`.
@@ -78,6 +78,12 @@ Items are a *run* when they're joined by a dash, "to", "through", "until", "and"
 - `On Monday, Sun Microsystems fell` has a Sunday, and `the Jan-April feud` has a range of months.
 - `Jan to Mar`, `Mon/Wed`, `Mon Wed Fri`, `Mon thru Fri` and `MON-FRI` come out as they went in.
 - So does the weekday in `Sat 9-5`, `Sat 9 to 5pm` and `9am Sat`.
+
+### What's beside a date
+Two digits after a date aren't its year if they start a time, a price or a measurement, as in `Feb 29, 10 a.m.` An ordinal that's only beside a month, as in `June, 31st` or `31st - June`, is spelled if the month has no such day. The limits:
+- `Feb 29, 10 were hurt` and `Feb 29, 1500 people came` have years, so they're spelled. `June 5, 2000 kg` has a year too, and `by June 5 pm` has a day.
+- `In June, 31st place went to Ann` is spelled.
+- `the 31st in June`, `June, 31`, `June, 31st Street` and `In 2023, February 29th` are read part by part, and nothing in them is spelled.
 
 ### A time before its day
 The last period of "a.m." or "p.m." goes when the next word is a capitalized weekday, the month of a date, or Eastern, Central, Mountain or Pacific. Before any other capitalized word but an acronym, it ends the sentence. The limits:
@@ -128,14 +134,22 @@ Start from `aloud.american` or `aloud.british` to make another region, as in `Re
 Time and memory grow in step with the text. Ten megabytes of prose took about a second and 300 MB, and the worst inputs that were tried took 10 seconds or 800 MB. So pass a very long text a chapter at a time.
 
 ## What's proved
-These hold for every call of `read` that returns, with any region, units and abbreviations:
-- The speech has no digit of any script, nor any other numeral such as ² or ½.
-- Source spans are never empty, never overlap, never go backward, and end within the text.
+These hold for any text, with any region, units and abbreviations:
+- **Every call comes to an end, and none panics,** short of running out of memory. The one exception is `speech.words`, if it's given another speech's phrase. How long a call takes isn't proved. `stet add` doesn't use the claims, so it still lists some loops as ones that may not end.
+- **The speech has no digit** of any script, nor any other numeral such as ² or ½.
+- **Spans are in order.** Source spans are never empty, and neither they nor spoken spans overlap or go backward. Each lies within its text and cuts no character in two, so you can always slice by it.
+- **Everything but white space is in a phrase.** The white space outside the phrases is copied as it is. All that's ever added outside them is one space between two phrases that touched.
+- **A phrase of kind `:word` or `:punctuation` is said exactly as it's written.** That an ordinary word gets such a phrase is only tested, and so is what a phrase of any other kind says.
 
-The calendar check is proved to accept exactly the days that exist, leap years included. Finding a date's fields in the text, and passing them to that check, is only tested.
+The calendar check is proved to accept a date exactly when all of its days exist, leap years included, at both ends of a range and throughout a run. Finding a date's fields in the text, passing them to that check and wording the result are only tested.
+
+The proofs assume the claims of Stet's own `std` and `unicode`.
 
 ## What's only tested
-- Ordinary words and punctuation are unchanged, only white space lies outside the source spans, the spoken spans are right, and `read` returns without a panic. These are tried on generated text.
+- Some 250 ordinary words, in lower case, capitalized and in capitals, are unchanged before and after every class of token. In generated sentences, each is said by whichever phrase holds it. No phrase is blank in generated text.
+- A listener that shares nothing with the package hears the number that was written. It's tried on generated whole numbers of up to 36 digits, decimals, prices, measurements, ranges and telephone numbers, and on every count of cents, four-digit year, minute of the day and ordinal up to 2,100th. On a grid of fractions and mixed numbers, it can hear each in only one way.
+- An ordinal with a mark between it and a month is heard exactly when the month has that day. Three impossible days go unheard in 13 forms among a range of neighbors.
+- A range of times and amounts after a date are read as they are alone, and so is the date.
 - In nine formats, every month and day of four years is read as a date exactly when it exists.
 - In generated runs of short dates and of days that share a month, real days are said as dates, impossible ones are spelled, and the joining words are kept.
 - Every range of days in a short date is read as dates exactly when both of its days exist.
@@ -143,6 +157,5 @@ The calendar check is proved to accept exactly the days that exist, leap years i
 - A range of times is tried before every weekday, month and zone.
 - Every year from 1500 to 2199 is tried before a plural, and every capital letter before a range of streets.
 - A range of prices and measurements is tried between a range of neighbors. Generated numbers have the same words before a singular unit as before a plural one.
-- The words for a number of up to 36 digits add up to that number.
-- A token that fits no class is read character by character.
+- A token that fits no class is read character by character, and no letter or digit of a spelled phrase is left out.
 - Which class a token gets, and its wording, are tested by examples.
