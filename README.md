@@ -146,7 +146,7 @@ The calendar check is proved to accept a date exactly when all of its days exist
 The proofs assume the claims of Stet's own `std` and `unicode`.
 
 ## What's only tested
-- Some 250 ordinary words, in lower case, capitalized and in capitals, are unchanged before and after every class of token. In generated sentences, each is said by whichever phrase holds it. No phrase is blank in generated text.
+- Over 200 ordinary words, in lower case, capitalized and in capitals, are unchanged before and after every class of token. In generated sentences, each is said by whichever phrase holds it. No phrase is blank in generated text.
 - A listener that shares nothing with the package hears the number that was written. It's tried on generated whole numbers of up to 36 digits, decimals, prices, measurements, ranges and telephone numbers, and on every count of cents, four-digit year, minute of the day and ordinal up to 2,100th. On a grid of fractions and mixed numbers, it can hear each in only one way.
 - An ordinal with a mark between it and a month is heard exactly when the month has that day. Three impossible days go unheard in 13 forms among a range of neighbors.
 - A range of times and amounts after a date are read as they are alone, and so is the date.

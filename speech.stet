@@ -83,7 +83,7 @@ internal spec fn Speech.accounts_for(self, source: [u8], end: Int) -> Bool {
     and every i in 0..@phrases.size { @accounts_for_phrase(source, i) }
 }
 
-// Judges a phrase and the gap before it. A space may be said where there was no gap.
+// Judges a phrase and the gap before it. A space may be said between two phrases that touched.
 spec fn Speech.accounts_for_phrase(self, source: [u8], index: Int) -> Bool {
   require 0 <= index < @phrases.size
 
@@ -93,7 +93,7 @@ spec fn Speech.accounts_for_phrase(self, source: [u8], index: Int) -> Bool {
   gap = source[source_at..phrase.source.start]
   spoken_gap = @text.bytes[spoken_at..phrase.spoken.start]
   is_white_space(gap)
-    and (spoken_gap == gap or (gap == "" and spoken_gap == " "))
+    and (spoken_gap == gap or (index > 0 and gap == "" and spoken_gap == " "))
     and if phrase.kind is :word | :punctuation {
       phrase.spoken.of(@text) == phrase.source.of(source)
     }
