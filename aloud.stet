@@ -84,6 +84,7 @@ pub fn Reader.read(self, source: Str) -> Speech {
   all = pieces.split(source)
   var spoken = speech.empty(), run = dates.Run.new(), at = 0
   while at < all.size {
+    decreases all.size - at
     invariant spoken.accounts_for(source, pieces.start_of(all, at, source.size))
 
     if all[at].is_blank() {

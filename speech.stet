@@ -157,7 +157,7 @@ pub fn is_numeral(c: Char) -> Bool {
 }
 
 proof fn white_space_is_speakable(text: Str) {
-  require is_white_space(text)
+  require is_white_space(text) and text.size <= Size.max_items()
   claim is_speakable(text)
 }
 

@@ -120,6 +120,8 @@ pub fn eat_rate(edit cursor: Cursor, units: Glossary<Unit>) -> Text {
 
   var words = ""
   while cursor.attempt((edit next) => eat_divisor(edit next, units)) is some(name) {
+    decreases cursor.pieces.size - cursor.index
+
     words.add(" per {name}")
   }
 
