@@ -135,7 +135,7 @@ Time and memory grow in step with the text. Ten megabytes of prose took about a 
 
 ## What's proved
 These hold for any text, with any region, units and abbreviations:
-- **Every call comes to an end, and none panics,** short of running out of memory. The one exception is `speech.words`, if it's given another speech's phrase. How long a call takes isn't proved. `stet add` doesn't use the claims, so it still lists some loops as ones that may not end.
+- **Every call comes to an end, and none panics,** short of running out of memory. The one exception is `speech.words`, if it's given another speech's phrase. How long a call takes isn't proved. `stet add` doesn't use the claims, so it still lists some loops as ones that may not end, and a program with its own `must not panic` or `must terminate` can't yet prove that of its calls to `read`.
 - **The speech has no digit** of any script, nor any other numeral such as ² or ½.
 - **Spans are in order.** Source spans are never empty, and neither they nor spoken spans overlap or go backward. Each lies within its text and cuts no character in two, so you can always slice by it.
 - **Everything but white space is in a phrase.** The white space outside the phrases is copied as it is. All that's ever added outside them is one space between two phrases that touched.

@@ -78,6 +78,8 @@ fn check_entry(written: Str, words: Str) fails InvalidEntry {
 
 // Any text can be read, so this never fails.
 pub fn Reader.read(self, source: Str) -> Speech {
+  claim never panics
+  claim terminates
   claim result.ends_by(source.size)
   claim result.accounts_for(source, source.size)
 
