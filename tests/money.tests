@@ -40,3 +40,10 @@ test "a region may write a decimal comma" {
   reader = Reader.new(Region { ..aloud.british, decimal_mark: :comma })
   expect reader.read("1.000,50 €").text == "one thousand euros and fifty cents"
 }
+
+test "a range may have its currency after each end" {
+  expect us("5€-10€") == "five euros to ten euros"
+  expect us("5 €-10 €/kg") == "five euros to ten euros per kilogram"
+  expect us("50¢-75¢") == "fifty cents to seventy-five cents"
+  expect us("5€-10") == "five euros to ten"
+}
