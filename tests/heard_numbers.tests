@@ -179,3 +179,21 @@ test "a whole number and its fraction can be heard only as themselves" {
     }
   }
 }
+
+test "a range with a currency or a unit at each end is heard as its ends are alone" (
+  region: Region,
+  seed: u64,
+) {
+  reader = Reader.new(region)
+  var rng = random.new(seed)
+  forms = ["_€", "_ €", "_$", "_ £", "_¢", "_ EUR", "_m€", "_ million €", "_ kg", "_%", "_ °C"]
+  for form in forms {
+    ends = List.filled_by(2, _ => {
+      number = draw_decimal(edit rng, rng.below(4))
+      form.replace("_", grouped(number, region.decimal_mark))
+    })
+
+    expect reader.read(ends.join(pick(edit rng, ["-", "–"]))).text
+      == ends.map(end => reader.read(end).text).join(" to ")
+  }
+}
