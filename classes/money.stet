@@ -31,8 +31,21 @@ pub fn read(start: Cursor, settings: Settings) -> Reading? {
   high = cursor.attempt((edit next) => eat_range_end(edit next, leading, settings))
   trailing = cursor.attempt((edit next) => eat_trailing_currency(edit next, leading, settings))
   price = Price { currency: try (trailing else leading), low, high }
+
+  // Without this, the dash in "5€-10€" would be the sign of "€-10".
+  second = cursor.attempt((edit next) => {
+    if leading is none and high is none { eat_second_price(edit next, settings) } else { none }
+  })
+
   rate = measurements.eat_rate(edit cursor, settings.units)
-  words = price.words(context.is_modifier(start, cursor), settings.region)
+  (is_modifier, region) = (context.is_modifier(start, cursor), settings.region)
+  var words = price.words(is_modifier, region)
+  match second {
+    some((sum, some(currency))) => words.add(" to {sum.words(currency, is_modifier, region)}")
+    some((sum, none)) => words.add(" to {sum.amount(region)}")
+    none => {}
+  }
+
   Reading(:money, "{sign}{words}{rate}", cursor)
 }
 
@@ -58,6 +71,14 @@ fn eat_range_end(edit cursor: Cursor, leading: Currency?, settings: Settings) ->
   if not cursor.eat_dash() { return none }
   if eat_currency(edit cursor, settings) is some(repeated) and repeated != leading { return none }
   eat_sum(edit cursor, settings.region)
+}
+
+// Reads the end of "5€-10€" or "5€-10".
+fn eat_second_price(edit cursor: Cursor, settings: Settings) -> (Sum, Currency?)? {
+  claim cursor.is_from(old cursor)
+
+  sum = try eat_range_end(edit cursor, none, settings)
+  (sum, cursor.attempt((edit next) => eat_trailing_currency(edit next, none, settings)))
 }
 
 // Reads the end of "5 €", or of "$5 CAD", where it says which dollar is meant.
