@@ -197,3 +197,19 @@ test "a range with a currency or a unit at each end is heard as its ends are alo
       == ends.map(end => reader.read(end).text).join(" to ")
   }
 }
+
+test "whatever is an amount alone is said whole before its currency or its unit" {
+  reader = Reader.new(each(aloud.american, aloud.british))
+  scales: List<Text> = ["hundred", "thousand", "million", "billion", "lakh", "crore"]
+  endings = scales.map(word => " {word}") + scales.flat_map(a => scales.map(b => " {a} {b}"))
+  for number in ["7", "1,200", "2.5", "1/2", "¾", "3 1/2", "3-1/2", "3½", "3 ½", "2-3", "1½-2½"] {
+    for ending in endings + [""] {
+      // These are "of a dollar", and have a test of their own.
+      if ending == "" and number is "1/2" | "¾" { continue }
+      amount = "{number}{ending}"
+      for frame in price_frames + [("_ kg", "_ kilograms")] {
+        expect words_for(reader, amount, frame) == reader.read(amount).text
+      }
+    }
+  }
+}
