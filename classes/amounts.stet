@@ -20,7 +20,9 @@ pub fn Number.whole_part(self) -> Number { Number { whole: @whole } }
 
 pub fn Number.is_plain_integer(self) -> Bool { @decimals.is_empty() and not @is_grouped }
 
-pub fn Number.is_one(self) -> Bool { @whole == "1" and @decimals.is_empty() }
+pub fn Number.count(self) -> Count {
+  if @whole == "1" and @decimals.is_empty() { :one } else { :many }
+}
 
 pub fn Number.has_leading_zero(self) -> Bool { @whole.size > 1 and @whole.starts_with("0") }
 
@@ -79,6 +81,20 @@ pub fn eat_sign(edit cursor: Cursor) -> Text {
 // How an amount goes with a unit: "one inch", "three quarters of an inch" or "two inches".
 pub type Count = one | part | many
 
+pub fn Count.noun(self, singular: Str, plural: Str) -> Text {
+  match self {
+    :one => singular
+    :part => "of {article(singular)} {singular}"
+    :many => plural
+  }
+}
+
+fn article(noun: Str) -> Text {
+  word = noun.lower_ascii()
+  has_vowel_sound = word.first_bytes(1) is "a" | "e" | "i" | "o" or word.starts_with("hour")
+  if has_vowel_sound and not word.starts_with("eu") { "an" } else { "a" }
+}
+
 // An amount, or a range of two, with its sign.
 pub data Quantity { words: Text, count: Count, has_fraction: Bool = false }
 
@@ -101,7 +117,7 @@ pub fn eat_quantity(edit cursor: Cursor, region: Region) -> Quantity? {
   }
 }
 
-fn eat_amount(edit cursor: Cursor, region: Region) -> Quantity? {
+pub fn eat_amount(edit cursor: Cursor, region: Region) -> Quantity? {
   if cursor.attempt((edit next) => fractions.eat(edit next)) is some(fraction) {
     count: Count = if fraction.is_proper() { :part } else { :many }
     return Quantity { words: fraction.words(region), count, has_fraction: true }
@@ -114,7 +130,7 @@ fn eat_amount(edit cursor: Cursor, region: Region) -> Quantity? {
     return Quantity { words, count: :many, has_fraction: true }
   }
 
-  Quantity { words: number.words(region), count: if number.is_one() { :one } else { :many } }
+  Quantity { words: number.words(region), count: number.count() }
 }
 
 // Reads the end of "1 1/2", "1-1/2" or "1½".
@@ -128,8 +144,21 @@ fn eat_added_fraction(edit cursor: Cursor, whole: Number) -> Fraction? {
   if fraction.is_proper() and not has_third_field { fraction } else { none }
 }
 
-// Reads the second word of "5 million" or "5-million".
-pub fn eat_scale_word(edit cursor: Cursor) -> Text? {
+// Reads the words of "5 million", "5-million" or "5 hundred thousand".
+pub fn eat_scale_words(edit cursor: Cursor) -> Text? {
+  claim cursor.is_from(old cursor)
+
+  var words = List<Text>()
+  while cursor.attempt((edit next) => eat_scale_word(edit next)) is some(word) {
+    decreases cursor.pieces.size - cursor.index
+
+    words.push(word)
+  }
+
+  if words.is_empty() { none } else { words.join(" ") }
+}
+
+fn eat_scale_word(edit cursor: Cursor) -> Text? {
   if not cursor.eat_gap() and not cursor.eat("-") { return none }
   word = cursor.peek().text
   if is_one_of(word, "hundred thousand million billion trillion lakh crore") and cursor.eat(word) {

@@ -12,7 +12,7 @@ import ./settings { Settings }
 import ./times
 import ./years
 import ../region { DateOrder, Region }
-import ../text/context { is_one_of }
+import ../text/context { is_before_measure, is_one_of }
 import ../text/cursor { Cursor }
 import ../text/runs
 import ../words/calendar { Day, Month, Year, is_on_calendar }
@@ -261,8 +261,4 @@ fn is_short_date(start: Cursor, end: Cursor, first: Field, second: Field) -> Boo
   // "By 1/2" is usually an amount, and "by 6/15" a deadline.
   is_common_fraction = first.value < second.value and second.value is 2 | 3 | 4 | 5 | 8 | 10 | 16
   is_one_of(before, "by from before after through") and not is_common_fraction and first.value <= 31
-}
-
-fn is_before_measure(end: Cursor) -> Bool {
-  is_one_of(context.next(end).text, "of cup cups inch mile teaspoon tablespoon pound")
 }

@@ -15,7 +15,7 @@ pub fn read(start: Cursor, settings: Settings) -> Reading? {
 
   var cursor = copy start
   var quantity = try amounts.eat_quantity(edit cursor, settings.region)
-  if cursor.attempt((edit next) => amounts.eat_scale_word(edit next)) is some(scale) {
+  if amounts.eat_scale_words(edit cursor) is some(scale) {
     quantity.words.add(" {scale}")
     quantity.count = :many
   }
@@ -28,11 +28,7 @@ pub fn read(start: Cursor, settings: Settings) -> Reading? {
   name = if is_hyphenated or context.is_modifier(start, cursor) {
     unit.singular
   } else {
-    match quantity.count {
-      :one => unit.singular
-      :part => "of {article(unit.singular)} {unit.singular}"
-      :many => unit.plural
-    }
+    quantity.count.noun(unit.singular, unit.plural)
   }
 
   Reading(:measurement, "{quantity.words} {name}{rate}", cursor)
@@ -54,12 +50,6 @@ fn eat_unit_of(edit cursor: Cursor, amount: Cursor, settings: Settings) -> Unit?
   }
 
   eat_unit(edit cursor, settings.units)
-}
-
-fn article(noun: Str) -> Text {
-  word = noun.lower_ascii()
-  has_vowel_sound = word.first_bytes(1) is "a" | "e" | "i" | "o" or word.starts_with("hour")
-  if has_vowel_sound { "an" } else { "a" }
 }
 
 // Whether the cursor is at the "in" of "5 in the morning", and not that of "5 in long".

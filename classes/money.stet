@@ -1,6 +1,6 @@
 // Sums of money. Wherever the currency is written, it's said after the amount.
 
-import ./amounts { Number }
+import ./amounts { Count, Number, Quantity }
 import ./measurements
 import ./reading { Reading, is_sound }
 import ./settings { Settings }
@@ -10,8 +10,11 @@ import ../text/cursor { Cursor }
 import ../words/currencies { Currency }
 import ../words/numbers { BelowHundred }
 
+// A `fraction` may have a whole number too.
+type Figure = decimal(Number) | fraction(Quantity)
+
 // `scale` is a word such as "million".
-data Sum { number: Number, scale: Text? }
+data Sum { figure: Figure, scale: Text? }
 
 // `high` is the end of a range.
 data Price { currency: Currency, low: Sum, high: Sum? }
@@ -27,10 +30,13 @@ pub fn read(start: Cursor, settings: Settings) -> Reading? {
     if sign.is_empty() and cursor.eat_any(["-", "−"]) { sign = "minus " }
   }
 
-  low = try eat_sum(edit cursor, settings.region)
+  low = try eat_sum(edit cursor, settings)
   high = cursor.attempt((edit next) => eat_range_end(edit next, leading, settings))
   trailing = cursor.attempt((edit next) => eat_trailing_currency(edit next, leading, settings))
   price = Price { currency: try (trailing else leading), low, high }
+
+  // "On 3/4 USD fell" has no price.
+  if start.peek(1).text == "/" and cursor.peek(-1).shape is :letters { return none }
 
   // Without this, the dash in "5€-10€" would be the sign of "€-10".
   second = cursor.attempt((edit next) => {
@@ -55,13 +61,44 @@ fn eat_currency(edit cursor: Cursor, settings: Settings) -> Currency? {
   settings.currencies.eat(edit cursor, (_, _) => true)
 }
 
-fn eat_sum(edit cursor: Cursor, region: Region) -> Sum? {
+fn eat_sum(edit cursor: Cursor, settings: Settings) -> Sum? {
   claim cursor.is_from(old cursor)
 
-  number = try amounts.eat_number(edit cursor, region)
-  scale = cursor.attempt((edit next) => amounts.eat_scale_word(edit next))
-    else amounts.eat_scale_letters(edit cursor)
-  Sum { number, scale }
+  if cursor.attempt((edit next) => eat_sum_with_fraction(edit next, settings)) is some(sum) {
+    return sum
+  }
+
+  number = try amounts.eat_number(edit cursor, settings.region)
+  Sum { figure: :decimal(number), scale: eat_scale(edit cursor) }
+}
+
+fn eat_sum_with_fraction(edit cursor: Cursor, settings: Settings) -> Sum? {
+  claim cursor.is_from(old cursor)
+
+  start = copy cursor
+  quantity = try amounts.eat_amount(edit cursor, settings.region)
+  if not quantity.has_fraction { return none }
+  if start.peek(1).shape is :gap and is_of_something_else(start, cursor, settings) { return none }
+  Sum { figure: :fraction(quantity), scale: eat_scale(edit cursor) }
+}
+
+// Judges the fraction in "$5 1/2 lb", "$5 1/2-inch" or "$5 1/2 off".
+fn is_of_something_else(start: Cursor, end: Cursor, settings: Settings) -> Bool {
+  var after = copy end
+  _ = after.eat("-")
+  context.is_before_measure(after)
+    or context.is_one_of(context.next(after).text, "off price")
+    or measurements.has_unit(start, end, settings)
+}
+
+fn eat_scale(edit cursor: Cursor) -> Text? {
+  claim cursor.is_from(old cursor)
+
+  // With a space, a single letter is as likely to be that of "$5 T shirts".
+  amounts.eat_scale_words(edit cursor) else cursor.attempt((edit next) => {
+    if next.peek(1).text is "mn" | "bn" | "tn" { _ = next.eat_gap() }
+    amounts.eat_scale_letters(edit next)
+  })
 }
 
 // Reads the end of "$5-10" or "$5-$10".
@@ -70,7 +107,7 @@ fn eat_range_end(edit cursor: Cursor, leading: Currency?, settings: Settings) ->
 
   if not cursor.eat_dash() { return none }
   if eat_currency(edit cursor, settings) is some(repeated) and repeated != leading { return none }
-  eat_sum(edit cursor, settings.region)
+  eat_sum(edit cursor, settings)
 }
 
 // Reads the end of "5€-10€" or "5€-10".
@@ -110,31 +147,49 @@ fn Price.words(self, is_modifier: Bool, region: Region) -> Text {
 }
 
 fn Sum.amount(self, region: Region) -> Text {
-  if @scale is some(scale) { "{@number.words(region)} {scale}" } else { @number.words(region) }
+  words = match @figure {
+    :decimal(number) => number.words(region)
+    :fraction(quantity) => copy quantity.words
+  }
+
+  if @scale is some(scale) { "{words} {scale}" } else { words }
 }
 
 // Only two decimals are cents, so "$3.5" and "$3.599" have none.
 fn Sum.cents(self, currency: Currency) -> BelowHundred? {
-  has_cents = @scale is none and @number.decimals.size == 2 and not currency.cent.is_empty()
+  :decimal(number) = @figure else return none
+  has_cents = @scale is none and number.decimals.size == 2 and not currency.cent.is_empty()
   if not has_cents { return none }
-  10 * Int(@number.decimals[0] - '0') + Int(@number.decimals[1] - '0')
+  10 * Int(number.decimals[0] - '0') + Int(number.decimals[1] - '0')
 }
 
 fn Sum.words(self, currency: Currency, is_modifier: Bool, region: Region) -> Text {
-  cents = @cents(currency) else return @in_main_unit(currency, is_modifier, region)
+  (:decimal(number), some(cents)) =
+    (@figure, @cents(currency)) else return @in_main_unit(currency, is_modifier, region)
 
-  whole = Sum { number: @number.whole_part(), scale: none }
+  whole = Sum { figure: :decimal(number.whole_part()), scale: none }
   major = whole.in_main_unit(currency, is_modifier, region)
   if cents == 0 { return major }
 
   cent = if is_modifier or cents == 1 { currency.cent } else { currency.cents }
   minor = "{numbers.below_hundred(cents)} {cent}"
-  if @number.whole.bytes.all(digit => digit == '0') { minor } else { "{major} and {minor}" }
+  if number.whole.bytes.all(digit => digit == '0') { minor } else { "{major} and {minor}" }
 }
 
 fn Sum.in_main_unit(self, currency: Currency, is_modifier: Bool, region: Region) -> Text {
-  is_singular = is_modifier or (@number.is_one() and @scale is none)
-  "{@amount(region)} {if is_singular { currency.singular } else { currency.plural }}"
+  count: Count = match @figure {
+    _ if @scale is not none => :many
+    :decimal(number) => number.count()
+    :fraction(quantity) => quantity.count
+  }
+
+  name = if is_modifier {
+    currency.singular
+  } else {
+    count.noun(currency.singular, currency.plural)
+  }
+
+  "{@amount(region)} {name}"
 }
 
 // Reads "50p". With three digits, as in "720p", it's seldom money.

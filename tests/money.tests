@@ -52,7 +52,7 @@ test "the currency comes after a fraction, and after every scale" {
   expect us(each("$5 1/2 million", "$5½m")) == "five and a half million dollars"
   expect us("$1/2 million") == "one half million dollars"
   expect us("$1½ a share, or £¼") == "one and a half dollars a share, or one quarter of a pound"
-  expect us("2 1/2 €") == "two and a half euros"
+  expect us("2 1/2 €, ½ €") == "two and a half euros, one half of a euro"
   expect us("Rs 2 lakh crore") == "two lakh crore rupees"
   expect us("£5 bn") == "five billion pounds"
 }
@@ -61,5 +61,6 @@ test "a fraction of something else is no part of a price" {
   expect us("$5 1/2 lb") == "five dollars one half of a pound"
   expect us("$5 3/4-inch bolts") == "five dollars three quarters-inch bolts"
   expect us("$5 1/2 of the time") == "five dollars one half of the time"
+  expect us("On 3/4 USD fell") == "On March fourth USD fell"
   expect us("$5 1/2/2024") == "five dollars January second, twenty twenty-four"
 }
