@@ -49,3 +49,20 @@ test "a comparison is spoken before an amount" {
     == "p less than zero point five, greater than three, about four dollars"
   expect us("> 5 <b>6</b>") == "> five <b>six</b>"
 }
+
+test "a minus sign is heard however it's typed, and wherever it opens a number" {
+  expect us("It fell to –5 °C.") == "It fell to minus five degrees Celsius."
+  expect us("+/-5%") == "plus/minus five percent"
+  expect us("**-5** |-5| '-5'") == "**minus five** |minus five| 'minus five'"
+  expect us("-10–-5") == "minus ten–minus five"
+  expect us("10^-3") == "ten^minus three"
+  expect us("10⁻³") == "ten superscript minus superscript three"
+}
+
+test "a mark that closes something leaves the next dash or period as punctuation" {
+  expect us("It rose 5%.10 people left") == "It rose five percent.ten people left"
+  expect us("She said \"no\".5 Then") == "She said \"no\".five Then"
+  expect us("She said \"no\"-5 times") == "She said \"no\"-five times"
+}
+
+test "an en dash after a number is no sign" { expect us("pages 10 –15") == "pages ten –fifteen" }
