@@ -213,3 +213,31 @@ test "whatever is an amount alone is said whole before its currency or its unit"
     }
   }
 }
+
+test "what's before a number neither hides its sign nor gives it one" (region: Region, seed: u64) {
+  reader = Reader.new(region)
+  var rng = random.new(seed)
+  point = region.decimal_mark.written
+  (form, said) = each(("_", "_"), ("_ kg", "_ kilograms"), ("$_", "_ dollars"))
+  number = "{2 + rng.below(999)}"
+  openers = "/at /at\t/at\n/(/[/\{/“/‘/\"/at '/(\"/*/at **/`/|/x:/x;/x = /at—".split('/')
+  for before in openers {
+    spoken = "{reader.read(before).text}{said}"
+    for sign in ["-", "−", "–"] {
+      words = words_for(reader, number, ("{before}{sign}{form}", spoken))
+      expect listener.decimal(words) == "-{number}"
+    }
+
+    words = words_for(reader, "{point}{number}000", ("{before}{form}", spoken))
+    expect listener.decimal(words) == ".{number}000"
+  }
+
+  for before in [
+    "no", "(no)", "[no]", "“no”", "‘no’", "\"no\"", "\"no!\"", "'no'", "no?", "up 5%",
+  ] {
+    for mark in ["-", "–", point] {
+      spoken = reader.read("{before}{mark}{form.replace("_", number)}").text
+      expect not spoken.contains("minus") and not spoken.contains("point")
+    }
+  }
+}
