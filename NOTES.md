@@ -43,6 +43,7 @@
 - A number from 1500 to 2199 with no comma is a year unless a plural noun follows, and even then after "the" or a possessive. Words such as "in" and "BC" make more numbers years.
 - A name's possessive may also be like "Jones'" or "U.S.'s". A unit or a currency keeps such a number an amount even if it's written out, as in "the 1500 miles".
 - A bare run of digits is read one by one if it has a leading zero, or has eight or more digits and doesn't end in 000. So is any number of more than 36 digits.
+- A hyphen or an en dash that touches a number is a minus sign after white space or an opening mark, but not after a word or a closing one. Nor is the en dash in "10 –15". A period after a word or a closing mark is no decimal point.
 - A fraction is read with "over" unless its numerator is below 100 and its denominator is 2 to 100, a thousand, ten thousand or a million. So is an improper one with a term above 9.
 - A whole number of hundreds is joined to its fraction by "plus" if the denominator is above 100, so that "100 5/1000" doesn't sound like 105/1000.
 - The small words that keep an amount plural after "the" or a possessive include "will", "without", "back" and contractions such as "she'd" and "isn't". A hyphenated word is judged by its first part.

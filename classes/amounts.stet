@@ -35,7 +35,7 @@ pub fn Number.words(self, region: Region) -> Text {
 pub fn eat_number(edit cursor: Cursor, region: Region) -> Number? {
   claim cursor.is_from(old cursor)
 
-  is_after_token = cursor.peek(-1).is_alphanumeric()
+  is_after_token = context.follows_closer(cursor)
   var number = Number { whole: cursor.eat_digits() else "" }
   if 1 <= number.whole.size <= 3 and not number.whole.starts_with("0") {
     if cursor.attempt((edit next) => eat_groups(edit next, region)) is some(digits) {
@@ -44,7 +44,7 @@ pub fn eat_number(edit cursor: Cursor, region: Region) -> Number? {
     }
   }
 
-  // The period in "No.5" isn't a decimal point.
+  // The period in "No.5" or "(no).5" isn't a decimal point.
   if number.whole.is_empty() and is_after_token { return none }
   if cursor.peek(1).shape is :digits and cursor.eat(region.decimal_mark.written) {
     number.decimals = try cursor.eat_digits()
@@ -73,9 +73,25 @@ fn eat_groups(edit cursor: Cursor, region: Region) -> Text? {
 // Returns the words for a leading sign with a space after them, or nothing if there's no sign. The
 // hyphen in "F-16" isn't one.
 pub fn eat_sign(edit cursor: Cursor) -> Text {
+  if not minus_signs.has(cursor.peek().text) or not may_start_sign(cursor) { return "" }
+  cursor.advance()
+  "minus "
+}
+
+pub const minus_signs: [Str] = ["-", "−", "–"]
+
+fn may_start_sign(cursor: Cursor) -> Bool {
   before = cursor.peek(-1)
-  if not before.is_blank() and not "([\{=<>~≈×÷:,\"“".contains(before.text) { return "" }
-  if cursor.eat_any(["-", "−"]) { "minus " } else { "" }
+
+  // The en dash in "10 –15" is a range's, with a stray space.
+  if cursor.peek().text == "–" and before.text == " " and cursor.peek(-2).shape is :digits {
+    return false
+  }
+
+  before.is_blank()
+    or is_one_of(before.text, "( [ \{ = < > ~ ≈ × ÷ * ^ : ; , | “ ‘ – —")
+    or (before.text == "/" and cursor.peek(-2).text == "+")
+    or (context.is_paired_mark(before.text) and not context.follows_closer(cursor))
 }
 
 // How an amount goes with a unit: "one inch", "three quarters of an inch" or "two inches".

@@ -27,7 +27,7 @@ pub fn read(start: Cursor, settings: Settings) -> Reading? {
   leading = eat_currency(edit cursor, settings)
   if leading is not none {
     _ = cursor.eat_gap()
-    if sign.is_empty() and cursor.eat_any(["-", "−"]) { sign = "minus " }
+    if sign.is_empty() and cursor.eat_any(amounts.minus_signs) { sign = "minus " }
   }
 
   low = try eat_sum(edit cursor, settings)

@@ -74,6 +74,19 @@ fn follows_possessive_name(cursor: Cursor) -> Bool {
 
 fn is_apostrophe(mark: Str) -> Bool { mark is "'" | "’" }
 
+// Whether a mark looks the same where it opens a quotation or an emphasis as where it closes one.
+pub fn is_paired_mark(mark: Str) -> Bool { mark is "\"" | "'" | "`" | "**" | "_" }
+
+// Whether the cursor touches the end of something, as it does after "no", "(no)" or "5%".
+pub fn follows_closer(cursor: Cursor) -> Bool {
+  if not is_paired_mark(cursor.peek(-1).text) { return is_closer(cursor.peek(-1)) }
+  is_closer(cursor.peek(-2)) or cursor.peek(-2).text == "."
+}
+
+fn is_closer(piece: Piece) -> Bool {
+  piece.is_alphanumeric() or piece.text is ")" | "]" | "}" | "”" | "’" | "%" | "°" | "!" | "?"
+}
+
 pub fn is_plural_noun(piece: Piece) -> Bool {
   if not piece.is_lower_case() or is_function_word(piece.text) { return false }
   is_one_of(piece.text, "people men women children feet")

@@ -51,6 +51,7 @@ pub table symbol_words(mark: Str) -> Str? {
   "%"  => "percent"
   "+"  => "plus"
   "−"  => "minus"
+  "⁻"  => "superscript minus"
   "±"  => "plus or minus"
   "×"  => "times"
   "÷"  => "divided by"
