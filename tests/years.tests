@@ -73,3 +73,19 @@ test "with a unit or a currency in words, a number is an amount whatever its own
     }
   }
 }
+
+test "a decade in a run is no count of seconds" {
+  expect us("1990s-2000s") == "nineteen nineties to two thousands"
+  expect us("the 60s, 70s and 80s") == "the sixties, seventies and eighties"
+  expect us("from the 60s to 80s") == "from the sixties to eighties"
+  expect us("in their 20s–30s") == "in their twenties to thirties"
+}
+
+test "nor is the plural of a model" {
+  expect us("two F-16s and some MiG-21s") == "two F-sixteens and some MiG-twenty-ones"
+}
+
+test "a run that starts with seconds is still seconds" {
+  expect us("wait 30s-60s") == "wait thirty seconds to sixty seconds"
+  expect us("a sub-5s lap") == "a sub-five seconds lap"
+}
