@@ -1,5 +1,6 @@
 import aloud { Reader, Unit }
-import ./helpers { classes, uk, us }
+import random
+import ./helpers { classes, draw_links, is_dash, pick, uk, us }
 
 test "the neighbors tell a year from a count" {
   expect us("1984 was cold") == "nineteen eighty-four was cold"
@@ -88,4 +89,32 @@ test "nor is the plural of a model" {
 test "a run that starts with seconds is still seconds" {
   expect us("wait 30s-60s") == "wait thirty seconds to sixty seconds"
   expect us("a sub-5s lap") == "a sub-five seconds lap"
+}
+
+test "each decade of any run sounds as it does alone, and the links are kept" (seed: u64) {
+  reader = Reader.new(each(aloud.american, aloud.british))
+  var rng = random.new(seed)
+  for _ in 0..20 {
+    var written = "the ", spoken = "the "
+    for link in draw_links(edit rng, 2 + rng.below(4)) {
+      decade = "{pick(edit rng, ["", "", "'", "’", "19", "20"])}{1 + rng.below(9)}0s"
+      written.add(link + decade)
+      spoken.add(if is_dash(link) { " to " } else { link.replace("&", "and") })
+      spoken.add(reader.read("the {decade}").text.trim_prefix("the "))
+    }
+
+    expect reader.read(written).text == spoken
+  }
+}
+
+test "a model's plural is its singular with an ending" {
+  reader = Reader.new()
+  name = each("F", "MiG", "AK", "Boeing")
+  for n in 1..1000 {
+    singular = reader.read("{name}-{n}").text
+    plural = reader.read("the {name}-{n}s flew").text
+    expect ["{singular}s", "{singular}es", "{singular.trim_suffix("y")}ies"].any(
+      words => plural == "the {words} flew"
+    )
+  }
 }
