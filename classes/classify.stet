@@ -46,7 +46,9 @@ pub fn read(start: Cursor, settings: Settings, edit run: dates.Run) -> Reading {
   offer(edit best, start, times.read(start, settings))
   offer(edit best, start, telephones.read(start))
   offer(edit best, start, years.read(start, settings))
-  offer(edit best, start, years.read_decade(start, region))
+  offer(edit best, start, years.read_decades(start, region))
+  offer(edit best, start, numbers.read_plural_model(start, region))
+  offer(edit best, start, numbers.read_rough_count(start))
   offer(edit best, start, money.read(start, settings))
   offer(edit best, start, money.read_pence(start))
   offer(edit best, start, numbers.read_scaled(start, region))

@@ -5,6 +5,7 @@ import ./settings { Settings }
 import ../region { Region }
 import ../text/context { is_one_of }
 import ../text/cursor { Cursor }
+import ../text/runs
 import ../words/numbers { Year }
 
 pub fn eat_year(edit cursor: Cursor) -> Year? { Year.of(try cursor.eat_int(4, 4)) }
@@ -50,23 +51,40 @@ fn is_year_here(year: Year, start: Cursor, end: Cursor, settings: Settings) -> B
     and not settings.measure_words.has(after.text)
 }
 
-// Reads "1990s", "'90s" and "the 90s".
-pub fn read_decade(start: Cursor, region: Region) -> Reading? {
-  var cursor = copy start
+// Reads "1990s", "'90s" and "the 90s", with the rest of a run such as "the 60s, 70s and 80s".
+pub fn read_decades(start: Cursor, region: Region) -> Reading? {
+  claim is_sound(result, start)
+
+  if start.peek().shape is :letters { return none }
+
+  // Without such a word before it, "30s" is likelier to be thirty seconds.
+  is_introduced =
+    is_one_of(context.previous(start).text, "the my your his her our their early mid late and or -")
+
+  var end = copy start
+  var words = try eat_decade(edit end, is_introduced, region)
+  items =
+    runs.rest(end, (edit next, _) => eat_decade(edit next, true, region) is not none, _ => true)
+  for item in items {
+    var cursor = copy item.start
+    words.add(item.link_words + (try eat_decade(edit cursor, true, region)))
+  }
+
+  Reading { kind: :year, words, end: items.last()?.end.index else end.index }
+}
+
+fn eat_decade(edit cursor: Cursor, is_introduced: Bool, region: Region) -> Text? {
+  claim cursor.is_from(old cursor)
+
   has_apostrophe = cursor.eat_any(["'", "’", "‘"])
   n = try cursor.eat_int(2, if has_apostrophe { 2 } else { 4 })
   _ = cursor.eat_any(["'", "’"])
   if n % 10 != 0 or not cursor.eat("s") { return none }
 
   if Year.of(n) is some(year) {
-    words = if year == 1000 { "thousand" } else { numbers.year(year, region) }
-    return Reading(:year, numbers.to_plural(words), cursor)
+    return numbers.to_plural(if year == 1000 { "thousand" } else { numbers.year(year, region) })
   }
 
-  // Without such a word before it, "30s" is likelier to be thirty seconds.
-  is_introduced =
-    is_one_of(context.previous(start).text, "the my your his her our their early mid late and or -")
-
   if not (10 <= n <= 90 and (has_apostrophe or is_introduced)) { return none }
-  Reading(:year, numbers.to_plural(numbers.below_hundred(n)), cursor)
+  numbers.to_plural(numbers.below_hundred(n))
 }

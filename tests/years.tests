@@ -86,6 +86,9 @@ test "nor is the plural of a model" {
   expect us("two F-16s and some MiG-21s") == "two F-sixteens and some MiG-twenty-ones"
 }
 
+expect us("100s of people, 10s of thousands, 10s of silence")
+  == "hundreds of people, tens of thousands, ten seconds of silence"
+
 test "a run that starts with seconds is still seconds" {
   expect us("wait 30s-60s") == "wait thirty seconds to sixty seconds"
   expect us("a sub-5s lap") == "a sub-five seconds lap"
