@@ -65,6 +65,17 @@ test "so is a lower-case weekday or month that's also a word, unless it's before
   }
 }
 
+test "in is a word after any token, if it starts a phrase with a noun" {
+  reader = Reader.new()
+  adjective = each("long", "wide", "tall", "high", "deep", "thick", "small", "the")
+  for token in tokens {
+    for noun in ["school", "grass", "Arctic snow", "well-lit rooms"] {
+      phrase = "in {adjective} {noun}"
+      expect reader.read("{token} {phrase}").text.ends_with(" {phrase}")
+    }
+  }
+}
+
 test "a scale is kept too, though it moves before a currency" {
   for word in in_each_case(each("hundred", "thousand", "million", "billion", "lakh")) {
     expect us("$5 {word}") == "five {word} dollars"
