@@ -53,6 +53,7 @@
 - A scale's letters touch their price, except that a space may come before "mn", "bn" or "tn". So "£5 m" is "five pounds m".
 - "$" is just "dollars" in every region.
 - A unit is expanded only after a number, and its case matters.
+- "in" after a space is inches only before a period, a bracket, "x" or a word such as "long", or after feet. If a noun follows that word, it takes an "a" too, so "a 5 in long nail" has inches and "5 in long nails" doesn't.
 - A letter in an address has a space between it and its number. A hyphenated word, an initial and an abbreviation each count as one word of a street's name.
 - A letter with a period isn't a street's name where a sentence seems to start after it, as in "60 W. Drive carefully".
 - An abbreviation that starts in lower case is also found with a capital, unless it's a single letter.

@@ -55,9 +55,18 @@ fn eat_unit_of(edit cursor: Cursor, amount: Cursor, settings: Settings) -> Unit?
 // Whether the cursor is at the "in" of "5 in the morning", and not that of "5 in long".
 fn is_preposition(cursor: Cursor, amount: Cursor) -> Bool {
   if cursor.peek().text != "in" or cursor.peek(-1).shape is :digits { return false }
-  after = context.next(cursor.moved(1))
-  is_inch = is_one_of(after.text, ". ) ² ³ × x long wide tall high deep thick")
-    or (context.previous(amount).text == "ft" and not after.is_alphanumeric())
+  (before, after) = (context.previous(amount).text, context.next(cursor.moved(1)))
+  if is_one_of(after.text, "long wide tall high deep thick") {
+    // The adjective in "20 in high school" has a noun of its own, unlike that in "a 5 in long
+    // nail".
+    var rest = cursor.moved(1)
+    _ = rest.eat_gap() and rest.eat(after.text)
+    noun = context.next(rest)
+    has_noun = noun.shape is :letters and noun.text != "x" and not context.is_small_word(noun.text)
+    return has_noun and not is_one_of(before, "a an ft")
+  }
+
+  is_inch = is_one_of(after.text, ". ) ² ³ × x") or (before == "ft" and not after.is_alphanumeric())
   not is_inch
 }
 
