@@ -75,3 +75,10 @@ test "telephone numbers" {
   expect classes("1-800-555-0142") == [:telephone]
   expect us("500-1000 (212)") == "five hundred to one thousand (two hundred twelve)"
 }
+
+test "seconds past the hour don't run into the hour's hundred" {
+  expect us("15:00:05") == "fifteen hundred hours and five seconds"
+  expect us("0:00:01") == "zero hundred hours and one second"
+}
+
+expect classes("24:00:30") == [:spelled]
