@@ -144,6 +144,25 @@ test "every minute of the day is heard as itself" {
   }
 }
 
+test "seconds are heard apart from their hour and minute, and only on a real time" {
+  reader = Reader.new()
+  for hour in 0..=25 {
+    for minute in ["00", "01", "20", "59"] {
+      for second in 1..60 {
+        speech = reader.read("{hour}:{minute}:{second.zero_pad(2)}")
+        expect (speech.phrases[0].kind is :time) == (hour < 24)
+        if hour >= 24 { continue }
+
+        // "And" after "hundred" carries the number on.
+        (clock, some(seconds)) = speech.text.cut_text(" and ") else panic("it has seconds")
+        expect not clock.ends_with("hundred")
+        expect clock.starts_with(reader.read("{hour}:{minute}").text)
+        expect listener.whole(seconds.cut(' ').0) == second
+      }
+    }
+  }
+}
+
 test "a telephone number is heard digit for digit" (seed: u64) {
   var rng = random.new(seed)
   groups = [3, 3, 4].map(size => draw_digits(edit rng, size))
