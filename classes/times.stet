@@ -70,7 +70,8 @@ fn eat_time(edit cursor: Cursor) -> Time? {
     time.half = cursor.attempt((edit next) => eat_half(edit next))
   }
 
-  if time.hour < 24 or (time.hour == 24 and time.minute == 0) { time } else { none }
+  is_midnight = time.hour == 24 and time.minute == 0 and (time.second else 0) == 0
+  if time.hour < 24 or is_midnight { time } else { none }
 }
 
 fn eat_sixtieths(edit cursor: Cursor, separators: [Str]) -> BelowHundred? {
@@ -103,6 +104,8 @@ fn Time.words(self) -> Text {
   }
 
   if @second is some(second) and second > 0 {
+    // "Fifteen hundred and five seconds" would be 1,505 of them.
+    if words.ends_with("hundred") { words.add(" hours") }
     words.add(
       " and {numbers.below_hundred(second)} {if second == 1 { "second" } else { "seconds" }}"
     )
