@@ -1,6 +1,8 @@
 // Two numbers with only white space between them.
 
+import aloud { Reader }
 import ./helpers { us }
+import ./listener
 
 test "a comma parts two numbers that would be heard as one" {
   expect us("20 $5 bills") == "twenty, five dollar bills"
@@ -17,4 +19,31 @@ test "nothing is added where they can't be" {
   expect us("2 $5 bills and 20 $10 bills") == "two five dollar bills and twenty ten dollar bills"
   expect us("a 20 point lead, a 20 second delay") == "a twenty point lead, a twenty second delay"
   expect us("20 million, 100 hundreds") == "twenty million, one hundred hundreds"
+}
+
+// Whether a listener can hear all of `first`, and the start of `second`, as one number.
+fn runs_together(first: Str, second: Str) -> Bool {
+  both = "{first} {second.cut(' ').0}"
+  [copy both, both.replace("ty ", "ty-")].any(words => {
+    listener.decimal(words) is not none
+      or listener.ordinal(words) is not none
+      or (second.starts_with("point") and not first.contains("point"))
+  })
+}
+
+test "no two numbers are heard as one, and only a comma is ever added" {
+  reader = Reader.new(each(aloud.american, aloud.british))
+  gap = each(" ", "\u{a0}", "\n", "\t")
+  var numbers: List<Text> = ["1,000", "2,500", "20,000", "3,000,000", "1.5", ".25", "20.0"]
+  for n in 0..=130 { numbers.push("{n}") }
+  sequels = numbers + ["1st", "2nd", "12th", "30th", "$5", "USD 20", "7 kg", "9am", "six", "tenth"]
+  spoken_sequels = sequels.map(second => copy reader.read(second).text)
+  for first in numbers {
+    before = reader.read(first).text
+    for i, after in spoken_sequels {
+      spoken = reader.read("{first}{gap}{sequels[i]}").text
+      expect spoken == "{before},{gap}{after}"
+        or (spoken == "{before}{gap}{after}" and not runs_together(before, after))
+    }
+  }
 }
