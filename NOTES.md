@@ -1,7 +1,6 @@
 # Notes
 
 ## Open questions about the spec
-- **Should something be said between two numbers that stand side by side?** Here nothing is, since white space is copied as it is. So "20 $5 bills" is "twenty five dollar bills", which can be heard as 25, against rule 5. A comma would mend that.
 - **How far apart may the parts of an impossible date be?** Here one mark may come between a month and an ordinal. With more, as in "the 31st in June" or "In 2023, February 29th", the parts may be unrelated, so each is read alone.
 - **May a range of days have a numeric year, as in "24-26/12/2024"?** Here it may not, since a short date has no year. That one is spelled, and "12/24-26/2024" is a range of fractions.
 - **Is "MON-FRI" a run of capitalized weekdays?** Here it isn't. A weekday in capitals passes through as an acronym does, as it does before a date, since "SAT" is one. A month in capitals is a month, so "JAN-MAR" is expanded.
@@ -45,6 +44,7 @@
 - "30s" is a decade after "the", "her", "mid" or the like, and so is each one in a run that starts with a decade. Such a run is one phrase, and needs only commas. After a name and a hyphen, as in "F-16s", the s makes a plural, as it does in "10s" or "100s" before "of" and a plural. Anywhere else it's seconds, even in "two 747s".
 - A bare run of digits is read one by one if it has a leading zero, or has eight or more digits and doesn't end in 000. So is any number of more than 36 digits.
 - A hyphen or an en dash that touches a number is a minus sign after white space or an opening mark, but not after a word or a closing one. Nor is the en dash in "10 –15". A period after a word or a closing mark is no decimal point.
+- A number's phrase ends in a comma if what comes next would be heard as more of it, as in "20 $5 bills" or "20 one-way tickets". An ordinary word gets none, so "5 million 3rd graders" can still be misheard.
 - A fraction is read with "over" unless its numerator is below 100 and its denominator is 2 to 100, a thousand, ten thousand or a million. So is an improper one with a term above 9.
 - A whole number of hundreds is joined to its fraction by "plus" if the denominator is above 100, so that "100 5/1000" doesn't sound like 105/1000.
 - The small words that keep an amount plural after "the" or a possessive include "will", "without", "back" and contractions such as "she'd" and "isn't". A hyphenated word is judged by its first part.

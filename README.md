@@ -54,7 +54,7 @@ To try it on your own text, build the demo with `stet build demo/main.stet -o tm
 | `555-0142` | five five five, zero one four two |
 | `XJ9-42` | X J nine dash four two |
 
-It judges by a few neighboring words and doesn't parse the sentence, so it can choose the wrong reading: "Let 5 in." is taken for inches. Two numbers side by side are each read alone, so `20 $5 bills` is "twenty five dollar bills". Acronyms and Roman numerals pass through as words.
+It judges by a few neighboring words and doesn't parse the sentence, so it can choose the wrong reading: "Let 5 in." is taken for inches. A comma parts two numbers that would be heard as one, so `20 $5 bills` is "twenty, five dollar bills". Acronyms and Roman numerals pass through as words.
 
 ### Runs
 Items are a *run* when they're joined by a dash, "to", "through", "until", "and", "or" or "&". Commas join them too, in a list whose last item comes after "and", "or" or "&". A dash between two real dates is said "to", and the joining words are kept. Two items with ", and" between them are taken for two clauses if a word follows, as in `on June 5, and 12 were hurt`.

@@ -8,16 +8,34 @@ import ./numbers
 import ./plain
 import ./reading { Reading, is_sound }
 import ./settings { Settings }
+import ./side_by_side
 import ./streets
 import ./telephones
 import ./times
 import ./years
 import ../text/cursor { Cursor }
 
+// Reads the phrase at `start`. `run` is kept from one phrase of a text to the next.
+pub fn read(start: Cursor, settings: Settings, edit run: dates.Run) -> Reading {
+  require not start.is_at_end()
+  claim start.index < result.end <= start.pieces.size and result.is_faithful(start)
+
+  var reading = read_longest(start, settings, edit run)
+  ending = side_by_side.ending_of(reading) else return reading
+  var next = start.at(reading.end)
+  if next.peek().shape is :gap | :wide_gap { next.advance() }
+
+  // Most numbers could go on only with a decimal mark, so what follows them isn't read twice.
+  if next.is_at_end() or (ending is :other and next.peek().shape is not :mark) { return reading }
+  var run_ahead = copy run
+  if ending.runs_into(read_longest(next, settings, edit run_ahead)) { reading.words.add(",") }
+  reading
+}
+
 // Asks every class, and returns the longest reading that doesn't stop in the middle of a token. A
 // tie goes to the class that's asked first, so that a caller's own abbreviation wins it. If no
-// class fits, the token is read plainly. `run` is kept from one phrase of a text to the next.
-pub fn read(start: Cursor, settings: Settings, edit run: dates.Run) -> Reading {
+// class fits, the token is read plainly.
+fn read_longest(start: Cursor, settings: Settings, edit run: dates.Run) -> Reading {
   require not start.is_at_end()
   claim start.index < result.end <= start.pieces.size and result.is_faithful(start)
 

@@ -12,6 +12,7 @@ test "a comma parts two numbers that would be heard as one" {
   expect us("20 one-way tickets") == "twenty, one-way tickets"
   expect us("2 .22 rifles") == "two, point two two rifles"
   expect us("0.5\t5") == "zero point five,\tfive"
+  expect us("20 Second Street") == "twenty, Second Street"
   expect us("20 5x") == "twenty, five X"
 }
 

@@ -8,11 +8,11 @@ const below_twenty: List<Text> = [
   "twelve", "thirteen", "fourteen", "fifteen", "sixteen", "seventeen", "eighteen", "nineteen",
 ]
 
-const from_twenty: List<Text> = [
+pub const from_twenty: List<Text> = [
   "twenty", "thirty", "forty", "fifty", "sixty", "seventy", "eighty", "ninety",
 ]
 
-const powers_of_thousand: List<Text> = [
+pub const powers_of_thousand: List<Text> = [
   "thousand", "million", "billion", "trillion", "quadrillion", "quintillion", "sextillion",
   "septillion", "octillion", "nonillion", "decillion",
 ]
