@@ -1,7 +1,7 @@
 # Notes
 
 ## Open questions about the spec
-- **How far apart may the parts of an impossible date be?** Here one mark may come between a month and an ordinal. With more, as in "the 31st in June" or "In 2023, February 29th", the parts may be unrelated, so each is read alone.
+- **How far apart may the parts of an impossible date be?** Here one mark may come between a month and an ordinal. With more, as in "the 31st in June", the parts may be unrelated, so each is read alone.
 - **May a range of days have a numeric year, as in "24-26/12/2024"?** Here it may not, since a short date has no year. That one is spelled, and "12/24-26/2024" is a range of fractions.
 - **Is "MON-FRI" a run of capitalized weekdays?** Here it isn't. A weekday in capitals passes through as an acronym does, as it does before a date, since "SAT" is one. A month in capitals is a month, so "JAN-MAR" is expanded.
 
@@ -24,6 +24,7 @@
 - A day with a month on each side, as in "May 5-31st June", is spelled if either month has no such day, unless the second starts a date of its own.
 - A date with no year may be February 29. A two-digit year is a leap year if it divides by four.
 - Two digits after a day and a named month aren't its year if they start a time, a price or a measurement, as in "June 5, 10 a.m.", "10 to 11 a.m." or "10%". Four digits always are.
+- February 29 is spelled if a year near it has no such day. That year may follow marks, "in", "of", a time or the later dates of a run. Or it may come first, after "in" or at the start of a line or a sentence.
 - A weekday isn't checked against its date.
 - A date with a named month is said in the order that it's written. A numeric one is said in the region's order.
 - "3/4" is a date after a word such as "on", "due" or a weekday, or if it has a leading zero. Otherwise it's a fraction, unless a run makes it a date.

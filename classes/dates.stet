@@ -1,7 +1,8 @@
 // Dates. What has the shape of a date but isn't on the calendar is claimed here too, and spelled,
 // so that no other class can make it sound like one.
 
-part day_runs, loose_dates, named_dates, short_date_ranges, short_date_runs, weekdays_and_months
+part day_runs, leap_days, loose_dates, named_dates
+part short_date_ranges, short_date_runs, weekdays_and_months
 
 import ./abbreviations
 import ./measurements
@@ -14,6 +15,7 @@ import ./years
 import ../region { DateOrder, Region }
 import ../text/context { is_before_measure, is_one_of }
 import ../text/cursor { Cursor }
+import ../text/pieces { Piece }
 import ../text/runs
 import ../words/calendar { Day, Month, Year, is_on_calendar }
 import ../words/characters
@@ -99,6 +101,10 @@ fn read_one(start: Cursor, settings: Settings, is_in_run: Bool) -> Reading? {
   }
 
   if fields.order is :month_first and last_day_misfits_next_month(fields, cursor, settings) {
+    return spell_date(start, cursor, is_in_run)
+  }
+
+  if misfits_nearby_year(fields, start, cursor, settings) {
     return spell_date(start, cursor, is_in_run)
   }
 

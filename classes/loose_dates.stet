@@ -75,7 +75,7 @@ fn has_own_month(end: Cursor, settings: Settings) -> Bool {
   is_before_month(end) and rest.eat_gap() and eat_month_first(edit rest, settings) is none
 }
 
-const loose_marks: [Str] = [",", ":", "(", "-", "--", "–", "—", "/"]
+const loose_marks: [Str] = [",", ":", "(", "[", "-", "--", "–", "—", "/"]
 
 // Returns the month before the cursor, looking past any "the", gaps and one mark.
 fn month_before(start: Cursor, has_the: Bool) -> Int? {
@@ -95,4 +95,5 @@ fn month_before(start: Cursor, has_the: Bool) -> Int? {
 fn is_impossible(fields: Fields, end: Cursor, settings: Settings) -> Bool {
   fields.on_calendar() is none
     or (fields.year is :unstated and impossible_sequel(fields, end, settings) is not none)
+    or misfits_nearby_year(fields, none, end, settings)
 }

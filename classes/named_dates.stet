@@ -207,7 +207,12 @@ fn eat_later_year(edit cursor: Cursor, month: Int, settings: Settings) -> Year? 
   }
 
   if not eat_comma_or_gap(edit cursor) { return none }
-  if cursor.eat_any(["in", "of"]) { _ = cursor.eat_gap() } else { _ = cursor.eat("(") }
+  if cursor.eat_any_case("in") or cursor.eat_any_case("of") {
+    _ = cursor.eat_gap()
+  } else {
+    _ = cursor.eat("(")
+  }
+
   :full(try years.eat_year(edit cursor))
 }
 

@@ -37,7 +37,7 @@ const frames: List<Text> = (
 
 test "wherever its year stands, February 29 is heard exactly when that's a leap year" {
   reader = Reader.new()
-  date = each("Feb 29", "February 29th", "29 Feb", "the 29th of February", "Feb 28-29", "Thu 2/29")
+  date = each("Feb 29", "February 29th", "29 Feb", "the 29th of February", "Feb 28-29", "02/29")
   for frame in frames {
     for year in [1900, 2000, 2023, 2024] {
       text = frame.replace("#", "{year}").replace("_", date)

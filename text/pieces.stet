@@ -36,6 +36,11 @@ pub fn Piece.is_alphanumeric(self) -> Bool { @shape is :letters | :digits | :oth
 
 pub fn Piece.is_blank(self) -> Bool { @shape is :gap | :wide_gap | :edge }
 
+// Whether it's white space with no blank line. A tab ends a phrase, but a listener doesn't hear it.
+pub fn Piece.is_space_in_paragraph(self) -> Bool {
+  @shape is :gap or (@shape is :wide_gap and @text.count("\n") <= 1)
+}
+
 pub fn Piece.is_capitalized(self) -> Bool {
   @shape is :letters and @text.first_chars(1).char_list().all(unicode.is_upper)
 }
