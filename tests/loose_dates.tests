@@ -109,3 +109,22 @@ test "a long chain of months and ordinals is read in one pass" {
     == "June, thirtieth and twenty-ninth; ".repeat(10_000)
   expect us("June, " + "30th and ".repeat(10_000)) == "June, " + "thirtieth and ".repeat(10_000)
 }
+
+test "a few more words don't hide that an ordinal is a month's" {
+  expect us("the 31st in June") == "the three one S T in June"
+  expect us("the 31st of next June") == "the three one S T of next June"
+  expect us("June\t31st") == "June\tthree one S T"
+  expect us("June 30th till 31st") == "June three zero T H till three one S T"
+  expect us("from 28 February to the 30th") == "from two eight February to the three zero T H"
+  expect us("April 30th and the 31st of that year")
+    == "April three zero T H and the three one S T of that year"
+}
+
+test "an ordinal that's a rank, or another month's, is left alone" {
+  expect us("She came 31st in June") == "She came thirty-first in June"
+  expect us("the 50th in June") == "the fiftieth in June"
+  expect us("June\n\n31st") == "June\n\nthirty-first"
+  expect us("30 April and 31 were hurt") == "the thirtieth of April and thirty-one were hurt"
+  expect us("April 30th and the 31st of next month").contains("thirty-first")
+  expect us("28th Feb and 30th or 31st March").starts_with("the twenty-eighth of February and")
+}
