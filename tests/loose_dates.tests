@@ -120,6 +120,33 @@ test "a few more words don't hide that an ordinal is a month's" {
     == "April three zero T H and the three one S T of that year"
 }
 
+fn expect_heard_if_real(form: Str) {
+  reader = Reader.new()
+  for month, name in months {
+    for day in 29..=31 {
+      ordinal = ordinals[day - 1]
+      text = form.replace("#", "{day}{ordinal.last_bytes(2)}").replace("_", name)
+      expect reader.read(text).text.contains(ordinal)
+        == exists(if form.contains("2023") { 2023 } else { 2024 }, month + 1, day)
+    }
+  }
+}
+
+test "an ordinal that's said to be in a month is heard exactly when it's a day of it" {
+  link = each("in", "day in", "of this", "of next", "of last", "of every", "of the month of")
+  expect_heard_if_real("on the # {link} _{each("", " we left", ", 2023")}")
+}
+
+test "so is one that a tab parts from its month" {
+  expect_heard_if_real(each("_\t#", "#\t_", "_,\t#", "# of\t_", "_\t#\t2023"))
+}
+
+test "so is one that's joined to a date in any form" {
+  date = each("_ 20th", "_ 20", "20 _", "the 20th of _", "_ 20th, 2023", "20 _ 2023", "2023 _ 20")
+  link = each(" to ", " to the ", " and the ", " or ", " till ", " thru the ", " - ", "—", " -- ")
+  expect_heard_if_real("{date}{link}#{each("", " at noon", " of that year", " of this month")}")
+}
+
 test "an ordinal that's a rank, or another month's, is left alone" {
   expect us("She came 31st in June") == "She came thirty-first in June"
   expect us("the 50th in June") == "the fiftieth in June"
