@@ -1,7 +1,6 @@
 # Notes
 
 ## Open questions about the spec
-- **How far apart may the parts of an impossible date be?** Here one mark may come between a month and an ordinal. With more, as in "the 31st in June", the parts may be unrelated, so each is read alone.
 - **May a range of days have a numeric year, as in "24-26/12/2024"?** Here it may not, since a short date has no year. That one is spelled, and "12/24-26/2024" is a range of fractions.
 - **Is "MON-FRI" a run of capitalized weekdays?** Here it isn't. A weekday in capitals passes through as an acronym does, as it does before a date, since "SAT" is one. A month in capitals is a month, so "JAN-MAR" is expanded.
 
@@ -19,7 +18,7 @@
 - The longest reading at a position wins. A caller's abbreviation wins a tie.
 - The region alone decides which field is the month, so 13/4/2024 is impossible for an American reader.
 - An impossible date keeps its month as it's written, and has its numbers read character by character.
-- An ordinal that's beside a capitalized month without making a date, as in "June, 31st" or "31st - June", is spelled if that month has no such day. A comma, colon, dash, slash or opening bracket may come between them.
+- An ordinal that's beside a capitalized month without making a date, as in "June, 31st" or "31st - June", is spelled if that month has no such day. A tab, comma, colon, dash, slash or opening bracket may come between them. So may the words in "the 31st in June", "31st of next June" and "31st of the month of June".
 - After the month, such an ordinal is left alone before a name, unless that's a weekday or starts a date. If it has a "the" or is above 31, it's also left alone before any word but a small one.
 - A day with a month on each side, as in "May 5-31st June", is spelled if either month has no such day, unless the second starts a date of its own.
 - A date with no year may be February 29. A two-digit year is a leap year if it divides by four.
@@ -33,7 +32,7 @@
 - Each short date in a run is a phrase of its own, except that real dates with a dash between them are one.
 - A number that starts a date of its own isn't the last day of a short date's range, so "on 5/28-30 June" has two dates.
 - A run of days with a named month is one phrase. Before the month, each day has its own "the".
-- A day after the month that doesn't rise, or that has a "the", isn't one of the run. It still has the run spelled if it's impossible, as in "April 30th and the 31st".
+- A day after the month that doesn't rise, or that has a "the", isn't one of the run. It still has the run spelled if it's impossible, as in "April 30th and the 31st". So does an ordinal that's joined to a date of any other form, as in "28 February to the 30th", or by "till", "thru" or an em dash.
 - "31st and 30th of April" (not rising) and "May 30th and 32nd" (above 31) aren't runs of days. The 31st and the 32nd are plain ordinals there.
 - An abbreviation such as "24/7" stays one in a run. A British "24-26/7" is still a range of days.
 - Each weekday or month in a run is a phrase of its own, and so is a dash between them, which is a symbol.

@@ -80,10 +80,10 @@ Items are a *run* when they're joined by a dash, "to", "through", "until", "and"
 - So does the weekday in `Sat 9-5`, `Sat 9 to 5pm` and `9am Sat`.
 
 ### What's beside a date
-Two digits after a date aren't its year if they start a time, a price or a measurement, as in `Feb 29, 10 a.m.` An ordinal that's only beside a month, as in `June, 31st` or `31st - June`, is spelled if the month has no such day. The limits:
+Two digits after a date aren't its year if they start a time, a price or a measurement, as in `Feb 29, 10 a.m.` An ordinal that's only beside a month, as in `June, 31st` or `the 31st in June`, is spelled if the month has no such day. So is February 29 near a year that has none, as in `In 2023, February 29th`. The limits:
 - `Feb 29, 10 were hurt` and `Feb 29, 1500 people came` have years, so they're spelled. `June 5, 2000 kg` has a year too, and `by June 5 pm` has a day.
-- `In June, 31st place went to Ann` is spelled.
-- `the 31st in June`, `June, 31` and `June, 31st Street` are read part by part, and nothing in them is spelled.
+- `In June, 31st place went to Ann` and `Founded in 1985, Feb 29 Club` are spelled.
+- `June, 31`, `31. June`, `June 30th or possibly 31st` and `June, 31st Street` are read part by part, and nothing in them is spelled.
 
 ### A time before its day
 The last period of "a.m." or "p.m." goes when the next word is a capitalized weekday, the month of a date, or Eastern, Central, Mountain or Pacific. Before any other capitalized word but an acronym, it ends the sentence. The limits:

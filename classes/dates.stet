@@ -96,9 +96,7 @@ fn read_one(start: Cursor, settings: Settings, is_in_run: Bool) -> Reading? {
     else cursor.attempt((edit next) => eat_numeric(edit next, settings, is_in_run))
     else eat_named(edit cursor, settings))
 
-  if fields.year is :unstated and impossible_sequel(fields, cursor, settings) is some(end) {
-    return spell(start, start.at(end))
-  }
+  if impossible_sequel(fields, cursor, settings) is some(end) { return spell(start, start.at(end)) }
 
   if fields.order is :month_first and last_day_misfits_next_month(fields, cursor, settings) {
     return spell_date(start, cursor, is_in_run)
@@ -138,19 +136,24 @@ fn impossible_sequel(fields: Fields, date_end: Cursor, settings: Settings) -> Si
 
   // "Feb 30" and "28 to 30 Feb" are spelled anyway, so a year or a real date after them is left
   // alone. In "Feb 28 to 30", the 30 counts among the words after the date.
-  if days.any(day => Day.of(:unstated, fields.month, day) is none) {
+  if days.any(day => Day.of(fields.year, fields.month, day) is none) {
     days.clear()
   } else if fields.order is :month_first {
     days.extend(further)
   }
 
-  while fields.order is :month_first
-      and cursor.attempt((edit next) => eat_stray_day(edit next)) is some(day) {
+  // A bare number is taken for a day only if it follows one.
+  needs_suffix = fields.order is :day_first or fields.year is not :unstated
+  while cursor.attempt((edit next) => eat_stray_day(edit next, needs_suffix)) is some(day) {
     days.push(day)
   }
 
-  year =
+  year = if fields.year is :unstated {
     cursor.attempt((edit next) => eat_later_year(edit next, fields.month, settings)) else :unstated
+  } else {
+    fields.year
+  }
+
   if days.any(day => Day.of(year, fields.month, day) is none) { cursor.index } else { none }
 }
 

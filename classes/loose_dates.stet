@@ -17,7 +17,7 @@ pub fn read_loose_days(start: Cursor, settings: Settings) -> Reading? {
   is_impossible = match month_before(start, has_the) {
     some(month) if not has_own_month(end, settings) =>
       misfits_month_before(month, days, has_the, end, settings)
-    else => misfits_month_after(days, end, settings)
+    else => misfits_month_after(days, has_the, end, settings)
   }
 
   if is_impossible { spell(start, end) } else { none }
@@ -44,14 +44,24 @@ fn misfits_month_before(
   is_impossible(Fields { year, month, days, order: :month_first }, cursor, settings)
 }
 
-// Judges the days in "31st, June", "29th - February 2023" and "31st June 5th Avenue".
-fn misfits_month_after(days: Days, end: Cursor, settings: Settings) -> Bool {
+// Judges the days in "31st, June", "29th - February 2023", "the 31st in June", "31st of next June"
+// and "31st June 5th Avenue".
+fn misfits_month_after(days: Days, has_the: Bool, end: Cursor, settings: Settings) -> Bool {
   var cursor = copy end
-  _ = cursor.eat_gap()
+  skip_space(edit cursor)
   has_mark = cursor.eat_any(loose_marks)
-  _ = cursor.eat_gap()
-  if cursor.eat_any_case("day") { _ = cursor.eat_gap() }
-  if cursor.eat_any_case("of") { _ = cursor.eat_gap() }
+  skip_space(edit cursor)
+  has_day = eat_word_of(edit cursor, "day")
+
+  // "She came 31st in June" and "the 50th in June" have no day.
+  may_be_in = (has_the or has_day) and days.first <= 31
+  if eat_word_of(edit cursor, if may_be_in { "of in" } else { "of" }) {
+    var further = copy cursor
+    if eat_word_of(edit further, "this that next last every each")
+        or ["the", "month", "of"].all(word => eat_word_of(edit further, word)) {
+      cursor = copy further
+    }
+  }
 
   // In "She came 31st, June 5", the month has a day of its own.
   var rest = copy cursor
@@ -62,11 +72,23 @@ fn misfits_month_after(days: Days, end: Cursor, settings: Settings) -> Bool {
   is_impossible(Fields { year, month, days, order: :day_first }, cursor, settings)
 }
 
+fn skip_space(edit cursor: Cursor) {
+  if cursor.peek().is_space_in_paragraph() { cursor.advance() }
+}
+
+// Moves past one of `words`, and the space after it.
+fn eat_word_of(edit cursor: Cursor, words: Str) -> Bool {
+  word = cursor.peek().text
+  is_found = is_one_of(word, words) and cursor.eat(word)
+  if is_found { skip_space(edit cursor) }
+  is_found
+}
+
 // Judges the 31st in "May 5-31st June", which is read with May but heard with June.
 fn last_day_misfits_next_month(fields: Fields, end: Cursor, settings: Settings) -> Bool {
   if fields.year is not :unstated or not has_own_month(end, settings) { return false }
   last = fields.days.after_first().last()?.day else fields.days.first
-  misfits_month_after(Days { first: last }, end, settings)
+  misfits_month_after(Days { first: last }, has_the: false, end, settings)
 }
 
 // Whether the day before the cursor is followed by a month that doesn't start another date.
@@ -80,9 +102,9 @@ const loose_marks: [Str] = [",", ":", "(", "[", "-", "--", "–", "—", "/"]
 // Returns the month before the cursor, looking past any "the", gaps and one mark.
 fn month_before(start: Cursor, has_the: Bool) -> Int? {
   var at = if has_the { -3 } else { -1 }
-  if start.peek(at).shape is :gap { at -= 1 }
+  if start.peek(at).is_space_in_paragraph() { at -= 1 }
   if loose_marks.has(start.peek(at).text) { at -= 1 }
-  if start.peek(at).shape is :gap { at -= 1 }
+  if start.peek(at).is_space_in_paragraph() { at -= 1 }
   has_period = start.peek(at).text == "."
   word = start.peek(if has_period { at - 1 } else { at })
   month = try month_named(word.text)
@@ -94,6 +116,6 @@ fn month_before(start: Cursor, has_the: Bool) -> Int? {
 
 fn is_impossible(fields: Fields, end: Cursor, settings: Settings) -> Bool {
   fields.on_calendar() is none
-    or (fields.year is :unstated and impossible_sequel(fields, end, settings) is not none)
+    or impossible_sequel(fields, end, settings) is not none
     or misfits_nearby_year(fields, none, end, settings)
 }

@@ -153,5 +153,7 @@ test "an ordinal that's a rank, or another month's, is left alone" {
   expect us("June\n\n31st") == "June\n\nthirty-first"
   expect us("30 April and 31 were hurt") == "the thirtieth of April and thirty-one were hurt"
   expect us("April 30th and the 31st of next month").contains("thirty-first")
+  expect us("30 April and the 31st in May") == "the thirtieth of April and the thirty-first in May"
+  expect us("the 31st of the June meetings") == "the thirty-first of the June meetings"
   expect us("28th Feb and 30th or 31st March").starts_with("the twenty-eighth of February and")
 }
