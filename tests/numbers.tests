@@ -66,3 +66,11 @@ test "a mark that closes something leaves the next dash or period as punctuation
 }
 
 test "an en dash after a number is no sign" { expect us("pages 10 –15") == "pages ten –fifteen" }
+
+test "a comparison of two marks is said whole, and an arrow is none" {
+  expect us("age >= 18, n<=5")
+    == "age greater than or equal to eighteen, n less than or equal to five"
+  expect us("5 != 6") == "five does not equal six"
+  expect us("p < .05, t > -2") == "p less than point zero five, t greater than minus two"
+  expect us("4 -> 5 => 6") == "four -> five => six"
+}
