@@ -74,3 +74,21 @@ test "a comparison of two marks is said whole, and an arrow is none" {
   expect us("p < .05, t > -2") == "p less than point zero five, t greater than minus two"
   expect us("4 -> 5 => 6") == "four -> five => six"
 }
+
+test "a comparison sounds the same before any amount, however it's typed" {
+  (typed, said) = each(
+    ("<= ≤", "less than or equal to"),
+    (">= ≥", "greater than or equal to"),
+    ("!= ≠", "does not equal"),
+    ("<", "less than"),
+    (">", "greater than"),
+  )
+
+  for mark in typed.words() {
+    for amount in ["5", ".5", "-5", "−.5", "½", "$5", "¥5", "-€5", "5 kg", "3/4"] {
+      for gap in ["", " "] {
+        expect us("7 {mark}{gap}{amount}") == "seven {said} {us(amount)}"
+      }
+    }
+  }
+}
