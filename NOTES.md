@@ -60,5 +60,5 @@
 - An abbreviation's period stays as punctuation if it may end the sentence.
 - Letters that are spelled out are capitals. A web or mail address is spelled out.
 - Digits of other scripts are read one by one. A numeral with no plain form, such as ❶, is read as "numeral".
-- Marks with a usual name, such as & and +, are spoken. Other marks and emoji pass through.
+- Marks with a usual name, such as & and +, are spoken, and so are "<=", ">=" and "!=". "<", ">" and "~" are spoken only before an amount. Other marks, arrows and emoji pass through.
 - A phrase may run across one line break, but not across a tab or a blank line.

@@ -89,7 +89,7 @@ fn may_start_sign(cursor: Cursor) -> Bool {
   }
 
   before.is_blank()
-    or is_one_of(before.text, "( [ \{ = < > ~ ≈ × ÷ * ^ : ; , | “ ‘ – —")
+    or is_one_of(before.text, "( [ \{ = < > <= >= != ≤ ≥ ≠ ~ ≈ × ÷ * ^ : ; , | “ ‘ – —")
     or (before.text == "/" and cursor.peek(-2).text == "+")
     or (context.is_paired_mark(before.text) and not context.follows_closer(cursor))
 }

@@ -1,8 +1,9 @@
 // Tokens that need no context: words, marks, and whatever fits no class.
 
+import unicode
+import ./amounts
 import ./reading { Reading }
 import ../speech { is_numeral }
-import ../text/context
 import ../text/cursor { Cursor }
 import ../words/characters
 
@@ -32,11 +33,24 @@ table comparison_words(mark: Str) -> Str? {
   else => none
 }
 
-// These marks are spoken before an amount, but not in "<b>5" or where ">" quotes a line.
+// These marks are spoken before an amount, but not in "<b>5" or "--> 5", or where ">" quotes a
+// line.
 fn is_comparison(start: Cursor) -> Bool {
   require not start.is_at_end()
 
-  (before, after) = (start.peek(-1), context.next(start.moved(1)))
-  if after.shape is not :digits and after.text is not "$" | "£" | "€" { return false }
-  start.peek().text != ">" or not (before.shape is :letters | :edge or before.text.has('\n'))
+  if not is_before_amount(start.moved(1)) { return false }
+  before = start.peek(-1)
+  start.peek().text != ">"
+    or not (before.shape is :letters | :edge or before.text.has('\n') or before.text == "--")
+}
+
+fn is_before_amount(end: Cursor) -> Bool {
+  var cursor = copy end
+  _ = cursor.eat_gap()
+  _ = cursor.eat_any(amounts.minus_signs)
+  if cursor.eat_any([".", ","]) { return cursor.peek().shape is :digits }
+  cursor.peek().text
+    .first_chars(1)
+    .char_list()
+    .any(c => { is_numeral(c) or unicode.category(c) is :currency_symbol })
 }

@@ -106,6 +106,9 @@ fn first_piece(text: Str) -> (Shape, Size) {
     return (if is_wide { :wide_gap } else { :gap }, size)
   }
 
+  // A comparison or an arrow means something other than its two characters do.
+  if text.first_bytes(2) is "<=" | ">=" | "!=" | "->" | "=>" { return (:mark, 2) }
+
   // These are single marks, so that "..." isn't taken for a decimal point, or "--" for a minus.
   if first is '.' | '-' | '*' | '_' | '=' | '#' { return (:mark, run_size(text, c => c == first)) }
   (:mark, if text.starts_with("://") { 3 } else { first.utf8_size() })

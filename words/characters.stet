@@ -46,27 +46,27 @@ table mark_name(mark: Str) -> Str? {
 
 // What's said for a mark that stands by itself. Any other mark is punctuation.
 pub table symbol_words(mark: Str) -> Str? {
-  "&"  => "and"
-  "@"  => "at"
-  "%"  => "percent"
-  "+"  => "plus"
-  "−"  => "minus"
-  "⁻"  => "superscript minus"
-  "±"  => "plus or minus"
-  "×"  => "times"
-  "÷"  => "divided by"
-  "="  => "equals"
-  "≠"  => "does not equal"
-  "≈"  => "approximately"
-  "≤"  => "less than or equal to"
-  "≥"  => "greater than or equal to"
-  "°"  => "degrees"
-  "§"  => "section"
-  "¶"  => "paragraph"
-  "©"  => "copyright"
-  "$"  => "dollar sign"
-  "£"  => "pound sign"
-  "€"  => "euro sign"
-  "¥"  => "yen sign"
-  else => none
+  "&"         => "and"
+  "@"         => "at"
+  "%"         => "percent"
+  "+"         => "plus"
+  "−"         => "minus"
+  "⁻"         => "superscript minus"
+  "±"         => "plus or minus"
+  "×"         => "times"
+  "÷"         => "divided by"
+  "="         => "equals"
+  "≠" or "!=" => "does not equal"
+  "≈"         => "approximately"
+  "≤" or "<=" => "less than or equal to"
+  "≥" or ">=" => "greater than or equal to"
+  "°"         => "degrees"
+  "§"         => "section"
+  "¶"         => "paragraph"
+  "©"         => "copyright"
+  "$"         => "dollar sign"
+  "£"         => "pound sign"
+  "€"         => "euro sign"
+  "¥"         => "yen sign"
+  else        => none
 }
