@@ -115,3 +115,9 @@ test "periods may separate a date's parts" {
   expect us("3.Mar.2024, Mar.3") == "the third of March, twenty twenty-four, March third"
   expect classes(each("30.Feb.2024", "Feb.30")) == [:spelled]
 }
+
+test "a day gets no article of its own after another determiner" {
+  expect us("every 4th of July") == "every fourth of July"
+  expect us("Happy 4th of July") == "Happy fourth of July"
+  expect us("Ann's 5 June party") == "Ann's fifth of June party"
+}
