@@ -121,3 +121,16 @@ test "a day gets no article of its own after another determiner" {
   expect us("Happy 4th of July") == "Happy fourth of July"
   expect us("Ann's 5 June party") == "Ann's fifth of June party"
 }
+
+test "a day before its month has exactly one determiner" {
+  date = each("4th of July", "4 July 2024", "4-6 July", "4/7/2024")
+  words = uk(date).trim_prefix("the ")
+  for word in "the a my our your his its their this each every next last Ann's Jones' Happy".words() {
+    expect uk("{word} {date}") == "{word} {words}"
+  }
+
+  // "That" and "her" also come before a clause or an object, as in "I told her 4 July was free".
+  for word in "on by from is that her It's Monday".words() {
+    expect uk("{word} {date}") == "{word} the {words}"
+  }
+}
