@@ -25,7 +25,7 @@
 - Two digits after a day and a named month aren't its year if they start a time, a price or a measurement, as in "June 5, 10 a.m.", "10 to 11 a.m." or "10%". Four digits always are.
 - February 29 is spelled if a year near it has no such day. That year may follow marks, "in", "of", a time or the later dates of a run. Or it may come first, after "in" or at the start of a line or a sentence.
 - A weekday isn't checked against its date.
-- A date with a named month is said in the order that it's written. A numeric one is said in the region's order.
+- A date with a named month is said in the order that it's written. A numeric one is said in the region's order. A day that's said first gets a "the", unless it follows a word such as "a", "every" or a possessive.
 - "3/4" is a date after a word such as "on", "due" or a weekday, or if it has a leading zero. Otherwise it's a fraction, unless a run makes it a date.
 - The words that join a run may be in either case. A dash is a hyphen or an en dash, but not a hyphen that starts a line as a bullet does.
 - A comma may come before a list's "and". With only two items, that joins them only if no word follows the second, since "On 3/4, and 1/2 the class left" has two clauses. It always joins two ordinals or two weekdays.

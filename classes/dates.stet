@@ -158,7 +158,8 @@ fn impossible_sequel(fields: Fields, date_end: Cursor, settings: Settings) -> Si
 }
 
 fn has_article(start: Cursor) -> Bool {
-  is_one_of(context.previous(start).text, "the a an its my our their your his")
+  context.follows_determiner(start)
+    or is_one_of(context.previous(start).text, "a an this each every next last happy")
 }
 
 // In a run such as "2/30-3/1", the token goes on into the next date, which may be real.
