@@ -40,3 +40,10 @@ test "an added sign needs no spaces around it" {
   reader.add_abbreviation(Abbreviation { written: "→", spoken: "leads to" })
   expect reader.read("rain→mud w/ice").text == "rain leads to mud with ice"
 }
+
+test "the period of a unit or a currency stays if it ends the sentence" {
+  var reader = Reader.new()
+  reader.add_unit(Unit { written: "doz.", singular: "dozen", plural: "dozen" })
+  expect reader.read("Buy 2 doz. Then go.").text == "Buy two dozen. Then go."
+  expect reader.read("I paid 5 Rs. Then I left.").text == "I paid five rupees. Then I left."
+}
