@@ -47,3 +47,17 @@ test "the period of a unit or a currency stays if it ends the sentence" {
   expect reader.read("Buy 2 doz. Then go.").text == "Buy two dozen. Then go."
   expect reader.read("I paid 5 Rs. Then I left.").text == "I paid five rupees. Then I left."
 }
+
+test "a unit or a currency sounds the same whether or not the period is part of its form" {
+  var bare = Reader.new(), dotted = Reader.new()
+  bare.add_unit(Unit { written: "kn", singular: "knot", plural: "knots" })
+  dotted.add_unit(Unit { written: "kn.", singular: "knot", plural: "knots" })
+  after = each("", " Then", "\nThen", "\n\nthen", " then", ", then", ") Then", "\" Then", " EST")
+  for amount in ["5 kn.", "1kn.", "5 sq kn.", "5 m/kn.", "$5/kn.", "5 kn.-6 kn."] {
+    // Only a form with its period is found inside a range.
+    plain = amount.replace(".-", "-")
+    expect dotted.read(amount + after).text == bare.read(plain + after).text
+  }
+
+  expect bare.read("5 Rs.{after}").text == bare.read("5 kn.{after}").text.replace("knots", "rupees")
+}
