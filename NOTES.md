@@ -57,7 +57,7 @@
 - A letter in an address has a space between it and its number. A hyphenated word, an initial and an abbreviation each count as one word of a street's name.
 - A letter with a period isn't a street's name where a sentence seems to start after it, as in "60 W. Drive carefully".
 - An abbreviation that starts in lower case is also found with a capital, unless it's a single letter.
-- An abbreviation's period stays as punctuation if it may end the sentence.
+- The period of an abbreviation, a unit or a currency stays as punctuation if it may end the sentence.
 - Letters that are spelled out are capitals. A web or mail address is spelled out.
 - Digits of other scripts are read one by one. A numeral with no plain form, such as ❶, is read as "numeral".
 - Marks with a usual name, such as & and +, are spoken, and so are "<=", ">=" and "!=". "<", ">" and "~" are spoken only before an amount. Other marks, arrows and emoji pass through.

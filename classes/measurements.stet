@@ -24,6 +24,7 @@ pub fn read(start: Cursor, settings: Settings) -> Reading? {
   unit = try eat_unit_of(edit cursor, start, settings)
   rate = eat_rate(edit cursor, settings.units)
   if cursor.peek(-1).shape is :letters { context.eat_inner_period(edit cursor) }
+  context.leave_last_period(edit cursor, start)
 
   name = if is_hyphenated or context.is_modifier(start, cursor) {
     unit.singular

@@ -44,6 +44,8 @@ pub fn read(start: Cursor, settings: Settings) -> Reading? {
   })
 
   rate = measurements.eat_rate(edit cursor, settings.units)
+  context.leave_last_period(edit cursor, start)
+
   (is_modifier, region) = (context.is_modifier(start, cursor), settings.region)
   var words = price.words(is_modifier, region)
   match second {

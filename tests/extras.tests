@@ -53,11 +53,13 @@ test "a unit or a currency sounds the same whether or not the period is part of 
   bare.add_unit(Unit { written: "kn", singular: "knot", plural: "knots" })
   dotted.add_unit(Unit { written: "kn.", singular: "knot", plural: "knots" })
   after = each("", " Then", "\nThen", "\n\nthen", " then", ", then", ") Then", "\" Then", " EST")
-  for amount in ["5 kn.", "1kn.", "5 sq kn.", "5 m/kn.", "$5/kn.", "5 kn.-6 kn."] {
+  for amount in ["5 kn.", "1kn.", "5 sq kn.", "5 m/kn.", "5 kn.-6 kn."] {
     // Only a form with its period is found inside a range.
     plain = amount.replace(".-", "-")
     expect dotted.read(amount + after).text == bare.read(plain + after).text
   }
 
-  expect bare.read("5 Rs.{after}").text == bare.read("5 kn.{after}").text.replace("knots", "rupees")
+  knots = bare.read("5 kn.{after}").text
+  expect bare.read("5 Rs.{after}").text == knots.replace("knots", "rupees")
+  expect dotted.read("$5/kn.{after}").text == knots.replace("knots", "dollars per knot")
 }

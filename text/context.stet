@@ -116,6 +116,16 @@ pub fn eat_inner_period(edit cursor: Cursor) {
   if cursor.peek().text == "." and not ends_sentence(cursor.moved(1)) { cursor.advance() }
 }
 
+// Gives back the period of a form such as "Rs.", which ends at the cursor, if the sentence needs
+// it.
+pub fn leave_last_period(edit cursor: Cursor, start: Cursor) {
+  claim if (old cursor).is_from(start) { cursor.is_from(start) }
+
+  if cursor.index > start.index and cursor.peek(-1).text == "." and ends_sentence(cursor) {
+    cursor = cursor.moved(-1)
+  }
+}
+
 // Whether the amount between two cursors describes a noun, as in "a 5 kg bag", "the $5 fee" or
 // "2 $5 bills". Its unit is then singular.
 pub fn is_modifier(start: Cursor, end: Cursor) -> Bool {
