@@ -145,6 +145,8 @@ fn impossible_sequel(fields: Fields, date_end: Cursor, settings: Settings) -> Si
   // A bare number is taken for a day only if it follows one.
   needs_suffix = fields.order is :day_first or fields.year is not :unstated
   while cursor.attempt((edit next) => eat_stray_day(edit next, needs_suffix)) is some(day) {
+    invariant cursor.is_from(date_end)
+
     days.push(day)
   }
 

@@ -34,7 +34,7 @@ fn year_after_leap_day(end: Cursor, settings: Settings) -> Year? {
   if awaits_conjunction { return none }
   _ = cursor.attempt((edit next) => eat_time_of_date(edit next))
   for _ in 0..most_pieces_to_year {
-    if not is_beside_year(cursor.peek(), "in of the year AD") { break }
+    if cursor.is_at_end() or not is_beside_year(cursor.peek(), "in of the year AD") { break }
     cursor.advance()
   }
 
