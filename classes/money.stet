@@ -81,6 +81,10 @@ fn eat_sum_with_fraction(edit cursor: Cursor, settings: Settings) -> Sum? {
   quantity = try amounts.eat_amount(edit cursor, settings.region)
   if not quantity.has_fraction { return none }
   if start.peek(1).shape is :gap and is_of_something_else(start, cursor, settings) { return none }
+
+  // "$5/100" and "$20/5 kg" are likelier to be rates.
+  is_common = quantity.count is :part and start.peek(2).text is "2" | "3" | "4"
+  if start.peek(1).text == "/" and not is_common { return none }
   Sum { figure: :fraction(quantity), scale: eat_scale(edit cursor) }
 }
 

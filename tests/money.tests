@@ -61,6 +61,7 @@ test "a fraction of something else is no part of a price" {
   expect us("$5 1/2 lb") == "five dollars one half of a pound"
   expect us("$5 3/4-inch bolts") == "five dollars three quarters-inch bolts"
   expect us("$5 1/2 of the time") == "five dollars one half of the time"
+  expect not classes(each("$5/100", "$20/5 kg", "20/5€")).has(:money)
   expect us("On 3/4 USD fell") == "On March fourth USD fell"
   expect us("$5 1/2/2024") == "five dollars January second, twenty twenty-four"
 }
