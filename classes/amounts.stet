@@ -35,7 +35,12 @@ pub fn Number.words(self, region: Region) -> Text {
 pub fn eat_number(edit cursor: Cursor, region: Region) -> Number? {
   claim cursor.is_from(old cursor)
 
-  is_after_token = context.follows_closer(cursor)
+  // The period in "No.5" or "(no).5" isn't a decimal point.
+  if cursor.peek().shape is not :digits {
+    if cursor.peek().text != region.decimal_mark.written { return none }
+    if context.follows_closer(cursor) { return none }
+  }
+
   var number = Number { whole: cursor.eat_digits() else "" }
   if 1 <= number.whole.size <= 3 and not number.whole.starts_with("0") {
     if cursor.attempt((edit next) => eat_groups(edit next, region)) is some(digits) {
@@ -44,8 +49,6 @@ pub fn eat_number(edit cursor: Cursor, region: Region) -> Number? {
     }
   }
 
-  // The period in "No.5" or "(no).5" isn't a decimal point.
-  if number.whole.is_empty() and is_after_token { return none }
   if cursor.peek(1).shape is :digits and cursor.eat(region.decimal_mark.written) {
     number.decimals = try cursor.eat_digits()
   }
@@ -80,6 +83,8 @@ pub fn eat_sign(edit cursor: Cursor) -> Text {
 
 pub const minus_signs: [Str] = ["-", "−", "–"]
 
+const marks_before_sign = "( [ \{ = < > <= >= != ≤ ≥ ≠ ~ ≈ × ÷ * ^ : ; , | “ ‘ – —"
+
 fn may_start_sign(cursor: Cursor) -> Bool {
   before = cursor.peek(-1)
 
@@ -89,7 +94,7 @@ fn may_start_sign(cursor: Cursor) -> Bool {
   }
 
   before.is_blank()
-    or is_one_of(before.text, "( [ \{ = < > <= >= != ≤ ≥ ≠ ~ ≈ × ÷ * ^ : ; , | “ ‘ – —")
+    or is_one_of(before.text, marks_before_sign)
     or (before.text == "/" and cursor.peek(-2).text == "+")
     or (context.is_paired_mark(before.text) and not context.follows_closer(cursor))
 }

@@ -26,7 +26,9 @@ pub fn read(start: Cursor, settings: Settings, edit run: dates.Run) -> Reading {
   if next.peek().shape is :gap | :wide_gap { next.advance() }
 
   // Most numbers could go on only with a decimal mark, so what follows them isn't read twice.
-  if next.is_at_end() or (ending is :other and next.peek().shape is not :mark) { return reading }
+  is_at_decimals =
+    next.peek().text == settings.region.decimal_mark.written and next.peek(1).shape is :digits
+  if next.is_at_end() or (ending is :other and not is_at_decimals) { return reading }
   var run_ahead = copy run
   if ending.runs_into(read_longest(next, settings, edit run_ahead)) { reading.words.add(",") }
   reading

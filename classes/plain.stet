@@ -49,8 +49,6 @@ fn is_before_amount(end: Cursor) -> Bool {
   _ = cursor.eat_gap()
   _ = cursor.eat_any(amounts.minus_signs)
   if cursor.eat_any([".", ","]) { return cursor.peek().shape is :digits }
-  cursor.peek().text
-    .first_chars(1)
-    .char_list()
-    .any(c => { is_numeral(c) or unicode.category(c) is :currency_symbol })
+  first = cursor.peek().text.first_chars(1).char_list()
+  first.any(c => is_numeral(c) or unicode.category(c) is :currency_symbol)
 }
