@@ -3,6 +3,12 @@
 ## Open questions about the spec
 - **May a range of days have a numeric year, as in "24-26/12/2024"?** Here it may not, since a short date has no year. That one is spelled, and "12/24-26/2024" is a range of fractions.
 - **Is "MON-FRI" a run of capitalized weekdays?** Here it isn't. A weekday in capitals passes through as an acronym does, as it does before a date, since "SAT" is one. A month in capitals is a month, so "JAN-MAR" is expanded.
+- **Should a unit after a date take the date's last number?** Here it takes only a two-digit year. So "by June 5 pm" is "June fifth pm", and "June 5, 2000 kg" has a year. The other way, "the June 5 PM session" and "June 5, 2024 USD fell" would lose their dates.
+- **Is "June 5/6" two days?** Here a slash doesn't join a run, so it's "June five sixths", and "June 30/31" is "June thirty thirty-firsts".
+- **May spaces group a number's digits?** Here they may not, so "10 000 kg" is "ten zero zero zero kg". The other way, two numbers side by side could be joined.
+- **Should a caller be able to add a currency?** Here a sign that isn't built in, as in "₺5", passes through before its amount, and "MX$5" is spelled.
+- **Is "125-1500 people" a range?** Here three digits, a hyphen and four are a telephone number, unless both end in 0 or a unit follows.
+- **Is a superscript after a unit ever a footnote?** Here it's always a power, so "rose 5%²" is "five square percent".
 
 ## Rules that must always hold
 1. My synthesizer is never handed a digit, in any script.

@@ -31,6 +31,7 @@ To try it on your own text, build the demo with `stet build demo/main.stet -o tm
 |-|-|
 | `$3.50` | three dollars and fifty cents |
 | `£5-10m` | five to ten million pounds |
+| `$5 1/2 million` | five and a half million dollars |
 | `3/4 of it` | three quarters of it |
 | `on 3/4` | on March fourth |
 | `on 12/24 and 1/1` | on December twenty-fourth and January first |
@@ -42,6 +43,7 @@ To try it on your own text, build the demo with `stet build demo/main.stet -o tm
 | `Feb 30` | Feb three zero |
 | `in 1984` | in nineteen eighty-four |
 | `the 1968 riots` | the nineteen sixty-eight riots |
+| `the 60s, 70s and 80s` | the sixties, seventies and eighties |
 | `1984 people` | one thousand nine hundred eighty-four people |
 | `3:05 pm` | three oh five P M |
 | `10 a.m. Tuesday` | ten A M Tuesday |
@@ -54,7 +56,7 @@ To try it on your own text, build the demo with `stet build demo/main.stet -o tm
 | `555-0142` | five five five, zero one four two |
 | `XJ9-42` | X J nine dash four two |
 
-It judges by a few neighboring words and doesn't parse the sentence, so it can choose the wrong reading: "Let 5 in." is taken for inches. A comma parts two numbers that would be heard as one, so `20 $5 bills` is "twenty, five dollar bills". Acronyms and Roman numerals pass through as words.
+It judges by a few neighboring words and doesn't parse the sentence, so it can choose the wrong reading: "Let 5 in." is taken for inches, and a ledger's `$20 3/4` for one price. A comma parts two numbers that would be heard as one, so `20 $5 bills` is "twenty, five dollar bills". Acronyms and Roman numerals pass through as words.
 
 ### Runs
 Items are a *run* when they're joined by a dash, "to", "through", "until", "and", "or" or "&". Commas join them too, in a list whose last item comes after "and", "or" or "&". A dash between two real dates is said "to", and the joining words are kept. Two items with ", and" between them are taken for two clauses if a word follows, as in `on June 5, and 12 were hurt`.
@@ -131,7 +133,7 @@ Start from `aloud.american` or `aloud.british` to make another region, as in `Re
 | `spelling` | `:american`: meters | `:british`: metres |
 | `decimal_mark` | `:point`: 1,000.5 | `:point` |
 
-Time and memory grow in step with the text. Ten megabytes of prose took about a second and 300 MB, and the worst inputs that were tried took 10 seconds or 800 MB. So pass a very long text a chapter at a time.
+Time and memory grow in step with the text. Ten megabytes of prose took about two seconds and 300 MB, and the worst inputs that were tried took 20 seconds or 800 MB. So pass a very long text a chapter at a time.
 
 ## What's proved
 These hold for any text, with any region, units and abbreviations:
@@ -148,13 +150,17 @@ The proofs assume the claims of Stet's own `std` and `unicode`.
 ## What's only tested
 - Over 200 ordinary words, in lower case, capitalized and in capitals, are unchanged before and after every class of token. In generated sentences, each is said by whichever phrase holds it. No phrase is blank in generated text.
 - A listener that shares nothing with the package hears the number that was written. It's tried on generated whole numbers of up to 36 digits, decimals, prices, measurements, ranges and telephone numbers, and on every count of cents, four-digit year, minute of the day and ordinal up to 2,100th. On a grid of fractions and mixed numbers, it can hear each in only one way.
-- An ordinal with a mark between it and a month is heard exactly when the month has that day. Three impossible days go unheard in 13 forms among a range of neighbors.
+- The same listener hears a sign or a leading point after each kind of opening mark, and none is said after a closing one. No two numbers up to 130 run together, and seconds are heard apart from their time.
+- Fractions and scales come before their currency, and a range with a currency at each end sounds as its ends do.
+- February 29 is heard exactly in a leap year, with the year in thirty places around it.
+- An ordinal with a mark, a tab or a few words between it and a month, or joined to a date, is heard exactly when the month has that day. Three impossible days go unheard in 13 forms among a range of neighbors.
 - A range of times and amounts after a date are read as they are alone, and so is the date.
 - In nine formats, every month and day of four years is read as a date exactly when it exists.
 - In generated runs of short dates and of days that share a month, real days are said as dates, impossible ones are spelled, and the joining words are kept.
 - Every range of days in a short date is read as dates exactly when both of its days exist.
 - Generated runs of weekdays, and every pair of months, are said in full where they should be. "Sun", "Sat", "Wed" and "Jan" are unchanged among a range of ordinary neighbors.
 - A range of times is tried before every weekday, month and zone.
+- Generated runs of decades are said as decades, and "in" stays a word before an adjective and its noun.
 - Every year from 1500 to 2199 is tried before a plural, and every capital letter before a range of streets.
 - A range of prices and measurements is tried between a range of neighbors. Generated numbers have the same words before a singular unit as before a plural one.
 - A token that fits no class is read character by character, and no letter or digit of a spelled phrase is left out.
