@@ -1,21 +1,14 @@
 # Notes
 
 ## Open questions about the spec
-- **May a range of days have a numeric year, as in "24-26/12/2024"?** Here it may not, since a short date has no year. That one is spelled, and "12/24-26/2024" is a range of fractions.
-- **Is "MON-FRI" a run of capitalized weekdays?** Here it isn't. A weekday in capitals passes through as an acronym does, as it does before a date, since "SAT" is one. A month in capitals is a month, so "JAN-MAR" is expanded.
-- **Should a unit after a date take the date's last number?** Here it takes only a two-digit year. So "by June 5 pm" is "June fifth pm", and "June 5, 2000 kg" has a year. The other way, "the June 5 PM session" and "June 5, 2024 USD fell" would lose their dates.
-- **Is "June 5/6" two days?** Here a slash doesn't join a run, so it's "June five sixths", and "June 30/31" is "June thirty thirty-firsts".
-- **May spaces group a number's digits?** Here they may not, so "10 000 kg" is "ten zero zero zero kg". The other way, two numbers side by side could be joined.
-- **Should a caller be able to add a currency?** Here a sign that isn't built in, as in "₺5", passes through before its amount, and "MX$5" is spelled.
-- **Is "125-1500 people" a range?** Here three digits, a hyphen and four are a telephone number, unless both end in 0 or a unit follows.
-- **Is a superscript after a unit ever a footnote?** Here it's always a power, so "rose 5%²" is "five square percent".
+None.
 
 ## Rules that must always hold
 1. My synthesizer is never handed a digit, in any script.
-2. I never hear a day that isn't on the calendar, wherever it stands in a run, and at either end of a range.
+2. I never hear a day that isn't on the calendar, wherever it stands in a run, at either end of a range, and on either side of a slash.
 3. My ordinary words, and the words that join a run, come out exactly as I wrote them.
 4. Source spans never overlap or go backward, and only white space lies outside them.
-5. The number that I hear is the number that was written, whether its unit is singular or plural.
+5. The number that I hear is the number that was written, however its digits are grouped, and whether its unit is singular or plural.
 6. A token that fits no class is read character by character, with none left out.
 7. "Sun", "Sat", "Wed" and "Jan" come out as I wrote them where they're ordinary words or names with no weekday, month, date or time beside them.
 8. No text makes the reader crash or hang.
@@ -58,6 +51,8 @@
 - A price may have a fraction, as in "$5 1/2 million". After a space, the fraction isn't the price's if a unit, "of", "off" or the like follows, as in "$5 1/2 lb". With a slash and no whole number, only halves, thirds and quarters are prices, since "$5/100" may be a rate.
 - A scale's letters touch their price, except that a space may come before "mn", "bn" or "tn". So "£5 m" is "five pounds m".
 - "$" is just "dollars" in every region.
+- A caller can't add a currency. A sign that isn't built in, as in "₴5", passes through before its amount.
+- Three digits, a hyphen and four are a telephone number, even in "125-1500 people", unless both end in 0 or a unit follows.
 - A unit is expanded only after a number, and its case matters.
 - "in" after a space is inches only before a period, a bracket, "x" or a word such as "long", or after feet. If a noun follows that word, it takes an "a" too, so "a 5 in long nail" has inches and "5 in long nails" doesn't.
 - A letter in an address has a space between it and its number. A hyphenated word, an initial and an abbreviation each count as one word of a street's name.
