@@ -1,5 +1,6 @@
 // A number's plural, such as "80s" or "747s", which looks like a count of seconds.
 
+import aloud { Reader }
 import ./helpers { us }
 
 test "a decade isn't seconds" {
@@ -16,4 +17,79 @@ test "nor is an age group or a model" {
 test "what follows a plural doesn't make it seconds" {
   expect us("Lows in the 60s. NW winds") == "Lows in the sixties. NW winds"
   expect us("the late 60s/early 70s") == "the late sixties/early seventies"
+}
+
+// Each has a "_" for the number and its s, with the numbers that are plurals there.
+const frames: List<(Text, Text)> = [
+  ("_", "none"),
+  ("we waited _", "none"),
+  ("slow _", "none"),
+  ("under _", "none"),
+  ("thunder-_", "none"),
+  ("a sub-_", "hyphenated"),
+  ("first _", "none"),
+  ("Boeing, _", "none"),
+  ("upper _", "decades"),
+  ("in the lower _", "decades"),
+  ("low _", "decades"),
+  ("high _", "decades"),
+  ("with lows _", "decades"),
+  ("with highs\n_", "decades"),
+  ("Highs _", "decades and models"),
+  ("UPPER _", "decades and models"),
+  ("the _", "decades and models"),
+  ("Boeing _", "models"),
+  ("two _", "models"),
+  ("forty-two _", "models"),
+  ("a hundred _", "models"),
+  ("a dozen _", "models"),
+  ("under-_", "all"),
+  ("the over-_", "all"),
+  ("OVER-_", "all"),
+]
+
+test "an s makes a plural exactly where the rules say so, and is seconds anywhere else" {
+  reader = Reader.new(each(aloud.american, aloud.british))
+  for n in 2..1000 {
+    singular = reader.read("{n}").text
+    plural = if singular.strip_suffix("ty") is some(stem) {
+      "{stem}ties"
+    } else {
+      "{singular}{if singular.ends_with("six") { "es" } else { "s" }}"
+    }
+
+    (is_round, is_short) = (n % 10 == 0, n < 100)
+    for (frame, plurals) in frames {
+      is_plural = n is 70 | 80 | 90
+        or plurals == "all"
+        or (is_round and is_short and (plurals.contains("decades") or plurals == "hyphenated"))
+        or (not is_round and not is_short and plurals.contains("models"))
+      expect reader.read(frame.replace("_", "{n}s")).text
+        == frame.replace("_", if is_plural { copy plural } else { "{singular} seconds" })
+    }
+  }
+}
+
+test "a plural sounds the same whatever follows it" {
+  plural = each("80s", "-70s", "upper 60s", "mid-50s", "under-18s", "two 747s", "F-16s")
+  for after in [".", ". NW winds", ". then", "., so", "/early", "/day", "-style", "²", " music"] {
+    expect us("{plural}{after}").starts_with(us(plural))
+    expect not us("{plural}{after}").contains("second")
+  }
+}
+
+test "70s, 80s and 90s are decades at either end of a range too" {
+  (decade, words) = each(("70s", "seventies"), ("80s", "eighties"), ("90s", "nineties"))
+  for other in ["30s", "45s", "120s", "2min"] {
+    expect us("{other}-{decade}") == "{us(other)} to {words}"
+    expect us("{decade}-{other}").starts_with("{words} to ")
+  }
+}
+
+test "a longer amount, a space or a rate after a small word still has seconds" {
+  expect us("1.80s, 1,080s, 60-90s, 90 s")
+    == "one point eight zero seconds, one thousand eighty seconds, sixty to ninety seconds, ninety seconds"
+  expect us("or 30s/lap") == "or thirty seconds per lap"
+  expect us("wait 30s. then go") == "wait thirty seconds then go"
+  expect us("the 007s") == "the zero zero seven S"
 }
