@@ -40,7 +40,8 @@ None.
 - The period of "a.m." also goes before the month of an impossible date, and before a month with only a year.
 - A number from 1500 to 2199 with no comma is a year unless a plural noun follows, and even then after "the" or a possessive. Words such as "in" and "BC" make more numbers years.
 - A name's possessive may also be like "Jones'" or "U.S.'s". A unit or a currency keeps such a number an amount even if it's written out, as in "the 1500 miles".
-- "30s" is a decade after "the", "her", "mid" or the like, and so is each one in a run that starts with a decade. Such a run is one phrase, and needs only commas. After a name and a hyphen, as in "F-16s", the s makes a plural, as it does in "10s" or "100s" before "of" and a plural. Anywhere else it's seconds, even in "two 747s".
+- "30s" is a decade after "the", "her", "mid" or the like, and so is each one in a run that starts with a decade. Such a run is one phrase, and needs only commas or slashes. After a name and a hyphen, as in "F-16s", the s makes a plural, as it does in "10s" or "100s" before "of" and a plural. README.md has the other plurals. Anywhere else it's seconds.
+- A plural stays one before a period, a slash or a dash. But a decade that has only a word such as "the" or "or" to show it is seconds before a rate, as in "or 30s/lap".
 - A bare run of digits is read one by one if it has a leading zero, or has eight or more digits and doesn't end in 000. So is any number of more than 36 digits.
 - A hyphen or an en dash that touches a number is a minus sign after white space or an opening mark, but not after a word or a closing one. Nor is the en dash in "10 –15". A period after a word or a closing mark is no decimal point.
 - A number's phrase ends in a comma if what comes next would be heard as more of it, as in "20 $5 bills" or "20 one-way tickets". An ordinary word gets none, so "5 million 3rd graders" can still be misheard.

@@ -44,6 +44,8 @@ To try it on your own text, build the demo with `stet build demo/main.stet -o tm
 | `in 1984` | in nineteen eighty-four |
 | `the 1968 riots` | the nineteen sixty-eight riots |
 | `the 60s, 70s and 80s` | the sixties, seventies and eighties |
+| `the upper 80s` | the upper eighties |
+| `two 747s` | two seven hundred forty-sevens |
 | `1984 people` | one thousand nine hundred eighty-four people |
 | `3:05 pm` | three oh five P M |
 | `10 a.m. Tuesday` | ten A M Tuesday |
@@ -97,6 +99,12 @@ A number from 1500 to 2199 with no comma is a year, even before a plural noun, a
 - `the 1750 soldiers` and `the 1750 acres` are read as years. Write `1,750` for a count.
 - `Ford's 1750 miles` is an amount, and so is `the 1968 minutes`.
 - `the firm's 1969 sales` is a count, as is the second number in `the 1968 and 1969 riots`.
+
+### Plurals and seconds
+`70s`, `80s` and `90s` are always decades. `10s` to `60s` are decades after "upper", "lower", "low", "high", "lows" or "highs", as they are after "the", "late" and the like. The s makes a plural after "under-" or "over-" and a number. So it does after three digits that don't end in 0, if they follow a capitalized word, "the" or a number in words. The limits:
+- `wait 90s`, `a high 30s delay`, `an under-10s lap` and `Wait 125s` have plurals. `30s-90s` is "thirty seconds to nineties". Write `90 s` for seconds.
+- `60s music`, `the low 100s`, `some 747s`, `2 747s`, `Airbus 320s` and `the 80-90s` have seconds.
+- `twenty 747s` is "twenty seven hundred forty-sevens", with no pause.
 
 ### Amounts before a noun
 A price or a measurement has a singular unit between "a" and a noun. So it has straight after "the", "my", "your", "his", "its", "our", "their" or a name's possessive, if a lower-case word follows. It stays plural if that word is a small one such as "in" or "she", ends in "ed", or is "spent", "paid", "lost", "left" or "due". The limits:
@@ -160,6 +168,7 @@ The proofs assume the claims of Stet's own `std` and `unicode`.
 - Every range of days in a short date is read as dates exactly when both of its days exist.
 - Generated runs of weekdays, and every pair of months, are said in full where they should be. "Sun", "Sat", "Wed" and "Jan" are unchanged among a range of ordinary neighbors.
 - A range of times is tried before every weekday, month and zone.
+- Every number up to 999 is tried with an s after a range of words, and is a plural exactly where the rules say.
 - Generated runs of decades are said as decades, and "in" stays a word before an adjective and its noun.
 - Every year from 1500 to 2199 is tried before a plural, and every capital letter before a range of streets.
 - A range of prices and measurements is tried between a range of neighbors. Generated numbers have the same words before a singular unit as before a plural one.

@@ -6,6 +6,7 @@ import ./measurements
 import ./money
 import ./numbers
 import ./plain
+import ./plurals
 import ./reading { Reading, is_sound }
 import ./settings { Settings }
 import ./side_by_side
@@ -67,12 +68,11 @@ fn read_longest(start: Cursor, settings: Settings, edit run: dates.Run) -> Readi
   offer(edit best, start, telephones.read(start))
   offer(edit best, start, years.read(start, settings))
   offer(edit best, start, years.read_decades(start, region))
-  offer(edit best, start, numbers.read_plural_model(start, region))
   offer(edit best, start, numbers.read_rough_count(start))
   offer(edit best, start, money.read(start, settings))
   offer(edit best, start, money.read_pence(start))
   offer(edit best, start, numbers.read_scaled(start, region))
-  offer(edit best, start, read_one_or_range(start, cursor => measurements.read(cursor, settings)))
+  offer(edit best, start, read_plurals_or_measurements(start, settings))
   offer(edit best, start, measurements.read_feet_and_inches(start, region))
   offer(edit best, start, read_one_or_range(start, cursor => numbers.read_ordinal(cursor, region)))
   offer(edit best, start, numbers.read_ratio(start, region))
@@ -104,6 +104,20 @@ fn keep_longer(edit best: Reading?, start: Cursor, take reading: Reading) {
 
 spec fn is_ahead(best: Reading?, start: Cursor) -> Bool {
   is_sound(best, start) and if best is some(reading) { reading.end > start.index }
+}
+
+// A plural's s is no unit, even where a rate, a range or a period would make that reading longer.
+fn read_plurals_or_measurements(start: Cursor, settings: Settings) -> Reading? {
+  claim is_sound(result, start)
+
+  reading = try read_one_or_range(start, cursor => {
+    plurals.read(cursor, settings.region) else measurements.read(cursor, settings)
+  })
+
+  // "Or 30s/lap" has seconds, but "the 60s. NW winds" hasn't.
+  has_period = start.at(reading.end).peek(-1).text == "."
+  is_decade = has_period and years.read_decades(start, settings.region)?.end == reading.end - 1
+  if is_decade { none } else { reading }
 }
 
 // Reads "5kg-10kg" or "1st-3rd" as one phrase, with "to" for the dash.

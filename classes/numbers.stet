@@ -45,21 +45,6 @@ pub fn read_scaled(start: Cursor, region: Region) -> Reading? {
   }
 }
 
-// Reads the "16s" of "F-16s".
-pub fn read_plural_model(start: Cursor, region: Region) -> Reading? {
-  claim is_sound(result, start)
-
-  if start.peek(-1).text != "-" or not start.peek(-2).is_capitalized() { return none }
-  var cursor = copy start
-  number = try amounts.eat_number(edit cursor, region)
-  if not number.is_plain_integer() or number.has_leading_zero() { return none }
-  if cursor.eat("s") {
-    Reading(:number, numbers.to_plural(number.words(region)), cursor)
-  } else {
-    none
-  }
-}
-
 // Reads the "100s" of "100s of people". "10s of silence" has seconds.
 pub fn read_rough_count(start: Cursor) -> Reading? {
   claim is_sound(result, start)

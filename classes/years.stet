@@ -1,5 +1,6 @@
 // Years and decades. "1984" is a year or a count, depending on the words around it.
 
+import ./plurals
 import ./reading { Reading, is_sound }
 import ./settings { Settings }
 import ../region { Region }
@@ -58,19 +59,41 @@ pub fn read_decades(start: Cursor, region: Region) -> Reading? {
   if start.peek().shape is :letters { return none }
 
   // Without such a word before it, "30s" is likelier to be thirty seconds.
-  is_introduced =
-    is_one_of(context.previous(start).text, "the my your his her our their early mid late and or -")
+  before = context.previous(start).text
+  is_introduced = plurals.is_decade(start.peek().text, start)
+    or is_one_of(before, "the my your his her our their and or -")
 
   var end = copy start
-  var words = try eat_decade(edit end, is_introduced, region)
+  var words = try eat_decades(edit end, is_introduced, region)
   items =
-    runs.rest(end, (edit next, _) => eat_decade(edit next, true, region) is not none, _ => true)
+    runs.rest(end, (edit next, _) => eat_decades(edit next, true, region) is not none, _ => true)
   for item in items {
     var cursor = copy item.start
-    words.add(item.link_words + (try eat_decade(edit cursor, true, region)))
+    words.add(item.link_words + (try eat_decades(edit cursor, true, region)))
   }
 
   Reading { kind: :year, words, end: items.last()?.end.index else end.index }
+}
+
+// Reads one decade, or several with slashes between them.
+fn eat_decades(edit cursor: Cursor, is_introduced: Bool, region: Region) -> Text? {
+  claim cursor.is_from(old cursor)
+
+  var words = try eat_decade(edit cursor, is_introduced, region)
+  while cursor.attempt((edit next) => eat_slashed_decade(edit next, region)) is some(other) {
+    decreases cursor.pieces.size - cursor.index
+
+    words.add("/{other}")
+  }
+
+  words
+}
+
+fn eat_slashed_decade(edit cursor: Cursor, region: Region) -> Text? {
+  claim cursor.is_from(old cursor)
+  claim if result is not none { cursor.index > old cursor.index }
+
+  if cursor.eat("/") { eat_decade(edit cursor, true, region) } else { none }
 }
 
 fn eat_decade(edit cursor: Cursor, is_introduced: Bool, region: Region) -> Text? {

@@ -17,6 +17,7 @@ test "nor is an age group or a model" {
 test "what follows a plural doesn't make it seconds" {
   expect us("Lows in the 60s. NW winds") == "Lows in the sixties. NW winds"
   expect us("the late 60s/early 70s") == "the late sixties/early seventies"
+  expect us("80s/90s music") == "eighties/nineties music"
 }
 
 // Each has a "_" for the number and its s, with the numbers that are plurals there.
@@ -25,8 +26,8 @@ const frames: List<(Text, Text)> = [
   ("we waited _", "none"),
   ("slow _", "none"),
   ("under _", "none"),
-  ("thunder-_", "none"),
-  ("a sub-_", "hyphenated"),
+  ("thunder-_", "decades"),
+  ("a sub-_", "decades"),
   ("first _", "none"),
   ("Boeing, _", "none"),
   ("upper _", "decades"),
@@ -62,7 +63,7 @@ test "an s makes a plural exactly where the rules say so, and is seconds anywher
     for (frame, plurals) in frames {
       is_plural = n is 70 | 80 | 90
         or plurals == "all"
-        or (is_round and is_short and (plurals.contains("decades") or plurals == "hyphenated"))
+        or (is_round and is_short and (plurals.contains("decades")))
         or (not is_round and not is_short and plurals.contains("models"))
       expect reader.read(frame.replace("_", "{n}s")).text
         == frame.replace("_", if is_plural { copy plural } else { "{singular} seconds" })

@@ -20,6 +20,14 @@ pub const powers_of_thousand: List<Text> = [
 pub type BelowHundred = Int where 0 <= it <= 99
 pub type Year = Int where 1000 <= it <= 9999
 
+// Whether a word in lower case can be the last of a number's words.
+pub fn is_number_word(word: Str) -> Bool {
+  below_twenty.has(word)
+    or from_twenty.has(word)
+    or powers_of_thousand.has(word)
+    or word is "hundred" | "dozen"
+}
+
 pub fn below_hundred(n: BelowHundred) -> Text {
   if n < 20 { return below_twenty[n] }
   tens = from_twenty[n / 10 - 2]
