@@ -43,6 +43,8 @@ None.
 - "30s" is a decade after "the", "her", "mid" or the like, and so is each one in a run that starts with a decade. Such a run is one phrase, and needs only commas or slashes. After a name and a hyphen, as in "F-16s", the s makes a plural, as it does in "10s" or "100s" before "of" and a plural. README.md has the other plurals. Anywhere else it's seconds.
 - A plural stays one before a period, a slash or a dash. But a decade that has only a word such as "the" or "or" to show it is seconds before a rate, as in "or 30s/lap".
 - A bare run of digits is read one by one if it has a leading zero, or has eight or more digits and doesn't end in 000. So is any number of more than 36 digits.
+- A number may mix its kinds of space, and then needs "000" at its end if one is ordinary. Its spaces are inside its phrase, and aren't said even if it's spelled. Decimals are never grouped.
+- Spaced digits are left apart as a telephone number if they're 10 to 15 after a "+" or a leading 0, or are shaped like "212 555 0142".
 - A hyphen or an en dash that touches a number is a minus sign after white space or an opening mark, but not after a word or a closing one. Nor is the en dash in "10 –15". A period after a word or a closing mark is no decimal point.
 - A number's phrase ends in a comma if what comes next would be heard as more of it, as in "20 $5 bills" or "20 one-way tickets". An ordinary word gets none, so "5 million 3rd graders" can still be misheard.
 - A fraction is read with "over" unless its numerator is below 100 and its denominator is 2 to 100, a thousand, ten thousand or a million. So is an improper one with a term above 9.

@@ -47,6 +47,7 @@ To try it on your own text, build the demo with `stet build demo/main.stet -o tm
 | `the upper 80s` | the upper eighties |
 | `two 747s` | two seven hundred forty-sevens |
 | `1984 people` | one thousand nine hundred eighty-four people |
+| `10 000 kg` | ten thousand kilograms |
 | `3:05 pm` | three oh five P M |
 | `10 a.m. Tuesday` | ten A M Tuesday |
 | `9.8 m/s²` | nine point eight meters per second squared |
@@ -99,6 +100,13 @@ A number from 1500 to 2199 with no comma is a year, even before a plural noun, a
 - `the 1750 soldiers` and `the 1750 acres` are read as years. Write `1,750` for a count.
 - `Ford's 1750 miles` is an amount, and so is `the 1968 minutes`.
 - `the firm's 1969 sales` is a count, as is the second number in `the 1968 and 1969 riots`.
+
+### Thousands set off by spaces
+One to three digits, the first not 0, and then groups of exactly three, are one number if each group follows a single no-break, narrow no-break or thin space. With ordinary spaces they're one number only if the last group is "000". It then sounds as it does with commas. A telephone number's groups are never joined. The limits:
+- With ordinary spaces, `12 500 people` and `1 000 500` fall apart, as `2 400 g cans` should.
+- `On June 5 200 000 marched` has one number, and so has `2 400 g cans` with a no-break space.
+- `+1 250 000 000` is taken for a telephone number.
+- The last digits of a token such as `Q1`, `3/15` or `10:30` stay with it unless the next group starts with 0. So `1/2 500 000` starts with "one half".
 
 ### Plurals and seconds
 `70s`, `80s` and `90s` are always decades. `10s` to `60s` are decades after "upper", "lower", "low", "high", "lows" or "highs", as they are after "the", "late" and the like. The s makes a plural after "under-" or "over-" and a number. So it does after three digits that don't end in 0, if they follow a capitalized word, "the" or a number in words. The limits:
@@ -158,6 +166,7 @@ The proofs assume the claims of Stet's own `std` and `unicode`.
 ## What's only tested
 - Over 200 ordinary words, in lower case, capitalized and in capitals, are unchanged before and after every class of token. In generated sentences, each is said by whichever phrase holds it. No phrase is blank in generated text.
 - A listener that shares nothing with the package hears the number that was written. It's tried on generated whole numbers of up to 36 digits, decimals, prices, measurements, ranges and telephone numbers, and on every count of cents, four-digit year, minute of the day and ordinal up to 2,100th. On a grid of fractions and mixed numbers, it can hear each in only one way.
+- Generated numbers with spaces between their groups sound as they do with commas, in forty places.
 - The same listener hears a sign or a leading point after each kind of opening mark, and none is said after a closing one. No two numbers up to 130 run together, and seconds are heard apart from their time.
 - Fractions and scales come before their currency, and a range with a currency at each end sounds as its ends do.
 - February 29 is heard exactly in a leap year, with the year in thirty places around it.

@@ -10,6 +10,7 @@ import unicode
 import ./classes/classify
 import ./classes/dates
 import ./classes/settings { Settings }
+import ./classes/spaced_numbers
 import ./region
 import ./speech
 import ./text/cursor { Cursor }
@@ -83,7 +84,10 @@ pub fn Reader.read(self, source: Str) -> Speech {
   claim result.ends_by(source.size)
   claim result.accounts_for(source, source.size)
 
-  all = pieces.split(source)
+  var all = pieces.split(source)
+  spaces = spaced_numbers.inner_spaces(Cursor.new(all))
+  pieces.mark_in_number(edit all, spaces)
+
   var spoken = speech.empty(), run = dates.Run.new(), at = 0
   while at < all.size {
     decreases all.size - at

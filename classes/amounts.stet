@@ -62,7 +62,8 @@ fn eat_groups(edit cursor: Cursor, region: Region) -> Text? {
   claim if result is some(found) { are_digits(found) }
 
   var digits = "", sizes = List<Size>()
-  while cursor.peek(1).shape is :digits and cursor.eat(region.decimal_mark.group_separator) {
+  is_spaced = cursor.peek().is_in_number
+  while cursor.peek(1).shape is :digits and eat_group_separator(edit cursor, is_spaced, region) {
     group = try cursor.eat_digits()
     digits.add(group)
     sizes.push(group.size)
@@ -71,6 +72,14 @@ fn eat_groups(edit cursor: Cursor, region: Region) -> Text? {
   last = try sizes.pop()
   is_even = sizes.all(size => size == 3) or sizes.all(size => size == 2)
   if last == 3 and is_even { digits } else { none }
+}
+
+fn eat_group_separator(edit cursor: Cursor, is_spaced: Bool, region: Region) -> Bool {
+  claim cursor.is_from(old cursor)
+  claim if result { cursor.index > old cursor.index }
+
+  if is_spaced { return cursor.peek().is_in_number and cursor.eat_gap() }
+  cursor.eat(region.decimal_mark.group_separator)
 }
 
 // Returns the words for a leading sign with a space after them, or nothing if there's no sign. The

@@ -64,8 +64,13 @@ pub fn read_ratio(start: Cursor, region: Region) -> Reading? {
   var cursor = copy start
   left = try amounts.eat_number(edit cursor, region)
   if not cursor.eat(":") { return none }
+
+  // "10:30 250 000" starts with a time, but "1:12 500 000" is a map's scale.
+  may_have_minutes =
+    cursor.peek().text.size == 2 and cursor.moved(1).is_at_break() and left.whole != "1"
   right = try amounts.eat_number(edit cursor, region)
-  looks_like_time = left.is_plain_integer() and left.whole.size <= 2 and right.whole.size == 2
+  looks_like_time =
+    left.is_plain_integer() and left.whole.size <= 2 and (right.whole.size == 2 or may_have_minutes)
   if looks_like_time or left.has_leading_zero() or right.has_leading_zero() { return none }
   Reading(:number, "{left.words(region)} to {right.words(region)}", cursor)
 }

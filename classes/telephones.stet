@@ -36,6 +36,33 @@ pub fn read(start: Cursor) -> Reading? {
   Reading(:telephone, if is_international { "plus {words}" } else { words }, cursor)
 }
 
+// Finds "212 555 0142", "+34 912 345 678" or "0800 100 000", with spaces of any kind, and returns
+// the index at which it ends. Such digits aren't an amount, even where `read` doesn't take them.
+pub fn spaced_end(start: Cursor) -> Size? {
+  claim if result is some(end) { start.index < end <= start.pieces.size }
+
+  var cursor = copy start
+  var groups: List<Text> = [try cursor.eat_digits()]
+  var digit_count = groups[0].size
+  while cursor.is_at_space_between_digits(0) and cursor.eat_gap() {
+    group = try cursor.eat_digits()
+    digit_count += group.size
+    groups.push(group)
+    if digit_count > most_digits { return none }
+  }
+
+  // "+12 500 000" is too short to be one.
+  has_prefix = (start.peek(-1).text == "+" and not start.peek(-2).is_alphanumeric())
+    or (groups[0].size > 1 and groups[0].starts_with("0") and start.starts_token())
+  is_telephone = if has_prefix {
+    digit_count >= 10
+  } else {
+    is_north_american(groups, start) and not groups.has("000")
+  }
+
+  if is_telephone { cursor.index } else { none }
+}
+
 fn is_north_american(groups: [Text], start: Cursor) -> Bool {
   match groups.map(digits => digits.size) {
     [3, 3, 4] | [1, 3, 3, 4] => true

@@ -43,6 +43,15 @@ test "no two numbers are heard as one, and only a comma is ever added" {
     before = reader.read(first).text
     for i, after in spoken_sequels {
       spoken = reader.read("{first}{gap}{sequels[i]}").text
+
+      // A no-break space makes one number of "5 100".
+      if gap == "\u{a0}"
+          and first.to_int() is some(1..=999)
+          and sequels[i].to_int() is some(100..=999) {
+        expect listener.decimal(spoken) == "{first}{sequels[i]}"
+        continue
+      }
+
       expect spoken == "{before},{gap}{after}"
         or (spoken == "{before}{gap}{after}" and not runs_together(before, after))
     }

@@ -100,6 +100,11 @@ pub fn Cursor.is_at_break(self) -> Bool {
   if here.is_alphanumeric() { return false }
   if not after.is_alphanumeric() { return true }
 
+  // The 30 in "10:30 250 000" ends a token of its own, and the rest is a number without it.
+  if here.is_in_number {
+    return @is_after_last_field() and not after.text.starts_with("0")
+  }
+
   match here.text {
     "-" | "–" | "/" => @is_bare_word(-1) or @is_bare_word(1)
     "," | ":" => before.shape is not :digits or after.shape is not :digits
@@ -111,6 +116,21 @@ pub fn Cursor.is_at_break(self) -> Bool {
     "://" | "\\" | "_" | "*" | "@" | "#" | "$" | "%" | "^" | "°" => false
     else => true
   }
+}
+
+// Whether the piece just passed ends a longer token, such as "Q1", "3/15" or "10:30".
+fn Cursor.is_after_last_field(self) -> Bool {
+  @peek(-2).shape is :letters or (@peek(-2).text is ":" | "/" | "-" and @peek(-3).is_alphanumeric())
+}
+
+// Whether a piece is a single ordinary, no-break, narrow no-break or thin space, with digits on
+// each side.
+pub fn Cursor.is_at_space_between_digits(self, ahead: Offset) -> Bool {
+  require -1 <= ahead <= 1
+
+  @peek(ahead - 1).shape is :digits
+    and @peek(ahead).text is " " | "\u{a0}" | "\u{202f}" | "\u{2009}"
+    and @peek(ahead + 1).shape is :digits
 }
 
 // Whether a token may start here. One may at the "b" in "a, b", but not in "a_b".

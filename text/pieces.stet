@@ -13,8 +13,12 @@ pub type Shape =
   | mark          // Anything else.
   | edge          // What lies beyond either end of the text.
 
-// `start` is the piece's byte offset in the text.
-pub type Piece { pub readonly shape: Shape, pub readonly text: Str, pub readonly start: Size }
+pub type Piece {
+  pub readonly shape: Shape,
+  pub readonly text: Str,
+  pub readonly start: Size,                 // The byte offset in the text.
+  pub readonly is_in_number: Bool = false,  // Whether it's a space like that of "10 000".
+}
   claim fits_shape(@text, @shape)
 
 spec fn fits_shape(text: [u8], shape: Shape) -> Bool {
@@ -86,6 +90,18 @@ pub fn split(source: Str) -> List<Piece> {
   }
 
   pieces
+}
+
+// Takes note that the pieces at `indexes` are spaces inside a number.
+pub fn mark_in_number(edit pieces: [Piece], indexes: [Size]) {
+  proved require every index in indexes { index < pieces.size }
+  claim every i, piece in pieces {
+    piece.shape == (old pieces)[i].shape
+      and piece.text == (old pieces)[i].text
+      and piece.start == (old pieces)[i].start
+  }
+
+  for index in indexes { pieces[index].is_in_number = true }
 }
 
 const digits = ascii_set("0123456789")

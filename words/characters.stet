@@ -4,7 +4,13 @@ import unicode
 import ../speech { is_numeral }
 
 // Reads a token character by character. Digits are left for Speech to name.
-pub fn spell(token: Str) -> Text { unicode.graphemes(token).map(name).join(" ") }
+pub fn spell(token: Str) -> Text {
+  // A token such as "10 000x" has a space in it.
+  unicode.graphemes(token)
+    .filter(character => not unicode.trim(character).is_empty())
+    .map(name)
+    .join(" ")
+}
 
 fn name(character: Str) -> Text {
   if mark_name(character) is some(known) { return known }
