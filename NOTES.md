@@ -1,7 +1,7 @@
 # Notes
 
 ## Open questions about the spec
-None.
+- **Is the slash in "In June 2/3 voted" a dash?** Here it's a dash only where that makes a date, so this keeps its "two thirds". "In June 2-3 voted" is a count, and "two to three voted" wouldn't be the number that was written.
 
 ## Rules that must always hold
 1. My synthesizer is never handed a digit, in any script.
@@ -31,7 +31,8 @@ None.
 - Each short date in a run is a phrase of its own, except that real dates with a dash between them are one.
 - A number that starts a date of its own isn't the last day of a short date's range, so "on 5/28-30 June" has two dates.
 - A run of days with a named month is one phrase. Before the month, each day has its own "the".
-- A day after the month that doesn't rise, or that has a "the", isn't one of the run. It still has the run spelled if it's impossible, as in "April 30th and the 31st". So does an ordinal that's joined to a date of any other form, as in "28 February to the 30th", or by "till", "thru" or an em dash.
+- A day after the month that doesn't rise, or that has a "the", isn't one of the run. It still has the run spelled if it's impossible, as in "April 30th and the 31st". So does an ordinal that's joined to a date of any other form, as in "28 February to the 30th", or by "till", "thru", an em dash or a slash.
+- A slash between two days may have spaces around it, and the days may be like "5th". 28/29, 29/30 and 30/31 are days anywhere in a month's run, and where other numbers would be a count, so "June 20 and 30/31" and "In June 30/31 we left" are spelled.
 - "31st and 30th of April" (not rising) and "May 30th and 32nd" (above 31) aren't runs of days. The 31st and the 32nd are plain ordinals there.
 - An abbreviation such as "24/7" stays one in a run. A British "24-26/7" is still a range of days.
 - Each weekday or month in a run is a phrase of its own, and so is a dash between them, which is a symbol.

@@ -38,6 +38,7 @@ To try it on your own text, build the demo with `stet build demo/main.stet -o tm
 | `on 12/24-26` | on December twenty-fourth to twenty-sixth |
 | `3 Mar. 2024` | the third of March, twenty twenty-four |
 | `June 5 and 6` | June fifth and sixth |
+| `June 5/6` | June fifth to sixth |
 | `Mon-Fri` | Monday to Friday |
 | `Jan.-Mar. 2024` | January to March twenty twenty-four |
 | `Feb 30` | Feb three zero |
@@ -78,6 +79,11 @@ Items are a *run* when they're joined by a dash, "to", "through", "until", "and"
 - `On June 5 and 6 were hurt` and `Gate 3 and 5 June` have two days each.
 - `the June 5 and 6 meetings` and `June 5, 6, 7` have one, and so does `June 5, 6 and July 7` in June.
 - `April 30th and 31st John came` and `31st and 30th of April` have "thirty-first" as a plain ordinal.
+
+**A slash between two days.** Just before or after a named month, a slash between two numbers is read as a dash would be, if the second is one more than the first and not above 31. It stays a fraction before "of", "cup", a unit or the like. The limits:
+- `By June 1/2 the class had left` and `1/2 March sales` have ranges of days.
+- `5/6 of June`, `June 30/31 of that year`, `June 5/7`, `June, 5/6` and `June 5 and 7/8` have fractions.
+- So has `In June 2/3 voted`, where a dash would make no date either.
 
 **Weekdays and months.** In a run of two or more capitalized weekdays, each is said in full, and a dash is said "to". Weekdays need only commas between them. A short weekday just before a date or a time is said in full too. Two capitalized months are treated the same way, but only with a dash between them, since Jan and April are also names. A short form's period goes, unless it may end the sentence. The limits:
 - `On Monday, Sun Microsystems fell` has a Sunday, and `the Jan-April feud` has a range of months.
@@ -174,6 +180,7 @@ The proofs assume the claims of Stet's own `std` and `unicode`.
 - A range of times and amounts after a date are read as they are alone, and so is the date.
 - In nine formats, every month and day of four years is read as a date exactly when it exists.
 - In generated runs of short dates and of days that share a month, real days are said as dates, impossible ones are spelled, and the joining words are kept.
+- A slash between each day and the next sounds as a dash does, in twenty forms of date. No impossible day is heard on either side of it, among a range of neighbors.
 - Every range of days in a short date is read as dates exactly when both of its days exist.
 - Generated runs of weekdays, and every pair of months, are said in full where they should be. "Sun", "Sat", "Wed" and "Jan" are unchanged among a range of ordinary neighbors.
 - A range of times is tried before every weekday, month and zone.

@@ -1,6 +1,7 @@
 // The amounts that numbers, measurements and money share. A function here that returns none may
 // have moved its cursor.
 
+import ./dates
 import ./fractions { Fraction }
 import ../region { Region }
 import ../text/context { is_one_of }
@@ -167,6 +168,7 @@ pub fn eat_amount(edit cursor: Cursor, region: Region) -> Quantity? {
 fn eat_added_fraction(edit cursor: Cursor, whole: Number) -> Fraction? {
   if not whole.is_plain_integer() or whole.whole.size > 3 { return none }
   _ = cursor.eat_any([" ", "\u{a0}", "-"])
+  if dates.starts_slashed_days(cursor) { return none }
   fraction = try fractions.eat(edit cursor)
 
   // In "5 1/2/2024", what follows the 5 is a date.

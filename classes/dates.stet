@@ -2,9 +2,10 @@
 // so that no other class can make it sound like one.
 
 part day_runs, leap_days, loose_dates, named_dates
-part short_date_ranges, short_date_runs, weekdays_and_months
+part short_date_ranges, short_date_runs, slashed_days, weekdays_and_months
 
 import ./abbreviations
+import ./amounts
 import ./measurements
 import ./money
 import ./plain
@@ -92,21 +93,25 @@ fn read_one(start: Cursor, settings: Settings, is_in_run: Bool) -> Reading? {
 
   region = settings.region
   var cursor = copy start
-  fields = try (cursor.attempt((edit next) => eat_year_first(edit next, region))
-    else cursor.attempt((edit next) => eat_numeric(edit next, settings, is_in_run))
-    else eat_named(edit cursor, settings))
+
+  // A named month comes first, since "on 5/6 June" starts as a short date does.
+  named = cursor.attempt((edit next) => eat_named(edit next, settings))
+  is_run_item = is_in_run and named is none
+  fields = try (named
+    else cursor.attempt((edit next) => eat_year_first(edit next, settings))
+    else eat_numeric(edit cursor, settings, is_in_run))
 
   if impossible_sequel(fields, cursor, settings) is some(end) { return spell(start, start.at(end)) }
 
   if fields.order is :month_first and last_day_misfits_next_month(fields, cursor, settings) {
-    return spell_date(start, cursor, is_in_run)
+    return spell_date(start, cursor, is_run_item)
   }
 
   if misfits_nearby_year(fields, start, cursor, settings) {
-    return spell_date(start, cursor, is_in_run)
+    return spell_date(start, cursor, is_run_item)
   }
 
-  (first, others) = fields.on_calendar() else return spell_date(start, cursor, is_in_run)
+  (first, others) = fields.on_calendar() else return spell_date(start, cursor, is_run_item)
   var days = first.ordinal()
   for (link, day) in others {
     days.add("{link}{if fields.order is :day_first { "the " } else { "" }}{day.ordinal()}")
@@ -192,7 +197,7 @@ fn spell(start: Cursor, end: Cursor) -> Reading {
 }
 
 // Reads "2024-03-04" and "2024 Mar 4".
-fn eat_year_first(edit cursor: Cursor, region: Region) -> Fields? {
+fn eat_year_first(edit cursor: Cursor, settings: Settings) -> Fields? {
   claim cursor.is_from(old cursor)
 
   year = try years.eat_year(edit cursor)
@@ -206,8 +211,8 @@ fn eat_year_first(edit cursor: Cursor, region: Region) -> Fields? {
 
   if not cursor.eat(separator) { return none }
   var days = try eat_days(edit cursor, allows_range: false)
-  if separator == " " { eat_run_after_month(edit cursor, edit days) }
-  Fields { year: :full(year), month, days, order: region.date_order }
+  if separator == " " { eat_run_after_month(edit cursor, edit days, settings) }
+  Fields { year: :full(year), month, days, order: settings.region.date_order }
 }
 
 // Reads "3/4/2024", "3/4/24" and, where the context calls for a date, "3/4" and "3/4-8".

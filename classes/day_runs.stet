@@ -6,14 +6,27 @@ part of dates
 data FurtherDay { link: Text, day: Int }
 
 // Reads the rest of a run whose month comes first.
-fn eat_run_after_month(edit cursor: Cursor, edit days: Days) {
-  eat_rising_days(edit cursor, edit days, allows_article: false, item => may_be_last_day(item))
+fn eat_run_after_month(edit cursor: Cursor, edit days: Days, settings: Settings) {
+  first = days.first
+  eat_rising_days(
+    edit cursor,
+    edit days,
+    allows_article: false,
+    pair => pair.is_day_after_month(first, settings),
+    item => may_be_last_day(item.start, item.end),
+  )
 }
 
 // Reads the days that may come before a month.
 fn eat_run_before_month(edit cursor: Cursor) -> Days? {
   var days = try eat_days(edit cursor, allows_range: true)
-  eat_rising_days(edit cursor, edit days, allows_article: true, _ => true)
+  eat_rising_days(
+    edit cursor,
+    edit days,
+    allows_article: true,
+    pair => pair.is_day_before_month(),
+    _ => true,
+  )
   days
 }
 
@@ -21,27 +34,47 @@ fn eat_rising_days(
   edit cursor: Cursor,
   edit days: Days,
   allows_article: Bool,
+  is_day: fn(SlashedDay) -> Bool,
   may_be_last: fn(runs.Item) -> Bool,
 ) {
   claim cursor.is_from(old cursor)
 
   if days.last is some(last) and last <= days.first { return }
-  var rising = List<Int>()
+  var latest = days.last else days.first
+  if slashed_day(cursor, latest) is some(pair) and is_day(pair) {
+    cursor = cursor.at(pair.end.index)
+    latest = pair.day
+    if pair.is_spaced or days.last is not none {
+      days.further.push(FurtherDay { link: " to ", day: pair.day })
+    } else {
+      days.last = pair.day
+    }
+  }
+
+  // Each item has a day, and may have the next one after a slash.
+  var rising = List<(Int, Int)>()
   items = runs.rest(
     cursor,
     (edit next, _) => {
       day = eat_day(edit next, allows_article) else return false
-      if day <= (rising.last() else days.last else days.first) { return false }
-      rising.push(day)
+      if day <= latest { return false }
+      latest = day
+      if slashed_day(next, day) is some(pair) and is_day(pair) {
+        next = next.at(pair.end.index)
+        latest = pair.day
+      }
+
+      rising.push((day, latest))
       true
     },
     item => may_be_last(item),
   )
 
   // The run may have stopped short of the last days that were read.
-  for i, day in rising {
+  for i, (day, last) in rising {
     item = items.get(i) else break
     days.further.push(FurtherDay { link: item.link_words, day })
+    if last > day { days.further.push(FurtherDay { link: " to ", day: last }) }
   }
 
   if items.last() is some(last) { cursor = cursor.at(last.end.index) }
@@ -58,15 +91,15 @@ fn eat_day(edit cursor: Cursor, allows_article: Bool) -> Int? {
 }
 
 // Whether a number after a month is one of its days, going by what follows the number.
-fn may_be_last_day(item: runs.Item) -> Bool {
-  if is_before_month(item.end) { return false }
-  if runs.is_after_ordinal(item.end) {
-    after = context.next(item.end)
+fn may_be_last_day(start: Cursor, end: Cursor) -> Bool {
+  if is_before_month(end) { return false }
+  if runs.is_after_ordinal(end) {
+    after = context.next(end)
     return not context.is_name(after) or weekday_named(after.text) is not none
   }
 
   // The "a" of "6 a.m." isn't a small word.
-  is_before_pause(item.end) and times.read_alone(item.start) is none
+  is_before_pause(end) and times.read_alone(start) is none
 }
 
 // Whether what follows a number is punctuation, the end, a small word or a year.

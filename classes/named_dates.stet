@@ -18,7 +18,7 @@ fn eat_month_first(edit cursor: Cursor, settings: Settings) -> Fields? {
   separator = try eat_separator(edit cursor)
   if cursor.eat_any_case("the") and not cursor.eat_gap() { return none }
   var days = try eat_days(edit cursor, allows_range: separator == " ")
-  if separator == " " { eat_run_after_month(edit cursor, edit days) }
+  if separator == " " { eat_run_after_month(edit cursor, edit days, settings) }
   year = eat_year_after(edit cursor, separator, settings)
 
   if year is :unstated and not days.has_suffix {
@@ -26,6 +26,7 @@ fn eat_month_first(edit cursor: Cursor, settings: Settings) -> Fields? {
     is_count = days.further.is_empty()
       and is_one_of(context.previous(start).text, "in")
       and context.next(cursor).is_lower_case()
+      and not (cursor.peek(-2).text == "/" and may_be_impossible(days.first + 1))
     if is_count or not is_likely_date(start.peek().text, days, cursor) { return none }
   }
 
@@ -204,7 +205,7 @@ fn eat_stray_day(edit cursor: Cursor, needs_suffix: Bool) -> Int? {
 fn eat_other_range_link(edit cursor: Cursor) -> Bool {
   _ = cursor.eat_gap()
   is_link =
-    cursor.eat_any(["—", "--"]) or cursor.eat_any_case("till") or cursor.eat_any_case("thru")
+    cursor.eat_any(["—", "--", "/"]) or cursor.eat_any_case("till") or cursor.eat_any_case("thru")
   _ = cursor.eat_gap()
   is_link
 }

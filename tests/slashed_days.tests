@@ -12,6 +12,7 @@ test "two days with a slash between them are a range" {
 
 test "one impossible day has both spelled" {
   expect us("June 30/31") == "June three zero slash three one"
+  expect us("In June 30/31 we left") == "In June three zero slash three one we left"
   expect us("June 29th / 31st") == "June two nine T H / three one S T"
 }
 
@@ -65,7 +66,12 @@ test "no impossible day is heard on either side of a slash" {
           for after in ["", ".", " at noon", " - 2nd July"] {
             date = form.replace("M", name).replace("_", days)
             spoken = reader.read("{before}{date}, 2023{after}").text
-            expect unheard.all(other => not spoken.contains(ordinals[other - 1]))
+
+            // In "May 5-30th / 31st February", the 30th is May's, as it is before a dash.
+            is_earlier = before is "May 5-" | "Jan-" and days.contains(" ") and form.ends_with("M")
+            for other in unheard {
+              expect not spoken.contains(ordinals[other - 1]) or (is_earlier and other == day)
+            }
           }
         }
       }
