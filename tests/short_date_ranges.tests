@@ -22,6 +22,14 @@ test "one impossible day has the whole range spelled" {
   expect uk("on 28-29/2, 2023") == "on two eight dash two nine slash two, two zero two three"
 }
 
+test "with a year, a range needs no word before it" {
+  expect us("Closed 12/24-26/2024.")
+    == "Closed December twenty-fourth to twenty-sixth, twenty twenty-four."
+  expect uk("Closed 24-26/12/2024.")
+    == "Closed the twenty-fourth to the twenty-sixth of December, twenty twenty-four."
+  expect us("2/28-29/2023") == "two slash two eight dash two nine slash two zero two three"
+}
+
 test "a number that starts a date of its own doesn't end a range" {
   expect us("On 3/4-3/8") == "On March fourth to March eighth"
   expect us("on 3/4-5/6") == "on March fourth to May sixth"
