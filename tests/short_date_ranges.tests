@@ -96,3 +96,32 @@ test "a range is a date exactly where its first day alone would be" {
     }
   }
 }
+
+test "every range with a year is said as dates if both days exist that year, or else is spelled" {
+  region = each(aloud.american, aloud.british)
+  (year, year_words) = each((2023, "twenty twenty-three"), (2024, "twenty twenty-four"))
+  reader = Reader.new(region)
+  for month in 0..=13 {
+    for last in 1..=32 {
+      for first in 0..last {
+        written = "{short_date(region, month, [first, last])}/{year}"
+        words = if exists(year, month, first) and exists(year, month, last) {
+          "{short_date_words(region, month, [first, last])}, {year_words}"
+        } else {
+          spelled(written)
+        }
+
+        for before in ["", "on ", "Gate 5 ", "on 1/1 and "] {
+          expect reader.read("{before}{written}.").text == "{reader.read(before).text}{words}."
+        }
+      }
+    }
+  }
+}
+
+test "only a slash and four digits are a range's year" {
+  expect us("1/2-3/4") == "one half to three quarters"
+  expect us("on 3/4-5/6/2024") == "on March fourth to May sixth, twenty twenty-four"
+  expect classes(each("12/24-26/24", "12/24-26/20245", "12/26-24/2024")) == [:fraction]
+  expect classes("1/16-40/1000 lb") == [:measurement]
+}
