@@ -29,7 +29,7 @@
 - The words that join a run may be in either case. A dash is a hyphen or an en dash, but not a hyphen that starts a line as a bullet does.
 - A comma may come before a list's "and". With only two items, that joins them only if no word follows the second, since "On 3/4, and 1/2 the class left" has two clauses. It always joins two ordinals or two weekdays.
 - Each short date in a run is a phrase of its own, except that real dates with a dash between them are one.
-- A number that starts a date of its own isn't the last day of a short date's range, so "on 5/28-30 June" has two dates.
+- A number that starts a date of its own isn't the last day of a short date's range, so "on 5/28-30 June" has two dates. With a year, a last day above 31 has the range spelled, as in "12/30-32/2024".
 - A run of days with a named month is one phrase. Before the month, each day has its own "the".
 - A day after the month that doesn't rise, or that has a "the", isn't one of the run. It still has the run spelled if it's impossible, as in "April 30th and the 31st". So does an ordinal that's joined to a date of any other form, as in "28 February to the 30th", or by "till", "thru", an em dash or a slash.
 - A slash between two days may have spaces around it, and the days may be like "5th". 28/29, 29/30 and 30/31 are days anywhere in a month's run, and where other numbers would be a count, so "June 20 and 30/31" and "In June 30/31 we left" are spelled.

@@ -70,10 +70,10 @@ Items are a *run* when they're joined by a dash, "to", "through", "until", "and"
 - `From 3/4 to 3/8` has two fractions, and `from 12/24 to 12/26 of this year` ends in one.
 - A date with a year or a named month doesn't start such a run, so `12/24/2024 to 12/26` ends in a fraction too.
 
-**A short date's range of days.** The day of a short date may be two rising numbers, neither above 31, with a dash and no spaces between them, as in `12/24-26` or a British `24-26/12`. That's a range of days wherever the date with only its first day would be a date, in a run too. If either day is impossible, the whole is spelled. `On 3/4-3/8` is two dates. The limits:
+**A short date's range of days.** The day of a short date may be two rising numbers, neither above 31, with a dash and no spaces between them, as in `12/24-26` or a British `24-26/12`. That's a range of days wherever the date with only its first day would be a date, in a run too. It may have a slash and a four-digit year after it, and then needs no word such as "on". If either day is impossible, the whole is spelled. `On 3/4-3/8` is two dates. The limits:
 - `on 3/4-8 hours of sleep` and a British `on 2-3/4 acres` have ranges of days.
 - `Closed 12/24-26`, `on 12/24-26 of this year` and `on 12/30-2` have fractions.
-- With a numeric year, as in `12/24-26/2024`, it isn't a short date, and has no range of days.
+- `12/24-26/24` and `12/30-2/2025` have fractions too, and `1/2-3/1000` has a range of days.
 
 **Days that share a month.** A run of rising numbers, none above 31, just after or just before a named month, is that month's days, and shares any year. Days written like "30th" need only commas between them. After the month, a bare number is a day only before punctuation, the end or a small word such as "in" or "were", and one like "30th" is a day unless its own month or a name other than a weekday follows. If any day is impossible, the whole run is spelled. The limits:
 - `On June 5 and 6 were hurt` and `Gate 3 and 5 June` have two days each.
@@ -181,7 +181,7 @@ The proofs assume the claims of Stet's own `std` and `unicode`.
 - In nine formats, every month and day of four years is read as a date exactly when it exists.
 - In generated runs of short dates and of days that share a month, real days are said as dates, impossible ones are spelled, and the joining words are kept.
 - A slash between each day and the next sounds as a dash does, in twenty forms of date. No impossible day is heard on either side of it, among a range of neighbors.
-- Every range of days in a short date is read as dates exactly when both of its days exist.
+- Every range of days in a short date is read as dates exactly when both of its days exist, with a year or without.
 - Generated runs of weekdays, and every pair of months, are said in full where they should be. "Sun", "Sat", "Wed" and "Jan" are unchanged among a range of ordinary neighbors.
 - A range of times is tried before every weekday, month and zone.
 - Every number up to 999 is tried with an s after a range of words, and is a plural exactly where the rules say.

@@ -171,8 +171,9 @@ fn eat_added_fraction(edit cursor: Cursor, whole: Number) -> Fraction? {
   if dates.starts_slashed_days(cursor) { return none }
   fraction = try fractions.eat(edit cursor)
 
-  // In "5 1/2/2024", what follows the 5 is a date.
-  has_third_field = cursor.peek().text == "/" and cursor.peek(1).shape is :digits
+  // In "5 1/2/2024" and "5 1/2-4/2024", what follows the 5 is a date.
+  has_third_field = (cursor.peek().text == "/" and cursor.peek(1).shape is :digits)
+    or dates.is_at_last_day_and_year(cursor)
   if fraction.is_proper() and not has_third_field { fraction } else { none }
 }
 
