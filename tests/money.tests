@@ -65,3 +65,8 @@ test "a fraction of something else is no part of a price" {
   expect us("On 3/4 USD fell") == "On March fourth USD fell"
   expect us("$5 1/2/2024") == "five dollars January second, twenty twenty-four"
 }
+
+test "a price doesn't swallow the fraction after it" {
+  expect us("Milk $3 1/2 gallon") == "Milk three dollars one half gallon"
+  expect us("He paid $100 3/15.") == "He paid one hundred dollars three fifteenths."
+}
