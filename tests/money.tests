@@ -70,3 +70,25 @@ test "a price doesn't swallow the fraction after it" {
   expect us("Milk $3 1/2 gallon") == "Milk three dollars one half gallon"
   expect us("He paid $100 3/15.") == "He paid one hundred dollars three fifteenths."
 }
+
+test "with no scale, a price and a slashed fraction after a space sound as they do alone" {
+  reader = Reader.new(each(aloud.american, aloud.british))
+  for price in ["$3", "£100", "USD 20", "-€1", "$5-10", "$5-$12", "5€-12"] {
+    for fraction in ["1/2", "3/4", "3/15", "12/25", "1\u{2044}2", "1/2-3/4", "1/2-2"] {
+      for after in ["", ".", " gallon", " a share", " lb", " of it", " millionaires", " m"] {
+        for gap in [" ", "\u{a0}"] {
+          expect reader.read("{price}{gap}{fraction}{after}").text
+            == "{reader.read(price).text}{gap}{reader.read("{fraction}{after}").text}"
+        }
+      }
+    }
+  }
+}
+
+test "a fraction is still the price's before a scale or its currency, or with no slash or space" {
+  expect us(each("$5 1/2 million", "$5 1/2 mn")) == "five and a half million dollars"
+  expect us("$1 1/2-2 1/2 million") == "one and a half to two and a half million dollars"
+  expect us(each("$3 ½", "$3-1/2")) == "three and a half dollars"
+  expect us("1 1/2-2 1/2 €") == "one and a half to two and a half euros"
+  expect us("1€-2 1/2€") == "one euro to two and a half euros"
+}
