@@ -52,7 +52,7 @@
 - A whole number of hundreds is joined to its fraction by "plus" if the denominator is above 100, so that "100 5/1000" doesn't sound like 105/1000.
 - The small words that keep an amount plural after "the" or a possessive include "will", "without", "back" and contractions such as "she'd" and "isn't". A hyphenated word is judged by its first part.
 - Only exactly two decimals are cents, so "$3.5" is "three point five dollars".
-- A price may have a fraction, as in "$5 1/2 million". After a space, the fraction isn't the price's if a unit, "of", "off" or the like follows, as in "$5 1/2 lb". With a slash and no whole number, only halves, thirds and quarters are prices, since "$5/100" may be a rate.
+- A price may have a fraction, as in "$5 1/2 million". Its scale may follow the other end of a range, as in "$1 1/2-2 million". After a space, even "½" isn't the price's if a unit, "of", "off" or the like follows, as in "$5 ½ lb". With a slash and no whole number, only halves, thirds and quarters are prices, since "$5/100" may be a rate.
 - A scale's letters touch their price, except that a space may come before "mn", "bn" or "tn". So "£5 m" is "five pounds m".
 - "$" is just "dollars" in every region.
 - A caller can't add a currency. A sign that isn't built in, as in "₴5", passes through before its amount.

@@ -60,7 +60,7 @@ To try it on your own text, build the demo with `stet build demo/main.stet -o tm
 | `555-0142` | five five five, zero one four two |
 | `XJ9-42` | X J nine dash four two |
 
-It judges by a few neighboring words and doesn't parse the sentence, so it can choose the wrong reading: "Let 5 in." is taken for inches, and a ledger's `$20 3/4` for one price. A comma parts two numbers that would be heard as one, so `20 $5 bills` is "twenty, five dollar bills". Acronyms and Roman numerals pass through as words.
+It judges by a few neighboring words and doesn't parse the sentence, so it can choose the wrong reading: "Let 5 in." is taken for inches. A comma parts two numbers that would be heard as one, so `20 $5 bills` is "twenty, five dollar bills". Acronyms and Roman numerals pass through as words.
 
 ### Runs
 Items are a *run* when they're joined by a dash, "to", "through", "until", "and", "or" or "&". Commas join them too, in a list whose last item comes after "and", "or" or "&". A dash between two real dates is said "to", and the joining words are kept. Two items with ", and" between them are taken for two clauses if a word follows, as in `on June 5, and 12 were hurt`.
@@ -119,6 +119,10 @@ One to three digits, the first not 0, and then groups of exactly three, are one 
 - `wait 90s`, `a high 30s delay`, `an under-10s lap` and `Wait 125s` have plurals. `30s-90s` is "thirty seconds to nineties". Write `90 s` for seconds.
 - `60s music`, `the low 100s`, `some 747s`, `2 747s`, `Airbus 320s` and `the 80-90s` have seconds.
 - `twenty 747s` is "twenty seven hundred forty-sevens", with no pause.
+
+### A fraction after a price
+After a space, a fraction with a slash belongs to the price only if a scale such as "million" follows, or the price's own currency, as in `2 1/2 €`. The limit:
+- `$20 3/4 a share` is "twenty dollars three quarters a share". Write `$20¾` or `$20-3/4` for one price.
 
 ### Amounts before a noun
 A price or a measurement has a singular unit between "a" and a noun. So it has straight after "the", "my", "your", "his", "its", "our", "their" or a name's possessive, if a lower-case word follows. It stays plural if that word is a small one such as "in" or "she", ends in "ed", or is "spent", "paid", "lost", "left" or "due". The limits:

@@ -30,8 +30,10 @@ pub fn read(start: Cursor, settings: Settings) -> Reading? {
     if sign.is_empty() and cursor.eat_any(amounts.minus_signs) { sign = "minus " }
   }
 
-  low = try eat_sum(edit cursor, settings)
-  high = cursor.attempt((edit next) => eat_range_end(edit next, leading, settings))
+  is_after_currency = leading is not none
+  low = try eat_sum(edit cursor, is_after_currency, settings)
+  high =
+    cursor.attempt((edit next) => eat_range_end(edit next, leading, is_after_currency, settings))
   trailing = cursor.attempt((edit next) => eat_trailing_currency(edit next, leading, settings))
   price = Price { currency: try (trailing else leading), low, high }
 
@@ -63,10 +65,11 @@ fn eat_currency(edit cursor: Cursor, settings: Settings) -> Currency? {
   settings.currencies.eat(edit cursor, (_, _) => true)
 }
 
-fn eat_sum(edit cursor: Cursor, settings: Settings) -> Sum? {
+fn eat_sum(edit cursor: Cursor, is_after_currency: Bool, settings: Settings) -> Sum? {
   claim cursor.is_from(old cursor)
 
-  if cursor.attempt((edit next) => eat_sum_with_fraction(edit next, settings)) is some(sum) {
+  if cursor.attempt((edit next) => eat_sum_with_fraction(edit next, is_after_currency, settings))
+      is some(sum) {
     return sum
   }
 
@@ -74,13 +77,19 @@ fn eat_sum(edit cursor: Cursor, settings: Settings) -> Sum? {
   Sum { figure: :decimal(number), scale: eat_scale(edit cursor) }
 }
 
-fn eat_sum_with_fraction(edit cursor: Cursor, settings: Settings) -> Sum? {
+fn eat_sum_with_fraction(edit cursor: Cursor, is_after_currency: Bool, settings: Settings) -> Sum? {
   claim cursor.is_from(old cursor)
 
   start = copy cursor
   quantity = try amounts.eat_amount(edit cursor, settings.region)
   if not quantity.has_fraction { return none }
-  if start.peek(1).shape is :gap and is_of_something_else(start, cursor, settings) { return none }
+  if start.peek(1).shape is :gap {
+    if is_of_something_else(start, cursor, settings) { return none }
+
+    // "$100 3/15" is a whole price before its fraction, but "$5 1/2 million" and "2 1/2 €" aren't.
+    has_slash = start.peek(2).shape is :digits
+    if has_slash and is_after_currency and not is_before_scale(cursor, settings) { return none }
+  }
 
   // "$5/100" and "$20/5 kg" are likelier to be rates.
   is_common = quantity.count is :part and start.peek(2).text is "2" | "3" | "4"
@@ -97,6 +106,18 @@ fn is_of_something_else(start: Cursor, end: Cursor, settings: Settings) -> Bool 
     or measurements.has_unit(start, end, settings)
 }
 
+// The scale may come after the other end of a range, as in "$1 1/2-2 million".
+fn is_before_scale(end: Cursor, settings: Settings) -> Bool {
+  var cursor = copy end
+  _ = cursor.attempt((edit next) => {
+    if not next.eat_dash() { return none }
+    _ = eat_currency(edit next, settings)
+    amounts.eat_amount(edit next, settings.region)
+  })
+
+  eat_scale(edit cursor) is not none
+}
+
 fn eat_scale(edit cursor: Cursor) -> Text? {
   claim cursor.is_from(old cursor)
 
@@ -108,20 +129,31 @@ fn eat_scale(edit cursor: Cursor) -> Text? {
 }
 
 // Reads the end of "$5-10" or "$5-$10".
-fn eat_range_end(edit cursor: Cursor, leading: Currency?, settings: Settings) -> Sum? {
+fn eat_range_end(
+  edit cursor: Cursor,
+  leading: Currency?,
+  is_after_currency: Bool,
+  settings: Settings,
+) -> Sum? {
   claim cursor.is_from(old cursor)
 
   if not cursor.eat_dash() { return none }
   if eat_currency(edit cursor, settings) is some(repeated) and repeated != leading { return none }
-  eat_sum(edit cursor, settings)
+  eat_sum(edit cursor, is_after_currency, settings)
 }
 
 // Reads the end of "5€-10€" or "5€-10".
 fn eat_second_price(edit cursor: Cursor, settings: Settings) -> (Sum, Currency?)? {
   claim cursor.is_from(old cursor)
 
-  sum = try eat_range_end(edit cursor, none, settings)
-  (sum, cursor.attempt((edit next) => eat_trailing_currency(edit next, none, settings)))
+  var end = copy cursor
+  sum = try eat_range_end(edit end, none, is_after_currency: false, settings)
+  if eat_trailing_currency(edit end, none, settings) is some(currency) {
+    cursor = cursor.at(end.index)
+    return (sum, currency)
+  }
+
+  (try eat_range_end(edit cursor, none, is_after_currency: true, settings), none)
 }
 
 // Reads the end of "5 €", or of "$5 CAD", where it says which dollar is meant.

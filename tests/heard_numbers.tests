@@ -227,6 +227,8 @@ test "whatever is an amount alone is said whole before its currency or its unit"
       if ending == "" and number is "1/2" | "¾" { continue }
       amount = "{number}{ending}"
       for frame in price_frames + [("_ kg", "_ kilograms")] {
+        // A price that has its currency ends before such a fraction, which has a test of its own.
+        if amount == "3 1/2" and not frame.0.starts_with("_") { continue }
         expect words_for(reader, amount, frame) == reader.read(amount).text
       }
     }
