@@ -92,3 +92,11 @@ test "a fraction is still the price's before a scale or its currency, or with no
   expect us("1 1/2-2 1/2 €") == "one and a half to two and a half euros"
   expect us("1€-2 1/2€") == "one euro to two and a half euros"
 }
+
+test "naira, pesos, lira and shekels are prices" {
+  expect us("It is worth ₦500m, or ₱2.50 a share.")
+    == "It is worth five hundred million naira, or two pesos and fifty centavos a share."
+  expect us("MX$1 or ₪20") == "one Mexican peso or twenty shekels"
+}
+
+expect us("a £3.50 fee") == "a three pound and fifty pence fee"
