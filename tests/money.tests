@@ -100,3 +100,47 @@ test "naira, pesos, lira and shekels are prices" {
 }
 
 expect us("a £3.50 fee") == "a three pound and fifty pence fee"
+
+// A sign, its singular and its plural. Then its hundredth part: one, several, and several before a
+// noun.
+const currencies: List<Text> = [
+  "₦,naira,naira,kobo,kobo,kobo",
+  "₱,peso,pesos,centavo,centavos,centavo",
+  "MX$,Mexican peso,Mexican pesos,centavo,centavos,centavo",
+  "₺,lira,lira,,,",
+  "₪,shekel,shekels,,,",
+  "£,pound,pounds,penny,pence,pence",
+  "GBP,pound,pounds,penny,pence,pence",
+  "€,euro,euros,cent,cents,cent",
+  "₹,rupee,rupees,paisa,paise,paisa",
+  "¥,yen,yen,,,",
+]
+
+test "every form of price has its currency's own words" {
+  for row in currencies {
+    [sign, one, many, cent, cents, cents_before_noun] =
+      row.split(',').list() else panic("six fields")
+    var cases: List<(Text, Text)> = [
+      ("_1", "one {one}"),
+      ("_20, 20 _", "twenty {many}, twenty {many}"),
+      ("-_500m", "minus five hundred million {many}"),
+      ("_5-10bn", "five to ten billion {many}"),
+      ("_10 000/kg", "ten thousand {many} per kilogram"),
+      ("the _5 fee", "the five {one} fee"),
+    ]
+
+    if cent.is_empty() {
+      cases.push(("_2.50", "two point five zero {many}"))
+    } else {
+      cases.append([
+        ("_2.50", "two {many} and fifty {cents}"),
+        ("_1.01", "one {one} and one {cent}"),
+        ("a _2.01 fee", "a two {one} and one {cent} fee"),
+        ("a _2.50 fee", "a two {one} and fifty {cents_before_noun} fee"),
+        ("the _0.02-0.05 fee", "the two {cents_before_noun} to five {cents_before_noun} fee"),
+      ])
+    }
+
+    for (written, spoken) in cases { expect us(written.replace("_", sign)) == spoken }
+  }
+}
