@@ -54,7 +54,7 @@
 - Only exactly two decimals are cents, so "$3.5" is "three point five dollars".
 - A price may have a fraction, as in "$5 1/2 million". Its scale may follow the other end of a range, as in "$1 1/2-2 million". After a space, even "½" isn't the price's if a unit, "of", "off" or the like follows, as in "$5 ½ lb". With a slash and no whole number, only halves, thirds and quarters are prices, since "$5/100" may be a rate.
 - A scale's letters touch their price, except that a space may come before "mn", "bn" or "tn". So "£5 m" is "five pounds m".
-- "$" is just "dollars" in every region.
+- "$" is just "dollars" in every region. ₦ is naira and kobo, ₱ is pesos and centavos, and MX$ is Mexican pesos and centavos. ₺ is lira and ₪ is shekels, and neither has a hundredth part.
 - A caller can't add a currency. A sign that isn't built in, as in "₴5", passes through before its amount.
 - Three digits, a hyphen and four are a telephone number, even in "125-1500 people", unless both end in 0 or a unit follows.
 - A unit is expanded only after a number, and its case matters.

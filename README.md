@@ -31,6 +31,7 @@ To try it on your own text, build the demo with `stet build demo/main.stet -o tm
 |-|-|
 | `$3.50` | three dollars and fifty cents |
 | `£5-10m` | five to ten million pounds |
+| `₦500m` | five hundred million naira |
 | `$5 1/2 million` | five and a half million dollars |
 | `3/4 of it` | three quarters of it |
 | `on 3/4` | on March fourth |
@@ -125,7 +126,7 @@ After a space, a fraction with a slash belongs to the price only if a scale such
 - `$20 3/4 a share` is "twenty dollars three quarters a share". Write `$20¾` or `$20-3/4` for one price.
 
 ### Amounts before a noun
-A price or a measurement has a singular unit between "a" and a noun. So it has straight after "the", "my", "your", "his", "its", "our", "their" or a name's possessive, if a lower-case word follows. It stays plural if that word is a small one such as "in" or "she", ends in "ed", or is "spent", "paid", "lost", "left" or "due". The limits:
+A price or a measurement has a singular unit between "a" and a noun. So it has straight after "the", "my", "your", "his", "its", "our", "their" or a name's possessive, if a lower-case word follows. It stays plural if that word is a small one such as "in" or "she", ends in "ed", or is "spent", "paid", "lost", "left" or "due". More than one penny is always "pence", as in `a £3.50 fee`. The limits:
 - `the $5 given to me` and `Ann's 5 kg heavier` are singular.
 - `the 60 mph speed limit`, `the 12 oz can`, `the $500 down payment` and `the $5 Netflix plan` are plural.
 - So are `her $5 fee`, `the firm's $5 fee` and `the new $5 fee`.

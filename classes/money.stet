@@ -209,7 +209,9 @@ fn Sum.words(self, currency: Currency, is_modifier: Bool, region: Region) -> Tex
   major = whole.in_main_unit(currency, is_modifier, region)
   if cents == 0 { return major }
 
-  cent = if is_modifier or cents == 1 { currency.cent } else { currency.cents }
+  // It's "a fifty cent fee", but "a fifty pence fee".
+  is_singular = cents == 1 or (is_modifier and currency is not :gbp)
+  cent = if is_singular { currency.cent } else { currency.cents }
   minor = "{numbers.below_hundred(cents)} {cent}"
   if number.whole.bytes.all(digit => digit == '0') { minor } else { "{major} and {minor}" }
 }

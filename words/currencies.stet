@@ -15,6 +15,11 @@ pub table Currency | forms: Str     | singular: Str        | plural: Str        
   inr              | "INR,₹,Rs,Rs." | "rupee"              | "rupees"              | "paisa"        | "paise"
   brl              | "BRL,R$"       | "real"               | "reais"               | "centavo"      | "centavos"
   rub              | "RUB,₽"        | "ruble"              | "rubles"              | "kopek"        | "kopeks"
+  ngn              | "₦"            | "naira"              | "naira"               | "kobo"         | "kobo"
+  php              | "₱"            | "peso"               | "pesos"               | "centavo"      | "centavos"
+  mxn              | "MX$"          | "Mexican peso"       | "Mexican pesos"       | "centavo"      | "centavos"
+  lira             | "₺"            | "lira"               | "lira"
+  ils              | "₪"            | "shekel"             | "shekels"
   jpy              | "JPY,¥"        | "yen"                | "yen"
   cny              | "CNY,RMB"      | "yuan"               | "yuan"
   krw              | "KRW,₩"        | "won"                | "won"
