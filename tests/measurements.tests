@@ -44,3 +44,5 @@ test "in is still inches where the adjective is the amount's" {
   expect us("a 5 in long nail") == "a five inch long nail"
   expect us("5 in wide x 7 in high") == "five inches wide x seven inches high"
 }
+
+expect us("Sales rose 5%² in all.") == "Sales rose five percent superscript two in all."
