@@ -46,3 +46,15 @@ test "in is still inches where the adjective is the amount's" {
 }
 
 expect us("Sales rose 5%² in all.") == "Sales rose five percent superscript two in all."
+
+test "a superscript after a percentage leaves it as it sounds alone" {
+  (mark, name) = each(("¹", "one"), ("²", "two"), ("³", "three"), ("⁴", "four"), ("⁰", "zero"))
+  for amount in ["5%", "1 %", "-2.5%", "5-10%", "5%-10%", "1/2%", "2 kg/%", "$5/%"] {
+    for after in ["", ".", " in all"] {
+      expect us("{amount}{mark}{after}") == "{us(amount)} superscript {name}{after}"
+      expect uk("{amount}{mark}{after}") == "{uk(amount)} superscript {name}{after}"
+    }
+  }
+}
+
+expect us("5%/s²") == "five percent per second squared"
