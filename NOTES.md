@@ -58,6 +58,7 @@
 - A caller can't add a currency. A sign that isn't built in, as in "₴5", passes through before its amount.
 - Three digits, a hyphen and four are a telephone number, even in "125-1500 people", unless both end in 0 or a unit follows.
 - A unit is expanded only after a number, and its case matters.
+- ² or ³ after a unit is a power, even if it was meant as a footnote. After "%" it never is, so "5%²" is "five percent superscript two".
 - "in" after a space is inches only before a period, a bracket, "x" or a word such as "long", or after feet. If a noun follows that word, it takes an "a" too, so "a 5 in long nail" has inches and "5 in long nails" doesn't.
 - A letter in an address has a space between it and its number. A hyphenated word, an initial and an abbreviation each count as one word of a street's name.
 - A letter with a period isn't a street's name where a sentence seems to start after it, as in "60 W. Drive carefully".

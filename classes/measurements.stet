@@ -105,6 +105,9 @@ fn eat_power_prefix(edit cursor: Cursor) -> Power? {
 }
 
 fn eat_exponent(edit cursor: Cursor) -> Power? {
+  // The superscript in "5%²" is a footnote.
+  if cursor.peek(-1).text == "%" and cursor.peek().text != "^" { return none }
+
   // A plain digit is a power in "m2", but not in "1h2" or "5°2".
   takes_digit = is_one_of(cursor.peek(-1).text, "mm cm m km in ft yd mi s")
   if (cursor.eat("^") or takes_digit) and cursor.eat_any(["2", "3"]) or cursor.eat_any(["²", "³"]) {
