@@ -131,3 +131,5 @@ test "Sun, Sat, Wed and Jan are unchanged with no weekday, month, date or time b
     }
   }
 }
+
+expect us("The SAT desk is open MON-FRI.") == "The SAT desk is open Monday to Friday."
