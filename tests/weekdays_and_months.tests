@@ -133,3 +133,44 @@ test "Sun, Sat, Wed and Jan are unchanged with no weekday, month, date or time b
 }
 
 expect us("The SAT desk is open MON-FRI.") == "The SAT desk is open Monday to Friday."
+
+test "two weekdays in capitals with a dash between them sound as they do when capitalized" {
+  reader = Reader.new()
+  (dash, period) = (each("-", "–", " - ", " – "), each("", "."))
+  for (first, first_full) in weekday_forms {
+    for (last, last_full) in weekday_forms {
+      range = "{first}{period}{dash}{last}{period}"
+      for after in ["", " only", " 9am-5pm", " Call us"] {
+        // A weekday that's written in full is an ordinary word, and keeps its capitals.
+        var expected = reader.read("Open {range}{after}").text
+        if first == first_full and period == "." { continue }
+        if last == last_full and period == "." { continue }
+        if first == first_full {
+          expected = expected.replace("Open {first}", "Open {first.upper_ascii()}")
+        }
+
+        if last == last_full {
+          expected = expected.replace("to {last}", "to {last.upper_ascii()}")
+        }
+
+        expect reader.read("Open {range.upper_ascii()}{after}").text == expected
+      }
+    }
+  }
+}
+
+test "any other weekday in capitals stays" {
+  text = each(
+    "MON, WED and FRI",
+    "MON TO FRI",
+    "SAT or SUN",
+    "MON-Fri, Mon-FRI",
+    "SAT-style SUN-TIMES",
+    "SAT-JUNE",
+    "- SAT\n- SUN",
+  )
+
+  expect us(text) == text
+  expect us("MON-FRI, SAT 9am, SUN May 4") == "Monday to Friday, SAT nine A M, SUN May fourth"
+  expect us("Sun, MON-FRI") == "Sun, Monday to Friday"
+}
