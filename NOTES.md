@@ -35,7 +35,7 @@
 - A slash between two days may have spaces around it, and the days may be like "5th". 28/29, 29/30 and 30/31 are days anywhere in a month's run, and where other numbers would be a count, so "June 20 and 30/31" and "In June 30/31 we left" are spelled.
 - "31st and 30th of April" (not rising) and "May 30th and 32nd" (above 31) aren't runs of days. The 31st and the 32nd are plain ordinals there.
 - An abbreviation such as "24/7" stays one in a run. A British "24-26/7" is still a range of days.
-- Each weekday or month in a run is a phrase of its own, and so is a dash between them, which is a symbol.
+- Each weekday or month in a run is a phrase of its own, and so is a dash between them, which is a symbol. One that's written in full keeps its case, so "MONDAY-FRI" is "MONDAY to Friday".
 - After a short weekday's period, a joining word with a capital starts a sentence unless the next weekday is short too. So "Mon. Through Fri." is a run, and "the Sun. And Monday" isn't.
 - A comma or a colon may come between a short weekday and its time, as in "Sat: 9am".
 - The period of "a.m." also goes before the month of an impossible date, and before a month with only a year.

@@ -86,9 +86,9 @@ Items are a *run* when they're joined by a dash, "to", "through", "until", "and"
 - `5/6 of June`, `June 30/31 of that year`, `June 5/7`, `June, 5/6` and `June 5 and 7/8` have fractions.
 - So has `In June 2/3 voted`, where a dash would make no date either.
 
-**Weekdays and months.** In a run of two or more capitalized weekdays, each is said in full, and a dash is said "to". Weekdays need only commas between them. A short weekday just before a date or a time is said in full too. Two capitalized months are treated the same way, but only with a dash between them, since Jan and April are also names. A short form's period goes, unless it may end the sentence. The limits:
+**Weekdays and months.** In a run of two or more capitalized weekdays, each is said in full, and a dash is said "to". Weekdays need only commas between them. A short weekday just before a date or a time is said in full too. Two capitalized months are treated the same way, but only with a dash between them, since Jan and April are also names. So are two weekdays in capitals, as in `MON-FRI`, and any other weekday in capitals stays. A short form's period goes, unless it may end the sentence. The limits:
 - `On Monday, Sun Microsystems fell` has a Sunday, and `the Jan-April feud` has a range of months.
-- `Jan to Mar`, `Mon/Wed`, `Mon Wed Fri`, `Mon thru Fri` and `MON-FRI` come out as they went in.
+- `Jan to Mar`, `Mon/Wed`, `Mon Wed Fri`, `Mon thru Fri`, `MON TO FRI` and `MON-Fri` come out as they went in.
 - So does the weekday in `Sat 9-5`, `Sat 9 to 5pm` and `9am Sat`.
 
 ### What's beside a date
@@ -187,7 +187,7 @@ The proofs assume the claims of Stet's own `std` and `unicode`.
 - In generated runs of short dates and of days that share a month, real days are said as dates, impossible ones are spelled, and the joining words are kept.
 - A slash between each day and the next sounds as a dash does, in twenty forms of date. No impossible day is heard on either side of it, among a range of neighbors.
 - Every range of days in a short date is read as dates exactly when both of its days exist, with a year or without.
-- Generated runs of weekdays, and every pair of months, are said in full where they should be. "Sun", "Sat", "Wed" and "Jan" are unchanged among a range of ordinary neighbors.
+- Generated runs of weekdays, and every pair of months or of weekdays in capitals, are said in full where they should be. "Sun", "Sat", "Wed" and "Jan" are unchanged among a range of ordinary neighbors.
 - A range of times is tried before every weekday, month and zone.
 - Every number up to 999 is tried with an s after a range of words, and is a plural exactly where the rules say.
 - Generated runs of decades are said as decades, and "in" stays a word before an adjective and its noun.

@@ -15,6 +15,12 @@ table weekday_named(word: Str) -> Str? {
   else                                     => none
 }
 
+fn weekday_in_capitals(word: Str) -> Text? {
+  if word.bytes.any(byte => byte is not 'A'..='Z') { return none }
+  first = word.first_chars(1)
+  try weekday_named(first + word[first.size..].lower_ascii())
+}
+
 // Whether the cursor is at a weekday, or at the month that starts a date, even an impossible one.
 pub fn is_at_weekday_or_date(start: Cursor, settings: Settings) -> Bool {
   var cursor = copy start
@@ -39,8 +45,10 @@ pub fn read_weekday(start: Cursor, settings: Settings) -> Reading? {
   if is_before_date or is_before_time { Reading(:abbreviation, weekday, end) } else { none }
 }
 
+type NameKind = weekday | weekday_in_capitals | month
+
 // A capitalized weekday or month. `end` is past its period, unless the sentence may need that.
-data Name { full: Text, is_weekday: Bool, is_short: Bool, end: Cursor }
+data Name { full: Text, kind: NameKind, is_short: Bool, end: Cursor }
 
 fn name_at(start: Cursor) -> Name? {
   word = start.peek()
@@ -48,33 +56,38 @@ fn name_at(start: Cursor) -> Name? {
   // Every phrase is tried here, and this test turns most of them away at once.
   if word.text.size < 3 or word.text[0] is not 'A'..='Z' { return none }
 
-  weekday = weekday_named(word.text)
-  var month = copy start
-  full: Text = weekday else Month.all[(try eat_month(edit month)) - 1].title
+  (kind, full) = try kind_and_full_name(word.text)
   if not start.starts_token() { return none }
 
   is_short = word.text.size < full.size
   var end = start.moved(1)
   if is_short { context.eat_inner_period(edit end) }
   if not abbreviations.may_end(end) { return none }
-  Name { full, is_weekday: weekday is not none, is_short, end }
+  Name { full, kind, is_short, end }
+}
+
+fn kind_and_full_name(word: Str) -> (NameKind, Text)? {
+  if weekday_named(word) is some(full) { return (:weekday, full) }
+  if weekday_in_capitals(word) is some(full) { return (:weekday_in_capitals, full) }
+  (:month, (try month_named(word)).title)
 }
 
 // What joins a name to the next of its run. It lies between `start` and `end`.
 data Join { start: Cursor, end: Cursor }
 
-// Weekdays are joined by any link, and months only by a dash.
+// Weekdays are joined by any link. Months need a dash, and so do capitals, since "SAT" is an
+// acronym.
 fn Name.join_to_next(self) -> Join? {
   var start = copy @end
   may_end_sentence = @is_short and start.eat(".")
   var end = copy start
   link = try runs.eat_link(edit end)
   next = try name_at(end)
-  if link is :bullet or next.is_weekday != @is_weekday { return none }
+  if link is :bullet or next.kind != @kind { return none }
 
   // "Mon. Through Fri." is a run, but "the Sun. And Monday" has two sentences.
   if may_end_sentence and not next.is_short { return none }
-  if @is_weekday or link is :dash { Join { start, end } } else { none }
+  if @kind is :weekday or link is :dash { Join { start, end } } else { none }
 }
 
 // A name, its period, a comma, a gap, a link and another gap.

@@ -164,7 +164,7 @@ test "any other weekday in capitals stays" {
     "MON, WED and FRI",
     "MON TO FRI",
     "SAT or SUN",
-    "MON-Fri, Mon-FRI",
+    "MON-Fri; Mon-FRI",
     "SAT-style SUN-TIMES",
     "SAT-JUNE",
     "- SAT\n- SUN",
