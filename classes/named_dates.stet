@@ -26,7 +26,7 @@ fn eat_month_first(edit cursor: Cursor, settings: Settings) -> Fields? {
     is_count = days.further.is_empty()
       and is_one_of(context.previous(start).text, "in")
       and context.next(cursor).is_lower_case()
-      and not (cursor.peek(-2).text == "/" and may_be_impossible(days.first + 1))
+      and not (cursor.peek(-2).text == "/" and days.last is some(last) and may_be_impossible(last))
     if is_count or not is_likely_date(start.peek().text, days, cursor) { return none }
   }
 

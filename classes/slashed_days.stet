@@ -3,7 +3,14 @@
 part of dates
 
 // The day after a slash, which lies between `start` and `end`.
-data SlashedDay { day: Int, start: Cursor, end: Cursor, is_spaced: Bool, may_be_fraction: Bool }
+data SlashedDay {
+  previous: Int,
+  day: Int,
+  start: Cursor,
+  end: Cursor,
+  is_spaced: Bool,
+  may_be_fraction: Bool,
+}
 
 // Finds a slash and the day after `previous`, which ends at `slash`.
 fn slashed_day(slash: Cursor, previous: Int) -> SlashedDay? {
@@ -15,11 +22,11 @@ fn slashed_day(slash: Cursor, previous: Int) -> SlashedDay? {
   _ = end.eat_gap()
   start = copy end
   day = try eat_day(edit end, allows_article: false)
-  if day != previous + 1 { return none }
+  if day - 1 != previous { return none }
 
   is_spaced = start.index > slash.index + 1
   may_be_fraction = not (is_spaced or runs.is_after_ordinal(slash) or runs.is_after_ordinal(end))
-  SlashedDay { day, start, end, is_spaced, may_be_fraction }
+  SlashedDay { previous, day, start, end, is_spaced, may_be_fraction }
 }
 
 // A pair that ends in such a day is taken for days in more places, so that "June 20 and 30/31"
@@ -28,7 +35,7 @@ fn may_be_impossible(day: Int) -> Bool { day >= 29 }
 
 // Judges a pair in a run that follows its month, and that starts with the day `first`.
 fn SlashedDay.is_day_after_month(self, first: Int, settings: Settings) -> Bool {
-  if @day - 1 != first and not may_be_impossible(@day) { return false }
+  if @previous != first and not may_be_impossible(@day) { return false }
   if @is_spaced { return @end.is_at_break() and may_be_last_day(@start, @end) }
   not (@may_be_fraction and is_before_unit(@start, @end, settings))
 }
