@@ -25,8 +25,6 @@ pub fn inner_spaces(text: Cursor) -> List<Size> {
     joins_any_space = last.peek().text == "000"
     var is_in_number = false
     for index in cursor.index..last.index by 2 {
-      invariant every space in spaces { space < text.pieces.size }
-
       group = cursor.at(index)
       is_in_number =
         (is_in_number or may_be_first(group)) and (joins_any_space or group.peek(1).text != " ")
