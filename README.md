@@ -83,7 +83,7 @@ Items are a *run* when they're joined by a dash, "to", "through", "until", "and"
 
 **A slash between two days.** Just before or after a named month, a slash between two numbers is read as a dash would be, if the second is one more than the first and not above 31. It stays a fraction before "of", "cup", a unit or the like. The limits:
 - `By June 1/2 the class had left` and `1/2 March sales` have ranges of days.
-- `5/6 of June`, `June 30/31 of that year`, `June 5/7`, `June, 5/6` and `June 5 and 7/8` have fractions.
+- `5/6 of June`, `June 30/31 of that year`, `June 5/7`, `June, 5/6`, `June the 5/6` and `June 5 and 7/8` have fractions.
 - So has `In June 2/3 voted`, where a dash would make no date either.
 
 **Weekdays and months.** In a run of two or more capitalized weekdays, each is said in full, and a dash is said "to". Weekdays need only commas between them. A short weekday just before a date or a time is said in full too. Two capitalized months are treated the same way, but only with a dash between them, since Jan and April are also names. So are two weekdays in capitals, as in `MON-FRI`, and any other weekday in capitals stays. A short form's period goes, unless it may end the sentence. The limits:
@@ -178,8 +178,8 @@ The proofs assume the claims of Stet's own `std` and `unicode`.
 - Over 200 ordinary words, in lower case, capitalized and in capitals, are unchanged before and after every class of token. In generated sentences, each is said by whichever phrase holds it. No phrase is blank in generated text.
 - A listener that shares nothing with the package hears the number that was written. It's tried on generated whole numbers of up to 36 digits, decimals, prices, measurements, ranges and telephone numbers, and on every count of cents, four-digit year, minute of the day and ordinal up to 2,100th. On a grid of fractions and mixed numbers, it can hear each in only one way.
 - Generated numbers with spaces between their groups sound as they do with commas, in forty places.
-- The same listener hears a sign or a leading point after each kind of opening mark, and none is said after a closing one. No two numbers up to 130 run together, and seconds are heard apart from their time.
-- Fractions and scales come before their currency, and a range with a currency at each end sounds as its ends do.
+- The same listener hears a sign or a leading point after each kind of opening mark, and none is said after a closing one. No two numbers up to 130 run together, unless a no-break space makes them one, and seconds are heard apart from their time.
+- A price's fractions and scales come before its currency, except that a slashed fraction after a space is heard apart unless it has a scale. A range with a currency at each end sounds as its ends do.
 - February 29 is heard exactly in a leap year, with the year in thirty places around it.
 - An ordinal with a mark, a tab or a few words between it and a month, or joined to a date, is heard exactly when the month has that day. Three impossible days go unheard in 13 forms among a range of neighbors.
 - A range of times and amounts after a date are read as they are alone, and so is the date.
@@ -189,7 +189,7 @@ The proofs assume the claims of Stet's own `std` and `unicode`.
 - Every range of days in a short date is read as dates exactly when both of its days exist, with a year or without.
 - Generated runs of weekdays, and every pair of months or of weekdays in capitals, are said in full where they should be. "Sun", "Sat", "Wed" and "Jan" are unchanged among a range of ordinary neighbors.
 - A range of times is tried before every weekday, month and zone.
-- Every number up to 999 is tried with an s after a range of words, and is a plural exactly where the rules say.
+- Every number from 2 to 999 is tried with an s after a range of words, and is a plural exactly where the rules say.
 - Generated runs of decades are said as decades, and "in" stays a word before an adjective and its noun.
 - Every year from 1500 to 2199 is tried before a plural, and every capital letter before a range of streets.
 - A range of prices and measurements is tried between a range of neighbors. Generated numbers have the same words before a singular unit as before a plural one.
