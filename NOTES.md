@@ -1,7 +1,8 @@
 # Notes
 
 ## Open questions about the spec
-- **Is the slash in "In June 2/3 voted" a dash?** Here it's a dash only where that makes a date, so this keeps its "two thirds". "In June 2-3 voted" is a count, and "two to three voted" wouldn't be the number that was written.
+- **Should what's left of a cut date see the "the" before it?** It's read as a text by itself, as the ticket on hints says, so "the 4th of July 2024" with only its year hinted starts "the the fourth of July". Hinting the whole date avoids that.
+- **Does a span that's "never a year" free a February 29 that no hint overlaps?** Here it does, so "Feb 29: 1500 came" has a date once 1500 is hinted as a number. It follows that "February 29, 2023" with 2023 as a number is "February twenty-ninth, two thousand twenty-three", which a listener may still take for a date.
 
 ## Rules that must always hold
 1. My synthesizer is never handed a digit, in any script.
@@ -12,6 +13,9 @@
 6. A token that fits no class is read character by character, with none left out.
 7. "Sun", "Sat", "Wed" and "Jan" come out as I wrote them where they're ordinary words or names with no weekday, month, date or time beside them.
 8. No text makes the reader crash or hang.
+9. Each hint is exactly one phrase, with exactly its span.
+10. Whatever my hints, there's no digit, crash or hang, spans stay in order, and my ordinary words outside the hints are unchanged.
+11. No hint but my own words makes me hear a date that isn't on the calendar.
 
 ## Other rules that a user would notice
 - The longest reading at a position wins. A caller's abbreviation wins a tie.
@@ -68,3 +72,14 @@
 - Digits of other scripts are read one by one. A numeral with no plain form, such as ❶, is read as "numeral".
 - Marks with a usual name, such as & and +, are spoken, and so are "<=", ">=" and "!=". "<", ">" and "~" are spoken only before an amount. Other marks, arrows and emoji pass through.
 - A phrase may run across one line break, but not across a tab or a blank line.
+
+### Hints
+- A hint's edge cuts a character if it parts a letter from its accent, or falls inside an emoji or a flag. Letters and digits of every script count in "between two letters or two digits".
+- A hinted number may have a minus sign, a "#", groups, decimals and a scale, as in "5 million" or "5k". A range, a ratio or a fraction doesn't fit. Leading zeros don't count toward its 36 digits, and decimals do.
+- A hinted ordinal's ending has to be the right one, so "3th" doesn't fit. Only "the" keeps a Roman one from getting its own.
+- A hinted date may start with "the", may be a month and a year, and may be several dates joined by a dash, "to", "through" or "until". If any is impossible, all are spelled. The hint's order matters only to a numeric date whose year isn't first.
+- A hinted measurement's unit has to be a short form that the reader knows, so "5 miles" doesn't fit.
+- A hint may end in the period of a unit or a short month. That period is said if it may end the sentence.
+- A phrase that no hint overlaps keeps a comma that it has without hints. A comma also parts two numbers that a hint leaves with only a hyphen between them, so "20-5" is never "twenty-five".
+- Beside a hint, only the phrases that hold a missing day are spelled, and not the rest of their run.
+- A month still counts as one if it's hinted as characters, or is in the caller's words.
