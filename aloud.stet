@@ -7,14 +7,10 @@ must not panic
 must terminate
 
 import unicode
-import ./classes/classify
-import ./classes/dates
 import ./classes/settings { Settings }
-import ./classes/spaced_numbers
 import ./region
 import ./speech
-import ./text/cursor { Cursor }
-import ./text/pieces
+import ./unhinted
 import ./words/abbreviations
 import ./words/units
 
@@ -84,35 +80,5 @@ pub fn Reader.read(self, source: Str) -> Speech {
   claim result.ends_by(source.size)
   claim result.accounts_for(source, source.size)
 
-  var all = pieces.split(source)
-  spaces = spaced_numbers.inner_spaces(Cursor.new(all))
-  pieces.mark_in_number(edit all, spaces)
-
-  var spoken = speech.empty(), run = dates.Run.new(), at = 0
-  while at < all.size {
-    decreases all.size - at
-    invariant spoken.accounts_for(source, pieces.start_of(all, at, source.size))
-
-    if all[at].is_blank() {
-      spoken.add_space(source, Span {
-        start: all[at].start,
-        end: all[at].start + all[at].text.size,
-      })
-
-      at += 1
-      continue
-    }
-
-    reading = classify.read(Cursor.new(all).at(at), @settings, edit run)
-    end = if reading.end < all.size { all[reading.end].start } else { source.size }
-    spoken.add_phrase(
-      proof_only(source.bytes),
-      Span { start: all[at].start, end },
-      reading.kind,
-      reading.words,
-    )
-    at = reading.end
-  }
-
-  spoken
+  unhinted.read(source, @settings)
 }
