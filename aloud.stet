@@ -8,6 +8,8 @@ must terminate
 
 import unicode
 import ./classes/settings { Settings }
+import ./hinted
+import ./hints/hint
 import ./region
 import ./speech
 import ./unhinted
@@ -22,6 +24,11 @@ pub type DecimalMark = region.DecimalMark
 pub type Unit = units.Unit
 pub type Abbreviation = abbreviations.Abbreviation
 pub type Place = abbreviations.Place
+
+pub type Hint = hint.Hint
+pub type Way = hint.Way
+pub type InvalidHint = hint.InvalidHint
+pub type HintFault = hint.HintFault
 
 pub type Speech = speech.Speech
 pub type Phrase = speech.Phrase
@@ -81,4 +88,9 @@ pub fn Reader.read(self, source: Str) -> Speech {
   claim result.accounts_for(source, source.size)
 
   unhinted.read(source, @settings)
+}
+
+// Reads each hint's span as one phrase, in the hint's way. Hints may touch, and come in any order.
+pub fn Reader.read_with_hints(self, source: Str, hints: [Hint]) -> Speech fails InvalidHint {
+  if hints.is_empty() { @read(source) } else { hinted.read(source, hints, @settings) }
 }

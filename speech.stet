@@ -23,7 +23,7 @@ pub type Kind =
 pub data Span { start: Size, end: Size }
 
 // `source` is a span of the text that was read, and `spoken` is one of the Speech's text.
-pub data Phrase { kind: Kind, source: Span, spoken: Span }
+pub data Phrase { kind: Kind, source: Span, spoken: Span, is_hinted: Bool = false }
 
 pub type Speech { pub readonly text: Text, pub readonly phrases: List<Phrase> }
   claim is_speakable(@text)
@@ -132,6 +132,7 @@ internal fn Speech.add_phrase(
   span: Span,
   kind: Kind,
   words: Str,
+  is_hinted: Bool = false,
 ) {
   proved require span.start < span.end and span.is_in(source) and @accounts_for(source, span.start)
   proved require if kind is :word | :punctuation {
@@ -147,7 +148,7 @@ internal fn Speech.add_phrase(
 
   start = @text.size
   write(edit @text, words)
-  @phrases.push(Phrase { kind, source: span, spoken: Span { start, end: @text.size } })
+  @phrases.push(Phrase { kind, source: span, spoken: Span { start, end: @text.size }, is_hinted })
 }
 
 // Whether a character is a digit of any script, or another sign for a number, such as ² or ½.

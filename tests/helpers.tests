@@ -1,4 +1,4 @@
-import aloud { Kind, Reader, Region }
+import aloud { Hint, Kind, Reader, Region, Span, Speech, Way }
 import random
 
 pub fn us(text: Str) -> Text { Reader.new().read(text).text }
@@ -9,6 +9,27 @@ pub fn uk(text: Str) -> Text { Reader.new(aloud.british).read(text).text }
 pub fn classes(text: Str) -> List<Kind> {
   kinds = Reader.new().read(text).phrases.map(phrase => phrase.kind)
   kinds.filter(kind => kind is not :word | :punctuation)
+}
+
+// Each hint is a span of `marked` that's written «like this», and has the next of `ways`.
+pub fn read_marked(reader: Reader, marked: Str, ways: [Way]) -> Speech {
+  var source = "", hints = List<Hint>(), start = 0
+  for c in marked.chars {
+    match c {
+      '«' => start = source.size
+      '»' => hints.push(Hint { span: Span { start, end: source.size }, way: ways[hints.size] })
+      else => source.push_char(c)
+    }
+  }
+
+  expect hints.size == ways.size
+  reader.read_with_hints(source, hints)
+}
+
+pub fn us_with(marked: Str, ways: [Way]) -> Text { read_marked(Reader.new(), marked, ways).text }
+
+pub fn uk_with(marked: Str, ways: [Way]) -> Text {
+  read_marked(Reader.new(aloud.british), marked, ways).text
 }
 
 // This calendar is written apart from the package's.

@@ -1,0 +1,29 @@
+// Reads a text with a caller's hints.
+
+import ./classes/settings { Settings }
+import ./hints/draft { Part }
+import ./hints/hint { Hint, InvalidHint }
+import ./hints/ways
+import ./speech { Speech }
+import ./unhinted
+
+pub fn read(source: Str, hints: [Hint], settings: Settings) -> Speech fails InvalidHint {
+  hinted = read_spans(source, hints)
+  parts = draft.merge(source, unhinted.read(source, settings), hinted, settings)
+  draft.speak(source, parts)
+}
+
+// Returns a part for each hint, in the order of the text.
+fn read_spans(source: Str, hints: [Hint]) -> List<Part> fails InvalidHint {
+  var parts = List<Part>()
+  for index in hint.in_order(source, hints) {
+    Hint { span, way } = hints[index]
+    reading = ways.read(source[span.start..span.end], way) catch reason {
+      fail InvalidHint { index, reason }
+    }
+
+    parts.push(Part { span, kind: reading.kind, words: reading.words, origin: :hinted(way) })
+  }
+
+  parts
+}

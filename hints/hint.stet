@@ -1,0 +1,73 @@
+// What a caller says about a span, and the rules for where a span may lie.
+
+import unicode
+import ../speech { Span }
+
+pub data Hint { span: Span, way: Way }
+
+pub type Way =
+  | characters   // One by one, with a comma for white space.
+  | words(Text)  // The caller's own, said as given.
+
+// `index` is the faulty hint's place in the caller's list, counting from 0.
+pub data InvalidHint { index: Size, reason: HintFault }
+
+pub table HintFault | message: Str {
+  empty             | "its span is empty"
+  backward          | "its span ends before it starts"
+  outside_text      | "its span goes past the end of the text"
+  white_space       | "its span has white space at one end"
+  cuts_character    | "an edge cuts a character"
+  between_letters   | "an edge falls between two letters"
+  between_digits    | "an edge falls between two digits"
+  overlap           | "it overlaps another hint"
+  no_words          | "its words are blank"
+  digit_in_words    | "its words have a digit, which has to be written as a word"
+}
+
+pub InvalidHint is Shown {
+  fn text(self) -> Text { "hint {@index} was refused, because {@reason.message}" }
+}
+
+// Checks every span, and returns the hints' indexes in the order of the text.
+pub fn in_order(source: Str, hints: [Hint]) -> List<Int> fails InvalidHint {
+  for index, hint in hints {
+    if span_fault(source, hint.span) is some(reason) { fail InvalidHint { index, reason } }
+  }
+
+  order = hints.sorted_indexes((a, b) => a.span.start < b.span.start)
+  var last_end = 0
+  for index in order {
+    span = hints[index].span
+    if span.start < last_end { fail InvalidHint { index, reason: :overlap } }
+    fault = edge_fault(source[last_end..], span.start - last_end)
+      else edge_fault(source[span.start..], span.end - span.start)
+    if fault is some(reason) { fail InvalidHint { index, reason } }
+    last_end = span.end
+  }
+
+  order
+}
+
+fn span_fault(source: Str, span: Span) -> HintFault? {
+  if span.start == span.end { return :empty }
+  if span.start > span.end { return :backward }
+  if span.end > source.size { return :outside_text }
+  written = source.slice(span.start, span.end) else return :cuts_character
+  if unicode.trim(written).size < written.size { :white_space } else { none }
+}
+
+// Judges the edge at `offset`. `text` starts at the edge before, so that a long row of flags isn't
+// searched again from each hint.
+fn edge_fault(text: Str, offset: Size) -> HintFault? {
+  require text.is_boundary(offset)
+
+  if offset == 0 or offset == text.size { return none }
+  if unicode.grapheme_start(text, offset) != offset { return :cuts_character }
+
+  // A letter may have accents after it, so each side is judged by its first code point.
+  before = text[unicode.grapheme_start(text, offset - 1)..]
+  sides = before.first_chars(1).char_list() + text[offset..].first_chars(1).char_list()
+  if sides.all(unicode.is_letter) { return :between_letters }
+  if sides.all(unicode.is_digit) { :between_digits } else { none }
+}
