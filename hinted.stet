@@ -5,20 +5,24 @@ import ./hints/draft { Part }
 import ./hints/hint { Hint, InvalidHint }
 import ./hints/ways
 import ./speech { Speech }
+import ./text/cursor { Cursor }
 import ./unhinted
 
 pub fn read(source: Str, hints: [Hint], settings: Settings) -> Speech fails InvalidHint {
-  hinted = read_spans(source, hints)
+  hinted = read_spans(source, hints, settings)
   parts = draft.merge(source, unhinted.read(source, settings), hinted, settings)
   draft.speak(source, parts)
 }
 
 // Returns a part for each hint, in the order of the text.
-fn read_spans(source: Str, hints: [Hint]) -> List<Part> fails InvalidHint {
+fn read_spans(source: Str, hints: [Hint], settings: Settings) -> List<Part> fails InvalidHint {
+  pieces = unhinted.pieces_of(source)
+  text = Cursor.new(pieces)
   var parts = List<Part>()
   for index in hint.in_order(source, hints) {
     Hint { span, way } = hints[index]
-    reading = ways.read(source[span.start..span.end], way) catch reason {
+    start = text.at_offset(span.start)
+    reading = ways.read(source[span.start..span.end], way, start, settings) catch reason {
       fail InvalidHint { index, reason }
     }
 

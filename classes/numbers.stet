@@ -85,7 +85,7 @@ pub fn read_ordinal(start: Cursor, region: Region) -> Reading? {
   Reading(:ordinal, numbers.to_ordinal(number.words(region)), cursor)
 }
 
-fn ordinal_suffix(digits: Str) -> Text {
+pub fn ordinal_suffix(digits: Str) -> Text {
   if ["11", "12", "13"].has(digits.last_bytes(2)) { return "th" }
   match digits.last_bytes(1) {
     "1" => "st"

@@ -7,6 +7,9 @@ pub data Hint { span: Span, way: Way }
 
 pub type Way =
   | characters   // One by one, with a comma for white space.
+  | number       // A count, in digits or Roman.
+  | ordinal      // A whole number with or without its ending, or a Roman numeral.
+  | year         // From 1000 to 2999, in digits or Roman.
   | words(Text)  // The caller's own, said as given.
 
 // `index` is the faulty hint's place in the caller's list, counting from 0.
@@ -21,6 +24,7 @@ pub table HintFault | message: Str {
   between_letters   | "an edge falls between two letters"
   between_digits    | "an edge falls between two digits"
   overlap           | "it overlaps another hint"
+  does_not_fit      | "its span can't be read in its way"
   no_words          | "its words are blank"
   digit_in_words    | "its words have a digit, which has to be written as a word"
 }

@@ -1,20 +1,30 @@
 // Reads a hinted span in the way that its hint asks for.
 
 import unicode
+import ./counts
 import ./hint { HintFault, Way }
 import ../classes/reading { Reading }
-import ../speech { is_numeral }
+import ../classes/settings { Settings }
+import ../speech { Kind, is_numeral }
 import ../text/cursor { Cursor }
 import ../unhinted
 import ../words/characters
+import ../words/numbers
 
-pub fn read(written: Str, way: Way) -> Reading fails HintFault {
+// `start` is where the span starts in the whole text. It's used only to look at the neighbors.
+pub fn read(written: Str, way: Way, start: Cursor, settings: Settings) -> Reading fails HintFault {
   pieces = unhinted.pieces_of(written)
-  end = Cursor.new(pieces).at(pieces.size)
-  match way {
-    :characters => Reading(:spelled, unicode.words(written).map(characters.spell).join(", "), end)
-    :words(words) => Reading(:abbreviation, checked_words(words), end)
+  (span, region) = (Cursor.new(pieces), settings.region)
+  found: (Kind, Text?) = match way {
+    :characters => (:spelled, unicode.words(written).map(characters.spell).join(", "))
+    :number => (:number, counts.number(span, region))
+    :ordinal => (:ordinal, counts.ordinal(span, start, region))
+    :year => (:year, counts.year(span).map(year => numbers.year(year, region)))
+    :words(words) => (:abbreviation, checked_words(words))
   }
+
+  (kind, some(words)) = found else fail :does_not_fit
+  Reading { kind, words, end: pieces.size }
 }
 
 fn checked_words(words: Str) -> Text fails HintFault {

@@ -32,6 +32,47 @@ pub fn uk_with(marked: Str, ways: [Way]) -> Text {
   read_marked(Reader.new(aloud.british), marked, ways).text
 }
 
+pub fn fits(written: Str, way: Way) -> Bool {
+  _ = us_with("«{written}»", [way]) catch e {
+    expect e.reason is :does_not_fit
+    return false
+  }
+
+  true
+}
+
+pub fn hinted_kinds(marked: Str, ways: [Way]) -> List<Kind> {
+  phrases = read_marked(Reader.new(), marked, ways).phrases
+  phrases.filter(phrase => phrase.is_hinted).map(phrase => phrase.kind)
+}
+
+// Writes a Roman numeral by subtraction, which isn't how the package reads one.
+pub fn roman(n: Int) -> Text {
+  signs = [
+    (1000, "M"),
+    (900, "CM"),
+    (500, "D"),
+    (400, "CD"),
+    (100, "C"),
+    (90, "XC"),
+    (50, "L"),
+    (40, "XL"),
+    (10, "X"),
+    (9, "IX"),
+    (5, "V"),
+    (4, "IV"),
+    (1, "I"),
+  ]
+
+  var left = n, written = ""
+  for (value, sign) in signs {
+    written.add(sign.repeat(left / value))
+    left %= value
+  }
+
+  written
+}
+
 // This calendar is written apart from the package's.
 pub fn exists(year: Int, month: Int, day: Int) -> Bool {
   is_leap = if year % 100 == 0 { year % 400 == 0 } else { year % 4 == 0 }

@@ -35,6 +35,11 @@ pub fn Cursor.at(self, index: Size) -> Cursor {
   Cursor { pieces: @pieces, index }
 }
 
+// Moves to the first piece that starts at or after a byte offset.
+pub fn Cursor.at_offset(self, offset: Size) -> Cursor {
+  @at(@pieces.partition_point(piece => piece.start < offset))
+}
+
 pub fn Cursor.moved(self, count: Offset) -> Cursor {
   require 0 <= @index + count <= @pieces.size
 
