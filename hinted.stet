@@ -1,6 +1,7 @@
 // Reads a text with a caller's hints.
 
 import ./classes/settings { Settings }
+import ./hints/commas
 import ./hints/draft { Part }
 import ./hints/hint { Hint, InvalidHint }
 import ./hints/ways
@@ -10,7 +11,8 @@ import ./unhinted
 
 pub fn read(source: Str, hints: [Hint], settings: Settings) -> Speech fails InvalidHint {
   hinted = read_spans(source, hints, settings)
-  parts = draft.merge(source, unhinted.read(source, settings), hinted, settings)
+  var parts = draft.merge(source, unhinted.read(source, settings), hinted, settings)
+  commas.add(edit parts)
   draft.speak(source, parts)
 }
 

@@ -22,7 +22,7 @@ pub fn read(start: Cursor, settings: Settings, edit run: dates.Run) -> Reading {
   claim start.index < result.end <= start.pieces.size and result.is_faithful(start)
 
   var reading = read_longest(start, settings, edit run)
-  ending = side_by_side.ending_of(reading) else return reading
+  ending = side_by_side.ending_of(reading.kind, reading.words) else return reading
   var next = start.at(reading.end)
   if next.peek().shape is :gap | :wide_gap { next.advance() }
 
@@ -31,7 +31,8 @@ pub fn read(start: Cursor, settings: Settings, edit run: dates.Run) -> Reading {
     next.peek().text == settings.region.decimal_mark.written and next.peek(1).shape is :digits
   if next.is_at_end() or (ending is :other and not is_at_decimals) { return reading }
   var run_ahead = copy run
-  if ending.runs_into(read_longest(next, settings, edit run_ahead)) { reading.words.add(",") }
+  following = read_longest(next, settings, edit run_ahead)
+  if ending.runs_into(following.kind, following.words) { reading.words.add(",") }
   reading
 }
 

@@ -1,7 +1,7 @@
 // Numbers with only white space between them. "20 $5 bills" would be heard as 25 of them, so the
 // first number's phrase ends in a comma.
 
-import ./reading { Reading }
+import ../speech { Kind }
 import ../words/numbers
 
 // How a number's words end, which decides what a listener would take for more of it.
@@ -11,21 +11,21 @@ pub type Ending =
   | decimals  // "one point five"
   | other
 
-pub fn ending_of(reading: Reading) -> Ending? {
-  if reading.kind is not :number | :year | :fraction | :date | :time { return none }
-  (rest, last) = reading.words.cut_last(' ')
+pub fn ending_of(kind: Kind, words: Str) -> Ending? {
+  if kind is not :number | :year | :fraction | :date | :time { return none }
+  (rest, last) = words.cut_last(' ')
   word = last else rest
   if numbers.from_twenty.has(word) { return :tens }
   if word == "hundred" or numbers.powers_of_thousand.has(word) { return :scale }
-  if reading.words.contains("point ") and value_of(word) is not none { :decimals } else { :other }
+  if words.contains("point ") and value_of(word) is not none { :decimals } else { :other }
 }
 
-// Whether the next reading would be heard as more of a number that ends this way.
-pub fn Ending.runs_into(self, next: Reading) -> Bool {
+// Whether the next phrase would be heard as more of a number that ends this way.
+pub fn Ending.runs_into(self, kind: Kind, words: Str) -> Bool {
   // These are nouns in "a 20 point lead" and "a 20 second delay".
-  if next.kind is :word and next.words is "point" | "second" { return false }
+  if kind is :word and words is "point" | "second" { return false }
 
-  word = next.words.cut(' ').0.cut('-').0.lower_ascii()
+  word = words.cut(' ').0.cut('-').0.lower_ascii()
   if word == "point" { return true }
 
   // A spelled token still has its digits.

@@ -1,7 +1,7 @@
 // Two numbers with only white space between them.
 
 import aloud { Reader }
-import ./helpers { us }
+import ./helpers { read_marked, roman, us, us_with }
 import ./listener
 
 test "a comma parts two numbers that would be heard as one" {
@@ -54,6 +54,35 @@ test "no two numbers are heard as one, and only a comma is ever added" {
 
       expect spoken == "{before},{gap}{after}"
         or (spoken == "{before}{gap}{after}" and not runs_together(before, after))
+    }
+  }
+}
+
+test "a comma reaches across a hint's edge" {
+  expect us_with("Row 20 «iv»", [:number]) == "Row twenty, four"
+  expect us_with("«XX» 4, «C» «5 6»", [:number, :number, :characters])
+    == "twenty, four, one hundred, five, six"
+  expect us_with("20«iv» 30 «x»", [:number, :words(" Five!")]) == "twenty, four thirty,  Five!"
+  expect us_with("«20»-«5»", [:number, :number]) == "twenty,-five"
+  expect us_with("100 2024-«03»", [:characters]).starts_with("one hundred, twenty twenty-four")
+}
+
+test "a hint neither doubles a comma nor takes one away" {
+  expect us_with("20 «5» 2 «.5»", [:number, :number]) == "twenty, five two, point five"
+  expect us_with("20 «5»", [:words("cats")]) == "twenty, cats"
+  expect us_with("«20» 5", [:words("twenty")]) == "twenty five"
+  expect us_with("«5» Point Road, a «20» point lead", [:number, :number])
+    == "five Point Road, a twenty point lead"
+}
+
+test "two numbers have a comma between them with hints exactly when they do without" {
+  reader = Reader.new(each(aloud.american, aloud.british))
+  for first in 1..=130 {
+    for second in 1..=130 {
+      spoken = reader.read("{first} {second}").text
+      expect read_marked(reader, "«{roman(first)}» {second}", [:number]).text == spoken
+      expect read_marked(reader, "{first} «{roman(second)}»", [:number]).text == spoken
+      expect read_marked(reader, "«{first}»«{roman(second)}»", [:number, :number]).text == spoken
     }
   }
 }
