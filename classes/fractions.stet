@@ -16,12 +16,16 @@ pub fn eat(edit cursor: Cursor) -> Fraction? {
     plain = unicode.nfkd(cursor.peek().text)
     (above, below) = plain.cut_text("\u{2044}")
     cursor.advance()
-    return Fraction { numerator: try term(above), denominator: try term(try below) }
+    return of_digits(above, try below)
   }
 
   numerator = try eat_term(edit cursor)
   if not cursor.eat_any(["/", "\u{2044}"]) { return none }
   Fraction { numerator, denominator: try eat_term(edit cursor) }
+}
+
+pub fn of_digits(above: Str, below: Str) -> Fraction? {
+  Fraction { numerator: try term(above), denominator: try term(below) }
 }
 
 fn eat_term(edit cursor: Cursor) -> Term? {

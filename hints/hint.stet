@@ -10,6 +10,8 @@ pub type Way =
   | number       // A count, in digits or Roman.
   | ordinal      // A whole number with or without its ending, or a Roman numeral.
   | year         // From 1000 to 2999, in digits or Roman.
+  | fraction     // A fraction or a mixed number.
+  | duration     // Minutes and seconds, or hours, minutes and seconds, with colons between.
   | words(Text)  // The caller's own, said as given.
 
 // `index` is the faulty hint's place in the caller's list, counting from 0.

@@ -3,6 +3,7 @@
 import unicode
 import ./counts
 import ./hint { HintFault, Way }
+import ./quantities
 import ../classes/reading { Reading }
 import ../classes/settings { Settings }
 import ../speech { Kind, is_numeral }
@@ -20,6 +21,8 @@ pub fn read(written: Str, way: Way, start: Cursor, settings: Settings) -> Readin
     :number => (:number, counts.number(span, region))
     :ordinal => (:ordinal, counts.ordinal(span, start, region))
     :year => (:year, counts.year(span).map(year => numbers.year(year, region)))
+    :fraction => (:fraction, quantities.fraction(span, region))
+    :duration => (:measurement, quantities.duration(span, region))
     :words(words) => (:abbreviation, checked_words(words))
   }
 
