@@ -23,8 +23,8 @@ fn read_spans(source: Str, hints: [Hint], settings: Settings) -> List<Part> fail
   var parts = List<Part>()
   for index in hint.in_order(source, hints) {
     Hint { span, way } = hints[index]
-    start = text.at_offset(span.start)
-    reading = ways.read(source[span.start..span.end], way, start, settings) catch reason {
+    (start, end) = (text.at_offset(span.start), text.at_offset(span.end))
+    reading = ways.read(source[span.start..span.end], way, start, end, settings) catch reason {
       fail InvalidHint { index, reason }
     }
 

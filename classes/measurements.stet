@@ -1,6 +1,6 @@
 // An amount and its unit, such as "5 km/h" or "3/4 in."
 
-import ./amounts
+import ./amounts { Quantity }
 import ./reading { Reading, is_sound }
 import ./settings { Settings }
 import ./streets
@@ -10,10 +10,23 @@ import ../text/cursor { Cursor }
 import ../text/glossary { Glossary }
 import ../words/units { Unit }
 
+pub type Measure { quantity: Quantity, unit: Unit, rate: Text, is_hyphenated: Bool }
+
 pub fn read(start: Cursor, settings: Settings) -> Reading? {
   claim is_sound(result, start)
 
   var cursor = copy start
+  measure = try eat(edit cursor, settings)
+  if cursor.peek(-1).shape is :letters { context.eat_inner_period(edit cursor) }
+  context.leave_last_period(edit cursor, start)
+  Reading(:measurement, measure.words(context.is_modifier(start, cursor)), cursor)
+}
+
+// With `is_hinted`, the "in" of "5 in" is a unit whatever follows it.
+pub fn eat(edit cursor: Cursor, settings: Settings, is_hinted: Bool = false) -> Measure? {
+  claim cursor.is_from(old cursor)
+
+  start = copy cursor
   var quantity = try amounts.eat_quantity(edit cursor, settings.region)
   if amounts.eat_scale_words(edit cursor) is some(scale) {
     quantity.words.add(" {scale}")
@@ -21,35 +34,33 @@ pub fn read(start: Cursor, settings: Settings) -> Reading? {
   }
 
   is_hyphenated = cursor.peek().text == "-"
-  unit = try eat_unit_of(edit cursor, start, settings)
-  rate = eat_rate(edit cursor, settings.units)
-  if cursor.peek(-1).shape is :letters { context.eat_inner_period(edit cursor) }
-  context.leave_last_period(edit cursor, start)
+  unit = try eat_unit_of(edit cursor, start, settings, is_hinted)
+  Measure { quantity, unit, rate: eat_rate(edit cursor, settings.units), is_hyphenated }
+}
 
-  name = if is_hyphenated or context.is_modifier(start, cursor) {
-    unit.singular
+pub fn Measure.words(self, is_modifier: Bool) -> Text {
+  name = if @is_hyphenated or is_modifier {
+    @unit.singular
   } else {
-    quantity.count.noun(unit.singular, unit.plural)
+    @quantity.count.noun(@unit.singular, @unit.plural)
   }
 
-  Reading(:measurement, "{quantity.words} {name}{rate}", cursor)
+  "{@quantity.words} {name}{@rate}"
 }
 
 // Whether the number between two cursors has a unit.
 pub fn has_unit(start: Cursor, end: Cursor, settings: Settings) -> Bool {
   var cursor = copy end
-  eat_unit_of(edit cursor, start, settings) is not none and cursor.is_at_break()
+  eat_unit_of(edit cursor, start, settings, is_hinted: false) is not none and cursor.is_at_break()
 }
 
 // Reads the unit of the number that starts at `amount`, with the hyphen or the gap before it.
-fn eat_unit_of(edit cursor: Cursor, amount: Cursor, settings: Settings) -> Unit? {
+fn eat_unit_of(edit cursor: Cursor, amount: Cursor, settings: Settings, is_hinted: Bool) -> Unit? {
   claim cursor.is_from(old cursor)
 
   if not cursor.eat("-") { _ = cursor.eat_gap() }
-  if is_preposition(cursor, amount) or streets.letter_role(cursor, settings) is not none {
-    return none
-  }
-
+  if not is_hinted and is_preposition(cursor, amount) { return none }
+  if streets.letter_role(cursor, settings) is not none { return none }
   eat_unit(edit cursor, settings.units)
 }
 

@@ -11,6 +11,7 @@ pub type Way =
   | ordinal      // A whole number with or without its ending, or a Roman numeral.
   | year         // From 1000 to 2999, in digits or Roman.
   | fraction     // A fraction or a mixed number.
+  | measurement  // An amount and a unit.
   | duration     // Minutes and seconds, or hours, minutes and seconds, with colons between.
   | words(Text)  // The caller's own, said as given.
 

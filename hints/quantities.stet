@@ -1,7 +1,10 @@
-// Hinted fractions and durations. Each `span` is a cursor at the start of the hinted text alone.
+// Hinted fractions, measurements and durations. Each `span` is a cursor at the start of the hinted
+// text alone.
 
 import ../classes/amounts
 import ../classes/fractions
+import ../classes/measurements
+import ../classes/settings { Settings }
 import ../region { Region }
 import ../text/cursor { Cursor }
 import ../words/numbers
@@ -53,6 +56,24 @@ fn eat_whole(edit cursor: Cursor, region: Region) -> Text? {
 
   number = try amounts.eat_number(edit cursor, region)
   if number.decimals.is_empty() { number.whole } else { none }
+}
+
+// Reads "5 kg", "5kg-10kg" or 5'11".
+pub fn measurement(span: Cursor, is_modifier: Bool, settings: Settings) -> Text? {
+  height = measurements.read_feet_and_inches(span, settings.region)
+  if height is some(reading) and reading.end == span.pieces.size { return reading.words }
+
+  var cursor = copy span
+  first = try measurements.eat(edit cursor, settings, is_hinted: true)
+  words = if cursor.eat_dash() {
+    last = try measurements.eat(edit cursor, settings, is_hinted: true)
+    "{first.words(is_modifier: false)} to {last.words(is_modifier: false)}"
+  } else {
+    first.words(is_modifier)
+  }
+
+  if cursor.peek(-1).shape is :letters { _ = cursor.eat(".") }
+  if cursor.is_at_end() { words } else { none }
 }
 
 pub fn duration(span: Cursor, region: Region) -> Text? {

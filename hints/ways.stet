@@ -7,13 +7,15 @@ import ./quantities
 import ../classes/reading { Reading }
 import ../classes/settings { Settings }
 import ../speech { Kind, is_numeral }
+import ../text/context
 import ../text/cursor { Cursor }
 import ../unhinted
 import ../words/characters
 import ../words/numbers
 
-// `start` is where the span starts in the whole text. It's used only to look at the neighbors.
-pub fn read(written: Str, way: Way, start: Cursor, settings: Settings) -> Reading fails HintFault {
+// `start` and `end` are the span's place in the whole text, and are only for looking at neighbors.
+pub fn read(written: Str, way: Way, start: Cursor, end: Cursor, settings: Settings) -> Reading
+    fails HintFault {
   pieces = unhinted.pieces_of(written)
   (span, region) = (Cursor.new(pieces), settings.region)
   found: (Kind, Text?) = match way {
@@ -22,12 +24,17 @@ pub fn read(written: Str, way: Way, start: Cursor, settings: Settings) -> Readin
     :ordinal => (:ordinal, counts.ordinal(span, start, region))
     :year => (:year, counts.year(span).map(year => numbers.year(year, region)))
     :fraction => (:fraction, quantities.fraction(span, region))
+    :measurement =>
+      (:measurement, quantities.measurement(span, context.is_modifier(start, end), settings))
     :duration => (:measurement, quantities.duration(span, region))
     :words(words) => (:abbreviation, checked_words(words))
   }
 
   (kind, some(words)) = found else fail :does_not_fit
-  Reading { kind, words, end: pieces.size }
+
+  // The period of "5 lb." is in the hint's phrase, so that has to say it if the sentence needs it.
+  has_stop = way is :measurement and written.ends_with(".") and context.ends_sentence(end)
+  Reading { kind, words: if has_stop { "{words}." } else { words }, end: pieces.size }
 }
 
 fn checked_words(words: Str) -> Text fails HintFault {

@@ -1,6 +1,6 @@
 // Spans that are hinted as fractions, durations and measurements.
 
-import aloud { Reader }
+import aloud { Reader, Unit }
 import ./helpers { fits, hinted_kinds, read_marked, uk_with, us_with }
 import ./listener
 
@@ -71,5 +71,38 @@ test "a listener adds each duration up to the one that was written" {
     }
 
     expect total == hours * 3600 + seconds
+  }
+}
+
+test "a hint settles that an amount has a unit" {
+  text = "The lap took «1:45», the race «2:01:39», the walk «1:00:00» and the rest «90s»."
+  expect us_with(text, [:duration, :duration, :duration, :measurement])
+    == "The lap took one minute and forty-five seconds, the race two hours, one minute and "
+      + "thirty-nine seconds, the walk one hour and the rest ninety seconds."
+  expect us_with("Use a «5 in» nail on «1/2».", [:measurement, :fraction])
+    == "Use a five inch nail on one half."
+  expect us_with("«100 W» Main St.", [:measurement]) == "one hundred watts Main Street."
+  expect uk_with("«5m» people, «3 in» all", [:measurement; 2])
+    == "five metres people, three inches all"
+}
+
+expect not fits(each("5 zorks", "5", "kg", "$5", "5 kg bag", "5 ft 1 in", "5%."), :measurement)
+
+test "a hinted measurement sounds as it does where it needs no hint" {
+  var reader = Reader.new(each(aloud.american, aloud.british))
+  reader.add_unit(Unit { written: "kn", singular: "knot", plural: "knots" })
+  reader.add_unit(Unit { written: "doz.", singular: "dozen", plural: "dozens" })
+  forms = [
+    "1 kg", "-5 °C", "12 kn", "2 doz.", "5 lb.", "½ oz", "5-8 km/h", "5kg-10kg", "5-kg", "2 sq ft",
+    "3 million m³", "10 000 kg", "5'11\"", "5%",
+  ]
+
+  for written in forms {
+    for before in ["", "a ", "the ", "Ann's ", "2, "] {
+      for after in ["", " bag", " of it", " Then", ", then"] {
+        expect read_marked(reader, "{before}«{written}»{after}", [:measurement]).text
+          == reader.read("{before}{written}{after}").text
+      }
+    }
   }
 }
