@@ -1,7 +1,7 @@
 // Dates. What has the shape of a date but isn't on the calendar is claimed here too, and spelled,
 // so that no other class can make it sound like one.
 
-part day_runs, leap_days, loose_dates, named_dates
+part day_runs, hinted_dates, leap_days, loose_dates, named_dates
 part short_date_ranges, short_date_runs, slashed_days, weekdays_and_months
 
 import ./abbreviations
@@ -22,8 +22,9 @@ import ../words/calendar { Day, Month, Year, is_on_calendar }
 import ../words/characters
 import ../words/numbers
 
-// A date as it's written, which may be impossible. `order` is the order to say it in.
-data Fields { year: Year, month: Int, days: Days, order: DateOrder }
+// A date as it's written, which may be impossible. `order` is the order to say it in, and
+// `is_named` is whether it starts with a month's name or with that month's day.
+data Fields { year: Year, month: Int, days: Days, order: DateOrder, is_named: Bool = false }
 
 // `last` is the 5 in "March 3-5", and `further` has the rest of a run. `has_suffix` is whether the
 // first is written like "3rd".
@@ -63,6 +64,22 @@ fn Fields.on_calendar(self) -> (Day, List<(Text, Day)>)? {
   (first, others)
 }
 
+// Returns none for an impossible date. `filler` goes between the month and its days.
+fn Fields.words(self, has_article: Bool, region: Region, filler: Str = "") -> Text? {
+  (first, others) = try @on_calendar()
+  var days = first.ordinal()
+  for (link, day) in others {
+    days.add("{link}{if @order is :day_first { "the " } else { "" }}{day.ordinal()}")
+  }
+
+  day_and_month = match @order {
+    :month_first => "{first.month_name()} {filler}{days}"
+    :day_first => "{if has_article { "" } else { "the " }}{days} {filler}of {first.month_name()}"
+  }
+
+  day_and_month + first.year_ending(region)
+}
+
 // Reads a date, or real dates with dashes between them, which are one phrase with "to" for each.
 pub fn read(start: Cursor, settings: Settings, run: Run) -> Reading? {
   claim is_sound(result, start)
@@ -93,13 +110,8 @@ fn read_one(start: Cursor, settings: Settings, is_in_run: Bool) -> Reading? {
 
   region = settings.region
   var cursor = copy start
-
-  // A named month comes first, since "on 5/6 June" starts as a short date does.
-  named = cursor.attempt((edit next) => eat_named(edit next, settings))
-  is_run_item = is_in_run and named is none
-  fields = try (named
-    else cursor.attempt((edit next) => eat_year_first(edit next, settings))
-    else eat_numeric(edit cursor, settings, is_in_run))
+  fields = try eat_date(edit cursor, region.date_order, settings, is_in_run)
+  is_run_item = is_in_run and not fields.is_named
 
   if impossible_sequel(fields, cursor, settings) is some(end) { return spell(start, start.at(end)) }
 
@@ -111,21 +123,28 @@ fn read_one(start: Cursor, settings: Settings, is_in_run: Bool) -> Reading? {
     return spell_date(start, cursor, is_run_item)
   }
 
-  (first, others) = fields.on_calendar() else return spell_date(start, cursor, is_run_item)
-  var days = first.ordinal()
-  for (link, day) in others {
-    days.add("{link}{if fields.order is :day_first { "the " } else { "" }}{day.ordinal()}")
-  }
+  words =
+    fields.words(has_article(start), region) else return spell_date(start, cursor, is_run_item)
 
   // "March the 3rd" and "3rd day of March" keep their words, and need only their ordinals read.
   if start.text_until(cursor).words().any(word => is_one_of(word, "the day")) { return none }
+  Reading(:date, words, cursor)
+}
 
-  day_and_month = match fields.order {
-    :month_first => "{first.month_name()} {days}"
-    :day_first => "{if has_article(start) { "" } else { "the " }}{days} of {first.month_name()}"
-  }
+// `order` is the order of a numeric date's fields.
+fn eat_date(
+  edit cursor: Cursor,
+  order: DateOrder,
+  settings: Settings,
+  is_in_run: Bool,
+  is_hinted: Bool = false,
+) -> Fields? {
+  claim cursor.is_from(old cursor)
 
-  Reading(:date, day_and_month + first.year_ending(region), cursor)
+  // A named month comes first, since "on 5/6 June" starts as a short date does.
+  cursor.attempt((edit next) => eat_named(edit next, settings, is_hinted))
+    else cursor.attempt((edit next) => eat_year_first(edit next, settings))
+    else eat_numeric(edit cursor, order, settings, is_in_run)
 }
 
 // The words after a date can make it impossible, as in "February 29 in 2023", or add an impossible
@@ -216,16 +235,21 @@ fn eat_year_first(edit cursor: Cursor, settings: Settings) -> Fields? {
 }
 
 // Reads "3/4/2024", "3/4/24" and, where the context calls for a date, "3/4" and "3/4-8".
-fn eat_numeric(edit cursor: Cursor, settings: Settings, is_in_run: Bool) -> Fields? {
+fn eat_numeric(
+  edit cursor: Cursor,
+  order: DateOrder,
+  settings: Settings,
+  is_in_run: Bool,
+) -> Fields? {
   claim cursor.is_from(old cursor)
 
   if cursor.peek().shape is not :digits { return none }
-  cursor.attempt((edit next) => eat_short_range(edit next, settings, is_in_run))
-    else eat_numeric_day(edit cursor, settings.region, is_in_run)
+  cursor.attempt((edit next) => eat_short_range(edit next, order, settings, is_in_run))
+    else eat_numeric_day(edit cursor, order, is_in_run)
 }
 
 // Reads a numeric date that has a single day.
-fn eat_numeric_day(edit cursor: Cursor, region: Region, is_in_run: Bool) -> Fields? {
+fn eat_numeric_day(edit cursor: Cursor, order: DateOrder, is_in_run: Bool) -> Fields? {
   start = copy cursor
   first = try eat_field(edit cursor)
   separator = cursor.peek().text
@@ -238,7 +262,7 @@ fn eat_numeric_day(edit cursor: Cursor, region: Region, is_in_run: Bool) -> Fiel
     }
   }
 
-  numeric_fields(year, first, second, region.date_order)
+  numeric_fields(year, first, second, order)
 }
 
 fn numeric_fields(year: Year, first: Field, second: Field, order: DateOrder) -> Fields {

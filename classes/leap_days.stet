@@ -51,7 +51,7 @@ fn eat_next_date(edit cursor: Cursor, settings: Settings) -> (runs.Link, Fields)
   link = try runs.eat_link(edit cursor)
   if cursor.eat_any_case("the") { _ = cursor.eat_gap() }
   date = cursor.attempt((edit next) => eat_named(edit next, settings))
-    else eat_numeric(edit cursor, settings, is_in_run: true)
+    else eat_numeric(edit cursor, settings.region.date_order, settings, is_in_run: true)
   (link, try date)
 }
 

@@ -2,15 +2,16 @@
 
 part of dates
 
-fn eat_named(edit cursor: Cursor, settings: Settings) -> Fields? {
+// With `is_hinted`, even "may 5" and "June 45" are taken for dates.
+fn eat_named(edit cursor: Cursor, settings: Settings, is_hinted: Bool = false) -> Fields? {
   claim cursor.is_from(old cursor)
 
-  cursor.attempt((edit next) => eat_month_first(edit next, settings))
-    else eat_day_first(edit cursor, settings)
+  cursor.attempt((edit next) => eat_month_first(edit next, settings, is_hinted))
+    else eat_day_first(edit cursor, settings, is_hinted)
 }
 
 // Reads "March 3", "Mar. 3rd, 2024", "March the 3rd", "March 3-5" and "March 3 and 5".
-fn eat_month_first(edit cursor: Cursor, settings: Settings) -> Fields? {
+fn eat_month_first(edit cursor: Cursor, settings: Settings, is_hinted: Bool = false) -> Fields? {
   claim cursor.is_from(old cursor)
 
   start = copy cursor
@@ -21,7 +22,7 @@ fn eat_month_first(edit cursor: Cursor, settings: Settings) -> Fields? {
   if separator == " " { eat_run_after_month(edit cursor, edit days, settings) }
   year = eat_year_after(edit cursor, separator, settings)
 
-  if year is :unstated and not days.has_suffix {
+  if year is :unstated and not days.has_suffix and not is_hinted {
     // "In May 20 people came" counts people.
     is_count = days.further.is_empty()
       and is_one_of(context.previous(start).text, "in")
@@ -30,11 +31,11 @@ fn eat_month_first(edit cursor: Cursor, settings: Settings) -> Fields? {
     if is_count or not is_likely_date(start.peek().text, days, cursor) { return none }
   }
 
-  Fields { year, month, days, order: :month_first }
+  Fields { year, month, days, order: :month_first, is_named: true }
 }
 
 // Reads "3 March", "3rd of March 2024", "3-Mar-24", "3-5 March" and "3 and 5 March".
-fn eat_day_first(edit cursor: Cursor, settings: Settings) -> Fields? {
+fn eat_day_first(edit cursor: Cursor, settings: Settings, is_hinted: Bool) -> Fields? {
   claim cursor.is_from(old cursor)
 
   days = try eat_run_before_month(edit cursor)
@@ -56,11 +57,11 @@ fn eat_day_first(edit cursor: Cursor, settings: Settings) -> Fields? {
   month_word = cursor.peek().text
   month = try eat_month(edit cursor)
   year = eat_year_after(edit cursor, separator, settings)
-  if year is :unstated and not (has_of and has_suffix) {
+  if year is :unstated and not (has_of and has_suffix) and not is_hinted {
     if not is_likely_date(month_word, days, cursor) { return none }
   }
 
-  Fields { year, month, days, order: :day_first }
+  Fields { year, month, days, order: :day_first, is_named: true }
 }
 
 // Judges a month and a number that have nothing else to mark them as a date, as in "3 may go".

@@ -3,8 +3,13 @@
 
 part of dates
 
-fn eat_short_range(edit cursor: Cursor, settings: Settings, is_in_run: Bool) -> Fields? {
-  (start, order) = (copy cursor, settings.region.date_order)
+fn eat_short_range(
+  edit cursor: Cursor,
+  order: DateOrder,
+  settings: Settings,
+  is_in_run: Bool,
+) -> Fields? {
+  start = copy cursor
   first = try eat_field(edit cursor)
   var last: Int? = none
   if order is :day_first { last = try eat_last_day(edit cursor, first) }
@@ -12,7 +17,7 @@ fn eat_short_range(edit cursor: Cursor, settings: Settings, is_in_run: Bool) -> 
   second = try eat_field(edit cursor)
   if order is :month_first {
     last = try eat_last_day(edit cursor, second)
-    if starts_date(cursor.moved(-1), settings) { return none }
+    if starts_date(cursor.moved(-1), order, settings) { return none }
   }
 
   year = cursor.attempt((edit next) => eat_year_of_range(edit next)) else :unstated
@@ -56,9 +61,8 @@ pub fn is_at_last_day_and_year(start: Cursor) -> Bool {
 
 // Whether a number starts a date, as the 5 does in "3/4-5/6" and "3/4-5 June". In "3/4-5 and 6
 // June", it's closer to the first month than to the second.
-fn starts_date(start: Cursor, settings: Settings) -> Bool {
+fn starts_date(start: Cursor, order: DateOrder, settings: Settings) -> Bool {
   var cursor = copy start
-  cursor.attempt((edit next) => eat_numeric_day(edit next, settings.region, is_in_run: true))
-      is not none
+  cursor.attempt((edit next) => eat_numeric_day(edit next, order, is_in_run: true)) is not none
     or (eat_named(edit cursor, settings) is some(date) and date.days.further.is_empty())
 }

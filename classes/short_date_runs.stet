@@ -15,7 +15,8 @@ pub fn Run.covers(self, cursor: Cursor) -> Bool { cursor.index < @end }
 pub fn Run.look_ahead(edit self, start: Cursor, settings: Settings) {
   if @covers(start) { return }
   var cursor = copy start
-  first = eat_numeric(edit cursor, settings, is_in_run: false) else return
+  order = settings.region.date_order
+  first = eat_numeric(edit cursor, order, settings, is_in_run: false) else return
   if first.year is not :unstated { return }
   if abbreviations.read(start, settings.abbreviations) is not none { return }
 
@@ -26,7 +27,7 @@ pub fn Run.look_ahead(edit self, start: Cursor, settings: Settings) {
     (edit next, link) => {
       searched = max(searched, next.index)
       (may_be_list or link is not :comma)
-        and eat_numeric(edit next, settings, is_in_run: true) is not none
+        and eat_numeric(edit next, order, settings, is_in_run: true) is not none
     },
     item => not is_fraction(item, settings),
   )

@@ -1,19 +1,21 @@
 // What a caller says about a span, and the rules for where a span may lie.
 
 import unicode
+import ../region { DateOrder }
 import ../speech { Span }
 
 pub data Hint { span: Span, way: Way }
 
 pub type Way =
-  | characters   // One by one, with a comma for white space.
-  | number       // A count, in digits or Roman.
-  | ordinal      // A whole number with or without its ending, or a Roman numeral.
-  | year         // From 1000 to 2999, in digits or Roman.
-  | fraction     // A fraction or a mixed number.
-  | measurement  // An amount and a unit.
-  | duration     // Minutes and seconds, or hours, minutes and seconds, with colons between.
-  | words(Text)  // The caller's own, said as given.
+  | characters        // One by one, with a comma for white space.
+  | number            // A count, in digits or Roman.
+  | ordinal           // A whole number with or without its ending, or a Roman numeral.
+  | year              // From 1000 to 2999, in digits or Roman.
+  | date(DateOrder?)  // A date or a range of days. With no order, the region's is used.
+  | fraction          // A fraction or a mixed number.
+  | measurement       // An amount and a unit.
+  | duration          // Minutes and seconds, or hours, minutes and seconds, with colons between.
+  | words(Text)       // The caller's own, said as given.
 
 // `index` is the faulty hint's place in the caller's list, counting from 0.
 pub data InvalidHint { index: Size, reason: HintFault }

@@ -4,6 +4,7 @@ import unicode
 import ./counts
 import ./hint { HintFault, Way }
 import ./quantities
+import ../classes/dates
 import ../classes/reading { Reading }
 import ../classes/settings { Settings }
 import ../speech { Kind, is_numeral }
@@ -23,6 +24,10 @@ pub fn read(written: Str, way: Way, start: Cursor, end: Cursor, settings: Settin
     :number => (:number, counts.number(span, region))
     :ordinal => (:ordinal, counts.ordinal(span, start, region))
     :year => (:year, counts.year(span).map(year => numbers.year(year, region)))
+    :date(order) => {
+      date = dates.read_hinted(span, order else region.date_order, start, settings)
+      (date?.kind else :date, date?.words)
+    }
     :fraction => (:fraction, quantities.fraction(span, region))
     :measurement =>
       (:measurement, quantities.measurement(span, context.is_modifier(start, end), settings))
@@ -32,8 +37,9 @@ pub fn read(written: Str, way: Way, start: Cursor, end: Cursor, settings: Settin
 
   (kind, some(words)) = found else fail :does_not_fit
 
-  // The period of "5 lb." is in the hint's phrase, so that has to say it if the sentence needs it.
-  has_stop = way is :measurement and written.ends_with(".") and context.ends_sentence(end)
+  // The period of "5 lb." or "5 Jan." is in the hint's phrase, so that has to say it if the
+  // sentence needs it.
+  has_stop = kind is :date | :measurement and written.ends_with(".") and context.ends_sentence(end)
   Reading { kind, words: if has_stop { "{words}." } else { words }, end: pieces.size }
 }
 

@@ -1,0 +1,80 @@
+// Spans that a caller says are dates. Each `span` is a cursor at the start of such a text alone.
+
+part of dates
+
+// One date of a span. `lead` is the link and any "the" before it, and `filler` is the word that
+// "March the 3rd" or "3rd day of March" has inside it.
+data HintedDate { lead: Text, has_article: Bool, fields: Fields, filler: Text }
+
+// `order` is the order of a numeric date's fields, and `start` is the span's place in its text.
+pub fn read_hinted(span: Cursor, order: DateOrder, start: Cursor, settings: Settings) -> Reading? {
+  (region, end) = (settings.region, span.at(span.pieces.size))
+  if hinted_month_and_year(span) is some((number, year)) {
+    month = Month.all.get(number - 1) else return spell(span, end)
+    return Reading(:date, "{month.title} {numbers.year(year, region)}", end)
+  }
+
+  var words = ""
+  for i, date in try hinted_dates(span, order, settings) {
+    has_the = date.has_article or (i == 0 and has_article(start))
+    words.add(date.lead)
+    words.add(date.fields.words(has_the, region, date.filler) else return spell(span, end))
+  }
+
+  Reading(:date, words, end)
+}
+
+// Reads "March 2024" or "3/2024".
+fn hinted_month_and_year(span: Cursor) -> (Int, numbers.Year)? {
+  var cursor = copy span
+  month = cursor.eat_int(1, 2) else try eat_month(edit cursor)
+  is_joined = if span.peek().shape is :digits { cursor.eat("/") } else { cursor.eat_gap() }
+  year = try years.eat_year(edit cursor)
+  if is_joined and cursor.is_at_end() { (month, year) } else { none }
+}
+
+// Reads one date, or those at the ends of a range.
+fn hinted_dates(span: Cursor, order: DateOrder, settings: Settings) -> List<HintedDate>? {
+  var cursor = copy span, found = List<HintedDate>(), link = ""
+  loop {
+    decreases cursor.pieces.size - cursor.index
+
+    found.push(try eat_hinted_date(edit cursor, link, order, settings))
+    if cursor.is_at_end() { return found }
+
+    link_start = copy cursor
+    link = match try runs.eat_link(edit cursor) {
+      :dash => " to "
+      :range => link_start.text_until(cursor)
+      else => return none
+    }
+  }
+}
+
+fn eat_hinted_date(
+  edit cursor: Cursor,
+  link: Str,
+  order: DateOrder,
+  settings: Settings,
+) -> HintedDate? {
+  claim cursor.is_from(old cursor)
+
+  lead_start = copy cursor
+  has_article = cursor.eat_any_case("the")
+  if has_article and not cursor.eat_gap() { return none }
+
+  start = copy cursor
+  var fields = try eat_date(edit cursor, order, settings, is_in_run: true, is_hinted: true)
+
+  // A numeric date is said in the region's order, whichever it was written in.
+  if not fields.is_named { fields.order = settings.region.date_order }
+
+  // The period of "5 Jan." was left for a sentence to end with.
+  last = cursor.peek(-1).text
+  if month_named(last) is some(month) and last.size < month.title.size { _ = cursor.eat(".") }
+
+  inner = if fields.order is :month_first { "the" } else { "day" }
+  has_inner = start.text_until(cursor).words().any(word => is_one_of(word, inner))
+  filler = if has_inner { "{inner} " } else { "" }
+  HintedDate { lead: link + lead_start.text_until(start), has_article, fields, filler }
+}
