@@ -115,7 +115,7 @@ fn read_one(start: Cursor, settings: Settings, is_in_run: Bool) -> Reading? {
 
   if impossible_sequel(fields, cursor, settings) is some(end) { return spell(start, start.at(end)) }
 
-  if fields.order is :month_first and last_day_misfits_next_month(fields, cursor, settings) {
+  if with_next_month(fields, cursor, settings) is some(other) and other.is_impossible(settings) {
     return spell_date(start, cursor, is_run_item)
   }
 
@@ -166,14 +166,7 @@ fn impossible_sequel(fields: Fields, date_end: Cursor, settings: Settings) -> Si
     days.extend(further)
   }
 
-  // A bare number is taken for a day only if it follows one.
-  needs_suffix = fields.order is :day_first or fields.year is not :unstated
-  while cursor.attempt((edit next) => eat_stray_day(edit next, needs_suffix)) is some(day) {
-    invariant cursor.is_from(date_end)
-
-    days.push(day)
-  }
-
+  days.extend(eat_stray_days(edit cursor, fields))
   year = if fields.year is :unstated {
     cursor.attempt((edit next) => eat_later_year(edit next, fields.month, settings)) else :unstated
   } else {
@@ -181,6 +174,21 @@ fn impossible_sequel(fields: Fields, date_end: Cursor, settings: Settings) -> Si
   }
 
   if days.any(day => Day.of(year, fields.month, day) is none) { cursor.index } else { none }
+}
+
+fn eat_stray_days(edit cursor: Cursor, fields: Fields) -> List<Int> {
+  claim cursor.is_from(old cursor)
+
+  // A bare number is taken for a day only if it follows one.
+  needs_suffix = fields.order is :day_first or fields.year is not :unstated
+  var days = List<Int>()
+  while cursor.attempt((edit next) => eat_stray_day(edit next, needs_suffix)) is some(day) {
+    invariant cursor.is_from(old cursor)
+
+    days.push(day)
+  }
+
+  days
 }
 
 fn has_article(start: Cursor) -> Bool {

@@ -10,10 +10,12 @@ fn misfits_nearby_year(fields: Fields, start: Cursor?, end: Cursor, settings: Se
     return false
   }
 
-  var found = year_after_leap_day(end, settings)
-  if found is none and start is some(cursor) { found = year_before_date(cursor) }
-  year = found else return false
+  year = nearby_year(start, end, settings) else return false
   Fields { ..fields, year }.on_calendar() is none
+}
+
+fn nearby_year(start: Cursor?, end: Cursor, settings: Settings) -> Year? {
+  year_after_leap_day(end, settings) else year_before_date(try start)
 }
 
 // Looks past the later dates of a run, and past a time.

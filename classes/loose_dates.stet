@@ -3,50 +3,64 @@
 
 part of dates
 
+// What a listener makes of some days and the month beside them. `end` is past both, and any year.
+data LooseDate { fields: Fields, end: Cursor }
+
 // A real date that starts with the ordinal is longer than this reading, so it wins.
 pub fn read_loose_days(start: Cursor, settings: Settings) -> Reading? {
   claim is_sound(result, start)
 
-  if start.peek().shape is not :digits { return none }
   var end = copy start
-  days = try eat_run_before_month(edit end)
-  if not runs.is_after_ordinal(end) { return none }
+  date = try eat_loose_days(edit end, settings)
+  if date.is_impossible(settings) { spell(start, end) } else { none }
+}
+
+// Moves past the days alone.
+fn eat_loose_days(edit cursor: Cursor, settings: Settings) -> LooseDate? {
+  claim cursor.is_from(old cursor)
+
+  if cursor.peek().shape is not :digits { return none }
+  start = copy cursor
+  days = try eat_run_before_month(edit cursor)
+  if not runs.is_after_ordinal(cursor) { return none }
 
   // In "March the 30th, February was cold", the 30th is March's.
   has_the = is_one_of(context.previous(start).text, "the")
-  is_impossible = match month_before(start, has_the) {
-    some(month) if not has_own_month(end, settings) =>
-      misfits_month_before(month, days, has_the, end, settings)
-    else => misfits_month_after(days, has_the, end, settings)
+  match month_before(start, has_the) {
+    some(month) if not has_own_month(cursor, settings) =>
+      with_month_before(month, days, has_the, cursor, settings)
+    else => with_month_after(days, has_the, cursor, settings)
   }
-
-  if is_impossible { spell(start, end) } else { none }
 }
 
-// Judges the days in "June, 31st", "June (31st)" and "February: the 29th, 2023".
-fn misfits_month_before(
+// Places the days in "June, 31st", "June (31st)" and "February: the 29th, 2023".
+fn with_month_before(
   month: Int,
   days: Days,
   has_the: Bool,
   end: Cursor,
   settings: Settings,
-) -> Bool {
+) -> LooseDate? {
+  from end
+
   // "In June, 31st Street closed" has no day, and nor has "In June, the 31st anniversary came".
   after = context.next(end)
   is_before_noun = after.shape is :letters and not context.is_small_word(after.text)
   if is_before_noun and (has_the or days.first > 31 or context.is_name(after)) {
-    if not is_at_weekday_or_date(end.moved(1), settings) { return false }
+    if not is_at_weekday_or_date(end.moved(1), settings) { return none }
   }
 
   var cursor = copy end
   _ = cursor.eat(")")
   year = eat_year_after(edit cursor, " ", settings)
-  is_impossible(Fields { year, month, days, order: :month_first }, cursor, settings)
+  LooseDate { fields: Fields { year, month, days, order: :month_first }, end: cursor }
 }
 
-// Judges the days in "31st, June", "29th - February 2023", "the 31st in June", "31st of next June"
+// Places the days in "31st, June", "29th - February 2023", "the 31st in June", "31st of next June"
 // and "31st June 5th Avenue".
-fn misfits_month_after(days: Days, has_the: Bool, end: Cursor, settings: Settings) -> Bool {
+fn with_month_after(days: Days, has_the: Bool, end: Cursor, settings: Settings) -> LooseDate? {
+  from end
+
   var cursor = copy end
   skip_space(edit cursor)
   has_mark = cursor.eat_any(loose_marks)
@@ -65,11 +79,11 @@ fn misfits_month_after(days: Days, has_the: Bool, end: Cursor, settings: Setting
 
   // In "She came 31st, June 5", the month has a day of its own.
   var rest = copy cursor
-  if has_mark and eat_month_first(edit rest, settings) is not none { return false }
-  if not cursor.peek().is_capitalized() { return false }
-  month = eat_month(edit cursor) else return false
+  if has_mark and eat_month_first(edit rest, settings) is not none { return none }
+  if not cursor.peek().is_capitalized() { return none }
+  month = try eat_month(edit cursor)
   year = eat_year_after(edit cursor, " ", settings)
-  is_impossible(Fields { year, month, days, order: :day_first }, cursor, settings)
+  LooseDate { fields: Fields { year, month, days, order: :day_first }, end: cursor }
 }
 
 fn skip_space(edit cursor: Cursor) {
@@ -84,11 +98,12 @@ fn eat_word_of(edit cursor: Cursor, words: Str) -> Bool {
   is_found
 }
 
-// Judges the 31st in "May 5-31st June", which is read with May but heard with June.
-fn last_day_misfits_next_month(fields: Fields, end: Cursor, settings: Settings) -> Bool {
-  if fields.year is not :unstated or not has_own_month(end, settings) { return false }
+// Places the 31st in "May 5-31st June", which is read with May but heard with June.
+fn with_next_month(fields: Fields, end: Cursor, settings: Settings) -> LooseDate? {
+  if fields.order is not :month_first { return none }
+  if fields.year is not :unstated or not has_own_month(end, settings) { return none }
   last = fields.days.after_first().last()?.day else fields.days.first
-  misfits_month_after(Days { first: last }, has_the: false, end, settings)
+  with_month_after(Days { first: last }, has_the: false, end, settings)
 }
 
 // Whether the day before the cursor is followed by a month that doesn't start another date.
@@ -114,8 +129,8 @@ fn month_before(start: Cursor, has_the: Bool) -> Int? {
   if word.is_capitalized() and not is_sentence_end { Int(month) + 1 } else { none }
 }
 
-fn is_impossible(fields: Fields, end: Cursor, settings: Settings) -> Bool {
-  fields.on_calendar() is none
-    or impossible_sequel(fields, end, settings) is not none
-    or misfits_nearby_year(fields, none, end, settings)
+fn LooseDate.is_impossible(self, settings: Settings) -> Bool {
+  @fields.on_calendar() is none
+    or impossible_sequel(@fields, @end, settings) is not none
+    or misfits_nearby_year(@fields, none, @end, settings)
 }
