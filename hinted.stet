@@ -1,6 +1,7 @@
 // Reads a text with a caller's hints.
 
 import ./classes/settings { Settings }
+import ./hints/calendar
 import ./hints/commas
 import ./hints/draft { Part }
 import ./hints/hint { Hint, InvalidHint }
@@ -12,6 +13,7 @@ import ./unhinted
 pub fn read(source: Str, hints: [Hint], settings: Settings) -> Speech fails InvalidHint {
   hinted = read_spans(source, hints, settings)
   var parts = draft.merge(source, unhinted.read(source, settings), hinted, settings)
+  calendar.spell_missing_days(source, edit parts, settings)
   commas.add(edit parts)
   draft.speak(source, parts)
 }

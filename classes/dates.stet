@@ -1,7 +1,7 @@
 // Dates. What has the shape of a date but isn't on the calendar is claimed here too, and spelled,
 // so that no other class can make it sound like one.
 
-part day_runs, hinted_dates, leap_days, loose_dates, named_dates
+part day_runs, hinted_dates, leap_days, loose_dates, missing_days, named_dates
 part short_date_ranges, short_date_runs, slashed_days, weekdays_and_months
 
 import ./abbreviations
@@ -205,7 +205,7 @@ fn spell_date(start: Cursor, end: Cursor, is_in_run: Bool) -> Reading {
 }
 
 // Reads each token up to `end` with no class, which spells those that have digits.
-fn spell(start: Cursor, end: Cursor) -> Reading {
+pub fn spell(start: Cursor, end: Cursor) -> Reading {
   proved require end.is_from(start)
   claim is_sound(result, start)
 

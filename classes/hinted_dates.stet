@@ -24,6 +24,30 @@ pub fn read_hinted(span: Cursor, order: DateOrder, start: Cursor, settings: Sett
   Reading(:date, words, end)
 }
 
+// Writes the span in the order that it's said in, as in "March 4th, 2024" for "3/4/24". Returns
+// none if it has no such form.
+pub fn with_named_month(span: Cursor, order: DateOrder, settings: Settings) -> Text? {
+  if hinted_month_and_year(span) is some((month, year)) {
+    return "{(try Month.all.get(month - 1)).title} {year}"
+  }
+
+  var text = ""
+  for date in try hinted_dates(span, order, settings) {
+    Fields { year, month, days, .. } = date.fields
+    name = (try Month.all.get(month - 1)).title
+    run = "{days.first}th" + days.after_first().map(other => "{other.link}{other.day}th").join("")
+    text.add(date.lead)
+    text.add(if date.fields.order is :month_first { "{name} {run}" } else { "{run} of {name}" })
+    match year {
+      :full(n) => text.add(", {n}")
+      :short(n) => text.add(", {2000 + n}")
+      :unstated => {}
+    }
+  }
+
+  text
+}
+
 // Reads "March 2024" or "3/2024".
 fn hinted_month_and_year(span: Cursor) -> (Int, numbers.Year)? {
   var cursor = copy span

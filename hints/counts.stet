@@ -42,7 +42,7 @@ pub fn ordinal(span: Cursor, start: Cursor, region: Region) -> Text? {
   if needs_article { "the {words}" } else { words }
 }
 
-fn ordinal_digits(span: Cursor, region: Region) -> Text? {
+pub fn ordinal_digits(span: Cursor, region: Region) -> Text? {
   if roman_digits(span) is some(digits) { return digits }
 
   var cursor = copy span

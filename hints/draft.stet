@@ -7,7 +7,7 @@ import ../unhinted
 
 pub type Origin =
   | kept    // It's as it is without hints.
-  | reread  // It's from what a hint left of a phrase.
+  | reread  // It has no hint, but hints have changed it or the phrase that it was in.
   | hinted(Way)
 
 pub data Part { span: Span, kind: Kind, words: Text, origin: Origin }

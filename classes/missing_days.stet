@@ -1,0 +1,54 @@
+// Which days of an impossible date are at fault. Without hints all of its days are spelled, but
+// hints can give each day a phrase of its own.
+
+part of dates
+
+// Returns the index of each piece that's a day which its month hasn't, in any date at `start`.
+pub fn missing_days(start: Cursor, settings: Settings) -> List<Size> {
+  var missing = List<Size>(), end = copy start
+  if eat_date(edit end, settings.region.date_order, settings, is_in_run: true) is some(fields) {
+    var last = last_day_of_month(fields, start, end, settings)
+    if with_next_month(fields, end, settings) is some(other) {
+      last = min(last, last_day_of_month(other.fields, none, other.end, settings))
+    }
+
+    _ = eat_stray_days(edit end, fields)
+    missing.extend(days_outside(last, start, end))
+  }
+
+  end = start
+  if eat_loose_days(edit end, settings) is some(date) {
+    missing.extend(
+      days_outside(last_day_of_month(date.fields, none, date.end, settings), start, end)
+    )
+  }
+
+  missing
+}
+
+// Goes by every year that a listener may put the date in. There's no day at all in month 13.
+fn last_day_of_month(fields: Fields, start: Cursor?, end: Cursor, settings: Settings) -> Int {
+  var heard: List<Year> = [fields.year]
+  if fields.year is :unstated {
+    var cursor = copy end
+    _ = eat_stray_days(edit cursor, fields)
+    heard.push(eat_later_year(edit cursor, fields.month, settings) else :unstated)
+    heard.push(nearby_year(start, end, settings) else :unstated)
+  }
+
+  for day in reverse 1..=31 {
+    if heard.all(year => Day.of(year, fields.month, day) is not none) { return day }
+  }
+
+  0
+}
+
+fn days_outside(last: Int, start: Cursor, end: Cursor) -> List<Size> {
+  var indexes = List<Size>()
+  for index in start.index..end.index {
+    var cursor = start.at(index)
+    if cursor.eat_int(1, 2) is some(day) and not (1 <= day <= last) { indexes.push(index) }
+  }
+
+  indexes
+}
