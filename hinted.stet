@@ -4,6 +4,7 @@ import ./classes/settings { Settings }
 import ./hints/calendar
 import ./hints/commas
 import ./hints/draft { Part }
+import ./hints/freed_leap_days
 import ./hints/hint { Hint, InvalidHint }
 import ./hints/ways
 import ./speech { Speech }
@@ -13,6 +14,7 @@ import ./unhinted
 pub fn read(source: Str, hints: [Hint], settings: Settings) -> Speech fails InvalidHint {
   hinted = read_spans(source, hints, settings)
   var parts = draft.merge(source, unhinted.read(source, settings), hinted, settings)
+  freed_leap_days.reread(source, edit parts, settings)
   calendar.spell_missing_days(source, edit parts, settings)
   commas.add(edit parts)
   draft.speak(source, parts)

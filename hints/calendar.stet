@@ -27,7 +27,8 @@ fn parts_with_missing_days(rewrite: Rewrite, parts: [Part], settings: Settings) 
     if phrase.kind is not :spelled { continue }
 
     first = part_at(rewrite, phrase.source.start)
-    has_date_hint = parts[first..=part_at(rewrite, phrase.source.end - 1)].any(counts_in_date)
+    has_date_hint =
+      parts[first..=part_at(rewrite, phrase.source.end - 1)].any(part => part.counts_in_date())
     for day in dates.missing_days(Cursor.new(pieces).at_offset(phrase.source.start), settings) {
       if pieces[day].start >= phrase.source.end { continue }
       index = part_at(rewrite, pieces[day].start)
@@ -42,8 +43,6 @@ fn part_at(rewrite: Rewrite, offset: Size) -> Size {
   rewrite.starts[1..].partition_point(start => start <= offset)
 }
 
-fn counts_in_date(part: Part) -> Bool { part.origin is :hinted(:date(_) | :ordinal | :year) }
-
 // The "thirty" of "February 28 to 30" is heard as a day only if the 28 is.
 fn may_be_day(part: Part, has_date_hint: Bool) -> Bool {
   match part.kind {
@@ -54,7 +53,7 @@ fn may_be_day(part: Part, has_date_hint: Bool) -> Bool {
 }
 
 fn spell(edit part: Part, source: Str) {
-  written = source[part.span.start..part.span.end]
+  written = part.written(source)
   pieces = unhinted.pieces_of(written)
   start = Cursor.new(pieces)
 

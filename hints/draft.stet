@@ -12,6 +12,14 @@ pub type Origin =
 
 pub data Part { span: Span, kind: Kind, words: Text, origin: Origin }
 
+pub fn Part.written(self, source: Str) -> Str {
+  from source
+
+  source[@span.start..@span.end]
+}
+
+pub fn Part.counts_in_date(self) -> Bool { @origin is :hinted(:date(_) | :ordinal | :year) }
+
 // Puts the `hinted` parts, which are in order, among the phrases that the text has without hints.
 pub fn merge(source: Str, plain: Speech, hinted: [Part], settings: Settings) -> List<Part> {
   var parts = List<Part>(), at = 0

@@ -49,7 +49,7 @@ fn needs_space(source: Str, left: Part, right: Part, view: View) -> Bool {
 
 fn stand_in(source: Str, parts: [Part], index: Size, view: View, settings: Settings) -> Text {
   part = parts[index]
-  written = source[part.span.start..part.span.end]
+  written = part.written(source)
   region = settings.region
   :hinted(way) = part.origin else {
     is_judged = part.kind is :date and view is :as_heard and may_meet_new_day(parts, index)

@@ -39,6 +39,23 @@ test "a span that's hinted in another way is never a day or a year" {
     == "February twenty-ninth one nine nine nine"
 }
 
+test "nor does it keep a February 29 spelled that no hint overlaps" {
+  expect us_with("Feb 29: «1500» came", [:number])
+    == "February twenty-ninth: one thousand five hundred came"
+  expect us_with("«1999»: on 2/29", [:characters]) == "one nine nine nine: on February twenty-ninth"
+  expect us_with("February the 29th - «1999»", [:words("Prince")])
+    == "February the twenty-ninth - Prince"
+  expect us_with("Feb, 29th, «10» were hurt", [:number]) == "Feb, twenty-ninth, ten were hurt"
+}
+
+test "that day stays spelled if anything else rules it out" {
+  expect us_with("Feb 29: «2023»", [:year]) == "Feb two nine: twenty twenty-three"
+  expect us_with("In 2023, Feb 29: «1500» came", [:number]).contains("Feb two nine")
+  expect us_with("In «MMXXIII», Feb 29: «1500» came", [:year, :number]).contains("Feb two nine")
+  expect us_with("Feb 29-30: «1500» came", [:number]).starts_with("Feb two nine dash three zero")
+  expect us_with("Feb 29 «10:30» 2023", [:duration]).starts_with("Feb two nine")
+}
+
 test "a hint on another part of an impossible date doesn't let its day be heard" {
   expect us_with("«FEB» 30th", [:characters]) == "F E B three zero T H"
   expect us_with("«Juni» 31st", [:words("June")]) == "June three one S T"
