@@ -14,6 +14,13 @@ pub fn missing_days(start: Cursor, settings: Settings) -> List<Size> {
 
     _ = eat_stray_days(edit end, fields)
     missing.extend(days_outside(last, start, end))
+
+    // "Feb 29 to 29 Feb 2023" is spelled as one phrase, so the second date is judged here too.
+    has_link = runs.eat_link(edit end) is not none
+    next_start = copy end
+    if has_link and eat_named(edit end, settings) is some(next) {
+      missing.extend(days_outside(last_day_of_month(next, none, end, settings), next_start, end))
+    }
   }
 
   end = start

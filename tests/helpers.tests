@@ -137,6 +137,46 @@ pub fn spelled(written: Str) -> Text {
 
 pub fn pick(edit rng: random.Rng, choices: [Str]) -> Text { choices[rng.below(choices.size)] }
 
+// Draws short spans anywhere, and keeps those that the reader accepts in some way.
+pub fn draw_hints(edit rng: random.Rng, reader: Reader, source: Str) -> List<Hint> {
+  fussy: List<Way> = [
+    :number,
+    :ordinal,
+    :year,
+    :date(none),
+    :date(:day_first),
+    :date(:month_first),
+    :fraction,
+    :measurement,
+    :duration,
+  ]
+
+  var hints = List<Hint>()
+  for _ in 0..16 {
+    start = rng.below(source.size + 1)
+    span = Span { start, end: min(start + 1 + rng.below(1 + rng.below(12)), source.size) }
+    if hints.any(other => other.span.start < span.end and span.start < other.span.end) { continue }
+
+    var ways = copy fussy
+    rng.shuffle(edit ways)
+    if rng.below(4) == 0 {
+      ways.insert(0, if rng.below(3) > 0 { :characters } else { :words("so") })
+    }
+
+    for way in ways {
+      _ = reader.read_with_hints(source, [Hint { span, way }]) catch e {
+        if e.reason is :does_not_fit { continue }
+        break
+      }
+
+      hints.push(Hint { span, way })
+      break
+    }
+  }
+
+  hints
+}
+
 // Draws what joins each item of a run to the one before it. The first item has nothing before it.
 pub fn draw_links(edit rng: random.Rng, item_count: Int) -> List<Text> {
   var links: List<Text> = [""]

@@ -1,7 +1,10 @@
 // The calendar is checked across a hint's edge.
 
 import aloud { Reader, Way }
-import ./helpers { exists, hinted_kinds, months, ordinals, read_marked, roman, uk_with, us_with }
+import random
+import ./helpers {
+  draw_hints, pick, exists, hinted_kinds, months, ordinals, read_marked, roman, uk_with, us_with,
+}
 
 test "a hinted day or year counts with the month beside it" {
   expect us_with("February «30»", [:ordinal]) == "February three zero"
@@ -57,6 +60,8 @@ test "that day stays spelled if anything else rules it out" {
 }
 
 test "a hint on another part of an impossible date doesn't let its day be heard" {
+  expect us_with("Feb 29 to «29 Feb» «2023»", [:date(none), :year])
+    == "Feb two nine to two nine Feb twenty twenty-three"
   expect us_with("«FEB» 30th", [:characters]) == "F E B three zero T H"
   expect us_with("«Juni» 31st", [:words("June")]) == "June three one S T"
   expect us_with("June «30» and 31st", [:number]) == "June thirty and three one S T"
@@ -119,5 +124,42 @@ test "a hinted leap day is heard exactly when the year beside it has one" {
         expect (text, spoken.contains("twenty-ninth")) == (text, exists(year, 2, 29))
       }
     }
+  }
+}
+
+// Whether some words have a February 30 or 31, or a February 29 in 2023.
+fn has_impossible_date(spoken: Str) -> Bool {
+  var words = spoken.replace("February", "Feb").replace("twenty twenty-three", "2023")
+  words = words.replace("Feb the ", "Feb ").replace(" of Feb", " Feb").replace(" of 2023", " 2023")
+
+  // The first 29th of "Feb 29th Feb 2023" has a month of its own.
+  words = words.replace(", 2023", " 2023").replace("Feb twenty-ninth Feb", "")
+  ["Feb twenty-ninth 2023", "twenty-ninth Feb 2023"].any(date => words.contains(date))
+    or ["Feb thirtieth", "Feb thirty-first", "thirtieth Feb", "thirty-first Feb"].any(
+      date => words.contains(date)
+    )
+}
+
+test "no hint but the caller's words brings an impossible date into a text that has none" {
+  reader = Reader.new(each(aloud.american, aloud.british))
+  tokens = (
+    "Feb|February|Feb|February|29|30|31|29th|30th|31st|XXIX|XXX|xxxi|5|2023|MMXXIII|2/29|02/29|29/2|"
+      + "2/2023|28-29|x|1:05"
+  ).split('|').list()
+
+  var rng = random.new(3)
+  for _ in 0..8_000 {
+    var source = pick(edit rng, tokens)
+    for _ in 0..=rng.below(3) {
+      source.add(pick(edit rng, [
+        " ", " ", " ", " ", ", ", "-", "/", " of ", " and ", " the ", "_",
+      ]))
+      source.add(pick(edit rng, tokens))
+    }
+
+    if has_impossible_date(reader.read(source).text) { continue }
+    hints = draw_hints(edit rng, reader, source).filter(hint => hint.way is not :words(_))
+    spoken = reader.read_with_hints(source, hints).text
+    expect not has_impossible_date(spoken)
   }
 }

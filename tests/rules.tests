@@ -1,9 +1,9 @@
 // The rules in NOTES.md, tried on generated text and on whole ranges of input.
 
-import aloud { Abbreviation, Place, Reader, Region, Unit }
+import aloud { Abbreviation, Hint, Phrase, Place, Reader, Region, Span, Speech, Unit }
 import random
 import unicode
-import ./helpers { exists, months, ordinals }
+import ./helpers { draw_hints, exists, months, ordinals }
 
 // Random text seldom holds a date or a price, so it's built from these as well.
 const fragments: List<Text> = (
@@ -39,8 +39,9 @@ fn check_spelling(written: Str, words: Str) {
   }
 }
 
-fn check_rules(reader: Reader, source: Str) {
-  speech = reader.read(source)
+fn check_rules(reader: Reader, source: Str) { check_speech(source, reader.read(source)) }
+
+fn check_speech(source: Str, speech: Speech) {
   for c in speech.text.chars { expect not unicode.category(c).label.starts_with("N") }
 
   var source_at = 0, spoken_at = 0
@@ -192,4 +193,84 @@ test "no character of a web address is left out" {
     expect spoken.starts_with("W W W dot Q") and spoken.ends_with("Q")
     expect not is_space(spoken["W W W dot Q".size..spoken.size - 1])
   }
+}
+
+// The ticket's rule for the text outside the hints, worked out byte by byte.
+fn unhinted_phrases(reader: Reader, source: Str, hints: [Hint]) -> List<(Phrase, Text)> {
+  plain = reader.read(source)
+  var expected = List<(Phrase, Text)>()
+  for phrase in plain.phrases {
+    var start = phrase.source.start
+    for at in phrase.source.start..=phrase.source.end {
+      is_hinted = hints.any(hint => hint.span.start <= at < hint.span.end)
+      if at < phrase.source.end and not is_hinted { continue }
+      if phrase.source == (Span { start, end: at }) {
+        expected.push((phrase, plain.words(phrase)))
+      } else if start < at {
+        alone = reader.read(source[start..at])
+        for part in alone.phrases {
+          span = Span { start: start + part.source.start, end: start + part.source.end }
+          expected.push((Phrase { ..part, source: span }, alone.words(part)))
+        }
+      }
+
+      start = at + 1
+    }
+  }
+
+  expected
+}
+
+fn check_hinted(reader: Reader, source: Str, hints: [Hint]) {
+  speech = reader.read_with_hints(source, hints)
+  check_speech(source, speech)
+  expect reader.read_with_hints(source, hints.reversed()) == speech
+  expect speech.phrases.filter(phrase => phrase.is_hinted).map(phrase => phrase.source)
+    == hints.map(hint => hint.span).sorted_by(span => span.start)
+
+  others = speech.phrases.filter(phrase => not phrase.is_hinted)
+  expected = unhinted_phrases(reader, source, hints)
+  expect others.map(phrase => phrase.source) == expected.map(((phrase, _)) => phrase.source)
+  for i, (phrase, words) in expected {
+    // Only a comma and the calendar reach across an edge.
+    written = source[phrase.source.start..phrase.source.end]
+    expect match (phrase.kind, others[i].kind) {
+      (was, now) if was == now => [copy words, "{words},"].has(speech.words(others[i]))
+      (:date | :ordinal | :number | :fraction, :spelled) => true
+      (:spelled, :date | :ordinal) => written.contains("29")
+      else => false
+    }
+  }
+}
+
+test "with hints, each is one phrase, and the rest of the text is as it was" (
+  parts: List<Part>,
+  region: Region,
+  seed: u64,
+) {
+  (reader, source) = (Reader.new(region), text_of(parts))
+  var rng = random.new(seed)
+  check_hinted(reader, source, draw_hints(edit rng, reader, source))
+}
+
+test "the same holds for many dense mixtures with hints" {
+  reader = Reader.new(each(aloud.american, aloud.british))
+  var rng = random.new(2)
+  for _ in 0..5_000 {
+    source = List.filled_by(8, _ => copy fragments[rng.below(fragments.size)]).join("")
+    check_hinted(reader, source, draw_hints(edit rng, reader, source))
+  }
+}
+
+test "any hints at all are either read or refused for one of them" (
+  parts: List<Part>,
+  hints: List<Hint>,
+) {
+  source = text_of(parts)
+  speech = Reader.new().read_with_hints(source, hints) catch e {
+    expect e.index < hints.size
+    return
+  }
+
+  check_speech(source, speech)
 }
