@@ -1,6 +1,6 @@
 // Where hints may lie, and what becomes of the text around them.
 
-import aloud { Hint, HintFault, InvalidHint, Reader, Span }
+import aloud { Hint, HintFault, InvalidHint, Reader, Span, Way }
 import ./helpers { read_marked, us_with }
 
 fn characters(start: Size, end: Size) -> Hint {
@@ -97,3 +97,23 @@ test "words that are blank or hold a digit are refused" {
 
 expect "{InvalidHint { index: 2, reason: :overlap }}"
   == "hint 2 was refused, because it overlaps another hint"
+
+// If each hint searched the text or the other hints, this would take far longer than a test may.
+test "a hundred thousand hints in a megabyte are read in a few passes" {
+  set_time_limit(120s)
+  (before, written, way, spoken) = each(
+    ("Code: ", "911", Way.characters, "Code: nine one one"),
+    ("June - ", "31", Way.ordinal, "June - three one"),
+    ("", "🇬🇧", Way.words("flag"), "flag"),
+  )
+
+  // The flags touch, so that the edge of each has a long row of others before it.
+  item = if before.is_empty() { copy written } else { "{before}{written} " }
+  hints = List.filled_by(100_000, i => {
+    start = i * item.size + before.size
+    Hint { span: Span { start, end: start + written.size }, way }
+  })
+
+  speech = Reader.new().read_with_hints(item.repeat(100_000), hints.reversed())
+  expect speech.text.trim() == "{spoken} ".repeat(100_000).trim()
+}
