@@ -92,5 +92,16 @@ pub fn Reader.read(self, source: Str) -> Speech {
 
 // Reads each hint's span as one phrase, in the hint's way. Hints may touch, and come in any order.
 pub fn Reader.read_with_hints(self, source: Str, hints: [Hint]) -> Speech fails InvalidHint {
+  claim never panics
+  claim terminates
+  claim if succeeds {
+    result.ends_by(source.size) and result.accounts_for(source, source.size)
+  }
+
+  claim if hints.is_empty() { succeeds and identical(result, @read(source)) }
+
+  // No two phrases overlap, so each hint is exactly one.
+  claim if succeeds and not hints.is_empty() { hinted.has_phrase_for_each(result, hints) }
+
   if hints.is_empty() { @read(source) } else { hinted.read(source, hints, @settings) }
 }

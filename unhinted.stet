@@ -17,6 +17,8 @@ pub fn pieces_of(source: Str) -> List<Piece> {
 }
 
 pub fn read(source: Str, settings: Settings) -> Speech {
+  claim never panics
+  claim terminates
   claim result.ends_by(source.size)
   claim result.accounts_for(source, source.size)
 

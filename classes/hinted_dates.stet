@@ -8,10 +8,12 @@ data HintedDate { lead: Text, has_article: Bool, fields: Fields, filler: Text }
 
 // `order` is the order of a numeric date's fields, and `start` is the span's place in its text.
 pub fn read_hinted(span: Cursor, order: DateOrder, start: Cursor, settings: Settings) -> Reading? {
+  claim if result is some(reading) { reading.is_expansion() }
+
   (region, end) = (settings.region, span.at(span.pieces.size))
-  if hinted_month_and_year(span) is some((number, year)) {
-    month = Month.all.get(number - 1) else return spell(span, end)
-    return Reading(:date, "{month.title} {numbers.year(year, region)}", end)
+  if hinted_month_and_year(span) is some((month, year)) {
+    name = month_title(month) else return spell(span, end)
+    return Reading(:date, "{name} {numbers.year(year, region)}", end)
   }
 
   var words = ""
@@ -27,14 +29,12 @@ pub fn read_hinted(span: Cursor, order: DateOrder, start: Cursor, settings: Sett
 // Writes the span in the order that it's said in, as in "March 4th, 2024" for "3/4/24". Returns
 // none if it has no such form.
 pub fn with_named_month(span: Cursor, order: DateOrder, settings: Settings) -> Text? {
-  if hinted_month_and_year(span) is some((month, year)) {
-    return "{(try Month.all.get(month - 1)).title} {year}"
-  }
+  if hinted_month_and_year(span) is some((month, year)) { return "{try month_title(month)} {year}" }
 
   var text = ""
   for date in try hinted_dates(span, order, settings) {
     Fields { year, month, days, .. } = date.fields
-    name = (try Month.all.get(month - 1)).title
+    name = try month_title(month)
     run = "{days.first}th" + days.after_first().map(other => "{other.link}{other.day}th").join("")
     text.add(date.lead)
     text.add(if date.fields.order is :month_first { "{name} {run}" } else { "{run} of {name}" })
@@ -46,6 +46,10 @@ pub fn with_named_month(span: Cursor, order: DateOrder, settings: Settings) -> T
   }
 
   text
+}
+
+fn month_title(month: Int) -> Text? {
+  if 1 <= month <= 12 { Month.all[month - 1].title } else { none }
 }
 
 // Reads "March 2024" or "3/2024".

@@ -5,6 +5,10 @@ part of dates
 
 // Returns the index of each piece that's a day which its month hasn't, in any date at `start`.
 pub fn missing_days(start: Cursor, settings: Settings) -> List<Size> {
+  claim never panics
+  claim terminates
+  claim every index in result { index < start.pieces.size }
+
   var missing = List<Size>(), end = copy start
   if eat_date(edit end, settings.region.date_order, settings, is_in_run: true) is some(fields) {
     var last = last_day_of_month(fields, start, end, settings)
@@ -51,6 +55,9 @@ fn last_day_of_month(fields: Fields, start: Cursor?, end: Cursor, settings: Sett
 }
 
 fn days_outside(last: Int, start: Cursor, end: Cursor) -> List<Size> {
+  proved require end.is_from(start)
+  claim every index in result { index < start.pieces.size }
+
   var indexes = List<Size>()
   for index in start.index..end.index {
     var cursor = start.at(index)

@@ -9,6 +9,10 @@ import ../unhinted
 import ../words/characters
 
 pub fn spell_missing_days(source: Str, edit parts: [Part], settings: Settings) {
+  proved require draft.cover(parts, source, source.size)
+  claim draft.are_reworded(parts, old parts, source)
+
+  if parts.is_empty() { return }
   var is_missing = List.filled(parts.size, false)
   for view in View.all {
     rewrite = stand_ins.rewrite(source, parts, view, settings)
@@ -16,19 +20,24 @@ pub fn spell_missing_days(source: Str, edit parts: [Part], settings: Settings) {
   }
 
   for i in 0..parts.size {
+    invariant draft.are_reworded(parts, old parts, source)
+
     if is_missing[i] { spell(edit parts[i], source) }
   }
 }
 
 fn parts_with_missing_days(rewrite: Rewrite, parts: [Part], settings: Settings) -> List<Size> {
+  proved require rewrite.starts.size == parts.size > 0
+  claim every index in result { index < parts.size }
+
   pieces = unhinted.pieces_of(rewrite.text)
   var indexes = List<Size>()
   for phrase in unhinted.read(rewrite.text, settings).phrases {
     if phrase.kind is not :spelled { continue }
 
     first = part_at(rewrite, phrase.source.start)
-    has_date_hint =
-      parts[first..=part_at(rewrite, phrase.source.end - 1)].any(part => part.counts_in_date())
+    count = rewrite.starts[first..].partition_point(start => start < phrase.source.end)
+    has_date_hint = parts[first..first + count].any(part => part.counts_in_date())
     for day in dates.missing_days(Cursor.new(pieces).at_offset(phrase.source.start), settings) {
       if pieces[day].start >= phrase.source.end { continue }
       index = part_at(rewrite, pieces[day].start)
@@ -40,6 +49,8 @@ fn parts_with_missing_days(rewrite: Rewrite, parts: [Part], settings: Settings) 
 }
 
 fn part_at(rewrite: Rewrite, offset: Size) -> Size {
+  require not rewrite.starts.is_empty()
+
   rewrite.starts[1..].partition_point(start => start <= offset)
 }
 
@@ -53,6 +64,8 @@ fn may_be_day(part: Part, has_date_hint: Bool) -> Bool {
 }
 
 fn spell(edit part: Part, source: Str) {
+  proved require part.is_sound(source)
+
   written = part.written(source)
   pieces = unhinted.pieces_of(written)
   start = Cursor.new(pieces)

@@ -4,14 +4,21 @@ import unicode
 import ./draft { Part }
 import ../classes/side_by_side
 
-pub fn add(edit parts: [Part]) {
+pub fn add(source: ProofOnly<List<u8>>, edit parts: [Part]) {
+  proved require draft.cover(parts, source, source.size)
+  claim draft.are_reworded(parts, old parts, source)
+
   for i in 0..parts.size {
+    invariant draft.are_reworded(parts, old parts, source)
+
     if needs_comma(parts[i..]) { parts[i].words.add(",") }
   }
 }
 
 // Judges the first of `parts`.
 fn needs_comma(parts: [Part]) -> Bool {
+  claim if result { parts.size > 0 and parts[0].kind is not :word | :punctuation }
+
   // A listener doesn't hear the hyphen of "twenty-five".
   has_hyphen = parts is [left, hyphen, right, ..]
     and hyphen.words == "-"

@@ -8,10 +8,15 @@ import ../text/pieces
 import ../unhinted
 
 pub fn reread(source: Str, edit parts: [Part], settings: Settings) {
+  proved require draft.cover(parts, source, source.size)
+  claim draft.are_reworded(parts, old parts, source)
+
   if not parts.any(part => may_be_spelled_leap_day(part, source)) { return }
 
   yearless = unhinted.read(without_hinted_years(source, parts), settings)
   for i in 0..parts.size {
+    invariant draft.are_reworded(parts, old parts, source)
+
     if not may_be_spelled_leap_day(parts[i], source) { continue }
     (kind, words) = day_at(parts[i].span, yearless) else continue
     parts[i] = Part { span: parts[i].span, kind, words, origin: :reread }
@@ -19,13 +24,19 @@ pub fn reread(source: Str, edit parts: [Part], settings: Settings) {
 }
 
 fn may_be_spelled_leap_day(part: Part, source: Str) -> Bool {
+  proved require part.is_sound(source)
+
   part.origin is :kept and part.kind is :spelled and part.written(source).contains("29")
 }
 
 // Puts marks in place of what only looks like a year, and keeps every offset.
 fn without_hinted_years(source: Str, parts: [Part]) -> Text {
+  proved require draft.cover(parts, source, source.size)
+
   var text = "", at = 0
-  for part in parts {
+  for i, part in parts {
+    invariant at <= draft.end_before(parts, i) and source.is_boundary(at)
+
     if part.origin is not :hinted(_) or part.counts_in_date() { continue }
     text.add(source[at..part.span.start])
     own_pieces = pieces.split(part.written(source))

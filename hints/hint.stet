@@ -40,13 +40,32 @@ pub InvalidHint is Shown {
 
 // Checks every span, and returns the hints' indexes in the order of the text.
 pub fn in_order(source: Str, hints: [Hint]) -> List<Int> fails InvalidHint {
+  claim if succeeds {
+    result.size == hints.size and every index in result { 0 <= index < hints.size }
+  }
+
+  claim if succeeds {
+    every index in 0..hints.size { result.has(index) }
+  }
+
+  claim if succeeds {
+    every hint in hints { hint.span.start < hint.span.end and hint.span.is_in(source) }
+  }
+
+  claim if succeeds {
+    every i in 1..result.size { hints[result[i - 1]].span.end <= hints[result[i]].span.start }
+  }
+
   for index, hint in hints {
     if span_fault(source, hint.span) is some(reason) { fail InvalidHint { index, reason } }
   }
 
   order = hints.sorted_indexes((a, b) => a.span.start < b.span.start)
   var last_end = 0
-  for index in order {
+  for i, index in order {
+    invariant last_end == if i == 0 { 0 } else { hints[order[i - 1]].span.end }
+    invariant every j in 1..i { hints[order[j - 1]].span.end <= hints[order[j]].span.start }
+
     span = hints[index].span
     if span.start < last_end { fail InvalidHint { index, reason: :overlap } }
     fault = edge_fault(source[last_end..], span.start - last_end)

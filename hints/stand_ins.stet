@@ -19,8 +19,13 @@ pub type View =
 pub data Rewrite { text: Text, starts: List<Size> }
 
 pub fn rewrite(source: Str, parts: [Part], view: View, settings: Settings) -> Rewrite {
+  proved require draft.cover(parts, source, source.size)
+  claim result.starts.size == parts.size
+
   var text = "", starts = List<Size>(), at = 0
   for i, part in parts {
+    invariant at == draft.end_before(parts, i) and starts.size == i
+
     if i > 0 and at == part.span.start and needs_space(source, parts[i - 1], part, view) {
       text.add(" ")
     }
@@ -37,6 +42,10 @@ pub fn rewrite(source: Str, parts: [Part], view: View, settings: Settings) -> Re
 
 // Judges two parts that touch.
 fn needs_space(source: Str, left: Part, right: Part, view: View) -> Bool {
+  proved require left.is_sound(source)
+    and right.is_sound(source)
+    and left.span.end == right.span.start
+
   if left.origin is :kept and right.origin is :kept { return false }
   match view {
     :as_written => source.bytes[left.span.end - 1..right.span.start + 1].all(
@@ -48,6 +57,8 @@ fn needs_space(source: Str, left: Part, right: Part, view: View) -> Bool {
 }
 
 fn stand_in(source: Str, parts: [Part], index: Size, view: View, settings: Settings) -> Text {
+  proved require index < parts.size and parts[index].is_sound(source)
+
   part = parts[index]
   written = part.written(source)
   region = settings.region
@@ -88,6 +99,8 @@ const most_parts_to_month = 5
 
 // Whether hints have changed a date, or have put an ordinal near it.
 fn may_meet_new_day(parts: [Part], index: Size) -> Bool {
+  proved require index < parts.size
+
   near =
     parts[max(index - most_parts_to_month, 0)..min(index + most_parts_to_month + 1, parts.size)]
   parts[index].origin is not :kept
@@ -101,6 +114,8 @@ fn with_named_month(written: Str, order: DateOrder, settings: Settings) -> Text 
 
 // Any ending will do for a day.
 fn ordinal(digits: Str, source: Str, part: Part, view: View) -> Text {
+  proved require part.is_sound(source)
+
   match view {
     :as_heard => if part.words.starts_with("the ") { "the {digits}th" } else { "{digits}th" }
     :as_written => {

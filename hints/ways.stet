@@ -17,6 +17,8 @@ import ../words/numbers
 // `start` and `end` are the span's place in the whole text, and are only for looking at neighbors.
 pub fn read(written: Str, way: Way, start: Cursor, end: Cursor, settings: Settings) -> Reading
     fails HintFault {
+  claim if succeeds { result.is_expansion() }
+
   pieces = unhinted.pieces_of(written)
   (span, region) = (Cursor.new(pieces), settings.region)
   found: (Kind, Text?) = match way {
