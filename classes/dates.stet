@@ -183,8 +183,6 @@ fn eat_stray_days(edit cursor: Cursor, fields: Fields) -> List<Int> {
   needs_suffix = fields.order is :day_first or fields.year is not :unstated
   var days = List<Int>()
   while cursor.attempt((edit next) => eat_stray_day(edit next, needs_suffix)) is some(day) {
-    invariant cursor.is_from(old cursor)
-
     days.push(day)
   }
 

@@ -20,8 +20,6 @@ pub fn spell_missing_days(source: Str, edit parts: [Part], settings: Settings) {
   }
 
   for i in 0..parts.size {
-    invariant draft.are_reworded(parts, old parts, source)
-
     if is_missing[i] { spell(edit parts[i], source) }
   }
 }

@@ -9,8 +9,6 @@ pub fn add(source: ProofOnly<List<u8>>, edit parts: [Part]) {
   claim draft.are_reworded(parts, old parts, source)
 
   for i in 0..parts.size {
-    invariant draft.are_reworded(parts, old parts, source)
-
     if needs_comma(parts[i..]) { parts[i].words.add(",") }
   }
 }

@@ -40,15 +40,6 @@ pub fn merge(source: Str, plain: Speech, hinted: [Part], settings: Settings) -> 
   var parts = List<Part>(), at = 0
   for i, part in hinted {
     invariant at == end_before(hinted, i) and cover(parts, source, at)
-    invariant every given in hinted[..i] {
-      any added in parts { added.is_hinted() and added.span == given.span }
-    }
-
-    invariant every added in parts {
-      if added.is_hinted() {
-        any given in hinted { added.span == given.span }
-      }
-    }
 
     add_unhinted(edit parts, source, Span { start: at, end: part.span.start }, plain, settings)
     add(edit parts, proof_only(source.bytes), part)
@@ -78,7 +69,6 @@ fn add_unhinted(
     invariant 0 <= i <= phrases.size
       and (i == phrases.size or phrases[i].source.end > stretch.start)
     invariant at == min(max(gap_start(plain, i), stretch.start), stretch.end)
-    invariant cover(parts, source, at) and adds_no_hint(parts, old parts)
 
     phrase = phrases[i]
     span = Span {
@@ -113,8 +103,8 @@ fn add_by_itself(edit parts: List<Part>, source: Str, remnant: Span, settings: S
   text = source[remnant.start..remnant.end]
   alone = unhinted.read(text, settings)
   for i, phrase in alone.phrases {
+    // The parts reach the end of the phrase before this one, so only a gap lies between.
     invariant cover(parts, source, remnant.start + gap_start(alone, i))
-    invariant adds_no_hint(parts, old parts)
 
     proof phrase_is_sound(alone, text, i)
     proof cover_inner_gap(parts, source, remnant, alone, i)

@@ -84,11 +84,6 @@ spec fn gap_end(speech: Speech, index: Int, size: Int) -> Int {
   if 0 <= index < speech.phrases.size { speech.phrases[index].source.start } else { size }
 }
 
-proof fn gap_is_blank(speech: Speech, source: Str, index: Int) {
-  require speech.accounts_for(source, source.size) and 0 <= index <= speech.phrases.size
-  claim is_blank(source, gap_start(speech, index), gap_end(speech, index, source.size))
-}
-
 proof fn phrase_is_sound(speech: Speech, source: Str, index: Int) {
   require speech.accounts_for(source, source.size) and 0 <= index < speech.phrases.size
 
@@ -108,7 +103,6 @@ proof fn cover_gap(parts: [Part], source: Str, speech: Speech, index: Int, start
   claim cover(parts, source, end)
 
   if start < end {
-    gap_is_blank(speech, source, index)
     blank_part(source, gap_start(speech, index), gap_end(speech, index, source.size), start, end)
     blank_join(source, end_before(parts, parts.size), start, end)
   }
@@ -129,8 +123,5 @@ proof fn cover_inner_gap(parts: [Part], source: Str, span: Span, speech: Speech,
 
   claim cover(parts, source, end)
 
-  gap_is_blank(speech, source[span.start..span.end], index)
-  prove source[span.start..span.end].bytes[start - span.start..end - span.start]
-    == source.bytes[start..end]
   blank_join(source, end_before(parts, parts.size), start, end)
 }
