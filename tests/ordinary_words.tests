@@ -1,9 +1,9 @@
 // Ordinary words beside each class of token. These look at the speech, and not at which phrases the
 // package calls words, so they notice a word that's swallowed by its neighbor.
 
-import aloud { Reader, Region }
+import aloud { Reader, Region, Speech }
 import random
-import ./helpers { pick, us }
+import ./helpers { draw_hints, pick, us }
 
 // Common words, those that the classes look for, and those that start like a unit or a month.
 const vocabulary: List<Text> = """
@@ -129,14 +129,25 @@ test "each ordinary word of any sentence is said by the phrase that holds it" (
       source.add(" ")
     }
 
-    speech = reader.read(source)
-    for (at, word) in placed {
-      said = speech.phrases
-        .filter(phrase => phrase.source.start <= at < phrase.source.end)
-        .flat_map(phrase => speech.words(phrase).words().map(part => copy part.trim_suffix(",")))
+    expect_words_said(source, reader.read(source), placed)
 
-      is_unit = word == "in" and may_be_inches(source[..at], source[at + 2..])
-      expect said.has(word) or (is_unit and said.any(part => part is "inch" | "inches"))
-    }
+    hints = draw_hints(edit rng, reader, source)
+    outside = placed.filter(((at, word)) => {
+      hints.all(hint => hint.span.end <= at or at + word.size <= hint.span.start)
+    })
+
+    expect_words_said(source, reader.read_with_hints(source, hints), outside)
+  }
+}
+
+// `placed` has each word with its offset in the source.
+fn expect_words_said(source: Str, speech: Speech, placed: [(Int, Text)]) {
+  for (at, word) in placed {
+    said = speech.phrases
+      .filter(phrase => phrase.source.start <= at < phrase.source.end)
+      .flat_map(phrase => speech.words(phrase).words().map(part => copy part.trim_suffix(",")))
+
+    is_unit = word == "in" and may_be_inches(source[..at], source[at + 2..])
+    expect said.has(word) or (is_unit and said.any(part => part is "inch" | "inches"))
   }
 }
