@@ -51,8 +51,8 @@ fn needs_space(source: Str, left: Part, right: Part, view: View) -> Bool {
     :as_written => source.bytes[left.span.end - 1..right.span.start + 1].all(
       byte => byte.is_letter() or byte.is_digit()
     )
-    // This may be the period of "Feb."
-    :as_heard => right.words != "."
+    // These marks are part of a date in "Feb. 29, 23".
+    :as_heard => right.words is not "." | ","
   }
 }
 

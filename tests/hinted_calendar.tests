@@ -18,6 +18,8 @@ test "a hinted day or year counts with the month beside it" {
 test "so does one in a numeric date" {
   expect us_with("2/«30»/2024", [:ordinal]) == "two/three zero/twenty twenty-four"
   expect us_with("2/29/«2023»", [:year]) == "two slash two nine/twenty twenty-three"
+  expect us_with("«2/29», 23", [:date(none)]) == "two slash two nine, twenty-three"
+  expect us_with("«2/29», «23»", [:date(none), :number]) == "February twenty-ninth, twenty-three"
   expect us_with("«2/29»/23", [:date(none)]) == "two slash two nine/twenty-three"
   expect us_with("the «30» of 2/2024", [:ordinal])
     == "the three zero of February twenty twenty-four"
