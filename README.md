@@ -61,7 +61,7 @@ To try it on your own text, build the demo with `stet build demo/main.stet -o tm
 | `555-0142` | five five five, zero one four two |
 | `XJ9-42` | X J nine dash four two |
 
-It judges by a few neighboring words and doesn't parse the sentence, so it can choose the wrong reading: "Let 5 in." is taken for inches. A comma parts two numbers that would be heard as one, so `20 $5 bills` is "twenty, five dollar bills". Acronyms and Roman numerals pass through as words.
+It judges by a few neighboring words and doesn't parse the sentence, so it can choose the wrong reading: "Let 5 in." is taken for inches. A comma parts two numbers that would be heard as one, so `20 $5 bills` is "twenty, five dollar bills". Acronyms and Roman numerals pass through as words. If you know what a span is, give it a [hint](#hints).
 
 ### Runs
 Items are a *run* when they're joined by a dash, "to", "through", "until", "and", "or" or "&". Commas join them too, in a list whose last item comes after "and", "or" or "&". A dash between two real dates is said "to", and the joining words are kept. Two items with ", and" between them are taken for two clauses if a word follows, as in `on June 5, and 12 were hurt`.
@@ -138,6 +138,66 @@ A street is up to three capitalized words or an ordinal, and then Street, Avenue
 - `100 W. Oak Lane`, `100 W. Broadway`, `100W Main St.` and `100 W. Martin Luther King Jr. Blvd.` still have watts.
 - So does `100 W. Oak St. Chicago`, since "St." before a name is read as "Saint" there.
 
+## Hints
+A program that fills in a message knows what each field is. It can say so with a `Hint`, which is a span in byte offsets and a way to read it.
+
+```stet
+import text/aloud { Hint, Reader, Span, Way }
+
+// Adds a field to a message, with a hint that covers it.
+fn fill(edit message: Text, edit hints: List<Hint>, field: Str, way: Way) {
+  start = message.size
+  message.add(field)
+  hints.push(Hint { span: Span { start, end: message.size }, way })
+}
+
+fn main() {
+  var message = "Your visit is ", hints = List<Hint>()
+  fill(edit message, edit hints, "3/15", :date(:month_first))
+  message.add(", and costs $40. In an emergency, call ")
+  fill(edit message, edit hints, "911", :characters)
+  message.add(".")
+
+  // Your visit is March fifteenth, and costs forty dollars. In an emergency, call nine one one.
+  Console.print(Reader.new().read_with_hints(message, hints).text)
+}
+```
+
+| Way | What fits | Written | Spoken |
+|-|-|-|-|
+| `:characters` | anything | `4417 0032` | four four one seven, zero zero three two |
+| `:number` | a number of up to 36 digits, or a Roman numeral | `007` | seven |
+| `:ordinal` | a whole number with or without its ending, or a Roman numeral, which gets a "the" unless it follows one | `VIII` | the eighth |
+| `:year` | 1000 to 2999, in digits or Roman | `MCMLXXXIV` | nineteen eighty-four |
+| `:date(order)` | a date or a range of days. The order is `:month_first`, `:day_first`, or `none` for the region's | `12/25` | December twenty-fifth |
+| `:fraction` | a fraction or a mixed number | `1 1/2` | one and a half |
+| `:measurement` | an amount and a unit, your own included | `90s` | ninety seconds |
+| `:duration` | minutes and seconds, or hours, minutes and seconds. Each later field is two digits, below 60 | `2:00:39` | two hours and thirty-nine seconds |
+| `:words(text)` | anything | `1:10` | your words, as given |
+
+Roman numerals are the standard ones from I to MMMCMXCIX, all in capitals or all in lower case. The region applies throughout, so a numeric date is said in the region's order whichever it's written in. An impossible date is spelled. A date's "the" and a unit's singular follow their neighbors.
+
+Hints may touch, and come in any order. Each becomes one phrase, whose `is_hinted` is true. Its kind is its way's, except that anything spelled is `:spelled`, a duration is a `:measurement`, and words are an `:abbreviation`.
+
+**The rest of the text.** A phrase that no hint overlaps is as it is without hints. Each part that's left of a phrase that a hint cuts into is read as a text by itself. Two things reach across a hint's edge:
+- A comma parts two numbers that would be heard as one, so `Row 20 iv` is "Row twenty, four".
+- The calendar is checked. A hinted date, ordinal or year counts with the month, day or year beside it, and a day that doesn't exist is spelled, so `February XXX` is "February X X X". A span that's hinted in any other way is never a day or a year, so `February 30` with 30 as a number is "February thirty".
+
+The limits:
+- It's best to hint all of a date. With only its last number hinted, `the 4th of July 2024` has "the the fourth", and `Feb. 28` has "February. twenty-eighth".
+- What counts as beside a date, and what doesn't, is as in [What's beside a date](#whats-beside-a-date). So `June, XXXI Street` has "thirty-first", and `2/29, 10 are left` has its hinted date spelled unless the 10 is hinted as a number.
+
+**Refusals.** The call fails with an `InvalidHint`, which has one faulty hint's `index` in your list, counting from 0, and the `reason`.
+
+| Reason | The hint's fault |
+|-|-|
+| `:empty`, `:backward`, `:outside_text` | Its span is no part of the text. |
+| `:white_space` | Its span has white space at one end. |
+| `:cuts_character`, `:between_letters`, `:between_digits` | An edge falls there. |
+| `:overlap` | It overlaps another. |
+| `:does_not_fit` | Its span as a whole doesn't fit its way. |
+| `:no_words`, `:digit_in_words` | Its words are blank, or hold a digit. |
+
 ## Calls
 | Call | What it does |
 |-|-|
@@ -145,6 +205,7 @@ A street is up to three capitalized words or an ordinal, and then Street, Avenue
 | `reader.add_unit(unit)` | Adds a unit, or replaces one that's written the same way. |
 | `reader.add_abbreviation(abbreviation)` | Adds a meaning that comes before the built-in ones. Its `place` is `:anywhere` (the default), `:before_name`, `:after_name` or `:before_number`. |
 | `reader.read(text)` | Returns a `Speech`, which has `text` and `phrases`. It never fails. |
+| `reader.read_with_hints(text, hints)` | Returns a `Speech`, or fails with `InvalidHint`. With no hints it's the same as `read`. |
 | `speech.words(phrase)` | Returns what's said for one of its phrases. |
 
 The two `add` calls fail with `InvalidEntry` if the written form is empty or has white space at one end, or if its words are blank or hold a digit.
@@ -160,17 +221,18 @@ Start from `aloud.american` or `aloud.british` to make another region, as in `Re
 | `spelling` | `:american`: meters | `:british`: metres |
 | `decimal_mark` | `:point`: 1,000.5 | `:point` |
 
-Time and memory grow in step with the text. Ten megabytes of prose took about two seconds and 300 MB, and the worst inputs that were tried took 20 seconds or 800 MB. So pass a very long text a chapter at a time.
+Time and memory grow in step with the text. Ten megabytes of prose took about two seconds and 300 MB, and the worst inputs that were tried took 20 seconds or 800 MB. So pass a very long text a chapter at a time. A hundred thousand hints in a megabyte took one to two seconds and up to 150 MB.
 
 ## What's proved
-These hold for any text, with any region, units and abbreviations:
-- **Every call comes to an end, and none panics,** short of running out of memory. The one exception is `speech.words`, if it's given another speech's phrase. How long a call takes isn't proved. `stet add` doesn't use the claims, so it still lists some loops as ones that may not end, and a program with its own `must not panic` or `must terminate` can't yet prove that of its calls to `read`.
+These hold for any text, with any region, units, abbreviations and hints:
+- **Every call comes to an end, and none panics,** short of running out of memory. The one exception is `speech.words`, if it's given another speech's phrase. How long a call takes isn't proved. `stet add` doesn't use the claims, so it still lists some loops as ones that may not end, and a program with its own `must not panic` or `must terminate` can't yet prove that of its calls to `read` or `read_with_hints`.
 - **The speech has no digit** of any script, nor any other numeral such as ² or ½.
 - **Spans are in order.** Source spans are never empty, and neither they nor spoken spans overlap or go backward. Each lies within its text and cuts no character in two, so you can always slice by it.
 - **Everything but white space is in a phrase.** The white space outside the phrases is copied as it is. All that's ever added outside them is one space between two phrases that touched.
 - **A phrase of kind `:word` or `:punctuation` is said exactly as it's written.** That an ordinary word gets such a phrase is only tested, and so is what a phrase of any other kind says.
+- **If hints are accepted, each is exactly one phrase, with exactly its span,** and just those phrases show as hinted. An empty list is always accepted, and gives what `read` does. Which other hints are accepted, and what's said for them, is only tested.
 
-The calendar check is proved to accept a date exactly when all of its days exist, leap years included, at both ends of a range and throughout a run. Finding a date's fields in the text, passing them to that check and wording the result are only tested.
+The calendar check is proved to accept a date exactly when all of its days exist, leap years included, at both ends of a range and throughout a run. Finding a date's fields in the text, passing them to that check and wording the result are only tested, and so is the check across a hint's edge.
 
 The proofs assume the claims of Stet's own `std` and `unicode`.
 
@@ -194,4 +256,8 @@ The proofs assume the claims of Stet's own `std` and `unicode`.
 - Every year from 1500 to 2199 is tried before a plural, and every capital letter before a range of streets.
 - A range of prices and measurements is tried between a range of neighbors. Generated numbers have the same words before a singular unit as before a plural one.
 - A token that fits no class is read character by character, and no letter or digit of a spelled phrase is left out.
+- With generated hints on generated text, the phrases outside them match a plain model of the rule, but for a comma or a change for the calendar. Ordinary words there are kept, and the hints' order makes no difference.
+- The listener hears every hinted number and ordinal up to 3999 and every year, in digits and in Roman, and every minute and second of a duration. No other row of up to five Roman letters is a number. A range of hinted fractions, measurements and dates sound as they do where they need no hint.
+- With a hint on its day, its year or both, a day is heard exactly when it exists, in 17 forms of date. Generated hints bring no impossible day next to February in generated text.
+- Each refusal is tested by examples, and so are a hundred thousand hints in one text.
 - Which class a token gets, and its wording, are tested by examples.
