@@ -230,7 +230,7 @@ These hold for any text, with any region, units, abbreviations and hints:
 - **Spans are in order.** Source spans are never empty, and neither they nor spoken spans overlap or go backward. Each lies within its text and cuts no character in two, so you can always slice by it.
 - **Everything but white space is in a phrase.** The white space outside the phrases is copied as it is. All that's ever added outside them is one space between two phrases that touched.
 - **A phrase of kind `:word` or `:punctuation` is said exactly as it's written.** That an ordinary word gets such a phrase is only tested, and so is what a phrase of any other kind says.
-- **If hints are accepted, each is exactly one phrase, with exactly its span,** and just those phrases show as hinted. An empty list is always accepted, and gives what `read` does. Which other hints are accepted, and what's said for them, is only tested.
+- **If hints are accepted, each is exactly one phrase, with exactly its span,** and no other phrase of that speech shows as hinted. An empty list is always accepted, and gives what `read` does. Which other lists are accepted, what's said for a hint, and that `read` shows nothing as hinted are only tested.
 
 The calendar check is proved to accept a date exactly when all of its days exist, leap years included, at both ends of a range and throughout a run. Finding a date's fields in the text, passing them to that check and wording the result are only tested, and so is the check across a hint's edge.
 

@@ -39,7 +39,11 @@ fn check_spelling(written: Str, words: Str) {
   }
 }
 
-fn check_rules(reader: Reader, source: Str) { check_speech(source, reader.read(source)) }
+fn check_rules(reader: Reader, source: Str) {
+  speech = reader.read(source)
+  expect not speech.phrases.any(phrase => phrase.is_hinted)
+  check_speech(source, speech)
+}
 
 fn check_speech(source: Str, speech: Speech) {
   for c in speech.text.chars { expect not unicode.category(c).label.starts_with("N") }
