@@ -1,8 +1,8 @@
 # Notes
 
 ## Open questions about the spec
-- **Should what's left of a cut date see the "the" before it?** It's read as a text by itself, as the ticket on hints says, so "the 4th of July 2024" with only its year hinted starts "the the fourth of July". Hinting the whole date avoids that.
-- **Does a span that's "never a year" free a February 29 that no hint overlaps?** Here it does, so "Feb 29: 1500 came" has a date once 1500 is hinted as a number. It follows that "February 29, 2023" with 2023 as a number is "February twenty-ninth, two thousand twenty-three", which a listener may still take for a date.
+- **How much should it take to show that a lone "I" is a numeral?** The ticket counts it among the numerals, but rule 3 keeps the pronoun in "the book I read". So in doubt it stays, and "when Elizabeth I died" isn't read. README.md has the rule.
+- **Is "Jan." said in full before a hinted day?** The ticket only says that it loses its period. Here it's "January", as it is without the hint, and as "Feb." is "February".
 
 ## Rules that must always hold
 1. My synthesizer is never handed a digit, in any script.
@@ -15,7 +15,9 @@
 8. No text makes the reader crash or hang.
 9. Each hint is exactly one phrase, with exactly its span.
 10. Whatever my hints, there's no digit, crash or hang, spans stay in order, and my ordinary words outside the hints are unchanged.
-11. No hint but my own words makes me hear a date that isn't on the calendar.
+11. No hint but my own words makes me hear a date that isn't on the calendar. A number that I've said is no year doesn't count as one.
+12. The number that I hear is the one that a Roman numeral stands for.
+13. A hint decides how its own span is read.
 
 ## Other rules that a user would notice
 - The longest reading at a position wins. A caller's abbreviation wins a tie.
@@ -73,6 +75,14 @@
 - Marks with a usual name, such as & and +, are spoken, and so are "<=", ">=" and "!=". "<", ">" and "~" are spoken only before an amount. Other marks, arrows and emoji pass through.
 - A phrase may run across one line break, but not across a tab or a blank line.
 
+### Roman numerals
+- The space before a numeral may be any white space but a tab or a blank line.
+- A ruler, a title or a name in capitals counts as capitalized. A small word or a possessive is no name, so "The King And I" and "Queen Mary's XI" stay.
+- The dash or slash between two numerals may have spaces around it, and may be an em dash, unless the second is a lone "I". The second may be too large to be read, or be like "IIa". A lone C, D or M is a letter there, as in "Title IV-D".
+- A possessive's apostrophe and s are phrases of their own, after the numeral's.
+- A numeral that's a number ends in a comma if what comes next would be heard as more of it, as in "Section XX-5" or "Volume II million-seller".
+- A numeral is spelled if the same number in digits would be a day that isn't on the calendar, as in "Louis XXXI of June".
+
 ### Hints
 - A hint's edge cuts a character if it parts a letter from its accent, or falls inside an emoji or a flag. Letters and digits of every script count in "between two letters or two digits".
 - A hinted number may have a minus sign, a "#", groups, decimals and a scale, as in "5 million" or "5k". A range, a ratio or a fraction doesn't fit. Leading zeros don't count toward its 36 digits, and decimals do.
@@ -83,3 +93,6 @@
 - A phrase that no hint overlaps keeps a comma that it has without hints. A comma also parts two numbers that a hint leaves with only a hyphen between them, so "20-5" is never "twenty-five".
 - Beside a hint, only the phrases that hold a missing day are spelled, and not the rest of their run.
 - A month still counts as one if it's hinted as characters, or is in the caller's words.
+- February 29 is a date if the only year that rules it out is hinted in a way that's never a year. So "February 29, 2023" keeps its twenty-ninth with 2023 as a number.
+- What's left of a date that a hint cuts into gets a "the" only where a whole date would.
+- A short month loses its period before a hinted day, which is an ordinal from 1 to 31, and is then said in full. It keeps the period if the month or the period is hinted, or if a tab or a blank line follows.
