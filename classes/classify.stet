@@ -5,6 +5,7 @@ import ./dates
 import ./measurements
 import ./money
 import ./numbers
+import ./numerals
 import ./plain
 import ./plurals
 import ./reading { Reading, is_sound }
@@ -78,6 +79,7 @@ fn read_longest(start: Cursor, settings: Settings, edit run: dates.Run) -> Readi
   offer(edit best, start, read_one_or_range(start, cursor => numbers.read_ordinal(cursor, region)))
   offer(edit best, start, numbers.read_ratio(start, region))
   offer(edit best, start, numbers.read(start, region))
+  offer(edit best, start, numerals.read(start))
   best else plain.read(start)
 }
 
