@@ -1,22 +1,38 @@
-// Roman numerals after a label, as in "Chapter IV".
+// Roman numerals after a label or a ruler, as in "Chapter IV" and "Henry VIII".
 
 import ./reading { Reading, is_sound }
-import ../text/context { is_one_of }
+import ../text/context { is_name, is_one_of }
 import ../text/cursor { Cursor }
 import ../text/roman
 import ../words/numbers { BelowHundred }
 
 const labels = "act article book chapter class part phase scene section stage title type volume"
 
+const rulers = """
+  Alexander Benedict Catherine Charles Edward Elizabeth George Henry James John Leo Louis Mary
+  Napoleon Paul Philip Pius Richard William
+  """
+
+const titles = "King Queen Pope Emperor"
+
+// The words that call for a numeral, such as "World War", "King Olav" or "Henry".
+data Lead { kind: LeadKind, start: Cursor }
+type LeadKind = label | titled_name | bare_name
+
 pub fn read(start: Cursor) -> Reading? {
   claim is_sound(result, start)
 
   written = start.peek().text
   value = try value_of(written)
-  _ = try label_before(start)
+  lead = try lead_before(start)
   end = start.moved(1)
-  if is_joined_to_another(end) or written == "I" or starts_compound(written, end) { return none }
-  Reading(:number, numbers.below_hundred(value), end)
+  if is_joined_to_another(end) or (written.size == 1 and is_letter(written, lead, end)) {
+    return none
+  }
+
+  count = numbers.below_hundred(value)
+  if lead.kind is :label { return Reading(:number, count, end) }
+  Reading(:ordinal, "the {numbers.to_ordinal(count)}", end)
 }
 
 // Only the numerals below XC are read, and a lone L is likelier to be a letter.
@@ -30,13 +46,28 @@ fn is_in_roman_capitals(text: Str) -> Bool {
   not text.is_empty() and text.bytes.all(byte => byte is 'I' | 'V' | 'X' | 'L' | 'C')
 }
 
-// Returns the start of the label that comes straight before the cursor.
-fn label_before(start: Cursor) -> Cursor? {
+fn lead_before(start: Cursor) -> Lead? {
   last = try word_before(start)
-  if is_one_of(last.peek().text, labels) { return last }
-  first = try word_before(last)
-  pair = "{first.peek().text} {last.peek().text}".lower_ascii()
-  if pair is "world war" | "super bowl" { first } else { none }
+  word = last.peek()
+  if is_one_of(word.text, labels) { return Lead { kind: :label, start: last } }
+
+  if word_before(last) is some(first) {
+    pair = "{first.peek().text} {word.text}".lower_ascii()
+    if pair is "world war" | "super bowl" { return Lead { kind: :label, start: first } }
+
+    has_title = first.peek().is_capitalized() and is_one_of(first.peek().text, titles)
+    if has_title and is_name(word) and possessive_of(word.text).is_empty() {
+      return Lead { kind: :titled_name, start: first }
+    }
+  }
+
+  is_ruler = word.is_capitalized() and is_one_of(word.text, rulers)
+  if is_ruler { Lead { kind: :bare_name, start: last } } else { none }
+}
+
+// Returns the "'s" that a word ends in, or nothing.
+fn possessive_of(word: Str) -> Text {
+  ["'s", "’s", "'S", "’S"].first_where(ending => word.ends_with(ending)) else ""
 }
 
 // Returns the start of the word that has only a space between it and the cursor.
@@ -64,10 +95,21 @@ fn is_joined_to_another(end: Cursor) -> Bool {
   is_in_roman_capitals(if is_one_of(last, "a b c") { other.trim_suffix(last) } else { other })
 }
 
-// Whether a lone letter starts a word or a code, such as "X-ray" or "V-8".
-fn starts_compound(written: Str, end: Cursor) -> Bool {
+// Whether a lone I, V or X is something other than a numeral.
+fn is_letter(written: Str, lead: Lead, end: Cursor) -> Bool {
+  written == "I" or starts_compound(end) or (lead.kind is :bare_name and is_initial(end))
+}
+
+// Whether the letter before the cursor starts a word or a code, such as "X-ray" or "V-8".
+fn starts_compound(end: Cursor) -> Bool {
   rest = end.peek(1)
-  written.size == 1
-    and end.peek().text == "-"
+  end.peek().text == "-"
     and (rest.shape is :digits or is_one_of(rest.text, "axis men neck rated ray rayed rays shaped"))
+}
+
+// Whether the letter before the cursor is like that of "John V. Smith" or "John V. A. Smith".
+fn is_initial(end: Cursor) -> Bool {
+  var cursor = copy end
+  if not cursor.eat(".") or not cursor.eat_gap() { return false }
+  is_name(cursor.peek()) or (cursor.peek().text is "A" | "I" and cursor.peek(1).text == ".")
 }

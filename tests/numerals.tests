@@ -1,7 +1,7 @@
 // Roman numerals that are read without a hint.
 
-import aloud { Abbreviation, Reader }
-import ./helpers { classes, roman, us }
+import aloud { Abbreviation, Reader, Span }
+import ./helpers { classes, read_marked, roman, uk, us, us_with }
 import ./listener
 
 const labels: List<Text> = (
@@ -92,4 +92,83 @@ test "a caller's abbreviation comes first" {
   var reader = Reader.new()
   reader.add_abbreviation(Abbreviation { written: "IV", spoken: "intravenous" })
   expect reader.read("this type IV line").text == "this type intravenous line"
+}
+
+const rulers: List<Text> = """
+  Alexander Benedict Catherine Charles Edward Elizabeth George Henry James John Leo Louis Mary
+  Napoleon Paul Philip Pius Richard William
+  """.words()
+  .map(word => copy word)
+
+test "after a ruler, a numeral is an ordinal" {
+  speech = Reader.new().read("Henry VIII died in 1547, and Louis XIV in 1715.")
+  expect speech.text
+    == "Henry the eighth died in fifteen forty-seven, and Louis the fourteenth in seventeen fifteen."
+  numeral = speech.phrases[1]
+  expect numeral.kind is :ordinal and not numeral.is_hinted
+  expect numeral.source == Span { start: 6, end: 10 }
+
+  expect uk("Pope John XXIII met King Olav V on 3/4.")
+    == "Pope John the twenty-third met King Olav the fifth on the third of April."
+  expect us("Pope John Paul II, HENRY IV") == "Pope John Paul the second, HENRY the fourth"
+}
+
+test "after every ruler, each numeral below XC but L is heard as its ordinal" {
+  reader = Reader.new(each(aloud.american, aloud.british))
+  titled: List<Text> = ["King Olav", "Queen Margrethe", "Pope Urban", "Emperor Éric"]
+  for ruler in rulers + titled {
+    for n in 2..=120 {
+      text = "{ruler} {roman(n)}"
+      spoken = reader.read(text).text
+      if n < 90 and n != 50 {
+        expect spoken.strip_prefix("{ruler} the ") is some(words) and listener.ordinal(words) == n
+      } else {
+        expect spoken == text
+      }
+    }
+  }
+}
+
+test "a label comes first if a word is both" {
+  expect us("Stephen King Part II, Queen Act V") == "Stephen King Part two, Queen Act five"
+}
+
+test "what isn't straight after a ruler stays" {
+  text = each(
+    "Henry, VIII",
+    "henry VIII",
+    "Henry viii",
+    "Henry the VIII",
+    "Olav V",
+    "king Olav V",
+    "King olav V",
+    "King Juan Carlos II",
+    "Luther King III",
+    "King Of X",
+    "Queen Mary's XI",
+    "Malcolm X",
+    "Henry VII-VIII",
+    "Henry L",
+  )
+
+  expect us(text) == text
+}
+
+test "a letter and a period between two names is an initial, unless there's a title" {
+  text = each("George V. Higgins", "John X. A. Smith", "Mary X-rayed it")
+  expect us(text) == text
+  expect us("It was Henry V. He won. So did Henry V.")
+    == "It was Henry the fifth. He won. So did Henry the fifth."
+  expect us("King George V. Britain, George VI. Britain, Chapter V. Britain")
+    == "King George the fifth. Britain, George the sixth. Britain, Chapter five. Britain"
+}
+
+test "a hint decides how its own span is read, and no more" {
+  expect us_with("«Louis» XIV read Chapter «IV».", [:words("Lewis"), :characters])
+    == "Lewis the fourteenth read Chapter I V."
+  expect us_with("Henry «VIII», Act «II»", [:number, :ordinal]) == "Henry eight, Act the second"
+
+  phrases = read_marked(Reader.new(), "«Act» II", [:characters]).phrases
+  expect phrases.map(phrase => (phrase.kind, phrase.is_hinted))
+    == [(:spelled, true), (:number, false)]
 }

@@ -5,7 +5,7 @@ test "ordinary text is unchanged" {
   text = each(
     "",
     "  It's a well-known café, isn't it?\r\n\r\n\t“Yes”—and/or (maybe)... no!",
-    "NASA asked Henry VIII *twice*.Then it stopped 🙂",
+    "NASA asked Rocky VIII *twice*.Then it stopped 🙂",
     "Привет, 世界",
   )
 
