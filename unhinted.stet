@@ -2,6 +2,7 @@
 
 import ./classes/classify
 import ./classes/dates
+import ./classes/reading { Reading }
 import ./classes/settings { Settings }
 import ./classes/spaced_numbers
 import ./speech { Span, Speech }
@@ -40,14 +41,39 @@ pub fn read(source: Str, settings: Settings) -> Speech {
 
     reading = classify.read(Cursor.new(all).at(at), settings, edit run)
     end = if reading.end < all.size { all[reading.end].start } else { source.size }
-    spoken.add_phrase(
-      proof_only(source.bytes),
-      Span { start: all[at].start, end },
-      reading.kind,
-      reading.words,
-    )
+    span = Span { start: all[at].start, end }
+    if reading.has_possessive {
+      add_with_possessive(edit spoken, source, span, reading)
+    } else {
+      spoken.add_phrase(proof_only(source.bytes), span, reading.kind, reading.words)
+    }
+
     at = reading.end
   }
 
   spoken
+}
+
+// "VIII's" is one piece, but its numeral, its apostrophe and its s are a phrase each.
+fn add_with_possessive(edit spoken: Speech, source: Str, span: Span, reading: Reading) {
+  proved require span.start < span.end and span.is_in(source) and reading.is_expansion()
+  proved require spoken.accounts_for(source, span.start)
+  claim spoken.accounts_for(source, span.end)
+
+  mark = span.start + pieces.without_possessive(source[span.start..span.end]).size
+  spoken.add_phrase(
+    proof_only(source.bytes),
+    Span { ..span, end: mark },
+    reading.kind,
+    reading.words,
+  )
+  if mark == span.end { return }
+  s = span.end - 1
+  spoken.add_phrase(
+    proof_only(source.bytes),
+    Span { start: mark, end: s },
+    :punctuation,
+    source[mark..s],
+  )
+  spoken.add_phrase(proof_only(source.bytes), Span { ..span, start: s }, :word, source[s..span.end])
 }

@@ -23,6 +23,7 @@ pub fn read(start: Cursor, settings: Settings, edit run: dates.Run) -> Reading {
   claim start.index < result.end <= start.pieces.size and result.is_faithful(start)
 
   var reading = read_longest(start, settings, edit run)
+  if reading.has_possessive { return reading }
   ending = side_by_side.ending_of(reading.kind, reading.words) else return reading
   var next = start.at(reading.end)
   if next.peek().shape is :gap | :wide_gap { next.advance() }

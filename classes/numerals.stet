@@ -3,6 +3,7 @@
 import ./reading { Reading, is_sound }
 import ../text/context { is_name, is_one_of }
 import ../text/cursor { Cursor }
+import ../text/pieces { without_possessive }
 import ../text/roman
 import ../words/numbers { BelowHundred }
 
@@ -22,17 +23,22 @@ type LeadKind = label | titled_name | bare_name
 pub fn read(start: Cursor) -> Reading? {
   claim is_sound(result, start)
 
-  written = start.peek().text
+  written = without_possessive(start.peek().text)
   value = try value_of(written)
   lead = try lead_before(start)
   end = start.moved(1)
-  if is_joined_to_another(end) or (written.size == 1 and is_letter(written, lead, end)) {
-    return none
-  }
+  has_possessive = written != start.peek().text
+  is_lone = start.peek().text.size == 1
+  if is_joined_to_another(end) or (is_lone and is_letter(written, lead, end)) { return none }
 
   count = numbers.below_hundred(value)
-  if lead.kind is :label { return Reading(:number, count, end) }
-  Reading(:ordinal, "the {numbers.to_ordinal(count)}", end)
+  reading = if lead.kind is :label {
+    Reading(:number, count, end)
+  } else {
+    Reading(:ordinal, "the {numbers.to_ordinal(count)}", end)
+  }
+
+  Reading { ..reading, has_possessive }
 }
 
 // Only the numerals below XC are read, and a lone L is likelier to be a letter.
@@ -56,18 +62,13 @@ fn lead_before(start: Cursor) -> Lead? {
     if pair is "world war" | "super bowl" { return Lead { kind: :label, start: first } }
 
     has_title = first.peek().is_capitalized() and is_one_of(first.peek().text, titles)
-    if has_title and is_name(word) and possessive_of(word.text).is_empty() {
+    if has_title and is_name(word) and without_possessive(word.text) == word.text {
       return Lead { kind: :titled_name, start: first }
     }
   }
 
   is_ruler = word.is_capitalized() and is_one_of(word.text, rulers)
   if is_ruler { Lead { kind: :bare_name, start: last } } else { none }
-}
-
-// Returns the "'s" that a word ends in, or nothing.
-fn possessive_of(word: Str) -> Text {
-  ["'s", "’s", "'S", "’S"].first_where(ending => word.ends_with(ending)) else ""
 }
 
 // Returns the start of the word that has only a space between it and the cursor.
@@ -86,7 +87,7 @@ fn is_joined_to_another(end: Cursor) -> Bool {
   _ = cursor.eat_gap()
 
   // "World War II—I was there" has the pronoun.
-  other = cursor.peek().text
+  other = without_possessive(cursor.peek().text)
   if other == "I" {
     return cursor.index == end.index + 1 and end.peek().text is "-" | "–" | "/"
   }

@@ -2,7 +2,12 @@ import ../speech { Kind, is_speakable }
 import ../text/cursor { Cursor }
 
 // One way to read the text at a cursor. `end` is the index of the first piece after it.
-pub data Reading { kind: Kind, words: Text, end: Size }
+pub data Reading {
+  kind: Kind,
+  words: Text,
+  end: Size,
+  has_possessive: Bool = false,  // Whether `words` leave out the "'s" that its last piece ends in.
+}
 
 pub spec fn Reading.is_expansion(self) -> Bool { @kind is not :word | :punctuation }
 
@@ -16,7 +21,10 @@ pub spec fn is_sound(found: Reading?, start: Cursor) -> Bool {
 // Whether a reading that calls itself a word or punctuation is just the piece at `start`.
 pub spec fn Reading.is_faithful(self, start: Cursor) -> Bool {
   @is_expansion()
-    or (@end == start.index + 1 and @words == start.peek().text and is_speakable(@words))
+    or (@end == start.index + 1
+      and not @has_possessive
+      and @words == start.peek().text
+      and is_speakable(@words))
 }
 
 pub fn Reading.new(kind: Kind, take words: Text, end: Cursor) -> Reading {

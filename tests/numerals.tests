@@ -172,3 +172,24 @@ test "a hint decides how its own span is read, and no more" {
   expect phrases.map(phrase => (phrase.kind, phrase.is_hinted))
     == [(:spelled, true), (:number, false)]
 }
+
+test "a possessive is kept, outside the numeral's phrase" {
+  expect us("Henry VIII's ship was no World War II-era boat.")
+    == "Henry the eighth's ship was no World War two-era boat."
+
+  ending = each("'s", "’s", "'S", "’S")
+  speech = Reader.new().read("Henry VIII{ending}")
+  expect speech.text == "Henry the eighth{ending}"
+  expect speech.phrases.map(phrase => phrase.kind) == [:word, :ordinal, :punctuation, :word]
+  expect speech.phrases[1].source == Span { start: 6, end: 10 }
+}
+
+test "a possessive has the same neighbors as before" {
+  expect us("Henry VIII's 1536 reforms") == "Henry the eighth's fifteen thirty-six reforms"
+  expect us("Chapter XX's 5 parts") == "Chapter twenty's five parts"
+  expect us("Elizabeth I's reign") == "Elizabeth the first's reign"
+  expect us_with("Henry «VIII»'s ship", [:characters]) == "Henry V I I I's ship"
+
+  text = each("Henry VII/VIII's", "Henry VIII'd", "the book I'm on", "Henry L's", "Rocky II's")
+  expect us(text) == text
+}

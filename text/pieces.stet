@@ -58,6 +58,13 @@ pub fn Piece.is_punctuation(self) -> Bool {
     and c is not '%' | '‰' | '/' | '′' | '\u{2033}'
 }
 
+// Returns a word without the "'s" that it ends in, if it has one.
+pub fn without_possessive(word: Str) -> Str {
+  rest = word.strip_suffix("s") else word.strip_suffix("S") else return word
+  stem = rest.strip_suffix("'") else rest.strip_suffix("’") else return word
+  if stem.is_empty() { word } else { stem }
+}
+
 // Whether the pieces, end to end, are exactly the source up to `end`.
 pub spec fn are_cut_from(pieces: [Piece], source: [u8], end: Int) -> Bool {
   start_of(pieces, 0, end) == 0 and every i, piece in pieces {
