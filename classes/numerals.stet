@@ -1,6 +1,7 @@
 // Roman numerals after a label or a ruler, as in "Chapter IV" and "Henry VIII".
 
 import ./reading { Reading, is_sound }
+import ./side_by_side
 import ../text/context { is_name, is_one_of }
 import ../text/cursor { Cursor }
 import ../text/pieces { without_possessive }
@@ -33,7 +34,11 @@ pub fn read(start: Cursor) -> Reading? {
 
   count = numbers.below_hundred(value)
   reading = if lead.kind is :label {
-    Reading(:number, count, end)
+    Reading(
+      :number,
+      if not has_possessive and runs_on(count, end) { "{count}," } else { count },
+      end,
+    )
   } else {
     Reading(:ordinal, "the {numbers.to_ordinal(count)}", end)
   }
@@ -113,4 +118,27 @@ fn is_initial(end: Cursor) -> Bool {
   var cursor = copy end
   if not cursor.eat(".") or not cursor.eat_gap() { return false }
   is_name(cursor.peek()) or (cursor.peek().text is "A" | "I" and cursor.peek(1).text == ".")
+}
+
+// Whether what follows would be heard as more of a numeral's words. Digits may go on, as in "2
+// million" or "a 20 second delay", so the comma that parts any two numbers isn't enough here.
+fn runs_on(words: Str, end: Cursor) -> Bool {
+  var cursor = copy end
+  has_hyphen = cursor.eat_dash()
+  if not has_hyphen and not cursor.eat_gap() { return false }
+
+  next = cursor.peek()
+  word = next.text.lower_ascii()
+  if numbers.powers_of_thousand.has(word) or word is "hundred" | "dozen" | "lakh" | "crore" {
+    return true
+  }
+
+  if word == "point" {
+    decimals = cursor.peek(2)
+    return decimals.shape is :digits or numbers.is_number_word(decimals.text.lower_ascii())
+  }
+
+  ending = side_by_side.ending_of(:number, words) else return false
+  ending is :tens
+    and if next.shape is :digits { has_hyphen } else { ending.runs_into(:number, word) }
 }

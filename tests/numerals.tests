@@ -193,3 +193,52 @@ test "a possessive has the same neighbors as before" {
   text = each("Henry VII/VIII's", "Henry VIII'd", "the book I'm on", "Henry L's", "Rocky II's")
   expect us(text) == text
 }
+
+test "a comma parts a numeral from what would be heard as more of it" {
+  (written, spoken) = each(
+    ("Chapter XX 5 times", "Chapter twenty, five times"),
+    ("Chapter XX one day", "Chapter twenty, one day"),
+    ("Chapter XX $5 bills", "Chapter twenty, five dollars bills"),
+    ("Section XX-5", "Section twenty,-five"),
+    ("Section XX-one", "Section twenty,-one"),
+    ("Volume XX second edition", "Volume twenty, second edition"),
+    ("Volume II million-seller", "Volume two, million-seller"),
+    ("Part II Hundred Years", "Part two, Hundred Years"),
+    ("Section IV point 5", "Section four, point five"),
+    ("Section IV .5", "Section four, point five"),
+  )
+
+  expect us(written) == spoken
+  expect us_with("{written} «x»", [:characters]) == "{spoken} X"
+}
+
+test "there's no comma where a listener needs none" {
+  expect us("Section IV-2, Chapter XXI 5 times, Act II point of view, Louis XX one day")
+    == "Section four-two, Chapter twenty-one five times, Act two point of view, "
+      + "Louis the twentieth one day"
+}
+
+test "a listener who hears as long a number as they can still hears the numeral's" {
+  reader = Reader.new(each(aloud.american, aloud.british))
+  link = each(" ", "\n", "-")
+  for n in 2..90 {
+    if n == 50 { continue }
+    for next in ["1", "5", "9", "12", "3rd", "5 kg", "seven", "second", "hundred", "billion"] {
+      // "V-1" and "X-1" are codes.
+      if n is 5 | 10 and link == "-" and next[0].is_digit() { continue }
+
+      text = "Part {roman(n)}{link}{next}"
+      words = reader.read(text).text.trim_prefix("Part ").replace("-", " ").words().map(w => copy w)
+
+      var heard: i128? = none
+      for size in 1..=words.size {
+        for joint in [" ", "-"] {
+          start = words[..size].join(joint).trim_suffix(",")
+          heard = listener.whole(start) else listener.ordinal(start) else heard
+        }
+      }
+
+      expect (text, heard) == (text, i128.of(n))
+    }
+  }
+}
