@@ -80,7 +80,7 @@ fn read_longest(start: Cursor, settings: Settings, edit run: dates.Run) -> Readi
   offer(edit best, start, read_one_or_range(start, cursor => numbers.read_ordinal(cursor, region)))
   offer(edit best, start, numbers.read_ratio(start, region))
   offer(edit best, start, numbers.read(start, region))
-  offer(edit best, start, numerals.read(start))
+  offer(edit best, start, numerals.read(start, settings))
   best else plain.read(start)
 }
 

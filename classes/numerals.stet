@@ -1,11 +1,15 @@
 // Roman numerals after a label or a ruler, as in "Chapter IV" and "Henry VIII".
 
+import ./dates
 import ./reading { Reading, is_sound }
+import ./settings { Settings }
 import ./side_by_side
+import ../speech { Kind }
 import ../text/context { is_name, is_one_of }
 import ../text/cursor { Cursor }
 import ../text/pieces { without_possessive }
 import ../text/roman
+import ../words/characters
 import ../words/numbers { BelowHundred }
 
 const labels = "act article book chapter class part phase scene section stage title type volume"
@@ -21,7 +25,7 @@ const titles = "King Queen Pope Emperor"
 data Lead { kind: LeadKind, start: Cursor }
 type LeadKind = label | titled_name | bare_name
 
-pub fn read(start: Cursor) -> Reading? {
+pub fn read(start: Cursor, settings: Settings) -> Reading? {
   claim is_sound(result, start)
 
   written = without_possessive(start.peek().text)
@@ -32,18 +36,19 @@ pub fn read(start: Cursor) -> Reading? {
   is_lone = start.peek().text.size == 1
   if is_joined_to_another(end) or (is_lone and is_letter(written, lead, end)) { return none }
 
-  count = numbers.below_hundred(value)
-  reading = if lead.kind is :label {
-    Reading(
-      :number,
-      if not has_possessive and runs_on(count, end) { "{count}," } else { count },
-      end,
-    )
-  } else {
-    Reading(:ordinal, "the {numbers.to_ordinal(count)}", end)
+  kind: Kind = if lead.kind is :label { :number } else { :ordinal }
+  if is_missing_day(written, kind, start, settings) {
+    return Reading { ..Reading(:spelled, characters.spell(written), end), has_possessive }
   }
 
-  Reading { ..reading, has_possessive }
+  var words = numbers.below_hundred(value)
+  if kind is :ordinal {
+    words = "the {numbers.to_ordinal(words)}"
+  } else if not has_possessive and runs_on(words, end) {
+    words.add(",")
+  }
+
+  Reading { ..Reading(kind, words, end), has_possessive }
 }
 
 // Only the numerals below XC are read, and a lone L is likelier to be a letter.
@@ -141,4 +146,33 @@ fn runs_on(words: Str, end: Cursor) -> Bool {
   ending = side_by_side.ending_of(:number, words) else return false
   ending is :tens
     and if next.shape is :digits { has_hyphen } else { ending.runs_into(:number, word) }
+}
+
+// Writes a numeral in digits that sound as it does, if it's a day that some month lacks. Any ending
+// will do for a day.
+pub fn as_late_day(written: Str, kind: Kind) -> Text? {
+  value = try value_of(written)
+  if value < 29 { return none }
+  if kind is :ordinal { "the {value}th" } else { "{value}" }
+}
+
+// As in " day of the month of Feb., in the year 2023", with some to spare.
+const most_pieces_after_day = 32
+
+// Whether the numeral would be heard as a day that isn't on the calendar, as in "Louis XXXI of
+// June". The rules for dates judge its neighbors, with digits in its place.
+fn is_missing_day(written: Str, kind: Kind, start: Cursor, settings: Settings) -> Bool {
+  require not start.is_at_end()
+
+  day = as_late_day(written, kind) else return false
+
+  // A possessive parts the day from a month after it, but mustn't hide the day's ending.
+  possessive = if start.peek().text == written { "" } else { " 's" }
+  last = start.at(min(start.index + most_pieces_after_day, start.pieces.size))
+  text = "{start.peek(-2).text} {day}{possessive}{start.moved(1).text_until(last)}"
+  all = pieces.split(text)
+  at = all.find_where(piece => piece.shape is :digits) else return false
+
+  // The name may be the month, as in "Queen June XXXI".
+  [0, at].any(from => dates.missing_days(Cursor.new(all).at(from), settings).has(at))
 }

@@ -4,6 +4,7 @@
 import ./counts
 import ./draft { Part }
 import ../classes/dates
+import ../classes/numerals
 import ../classes/settings { Settings }
 import ../region { DateOrder }
 import ../text/cursor { Cursor }
@@ -63,6 +64,10 @@ fn stand_in(source: Str, parts: [Part], index: Size, view: View, settings: Setti
   written = part.written(source)
   region = settings.region
   :hinted(way) = part.origin else {
+    if part.kind is :number | :ordinal {
+      return numerals.as_late_day(written, part.kind) else written
+    }
+
     is_judged = part.kind is :date and view is :as_heard and may_meet_new_day(parts, index)
     return if is_judged { with_named_month(written, region.date_order, settings) } else { written }
   }

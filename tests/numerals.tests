@@ -1,7 +1,7 @@
 // Roman numerals that are read without a hint.
 
 import aloud { Abbreviation, Reader, Span }
-import ./helpers { classes, read_marked, roman, uk, us, us_with }
+import ./helpers { classes, exists, months, read_marked, roman, uk, us, us_with }
 import ./listener
 
 const labels: List<Text> = (
@@ -241,4 +241,58 @@ test "a listener who hears as long a number as they can still hears the numeral'
       expect (text, heard) == (text, i128.of(n))
     }
   }
+}
+
+test "a numeral is spelled where it would be heard as a day that doesn't exist" {
+  expect us("Louis XXXI of June, Louis XXX of June")
+    == "Louis X X X I of June, Louis the thirtieth of June"
+  expect us("Queen June XXXI's ship") == "Queen June X X X I's ship"
+  expect classes("Chapter XXXI June") == [:spelled]
+}
+
+test "a numeral that's no day of the month near it is read" {
+  expect us("Super Bowl XXXVIII, February 1, 2004")
+    == "Super Bowl thirty-eight, February first, two thousand four"
+  expect us("Super Bowl XXXI in February") == "Super Bowl thirty-one in February"
+  expect us("In June, Louis XXXI left") == "In June, Louis the thirty-first left"
+  expect us("Louis XXXI's June wedding") == "Louis the thirty-first's June wedding"
+}
+
+test "beside a month, a numeral is heard exactly when that day exists" {
+  reader = Reader.new(each(aloud.american, aloud.british))
+  frames = [
+    "Louis # of _, %",
+    "Louis # _ %",
+    "Louis #, _ %",
+    "Louis # in _ %",
+    "Louis # day of _ in %",
+    "Queen _ #, %",
+    "Chapter # _ %",
+    "Chapter # of _, %",
+    "Chapter #-_-%",
+  ]
+
+  for frame in frames {
+    for month in 1..=12 {
+      for day in 28..=31 {
+        for year in [1900, 2023, 2024] {
+          text = frame.replace("#", roman(day)).replace("_", months[month - 1])
+          plain = reader.read(text.replace("%", "{year}"))
+          hinted = read_marked(reader, text.replace("%", "«{roman(year)}»"), [:year])
+          for speech in [plain, hinted] {
+            at = frame.replace("_", months[month - 1]).find('#')
+            is_heard =
+              speech.phrases.any(p => p.source.start == at and p.kind is :number | :ordinal)
+            expect (text, year, is_heard) == (text, year, exists(year, month, day))
+          }
+        }
+      }
+    }
+  }
+}
+
+test "a month that a hint makes counts too" {
+  expect us_with("Louis XXXI of «6/2024»", [:date(none)])
+    == "Louis X X X I of June twenty twenty-four"
+  expect us_with("Louis XXXI of «Juni»", [:words("June")]) == "Louis X X X I of June"
 }
