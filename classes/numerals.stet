@@ -1,5 +1,7 @@
 // Roman numerals after a label or a ruler, as in "Chapter IV" and "Henry VIII".
 
+part pronouns
+
 import ./dates
 import ./reading { Reading, is_sound }
 import ./settings { Settings }
@@ -108,7 +110,9 @@ fn is_joined_to_another(end: Cursor) -> Bool {
 
 // Whether a lone I, V or X is something other than a numeral.
 fn is_letter(written: Str, lead: Lead, end: Cursor) -> Bool {
-  written == "I" or starts_compound(end) or (lead.kind is :bare_name and is_initial(end))
+  starts_compound(end)
+    or (lead.kind is :bare_name and is_initial(end))
+    or (written == "I" and may_be_pronoun(lead, end))
 }
 
 // Whether the letter before the cursor starts a word or a code, such as "X-ray" or "V-8".

@@ -23,7 +23,7 @@ test "after every label, each numeral below XC but L is heard as its number" {
   reader = Reader.new(each(aloud.american, aloud.british))
   for form in labels {
     for label in [copy form, form.lower_ascii(), form.upper_ascii()] {
-      for n in 2..=120 {
+      for n in 1..=120 {
         (before, said) = reader.read("{label} {roman(n)}").text.cut_last(' ')
         words = said else panic("there's a space")
         expect before == label
@@ -117,7 +117,7 @@ test "after every ruler, each numeral below XC but L is heard as its ordinal" {
   reader = Reader.new(each(aloud.american, aloud.british))
   titled: List<Text> = ["King Olav", "Queen Margrethe", "Pope Urban", "Emperor Éric"]
   for ruler in rulers + titled {
-    for n in 2..=120 {
+    for n in 1..=120 {
       text = "{ruler} {roman(n)}"
       spoken = reader.read(text).text
       if n < 90 and n != 50 {
@@ -295,4 +295,88 @@ test "a month that a hint makes counts too" {
   expect us_with("Louis XXXI of «6/2024»", [:date(none)])
     == "Louis X X X I of June twenty twenty-four"
   expect us_with("Louis XXXI of «Juni»", [:words("June")]) == "Louis X X X I of June"
+}
+
+test "a lone I is a numeral where what follows can't be the pronoun's verb" {
+  (before, after, words) = each(
+    ("Act", ", Scene i", "one"),
+    ("They crowned Elizabeth", ".", "the first"),
+    ("They crowned Charles", " of England", "the first"),
+    ("They crowned Charles", " and his queen", "the first"),
+    ("They crowned Mary", " (a Tudor)", "the first"),
+    ("This is part", " of it", "one"),
+    ("a phase", " trial", "one"),
+    ("with type", " diabetes", "one"),
+    ("so part", " is short", "one"),
+    ("a world war", "-era boat", "one"),
+    ("CHAPTER", "\n\nIt began", "one"),
+  )
+
+  expect us("{before} I{after}") == "{before} {words}{after}"
+}
+
+test "so it is in what's plainly a title" {
+  (before, after, words) = each(
+    ("World War", " ended", "one"),
+    ("a World War", " veteran", "one"),
+    ("Part", " was short", "one"),
+    ("In Chapter", " men fight", "one"),
+    ("Queen Elizabeth", " never married", "the first"),
+    ("Under King Olav", " trade grew", "the first"),
+    ("Charles", " was tried", "the first"),
+    ("So it was. Elizabeth", " died", "the first"),
+  )
+
+  expect us("{before} I{after}") == "{before} {words}{after}"
+}
+
+test "the pronoun is kept after any label or ruler" {
+  reader = Reader.new()
+  verb = each(
+    "read",
+    "liked",
+    "am on",
+    "was in",
+    "always liked",
+    "miss",
+    "*really* liked",
+    "re-read",
+    "(finally) read",
+    "never saw",
+    "READ",
+  )
+
+  var starts = labels.flat_map(label => {
+    lower = label.lower_ascii()
+    ["the {lower}", "In this {lower}", "the last {lower}", "After {lower}", "the Second {label}"]
+  })
+
+  starts.extend([
+    "THE BOOK", "The Jungle Book", "In this Chapter", "the 2020 Act", "I told King Olav",
+  ])
+  for ruler in rulers {
+    starts.extend(["I told {ruler}", "With {ruler}", "Yes, {ruler}"])
+  }
+
+  for start in starts {
+    expect reader.read("{start} I {verb}").text == "{reader.read(start).text} I {verb}"
+  }
+}
+
+test "so it is with its verb further on, and so is an initial" {
+  text = each(
+    "the book I, for one, liked",
+    "the part I and my wife liked",
+    "the class I in fact took",
+    "the book I of course liked",
+    "the book I... forget it",
+    "I told Mary I, too, would",
+    "For the most part I, like you, agree",
+    "One book I and Bob wrote",
+    "Mary I love you",
+    "John I need you",
+    "Mary I. Jones",
+  )
+
+  expect us(text) == text
 }
