@@ -3,6 +3,7 @@
 import ./classes/settings { Settings }
 import ./hints/calendar
 import ./hints/commas
+import ./hints/cut_dates
 import ./hints/draft { Part }
 import ./hints/freed_leap_days
 import ./hints/hint { Hint, InvalidHint }
@@ -30,9 +31,12 @@ pub fn read(source: Str, hints: [Hint], settings: Settings) -> Speech fails Inva
 
   claim if succeeds { has_phrase_for_each(result, hints) }
 
-  hinted = read_spans(source, hints, settings)
+  pieces = unhinted.pieces_of(source)
+  text = Cursor.new(pieces)
+  hinted = read_spans(source, text, hints, settings)
   var parts = draft.merge(source, unhinted.read(source, settings), hinted, settings)
   spec merged = parts
+  cut_dates.drop_articles(proof_only(source.bytes), edit parts, text)
   freed_leap_days.reread(source, edit parts, settings)
   calendar.spell_missing_days(source, edit parts, settings)
   commas.add(proof_only(source.bytes), edit parts)
@@ -42,7 +46,8 @@ pub fn read(source: Str, hints: [Hint], settings: Settings) -> Speech fails Inva
 }
 
 // Returns a part for each hint, in the order of the text.
-fn read_spans(source: Str, hints: [Hint], settings: Settings) -> List<Part> fails InvalidHint {
+fn read_spans(source: Str, text: Cursor, hints: [Hint], settings: Settings) -> List<Part>
+    fails InvalidHint {
   claim if succeeds { draft.are_hinted_in_order(result, source) }
   claim if succeeds {
     every each_hint in hints {
@@ -56,8 +61,6 @@ fn read_spans(source: Str, hints: [Hint], settings: Settings) -> List<Part> fail
     }
   }
 
-  pieces = unhinted.pieces_of(source)
-  text = Cursor.new(pieces)
   var parts = List<Part>()
   order = hint.in_order(source, hints)
   for i, index in order {

@@ -189,7 +189,8 @@ fn eat_stray_days(edit cursor: Cursor, fields: Fields) -> List<Int> {
   days
 }
 
-fn has_article(start: Cursor) -> Bool {
+// Whether a day that's said first needs no "the" of its own.
+pub fn has_article(start: Cursor) -> Bool {
   context.follows_determiner(start)
     or is_one_of(context.previous(start).text, "a an this each every next last happy")
 }

@@ -3,7 +3,7 @@
 import aloud { Abbreviation, Hint, Phrase, Place, Reader, Region, Span, Speech, Unit }
 import random
 import unicode
-import ./helpers { draw_hints, exists, months, ordinals }
+import ./helpers { draw_hints, exists, months, ordinals, pick }
 
 // Random text seldom holds a date or a price, so it's built from these as well.
 const fragments: List<Text> = (
@@ -214,7 +214,12 @@ fn unhinted_phrases(reader: Reader, source: Str, hints: [Hint]) -> List<(Phrase,
         alone = reader.read(source[start..at])
         for part in alone.phrases {
           span = Span { start: start + part.source.start, end: start + part.source.end }
-          expected.push((Phrase { ..part, source: span }, alone.words(part)))
+          var words = alone.words(part)
+          if part.kind is :date and not gives_date_a_the(reader, source[..span.start]) {
+            words = words.trim_prefix("the ")
+          }
+
+          expected.push((Phrase { ..part, source: span }, words))
         }
       }
 
@@ -223,6 +228,13 @@ fn unhinted_phrases(reader: Reader, source: Str, hints: [Hint]) -> List<(Phrase,
   }
 
   expected
+}
+
+// Whether a whole date would get a "the" after this text.
+fn gives_date_a_the(reader: Reader, before: Str) -> Bool {
+  hint = Hint { span: Span { start: before.size, end: before.size + 6 }, way: :date(none) }
+  speech = reader.read_with_hints("{before}4 July", [hint])
+  speech.phrases.any(phrase => phrase.is_hinted and speech.words(phrase).starts_with("the "))
 }
 
 fn check_hinted(reader: Reader, source: Str, hints: [Hint]) {
@@ -263,6 +275,27 @@ test "the same holds for many dense mixtures with hints" {
   for _ in 0..5_000 {
     source = List.filled_by(8, _ => copy fragments[rng.below(fragments.size)]).join("")
     check_hinted(reader, source, draw_hints(edit rng, reader, source))
+  }
+}
+
+test "the same holds for dates and Roman numerals, and no \"the\" is doubled" {
+  reader = Reader.new(each(aloud.american, aloud.british))
+  tokens = (
+    "the 4th of July|the 4 Feb.|a 03/04/2024|Jan. 5|Feb. 28|Mar.|Sept.|mar.|2023|5|31|V|XX|XXXI|"
+      + "Henry VIII's|Louis XXX|Part II|Part XX|Part I|June"
+  ).split('|').list()
+
+  var rng = random.new(4)
+  for _ in 0..3_000 {
+    var source = pick(edit rng, tokens)
+    for _ in 0..=rng.below(3) {
+      source.add(pick(edit rng, [" ", " ", " ", ", ", "-", "\t", "\n", " and ", " of "]))
+      source.add(pick(edit rng, tokens))
+    }
+
+    hints = draw_hints(edit rng, reader, source)
+    check_hinted(reader, source, hints)
+    expect not reader.read_with_hints(source, hints).text.contains("the the")
   }
 }
 
