@@ -48,6 +48,12 @@ pub fn with_named_month(span: Cursor, order: DateOrder, settings: Settings) -> T
   text
 }
 
+// Returns "February" for "Feb", but nothing for "February" or "May".
+pub fn short_month_in_full(word: Str) -> Text? {
+  month = try month_named(word)
+  if word.size < month.title.size { month.title } else { none }
+}
+
 fn month_title(month: Int) -> Text? {
   if 1 <= month <= 12 { Month.all[month - 1].title } else { none }
 }

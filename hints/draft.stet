@@ -2,6 +2,7 @@
 
 part draft_rules
 
+import ./cut_dates
 import ./hint { Way }
 import ../classes/settings { Settings }
 import ../speech { Kind, Span, Speech, is_speakable, is_white_space }
@@ -42,6 +43,7 @@ pub fn merge(source: Str, plain: Speech, hinted: [Part], settings: Settings) -> 
     invariant at == end_before(hinted, i) and cover(parts, source, at)
 
     add_unhinted(edit parts, source, Span { start: at, end: part.span.start }, plain, settings)
+    cut_dates.drop_period(source, edit parts, part, settings.region)
     add(edit parts, proof_only(source.bytes), part)
     at = part.span.end
   }

@@ -44,6 +44,16 @@ pub spec fn are_reworded(parts: [Part], before: [Part], source: [u8]) -> Bool {
   }
 }
 
+// Whether `parts` have the hinted parts that `before` has, in the same places, and no others.
+pub spec fn have_same_hints(parts: [Part], before: [Part]) -> Bool {
+  (every i, part in before {
+    if part.is_hinted() { i < parts.size and identical(parts[i], part) }
+  })
+    and every i, part in parts {
+      if part.is_hinted() { i < before.size and identical(before[i], part) }
+    }
+}
+
 // Whether `parts` are `before` and then some that aren't hinted.
 spec fn adds_no_hint(parts: [Part], before: [Part]) -> Bool {
   parts.size >= before.size and every i, part in parts {

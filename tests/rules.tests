@@ -3,7 +3,7 @@
 import aloud { Abbreviation, Hint, Phrase, Place, Reader, Region, Span, Speech, Unit }
 import random
 import unicode
-import ./helpers { draw_hints, exists, months, ordinals, pick }
+import ./helpers { draw_hints, exists, months, ordinals, pick, roman }
 
 // Random text seldom holds a date or a price, so it's built from these as well.
 const fragments: List<Text> = (
@@ -227,8 +227,46 @@ fn unhinted_phrases(reader: Reader, source: Str, hints: [Hint]) -> List<(Phrase,
     }
   }
 
+  for hint in hints { drop_period(edit expected, source, hint) }
   expected
 }
+
+// A short month takes in its period before a hinted day, and is then said in full.
+fn drop_period(edit phrases: List<(Phrase, Text)>, source: Str, hint: Hint) {
+  written = source[hint.span.start..hint.span.end].upper_ascii()
+  is_day = List.filled_by(31, i => i + 1).any(day => {
+    written == roman(day) or written.trim_end_chars(ordinal_letters).to_int() == day
+  })
+
+  (before, some(gap)) = source[..hint.span.start].cut_last('.') else return
+  if not is_space(gap) { return }
+  if hint.way is not :ordinal or not is_day or gap.has('\t') or gap.count("\n") > 1 { return }
+  at = phrases.find_where(((phrase, words)) => phrase.source.start == before.size and words == ".")
+    else return
+  (month, words) = copy (phrases.get(at - 1) else return)
+  if month.source.end != before.size { return }
+
+  // A lower-case "mar" is a month only if the text without hints has it in a date.
+  text = source[month.source.start..month.source.end]
+  word = text[(text.bytes.find_last_where(byte => not byte.is_letter()) else -1) + 1..]
+  name = months.first_where(name => {
+    name != "May" and (name[..3].equals_no_case_ascii(word) or (name[0] == 'S' and word == "Sept"))
+  }) else return
+
+  if word == "mar" and Reader.new().read(source).phrases.any(p => p.source == month.source) {
+    return
+  }
+
+  span = Span { ..month.source, end: before.size + 1 }
+  phrases.remove_range(at, at + 1)
+  phrases[at - 1] = if month.kind is :word {
+    (Phrase { ..month, kind: :abbreviation, source: span }, name)
+  } else {
+    (Phrase { ..month, source: span }, words)
+  }
+}
+
+const ordinal_letters = ascii_set("STNDRH")
 
 // Whether a whole date would get a "the" after this text.
 fn gives_date_a_the(reader: Reader, before: Str) -> Bool {
