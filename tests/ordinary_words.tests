@@ -30,7 +30,7 @@ const tokens = [
   "2024-03-04", "03/04", "on 3/4", "on 12/24-26", "2/30/2024", "June 5", "June 5th", "5 June",
   "5th of June", "June 5, 2024", "June 5 and 6", "June 2024", "June 31", "Feb 29", "Mon-Fri",
   "Jan-Mar", "Dr. Lee", "Elm St.", "e.g.", "No. 5", "U.S.", "100 W. Main St.", "XJ9", "www.a.b",
-  "&", "²", "٣",
+  "&", "²", "٣", "Henry VIII", "King Olav V's", "Act XX", "Part I",
 ]
 
 fn in_each_case(word: Str) -> List<Text> {

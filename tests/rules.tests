@@ -10,7 +10,7 @@ const fragments: List<Text> = (
   "0|1|2|5|12|29|30|31|00|007|100|1990|2023|9999|1234567| | | |\n|\t|.|,|:|/|-|–|'|\"|(|)|+|#|%|°|$|£|"
     + "€|½|²|٣|Ⅳ|\u{301}|St|Dr|No|e|g|a|p|m|pm|s|st|th|in|on|of|the|to|and|Feb|February|May|Mon|kg|sq|USD|"
     + "million|Paul|cats|www|://|on 2/28|2/30| and |, | - |&|April 30th|31st|28 and 29|9 W|Main St|"
-    + "on 4/29-31|on 2-3/4|Sat.|Mon-Fri|Jan.-Mar|June, |29th| a.m."
+    + "on 4/29-31|on 2-3/4|Sat.|Mon-Fri|Jan.-Mar|June, |29th| a.m.|Henry |Act |I|V|XXXI|'s"
 ).split('|').map(fragment => copy fragment)
 
 type Part = known(u8) | pair(u8, u8) | other(Text)
