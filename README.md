@@ -58,10 +58,12 @@ To try it on your own text, build the demo with `stet build demo/main.stet -o tm
 | `the $2 billion deal` | the two billion dollar deal |
 | `St. Paul is on Elm St.` | Saint Paul is on Elm Street. |
 | `100 W. Main St.` | one hundred West Main Street. |
+| `Henry VIII` | Henry the eighth |
+| `Chapter IV` | Chapter four |
 | `555-0142` | five five five, zero one four two |
 | `XJ9-42` | X J nine dash four two |
 
-It judges by a few neighboring words and doesn't parse the sentence, so it can choose the wrong reading: "Let 5 in." is taken for inches. A comma parts two numbers that would be heard as one, so `20 $5 bills` is "twenty, five dollar bills". Acronyms and Roman numerals pass through as words. If you know what a span is, give it a [hint](#hints).
+It judges by a few neighboring words and doesn't parse the sentence, so it can choose the wrong reading: "Let 5 in." is taken for inches. A comma parts two numbers that would be heard as one, so `20 $5 bills` is "twenty, five dollar bills". Acronyms pass through as words, and so do Roman numerals, except [after a label or a ruler](#roman-numerals). If you know what a span is, give it a [hint](#hints).
 
 ### Runs
 Items are a *run* when they're joined by a dash, "to", "through", "until", "and", "or" or "&". Commas join them too, in a list whose last item comes after "and", "or" or "&". A dash between two real dates is said "to", and the joining words are kept. Two items with ", and" between them are taken for two clauses if a word follows, as in `on June 5, and 12 were hurt`.
@@ -138,6 +140,24 @@ A street is up to three capitalized words or an ordinal, and then Street, Avenue
 - `100 W. Oak Lane`, `100 W. Broadway`, `100W Main St.` and `100 W. Martin Luther King Jr. Blvd.` still have watts.
 - So does `100 W. Oak St. Chicago`, since "St." before a name is read as "Saint" there.
 
+### Roman numerals
+A standard numeral below XC, in capitals and not a lone L, is read where it comes straight after one of these and a space. It's a phrase of its own, and a possessive or a hyphen and a word after it is kept. One that's joined to another by a dash or a slash stays, as in `Phase II/III`.
+- **A label** makes it a number. The labels are act, article, book, chapter, class, part, phase, scene, section, stage, title, type, volume, "world war" and "super bowl", in any case.
+- **A ruler** makes it an ordinal, with "the". A ruler is Alexander, Benedict, Catherine, Charles, Edward, Elizabeth, George, Henry, James, John, Leo, Louis, Mary, Napoleon, Paul, Philip, Pius, Richard or William, capitalized, or any one capitalized name after King, Queen, Pope or Emperor. A label comes first if a word is both.
+
+A numeral that would be heard as an impossible day is spelled, as in `Louis XXXI of June`. The limits:
+- `type X` and `a class IV line` have numbers, though `type X-ray` and `type V-8` don't.
+- Only the first numeral is read in `Act II and III`, and none in `King Juan Carlos II` or `Act III.ii`.
+- After a ruler with no title, a lone letter before a period and a name is an initial. That keeps `George V. Higgins`, but also `Henry V. Shakespeare wrote it`.
+
+**A lone I stays the pronoun unless its neighbors show otherwise.** Either side can show it:
+- What follows can't be its verb. That's punctuation, the end, a plural, or a word such as "of", "and", "is" or "trial". After words like "the book" or "told Mary", a comma or a word such as "and" isn't enough.
+- What comes before is plainly a title. That's "World War" with no "First" or "Second". Or it's a capitalized label or a title such as King, at the start, after a mark or after a word such as "in". Or it's a ruler's name that starts a sentence, with "was", "had" or a word in "ed" after the I.
+
+So `the book I read` and `I told Mary I would` are unchanged, and `World War I ended` and `Charles I was tried` are read. The limits:
+- `when Elizabeth I died`, `Napoleon I won` and `a phase I study` keep their I.
+- `To King Charles I said`, `Mary I liked` and `With Mary I, too, left` have numerals.
+
 ## Hints
 A program that fills in a message knows what each field is. It can say so with a `Hint`, which is a span in byte offsets and a way to read it.
 
@@ -179,12 +199,14 @@ Roman numerals are the standard ones from I to MMMCMXCIX, all in capitals or all
 
 Hints may touch, and come in any order. Each becomes one phrase, whose `is_hinted` is true. Its kind is its way's, except that anything spelled is `:spelled`, a duration is a `:measurement`, and words are an `:abbreviation`.
 
-**The rest of the text.** A phrase that no hint overlaps is as it is without hints. Each part that's left of a phrase that a hint cuts into is read as a text by itself. Two things reach across a hint's edge:
+**The rest of the text.** A phrase that no hint overlaps is as it is without hints. Each part that's left of a phrase that a hint cuts into is read as a text by itself. These reach across a hint's edge:
+- What's left of a date gets a "the" only where a whole date would, so `the 4th of July 2024` with its year hinted starts "the fourth".
+- A short month loses its period before a day that's hinted as an ordinal, and is said in full, so `Feb. 28` is "February twenty-eighth".
 - A comma parts two numbers that would be heard as one, so `Row 20 iv` is "Row twenty, four".
-- The calendar is checked. A hinted date, ordinal or year counts with the month, day or year beside it, and a day that doesn't exist is spelled, so `February XXX` is "February X X X". A span that's hinted in any other way is never a day or a year, so `February 30` with 30 as a number is "February thirty".
+- The calendar is checked. A hinted date, ordinal or year counts with the month, day or year beside it, and a day that doesn't exist is spelled, so `February XXX` is "February X X X". A span that's hinted in any other way is never a day or a year, so `February 30` with 30 as a number is "February thirty", and `February 29, 2023` keeps its twenty-ninth with 2023 as a number.
 
 The limits:
-- It's best to hint all of a date. With only its last number hinted, `the 4th of July 2024` has "the the fourth", and `Feb. 28` has "February. twenty-eighth".
+- It's best to hint all of a date. With only its year hinted, `Feb. 2024` has "February. twenty twenty-four", and `Feb. 28` has such a stop with 28 as a number.
 - What counts as beside a date, and what doesn't, is as in [What's beside a date](#whats-beside-a-date). So `June, XXXI Street` has "thirty-first", and `2/29, 10 are left` has its hinted date spelled unless the 10 is hinted as a number.
 
 **Refusals.** The call fails with an `InvalidHint`, which has one faulty hint's `index` in your list, counting from 0, and the `reason`.
@@ -255,8 +277,9 @@ The proofs assume the claims of Stet's own `std` and `unicode`.
 - Generated runs of decades are said as decades, and "in" stays a word before an adjective and its noun.
 - Every year from 1500 to 2199 is tried before a plural, and every capital letter before a range of streets.
 - A range of prices and measurements is tried between a range of neighbors. Generated numbers have the same words before a singular unit as before a plural one.
+- The listener hears every Roman numeral that's read, after every label and ruler, and hears no more of it in what follows. No other row of up to five Roman letters is read. The pronoun is kept after each label and ruler, before a range of verbs. In nine forms of date, a numeral is heard as a day exactly when that exists.
 - A token that fits no class is read character by character, and no letter or digit of a spelled phrase is left out.
-- With generated hints on generated text, the phrases outside them match a plain model of the rule, but for a comma or a change for the calendar. Ordinary words there are kept, and the hints' order makes no difference.
+- With generated hints on generated text, the phrases outside them match a plain model of the rule, but for a comma or a change for the calendar. The model has a cut date's "the" and a short month's period too. Ordinary words there are kept, and the hints' order makes no difference.
 - The listener hears every hinted number and ordinal up to 3999 and every year, in digits and in Roman, and every minute and second of a duration. No other row of up to five Roman letters is a number. A range of hinted fractions, measurements and dates sound as they do where they need no hint.
 - With a hint on its day, its year or both, a day is heard exactly when it exists, in 17 forms of date. Generated hints bring no impossible day next to February in generated text.
 - Each refusal is tested by examples, and so are a hundred thousand hints in one text.
