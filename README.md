@@ -156,7 +156,7 @@ A numeral that would be heard as an impossible day is spelled, as in `Louis XXXI
 
 So `the book I read` and `I told Mary I would` are unchanged, and `World War I ended` and `Charles I was tried` are read. The limits:
 - `when Elizabeth I died`, `Napoleon I won` and `a phase I study` keep their I.
-- `To King Charles I said`, `Mary I liked` and `With Mary I, too, left` have numerals.
+- `In Class I sat`, `Mary I liked` and `With Mary I, too, left` have numerals.
 
 ## Hints
 A program that fills in a message knows what each field is. It can say so with a `Hint`, which is a span in byte offsets and a way to read it.
@@ -243,7 +243,7 @@ Start from `aloud.american` or `aloud.british` to make another region, as in `Re
 | `spelling` | `:american`: meters | `:british`: metres |
 | `decimal_mark` | `:point`: 1,000.5 | `:point` |
 
-Time and memory grow in step with the text. Ten megabytes of prose took about two seconds and 300 MB, and the worst inputs that were tried took 20 seconds or 800 MB. So pass a very long text a chapter at a time. A hundred thousand hints in a megabyte took one to two seconds and up to 150 MB.
+Time and memory grow in step with the text. Ten megabytes of prose took about two seconds and 300 MB, and the worst inputs that were tried took 20 seconds or 800 MB. So pass a very long text a chapter at a time. A hundred thousand hints in a megabyte or two took up to about two seconds and 160 MB.
 
 ## What's proved
 These hold for any text, with any region, units, abbreviations and hints:
