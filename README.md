@@ -247,16 +247,22 @@ Time and memory grow in step with the text. Ten megabytes of prose took about tw
 
 ## What's proved
 These hold for any text, with any region, units, abbreviations and hints:
-- **Every call comes to an end, and none panics,** short of running out of memory. The one exception is `speech.words`, if it's given another speech's phrase. How long a call takes isn't proved. `stet add` doesn't use the claims, so it still lists some loops as ones that may not end, and a program with its own `must not panic` or `must terminate` can't yet prove that of its calls to `read` or `read_with_hints`.
-- **The speech has no digit** of any script, nor any other numeral such as ² or ½.
-- **Spans are in order.** Source spans are never empty, and neither they nor spoken spans overlap or go backward. Each lies within its text and cuts no character in two, so you can always slice by it.
+- **Every call comes to an end, and none panics,** short of running out of memory. The one exception is `speech.words`, if it's given a phrase that isn't that speech's own. How long a call takes isn't proved.
+- **The speech has no digit** of any script, nor a sign such as ² or ½. A number that's written in letters or as an emoji, such as XC, 三 or 🔟, may pass through.
+- **Spans are in order.** Neither source spans nor spoken spans overlap or go backward, and no source span is empty. Each lies within its text and cuts no character in two, so you can always slice by it.
 - **Everything but white space is in a phrase.** The white space outside the phrases is copied as it is. All that's ever added outside them is one space between two phrases that touched.
-- **A phrase of kind `:word` or `:punctuation` is said exactly as it's written.** That an ordinary word gets such a phrase is only tested, and so is what a phrase of any other kind says.
-- **If hints are accepted, each is exactly one phrase, with exactly its span,** and no other phrase of that speech shows as hinted. An empty list is always accepted, and gives what `read` does. Which other lists are accepted, what's said for a hint, and that `read` shows nothing as hinted are only tested.
+- **A phrase of kind `:word` or `:punctuation` is said exactly as it's written.**
+- **Each hint is exactly one phrase, with exactly its span,** if your hints are accepted. No other phrase then shows as hinted.
+- **An empty list of hints is always accepted,** and gives what `read` does.
+- **The calendar check accepts a date exactly when all of its days exist,** leap years included. That covers both ends of a range, and every day of a run in one month.
 
-The calendar check is proved to accept a date exactly when all of its days exist, leap years included, at both ends of a range and throughout a run. Finding a date's fields in the text, passing them to that check and wording the result are only tested, and so is the check across a hint's edge.
+**That the reading is right isn't proved.** These rules are only tested, and [REVIEWS.md](REVIEWS.md) has texts that break the first three:
+- Ordinary words come out unchanged. The proof covers only those that the reader takes for words.
+- The number, price or measurement that you hear is the one that was written.
+- You never hear an impossible date. The proof covers the calendar check, but not finding a date in the text, or across a hint's edge, or wording it.
+- A hint is refused only for the reasons that are listed, and is otherwise read in its way. Without hints, no phrase shows as hinted.
 
-The proofs assume the claims of Stet's own `std` and `unicode`.
+The proofs assume the claims of Stet's own `std` and `unicode`. They don't yet carry over to your program: `stet add` lists some loops as ones that may not end, and your own `must not panic` or `must terminate` can't be proved of a call to `read` or `read_with_hints`.
 
 ## What's only tested
 - Over 200 ordinary words, in lower case, capitalized and in capitals, are unchanged before and after every class of token. In generated sentences, each is said by whichever phrase holds it. No phrase is blank in generated text.
