@@ -1,7 +1,7 @@
 # Reviews
 
 ## 2027-01-07, at 3255f12
-I read the code, and ran over 800 lines through a caller of my own, with and without hints, in three regions and with extra units. They had Roman numerals, ordinary prose that looks like a date, a price or a unit, impossible days in many forms, odd Unicode, and hints that cut into phrases. I also read a megabyte each of about 140 repeated patterns. Nothing panicked or left a digit, and the slowest took 4 s.
+I read the code, and ran several hundred lines through a caller of my own, with and without hints, in three regions and with extra units. They had Roman numerals, ordinary prose that looks like a date, a price or a unit, impossible days in many forms, odd Unicode, and hints that cut into phrases. I also read a megabyte each of about 140 repeated patterns. Nothing panicked or left a digit, and the slowest took 4 s.
 
 "Rule" means one of those in NOTES.md that must always hold. The reader is American, with no hints.
 
