@@ -39,3 +39,52 @@ Each of these follows a rule or a limit that's written down, but could mislead a
 - **An impossible day is heard** in `June 30th or possibly 31st` and `April 30th and 31st John came`.
 - **A word or a unit is wrong.** `On Monday, Sun Microsystems fell` has "Sunday Microsystems", `100 W. Broadway` has "watts", `the 30s timeout` has "thirties", and `Let 5 in.` has "inches".
 - **A hinted date is refused** if it's like `15.03.24` or `3-4-24`, since the reader doesn't know those forms without a hint. Should the hint be enough?
+
+## 2027-01-07, a second review, at da6809d
+The code is as it was above, so those bugs stand, and aren't repeated here. I read it, and ran about 450 lines through a caller of my own. They had telephone numbers, signs, prices, mail addresses, two fields side by side, a caller's units and abbreviations, and each way of hinting. I changed each space in about 150 examples, nearly all from README.md, to a line break and to other kinds of space. I also timed about 12,000 repeated patterns of 40 KB, many with hints or an odd ending. Nothing panicked, and I saw no digit.
+
+The reader is American, with no hints, unless it says otherwise.
+
+### Bugs, worst first
+1. **Any four digits before a date become its year, so an impossible date is heard.** `Invoice 4416 Feb 29, 2023` should have its day spelled, by SPEC.md and rule 2, as it is after `416`. In each of these the number should stay where it is, and the date should keep its own year.
+
+   | Input | What's said |
+   |-|-|
+   | `Invoice 4416 Feb 29, 2023` | Invoice February twenty-ninth, forty-four sixteen, twenty twenty-three |
+   | `Invoice 4417 Feb 29, 2024` | Invoice four four one seven Feb two nine, twenty twenty-four |
+   | `Flight 1549 January 15, 2009` | Flight January fifteenth, fifteen forty-nine, two thousand nine |
+   | `Room 1204 June 5, 2024` | Room June fifth, twelve oh four, twenty twenty-four |
+2. **Amounts after a plus sign become a telephone number, and lose their decimal points.** `Dow +152.34 1.25%` should have two decimals, by rule 5, as it has with a minus. It's "Dow plus one five two, three four, one, two five percent". `+0.005-0.010 mm` is "plus zero, zero zero five, zero, zero one zero mm". With the comma as decimal mark, `+10.000.000 €` should be "plus ten million euros", and is "plus one zero, zero zero zero, zero zero zero euro sign".
+3. **A letter that starts a word or a name becomes a unit.** It should stay, by rule 3, and a year before it should be a year.
+
+   | Input | What's said |
+   |-|-|
+   | `Send your 2023 W-2` | Send your two thousand twenty-three watts-two |
+   | `We sell 5 L-shaped desks.` | We sell five liters-shaped desks. |
+   | `Use a 90° F-clamp.` | Use a ninety degrees Fahrenheit-clamp. |
+   | `In 2001 V. S. Naipaul won.` | In two thousand one volts. S. Naipaul won. |
+4. **A fraction of a measure becomes a date after "on".** `Lay it on 3/4-inch plywood.` should have "three quarters", as it has without the hyphen. It has "on March fourth-inch plywood". `It runs on 1/2 gallon.` has "January second gallon", though `1/2 gal.` is right. `The house sits on 3/4 acre.` has "March fourth acre".
+5. **A doctor or a saint after a date or a time becomes a street.** These go with the first review's bug 6, but have no name before the title. `On May 5th Dr. Smith will see you.` should have "Doctor Smith", and is "On May fifth Drive. Smith will see you." `At 5 PM Dr. Smith will see you.` has "Drive." too, and `the 25th St. Patrick's Day parade` has "twenty-fifth Street. Patrick's".
+6. **A line break or a thin space splits a mixed number or a telephone number.** NOTES.md lets a phrase run across one line break, so wrapped text should sound the same. With a line break, U+2009 or U+202F after the 5, `$5 1/2 million` is "five dollars one half million", which breaks rule 5. Likewise `2 1/2 €` is "two one half of a euro". With one of those or a no-break space after the 44, `+44 20 7946 0958` is "plus forty-four twenty, seven thousand nine hundred forty-six zero nine five eight".
+7. **Minutes and seconds of arc become feet and inches.** `It lies at 51° 30′ 26″ N.` should have "thirty minutes twenty-six seconds", or else no unit, since the degrees show that it's no length. It has "fifty-one degrees thirty feet twenty-six inches", and so it has with `'` and `"`.
+8. **A telephone number takes the number after it.** `Call +1 212 555 0142 24 hours a day.` should have "twenty-four hours", by rule 5. It has "zero one four two, two four hours a day". In `Call +44 20 7946 0958 9am to 5pm.` the telephone number is lost instead, and starts "plus forty-four twenty, seven thousand".
+9. **A price's currency is said twice, or before its scale.** `He won $5 million dollars.` should have "five million dollars", and has "five million dollars dollars". `$5 bln` and `$5 mil` are "five dollars bln" and "five dollars mil", and `$5mm` is "dollar sign five millimeters", though `$5MM` is right.
+10. **A date gets a second article.** `Come to her 4th of July party.` should have no "the", since NOTES.md gives none after a possessive. It has "her the fourth of July party". `the annual 4th of July parade` is "the annual the fourth of July parade", and `the "4th of July" parade` has the "the the" that the owner never wants to hear.
+11. **A caller's abbreviation is ignored before a name.** With `U.S.` added as "United States" in the default place, `The U.S. Army left.` should have those words, since README.md puts them before the built-in ones. It's "The U S Army left.", though `The U.S. army left.` is right.
+12. **A caller's unit gets its power in the wrong place.** With `m/s` added as "meters per second", `9.8 m/s²` should still end in "meters per second squared". It ends in "square meters per second", which is another quantity.
+13. **A stop is put in the middle of a name.** `Mr. He spoke.` should be "Mister He spoke.", and is "Mister. He spoke." So it goes for `Dr. Do`, `Dr. Who` and `Mr. Per Olsen`.
+14. **A range is made up, or lost.** `Call 1-800-FLOWERS.` has no range, and is "Call one to eight hundred-FLOWERS." `Add 5~10 kg.` should have "five to ten", and has "five about ten kilograms".
+15. **Only part of a mail or web address is spelled.** NOTES.md says that it's spelled out. `john-doe@example.com` starts "john-D O E at", and `John.Smith@example.com` starts "John.S M I T H at", so the dash and the dot aren't said. `example.com/n/a` ends in "not applicable", and `example.com/5/6` in "five sixths".
+16. **One pattern takes quadratic time.** README.md says that time grows in step with the text. `'90s/` repeated, and then `x9`, took 1.5 s at 40 KB, 23 s at 160 KB and 141 s at 400 KB. With `'90s` for the `x9`, 400 KB took 0.01 s. No ordinary text is like this, but a stranger's could be.
+
+### For the owner to decide
+Each of these follows a written rule, or could fairly be wanted, but could mislead a listener.
+- **A caller's month escapes the calendar.** With `Febr.` added as "February", `Febr. 30th` is "February thirtieth". Should rule 2 cover it, as it covers a month in a hint's words?
+- **February 29 is heard after a date in a year that has none,** in `Feb 28, 2023 to Feb 29`.
+- **A caller's unit can take every ordinal.** With `st` added as stone, `He came 1st in the 21st century.` has "one stone in the twenty-one stone century". But with `p` added as point, `12p` is still "twelve pence".
+- **A hinted code has marks with no name.** `7!Q(4` as characters is "seven ! Q ( four", so a voice is likely to skip two of its five characters. `7?Q#4` has all five named.
+- **Ordinary fields are refused.** `+5` and `12 500` don't fit as numbers, nor `+5°C` and `5 ft 11 in` as measurements.
+- **A bullet that touches its number is a minus.** A line `-2 cups flour` in a list has "minus two cups". But `UTC-5` has no minus, though `UTC+5` has its plus.
+- **A phrase joins two lines that have nothing to do with each other.** `Page 3` above `March was cold.` is "Page the third of March was cold.", and `Price: $20` above `Thousand Oaks, CA` has "twenty Thousand dollars Oaks".
+- **A period that may end a sentence splits a name,** in "Martin Luther King Junior. Day" and "Warner Brothers. Pictures".
+- **A label or a word is misread.** `Seat 12L` has "twelve liters", `Figure 2g` has "two grams", `the 9/11 attacks` has "nine elevenths", and `a 1:10 dilution` has "one ten". `Est. 5 min` has "Established", and `Did he come? No. 5 people did.` has "Number five people".
