@@ -1,6 +1,7 @@
 // A lone I after a label or a ruler, which may be a numeral or the pronoun.
 
-import ./helpers { us }
+import aloud { Reader }
+import ./helpers { ordinals, us, vocabulary }
 
 test "a lone I stays the pronoun unless it's plainly a numeral" {
   text = each(
@@ -28,4 +29,65 @@ test "a plain numeral is still read" {
   expect us("A phase I trial is in Chapter I.") == "A phase one trial is in Chapter one."
   expect us("Elizabeth I's reign") == "Elizabeth the first's reign"
   expect us("Chapter I\nIt was dark.") == "Chapter one\nIt was dark."
+}
+
+// Each kind of label and ruler, with what a numeral sounds like after it.
+const leads: List<(Text, Text)> = [
+  ("class", "one"),
+  ("Chapter", "one"),
+  ("Super Bowl", "one"),
+  ("Mary", "the first"),
+  ("King County", "the first"),
+]
+
+test "the pronoun is kept after any lead, however its sentence goes on" {
+  reader = Reader.new()
+  (lead, _) = each(leads)
+  for before in ["", "In ", "After ", "So it was. ", "\"", "Notes:\n"] {
+    for link in [" ", ", ", "... ", "… ", " . . . ", " (", " *", " - ", "—", "--", "\n", "\t"] {
+      // A line that has only the two is a heading.
+      if link == "\n" and (before == "" or before.ends_with("\n")) { continue }
+
+      for word in vocabulary.filter(word => word is not "is" | "has" | "I") {
+        text = "{before}{lead} I{link}{word}"
+        expect reader.read(text).text == text
+      }
+    }
+  }
+}
+
+// What shows that the I before it is a numeral.
+const endings: List<Text> = [
+  "", " \n", "\n\nIt began", "\r\n\r\nIt began", ".", ". It began", ": Dawn", "; so", "?", "!", ")",
+  "]", "'s end", "’s end", "-era", " is", " has", " cancer", " clinical", " diabetes", " error",
+  " trial", " trials", ", Scene II", ", part iv", ",\nWorld War II",
+]
+
+test "before each ending, an I is a numeral exactly when it's on its lead's line" {
+  reader = Reader.new()
+  (lead, words) = each(leads)
+  for ending in endings {
+    rest = reader.read(ending).text
+    for space in [" ", "  ", "\u{a0}"] {
+      expect reader.read("See {lead}{space}I{ending}").text == "See {lead}{space}{words}{rest}"
+    }
+
+    for space in ["\n", " \n ", "\r\n", "\r", "\u{2028}"] {
+      expect reader.read("See {lead}{space}I{ending}").text == "See {lead}{space}I{rest}"
+    }
+  }
+}
+
+test "World War I is a numeral before a verb exactly when no ordinal comes before it" {
+  reader = Reader.new()
+  for n in 1..=31 {
+    word = ordinals[n - 1]
+    for ordinal in [copy word, word.upper_ascii(), "{n}{word.last_bytes(2)}"] {
+      expect reader.read("the {ordinal} World War I served").text.ends_with("War I served")
+    }
+  }
+
+  for word in ["In", "a", "north", "worst", "1918"] {
+    expect reader.read("{word} World War I ended").text.ends_with("War one ended")
+  }
 }

@@ -3,25 +3,7 @@
 
 import aloud { Reader, Region, Speech }
 import random
-import ./helpers { draw_hints, pick, us }
-
-// Common words, those that the classes look for, and those that start like a unit or a month.
-const vocabulary: List<Text> = """
-  a about after again ago all also an and any are as at away back be because been before between
-  both but by can circa come could cup cups date day days did do does down due during each early
-  ends every first for from go had half has have he her here him his how I if in inch into
-  is it it's its last late later left less let long lost me mid might mile miles
-  more most much must my near new next no noon nor not now of off old on once one only or other our
-  out over paid past people per please plus point pound same second she since so some spent than
-  that the their then there these they third this those though through till time times to
-  today too two under until up us was we week were what when where which while who why wide will
-  with would x year years yes yet you your
-  amber apples armies augurs calories cents courts cubes decks dollars drive figs gallant generals
-  gram hats hours juniors kings lbw marred mayor metres minors mister moss novels octaves ounces
-  pages pence pmf rdx rest road saints secret separate squares stars street thin yards
-  café naïve don't isn’t o'clock Привет
-  """.words()
-  .map(word => copy word)
+import ./helpers { draw_hints, pick, us, vocabulary }
 
 const tokens = [
   "5", "1", "1,234.5", "-5", "5-10", "#5", "16:9", "5bn", "3rd", "31st", "1984", "1990-95", "1990s",
