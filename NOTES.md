@@ -1,13 +1,12 @@
 # Notes
 
 ## Open questions about the spec
-- **How much should it take to show that a lone "I" is a numeral?** The ticket counts it among the numerals, but rule 3 keeps the pronoun in "the book I read". So in doubt it stays, and "when Elizabeth I died" isn't read. README.md has the rule.
-- **Is "Jan." said in full before a hinted day?** The ticket only says that it loses its period. Here it's "January", as it is without the hint, and as "Feb." is "February".
+- **What is "another label with its numeral" after a lone I and a comma?** Here it's a Roman one, in either case. So "Act I, Scene ii" has "Act one", and "Act I, Scene 2" keeps its I.
 
 ## Rules that must always hold
 1. My synthesizer is never handed a digit, in any script.
 2. I never hear a day that isn't on the calendar, wherever it stands in a run, at either end of a range, and on either side of a slash.
-3. My ordinary words, and the words that join a run, come out exactly as I wrote them.
+3. My ordinary words, "I" and "in" among them, and the words that join a run, come out exactly as I wrote them.
 4. Source spans never overlap or go backward, and only white space lies outside them.
 5. The number that I hear is the number that was written, however its digits are grouped, and whether its unit is singular or plural.
 6. A token that fits no class is read character by character, with none left out.
@@ -76,7 +75,8 @@
 - A phrase may run across one line break, but not across a tab or a blank line.
 
 ### Roman numerals
-- The space before a numeral may be any white space but a tab or a blank line.
+- The space before a numeral may be any white space but a tab or a blank line. Before a lone I it has no line break either, though one may fall inside "World War" or after a title.
+- A space may come before the mark that shows a lone I to be a numeral, unless that's a hyphen. The first period of ". . ." isn't a single one.
 - A ruler, a title or a name in capitals counts as capitalized. A small word or a possessive is no name, so "The King And I" and "Queen Mary's XI" stay.
 - The dash or slash between two numerals may have spaces around it, and may be an em dash, unless the second is a lone "I". The second may be too large to be read, or be like "IIa". A lone C, D or M is a letter there, as in "Title IV-D".
 - A possessive's apostrophe and s are phrases of their own, after the numeral's.

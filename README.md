@@ -150,13 +150,16 @@ A numeral that would be heard as an impossible day is spelled, as in `Louis XXXI
 - Only the first numeral is read in `Act II and III`, and none in `King Juan Carlos II` or `Act III.ii`.
 - After a ruler with no title, a lone letter before a period and a name is an initial. That keeps `George V. Higgins`, but also `Henry V. Shakespeare wrote it`.
 
-**A lone I stays the pronoun unless its neighbors show otherwise.** Either side can show it:
-- What follows can't be its verb. That's punctuation, the end, a plural, or a word such as "of", "and", "is" or "trial". After words like "the book" or "told Mary", a comma or a word such as "and" isn't enough.
-- What comes before is plainly a title. That's "World War" with no "First" or "Second". Or it's a capitalized label or a title such as King, at the start, after a mark or after a word such as "in". Or it's a ruler's name that starts a sentence, with "was", "had" or a word in "ed" after the I.
+**A lone I is usually left as the pronoun.** It's a numeral only if it's on the same line as its label or ruler, and one of these holds:
+- The two are all of their line.
+- It's in "World War I", with no ordinal such as "Second" or "2nd" before that.
+- Next comes the end, a blank line, a single period, a colon, a semicolon, "?", "!", a closing bracket, a possessive, or a hyphen and a word.
+- Next comes "is", "has", "cancer", "clinical", "diabetes", "error", "trial" or "trials", or a comma and another label with its Roman numeral.
 
-So `the book I read` and `I told Mary I would` are unchanged, and `World War I ended` and `Charles I was tried` are read. The limits:
-- `when Elizabeth I died`, `Napoleon I won` and `a phase I study` keep their I.
-- `In Class I sat`, `Mary I liked` and `With Mary I, too, left` have numerals.
+Even then it stays if its neighbors suggest a clause, as in `the book I; no, we` or `the world war I fought in`. The limits:
+- `Charles I was tried`, `Elizabeth I of England`, `"Chapter I"`, `Act I, Scene 2` and `a phase I study` keep their I. Give it a [hint](#hints).
+- A heading may keep it too, if the next line starts with a word that could be its verb. That's so in `Henry I` above `Born in Selby`, and in `Chapter I` between `the end` and `Night fell`.
+- `After class I error-checked it`, `After class I-well-left` and `In World War I served as a nurse` have numerals. So has `Mary I` alone on a line above `and Tom left`.
 
 ## Hints
 A program that fills in a message knows what each field is. It can say so with a `Hint`, which is a span in byte offsets and a way to read it.

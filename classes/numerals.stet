@@ -9,7 +9,7 @@ import ./side_by_side
 import ../speech { Kind }
 import ../text/context { is_name, is_one_of }
 import ../text/cursor { Cursor }
-import ../text/pieces { without_possessive }
+import ../text/pieces { Piece, without_possessive }
 import ../text/roman
 import ../words/characters
 import ../words/numbers { BelowHundred }
@@ -36,7 +36,8 @@ pub fn read(start: Cursor, settings: Settings) -> Reading? {
   end = start.moved(1)
   has_possessive = written != start.peek().text
   is_lone = start.peek().text.size == 1
-  if is_joined_to_another(end) or (is_lone and is_letter(written, lead, end)) { return none }
+  if is_joined_to_another(end) or (is_lone and is_letter(lead, end)) { return none }
+  if written == "I" and may_be_pronoun(lead, end) { return none }
 
   kind: Kind = if lead.kind is :label { :number } else { :ordinal }
   if is_missing_day(written, kind, start, settings) {
@@ -108,11 +109,9 @@ fn is_joined_to_another(end: Cursor) -> Bool {
   is_in_roman_capitals(if is_one_of(last, "a b c") { other.trim_suffix(last) } else { other })
 }
 
-// Whether a lone I, V or X is something other than a numeral.
-fn is_letter(written: Str, lead: Lead, end: Cursor) -> Bool {
-  starts_compound(end)
-    or (lead.kind is :bare_name and is_initial(end))
-    or (written == "I" and may_be_pronoun(lead, end))
+// Whether a lone I, V or X is just a letter.
+fn is_letter(lead: Lead, end: Cursor) -> Bool {
+  starts_compound(end) or (lead.kind is :bare_name and is_initial(end))
 }
 
 // Whether the letter before the cursor starts a word or a code, such as "X-ray" or "V-8".

@@ -1,11 +1,61 @@
 // A lone I after a label or a ruler. The pronoun is an ordinary word, which must never change, so
-// it's a numeral only where something shows that it is.
+// it's a numeral only in a few settings, and then only if its neighbors don't suggest a clause.
 
 part of numerals
 
-// `end` is just past the I.
+// `end` is just past the I, and any possessive.
 fn may_be_pronoun(lead: Lead, end: Cursor) -> Bool {
-  not has_no_verb(lead, end) and not is_in_title(lead, end)
+  if end.peek(-2).has_line_break() { return true }
+  has_possessive = end.peek(-1).text != "I"
+  if has_possessive { return false }
+
+  has_setting = is_whole_line(lead, end) or is_world_war_one(lead) or is_before_numeral_ending(end)
+  not (has_setting and (has_no_verb(lead, end) or is_in_title(lead, end)))
+}
+
+fn is_whole_line(lead: Lead, end: Cursor) -> Bool {
+  is_line_edge(lead.start.peek(-1), lead.start.peek(-2)) and is_line_edge(end.peek(), end.peek(1))
+}
+
+// Whether a line stops at a piece, given the piece beyond it.
+fn is_line_edge(piece: Piece, beyond: Piece) -> Bool {
+  piece.has_line_break() or (piece.is_blank() and beyond.shape is :edge)
+}
+
+// "The Second World War I" and "the 2nd World War I" have the pronoun.
+fn is_world_war_one(lead: Lead) -> Bool {
+  before = context.previous(lead.start).text
+  has_ordinal = numbers.is_ordinal_word(before.lower_ascii())
+    or (lead.start.peek(-3).shape is :digits and is_one_of(before, "st nd rd th"))
+  is_one_of(lead.start.peek().text, "world") and not has_ordinal
+}
+
+// Whether what comes next seldom follows the pronoun.
+fn is_before_numeral_ending(end: Cursor) -> Bool {
+  if end.peek().is_hyphen() { return end.peek(1).shape is :letters }
+
+  var cursor = copy end
+  if cursor.peek().is_space_in_paragraph() { cursor.advance() }
+
+  // The period in "I . . . well" isn't a single one.
+  if cursor.eat(".") { return context.next(cursor).text != "." }
+  if cursor.eat(",") { return is_before_label_and_numeral(cursor) }
+  cursor.peek().is_blank()
+    or cursor.eat_any([":", ";", "?", "!", ")", "]", "}"])
+    or is_one_of(cursor.peek().text, "is has cancer clinical diabetes error trial trials")
+}
+
+// Whether words like "Scene II" or "World War II" come next.
+fn is_before_label_and_numeral(start: Cursor) -> Bool {
+  var label = copy start
+  _ = label.eat_gap()
+  [2, 4].any(size => {
+    numeral = label.at(min(label.index + size, label.pieces.size))
+    lead = lead_before(numeral) else return false
+    lead.kind is :label
+      and lead.start.index == label.index
+      and value_of(without_possessive(numeral.peek().text).upper_ascii()) is not none
+  })
 }
 
 // Whether what follows is no verb of the pronoun's, as in "Elizabeth I of England".

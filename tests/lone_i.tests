@@ -1,7 +1,7 @@
 // A lone I after a label or a ruler, which may be a numeral or the pronoun.
 
 import aloud { Reader }
-import ./helpers { ordinals, us, vocabulary }
+import ./helpers { ordinals, us, us_with, vocabulary }
 
 test "a lone I stays the pronoun unless it's plainly a numeral" {
   text = each(
@@ -91,3 +91,23 @@ test "World War I is a numeral before a verb exactly when no ordinal comes befor
     expect reader.read("{word} World War I ended").text.ends_with("War one ended")
   }
 }
+
+test "a heading has only its lead and its numeral on its line" {
+  (lead, words) = each(leads)
+  (before, after) = (each("", "  ", "So.\n", "So.\r\n\t"), each("\nIt was", " \r\n\tIt was"))
+  expect us("{before}{lead} I{after}") == "{before}{lead} {words}{after}"
+  expect us("{before}In {lead} I{after}") == "{before}In {lead} I{after}"
+  expect us("{before}{lead} I\tIt was") == "{before}{lead} I\tIt was"
+}
+
+test "a comma needs both a label and its numeral after it" {
+  next = each("Scene", "Scene Two", "Scene, II", "Rocky II", "Henry II", "the Scene II", "Scene 2")
+  expect us("Act I, {next}") == "Act I, {us(next)}"
+}
+
+test "a setting isn't enough where the words before it suggest a clause" {
+  text = each("the book I; no, we", "I told Mary I: no", "the world war I fought in")
+  expect us(text) == text
+}
+
+expect us_with("Charles «I» was tried.", [:ordinal]) == "Charles the first was tried."

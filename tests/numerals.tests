@@ -301,10 +301,6 @@ test "a lone I is a numeral where what follows can't be the pronoun's verb" {
   (before, after, words) = each(
     ("Act", ", Scene i", "one"),
     ("They crowned Elizabeth", ".", "the first"),
-    ("They crowned Charles", " of England", "the first"),
-    ("They crowned Charles", " and his queen", "the first"),
-    ("They crowned Mary", " (a Tudor)", "the first"),
-    ("This is part", " of it", "one"),
     ("a phase", " trial", "one"),
     ("with type", " diabetes", "one"),
     ("so part", " is short", "one"),
@@ -315,19 +311,26 @@ test "a lone I is a numeral where what follows can't be the pronoun's verb" {
   expect us("{before} I{after}") == "{before} {words}{after}"
 }
 
-test "so it is in what's plainly a title" {
-  (before, after, words) = each(
-    ("World War", " ended", "one"),
-    ("a World War", " veteran", "one"),
-    ("Part", " was short", "one"),
-    ("In Chapter", " men fight", "one"),
-    ("Queen Elizabeth", " never married", "the first"),
-    ("Under King Olav", " trade grew", "the first"),
-    ("Charles", " was tried", "the first"),
-    ("So it was. Elizabeth", " died", "the first"),
+test "so it is in World War I" {
+  expect us("World War I ended") == "World War one ended"
+  expect us("a World War I veteran") == "a World War one veteran"
+}
+
+test "any other stays, even in a title" {
+  text = each(
+    "They crowned Charles I of England",
+    "They crowned Charles I and his queen",
+    "They crowned Mary I (a Tudor)",
+    "This is part I of it",
+    "Part I was short",
+    "In Chapter I men fight",
+    "Queen Elizabeth I never married",
+    "Under King Olav I trade grew",
+    "Charles I was tried",
+    "So it was. Elizabeth I died",
   )
 
-  expect us("{before} I{after}") == "{before} {words}{after}"
+  expect us(text) == text
 }
 
 test "the pronoun is kept after any label or ruler" {

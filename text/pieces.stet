@@ -45,6 +45,13 @@ pub fn Piece.is_space_in_paragraph(self) -> Bool {
   @shape is :gap or (@shape is :wide_gap and @text.count("\n") <= 1)
 }
 
+pub fn Piece.has_line_break(self) -> Bool {
+  @is_blank() and @text.char_list().any(c => c is '\n'..='\r' | '\u{85}' | '\u{2028}' | '\u{2029}')
+}
+
+// Unicode's own two hyphens count, but no dash does.
+pub fn Piece.is_hyphen(self) -> Bool { @text is "-" | "\u{2010}" | "\u{2011}" }
+
 pub fn Piece.is_capitalized(self) -> Bool {
   @shape is :letters and @text.first_chars(1).char_list().all(unicode.is_upper)
 }

@@ -28,6 +28,12 @@ pub fn is_number_word(word: Str) -> Bool {
     or word is "hundred" | "dozen"
 }
 
+// Whether a word in lower case can be the last of an ordinal's words.
+pub fn is_ordinal_word(word: Str) -> Bool {
+  word == "hundredth"
+    or (below_twenty + from_twenty + powers_of_thousand).any(number => to_ordinal(number) == word)
+}
+
 pub fn below_hundred(n: BelowHundred) -> Text {
   if n < 20 { return below_twenty[n] }
   tens = from_twenty[n / 10 - 2]
