@@ -1,6 +1,7 @@
 // Four digits before a named month and its day, which may be the year or some other number.
 
-import ./helpers { us }
+import aloud { Reader }
+import ./helpers { exists, us }
 
 test "a number before a date doesn't let an impossible day be heard" {
   expect us("Invoice 4416 Feb 29, 2023")
@@ -16,3 +17,86 @@ test "a number that's no year of the date stays in its place" {
 }
 
 expect us("2024 June 5") == "June fifth, twenty twenty-four"
+
+test "whatever number comes before a date with a year, each is read as it is alone" {
+  reader = Reader.new()
+  date = each("Feb 29, 2023", "Feb 29th 2024", "June 5-7, '09", "June 31, 2024", "Feb 29 of 2023")
+  alone = reader.read(date).text
+
+  // A number of one or two digits may be the month's day.
+  for n in 100..=10_000 {
+    number = reader.read("Invoice {n}").text
+    expect reader.read("Invoice {n} {date}").text == "{number} {alone}"
+  }
+}
+
+test "before a date with no year, a number is the year exactly when it's 1500 to 2199" {
+  reader = Reader.new()
+  lead = each("", "Room ")
+  (date, month, day, link) =
+    each(("June 5", 6, 5, " "), ("Feb 29", 2, 29, " "), ("Feb-29", 2, 29, "-"))
+  for n in 1000..=9999 {
+    spoken = reader.read("{lead}{n}{link}{date}").text
+    if n < 1500 or n > 2199 {
+      expect spoken == reader.read("{lead}{n}").text + link + reader.read(date).text
+    } else if exists(n, month, day) {
+      expect spoken == reader.read("{lead}{date.replace("-", " ")}, {n}").text
+    } else {
+      expect not spoken.contains("twenty-ninth")
+    }
+  }
+}
+
+test "no number before February 29 frees it from a year after it that has no such day" {
+  reader = Reader.new(each(aloud.american, aloud.british))
+  afters = [
+    ", 2023",
+    " 2023",
+    ", '23",
+    " 23",
+    " in 2023",
+    " of 2023",
+    " (2023)",
+    " - 2023",
+    ": 2023",
+    "\t2023",
+    " 10:30 2023",
+    " to March 1, 2023",
+    " and March 1 and 2, 2023",
+    ", 2023 Mar 5, 2023",
+  ]
+
+  for n in [1204, 1600, 2000, 2024, 2196, 2400, 4416] {
+    for link in [" ", "-", "/", "."] {
+      for after in afters {
+        // Alone, "Feb-29 23" has no year either.
+        if not reader.read("Feb{link}29{after}").text.contains("twenty-ninth") {
+          text = "Invoice {n}{link}Feb{link}29{after}"
+          expect (text, reader.read(text).text.contains("twenty-ninth")) == (text, false)
+        }
+      }
+    }
+  }
+}
+
+test "nor is it heard straight after a number that's said as a year with no such day" {
+  reader = Reader.new()
+  lead = each("In", "in the year", "Since", "until", "AD", "circa")
+  for n in 1000..2200 {
+    expect reader.read("{lead} {n} Feb 29").text.contains("twenty-ninth") == exists(n, 2, 29)
+  }
+}
+
+test "dates whose year comes first each keep it, in a list or a range" {
+  reader = Reader.new()
+  link = each(", ", "\n", " ", " - ", " and ", "; ")
+  dates = ["2024 Feb 29", "2023 Feb 29", "2025 June 5", "2024-Mar-03"]
+  for first in dates {
+    for second in dates {
+      (a, b) = (reader.read(first), reader.read(second))
+      joins = link == " - " and [a, b].all(speech => speech.phrases[0].kind is :date)
+      said = if joins { " to " } else { link }
+      expect reader.read("{first}{link}{second}").text == "{a.text}{said}{b.text}"
+    }
+  }
+}
