@@ -5,7 +5,7 @@
 
 ## Rules that must always hold
 1. My synthesizer is never handed a digit, in any script.
-2. I never hear a day that isn't on the calendar, wherever it stands in a run, at either end of a range, and on either side of a slash.
+2. I never hear a day that isn't on the calendar, whatever number comes before it, wherever it stands in a run, at either end of a range, and on either side of a slash.
 3. My ordinary words, "I" and "in" among them, and the words that join a run, come out exactly as I wrote them.
 4. Source spans never overlap or go backward, and only white space lies outside them.
 5. The number that I hear is the number that was written, however its digits are grouped, and whether its unit is singular or plural.
@@ -28,6 +28,7 @@
 - A date with no year may be February 29. A two-digit year is a leap year if it divides by four.
 - Two digits after a day and a named month aren't its year if they start a time, a price or a measurement, as in "June 5, 10 a.m.", "10 to 11 a.m." or "10%". Four digits always are.
 - February 29 is spelled if a year near it has no such day. That year may follow marks, "in", "of", a time or the later dates of a run. Or it may come first, after "in" or at the start of a line or a sentence.
+- Four digits just before the month that aren't 1500 to 2199 still rule out February 29 after "in", or where they're said as a year, as in "Since 1203 Feb 29".
 - A weekday isn't checked against its date.
 - A date with a named month is said in the order that it's written. A numeric one is said in the region's order. A day that's said first gets a "the", unless it follows a word such as "a", "every" or a possessive.
 - "3/4" is a date after a word such as "on", "due" or a weekday, or if it has a leading zero. Otherwise it's a fraction, unless a run makes it a date.

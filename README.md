@@ -99,6 +99,13 @@ Two digits after a date aren't its year if they start a time, a price or a measu
 - `In June, 31st place went to Ann` and `Founded in 1985, Feb 29 Club` are spelled.
 - `June, 31`, `31. June`, `June 30th or possibly 31st` and `June, 31st Street` are read part by part, and nothing in them is spelled.
 
+### A year before its date
+Four digits before a named month and its day are the year only if they're 1500 to 2199 and the date has no year after it, as in `2024 June 5` or `2024-Jun-05`. Otherwise the number stays in its place, and the date is read as it is alone. The year after it may follow "in", "of" or a bracket. One that starts the next date doesn't count, as in `2024 June 5, 2024 June 6`. The limits:
+- `Room 1604 June 5` and `Flight 1549 January 15 at 3 pm, 2009` have their number as the year.
+- `1066 October 14` starts with a count. Write `1066-10-14`, or give it a hint.
+- In `2024 June 5 1430` and `2023 Feb 29, 2000 attended`, the last number is the date's year.
+- Only four dates of a list are searched for a year at its end.
+
 ### A time before its day
 The last period of "a.m." or "p.m." goes when the next word is a capitalized weekday, the month of a date, or Eastern, Central, Mountain or Pacific. Before any other capitalized word but an acronym, it ends the sentence. The limits:
 - `We left at 5 p.m. Tuesday was wet` and `We left at 5 p.m. Central Park was dark` lose the end of their first sentence.

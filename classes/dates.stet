@@ -1,7 +1,7 @@
 // Dates. What has the shape of a date but isn't on the calendar is claimed here too, and spelled,
 // so that no other class can make it sound like one.
 
-part day_runs, hinted_dates, leap_days, loose_dates, missing_days, named_dates
+part day_runs, hinted_dates, leading_years, leap_days, loose_dates, missing_days, named_dates
 part short_date_ranges, short_date_runs, slashed_days, weekdays_and_months
 
 import ./abbreviations
@@ -143,7 +143,13 @@ fn eat_date(
 
   // A named month comes first, since "on 5/6 June" starts as a short date does.
   cursor.attempt((edit next) => eat_named(edit next, settings, is_hinted))
-    else cursor.attempt((edit next) => eat_year_first(edit next, settings))
+    else cursor.attempt((edit next) => {
+      if is_hinted or is_leading_year(next, settings) {
+        eat_year_first(edit next, settings)
+      } else {
+        none
+      }
+    })
     else eat_numeric(edit cursor, order, settings, is_in_run)
 }
 
@@ -220,25 +226,6 @@ pub fn spell(start: Cursor, end: Cursor) -> Reading {
   }
 
   Reading(:spelled, spelled, cursor)
-}
-
-// Reads "2024-03-04" and "2024 Mar 4".
-fn eat_year_first(edit cursor: Cursor, settings: Settings) -> Fields? {
-  claim cursor.is_from(old cursor)
-
-  year = try years.eat_year(edit cursor)
-  separator = cursor.peek().text
-  if not cursor.eat_any(["-", "/", ".", " "]) { return none }
-  month = if separator != " " and cursor.eat_int(1, 2) is some(n) {
-    n
-  } else {
-    try eat_month(edit cursor)
-  }
-
-  if not cursor.eat(separator) { return none }
-  var days = try eat_days(edit cursor, allows_range: false)
-  if separator == " " { eat_run_after_month(edit cursor, edit days, settings) }
-  Fields { year: :full(year), month, days, order: settings.region.date_order }
 }
 
 // Reads "3/4/2024", "3/4/24" and, where the context calls for a date, "3/4" and "3/4-8".

@@ -15,12 +15,13 @@ fn misfits_nearby_year(fields: Fields, start: Cursor?, end: Cursor, settings: Se
 }
 
 fn nearby_year(start: Cursor?, end: Cursor, settings: Settings) -> Year? {
-  year_after_leap_day(end, settings) else year_before_date(try start)
+  var cursor = copy end
+  eat_year_after_leap_day(edit cursor, settings) else year_before_date(try start, settings)
 }
 
 // Looks past the later dates of a run, and past a time.
-fn year_after_leap_day(end: Cursor, settings: Settings) -> Year? {
-  var cursor = copy end, latest = (2, 29), awaits_conjunction = false
+fn eat_year_after_leap_day(edit cursor: Cursor, settings: Settings) -> Year? {
+  var latest = (2, 29), awaits_conjunction = false
   while cursor.attempt((edit next) => eat_next_date(edit next, settings)) is some((link, date)) {
     decreases cursor.pieces.size - cursor.index
 
@@ -40,7 +41,11 @@ fn year_after_leap_day(end: Cursor, settings: Settings) -> Year? {
     cursor.advance()
   }
 
-  // "1500 people" and "1999 kg" aren't heard as years.
+  eat_heard_year(edit cursor, settings)
+}
+
+// "1500 people" and "1999 kg" aren't heard as years.
+fn eat_heard_year(edit cursor: Cursor, settings: Settings) -> Year? {
   if years.read(cursor, settings) is none or is_amount(cursor, settings) { return none }
   year = try years.eat_year(edit cursor)
   if cursor.is_at_break() { :full(year) } else { none }
@@ -73,8 +78,17 @@ fn eat_time_of_date(edit cursor: Cursor) -> Reading? {
 
 // Finds the year of "In 2023, on" or of a "2023:" that opens a line or a sentence. Any other year,
 // as in "Since 2023," or "Dec 5, 2023 -", is something else's.
-fn year_before_date(start: Cursor) -> Year? {
+fn year_before_date(start: Cursor, settings: Settings) -> Year? {
   var cursor = copy start
+
+  // "4417 Feb 29" has no year, but a listener still hears one in "Since 1203 Feb 29".
+  if stray_number_before(start) is some(number) {
+    cursor = cursor.at(number.index)
+    is_heard = years.read(cursor, settings) is not none
+      or is_one_of(context.previous(cursor).text, "in year")
+    return if is_heard { :full(try years.eat_year(edit cursor)) } else { none }
+  }
+
   for _ in 0..most_pieces_to_year {
     if cursor.index == 0 { return none }
     cursor = cursor.moved(-1)

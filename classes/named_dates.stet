@@ -238,14 +238,19 @@ fn eat_later_year(edit cursor: Cursor, month: Int, settings: Settings) -> Year? 
     return if last.month >= month { last.year } else { none }
   }
 
-  if not eat_comma_or_gap(edit cursor) { return none }
+  if eat_link_to_year(edit cursor) { :full(try years.eat_year(edit cursor)) } else { none }
+}
+
+// Reads what comes before the year in ", 2023", " in 2023", " of 2023" or " (2023)".
+fn eat_link_to_year(edit cursor: Cursor) -> Bool {
+  if not eat_comma_or_gap(edit cursor) { return false }
   if cursor.eat_any_case("in") or cursor.eat_any_case("of") {
     _ = cursor.eat_gap()
   } else {
     _ = cursor.eat("(")
   }
 
-  :full(try years.eat_year(edit cursor))
+  true
 }
 
 // Reads "March 2024" and "Mar. 2024".

@@ -1,7 +1,7 @@
 // Four digits before a named month and its day, which may be the year or some other number.
 
 import aloud { Reader }
-import ./helpers { exists, us }
+import ./helpers { exists, us, us_with }
 
 test "a number before a date doesn't let an impossible day be heard" {
   expect us("Invoice 4416 Feb 29, 2023")
@@ -99,4 +99,23 @@ test "dates whose year comes first each keep it, in a list or a range" {
       expect reader.read("{first}{link}{second}").text == "{a.text}{said}{b.text}"
     }
   }
+}
+
+test "so they do in a long list, unless it ends in a year" {
+  expect us("2024 June 5\n".repeat(10_000)) == "June fifth, twenty twenty-four\n".repeat(10_000)
+  expect us("Order 1549 Jan 15, 2009 Jan 20, 2009")
+    == "Order fifteen forty-nine January fifteenth, two thousand nine January twentieth, "
+      + "two thousand nine"
+}
+
+test "a time or an amount after the date is no year" {
+  after =
+    each(" 10:30", ", 10 a.m.", ", 12 people", " (1600 people)", " - 2025", " to July 7, 2025")
+  expect us("2024 June 5{after}") == "June fifth, twenty twenty-four{us(after)}"
+  expect us("2024-Jun-05{after}") == "June fifth, twenty twenty-four{us(after)}"
+}
+
+test "a numeric or a hinted date may start with any year" {
+  expect us("1066-10-14") == "October fourteenth, ten sixty-six"
+  expect us_with("«1066 October 14»", [:date(none)]) == "October fourteenth, ten sixty-six"
 }
