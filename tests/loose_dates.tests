@@ -157,3 +157,9 @@ test "an ordinal that's a rank, or another month's, is left alone" {
   expect us("the 31st of the June meetings") == "the thirty-first of the June meetings"
   expect us("28th Feb and 30th or 31st March").starts_with("the twenty-eighth of February and")
 }
+
+test "a day before a month in digits is spelled if it doesn't exist" {
+  expect us("the 31st of 6/2024") == "the three one S T of June twenty twenty-four"
+  expect us("the 29th of 2/2023") == "the two nine T H of February twenty twenty-three"
+  expect us("the 29th of 2/2024") == "the twenty-ninth of February twenty twenty-four"
+}
