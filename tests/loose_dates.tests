@@ -1,7 +1,7 @@
 // Months and ordinals that a listener would put together, though they aren't written as a date.
 
 import aloud { Reader }
-import ./helpers { exists, months, ordinals, us }
+import ./helpers { exists, months, ordinals, roman, us }
 
 test "an impossible ordinal beside a month is spelled" {
   expect us("June, 31st") == "June, three one S T"
@@ -162,4 +162,36 @@ test "a day before a month in digits is spelled if it doesn't exist" {
   expect us("the 31st of 6/2024") == "the three one S T of June twenty twenty-four"
   expect us("the 29th of 2/2023") == "the two nine T H of February twenty twenty-three"
   expect us("the 29th of 2/2024") == "the twenty-ninth of February twenty twenty-four"
+}
+
+// Each has a "_" for the month and its year. The day is "#" in digits, "%" as an ordinal, or "@" in
+// Roman.
+const forms_with_numeric_month: List<Text> = (
+  "the % of _|% OF _|the % day of _|the % in _|the % of the month of _|%, _|% _|20th and % of _|"
+    + "20th-% of _|May 5-% of _|May 5 and % of _|May, % of _|# of _|20-# of _|20 to # of _|"
+    + "Louis @ of _|Chapter @ of _"
+).split('|').map(form => copy form)
+
+test "a day before a month in digits is spelled exactly when that month has no such day" {
+  reader = Reader.new(each(aloud.american, aloud.british))
+  form = each(forms_with_numeric_month)
+  for month in 1..=12 {
+    for day in 28..=31 {
+      for year in [2000, 2023, 2024] {
+        frame = form
+          .replace("%", "#{ordinals[day - 1].last_bytes(2)}")
+          .replace("#", "{day}")
+          .replace("@", roman(day))
+        for digits in ["{month}", month.zero_pad(2)] {
+          text = frame.replace("_", "{digits}/{year}")
+          if digits == "1" and year == 2000 { continue }  // "1/2000" is a fraction.
+
+          speech = reader.read(text)
+          is_spelled = speech.phrases.any(phrase => phrase.kind is :spelled)
+          expect (text, is_spelled) == (text, not exists(year, month, day))
+          expect speech.text.ends_with(reader.read("{months[month - 1]} {year}").text)
+        }
+      }
+    }
+  }
 }
