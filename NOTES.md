@@ -23,6 +23,7 @@
 - The region alone decides which field is the month, so 13/4/2024 is impossible for an American reader.
 - An impossible date keeps its month as it's written, and has its numbers read character by character.
 - An ordinal that's beside a capitalized month without making a date, as in "June, 31st" or "31st - June", is spelled if that month has no such day. A tab, comma, colon, dash, slash or opening bracket may come between them. So may the words in "the 31st in June", "31st of next June" and "31st of the month of June".
+- The month after such an ordinal may be in digits, as in "31st, 6/2024". Only before "of" and such a month is an ordinal above 31 a day, or a bare number up to 31.
 - After the month, such an ordinal is left alone before a name, unless that's a weekday or starts a date. If it has a "the" or is above 31, it's also left alone before any word but a small one.
 - A day with a month on each side, as in "May 5-31st June", is spelled if either month has no such day, unless the second starts a date of its own.
 - A date with no year may be February 29. A two-digit year is a leap year if it divides by four.

@@ -94,10 +94,10 @@ Items are a *run* when they're joined by a dash, "to", "through", "until", "and"
 - So does the weekday in `Sat 9-5`, `Sat 9 to 5pm` and `9am Sat`.
 
 ### What's beside a date
-Two digits after a date aren't its year if they start a time, a price or a measurement, as in `Feb 29, 10 a.m.` An ordinal that's only beside a month, as in `June, 31st` or `the 31st in June`, is spelled if the month has no such day. So is February 29 near a year that has none, as in `In 2023, February 29th`. The limits:
+Two digits after a date aren't its year if they start a time, a price or a measurement, as in `Feb 29, 10 a.m.` An ordinal that's only beside a month, as in `June, 31st`, `the 31st in June` or `the 31st of 6/2024`, is spelled if the month has no such day. So is February 29 near a year that has none, as in `In 2023, February 29th`. The limits:
 - `Feb 29, 10 were hurt` and `Feb 29, 1500 people came` have years, so they're spelled. `June 5, 2000 kg` has a year too, and `by June 5 pm` has a day.
-- `In June, 31st place went to Ann` and `Founded in 1985, Feb 29 Club` are spelled.
-- `June, 31`, `31. June`, `June 30th or possibly 31st` and `June, 31st Street` are read part by part, and nothing in them is spelled.
+- `In June, 31st place went to Ann`, `page 31 of 6/2024` and `Founded in 1985, Feb 29 Club` are spelled.
+- `June, 31`, `31. June`, `6/2024, the 31st`, `June 30th or possibly 31st` and `June, 31st Street` are read part by part, and nothing in them is spelled.
 
 ### A year before its date
 Four digits before a named month and its day are the year only if they're 1500 to 2199 and the date has no year after it, as in `2024 June 5` or `2024-Jun-05`. Otherwise the number stays in its place, and the date is read as it is alone. The year after it may follow "in", "of" or a bracket. One that starts the next date doesn't count, as in `2024 June 5, 2024 June 6`. The limits:

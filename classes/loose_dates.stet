@@ -12,6 +12,13 @@ pub fn read_loose_days(start: Cursor, settings: Settings) -> Reading? {
 
   var end = copy start
   date = try eat_loose_days(edit end, settings)
+
+  // The day at fault may come after the year, as in "the 30th of 6/2024 and the 31st".
+  if date.fields.year is not :unstated
+      and impossible_sequel(date.fields, date.end, settings) is some(last) {
+    return spell(start, start.at(last))
+  }
+
   if date.is_impossible(settings) { spell(start, end) } else { none }
 }
 
@@ -22,7 +29,10 @@ fn eat_loose_days(edit cursor: Cursor, settings: Settings) -> LooseDate? {
   if cursor.peek().shape is not :digits { return none }
   start = copy cursor
   days = try eat_run_before_month(edit cursor)
-  if not runs.is_after_ordinal(cursor) { return none }
+
+  // "31 of 6/2024" has a day, as "31 of June" has.
+  is_bare_day = 1 <= days.first <= 31 and is_before_numeric_month(cursor)
+  if not runs.is_after_ordinal(cursor) and not is_bare_day { return none }
 
   // In "March the 30th, February was cold", the 30th is March's.
   has_the = is_one_of(context.previous(start).text, "the")
@@ -56,8 +66,8 @@ fn with_month_before(
   LooseDate { fields: Fields { year, month, days, order: :month_first }, end: cursor }
 }
 
-// Places the days in "31st, June", "29th - February 2023", "the 31st in June", "31st of next June"
-// and "31st June 5th Avenue".
+// Places the days in "31st, June", "29th - February 2023", "the 31st in June", "31st of next June",
+// "31st of 6/2024" and "31st June 5th Avenue".
 fn with_month_after(days: Days, has_the: Bool, end: Cursor, settings: Settings) -> LooseDate? {
   from end
 
@@ -75,6 +85,13 @@ fn with_month_after(days: Days, has_the: Bool, end: Cursor, settings: Settings) 
         or ["the", "month", "of"].all(word => eat_word_of(edit further, word)) {
       cursor = copy further
     }
+  }
+
+  if cursor.attempt((edit next) => eat_numeric_month(edit next)) is some((month, year)) {
+    // "Ranked 45th (6/2024)" has no day.
+    if days.first > 31 and not is_before_numeric_month(end) { return none }
+    fields = Fields { year: :full(year), month: Int(month) + 1, days, order: :day_first }
+    return LooseDate { fields, end: cursor }
   }
 
   // In "She came 31st, June 5", the month has a day of its own.
@@ -109,7 +126,16 @@ fn with_next_month(fields: Fields, end: Cursor, settings: Settings) -> LooseDate
 // Whether the day before the cursor is followed by a month that doesn't start another date.
 fn has_own_month(end: Cursor, settings: Settings) -> Bool {
   var rest = copy end
-  is_before_month(end) and rest.eat_gap() and eat_month_first(edit rest, settings) is none
+  is_before_numeric_month(end)
+    or (is_before_month(end) and rest.eat_gap() and eat_month_first(edit rest, settings) is none)
+}
+
+// Whether words like "of 6/2024" follow a day.
+fn is_before_numeric_month(end: Cursor) -> Bool {
+  var cursor = copy end
+  skip_space(edit cursor)
+  _ = eat_word_of(edit cursor, "day")
+  eat_word_of(edit cursor, "of") and eat_numeric_month(edit cursor) is not none
 }
 
 const loose_marks: [Str] = [",", ":", "(", "[", "-", "--", "–", "—", "/"]

@@ -195,3 +195,20 @@ test "a day before a month in digits is spelled exactly when that month has no s
     }
   }
 }
+
+test "a number that's no day of a month in digits is left alone" {
+  expect us("She came 31st in 6/2024") == "She came thirty-first in June twenty twenty-four"
+  expect us("issue 45 of 6/2024") == "issue forty-five of June twenty twenty-four"
+  expect us("ranked 45th (6/2024)") == "ranked forty-fifth (June twenty twenty-four)"
+  expect us("Gate 31, 6/2024") == "Gate thirty-one, June twenty twenty-four"
+  expect us("the 31st of 6/3000") == "the thirty-first of six over three thousand"
+}
+
+expect us("the 32nd of 6/2024") == "the three two N D of June twenty twenty-four"
+
+test "a day that's joined to such a date is checked too" {
+  expect us("the 30th of 6/2024 and the 31st")
+    == "the three zero T H of six slash two zero two four and the three one S T"
+  expect us("the 30th of 7/2024 and the 31st")
+    == "the thirtieth of July twenty twenty-four and the thirty-first"
+}
