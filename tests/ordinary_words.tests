@@ -58,6 +58,28 @@ test "in is a word after any token, if it starts a phrase with a noun" {
   }
 }
 
+test "in is a word after any token, before any hyphenated word" {
+  reader = Reader.new()
+  hyphen = each("-", "\u{2010}", "\u{2011}")
+  for token in tokens {
+    for word in vocabulary + ["tall", "high", "deep", "thick", "Long", "X"] {
+      phrase = "in {word}{hyphen}term care"
+      expect reader.read("{token} {phrase}").text.ends_with(" {phrase}")
+    }
+  }
+}
+
+test "a capital and what a hyphen joins to it are read after any token as they are alone" {
+  reader = Reader.new()
+  rest = each("shaped desks", "Class", "2", "2.", "2 forms", "2s", "02", "2 in May", "2 W-4 forms")
+  for token in tokens[..] + ["2023", "90°", "5 sq"] {
+    for letter in "ABCDEFGHIJKLMNOPQRSTUVWXYZ".chars {
+      name = "{letter}-{rest}"
+      expect reader.read("{token} {name}").text.ends_with(" {reader.read(name).text}")
+    }
+  }
+}
+
 test "a scale is kept too, though it moves before a currency" {
   for word in in_each_case(each("hundred", "thousand", "million", "billion", "lakh")) {
     expect us("$5 {word}") == "five {word} dollars"
