@@ -67,6 +67,9 @@
 - A unit is expanded only after a number, and its case matters.
 - ² or ³ after a unit is a power, even if it was meant as a footnote. After "%" it never is, so "5%²" is "five percent superscript two".
 - "in" after a space is inches only before a period, a bracket, "x" or a word such as "long", or after feet. If a noun follows that word, it takes an "a" too, so "a 5 in long nail" has inches and "5 in long nails" doesn't.
+- The feet that keep such an "in" inches before a hyphenated word may be "ft", "ft.", "foot", "feet" or a prime.
+- The unit of the number after a capital's hyphen may be written out, as in "5 V-12 volts". The s of "W-2s" is none. "90° F-clamp" keeps its degrees and its F.
+- Unicode's own two hyphens count as hyphens in the rules for a lone I, "in" and a lone capital.
 - A letter in an address has a space between it and its number. A hyphenated word, an initial and an abbreviation each count as one word of a street's name.
 - A letter with a period isn't a street's name where a sentence seems to start after it, as in "60 W. Drive carefully".
 - An abbreviation that starts in lower case is also found with a capital, unless it's a single letter.

@@ -141,6 +141,14 @@ A price or a measurement has a singular unit between "a" and a noun. So it has s
 - So are `her $5 fee`, `the firm's $5 fee` and `the new $5 fee`.
 - `the 20 sec delay` is "the twenty second delay", which a voice may say much like "twenty-second".
 
+### Words that look like units
+After a space, "in" stays a word before a hyphenated word, as in `400 in long-term care`, unless its number follows "a", "an" or feet. After a space, a lone capital letter is no unit if a hyphen joins it to a word, or to a number with no unit of its own. So `5 L-shaped desks` and `your 2023 W-2` keep their letters, and `5 V-12 V` has volts. The limits:
+- `two 5 in long-handled brushes` keeps its "in". Write `5-in`.
+- `a 400 in long-term care figure` and `400 in long- and short-term care` have inches.
+- `12 V-powered` and `5 V-12` lose their volts. Write `12V`.
+- `5 m-commerce firms` has meters, and `your 2023 W-2 hours` has watts.
+- Only eight letters of a chain such as `2 W-2 W-2 W-2` are searched for its end.
+
 ### Addresses
 A street is up to three capitalized words or an ordinal, and then Street, Avenue, Road, Boulevard or Drive, written out or from an abbreviation that's read that way. A lone capital letter between a number and a street is never a unit. N, S, E and W are North, South, East and West there. Any other letter stays, and so does one that's the street's name, as in `100 E St.` The limits:
 - `It draws 60 W. Then Main Street went dark` is taken for an address.

@@ -1,6 +1,7 @@
 // An amount and its unit, such as "5 km/h" or "3/4 in."
 
 import ./amounts { Quantity }
+import ./plurals
 import ./reading { Reading, is_sound }
 import ./settings { Settings }
 import ./streets
@@ -58,16 +59,68 @@ pub fn has_unit(start: Cursor, end: Cursor, settings: Settings) -> Bool {
 fn eat_unit_of(edit cursor: Cursor, amount: Cursor, settings: Settings, is_hinted: Bool) -> Unit? {
   claim cursor.is_from(old cursor)
 
+  if not eat_link_to_unit(edit cursor, amount, settings, is_hinted) { return none }
+  eat_unit(edit cursor, settings.units, end => is_hinted or not starts_compound(end, settings))
+}
+
+// Moves past the hyphen or the gap after a number, and returns whether a unit may come next.
+fn eat_link_to_unit(
+  edit cursor: Cursor,
+  amount: Cursor,
+  settings: Settings,
+  is_hinted: Bool,
+) -> Bool {
+  claim cursor.is_from(old cursor)
+
   if not cursor.eat("-") { _ = cursor.eat_gap() }
-  if not is_hinted and is_preposition(cursor, amount) { return none }
-  if streets.letter_role(cursor, settings) is not none { return none }
-  eat_unit(edit cursor, settings.units)
+  if not is_hinted and is_preposition(cursor, amount) { return false }
+  streets.letter_role(cursor, settings) is none
+}
+
+// A long chain isn't searched to its end from each of its letters.
+const most_letters_ahead = 8
+
+// Whether the cursor is just past the lone capital of " L-shaped" or " W-2", and not that of
+// " V-12 V". In " W-2 W-4", the last letter settles the first.
+fn starts_compound(end: Cursor, settings: Settings) -> Bool {
+  var cursor = copy end
+  for _ in 0..most_letters_ahead {
+    letter = cursor.peek(-1)
+    is_lone =
+      cursor.peek(-2).shape is :gap and letter.is_capitalized() and letter.text.char_count() == 1
+    if not is_lone or not cursor.peek().is_hyphen() { return false }
+    cursor.advance()
+    if cursor.peek().shape is :letters { return true }
+    if cursor.peek().shape is not :digits { return false }
+    if not eat_number_with_unit(edit cursor, settings) { return true }
+  }
+
+  false
+}
+
+// Reads "12 V" or "12 volts", but not the "2s" of "W-2s".
+fn eat_number_with_unit(edit cursor: Cursor, settings: Settings) -> Bool {
+  amount = copy cursor
+  if plurals.read(amount, settings.region) is not none { return false }
+  if amounts.eat_quantity(edit cursor, settings.region) is none { return false }
+  _ = amounts.eat_scale_words(edit cursor)
+  word = context.next(cursor)
+  (context.is_plural_noun(word) and settings.measure_words.has(word.text))
+    or (eat_link_to_unit(edit cursor, amount, settings, is_hinted: false)
+      and eat_unit(edit cursor, settings.units, _ => true) is not none)
 }
 
 // Whether the cursor is at the "in" of "5 in the morning", and not that of "5 in long".
 fn is_preposition(cursor: Cursor, amount: Cursor) -> Bool {
   if cursor.peek().text != "in" or cursor.peek(-1).shape is :digits { return false }
   (before, after) = (context.previous(amount).text, context.next(cursor.moved(1)))
+
+  // This is "400 in long-term care", but not "a 5 in long-handled brush".
+  is_before_compound = cursor.peek(3).is_hyphen() and cursor.peek(4).shape is :letters
+  if cursor.peek(-1).shape is :gap and after.shape is :letters and is_before_compound {
+    if not is_one_of(before, "a an") and not follows_feet(amount) { return true }
+  }
+
   if is_one_of(after.text, "long wide tall high deep thick") {
     // The adjective in "20 in high school" has a noun of its own, unlike that in "a 5 in long
     // nail".
@@ -82,12 +135,21 @@ fn is_preposition(cursor: Cursor, amount: Cursor) -> Bool {
   not is_inch
 }
 
-// Reads a unit with its power, as in "sq ft" or "m³".
-fn eat_unit(edit cursor: Cursor, units: Glossary<Unit>) -> Unit? {
+// Whether the cursor comes after "5 ft", "5 ft.", "5 feet" or "5′".
+fn follows_feet(start: Cursor) -> Bool {
+  back = if start.peek(-1).shape is :gap { -2 } else { -1 }
+  (last, before) = (start.peek(back), start.peek(back - 1))
+  is_one_of(last.text, "ft foot feet")
+    or (last.text == "." and before.text == "ft")
+    or (last.text is "'" | "’" | "′" and before.shape is :digits)
+}
+
+// Reads a unit with its power, as in "sq ft" or "m³". `may_end` judges where its own form ends.
+fn eat_unit(edit cursor: Cursor, units: Glossary<Unit>, may_end: fn(Cursor) -> Bool) -> Unit? {
   claim cursor.is_from(old cursor)
 
   prefix = cursor.attempt((edit next) => eat_power_prefix(edit next))
-  unit = try units.eat(edit cursor, (_, _) => true)
+  unit = try units.eat(edit cursor, (_, end) => may_end(end))
   power = prefix else cursor.attempt((edit next) => eat_exponent(edit next)) else return unit
   if unit.singular == "second" {
     Unit { ..unit, singular: "second {power.after}", plural: "seconds {power.after}" }
@@ -147,7 +209,7 @@ fn eat_divisor(edit cursor: Cursor, units: Glossary<Unit>) -> Text? {
   claim if result is not none { cursor.index > old cursor.index }
 
   if not cursor.eat("/") { return none }
-  if cursor.attempt((edit next) => eat_unit(edit next, units)) is some(unit) {
+  if cursor.attempt((edit next) => eat_unit(edit next, units, _ => true)) is some(unit) {
     return unit.singular
   }
 

@@ -1,6 +1,7 @@
 // Words and names that start as a unit is written.
 
-import ./helpers { us }
+import aloud { Reader, Unit }
+import ./helpers { us, us_with }
 
 test "in stays a word before a hyphenated word" {
   expect us("There are 400 in long-term care.") == "There are four hundred in long-term care."
@@ -13,3 +14,42 @@ test "a capital that a hyphen joins to a word or a bare number is no unit" {
 
 expect us("It is 5 in long, at 5 V-12 V.")
   == "It is five inches long, at five volts to twelve volts."
+
+test "in is still inches there after a, an or feet, or with no space before it" {
+  before = each("a", "An", "6 ft", "6 ft.", "6 feet", "6 foot", "6'", "6′")
+  expect us("{before} 8 in long-handled").contains("eight inch")
+  expect us("8in long-handled, 8-in long-handled")
+    == "eight inches long-handled, eight inch long-handled"
+  expect us("It is 5 in long--or so") == "It is five inches long--or so"
+}
+
+test "a capital is still a unit before a number that has one too" {
+  expect us("5 V-12V, 5 V-12 volts") == "five volts to twelve volts, five volts-twelve volts"
+  expect us("1 W-2.5 kW, 20° C-25° C")
+    == "one watt to two point five kilowatts, twenty degrees Celsius to twenty-five degrees Celsius"
+}
+
+test "so it is with no space before it, or with a dash after it" {
+  expect us("5V-rated, 5-V-rated, 5 V–rated")
+    == "five volts-rated, five volt-rated, five volts–rated"
+  expect us("5 MW-class, 5 m-long") == "five megawatts-class, five meters-long"
+}
+
+expect us("Use a 90° F-clamp.") == "Use a ninety degree F-clamp."
+
+expect us_with("«12 V»-powered, «5 W-2 in»", [:measurement; 2])
+  == "twelve volts-powered, five watts to two inches"
+
+test "a caller's letter is judged in the same way, unless the hyphen is part of its form" {
+  var reader = Reader.new()
+  reader.add_unit(Unit { written: "N", singular: "newton", plural: "newtons" })
+  expect reader.read("5 N-type, 5 N-8 N").text == "five N-type, five newtons to eight newtons"
+  reader.add_unit(Unit { written: "N-m", singular: "newton meter", plural: "newton meters" })
+  expect reader.read("5 N-m").text == "five newton meters"
+}
+
+// If each letter searched the rest of the text, this would take far longer than a test may.
+test "a long chain of letters and numbers is read in one pass" {
+  expect us("5 V-".repeat(20_000) + "5 V").words().list().count(word => word.starts_with("volts"))
+    == 20_001
+}
