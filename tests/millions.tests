@@ -1,7 +1,7 @@
 // An "m" that touches its number, which may be millions or meters.
 
 import aloud { Reader, Unit }
-import ./helpers { us }
+import ./helpers { us, vocabulary }
 
 test "meters don't become millions" {
   expect us("She won the 400m hurdles.") == "She won the four hundred meter hurdles."
@@ -16,3 +16,48 @@ test "a caller's unit comes before million" {
 }
 
 expect us("It has 5m users and 2m tonnes.") == "It has five million users and two million tonnes."
+
+const counted: List<Text> = """
+  people men women children users viewers customers visitors voters workers jobs homes shares copies
+  tonnes barrels miles meters metres feet inches liters ounces hours years calories watts degrees
+  dollars euros pounds cents francs rupees pesos knots
+  """.words()
+  .map(word => copy word)
+
+const measured: List<Text> = ["hurdles", "heats", "finals", "races", "relays", "cables"]
+
+const amounts: List<Text> = ["1", "30", "400", "2.5", "1,500", "5-10", "-5", "1 1/2"]
+
+test "an m is heard as million exactly before what's counted in millions" {
+  var reader = Reader.new(each(aloud.american, aloud.british))
+  reader.add_unit(Unit { written: "kn", singular: "knot", plural: "knots" })
+  before = each("", "the ", "a depth of ")
+  for amount in amounts {
+    number = reader.read("{before}{amount}").text
+    for word in counted + measured + vocabulary + ["makes", "means", "walls", "tons", "lbs"] {
+      spoken = reader.read("{before}{amount}m {word}").text
+
+      // With a space, the m is always meters.
+      meters = reader.read("{before}{amount} m {word}").text
+      if counted.has(word) {
+        expect spoken == "{number} million {word}"
+      } else if measured.has(word) {
+        expect spoken == meters
+      } else {
+        expect spoken == meters or spoken == "{number} M {word}"
+      }
+    }
+  }
+}
+
+test "a caller's m or M is that unit before any word, as it is after a space" {
+  var reader = Reader.new()
+  written = each("m", "M")
+  reader.add_unit(Unit { written, singular: "mole", plural: "moles" })
+  for amount in amounts {
+    for word in counted + measured + vocabulary {
+      expect reader.read("{amount}{written} {word}").text
+        == reader.read("{amount} {written} {word}").text
+    }
+  }
+}
