@@ -2,13 +2,14 @@
 
 ## Open questions about the spec
 - **What is "another label with its numeral" after a lone I and a comma?** Here it's a Roman one, in either case. So "Act I, Scene ii" has "Act one", and "Act I, Scene 2" keeps its I.
+- **How far does a caller's unit come before a scale?** The ticket says always before "million", under a rule for amounts with no currency. So with "M" added, "$2M" is still a price. And with "K" added as kelvin, "300K temperatures" still has "thousand".
 
 ## Rules that must always hold
 1. My synthesizer is never handed a digit, in any script.
 2. I never hear a day that isn't on the calendar, whatever number comes before it, wherever it stands in a run, at either end of a range, and on either side of a slash.
 3. My ordinary words, "I" and "in" among them, and the words that join a run, come out exactly as I wrote them.
 4. Source spans never overlap or go backward, and only white space lies outside them.
-5. The number that I hear is the number that was written, however its digits are grouped, and whether its unit is singular or plural.
+5. The number or amount that I hear is the one that was written, however its digits are grouped, and whether its unit is singular or plural.
 6. A token that fits no class is read character by character, with none left out.
 7. "Sun", "Sat", "Wed" and "Jan" come out as I wrote them where they're ordinary words or names with no weekday, month, date or time beside them.
 8. No text makes the reader crash or hang.

@@ -149,6 +149,17 @@ After a space, "in" stays a word before a hyphenated word, as in `400 in long-te
 - `5 m-commerce firms` has meters, and `your 2023 W-2 hours` has watts.
 - Only eight letters of a chain such as `2 W-2 W-2 W-2` are searched for its end.
 
+### Millions and meters
+With no currency, an "m" that touches its number is meters unless a lower-case word follows that looks like a plural. Then:
+- It's "million" before people, men, women, children, users, viewers, customers, visitors, voters, workers, jobs, homes, shares, copies, tonnes or barrels. So it is before a unit or a currency that the reader knows, written out, as in `5m miles`.
+- It's meters before hurdles, heats, finals, races, relays or cables.
+- Before any other such word it's the letter, so `30m makes it hard` has "thirty M".
+
+A capital M is "million" before any such word. If you've added "m" or "M" as a unit, it's that unit instead, except in a price. The limits:
+- `5m tons`, `5m lbs` and `3m walls` have the letter.
+- `At 30m workers need ropes` has "million", and `They sold 5m cables` has meters.
+- `5m new users`, `5m yen` and `5m-10m users` have meters.
+
 ### Addresses
 A street is up to three capitalized words or an ordinal, and then Street, Avenue, Road, Boulevard or Drive, written out or from an abbreviation that's read that way. A lone capital letter between a number and a street is never a unit. N, S, E and W are North, South, East and West there. Any other letter stays, and so does one that's the street's name, as in `100 E St.` The limits:
 - `It draws 60 W. Then Main Street went dark` is taken for an address.

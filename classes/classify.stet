@@ -74,7 +74,7 @@ fn read_longest(start: Cursor, settings: Settings, edit run: dates.Run) -> Readi
   offer(edit best, start, numbers.read_rough_count(start))
   offer(edit best, start, money.read(start, settings))
   offer(edit best, start, money.read_pence(start))
-  offer(edit best, start, numbers.read_scaled(start, region))
+  offer(edit best, start, numbers.read_scaled(start, settings))
   offer(edit best, start, read_plurals_or_measurements(start, settings))
   offer(edit best, start, measurements.read_feet_and_inches(start, region))
   offer(edit best, start, read_one_or_range(start, cursor => numbers.read_ordinal(cursor, region)))

@@ -2,8 +2,9 @@
 
 import ./amounts
 import ./reading { Reading, is_sound }
+import ./settings { Settings }
 import ../region { Region }
-import ../text/context
+import ../text/context { is_one_of }
 import ../text/cursor { Cursor }
 import ../words/numbers
 
@@ -30,19 +31,31 @@ fn is_identifier(start: Cursor) -> Bool {
 }
 
 // Reads "5bn", and "5m people", where the noun shows that it isn't a length.
-pub fn read_scaled(start: Cursor, region: Region) -> Reading? {
+pub fn read_scaled(start: Cursor, settings: Settings) -> Reading? {
   claim is_sound(result, start)
 
   var cursor = copy start
-  quantity = try amounts.eat_quantity(edit cursor, region)
+  quantity = try amounts.eat_quantity(edit cursor, settings.region)
   letters = cursor.peek().text
   scale = try amounts.eat_scale_letters(edit cursor)
-  is_count = context.is_plural_noun(context.next(cursor)) and letters is "k" | "K" | "m" | "M"
-  if is_count or letters == "bn" {
-    Reading(:number, "{quantity.words} {scale}", cursor)
-  } else {
-    none
-  }
+  if scale == "million" and settings.added_units.has(letters) { return none }
+
+  noun = context.next(cursor)
+  is_count = context.is_plural_noun(noun) and letters is "k" | "K" | "m" | "M"
+  if not is_count and letters != "bn" { return none }
+  word = if letters == "m" { try word_for_m(noun.text, settings) } else { scale }
+  Reading(:number, "{quantity.words} {word}", cursor)
+}
+
+const counted_in_millions = """
+  people men women children users viewers customers visitors voters workers jobs homes shares copies
+  tonnes barrels
+  """
+
+// Returns none if the m before `noun` is meters. In doubt it's the letter, which is never false.
+fn word_for_m(noun: Str, settings: Settings) -> Text? {
+  if is_one_of(noun, counted_in_millions) or settings.measure_words.has(noun) { return "million" }
+  if is_one_of(noun, "hurdles heats finals races relays cables") { none } else { "M" }
 }
 
 // Reads the "100s" of "100s of people". "10s of silence" has seconds.

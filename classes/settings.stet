@@ -8,6 +8,7 @@ import ../words/units { Unit }
 pub data Settings {
   region: Region,
   units: Glossary<Unit>,
+  added_units: Set<Text> = Set(),  // How the caller's own units are written.
   currencies: Glossary<Currency>,
   abbreviations: Glossary<Abbreviation>,
   measure_words: Set<Text>,  // Words that make the number before them an amount, such as "miles".
@@ -33,6 +34,7 @@ pub fn Settings.add_unit(edit self, unit: Unit) {
   require not unit.written.is_empty()
 
   @units.add(unit.written, unit)
+  @added_units.add(unit.written)
   @measure_words.add(first_word(unit.plural))
 }
 

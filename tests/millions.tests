@@ -1,7 +1,7 @@
 // An "m" that touches its number, which may be millions or meters.
 
 import aloud { Reader, Unit }
-import ./helpers { us, vocabulary }
+import ./helpers { classes, uk, us, us_with, vocabulary }
 
 test "meters don't become millions" {
   expect us("She won the 400m hurdles.") == "She won the four hundred meter hurdles."
@@ -20,7 +20,7 @@ expect us("It has 5m users and 2m tonnes.") == "It has five million users and tw
 const counted: List<Text> = """
   people men women children users viewers customers visitors voters workers jobs homes shares copies
   tonnes barrels miles meters metres feet inches liters ounces hours years calories watts degrees
-  dollars euros pounds cents francs rupees pesos knots
+  yards dollars euros pounds cents francs rupees pesos knots
   """.words()
   .map(word => copy word)
 
@@ -60,4 +60,22 @@ test "a caller's m or M is that unit before any word, as it is after a space" {
         == reader.read("{amount} {written} {word}").text
     }
   }
+}
+
+test "in doubt, the letter is part of the number's phrase" {
+  expect uk("2.5m walls, 5-10m tons") == "two point five M walls, five to ten M tons"
+  expect classes("30m makes, 400m races") == [:number, :measurement]
+}
+
+test "a price, a hint, a capital and the other scales are read as they were" {
+  expect us("$30m makes, 30m EUR makes")
+    == "thirty million dollars makes, thirty million euros makes"
+  expect us("30M makes, 5k races, 2bn cables")
+    == "thirty million makes, five thousand races, two billion cables"
+  expect us_with("«30m» makes, «30m» users", [:number, :measurement])
+    == "thirty million makes, thirty meters users"
+
+  var reader = Reader.new()
+  reader.add_unit(Unit { written: "M", singular: "molar", plural: "molar" })
+  expect reader.read("$2M, 5m users").text == "two million dollars, five million users"
 }
