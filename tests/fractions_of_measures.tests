@@ -1,5 +1,6 @@
 // Fractions before a measure that's written out, where they could be taken for dates.
 
+import aloud { Reader, Unit }
 import ./helpers { us }
 
 test "a fraction of a measure is no date" {
@@ -11,4 +12,63 @@ test "a fraction of a measure is no date" {
 test "any other date stays one before a unit's name" {
   expect us("On 12/25 yard waste stays.") == "On December twenty-fifth yard waste stays."
   expect us("On 3/4 hours change.") == "On March fourth hours change."
+}
+
+const names: List<Text> = (
+  "acre|inch|foot|yard|meter|metre|gallon|fluid ounce|fluid-ounce|hour|second|degree|percent|"
+    + "per cent|hertz|revolution per minute|knot"
+).split('|').map(name => copy name)
+
+// Each makes a date of the fraction after it, in one region or both.
+const leads: List<Text> = [
+  "on ", "due ", "Monday, ", "by ", "on 1/1 and ", "on 1/1, 2/2 or ", "on 1/1-", "on 1-", "June ",
+  "2024 June ",
+]
+
+test "a common fraction before a measure is heard as it is alone, whatever comes before it" {
+  var reader = Reader.new(each(aloud.american, aloud.british))
+  reader.add_unit(Unit { written: "kn", singular: "knot", plural: "knots" })
+  lead = each(leads)
+  for below in [2, 3, 4, 8, 16] {
+    for above in 1..below {
+      words = reader.read("{above}/{below}").text
+
+      // "1-1/2" is "one and a half".
+      last_word = words.cut(' ').1 else panic("it has two terms")
+      for name in names {
+        for link in [" ", "\u{a0}", "-", "\u{2011}"] {
+          text = "{lead}{above}/{below}{link}{name} plots"
+          speech = reader.read(text)
+          fraction = speech.phrases.first_where(phrase => phrase.source.end > lead.size)
+          expect (text, fraction?.kind) == (text, :fraction)
+          expect speech.text.ends_with(" {last_word}{link}{name} plots")
+        }
+      }
+    }
+  }
+}
+
+test "any other short date is read before those names as it is before any word" {
+  reader = Reader.new(each(aloud.american, aloud.british))
+  for first in 1..=17 {
+    for second in 1..=17 {
+      is_common = first < second and second is 2 | 3 | 4 | 8 | 16
+      date = "{first}/{second}"
+      var texts: List<(Text, Text)> = [
+        ("0{date}", "yard"),
+        ("{date}/16", "yard"),
+        (date, "Yard"),
+        (date, "yards"),
+        (date, "acreage"),
+        (date, "fluid levels"),
+        (date, "per the memo"),
+      ]
+
+      if not is_common { texts.extend([(date, "yard"), (date, "acre")]) }
+      for (written, after) in texts {
+        expect reader.read("on {written} {after}").text
+          == reader.read("on {written} we").text.replace(" we", " {after}")
+      }
+    }
+  }
 }
