@@ -34,6 +34,7 @@
 - A weekday isn't checked against its date.
 - A date with a named month is said in the order that it's written. A numeric one is said in the region's order. A day that's said first gets a "the", unless it follows a word such as "a", "every" or a possessive.
 - "3/4" is a date after a word such as "on", "due" or a weekday, or if it has a leading zero. Otherwise it's a fraction, unless a run makes it a date.
+- The singular name that keeps a fraction from being a date may be a caller's unit's, and may have either spelling. One of several words has to be whole, with spaces or hyphens between them, so "On 3/4 fluid levels fell" has a date.
 - The words that join a run may be in either case. A dash is a hyphen or an en dash, but not a hyphen that starts a line as a bullet does.
 - A comma may come before a list's "and". With only two items, that joins them only if no word follows the second, since "On 3/4, and 1/2 the class left" has two clauses. It always joins two ordinals or two weekdays.
 - Each short date in a run is a phrase of its own, except that real dates with a dash between them are one.
@@ -70,7 +71,7 @@
 - "in" after a space is inches only before a period, a bracket, "x" or a word such as "long", or after feet. If a noun follows that word, it takes an "a" too, so "a 5 in long nail" has inches and "5 in long nails" doesn't.
 - The feet that keep such an "in" inches before a hyphenated word may be "ft", "ft.", "foot", "feet" or a prime.
 - The unit of the number after a capital's hyphen may be written out, as in "5 V-12 volts". The s of "W-2s" is none. "90° F-clamp" keeps its degrees and its F.
-- Unicode's own two hyphens count as hyphens in the rules for a lone I, "in" and a lone capital.
+- Unicode's own two hyphens count as hyphens in the rules for a lone I, "in", a lone capital and a fraction of a measure.
 - A letter in an address has a space between it and its number. A hyphenated word, an initial and an abbreviation each count as one word of a street's name.
 - A letter with a period isn't a street's name where a sentence seems to start after it, as in "60 W. Drive carefully".
 - An abbreviation that starts in lower case is also found with a capital, unless it's a single letter.

@@ -134,6 +134,12 @@ One to three digits, the first not 0, and then groups of exactly three, are one 
 After a space, a fraction with a slash belongs to the price only if a scale such as "million" follows, or the price's own currency, as in `2 1/2 €`. The limit:
 - `$20 3/4 a share` is "twenty dollars three quarters a share". Write `$20¾` or `$20-3/4` for one price.
 
+### A fraction of a measure
+A proper fraction in halves, thirds, quarters, eighths or sixteenths, with no leading zero, is never a date before "acre" or a known unit's singular name, in lower case, after a space or a hyphen. So `on 3/4 acre` and `on 3/4-inch plywood` have "three quarters", and `On 12/25 yard waste stays` has a date. The limits:
+- `On 3/4 yard waste stays` and `On 1/2 year-end sales began` have fractions.
+- `on 1/5 acre`, `on 3/4 acres`, `on 3/4 Acre`, `on 1/2 square mile` and `on 1/2 ton` have dates.
+- So does the first item of `on 1/2 to 3/4 acre`, and `on 1/2-3 acre lots` has a range of days.
+
 ### Amounts before a noun
 A price or a measurement has a singular unit between "a" and a noun. So it has straight after "the", "my", "your", "his", "its", "our", "their" or a name's possessive, if a lower-case word follows. It stays plural if that word is a small one such as "in" or "she", ends in "ed", or is "spent", "paid", "lost", "left" or "due". More than one penny is always "pence", as in `a £3.50 fee`. The limits:
 - `the $5 given to me` and `Ann's 5 kg heavier` are singular.

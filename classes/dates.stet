@@ -6,6 +6,7 @@ part short_date_ranges, short_date_runs, slashed_days, weekdays_and_months
 
 import ./abbreviations
 import ./amounts
+import ./fractions
 import ./measurements
 import ./money
 import ./plain
@@ -238,8 +239,20 @@ fn eat_numeric(
   claim cursor.is_from(old cursor)
 
   if cursor.peek().shape is not :digits { return none }
-  cursor.attempt((edit next) => eat_short_range(edit next, order, settings, is_in_run))
-    else eat_numeric_day(edit cursor, order, is_in_run)
+  date = cursor.attempt((edit next) => eat_short_range(edit next, order, settings, is_in_run))
+    else try eat_numeric_day(edit cursor, order, is_in_run)
+  if date.year is :unstated and ends_fraction_of_measure(cursor, settings) { none } else { date }
+}
+
+// Whether the cursor is just past the fraction of "3/4 acre" or "3/4-inch", which is never a date.
+fn ends_fraction_of_measure(end: Cursor, settings: Settings) -> Bool {
+  if end.peek(-2).text != "/" or end.peek(-3).shape is not :digits { return false }
+  var cursor = end.moved(-3)
+  fraction = fractions.eat(edit cursor) else return false
+  if not fraction.is_proper() or fraction.denominator is not 2 | 3 | 4 | 8 | 16 { return false }
+  if cursor.peek().shape is not :gap and not cursor.peek().is_hyphen() { return false }
+  cursor.advance()
+  settings.measure_names.eat(edit cursor, (_, _) => true) is not none
 }
 
 // Reads a numeric date that has a single day.

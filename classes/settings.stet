@@ -1,3 +1,4 @@
+import unicode
 import ../region { Region }
 import ../text/glossary { Glossary }
 import ../words/abbreviations { Abbreviation }
@@ -12,6 +13,7 @@ pub data Settings {
   currencies: Glossary<Currency>,
   abbreviations: Glossary<Abbreviation>,
   measure_words: Set<Text>,  // Words that make the number before them an amount, such as "miles".
+  measure_names: Glossary<()>,  // What a fraction may be of, such as "acre" or "fluid ounce".
 }
 
 const known_measure_words: Set<Text> = Set.of(
@@ -20,6 +22,23 @@ const known_measure_words: Set<Text> = Set.of(
   )
 )
 
+const known_measure_names: Glossary<()> = glossary_of_names()
+
+fn glossary_of_names() -> Glossary<()> {
+  var names = Glossary<()>.new()
+  add_name(edit names, "acre")
+  for name in Set.of(units.singulars) { add_name(edit names, name) }
+  names
+}
+
+// A name is found in lower case, with spaces or hyphens between its words.
+fn add_name(edit names: Glossary<()>, name: Str) {
+  lower = unicode.lower(unicode.trim(name))
+  for form in Set.of([lower.replace(" ", "-"), lower]) {
+    if not form.is_empty() { names.add(form, ()) }
+  }
+}
+
 pub fn Settings.new(region: Region) -> Settings {
   Settings {
     region,
@@ -27,6 +46,7 @@ pub fn Settings.new(region: Region) -> Settings {
     currencies: currencies.known(),
     abbreviations: abbreviations.known,
     measure_words: known_measure_words,
+    measure_names: known_measure_names,
   }
 }
 
@@ -36,6 +56,7 @@ pub fn Settings.add_unit(edit self, unit: Unit) {
   @units.add(unit.written, unit)
   @added_units.add(unit.written)
   @measure_words.add(first_word(unit.plural))
+  add_name(edit @measure_names, unit.singular)
 }
 
 fn first_word(name: Str) -> Text { name.trim().cut(' ').0 }

@@ -57,6 +57,7 @@ fn is_before_unit(start: Cursor, end: Cursor, settings: Settings) -> Bool {
   _ = after.eat("-")
   word = context.next(after)
   is_before_measure(after)
+    or ends_fraction_of_measure(end, settings)
     or measurements.has_unit(start, end, settings)
     or amounts.eat_scale_words(edit scaled) is not none
     or (word.is_lower_case()

@@ -96,6 +96,10 @@ pub fn known(spelling: Spelling) -> Glossary<Unit> {
 pub const plurals: List<Text> =
   Known.all.flat_map(unit => Spelling.all.map(spelling => unit.plural_in(spelling)))
 
+// And as they're written out after a fraction.
+pub const singulars: List<Text> =
+  Known.all.flat_map(unit => Spelling.all.map(spelling => respell(unit.singular, spelling)))
+
 fn Known.plural_in(self, spelling: Spelling) -> Text {
   respell(if @plural.is_empty() { "{@singular}s" } else { @plural }, spelling)
 }
