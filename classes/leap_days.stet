@@ -21,6 +21,8 @@ fn nearby_year(start: Cursor?, end: Cursor, settings: Settings) -> Year? {
 
 // Looks past the later dates of a run, and past a time.
 fn eat_year_after_leap_day(edit cursor: Cursor, settings: Settings) -> Year? {
+  claim cursor.is_from(old cursor)
+
   var latest = (2, 29), awaits_conjunction = false
   while cursor.attempt((edit next) => eat_next_date(edit next, settings)) is some((link, date)) {
     decreases cursor.pieces.size - cursor.index
@@ -64,6 +66,8 @@ fn eat_next_date(edit cursor: Cursor, settings: Settings) -> (runs.Link, Fields)
 
 // Reads the ", 10:30" or " at 5 pm EST" after a date.
 fn eat_time_of_date(edit cursor: Cursor) -> Reading? {
+  claim cursor.is_from(old cursor)
+
   _ = eat_comma_or_gap(edit cursor)
   if cursor.eat_any_case("at") { _ = cursor.eat_gap() }
   time = try times.read_alone(cursor)

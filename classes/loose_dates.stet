@@ -25,6 +25,7 @@ pub fn read_loose_days(start: Cursor, settings: Settings) -> Reading? {
 // Moves past the days alone.
 fn eat_loose_days(edit cursor: Cursor, settings: Settings) -> LooseDate? {
   claim cursor.is_from(old cursor)
+  claim if result is some(date) { date.end.is_from(cursor) }
 
   if cursor.peek().shape is not :digits { return none }
   start = copy cursor
@@ -52,6 +53,7 @@ fn with_month_before(
   settings: Settings,
 ) -> LooseDate? {
   from end
+  claim if result is some(date) { date.end.is_from(end) }
 
   // "In June, 31st Street closed" has no day, and nor has "In June, the 31st anniversary came".
   after = context.next(end)
@@ -70,6 +72,7 @@ fn with_month_before(
 // "31st of 6/2024" and "31st June 5th Avenue".
 fn with_month_after(days: Days, has_the: Bool, end: Cursor, settings: Settings) -> LooseDate? {
   from end
+  claim if result is some(date) { date.end.is_from(end) }
 
   var cursor = copy end
   skip_space(edit cursor)
