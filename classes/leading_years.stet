@@ -68,11 +68,11 @@ fn eat_trailing_year(
 
 // Finds the four digits just before a month that are too small or too large to be its date's year.
 fn stray_number_before(month: Cursor) -> Cursor? {
-  if month.peek().shape is not :letters or not year_separators.has(month.peek(-1).text) {
+  is_joined = month.peek(-1).shape is :gap or year_separators.has(month.peek(-1).text)
+  if month.peek().shape is not :letters or not is_joined or month.peek(-2).shape is not :digits {
     return none
   }
 
-  if month.peek(-2).shape is not :digits { return none }
   var cursor = month.moved(-2)
   if may_lead_month(try years.eat_year(edit cursor)) { none } else { month.moved(-2) }
 }

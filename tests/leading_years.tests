@@ -119,3 +119,14 @@ test "a numeric or a hinted date may start with any year" {
   expect us("1066-10-14") == "October fourteenth, ten sixty-six"
   expect us_with("«1066 October 14»", [:date(none)]) == "October fourteenth, ten sixty-six"
 }
+
+test "a number that's no year leaves February 29 a date after any space, and with a hint" {
+  for space in [" ", "  ", "\u{a0}", "\n"] {
+    expect us("4417{space}Feb 29") == "{us("4417")}{space}February twenty-ninth"
+  }
+
+  expect us_with("4417 «Feb 29»", [:date(none)]) == "{us("4417")} February twenty-ninth"
+  expect us_with("«1203» Feb 29", [:year]) == "twelve oh three Feb two nine"
+  expect us_with("Invoice 2024 Feb 29, «2023»", [:year]).contains("Feb two nine")
+  expect us_with("Invoice «4416» Feb 29, 2023", [:characters]).contains("Feb two nine")
+}
