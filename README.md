@@ -278,7 +278,7 @@ Start from `aloud.american` or `aloud.british` to make another region, as in `Re
 | `spelling` | `:american`: meters | `:british`: metres |
 | `decimal_mark` | `:point`: 1,000.5 | `:point` |
 
-Time and memory grow in step with the text. Ten megabytes of prose took about two seconds and 300 MB, and the worst inputs that were tried took 20 seconds or 800 MB. So pass a very long text a chapter at a time. A hundred thousand hints in a megabyte or two took up to about two seconds and 160 MB.
+Time and memory grow in step with the text, but for one contrived pattern in [REVIEWS.md](REVIEWS.md). Ten megabytes of prose took about two seconds and 300 MB, and the worst inputs that were tried took 20 seconds or 800 MB. So pass a very long text a chapter at a time. A hundred thousand hints in a megabyte or two took up to about two seconds and 160 MB.
 
 ## What's proved
 These hold for any text, with any region, units, abbreviations and hints:
@@ -308,6 +308,7 @@ The proofs assume the claims of Stet's own `std` and `unicode`. They don't yet c
 - February 29 is heard exactly in a leap year, with the year in thirty places around it.
 - An ordinal with a mark, a tab or a few words between it and a month, or joined to a date, is heard exactly when the month has that day. Three impossible days go unheard in 13 forms among a range of neighbors.
 - A range of times and amounts after a date are read as they are alone, and so is the date.
+- Every number from 100 to 10,000 is tried before five dates that have a year, and every four-digit one before dates that have none. The last days of every month are tried before that month in digits, in 17 forms.
 - In nine formats, every month and day of four years is read as a date exactly when it exists.
 - In generated runs of short dates and of days that share a month, real days are said as dates, impossible ones are spelled, and the joining words are kept.
 - A slash between each day and the next sounds as a dash does, in twenty forms of date. No impossible day is heard on either side of it, among a range of neighbors.
@@ -316,9 +317,12 @@ The proofs assume the claims of Stet's own `std` and `unicode`. They don't yet c
 - A range of times is tried before every weekday, month and zone.
 - Every number from 2 to 999 is tried with an s after a range of words, and is a plural exactly where the rules say.
 - Generated runs of decades are said as decades, and "in" stays a word before an adjective and its noun.
+- After every class of token, "in" stays a word before any hyphenated word, and every capital stays a letter before a hyphen and a word or a bare number.
+- An amount with an "m" is tried before over 200 words, and is "million" exactly where the rules say. A caller's "m" or "M" is that unit before all of them.
+- Each common fraction is tried before 17 measures, in ten places where it could be a date.
 - Every year from 1500 to 2199 is tried before a plural, and every capital letter before a range of streets.
 - A range of prices and measurements is tried between a range of neighbors. Generated numbers have the same words before a singular unit as before a plural one.
-- The listener hears every Roman numeral that's read, after every label and ruler, and hears no more of it in what follows. No other row of up to five Roman letters is read. The pronoun is kept after each label and ruler, before a range of verbs. In nine forms of date, a numeral is heard as a day exactly when that exists.
+- The listener hears every Roman numeral that's read, after every label and ruler, and hears no more of it in what follows. No other row of up to five Roman letters is read. The pronoun is kept after each label and ruler, before a range of verbs, and after each kind of them, before over 200 words with twelve kinds of mark or space. In nine forms of date, a numeral is heard as a day exactly when that exists.
 - A token that fits no class is read character by character, and no letter or digit of a spelled phrase is left out.
 - With generated hints on generated text, the phrases outside them match a plain model of the rule, but for a comma or a change for the calendar. The model has a cut date's "the" and a short month's period too. Ordinary words there are kept, and the hints' order makes no difference.
 - The listener hears every hinted number and ordinal up to 3999 and every year, in digits and in Roman, and every minute and second of a duration. No other row of up to five Roman letters is a number. A range of hinted fractions, measurements and dates sound as they do where they need no hint.

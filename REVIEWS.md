@@ -1,4 +1,5 @@
 # Reviews
+Since these were written, bugs 1, 4 and 5 of the first review have been mended, and so has its bug 8 for a month in digits. So have bugs 1, 3 and 4 of the second, except for "V. S. Naipaul". README.md gives the limits of each rule.
 
 ## 2027-01-07, at 3255f12
 I read the code, and ran several hundred lines through a caller of my own, with and without hints, in three regions and with extra units. They had Roman numerals, ordinary prose that looks like a date, a price or a unit, impossible days in many forms, odd Unicode, and hints that cut into phrases. I also read a megabyte each of about 140 repeated patterns. Nothing panicked or left a digit, and the slowest took 4 s.
