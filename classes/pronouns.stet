@@ -24,10 +24,10 @@ fn is_line_edge(piece: Piece, beyond: Piece) -> Bool {
 
 // "The Second World War I" and "the 2nd World War I" have the pronoun.
 fn is_world_war_one(lead: Lead) -> Bool {
+  if not is_one_of(lead.start.peek().text, "world") { return false }
   before = context.previous(lead.start).text
-  has_ordinal = numbers.is_ordinal_word(before.lower_ascii())
-    or (lead.start.peek(-3).shape is :digits and is_one_of(before, "st nd rd th"))
-  is_one_of(lead.start.peek().text, "world") and not has_ordinal
+  is_in_digits = lead.start.peek(-3).shape is :digits and is_one_of(before, "st nd rd th")
+  not is_in_digits and not numbers.is_ordinal_word(before.lower_ascii())
 }
 
 // Whether what comes next seldom follows the pronoun.
@@ -58,7 +58,7 @@ fn is_before_label_and_numeral(start: Cursor) -> Bool {
   })
 }
 
-// Whether what follows is no verb of the pronoun's, as in "Elizabeth I of England".
+// Whether what follows is no verb of the pronoun's, as in "a phase I trial".
 fn has_no_verb(lead: Lead, end: Cursor) -> Bool {
   var cursor = copy end
   has_gap = cursor.eat_gap()
