@@ -15,7 +15,8 @@ pub fn read_loose_days(start: Cursor, settings: Settings) -> Reading? {
 
   // The day at fault may come after the year, as in "the 30th of 6/2024 and the 31st".
   if date.fields.year is not :unstated
-      and impossible_sequel(date.fields, date.end, settings) is some(last) {
+      and impossible_sequel(date.fields, date.end, settings) is some(last)
+      and last > date.end.index {
     return spell(start, start.at(last))
   }
 

@@ -212,3 +212,8 @@ test "a day that's joined to such a date is checked too" {
   expect us("the 30th of 7/2024 and the 31st")
     == "the thirtieth of July twenty twenty-four and the thirty-first"
 }
+
+test "a loose date's year is still said where the day at fault comes before it" {
+  expect us("June, 20th and 31st, 2024")
+    == "June, two zero T H and three one S T, twenty twenty-four"
+}
