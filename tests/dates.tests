@@ -41,6 +41,18 @@ test "a date with a named month is said in the order that it's written" {
   expect us("3/2024, 1/2000") == "March twenty twenty-four, one over two thousand"
 }
 
+test "a date whose year comes before its named month is said in the region's order" {
+  expect us("1990 November 7") == "November seventh, nineteen ninety"
+  expect uk("1990 November 7") == "the seventh of November, nineteen ninety"
+}
+
+test "a month in digits and its year are a date from 1901 to 2099" {
+  expect us("3/1901") == "March nineteen oh one"
+  expect us("6/2099") == "June twenty ninety-nine"
+  expect us("3/1900") == "three over one thousand nine hundred"
+  expect us("6/2100") == "six over two thousand one hundred"
+}
+
 test "a range of days" {
   expect us("March 3-5, 2024") == "March third to fifth, twenty twenty-four"
   expect us("3–5 March") == "the third to the fifth of March"

@@ -14,6 +14,19 @@ test "any other date stays one before a unit's name" {
   expect us("On 3/4 hours change.") == "On March fourth hours change."
 }
 
+test "the word price parts a fraction from a price, but not from a run of dates" {
+  expect us("Tickets are $5 ½ price today.") == "Tickets are five dollars one half price today."
+  expect us("On 12/24 and 1/2 price lists change.")
+    == "On December twenty-fourth and January second price lists change."
+}
+
+test "a scale or a currency in words makes a fraction after a month, but not in a run of dates" {
+  expect us("By June 1/2 million people had left.") == "By June one half million people had left."
+  expect us("By June 1/2 dollars were rare.") == "By June one half dollars were rare."
+  expect us("On 12/24 and 1/2 dollars fell.")
+    == "On December twenty-fourth and January second dollars fell."
+}
+
 const names: List<Text> = (
   "acre|inch|foot|yard|meter|metre|gallon|fluid ounce|fluid-ounce|hour|second|degree|percent|"
     + "per cent|hertz|revolution per minute|knot"

@@ -108,6 +108,12 @@ test "so they do in a long list, unless it ends in a year" {
       + "two thousand nine"
 }
 
+test "a year in brackets after February 29 is its year, and the number before it isn't" {
+  expect us("2023 Feb 29 (2024)")
+    == "twenty twenty-three February twenty-ninth (twenty twenty-four)"
+  expect us("2024 Feb 29 (2023)") == "twenty twenty-four Feb two nine (two zero two three)"
+}
+
 test "a time or an amount after the date is no year" {
   after =
     each(" 10:30", ", 10 a.m.", ", 12 people", " (1600 people)", " - 2025", " to July 7, 2025")

@@ -110,4 +110,14 @@ test "a setting isn't enough where the words before it suggest a clause" {
   expect us(text) == text
 }
 
+test "before a colon or a semicolon, a lone I is a numeral unless a clause has begun" {
+  expect us("They read Part I: no more.") == "They read Part one: no more."
+  expect us("They crowned Mary I; she left.") == "They crowned Mary the first; she left."
+
+  text = each("It is the part I: no more.", "I told Mary I; she left.")
+  expect us(text) == text
+}
+
+expect us("Act I, Scene ii") == "Act one, Scene ii"
+
 expect us_with("Charles «I» was tried.", [:ordinal]) == "Charles the first was tried."

@@ -15,6 +15,13 @@ test "a caller's unit comes before million" {
   expect reader.read("Use 2M solutions.").text == "Use two molar solutions."
 }
 
+test "a caller's unit doesn't come before thousand" {
+  var reader = Reader.new()
+  reader.add_unit(Unit { written: "K", singular: "kelvin", plural: "kelvins" })
+  expect reader.read("It is at 300K.").text == "It is at three hundred kelvins."
+  expect reader.read("It has 300K users.").text == "It has three hundred thousand users."
+}
+
 expect us("It has 5m users and 2m tonnes.") == "It has five million users and two million tonnes."
 
 const counted: List<Text> = """
