@@ -1,5 +1,6 @@
 // A lone I after a label or a ruler. The pronoun is an ordinary word, which must never change, so
-// it's a numeral only in a few settings, and then only if its neighbors don't suggest a clause.
+// the I is a numeral only in a few settings. The exception is where it may have a verb there, and
+// isn't in a title.
 
 part of numerals
 
@@ -9,25 +10,34 @@ fn may_be_pronoun(lead: Lead, end: Cursor) -> Bool {
   has_possessive = end.peek(-1).text != "I"
   if has_possessive { return false }
 
-  has_setting = is_whole_line(lead, end) or is_world_war_one(lead) or is_before_numeral_ending(end)
-  not (has_setting and (has_no_verb(lead, end) or is_in_title(lead, end)))
+  war = world_war_at(lead.start)
+  has_setting = is_heading(lead, end) or war == :world_war_one or is_before_numeral_ending(end)
+  not has_setting or (may_have_verb(lead, end) and not is_in_title(lead, war, end))
 }
 
-fn is_whole_line(lead: Lead, end: Cursor) -> Bool {
+// What the word before "World War I" makes of it. With an ordinal, the I doesn't number the war.
+type WorldWar =
+  | world_war_one    // It has no ordinal.
+  | first_or_second  // "The Second World War" is a whole name already.
+  | other_ordinal    // This includes "2nd".
+
+fn world_war_at(start: Cursor) -> WorldWar? {
+  if not is_one_of(start.peek().text, "world") { return none }
+  before = context.previous(start).text
+  if is_one_of(before, "first second") { return :first_or_second }
+  is_in_digits = start.peek(-3).shape is :digits and is_one_of(before, "st nd rd th")
+  has_ordinal = is_in_digits or numbers.is_ordinal_word(before.lower_ascii())
+  if has_ordinal { :other_ordinal } else { :world_war_one }
+}
+
+// Whether the lead and the I are all of their line.
+fn is_heading(lead: Lead, end: Cursor) -> Bool {
   is_line_edge(lead.start.peek(-1), lead.start.peek(-2)) and is_line_edge(end.peek(), end.peek(1))
 }
 
 // Whether a line stops at a piece, given the piece beyond it.
 fn is_line_edge(piece: Piece, beyond: Piece) -> Bool {
   piece.has_line_break() or (piece.is_blank() and beyond.shape is :edge)
-}
-
-// "The Second World War I" and "the 2nd World War I" have the pronoun.
-fn is_world_war_one(lead: Lead) -> Bool {
-  if not is_one_of(lead.start.peek().text, "world") { return false }
-  before = context.previous(lead.start).text
-  is_in_digits = lead.start.peek(-3).shape is :digits and is_one_of(before, "st nd rd th")
-  not is_in_digits and not numbers.is_ordinal_word(before.lower_ascii())
 }
 
 // Whether what comes next seldom follows the pronoun.
@@ -42,8 +52,14 @@ fn is_before_numeral_ending(end: Cursor) -> Bool {
   if cursor.eat(",") { return is_before_label_and_numeral(cursor) }
   cursor.peek().is_blank()
     or cursor.eat_any([":", ";", "?", "!", ")", "]", "}"])
-    or is_one_of(cursor.peek().text, "is has cancer clinical diabetes error trial trials")
+    or is_one_of(cursor.peek().text, words_after_numeral)
+    or is_one_of(cursor.peek().text, plurals_after_numeral)
 }
+
+const words_after_numeral = "is has cancer clinical error trial"
+
+// These are apart because, like any plural, they rule out a verb only in lower case.
+const plurals_after_numeral = "diabetes trials"
 
 // Whether words like "Scene II" or "World War II" come next.
 fn is_before_label_and_numeral(start: Cursor) -> Bool {
@@ -58,31 +74,48 @@ fn is_before_label_and_numeral(start: Cursor) -> Bool {
   })
 }
 
-// Whether what follows is no verb of the pronoun's, as in "a phase I trial".
-fn has_no_verb(lead: Lead, end: Cursor) -> Bool {
+fn may_have_verb(lead: Lead, end: Cursor) -> Bool {
+  match sequel_at(end) {
+    :no_verb => false
+    :aside => may_start_clause(lead)
+    :possible_verb => true
+  }
+}
+
+// What follows the I, as it would be if that were the pronoun. Any word may follow a heading or
+// "world war I", since those settings don't depend on it.
+type Sequel =
+  | no_verb        // "Part I.", "a phase I trial" or "world war I veterans".
+  | aside          // A verb may come later, as after "the book I;" or "the world war I and".
+  | possible_verb  // "The world war I fought", or "Henry I" above "Born in Selby".
+
+fn sequel_at(end: Cursor) -> Sequel {
   var cursor = copy end
   has_gap = cursor.eat_gap()
 
-  // A verb may have a mark before it, as in "the book I *really* liked".
+  // A verb may have a mark before it, as in "the world war I *really* hated".
   has_mark = has_gap and cursor.peek().shape is :mark and cursor.eat(cursor.peek().text)
   next = cursor.peek()
-  if next.shape is :edge | :wide_gap or (not has_gap and next.text is "." | "?" | "!" | "-") {
-    return true
+  if next.shape is :edge | :wide_gap { return :no_verb }
+  if not has_gap {
+    return if next.text is "." | "?" | "!" | "-" { :no_verb } else { :aside }
   }
 
-  // The test for a plural also finds a verb such as "covers".
-  is_adverb = is_one_of(next.text, "afterwards always besides nowadays oftentimes sometimes")
-  if context.is_plural_noun(next) and not is_adverb { return true }
-  if is_one_of(next.text, "is has cancer clinical error trial") { return true }
+  if next.shape is not :letters {
+    return if has_mark { :aside } else { :possible_verb }
+  }
 
-  if may_have_later_verb(lead) { return false }
-  if next.shape is not :letters { return has_mark or not has_gap }
-  is_one_of(next.text, "a and at by from he in it of on or she the they to we who whose with")
+  // The test for a plural also finds a verb such as "covers", which the pronoun can't have.
+  is_plural = context.is_plural_noun(next) and not is_one_of(next.text, adverbs_like_plurals)
+  if is_plural or is_one_of(next.text, words_after_numeral) { return :no_verb }
+  if is_one_of(next.text, words_of_asides) { :aside } else { :possible_verb }
 }
 
-// Whether a clause is likely to follow the lead, as in "the last book I, for one, liked" or "I told
-// Mary I, too, would".
-fn may_have_later_verb(lead: Lead) -> Bool {
+const adverbs_like_plurals = "afterwards always besides nowadays oftentimes sometimes"
+const words_of_asides = "a and at by from he in it of on or she the they to we who whose with"
+
+// Whether a clause is likely to follow the lead, as it does "the last book" or "I told Mary".
+fn may_start_clause(lead: Lead) -> Bool {
   before = word_before(lead.start) else return false
   word = before.peek().text
   if is_one_of(word, "assured promised tell telling told") { return true }
@@ -95,12 +128,12 @@ fn may_have_later_verb(lead: Lead) -> Bool {
 const determiners = "a an any each every her his its my one our some that the their this which your"
 
 // Whether what comes before the I makes it part of a title, even with a verb after it.
-fn is_in_title(lead: Lead, end: Cursor) -> Bool {
-  (before, first) = (context.previous(lead.start), lead.start.peek())
-  if not first.is_capitalized() { return false }
-  if is_one_of(first.text, "world") { return not is_one_of(before.text, "first second") }
+fn is_in_title(lead: Lead, war: WorldWar?, end: Cursor) -> Bool {
+  if not lead.start.peek().is_capitalized() { return false }
+  if war is some(name) { return name is not :first_or_second }
+  before = context.previous(lead.start)
 
-  // "Mary I love you" and "With Mary I left" have the pronoun.
+  // Only a heading has such a verb: "Henry I" above "was born", but not "Mary I" above "love you".
   if lead.kind is :bare_name {
     verb = context.next(end).text
     is_past = verb is "was" | "had" or (verb.ends_with("ed") and verb != "need")

@@ -110,6 +110,36 @@ test "a setting isn't enough where the words before it suggest a clause" {
   expect us(text) == text
 }
 
+test "in a setting, a lone I is a numeral if no verb can follow, or if it's in a title" {
+  (before, after, words) = each(
+    ("the world war", " veterans", "one"),
+    ("the world war", " trial", "one"),
+    ("after world war", " and since", "one"),
+    ("after world war", " - so", "one"),
+    ("the Third World War", " Trials", "one"),
+    ("Type", " Diabetes", "one"),
+    ("see Part", " :go", "one"),
+    ("Henry", "\nwas born", "the first"),
+  )
+
+  expect us("{before} I{after}") == "{before} {words}{after}"
+}
+
+test "in a setting, a lone I stays if a verb may follow and it's in no title" {
+  text = each(
+    "after world war I always wept",
+    "after world war I *really* wept",
+    "the world war I and Tom saw",
+    "the last book I; no, we",
+    "the Second World War I Trials",
+    "type I Diabetes",
+    "Mary I\nlove you",
+    "Mary I\nneed you",
+  )
+
+  expect us(text) == text
+}
+
 test "before a colon or a semicolon, a lone I is a numeral unless a clause has begun" {
   expect us("They read Part I: no more.") == "They read Part one: no more."
   expect us("They crowned Mary I; she left.") == "They crowned Mary the first; she left."

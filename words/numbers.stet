@@ -29,10 +29,11 @@ pub fn is_number_word(word: Str) -> Bool {
 }
 
 // Whether a word in lower case can be the last of an ordinal's words.
-pub fn is_ordinal_word(word: Str) -> Bool {
-  word == "hundredth"
-    or (below_twenty + from_twenty + powers_of_thousand).any(number => to_ordinal(number) == word)
-}
+pub fn is_ordinal_word(word: Str) -> Bool { ordinal_words.has(word) }
+
+const ordinal_words: Set<Text> = Set.of(
+  (below_twenty + from_twenty + ["hundred"] + powers_of_thousand).map(word => to_ordinal(word))
+)
 
 pub fn below_hundred(n: BelowHundred) -> Text {
   if n < 20 { return below_twenty[n] }
