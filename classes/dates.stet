@@ -5,8 +5,7 @@ part day_runs, hinted_dates, leading_years, leap_days, loose_dates, missing_days
 part short_date_ranges, short_date_runs, slashed_days, weekdays_and_months
 
 import ./abbreviations
-import ./amounts
-import ./fractions
+import ./measured_fractions { is_before_portion_word, is_common_before_singular, is_of_measure }
 import ./measurements
 import ./money
 import ./plain
@@ -15,7 +14,7 @@ import ./settings { Settings }
 import ./times
 import ./years
 import ../region { DateOrder, Region }
-import ../text/context { is_before_measure, is_one_of }
+import ../text/context { is_one_of }
 import ../text/cursor { Cursor }
 import ../text/pieces { Piece }
 import ../text/runs
@@ -241,18 +240,7 @@ fn eat_numeric(
   if cursor.peek().shape is not :digits { return none }
   date = cursor.attempt((edit next) => eat_short_range(edit next, order, settings, is_in_run))
     else try eat_numeric_day(edit cursor, order, is_in_run)
-  if date.year is :unstated and ends_fraction_of_measure(cursor, settings) { none } else { date }
-}
-
-// Whether the cursor is just past the fraction of "3/4 acre" or "3/4-inch", which is never a date.
-fn ends_fraction_of_measure(end: Cursor, settings: Settings) -> Bool {
-  if end.peek(-2).text != "/" or end.peek(-3).shape is not :digits { return false }
-  var cursor = end.moved(-3)
-  fraction = fractions.eat(edit cursor) else return false
-  if not fraction.is_proper() or fraction.denominator is not 2 | 3 | 4 | 8 | 16 { return false }
-  if cursor.peek().shape is not :gap and not cursor.peek().is_hyphen() { return false }
-  cursor.advance()
-  settings.measure_names.eat(edit cursor, (_, _) => true) is not none
+  if date.year is :unstated and is_common_before_singular(cursor, settings) { none } else { date }
 }
 
 // Reads a numeric date that has a single day.
@@ -298,7 +286,7 @@ fn eat_numeric_year(edit cursor: Cursor, separator: Str) -> Year? {
 // day has no say in it.
 fn is_short_date(start: Cursor, end: Cursor, first: Field, second: Field) -> Bool {
   if first.has_leading_zero or second.has_leading_zero { return true }
-  if is_before_measure(end) { return false }
+  if is_before_portion_word(end) { return false }
 
   before = context.word_before(start)
   if weekday_named(before) is not none { return true }

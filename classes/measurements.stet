@@ -105,7 +105,7 @@ fn eat_number_with_unit(edit cursor: Cursor, settings: Settings) -> Bool {
   if amounts.eat_quantity(edit cursor, settings.region) is none { return false }
   _ = amounts.eat_scale_words(edit cursor)
   word = context.next(cursor)
-  (context.is_plural_noun(word) and settings.measure_words.has(word.text))
+  (context.is_plural_noun(word) and settings.unit_plurals.has(word.text))
     or (eat_link_to_unit(edit cursor, amount, settings, is_hinted: false)
       and eat_unit(edit cursor, settings.units, _ => true) is not none)
 }

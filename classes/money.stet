@@ -1,6 +1,7 @@
 // Sums of money. Wherever the currency is written, it's said after the amount.
 
 import ./amounts { Count, Number, Quantity }
+import ./measured_fractions { is_of_measure }
 import ./measurements
 import ./reading { Reading, is_sound }
 import ./settings { Settings }
@@ -84,7 +85,7 @@ fn eat_sum_with_fraction(edit cursor: Cursor, is_after_currency: Bool, settings:
   quantity = try amounts.eat_amount(edit cursor, settings.region)
   if not quantity.has_fraction { return none }
   if start.peek(1).shape is :gap {
-    if is_of_something_else(start, cursor, settings) { return none }
+    if is_of_measure(start, cursor, :end_of_price, settings) { return none }
 
     // "$100 3/15" is a whole price before its fraction, but "$5 1/2 million" and "2 1/2 €" aren't.
     has_slash = start.peek(2).shape is :digits
@@ -95,15 +96,6 @@ fn eat_sum_with_fraction(edit cursor: Cursor, is_after_currency: Bool, settings:
   is_common = quantity.count is :part and start.peek(2).text is "2" | "3" | "4"
   if start.peek(1).text == "/" and not is_common { return none }
   Sum { figure: :fraction(quantity), scale: eat_scale(edit cursor) }
-}
-
-// Judges the fraction in "$5 1/2 lb", "$5 1/2-inch" or "$5 1/2 off".
-fn is_of_something_else(start: Cursor, end: Cursor, settings: Settings) -> Bool {
-  var after = copy end
-  _ = after.eat("-")
-  context.is_before_measure(after)
-    or context.is_one_of(context.next(after).text, "off price")
-    or measurements.has_unit(start, end, settings)
 }
 
 // The scale may come after the other end of a range, as in "$1 1/2-2 million".

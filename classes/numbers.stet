@@ -54,7 +54,7 @@ const counted_in_millions = """
 
 // Returns none if the m before `noun` is meters. In doubt it's the letter, which is never false.
 fn word_for_m(noun: Str, settings: Settings) -> Text? {
-  if is_one_of(noun, counted_in_millions) or settings.measure_words.has(noun) { return "million" }
+  if is_one_of(noun, counted_in_millions) or settings.unit_plurals.has(noun) { return "million" }
   if is_one_of(noun, "hurdles heats finals races relays cables") { none } else { "M" }
 }
 

@@ -12,19 +12,24 @@ pub data Settings {
   added_units: Set<Text> = Set(),  // How the caller's own units are written.
   currencies: Glossary<Currency>,
   abbreviations: Glossary<Abbreviation>,
-  measure_words: Set<Text>,  // Words that make the number before them an amount, such as "miles".
-  measure_names: Glossary<()>,  // What a fraction may be of, such as "acre" or "fluid ounce".
+
+  // The first word of each unit's plural, and the words of each currency's. One such as "miles" or
+  // "dollars" makes the number before it an amount.
+  unit_plurals: Set<Text>,
+
+  // Each unit's whole singular name, such as "fluid ounce", and "acre". It has no currencies.
+  unit_singulars: Glossary<()>,
 }
 
-const known_measure_words: Set<Text> = Set.of(
+const known_unit_plurals: Set<Text> = Set.of(
   units.plurals.map(plural => first_word(plural)) + Currency.all.flat_map(
     currency => "{currency.plural} {currency.cents}".words().map(word => copy word)
   )
 )
 
-const known_measure_names: Glossary<()> = glossary_of_names()
+const known_unit_singulars: Glossary<()> = glossary_of_singulars()
 
-fn glossary_of_names() -> Glossary<()> {
+fn glossary_of_singulars() -> Glossary<()> {
   var names = Glossary<()>.new()
   add_name(edit names, "acre")
   for name in Set.of(units.singulars) { add_name(edit names, name) }
@@ -45,8 +50,8 @@ pub fn Settings.new(region: Region) -> Settings {
     units: units.known(region.spelling),
     currencies: currencies.known(),
     abbreviations: abbreviations.known,
-    measure_words: known_measure_words,
-    measure_names: known_measure_names,
+    unit_plurals: known_unit_plurals,
+    unit_singulars: known_unit_singulars,
   }
 }
 
@@ -55,8 +60,8 @@ pub fn Settings.add_unit(edit self, unit: Unit) {
 
   @units.add(unit.written, unit)
   @added_units.add(unit.written)
-  @measure_words.add(first_word(unit.plural))
-  add_name(edit @measure_names, unit.singular)
+  @unit_plurals.add(first_word(unit.plural))
+  add_name(edit @unit_singulars, unit.singular)
 }
 
 fn first_word(name: Str) -> Text { name.trim().cut(' ').0 }

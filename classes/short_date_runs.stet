@@ -29,18 +29,9 @@ pub fn Run.look_ahead(edit self, start: Cursor, settings: Settings) {
       (may_be_list or link is not :comma)
         and eat_numeric(edit next, order, settings, is_in_run: true) is not none
     },
-    item => not is_fraction(item, settings),
+    item => not is_of_measure(item.start, item.end, :date_in_run, settings),
   )
 
   @searched = searched
   if items.last() is some(last) { @end = last.end.index }
-}
-
-// Whether what follows an item makes it an amount, as in "1/2 cup", "1/2-inch" or "1/2 lb".
-fn is_fraction(item: runs.Item, settings: Settings) -> Bool {
-  var after = copy item.end
-  _ = after.eat("-")
-  is_before_measure(after)
-    or (measurements.read(item.start, settings) is some(measurement)
-      and item.start.at(measurement.end).is_at_break())
 }

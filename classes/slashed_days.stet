@@ -37,31 +37,18 @@ fn may_be_impossible(day: Int) -> Bool { day >= 29 }
 fn SlashedDay.is_day_after_month(self, first: Int, settings: Settings) -> Bool {
   if @previous != first and not may_be_impossible(@day) { return false }
   if @is_spaced { return @end.is_at_break() and may_be_last_day(@start, @end) }
-  not (@may_be_fraction and is_before_unit(@start, @end, settings))
+  not (@may_be_fraction and is_of_measure(@start, @end, :days_after_month, settings))
 }
 
 // Judges a pair in a run whose month is still to come.
 fn SlashedDay.is_day_before_month(self) -> Bool {
-  if @may_be_fraction and is_before_measure(@end) { return false }
+  if @may_be_fraction and is_before_portion_word(@end) { return false }
   may_be_impossible(@day) or is_before_month(@end) or is_at_separated_month(@end)
 }
 
 fn is_at_separated_month(start: Cursor) -> Bool {
   var cursor = copy start
   eat_separator(edit cursor) is not none and eat_month(edit cursor) is not none
-}
-
-// Whether "of", a scale or a unit, short or written out, follows the number between two cursors.
-fn is_before_unit(start: Cursor, end: Cursor, settings: Settings) -> Bool {
-  var after = copy end, scaled = copy end
-  _ = after.eat("-")
-  word = context.next(after)
-  is_before_measure(after)
-    or ends_fraction_of_measure(end, settings)
-    or measurements.has_unit(start, end, settings)
-    or amounts.eat_scale_words(edit scaled) is not none
-    or (word.is_lower_case()
-      and ["", "s"].any(ending => settings.measure_words.has(word.text + ending)))
 }
 
 // Whether the cursor is at the 5 of "5/6 June".

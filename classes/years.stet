@@ -49,7 +49,7 @@ fn is_year_here(year: Year, start: Cursor, end: Cursor, settings: Settings) -> B
   // "1968 riots" is a count and "the 1968 riots" has a year, but "the 1500 miles" is an amount.
   if not context.is_plural_noun(after) { return true }
   (context.follows_determiner(start) or is_one_of(before, "her"))
-    and not settings.measure_words.has(after.text)
+    and not settings.unit_plurals.has(after.text)
 }
 
 // Reads "1990s", "'90s" and "the 90s", with the rest of a run such as "the 60s, 70s and 80s".

@@ -93,11 +93,6 @@ pub fn is_plural_noun(piece: Piece) -> Bool {
     or (piece.text.ends_with("s") and not ["ss", "us", "is", "'s"].has(piece.text.last_bytes(2)))
 }
 
-// Whether the next word makes the "1/2" before the cursor an amount of something.
-pub fn is_before_measure(end: Cursor) -> Bool {
-  is_one_of(next(end).text, "of cup cups inch mile teaspoon tablespoon pound")
-}
-
 // Whether the period just before the cursor may end a sentence, as well as an abbreviation.
 pub fn ends_sentence(cursor: Cursor) -> Bool {
   var ahead = 0
