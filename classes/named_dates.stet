@@ -262,19 +262,3 @@ pub fn read_month_and_year(start: Cursor, region: Region) -> Reading? {
   year = try years.eat_year(edit cursor)
   Reading(:date, "{Month.all[month - 1].title} {numbers.year(year, region)}", cursor)
 }
-
-pub fn read_numeric_month(start: Cursor, region: Region) -> Reading? {
-  var cursor = copy start
-  (month, year) = try eat_numeric_month(edit cursor)
-  Reading(:date, "{month.title} {numbers.year(year, region)}", cursor)
-}
-
-// Reads "3/2024". "1/2000" is left as a fraction.
-fn eat_numeric_month(edit cursor: Cursor) -> (Month, numbers.Year)? {
-  is_one = cursor.peek().text == "1"
-  month = try Month.all.get((try cursor.eat_int(1, 2)) - 1)
-  if not cursor.eat("/") { return none }
-  year = try years.eat_year(edit cursor)
-  if not (1900 < year < 2100) or (year == 2000 and is_one) { return none }
-  if cursor.is_at_break() { (month, year) } else { none }
-}
