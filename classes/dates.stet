@@ -1,8 +1,13 @@
 // Dates. What has the shape of a date but isn't on the calendar is claimed here too, and spelled,
 // so that no other class can make it sound like one.
 
-part day_runs, hinted_dates, leading_years, leap_days, loose_dates, missing_days, named_dates
-part numeric_dates, short_date_ranges, short_date_runs, slashed_days, weekdays_and_months
+part date_years, day_runs, hinted_dates, leading_years, leap_days, loose_dates, missing_days
+part named_dates
+part numeric_dates
+part short_date_ranges
+part short_date_runs
+part slashed_days
+part weekdays_and_months
 
 import ./abbreviations
 import ./measured_fractions { is_before_portion_word, is_common_before_singular, is_of_measure }
@@ -174,7 +179,7 @@ fn impossible_sequel(fields: Fields, date_end: Cursor, settings: Settings) -> Si
 
   days.extend(eat_stray_days(edit cursor, fields))
   year = if fields.year is :unstated {
-    cursor.attempt((edit next) => eat_later_year(edit next, fields.month, settings)) else :unstated
+    cursor.attempt((edit next) => eat_linked_year(edit next, fields.month, settings)) else :unstated
   } else {
     fields.year
   }

@@ -24,8 +24,6 @@ fn eat_year_first(edit cursor: Cursor, settings: Settings) -> Fields? {
   Fields { year: :full(year), month, days, order: settings.region.date_order }
 }
 
-fn may_lead_month(year: numbers.Year) -> Bool { 1500 <= year <= 2199 }
-
 // A long list isn't searched to its end from each of its dates.
 const most_dates_ahead = 4
 
@@ -37,33 +35,14 @@ fn is_leading_year(start: Cursor, settings: Settings) -> Bool {
     var end = copy number
     fields = eat_year_first(edit end, settings) else return false
     if number.peek(2).shape is :digits { return true }
-    if not (fields.year is :full(year) and may_lead_month(year)) { return false }
+    if not (fields.year is :full(year) and years.is_usual(year)) { return false }
 
     alone = Fields { ..fields, year: :unstated }
-    if not eat_trailing_year(edit end, alone, number.peek(1).text, settings) { return true }
+    if not eat_any_year_after(edit end, alone, number.peek(1).text, settings) { return true }
     number = end.moved(-1)
   }
 
   true
-}
-
-// Moves past the year that follows a date, as in ", 2023", " of 2023" or, where it rules out a
-// February 29, " 10:30 2023".
-fn eat_trailing_year(
-  edit cursor: Cursor,
-  date: Fields,
-  separator: Str,
-  settings: Settings,
-) -> Bool {
-  claim cursor.is_from(old cursor)
-
-  if eat_year_after(edit cursor, separator, settings) is not :unstated { return true }
-  if misfits_nearby_year(date, none, cursor, settings) {
-    return eat_year_after_leap_day(edit cursor, settings) is not none
-  }
-
-  _ = eat_stray_days(edit cursor, date)
-  eat_link_to_year(edit cursor) and eat_heard_year(edit cursor, settings) is not none
 }
 
 // Finds the four digits just before a month that are too small or too large to be its date's year.
@@ -74,5 +53,5 @@ fn stray_number_before(month: Cursor) -> Cursor? {
   }
 
   var cursor = month.moved(-2)
-  if may_lead_month(try years.eat_year(edit cursor)) { none } else { month.moved(-2) }
+  if years.is_usual(try years.eat_year(edit cursor)) { none } else { month.moved(-2) }
 }

@@ -65,7 +65,7 @@ fn with_month_before(
 
   var cursor = copy end
   _ = cursor.eat(")")
-  year = eat_year_after(edit cursor, " ", settings)
+  year = eat_own_year(edit cursor, " ", settings)
   LooseDate { fields: Fields { year, month, days, order: :month_first }, end: cursor }
 }
 
@@ -103,7 +103,7 @@ fn with_month_after(days: Days, has_the: Bool, end: Cursor, settings: Settings) 
   if has_mark and eat_month_first(edit rest, settings) is not none { return none }
   if not cursor.peek().is_capitalized() { return none }
   month = try eat_month(edit cursor)
-  year = eat_year_after(edit cursor, " ", settings)
+  year = eat_own_year(edit cursor, " ", settings)
   LooseDate { fields: Fields { year, month, days, order: :day_first }, end: cursor }
 }
 

@@ -43,7 +43,7 @@ fn last_day_of_month(fields: Fields, start: Cursor?, end: Cursor, settings: Sett
   if fields.year is :unstated {
     var cursor = copy end
     _ = eat_stray_days(edit cursor, fields)
-    heard.push(eat_later_year(edit cursor, fields.month, settings) else :unstated)
+    heard.push(eat_linked_year(edit cursor, fields.month, settings) else :unstated)
     heard.push(nearby_year(start, end, settings) else :unstated)
   }
 

@@ -20,7 +20,7 @@ fn eat_month_first(edit cursor: Cursor, settings: Settings, is_hinted: Bool = fa
   if cursor.eat_any_case("the") and not cursor.eat_gap() { return none }
   var days = try eat_days(edit cursor, allows_range: separator == " ")
   if separator == " " { eat_run_after_month(edit cursor, edit days, settings) }
-  year = eat_year_after(edit cursor, separator, settings)
+  year = eat_own_year(edit cursor, separator, settings)
 
   if year is :unstated and not days.has_suffix and not is_hinted {
     // "In May 20 people came" counts people.
@@ -56,7 +56,7 @@ fn eat_day_first(edit cursor: Cursor, settings: Settings, is_hinted: Bool) -> Fi
 
   month_word = cursor.peek().text
   month = try eat_month(edit cursor)
-  year = eat_year_after(edit cursor, separator, settings)
+  year = eat_own_year(edit cursor, separator, settings)
   if year is :unstated and not (has_of and has_suffix) and not is_hinted {
     if not is_likely_date(month_word, days, cursor) { return none }
   }
@@ -121,64 +121,6 @@ fn month_named(word: Str) -> Month? {
   })
 }
 
-// Reads the year that may follow a day and a month, which have `separator` between them.
-fn eat_year_after(edit cursor: Cursor, separator: Str, settings: Settings) -> Year {
-  claim cursor.is_from(old cursor)
-
-  has_comma = cursor.peek().text == ","
-  cursor.attempt((edit next) => {
-    // The 30 in "30 January-30 March" isn't a year.
-    is_joined = if separator is "-" | "/" {
-      next.eat(separator)
-    } else {
-      next.eat(".") or eat_comma_or_gap(edit next)
-    }
-
-    // Nor is the 10 in "28 May, 10 and 11 June".
-    if has_comma and starts_run_before_month(next) { return none }
-    if is_joined { eat_written_year(edit next, settings) } else { none }
-  }) else :unstated
-}
-
-fn eat_comma_or_gap(edit cursor: Cursor) -> Bool {
-  has_comma = cursor.eat(",")
-  cursor.eat_gap() or has_comma
-}
-
-fn eat_written_year(edit cursor: Cursor, settings: Settings) -> Year? {
-  start = copy cursor
-  if cursor.peek().text.size == 4 { return :full(try years.eat_year(edit cursor)) }
-  has_apostrophe = cursor.eat_any(["'", "’", "‘"])
-  short = try cursor.eat_int(2, 2)
-
-  is_year = has_apostrophe
-    or (stands_alone(cursor) and not is_hour(start, short) and not is_amount(start, settings))
-  if is_year { :short(short) } else { none }
-}
-
-// Whether the number before the cursor could be part of a date. The 10 in "March 3, 10 people" or
-// "March 3, 10:30" couldn't.
-fn stands_alone(end: Cursor) -> Bool {
-  after = context.next(end)
-  end.is_at_break() and (after.shape is not :letters or context.is_function_word(after.text))
-}
-
-// Whether the number at `start` is the hour in "10 a.m." or "10 to 11 a.m."
-fn is_hour(start: Cursor, number: Int) -> Bool {
-  require not start.is_at_end()
-
-  if times.read_alone(start) is not none { return true }
-  var cursor = start.moved(1)
-  link = runs.eat_link(edit cursor) else return false
-  number <= 12 and link is :dash | :range | :conjunction and times.read_alone(cursor) is not none
-}
-
-// Whether the cursor is at a price or a measurement, such as "10 €" or "10%".
-fn is_amount(start: Cursor, settings: Settings) -> Bool {
-  reading = money.read(start, settings) else measurements.read(start, settings) else return false
-  start.at(reading.end).is_at_break()
-}
-
 // Reads a day that a listener would take for the month's, though it doesn't rise or has a "the", as
 // in "February 29th and the 30th".
 fn eat_stray_day(edit cursor: Cursor, needs_suffix: Bool) -> Int? {
@@ -222,35 +164,6 @@ fn is_of_other_month(end: Cursor) -> Bool {
 
   is_same = is_one_of(first.text, "this that") and is_one_of(second.text, "year month")
   is_one_of(word, "of") and not is_same and not (first.shape is :digits and first.text.size == 4)
-}
-
-// Reads the year that follows a date in "in 2023", "(2023)" or "to March 1, 2023".
-fn eat_later_year(edit cursor: Cursor, month: Int, settings: Settings) -> Year? {
-  claim cursor.is_from(old cursor)
-
-  range_end = cursor.attempt((edit next) => {
-    link = try runs.eat_link(edit next)
-    if link.has_comma() { none } else { eat_named(edit next, settings) }
-  })
-
-  // A range that ends in an earlier month began the year before.
-  if range_end is some(last) {
-    return if last.month >= month { last.year } else { none }
-  }
-
-  if eat_link_to_year(edit cursor) { :full(try years.eat_year(edit cursor)) } else { none }
-}
-
-// Reads what comes before the year in ", 2023", " in 2023", " of 2023" or " (2023)".
-fn eat_link_to_year(edit cursor: Cursor) -> Bool {
-  if not eat_comma_or_gap(edit cursor) { return false }
-  if cursor.eat_any_case("in") or cursor.eat_any_case("of") {
-    _ = cursor.eat_gap()
-  } else {
-    _ = cursor.eat("(")
-  }
-
-  true
 }
 
 // Reads "March 2024" and "Mar. 2024".

@@ -11,6 +11,12 @@ import ../words/numbers { Year }
 
 pub fn eat_year(edit cursor: Cursor) -> Year? { Year.of(try cursor.eat_int(4, 4)) }
 
+// The years that need no word such as "in" or "BC" to show that they are years.
+const first_usual = 1500
+const last_usual = 2199
+
+pub fn is_usual(year: Year) -> Bool { first_usual <= year <= last_usual }
+
 pub fn read(start: Cursor, settings: Settings) -> Reading? {
   claim is_sound(result, start)
 
@@ -42,9 +48,9 @@ fn eat_last_year(edit cursor: Cursor, first: Year, region: Region) -> Text? {
 fn is_year_here(year: Year, start: Cursor, end: Cursor, settings: Settings) -> Bool {
   (before, after) = (context.previous(start).text, context.next(end))
   if ["AD", "BC", "BCE", "CE"].has(after.text) or before is "AD" | "year" { return true }
-  if year >= 2200 { return false }
+  if year > last_usual { return false }
   if is_one_of(before, "in since until till during circa © copyright") { return true }
-  if year < 1500 { return false }
+  if year < first_usual { return false }
 
   // "1968 riots" is a count and "the 1968 riots" has a year, but "the 1500 miles" is an amount.
   if not context.is_plural_noun(after) { return true }
