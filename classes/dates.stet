@@ -1,12 +1,8 @@
 // Dates. What has the shape of a date but isn't on the calendar is claimed here too, and spelled,
 // so that no other class can make it sound like one.
 
-part date_years, day_runs, hinted_dates, leading_years, leap_days, loose_dates, missing_days
-part named_dates
-part numeric_dates
-part short_date_ranges
-part short_date_runs
-part slashed_days
+part date_years, day_runs, hinted_dates, impossible_dates, leading_years, loose_dates, missing_days
+part named_dates, numeric_dates, short_date_ranges, short_date_runs, slashed_days
 part weekdays_and_months
 
 import ./abbreviations
@@ -71,6 +67,8 @@ fn Fields.on_calendar(self) -> (Day, List<(Text, Day)>)? {
 
 // Returns none for an impossible date. `filler` goes between the month and its days.
 fn Fields.words(self, has_article: Bool, region: Region, filler: Str = "") -> Text? {
+  claim (result is none) == (@on_calendar() is none)
+
   (first, others) = try @on_calendar()
   var days = first.ordinal()
   for (link, day) in others {
@@ -113,27 +111,18 @@ pub fn read(start: Cursor, settings: Settings, run: Run) -> Reading? {
 fn read_one(start: Cursor, settings: Settings, is_in_run: Bool) -> Reading? {
   claim is_sound(result, start)
 
-  region = settings.region
   var cursor = copy start
-  fields = try eat_date(edit cursor, region.date_order, settings, is_in_run)
-  is_run_item = is_in_run and not fields.is_named
+  fields = try eat_date(edit cursor, settings.region.date_order, settings, is_in_run)
 
-  if impossible_sequel(fields, cursor, settings) is some(end) { return spell(start, start.at(end)) }
-
-  if with_next_month(fields, cursor, settings) is some(other) and other.is_impossible(settings) {
-    return spell_date(start, cursor, is_run_item)
+  fault = fault_of(fields, start, cursor, settings)
+  if fault is some(:in_sequel(end)) { return spell(start, start.at(end)) }
+  if fault is not none or misfits_next_month(fields, cursor, settings) {
+    return spell_date(start, cursor, is_in_run and not fields.is_named)
   }
-
-  if misfits_nearby_year(fields, start, cursor, settings) {
-    return spell_date(start, cursor, is_run_item)
-  }
-
-  words =
-    fields.words(has_article(start), region) else return spell_date(start, cursor, is_run_item)
 
   // "March the 3rd" and "3rd day of March" keep their words, and need only their ordinals read.
   if start.text_until(cursor).words().any(word => is_one_of(word, "the day")) { return none }
-  Reading(:date, words, cursor)
+  Reading(:date, fields.words(has_article(start), settings.region) else never, cursor)
 }
 
 // `order` is the order of a numeric date's fields.
@@ -156,48 +145,6 @@ fn eat_date(
       }
     })
     else eat_numeric(edit cursor, order, settings, is_in_run)
-}
-
-// The words after a date can make it impossible, as in "February 29 in 2023", or add an impossible
-// day that's no part of its run, as in "April 30th and the 31st". If they do, this returns the
-// index at which they end.
-fn impossible_sequel(fields: Fields, date_end: Cursor, settings: Settings) -> Size? {
-  claim if result is some(end) { date_end.index <= end <= date_end.pieces.size }
-
-  var cursor = copy date_end, days: List<Int> = [fields.days.first]
-  if fields.days.last is some(day) { days.push(day) }
-  further = fields.days.further.map(other => other.day)
-  if fields.order is :day_first { days.extend(further) }
-
-  // "Feb 30" and "28 to 30 Feb" are spelled anyway, so a year or a real date after them is left
-  // alone. In "Feb 28 to 30", the 30 counts among the words after the date.
-  if days.any(day => Day.of(fields.year, fields.month, day) is none) {
-    days.clear()
-  } else if fields.order is :month_first {
-    days.extend(further)
-  }
-
-  days.extend(eat_stray_days(edit cursor, fields))
-  year = if fields.year is :unstated {
-    cursor.attempt((edit next) => eat_linked_year(edit next, fields.month, settings)) else :unstated
-  } else {
-    fields.year
-  }
-
-  if days.any(day => Day.of(year, fields.month, day) is none) { cursor.index } else { none }
-}
-
-fn eat_stray_days(edit cursor: Cursor, fields: Fields) -> List<Int> {
-  claim cursor.is_from(old cursor)
-
-  // A bare number is taken for a day only if it follows one.
-  needs_suffix = fields.order is :day_first or fields.year is not :unstated
-  var days = List<Int>()
-  while cursor.attempt((edit next) => eat_stray_day(edit next, needs_suffix)) is some(day) {
-    days.push(day)
-  }
-
-  days
 }
 
 // Whether a day that's said first needs no "the" of its own.

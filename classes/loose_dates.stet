@@ -13,14 +13,12 @@ pub fn read_loose_days(start: Cursor, settings: Settings) -> Reading? {
   var end = copy start
   date = try eat_loose_days(edit end, settings)
 
-  // The day at fault may come after the year, as in "the 30th of 6/2024 and the 31st".
-  if date.fields.year is not :unstated
-      and impossible_sequel(date.fields, date.end, settings) is some(last)
-      and last > date.end.index {
-    return spell(start, start.at(last))
+  match try fault_of(date.fields, none, date.end, settings) {
+    // The day at fault may come after the year, as in "the 30th of 6/2024 and the 31st".
+    :in_sequel(last) if date.fields.year is not :unstated and last > date.end.index =>
+      spell(start, start.at(last))
+    :in_sequel(_) | :in_date => spell(start, end)
   }
-
-  if date.is_impossible(settings) { spell(start, end) } else { none }
 }
 
 // Moves past the days alone.
@@ -127,6 +125,11 @@ fn with_next_month(fields: Fields, end: Cursor, settings: Settings) -> LooseDate
   with_month_after(Days { first: last }, has_the: false, end, settings)
 }
 
+fn misfits_next_month(fields: Fields, end: Cursor, settings: Settings) -> Bool {
+  other = with_next_month(fields, end, settings) else return false
+  fault_of(other.fields, none, other.end, settings) is not none
+}
+
 // Whether the day before the cursor is followed by a month that doesn't start another date.
 fn has_own_month(end: Cursor, settings: Settings) -> Bool {
   var rest = copy end
@@ -157,10 +160,4 @@ fn month_before(start: Cursor, has_the: Bool) -> Int? {
   // The period in "June. 31st" ends a sentence.
   is_sentence_end = has_period and word.text.size == month.title.size
   if word.is_capitalized() and not is_sentence_end { Int(month) + 1 } else { none }
-}
-
-fn LooseDate.is_impossible(self, settings: Settings) -> Bool {
-  @fields.on_calendar() is none
-    or impossible_sequel(@fields, @end, settings) is not none
-    or misfits_nearby_year(@fields, none, @end, settings)
 }

@@ -37,23 +37,6 @@ pub fn missing_days(start: Cursor, settings: Settings) -> List<Size> {
   missing
 }
 
-// Goes by every year that a listener may put the date in. There's no day at all in month 13.
-fn last_day_of_month(fields: Fields, start: Cursor?, end: Cursor, settings: Settings) -> Int {
-  var heard: List<Year> = [fields.year]
-  if fields.year is :unstated {
-    var cursor = copy end
-    _ = eat_stray_days(edit cursor, fields)
-    heard.push(eat_linked_year(edit cursor, fields.month, settings) else :unstated)
-    heard.push(nearby_year(start, end, settings) else :unstated)
-  }
-
-  for day in reverse 1..=31 {
-    if heard.all(year => Day.of(year, fields.month, day) is not none) { return day }
-  }
-
-  0
-}
-
 fn days_outside(last: Int, start: Cursor, end: Cursor) -> List<Size> {
   proved require end.is_from(start)
   claim every index in result { index < start.pieces.size }

@@ -121,51 +121,6 @@ fn month_named(word: Str) -> Month? {
   })
 }
 
-// Reads a day that a listener would take for the month's, though it doesn't rise or has a "the", as
-// in "February 29th and the 30th".
-fn eat_stray_day(edit cursor: Cursor, needs_suffix: Bool) -> Int? {
-  claim cursor.is_from(old cursor)
-
-  follows_ordinal = runs.is_after_ordinal(cursor) and cursor.peek(-2).shape is :digits
-  link = cursor.attempt((edit next) => runs.eat_link(edit next))
-  if link is none and not eat_other_range_link(edit cursor) { return none }
-
-  // In "28 Feb and 30 or 31 March", the days have a month of their own.
-  if needs_suffix and starts_run_before_month(cursor) { return none }
-  day = try eat_day(edit cursor, allows_article: true)
-  has_suffix = runs.is_after_ordinal(cursor)
-  if not has_suffix and (needs_suffix or link is none) { return none }
-  if link is some(found) and found.has_comma() and not (follows_ordinal and has_suffix) {
-    return none
-  }
-
-  // So has the one in "February 28 to 30th of March".
-  if is_of_other_month(cursor) or is_before_month(cursor) { return none }
-  if day >= 1 and cursor.is_at_break() and is_before_pause(cursor) { day } else { none }
-}
-
-// These don't join a run, but a listener hears a range in them.
-fn eat_other_range_link(edit cursor: Cursor) -> Bool {
-  _ = cursor.eat_gap()
-  is_link =
-    cursor.eat_any(["—", "--", "/"]) or cursor.eat_any_case("till") or cursor.eat_any_case("thru")
-  _ = cursor.eat_gap()
-  is_link
-}
-
-// Whether a day is followed by words like "in May" or "of next month", and not just by "of 2023",
-// "of that year" or "of this month".
-fn is_of_other_month(end: Cursor) -> Bool {
-  if end.peek().shape is not :gap { return false }
-  (word, first, second) = (end.peek(1).text, end.peek(3), end.peek(5))
-  if is_one_of(word, "in") {
-    return first.is_capitalized() and month_named(first.text) is not none
-  }
-
-  is_same = is_one_of(first.text, "this that") and is_one_of(second.text, "year month")
-  is_one_of(word, "of") and not is_same and not (first.shape is :digits and first.text.size == 4)
-}
-
 // Reads "March 2024" and "Mar. 2024".
 pub fn read_month_and_year(start: Cursor, region: Region) -> Reading? {
   var cursor = copy start
