@@ -49,11 +49,9 @@ fn is_initial(end: Cursor) -> Bool {
 }
 
 fn follows_name(start: Cursor) -> Bool {
-  is_name(context.previous(start)) or follows_ordinal(start) or context.previous(start).text == "&"
-}
-
-fn follows_ordinal(start: Cursor) -> Bool {
-  start.peek(-3).shape is :digits and is_one_of(start.peek(-2).text, "st nd rd th")
+  is_name(context.previous(start))
+    or start.is_ordinal_ending(-2)
+    or context.previous(start).text == "&"
 }
 
 // With a name on each side, as in "Elm St. Paul" or "Visit St. Paul", an abbreviation goes with the
@@ -61,7 +59,7 @@ fn follows_ordinal(start: Cursor) -> Bool {
 fn is_in_address(start: Cursor) -> Bool {
   name = context.previous(start).text
   if is_one_of(name, "mount port lake fort north south east west") { return false }
-  if follows_ordinal(start) or is_one_of(name, "main high wall broad market downing") {
+  if start.is_ordinal_ending(-2) or is_one_of(name, "main high wall broad market downing") {
     return true
   }
 

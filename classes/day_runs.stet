@@ -86,14 +86,14 @@ fn eat_day(edit cursor: Cursor, allows_article: Bool) -> Int? {
 
   has_the = allows_article and cursor.eat_any_case("the") and cursor.eat_gap()
   day = try cursor.eat_int(1, 2)
-  has_suffix = eat_ordinal_suffix(edit cursor)
+  has_suffix = cursor.eat_ordinal_ending()
   if day <= 31 and (has_suffix or not has_the) { day } else { none }
 }
 
 // Whether a number after a month is one of its days, going by what follows the number.
 fn may_be_last_day(start: Cursor, end: Cursor) -> Bool {
   if is_before_month(end) { return false }
-  if runs.is_after_ordinal(end) {
+  if end.is_after_ordinal() {
     after = context.next(end)
     return not context.is_name(after) or weekday_named(after.text) is not none
   }

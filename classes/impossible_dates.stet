@@ -102,14 +102,14 @@ fn eat_stray_days(edit cursor: Cursor, fields: Fields) -> List<Int> {
 fn eat_stray_day(edit cursor: Cursor, needs_suffix: Bool) -> Int? {
   claim cursor.is_from(old cursor)
 
-  follows_ordinal = runs.is_after_ordinal(cursor) and cursor.peek(-2).shape is :digits
+  follows_ordinal = cursor.is_after_ordinal()
   link = cursor.attempt((edit next) => runs.eat_link(edit next))
   if link is none and not eat_other_range_link(edit cursor) { return none }
 
   // In "28 Feb and 30 or 31 March", the days have a month of their own.
   if needs_suffix and starts_run_before_month(cursor) { return none }
   day = try eat_day(edit cursor, allows_article: true)
-  has_suffix = runs.is_after_ordinal(cursor)
+  has_suffix = cursor.is_after_ordinal()
   if not has_suffix and (needs_suffix or link is none) { return none }
   if link is some(found) and found.has_comma() and not (follows_ordinal and has_suffix) {
     return none

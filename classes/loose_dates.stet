@@ -32,7 +32,7 @@ fn eat_loose_days(edit cursor: Cursor, settings: Settings) -> LooseDate? {
 
   // "31 of 6/2024" has a day, as "31 of June" has.
   is_bare_day = 1 <= days.first <= 31 and is_before_numeric_month(cursor)
-  if not runs.is_after_ordinal(cursor) and not is_bare_day { return none }
+  if not cursor.is_after_ordinal() and not is_bare_day { return none }
 
   // In "March the 30th, February was cold", the 30th is March's.
   has_the = is_one_of(context.previous(start).text, "the")

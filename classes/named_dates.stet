@@ -39,7 +39,7 @@ fn eat_day_first(edit cursor: Cursor, settings: Settings, is_hinted: Bool) -> Fi
   claim cursor.is_from(old cursor)
 
   days = try eat_run_before_month(edit cursor)
-  has_suffix = if days.further.is_empty() { days.has_suffix } else { runs.is_after_ordinal(cursor) }
+  has_suffix = if days.further.is_empty() { days.has_suffix } else { cursor.is_after_ordinal() }
   separator = try eat_separator(edit cursor)
   if has_suffix and cursor.eat_any_case("day") and not cursor.eat_gap() { return none }
   has_of = cursor.eat_any_case("of")
@@ -49,7 +49,7 @@ fn eat_day_first(edit cursor: Cursor, settings: Settings, is_hinted: Bool) -> Fi
   // has a month of its own.
   var rest = copy cursor
   if eat_month_first(edit rest, settings) is some(other) and not is_before_month(rest) {
-    has_ordinal = other.days.has_suffix or runs.is_after_ordinal(rest)
+    has_ordinal = other.days.has_suffix or rest.is_after_ordinal()
     is_list = other.days.further.size > 1
     if other.year is not :unstated or has_ordinal or is_list { return none }
   }
@@ -78,19 +78,15 @@ fn eat_days(edit cursor: Cursor, allows_range: Bool) -> Days? {
   claim cursor.is_from(old cursor)
 
   first = try cursor.eat_int(1, 2)
-  has_suffix = eat_ordinal_suffix(edit cursor)
+  has_suffix = cursor.eat_ordinal_ending()
   last = cursor.attempt((edit next) => {
     if not allows_range or not next.eat_dash() { return none }
     day = try next.eat_int(1, 2)
-    _ = eat_ordinal_suffix(edit next)
+    _ = next.eat_ordinal_ending()
     day
   })
 
   Days { first, last, has_suffix }
-}
-
-fn eat_ordinal_suffix(edit cursor: Cursor) -> Bool {
-  ["st", "nd", "rd", "th"].any(suffix => cursor.eat_any_case(suffix))
 }
 
 // Returns "-", "/" or ".", or " " for any gap.

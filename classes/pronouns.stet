@@ -25,7 +25,7 @@ fn world_war_at(start: Cursor) -> WorldWar? {
   if not is_one_of(start.peek().text, "world") { return none }
   before = context.previous(start).text
   if is_one_of(before, "first second") { return :first_or_second }
-  is_in_digits = start.peek(-3).shape is :digits and is_one_of(before, "st nd rd th")
+  is_in_digits = start.peek(-1).shape is :gap and start.is_ordinal_ending(-2)
   has_ordinal = is_in_digits or numbers.is_ordinal_word(before.lower_ascii())
   if has_ordinal { :other_ordinal } else { :world_war_one }
 }

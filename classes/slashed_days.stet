@@ -25,7 +25,7 @@ fn slashed_day(slash: Cursor, previous: Int) -> SlashedDay? {
   if day - 1 != previous { return none }
 
   is_spaced = start.index > slash.index + 1
-  may_be_fraction = not (is_spaced or runs.is_after_ordinal(slash) or runs.is_after_ordinal(end))
+  may_be_fraction = not (is_spaced or slash.is_after_ordinal() or end.is_after_ordinal())
   SlashedDay { previous, day, start, end, is_spaced, may_be_fraction }
 }
 

@@ -73,6 +73,8 @@ pub fn Cursor.eat_gap(edit self) -> Bool { @eat_if(@peek().shape is :gap) }
 
 pub fn Cursor.eat_dash(edit self) -> Bool { @eat_any(["-", "–"]) }
 
+pub fn Cursor.eat_ordinal_ending(edit self) -> Bool { @eat_if(@is_ordinal_ending(0)) }
+
 pub fn Cursor.eat_digits(edit self) -> Str? {
   claim if result is some(digits) { digits.size > 0 and are_digits(digits) }
 
@@ -98,6 +100,18 @@ fn Cursor.eat_if(edit self, is_wanted: Bool) -> Bool {
   @advance()
   true
 }
+
+// Whether a piece is like the "th" of "30th", in either case. Any ending will do for any number.
+pub fn Cursor.is_ordinal_ending(self, ahead: Offset) -> Bool {
+  require -2 <= ahead <= 0
+
+  piece = @peek(ahead)
+  piece.shape is :letters
+    and @peek(ahead - 1).shape is :digits
+    and ["st", "nd", "rd", "th"].any(ending => piece.text.equals_no_case_ascii(ending))
+}
+
+pub fn Cursor.is_after_ordinal(self) -> Bool { @is_ordinal_ending(-1) }
 
 // Whether a token may end here. It may before the period in "3.", but not in "3.4".
 pub fn Cursor.is_at_break(self) -> Bool {

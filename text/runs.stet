@@ -54,8 +54,8 @@ fn Link.words(self, written: Str) -> Text {
   "{before}{gap_before}and{if after.is_empty() { " " } else { after }}"
 }
 
-// Whether the item that ends here is written like "30th".
-pub fn is_after_ordinal(end: Cursor) -> Bool { end.peek(-1).shape is :letters }
+// Whether the item that ends here is written like "30th" or "60s".
+fn has_letter_ending(end: Cursor) -> Bool { end.peek(-1).shape is :letters }
 
 // An item after a run's first. `start` is past its link.
 pub data Item { link_words: Text, start: Cursor, end: Cursor }
@@ -84,14 +84,14 @@ pub fn rest(
     start = copy cursor
     if link is :bullet or not eat_item(edit cursor, link) { break }
 
-    // Days such as "29th, 30th" need only commas between them.
-    joins_ordinals = is_after_ordinal(link_start) and is_after_ordinal(cursor)
+    // Items such as "29th, 30th" or "60s, 70s" need only commas between them.
+    have_endings = has_letter_ending(link_start) and has_letter_ending(cursor)
     match link {
-      :comma => if not joins_ordinals { awaits_conjunction = true }
+      :comma => if not have_endings { awaits_conjunction = true }
       :conjunction => awaits_conjunction = false
       :comma_and_conjunction => {
         // "On 3/4, and 1/2 the class left" has two clauses, and no list.
-        if items.is_empty() and not joins_ordinals and context.next(cursor).shape is :letters {
+        if items.is_empty() and not have_endings and context.next(cursor).shape is :letters {
           break
         }
 
