@@ -34,7 +34,7 @@ fn ends_sentence(abbreviation: Abbreviation, end: Cursor) -> Bool {
 }
 
 fn fits(place: Place, start: Cursor, end: Cursor) -> Bool {
-  has_name_after = is_name(context.next(end)) or is_initial(end)
+  has_name_after = is_name(context.next(end)) or is_before_initial(end)
   match place {
     :anywhere => true
     :before_number => context.next(end).shape is :digits
@@ -44,7 +44,7 @@ fn fits(place: Place, start: Cursor, end: Cursor) -> Bool {
 }
 
 // Whether the next word is like the "A." in "Dr. A. Smith".
-fn is_initial(end: Cursor) -> Bool {
+fn is_before_initial(end: Cursor) -> Bool {
   end.peek(1).is_capitalized() and end.peek(1).text.size == 1 and end.peek(2).text == "."
 }
 

@@ -60,7 +60,11 @@ fn eat_unit_of(edit cursor: Cursor, amount: Cursor, settings: Settings, is_hinte
   claim cursor.is_from(old cursor)
 
   if not eat_link_to_unit(edit cursor, amount, settings, is_hinted) { return none }
-  eat_unit(edit cursor, settings.units, end => is_hinted or not starts_compound(end, settings))
+  eat_unit(
+    edit cursor,
+    settings.units,
+    end => is_hinted or not is_after_compound_letter(end, settings),
+  )
 }
 
 // Moves past the hyphen or the gap after a number, and returns whether a unit may come next.
@@ -82,7 +86,7 @@ const most_letters_ahead = 8
 
 // Whether the cursor is just past the lone capital of " L-shaped" or " W-2", and not that of
 // " V-12 V". In " W-2 W-4", the last letter settles the first.
-fn starts_compound(end: Cursor, settings: Settings) -> Bool {
+fn is_after_compound_letter(end: Cursor, settings: Settings) -> Bool {
   var cursor = copy end
   for _ in 0..most_letters_ahead {
     letter = cursor.peek(-1)

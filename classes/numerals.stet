@@ -66,11 +66,11 @@ fn is_in_roman_capitals(text: Str) -> Bool {
 }
 
 fn lead_before(start: Cursor) -> Lead? {
-  last = try word_before(start)
+  last = try previous_word_start(start)
   word = last.peek()
   if is_one_of(word.text, labels) { return Lead { kind: :label, start: last } }
 
-  if word_before(last) is some(first) {
+  if previous_word_start(last) is some(first) {
     pair = "{first.peek().text} {word.text}".lower_ascii()
     if pair is "world war" | "super bowl" { return Lead { kind: :label, start: first } }
 
@@ -85,7 +85,7 @@ fn lead_before(start: Cursor) -> Lead? {
 }
 
 // Returns the start of the word that has only a space between it and the cursor.
-fn word_before(start: Cursor) -> Cursor? {
+fn previous_word_start(start: Cursor) -> Cursor? {
   if start.peek(-1).shape is not :gap or start.peek(-2).shape is not :letters { return none }
   word = start.moved(-2)
   if word.starts_token() { word } else { none }
@@ -111,18 +111,18 @@ fn is_joined_to_another(end: Cursor) -> Bool {
 
 // Whether a lone I, V or X is just a letter.
 fn is_letter(lead: Lead, end: Cursor) -> Bool {
-  starts_compound(end) or (lead.kind is :bare_name and is_initial(end))
+  starts_word_or_code(end) or (lead.kind is :bare_name and is_after_middle_initial(end))
 }
 
 // Whether the letter before the cursor starts a word or a code, such as "X-ray" or "V-8".
-fn starts_compound(end: Cursor) -> Bool {
+fn starts_word_or_code(end: Cursor) -> Bool {
   rest = end.peek(1)
   end.peek().text == "-"
     and (rest.shape is :digits or is_one_of(rest.text, "axis men neck rated ray rayed rays shaped"))
 }
 
 // Whether the letter before the cursor is like that of "John V. Smith" or "John V. A. Smith".
-fn is_initial(end: Cursor) -> Bool {
+fn is_after_middle_initial(end: Cursor) -> Bool {
   var cursor = copy end
   if not cursor.eat(".") or not cursor.eat_gap() { return false }
   is_name(cursor.peek()) or (cursor.peek().text is "A" | "I" and cursor.peek(1).text == ".")

@@ -62,7 +62,7 @@ fn is_short_date(start: Cursor, end: Cursor, first: Field, second: Field) -> Boo
   if first.has_leading_zero or second.has_leading_zero { return true }
   if is_before_portion_word(end) { return false }
 
-  before = context.word_before(start)
+  before = context.word_before_marks(start)
   if weekday_named(before) is not none { return true }
   if is_one_of(before, "on until till since due dated date born starting ends expires") {
     return true

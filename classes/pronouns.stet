@@ -75,7 +75,7 @@ fn is_before_label_and_numeral(start: Cursor) -> Bool {
 }
 
 fn may_have_verb(lead: Lead, end: Cursor) -> Bool {
-  match sequel_at(end) {
+  match continuation_at(end) {
     :no_verb => false
     :aside => may_start_clause(lead)
     :possible_verb => true
@@ -84,12 +84,12 @@ fn may_have_verb(lead: Lead, end: Cursor) -> Bool {
 
 // What follows the I, as it would be if that were the pronoun. Any word may follow a heading or
 // "world war I", since those settings don't depend on it.
-type Sequel =
+type Continuation =
   | no_verb        // "Part I.", "a phase I trial" or "world war I veterans".
   | aside          // A verb may come later, as after "the book I;" or "the world war I and".
   | possible_verb  // "The world war I fought", or "Henry I" above "Born in Selby".
 
-fn sequel_at(end: Cursor) -> Sequel {
+fn continuation_at(end: Cursor) -> Continuation {
   var cursor = copy end
   has_gap = cursor.eat_gap()
 
@@ -116,7 +116,7 @@ const words_of_asides = "a and at by from he in it of on or she the they to we w
 
 // Whether a clause is likely to follow the lead, as it does "the last book" or "I told Mary".
 fn may_start_clause(lead: Lead) -> Bool {
-  before = word_before(lead.start) else return false
+  before = previous_word_start(lead.start) else return false
   word = before.peek().text
   if is_one_of(word, "assured promised tell telling told") { return true }
 

@@ -14,7 +14,7 @@ pub fn previous(cursor: Cursor) -> Piece {
 }
 
 // Returns the word before the cursor, looking past a gap and the marks in "Mon., " or "Date: ".
-pub fn word_before(cursor: Cursor) -> Text {
+pub fn word_before_marks(cursor: Cursor) -> Text {
   var back = if cursor.peek(-1).shape is :gap { -2 } else { -1 }
   if cursor.peek(back).text is "," | ":" { back -= 1 }
   if cursor.peek(back).text == "." and cursor.peek(back - 1).is_capitalized() { back -= 1 }
