@@ -171,7 +171,7 @@ fn year_before_date(start: Cursor, settings: Settings) -> Year? {
   }
 
   before = context.previous(cursor)
-  opens = before.is_blank() or before.text is "." | "!" | "?" or cursor.peek(-1).text.has('\n')
+  opens = before.is_blank() or before.text is "." | "!" | "?" or cursor.peek(-1).has_line_feed()
   if not opens and not is_one_of(before.text, "in year") { return none }
   :full(try years.eat_year(edit cursor))
 }

@@ -43,7 +43,7 @@ pub fn is_common_before_singular(end: Cursor, settings: Settings) -> Bool {
   var cursor = end.moved(-3)
   fraction = fractions.eat(edit cursor) else return false
   if not fraction.is_proper() or fraction.denominator is not 2 | 3 | 4 | 8 | 16 { return false }
-  if cursor.peek().shape is not :gap and not cursor.peek().is_hyphen() { return false }
+  if cursor.peek().shape is not :gap and not cursor.peek().is_any_hyphen() { return false }
   cursor.advance()
   settings.unit_singulars.eat(edit cursor, (_, _) => true) is not none
 }

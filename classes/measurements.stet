@@ -92,7 +92,7 @@ fn is_after_compound_letter(end: Cursor, settings: Settings) -> Bool {
     letter = cursor.peek(-1)
     is_lone =
       cursor.peek(-2).shape is :gap and letter.is_capitalized() and letter.text.char_count() == 1
-    if not is_lone or not cursor.peek().is_hyphen() { return false }
+    if not is_lone or not cursor.peek().is_any_hyphen() { return false }
     cursor.advance()
     if cursor.peek().shape is :letters { return true }
     if cursor.peek().shape is not :digits { return false }
@@ -120,7 +120,7 @@ fn is_preposition(cursor: Cursor, amount: Cursor) -> Bool {
   (before, after) = (context.previous(amount).text, context.next(cursor.moved(1)))
 
   // This is "400 in long-term care", but not "a 5 in long-handled brush".
-  is_before_compound = cursor.peek(3).is_hyphen() and cursor.peek(4).shape is :letters
+  is_before_compound = cursor.peek(3).is_any_hyphen() and cursor.peek(4).shape is :letters
   if cursor.peek(-1).shape is :gap and after.shape is :letters and is_before_compound {
     if not is_one_of(before, "a an") and not follows_feet(amount) { return true }
   }

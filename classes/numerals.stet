@@ -94,7 +94,7 @@ fn previous_word_start(start: Cursor) -> Cursor? {
 // Whether the numeral before the cursor is the first of "II/III", "II - III" or "I/IIa".
 fn is_joined_to_another(end: Cursor) -> Bool {
   var cursor = copy end
-  starts_line = cursor.peek().text.has('\n')
+  starts_line = cursor.peek().has_line_feed()
   _ = cursor.eat_gap()
   if starts_line or not cursor.eat_any(["-", "–", "—", "--", "/"]) { return false }
   _ = cursor.eat_gap()

@@ -41,7 +41,7 @@ fn is_comparison(start: Cursor) -> Bool {
   if not is_before_amount(start.moved(1)) { return false }
   before = start.peek(-1)
   start.peek().text != ">"
-    or not (before.shape is :letters | :edge or before.text.has('\n') or before.text == "--")
+    or not (before.shape is :letters | :edge or before.has_line_feed() or before.text == "--")
 }
 
 fn is_before_amount(end: Cursor) -> Bool {

@@ -6,7 +6,7 @@ part of numerals
 
 // `end` is just past the I, and any possessive.
 fn may_be_pronoun(lead: Lead, end: Cursor) -> Bool {
-  if end.peek(-2).has_line_break() { return true }
+  if end.peek(-2).has_any_line_break() { return true }
   has_possessive = end.peek(-1).text != "I"
   if has_possessive { return false }
 
@@ -37,12 +37,12 @@ fn is_heading(lead: Lead, end: Cursor) -> Bool {
 
 // Whether a line stops at a piece, given the piece beyond it.
 fn is_line_edge(piece: Piece, beyond: Piece) -> Bool {
-  piece.has_line_break() or (piece.is_blank() and beyond.shape is :edge)
+  piece.has_any_line_break() or (piece.is_blank() and beyond.shape is :edge)
 }
 
 // Whether what comes next seldom follows the pronoun.
 fn is_before_numeral_ending(end: Cursor) -> Bool {
-  if end.peek().is_hyphen() { return end.peek(1).shape is :letters }
+  if end.peek().is_any_hyphen() { return end.peek(1).shape is :letters }
 
   var cursor = copy end
   if cursor.peek().is_space_in_paragraph() { cursor.advance() }

@@ -45,12 +45,19 @@ pub fn Piece.is_space_in_paragraph(self) -> Bool {
   @shape is :gap or (@shape is :wide_gap and @text.count("\n") <= 1)
 }
 
-pub fn Piece.has_line_break(self) -> Bool {
+// This is how most rules find a new line, and it's line feeds that make a blank one.
+pub fn Piece.has_line_feed(self) -> Bool { @text.has('\n') }
+
+// This also finds a lone carriage return and Unicode's other breaks. Only the rule for a lone I
+// uses it, so the two can't be swapped without changing answers.
+pub fn Piece.has_any_line_break(self) -> Bool {
   @is_blank() and @text.char_list().any(c => c is '\n'..='\r' | '\u{85}' | '\u{2028}' | '\u{2029}')
 }
 
-// Unicode's own two hyphens count, but no dash does.
-pub fn Piece.is_hyphen(self) -> Bool { @text is "-" | "\u{2010}" | "\u{2011}" }
+// Unicode's own two hyphens count, but no dash does. This is only for telling that a lone I, "in",
+// a lone capital or a common fraction is beside a hyphenated word. Where code has "-", it means the
+// ASCII hyphen alone, as in a date, a range or "5-kg", so the two can't be swapped either.
+pub fn Piece.is_any_hyphen(self) -> Bool { @text is "-" | "\u{2010}" | "\u{2011}" }
 
 pub fn Piece.is_capitalized(self) -> Bool {
   @shape is :letters and @text.first_chars(1).char_list().all(unicode.is_upper)

@@ -19,7 +19,7 @@ pub fn eat_link(edit cursor: Cursor) -> Link? {
   claim if result is not none { cursor.index > old cursor.index }
 
   has_comma = cursor.eat(",")
-  starts_line = cursor.peek().text.has('\n')
+  starts_line = cursor.peek().has_line_feed()
   _ = cursor.eat_gap()
 
   link: Link = if cursor.eat("&") or eat_word(edit cursor, "and or") {
