@@ -1,5 +1,7 @@
 // An amount and its unit, such as "5 km/h" or "3/4 in."
 
+part unit_lookalikes
+
 import ./amounts { Quantity }
 import ./plurals
 import ./reading { Reading, is_sound }
@@ -17,26 +19,51 @@ pub fn read(start: Cursor, settings: Settings) -> Reading? {
   claim is_sound(result, start)
 
   var cursor = copy start
-  measure = try eat(edit cursor, settings)
+  measure = try eat_measure(
+    edit cursor,
+    settings,
+    (edit next) => eat_likely_unit(edit next, start, settings),
+  )
   if cursor.peek(-1).shape is :letters { context.eat_inner_period(edit cursor) }
   context.leave_last_period(edit cursor, start)
   Reading(:measurement, measure.words(context.is_modifier(start, cursor)), cursor)
 }
 
-// With `is_hinted`, the "in" of "5 in" is a unit whatever follows it.
-pub fn eat(edit cursor: Cursor, settings: Settings, is_hinted: Bool = false) -> Measure? {
+// Reads what a caller says is a measurement, so it makes no guess that its unit is a word.
+pub fn eat_hinted(edit cursor: Cursor, settings: Settings) -> Measure? {
+  eat_measure(edit cursor, settings, (edit next) => {
+    if eat_link_to_unit(edit next, settings) {
+      eat_unit(edit next, settings.units, _ => true)
+    } else {
+      none
+    }
+  })
+}
+
+// `eat_its_unit` starts at the end of the amount.
+fn eat_measure(
+  edit cursor: Cursor,
+  settings: Settings,
+  eat_its_unit: fn(edit Cursor) -> Unit?,
+) -> Measure? {
   claim cursor.is_from(old cursor)
 
-  start = copy cursor
-  var quantity = try amounts.eat_quantity(edit cursor, settings.region)
+  quantity = try eat_scaled_quantity(edit cursor, settings.region)
+  is_hyphenated = cursor.peek().text == "-"
+  unit = try eat_its_unit(edit cursor)
+  Measure { quantity, unit, rate: eat_rate(edit cursor, settings.units), is_hyphenated }
+}
+
+fn eat_scaled_quantity(edit cursor: Cursor, region: Region) -> Quantity? {
+  claim cursor.is_from(old cursor)
+
+  var quantity = try amounts.eat_quantity(edit cursor, region)
   if amounts.eat_scale_words(edit cursor) is some(scale) {
     quantity.words.add(" {scale}")
     quantity.count = :many
   }
 
-  is_hyphenated = cursor.peek().text == "-"
-  unit = try eat_unit_of(edit cursor, start, settings, is_hinted)
-  Measure { quantity, unit, rate: eat_rate(edit cursor, settings.units), is_hyphenated }
+  quantity
 }
 
 pub fn Measure.words(self, is_modifier: Bool) -> Text {
@@ -52,100 +79,15 @@ pub fn Measure.words(self, is_modifier: Bool) -> Text {
 // Whether the number between two cursors has a unit.
 pub fn has_unit(start: Cursor, end: Cursor, settings: Settings) -> Bool {
   var cursor = copy end
-  eat_unit_of(edit cursor, start, settings, is_hinted: false) is not none and cursor.is_at_break()
-}
-
-// Reads the unit of the number that starts at `amount`, with the hyphen or the gap before it.
-fn eat_unit_of(edit cursor: Cursor, amount: Cursor, settings: Settings, is_hinted: Bool) -> Unit? {
-  claim cursor.is_from(old cursor)
-
-  if not eat_link_to_unit(edit cursor, amount, settings, is_hinted) { return none }
-  eat_unit(
-    edit cursor,
-    settings.units,
-    end => is_hinted or not is_after_compound_letter(end, settings),
-  )
+  eat_likely_unit(edit cursor, start, settings) is not none and cursor.is_at_break()
 }
 
 // Moves past the hyphen or the gap after a number, and returns whether a unit may come next.
-fn eat_link_to_unit(
-  edit cursor: Cursor,
-  amount: Cursor,
-  settings: Settings,
-  is_hinted: Bool,
-) -> Bool {
+fn eat_link_to_unit(edit cursor: Cursor, settings: Settings) -> Bool {
   claim cursor.is_from(old cursor)
 
   if not cursor.eat("-") { _ = cursor.eat_gap() }
-  if not is_hinted and is_preposition(cursor, amount) { return false }
   streets.letter_role(cursor, settings) is none
-}
-
-// A long chain isn't searched to its end from each of its letters.
-const most_letters_ahead = 8
-
-// Whether the cursor is just past the lone capital of " L-shaped" or " W-2", and not that of
-// " V-12 V". In " W-2 W-4", the last letter settles the first.
-fn is_after_compound_letter(end: Cursor, settings: Settings) -> Bool {
-  var cursor = copy end
-  for _ in 0..most_letters_ahead {
-    letter = cursor.peek(-1)
-    is_lone =
-      cursor.peek(-2).shape is :gap and letter.is_capitalized() and letter.text.char_count() == 1
-    if not is_lone or not cursor.peek().is_any_hyphen() { return false }
-    cursor.advance()
-    if cursor.peek().shape is :letters { return true }
-    if cursor.peek().shape is not :digits { return false }
-    if not eat_number_with_unit(edit cursor, settings) { return true }
-  }
-
-  false
-}
-
-// Reads "12 V" or "12 volts", but not the "2s" of "W-2s".
-fn eat_number_with_unit(edit cursor: Cursor, settings: Settings) -> Bool {
-  amount = copy cursor
-  if plurals.read(amount, settings.region) is not none { return false }
-  if amounts.eat_quantity(edit cursor, settings.region) is none { return false }
-  _ = amounts.eat_scale_words(edit cursor)
-  word = context.next(cursor)
-  (context.is_plural_noun(word) and settings.unit_plurals.has(word.text))
-    or (eat_link_to_unit(edit cursor, amount, settings, is_hinted: false)
-      and eat_unit(edit cursor, settings.units, _ => true) is not none)
-}
-
-// Whether the cursor is at the "in" of "5 in the morning", and not that of "5 in long".
-fn is_preposition(cursor: Cursor, amount: Cursor) -> Bool {
-  if cursor.peek().text != "in" or cursor.peek(-1).shape is :digits { return false }
-  (before, after) = (context.previous(amount).text, context.next(cursor.moved(1)))
-
-  // This is "400 in long-term care", but not "a 5 in long-handled brush".
-  is_before_compound = cursor.peek(3).is_any_hyphen() and cursor.peek(4).shape is :letters
-  if cursor.peek(-1).shape is :gap and after.shape is :letters and is_before_compound {
-    if not is_one_of(before, "a an") and not follows_feet(amount) { return true }
-  }
-
-  if is_one_of(after.text, "long wide tall high deep thick") {
-    // The adjective in "20 in high school" has a noun of its own, unlike that in "a 5 in long
-    // nail".
-    var rest = cursor.moved(1)
-    _ = rest.eat_gap() and rest.eat(after.text)
-    noun = context.next(rest)
-    has_noun = noun.shape is :letters and noun.text != "x" and not context.is_small_word(noun.text)
-    return has_noun and not is_one_of(before, "a an ft")
-  }
-
-  is_inch = is_one_of(after.text, ". ) ² ³ × x") or (before == "ft" and not after.is_alphanumeric())
-  not is_inch
-}
-
-// Whether the cursor comes after "5 ft", "5 ft.", "5 feet" or "5′".
-fn follows_feet(start: Cursor) -> Bool {
-  back = if start.peek(-1).shape is :gap { -2 } else { -1 }
-  (last, before) = (start.peek(back), start.peek(back - 1))
-  is_one_of(last.text, "ft foot feet")
-    or (last.text == "." and before.text == "ft")
-    or (last.text is "'" | "’" | "′" and before.shape is :digits)
 }
 
 // Reads a unit with its power, as in "sq ft" or "m³". `may_end` judges where its own form ends.

@@ -64,9 +64,9 @@ pub fn measurement(span: Cursor, is_modifier: Bool, settings: Settings) -> Text?
   if height is some(reading) and reading.end == span.pieces.size { return reading.words }
 
   var cursor = copy span
-  first = try measurements.eat(edit cursor, settings, is_hinted: true)
+  first = try measurements.eat_hinted(edit cursor, settings)
   words = if cursor.eat_dash() {
-    last = try measurements.eat(edit cursor, settings, is_hinted: true)
+    last = try measurements.eat_hinted(edit cursor, settings)
     "{first.words(is_modifier: false)} to {last.words(is_modifier: false)}"
   } else {
     first.words(is_modifier)

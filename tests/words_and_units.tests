@@ -23,6 +23,19 @@ test "in is still inches there after a, an or feet, or with no space before it" 
   expect us("It is 5 in long--or so") == "It is five inches long--or so"
 }
 
+test "only a, an or ft keeps inches before a noun, and only ft keeps them before a pause" {
+  (before, has_inches_before_noun, has_inches_before_pause) = each(
+    ("6 ft", true, true),
+    ("6 FT", true, false),
+    ("a", true, false),
+    ("6 feet", false, false),
+    ("some", false, false),
+  )
+
+  expect us("{before} 8 in long nails").contains("eight inch") == has_inches_before_noun
+  expect us("{before} 8 in, or so").contains("eight inch") == has_inches_before_pause
+}
+
 test "a capital is still a unit before a number that has one too" {
   expect us("5 V-12V, 5 V-12 volts") == "five volts to twelve volts, five volts-twelve volts"
   expect us("1 W-2.5 kW, 20° C-25° C")
