@@ -40,8 +40,11 @@ fn Days.after_first(self) -> List<FurtherDay> {
   if @last is some(day) { [FurtherDay { link: " to ", day }] + @further } else { @further }
 }
 
-// Returns the first day, and each other one with its link, unless any of them is impossible.
-fn Fields.on_calendar(self) -> (Day, List<(Text, Day)>)? {
+// A date's first day, and each other one with its link.
+type RealDays = (Day, List<(Text, Day)>)
+
+// Returns none if any of the days is impossible.
+fn Fields.on_calendar(self) -> RealDays? {
   claim (result is not none)
     == (is_on_calendar(@year, @month, @days.first)
       and (if @days.last is some(last) { is_on_calendar(@year, @month, last) })
@@ -65,17 +68,21 @@ fn Fields.on_calendar(self) -> (Day, List<(Text, Day)>)? {
   (first, others)
 }
 
-// Returns none for an impossible date. `filler` goes between the month and its days.
-fn Fields.words(self, has_article: Bool, region: Region, filler: Str = "") -> Text? {
-  claim (result is none) == (@on_calendar() is none)
-
-  (first, others) = try @on_calendar()
+// `filler` goes between the month and its days.
+fn date_words(
+  real: RealDays,
+  order: DateOrder,
+  has_article: Bool,
+  region: Region,
+  filler: Str = "",
+) -> Text {
+  (first, others) = real
   var days = first.ordinal()
   for (link, day) in others {
-    days.add("{link}{if @order is :day_first { "the " } else { "" }}{day.ordinal()}")
+    days.add("{link}{if order is :day_first { "the " } else { "" }}{day.ordinal()}")
   }
 
-  day_and_month = match @order {
+  day_and_month = match order {
     :month_first => "{first.month_name()} {filler}{days}"
     :day_first => "{if has_article { "" } else { "the " }}{days} {filler}of {first.month_name()}"
   }
@@ -114,15 +121,15 @@ fn read_one(start: Cursor, settings: Settings, is_in_run: Bool) -> Reading? {
   var cursor = copy start
   fields = try eat_date(edit cursor, settings.region.date_order, settings, is_in_run)
 
-  fault = fault_of(fields, start, cursor, settings)
-  if fault is some(:in_sequel(end)) { return spell(start, start.at(end)) }
-  if fault is not none or misfits_next_month(fields, cursor, settings) {
-    return spell_date(start, cursor, is_in_run and not fields.is_named)
+  days = match take judge(fields, start, cursor, settings) {
+    :real(real) if not misfits_next_month(fields, cursor, settings) => real
+    :real(_) | :impossible => return spell_date(start, cursor, is_in_run and not fields.is_named)
+    :impossible_through(end) => return spell(start, start.at(end))
   }
 
   // "March the 3rd" and "3rd day of March" keep their words, and need only their ordinals read.
   if start.text_until(cursor).words().any(word => is_one_of(word, "the day")) { return none }
-  Reading(:date, fields.words(has_article(start), settings.region) else never, cursor)
+  Reading(:date, date_words(days, fields.order, has_article(start), settings.region), cursor)
 }
 
 // `order` is the order of a numeric date's fields.

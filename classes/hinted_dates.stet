@@ -19,8 +19,9 @@ pub fn read_hinted(span: Cursor, order: DateOrder, start: Cursor, settings: Sett
   var words = ""
   for i, date in try hinted_dates(span, order, settings) {
     has_the = date.has_article or (i == 0 and has_article(start))
+    days = date.fields.on_calendar() else return spell(span, end)
     words.add(date.lead)
-    words.add(date.fields.words(has_the, region, date.filler) else return spell(span, end))
+    words.add(date_words(days, date.fields.order, has_the, region, date.filler))
   }
 
   Reading(:date, words, end)

@@ -6,20 +6,18 @@
 
 part of dates
 
-type Fault =
-  | in_date          // Only the date itself has to be spelled.
-  | in_sequel(Size)  // So has what follows it, up to this index.
+type Verdict =
+  | real(RealDays)
+  | impossible                // Only the date itself has to be spelled.
+  | impossible_through(Size)  // So has its sequel, up to this index.
 
-// Returns none for a real date.
-fn fault_of(fields: Fields, start: Cursor?, end: Cursor, settings: Settings) -> Fault? {
-  claim if result is some(:in_sequel(last)) { end.index <= last <= end.pieces.size }
-  claim if result is none { fields.on_calendar() is not none }
+fn judge(fields: Fields, start: Cursor?, end: Cursor, settings: Settings) -> Verdict {
+  claim if result is :impossible_through(last) { end.index <= last <= end.pieces.size }
 
   sequel = sequel_of(fields, end, settings)
-  if sequel.is_at_fault(fields) { return :in_sequel(sequel.end) }
-  is_real =
-    fields.on_calendar() is not none and not misfits_nearby_year(fields, start, end, settings)
-  if is_real { none } else { :in_date }
+  if sequel.is_at_fault(fields) { return :impossible_through(sequel.end) }
+  days = fields.on_calendar() else return :impossible
+  if misfits_nearby_year(fields, start, end, settings) { :impossible } else { :real(days) }
 }
 
 // Goes by the same years, for a caller that needs to know which days are at fault. There's no day
@@ -67,21 +65,18 @@ fn sequel_of(fields: Fields, date_end: Cursor, settings: Settings) -> Sequel {
 }
 
 fn Sequel.is_at_fault(self, date: Fields) -> Bool {
-  var days: List<Int> = [date.days.first]
-  if date.days.last is some(day) { days.push(day) }
-  further = date.days.further.map(other => other.day)
-  if date.order is :day_first { days.extend(further) }
+  if @stray_days.any(day => Day.of(@year, date.month, day) is none) { return true }
 
   // "Feb 30" and "28 to 30 Feb" are spelled anyway, so a year or a real date after them is left
   // alone. In "Feb 28 to 30", the 30 counts among the words after the date.
-  if days.any(day => Day.of(date.year, date.month, day) is none) {
-    days.clear()
-  } else if date.order is :month_first {
-    days.extend(further)
-  }
+  if date.misfits(date.year, with_further_days: date.order is :day_first) { return false }
+  date.misfits(@year, with_further_days: true)
+}
 
-  days.extend(@stray_days)
-  days.any(day => Day.of(@year, date.month, day) is none)
+fn Fields.misfits(self, year: Year, with_further_days: Bool) -> Bool {
+  Day.of(year, @month, @days.first) is none
+    or (@days.last is some(day) and Day.of(year, @month, day) is none)
+    or (with_further_days and @days.further.any(other => Day.of(year, @month, other.day) is none))
 }
 
 fn eat_stray_days(edit cursor: Cursor, fields: Fields) -> List<Int> {

@@ -13,11 +13,12 @@ pub fn read_loose_days(start: Cursor, settings: Settings) -> Reading? {
   var end = copy start
   date = try eat_loose_days(edit end, settings)
 
-  match try fault_of(date.fields, none, date.end, settings) {
+  match judge(date.fields, none, date.end, settings) {
+    :real(_) => none
     // The day at fault may come after the year, as in "the 30th of 6/2024 and the 31st".
-    :in_sequel(last) if date.fields.year is not :unstated and last > date.end.index =>
+    :impossible_through(last) if date.fields.year is not :unstated and last > date.end.index =>
       spell(start, start.at(last))
-    :in_sequel(_) | :in_date => spell(start, end)
+    :impossible_through(_) | :impossible => spell(start, end)
   }
 }
 
@@ -127,7 +128,7 @@ fn with_next_month(fields: Fields, end: Cursor, settings: Settings) -> LooseDate
 
 fn misfits_next_month(fields: Fields, end: Cursor, settings: Settings) -> Bool {
   other = with_next_month(fields, end, settings) else return false
-  fault_of(other.fields, none, other.end, settings) is not none
+  judge(other.fields, none, other.end, settings) is not :real(_)
 }
 
 // Whether the day before the cursor is followed by a month that doesn't start another date.

@@ -38,7 +38,7 @@ fn is_preposition(word: Cursor, amount: Cursor) -> Bool {
     return has_noun_after_adjective(end) and not cue_before(amount).allows_noun
   }
 
-  is_inch = is_one_of(after.text, ". ) ² ³ × x")
+  is_inch = after.text is "." | ")" | "²" | "³" | "×" | "x" | "X"
     or (not after.is_alphanumeric() and cue_before(amount).allows_pause)
   not is_inch
 }
@@ -58,7 +58,7 @@ fn cue_before(amount: Cursor) -> InchCue {
   back = if amount.peek(-1).shape is :gap { -2 } else { -1 }
   (last, before) = (amount.peek(back).text, amount.peek(back - 1))
   if last == "ft" { return :ft }
-  if is_one_of(last, "ft") { return :ft_with_capital }
+  if last.equals_no_case_ascii("ft") { return :ft_with_capital }
   if is_one_of(last, "a an") { return :article }
 
   is_feet = is_one_of(last, "foot feet")

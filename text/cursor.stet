@@ -105,10 +105,9 @@ fn Cursor.eat_if(edit self, is_wanted: Bool) -> Bool {
 pub fn Cursor.is_ordinal_ending(self, ahead: Offset) -> Bool {
   require -2 <= ahead <= 0
 
-  piece = @peek(ahead)
-  piece.shape is :letters
+  [first, second] = @peek(ahead).text.bytes else return false
+  (first.lower_ascii(), second.lower_ascii()) is ('s', 't') | ('n', 'd') | ('r', 'd') | ('t', 'h')
     and @peek(ahead - 1).shape is :digits
-    and ["st", "nd", "rd", "th"].any(ending => piece.text.equals_no_case_ascii(ending))
 }
 
 pub fn Cursor.is_after_ordinal(self) -> Bool { @is_ordinal_ending(-1) }
