@@ -1,6 +1,8 @@
 import aloud { Reader }
 import random
-import ./helpers { classes, draw_links, exists, is_dash, months, ordinals, pick, uk, us }
+import ./helpers {
+  classes, draw_links, exists, is_dash, months, ordinals, pick, uk, us, with_suffix,
+}
 
 test "days after a month share it, and its year" {
   expect us("June 5 and 6") == "June fifth and sixth"
@@ -101,8 +103,6 @@ test "ordinals that fall before a month, or pass 31, aren't its days" {
   expect us("31st and 30th of April") == "thirty-first and the thirtieth of April"
   expect us("May 30th and 32nd") == "May thirtieth and thirty-second"
 }
-
-fn with_suffix(day: Int) -> Text { "{day}{ordinals[day - 1].last_bytes(2)}" }
 
 // Draws two or more rising days, often from the end of a month.
 fn draw_days(edit rng: random.Rng) -> List<Int> {

@@ -3,7 +3,7 @@
 
 import aloud { DecimalMark, Reader, Region }
 import random
-import ./helpers { pick }
+import ./helpers { pick, with_suffix }
 import ./listener { Fraction }
 
 // Zeros are common, since they're where the words of a number are left out.
@@ -121,8 +121,7 @@ test "each letter for a scale is heard as its word" {
 test "ordinals, years and ratios are heard as their numbers" {
   reader = Reader.new(each(aloud.american, aloud.british))
   for n in 1..=2100 {
-    suffix = if n / 10 % 10 == 1 { "th" } else { ["th", "st", "nd", "rd"].get(n % 10) else "th" }
-    expect listener.ordinal(reader.read("{n}{suffix}").text) == n
+    expect listener.ordinal(reader.read(with_suffix(n)).text) == n
     expect reader.read("{n}:{n + 100}").text.split_text(" to ").map(side => listener.whole(side))
       == [n, n + 100]
   }

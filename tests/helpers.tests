@@ -113,6 +113,14 @@ pub const ordinals: List<Text> = """
   """.words()
   .map(word => copy word)
 
+// Writes an ordinal in digits, as in "21st".
+pub fn with_suffix(n: Int) -> Text {
+  suffix = if n / 10 % 10 == 1 { "th" } else { ["th", "st", "nd", "rd"].get(n % 10) else "th" }
+  "{n}{suffix}"
+}
+
+pub type Cents = Int where 1 <= it <= 99
+
 // Common words, those that the classes look for, and those that start like a unit or a month.
 pub const vocabulary: List<Text> = """
   a about after again ago all also an and any are as at away back be because been before between

@@ -3,7 +3,8 @@
 import aloud { Reader, Way }
 import random
 import ./helpers {
-  draw_hints, pick, exists, hinted_kinds, months, ordinals, read_marked, roman, uk_with, us_with,
+  draw_hints, exists, hinted_kinds, months, ordinals, pick, read_marked, roman, uk_with, us_with,
+  with_suffix,
 }
 
 test "a hinted day or year counts with the month beside it" {
@@ -98,7 +99,7 @@ test "with a hint on its day, its year or both, a day is heard exactly when it e
       for day in 28..=31 {
         for year in [1900, 2000, 2023, 2024] {
           ordinal = ordinals[day - 1]
-          day_text = if has_day_hint { hint(day, is_roman) } else { "{day}{ordinal.last_bytes(2)}" }
+          day_text = if has_day_hint { hint(day, is_roman) } else { with_suffix(day) }
           year_text = if has_year_hint { hint(year, is_roman) } else { "{year}" }
           text =
             frame.replace("_", months[month - 1]).replace("#", day_text).replace("%", year_text)

@@ -1,7 +1,7 @@
 // A lone I after a label or a ruler, which may be a numeral or the pronoun.
 
 import aloud { Reader }
-import ./helpers { ordinals, us, us_with, vocabulary }
+import ./helpers { ordinals, us, us_with, vocabulary, with_suffix }
 
 test "a lone I stays the pronoun unless it's plainly a numeral" {
   text = each(
@@ -82,7 +82,7 @@ test "World War I is a numeral before a verb exactly when no ordinal comes befor
   reader = Reader.new()
   for n in 1..=31 {
     word = ordinals[n - 1]
-    for ordinal in [copy word, word.upper_ascii(), "{n}{word.last_bytes(2)}"] {
+    for ordinal in [copy word, word.upper_ascii(), with_suffix(n)] {
       expect reader.read("the {ordinal} World War I served").text.ends_with("War I served")
     }
   }

@@ -1,7 +1,7 @@
 // Months and ordinals that a listener would put together, though they aren't written as a date.
 
 import aloud { Reader }
-import ./helpers { exists, months, ordinals, roman, us }
+import ./helpers { exists, months, ordinals, roman, us, with_suffix }
 
 test "an impossible ordinal beside a month is spelled" {
   expect us("June, 31st") == "June, three one S T"
@@ -50,7 +50,7 @@ test "an ordinal beside a month is heard exactly when it's a day of that month" 
     for day in 28..=31 {
       ordinal = ordinals[day - 1]
       for short in [name, name[..3]] {
-        date = form.replace("D", "{day}{ordinal.last_bytes(2)}").replace("M", short)
+        date = form.replace("D", with_suffix(day)).replace("M", short)
         for (ending, year) in [("", 2024), (" we left", 2024), (", 2023", 2023), (" 2024", 2024)] {
           spoken = reader.read("on {date}{ending}").text
           expect spoken.contains(ordinal) == exists(year, month + 1, day)
@@ -125,7 +125,7 @@ fn expect_heard_if_real(form: Str) {
   for month, name in months {
     for day in 29..=31 {
       ordinal = ordinals[day - 1]
-      text = form.replace("#", "{day}{ordinal.last_bytes(2)}").replace("_", name)
+      text = form.replace("#", with_suffix(day)).replace("_", name)
       expect reader.read(text).text.contains(ordinal)
         == exists(if form.contains("2023") { 2023 } else { 2024 }, month + 1, day)
     }
@@ -178,10 +178,7 @@ test "a day before a month in digits is spelled exactly when that month has no s
   for month in 1..=12 {
     for day in 28..=31 {
       for year in [2000, 2023, 2024] {
-        frame = form
-          .replace("%", "#{ordinals[day - 1].last_bytes(2)}")
-          .replace("#", "{day}")
-          .replace("@", roman(day))
+        frame = form.replace("%", with_suffix(day)).replace("#", "{day}").replace("@", roman(day))
         for digits in ["{month}", month.zero_pad(2)] {
           text = frame.replace("_", "{digits}/{year}")
           if digits == "1" and year == 2000 { continue }  // "1/2000" is a fraction.

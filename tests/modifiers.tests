@@ -1,7 +1,7 @@
 // Amounts that describe a noun, and so have a singular unit.
 
 import aloud { Reader, Unit }
-import ./helpers { us }
+import ./helpers { Cents, us }
 
 test "an amount between the or a possessive and a noun is singular" {
   expect us("The $2 billion deal closed.") == "The two billion dollar deal closed."
@@ -57,8 +57,6 @@ test "any amount sounds as it does after a, exactly when it has an owner and a n
     }
   }
 }
-
-type Cents = Int where 1 <= it <= 99
 
 test "an amount has the same numbers whether its unit is singular or plural" (
   n: u32,

@@ -3,7 +3,7 @@
 import aloud { Abbreviation, Hint, Phrase, Place, Reader, Region, Span, Speech, Unit }
 import random
 import unicode
-import ./helpers { draw_hints, exists, months, ordinals, pick, roman }
+import ./helpers { Cents, draw_hints, exists, months, ordinals, pick, roman }
 
 // Random text seldom holds a date or a price, so it's built from these as well.
 const fragments: List<Text> = (
@@ -165,8 +165,6 @@ test "in every format, a date is read as one exactly when it's on the calendar" 
     }
   }
 }
-
-type Cents = Int where 1 <= it <= 99
 
 test "a price has the same numbers as its dollars and cents have alone" (
   dollars: u32,

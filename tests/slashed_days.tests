@@ -1,7 +1,7 @@
 // Two days with a slash between them, beside a named month.
 
 import aloud { Reader }
-import ./helpers { classes, exists, months, ordinals, us }
+import ./helpers { classes, exists, months, ordinals, us, with_suffix }
 
 test "two days with a slash between them are a range" {
   expect us("the night of June 5/6, 1944")
@@ -17,8 +17,6 @@ test "one impossible day has both spelled" {
 }
 
 expect us("In June 2/3 of voters left.") == "In June two thirds of voters left."
-
-fn with_suffix(day: Int) -> Text { "{day}{ordinals[day - 1].last_bytes(2)}" }
 
 // Each has a "_" for the two days and an "M" for their month.
 const forms: List<Text> = (
