@@ -121,6 +121,18 @@ pub fn with_suffix(n: Int) -> Text {
 
 pub type Cents = Int where 1 <= it <= 99
 
+// The words that call for a Roman numeral.
+pub const labels: List<Text> = (
+  "Act|Article|Book|Chapter|Class|Part|Phase|Scene|Section|Stage|Title|Type|Volume|World War|"
+    + "Super Bowl"
+).split('|').map(label => copy label)
+
+pub const rulers: List<Text> = """
+  Alexander Benedict Catherine Charles Edward Elizabeth George Henry James John Leo Louis Mary
+  Napoleon Paul Philip Pius Richard William
+  """.words()
+  .map(word => copy word)
+
 // Common words, those that the classes look for, and those that start like a unit or a month.
 pub const vocabulary: List<Text> = """
   a about after again ago all also an and any are as at away back be because been before between

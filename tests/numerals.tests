@@ -1,13 +1,8 @@
-// Roman numerals that are read without a hint.
+// Roman numerals that are read without a hint. Whether a lone I is one is in lone_i.tests.
 
 import aloud { Abbreviation, Reader, Span }
-import ./helpers { classes, exists, months, read_marked, roman, uk, us, us_with }
+import ./helpers { classes, exists, labels, months, read_marked, roman, rulers, uk, us, us_with }
 import ./listener
-
-const labels: List<Text> = (
-  "Act|Article|Book|Chapter|Class|Part|Phase|Scene|Section|Stage|Title|Type|Volume|World War|"
-    + "Super Bowl"
-).split('|').map(label => copy label)
 
 test "after a label, a numeral is a number" {
   text = "Act III, Scene II opens after World War II, at Super Bowl LVIII."
@@ -93,12 +88,6 @@ test "a caller's abbreviation comes first" {
   reader.add_abbreviation(Abbreviation { written: "IV", spoken: "intravenous" })
   expect reader.read("this type IV line").text == "this type intravenous line"
 }
-
-const rulers: List<Text> = """
-  Alexander Benedict Catherine Charles Edward Elizabeth George Henry James John Leo Louis Mary
-  Napoleon Paul Philip Pius Richard William
-  """.words()
-  .map(word => copy word)
 
 test "after a ruler, a numeral is an ordinal" {
   speech = Reader.new().read("Henry VIII died in 1547, and Louis XIV in 1715.")
@@ -295,91 +284,4 @@ test "a month that a hint makes counts too" {
   expect us_with("Louis XXXI of «6/2024»", [:date(none)])
     == "Louis X X X I of June twenty twenty-four"
   expect us_with("Louis XXXI of «Juni»", [:words("June")]) == "Louis X X X I of June"
-}
-
-test "a lone I is a numeral where what follows can't be the pronoun's verb" {
-  (before, after, words) = each(
-    ("Act", ", Scene i", "one"),
-    ("They crowned Elizabeth", ".", "the first"),
-    ("a phase", " trial", "one"),
-    ("with type", " diabetes", "one"),
-    ("so part", " is short", "one"),
-    ("a world war", "-era boat", "one"),
-    ("CHAPTER", "\n\nIt began", "one"),
-  )
-
-  expect us("{before} I{after}") == "{before} {words}{after}"
-}
-
-test "so it is in World War I" {
-  expect us("World War I ended") == "World War one ended"
-  expect us("a World War I veteran") == "a World War one veteran"
-}
-
-test "any other stays, even in a title" {
-  text = each(
-    "They crowned Charles I of England",
-    "They crowned Charles I and his queen",
-    "They crowned Mary I (a Tudor)",
-    "This is part I of it",
-    "Part I was short",
-    "In Chapter I men fight",
-    "Queen Elizabeth I never married",
-    "Under King Olav I trade grew",
-    "Charles I was tried",
-    "So it was. Elizabeth I died",
-  )
-
-  expect us(text) == text
-}
-
-test "the pronoun is kept after any label or ruler" {
-  reader = Reader.new()
-  verb = each(
-    "read",
-    "liked",
-    "am on",
-    "was in",
-    "always liked",
-    "miss",
-    "*really* liked",
-    "re-read",
-    "(finally) read",
-    "never saw",
-    "READ",
-  )
-
-  var starts = labels.flat_map(label => {
-    lower = label.lower_ascii()
-    ["the {lower}", "In this {lower}", "the last {lower}", "After {lower}", "the Second {label}"]
-  })
-
-  starts.extend([
-    "THE BOOK", "The Jungle Book", "In this Chapter", "the 2020 Act", "I told King Olav",
-  ])
-  for ruler in rulers {
-    starts.extend(["I told {ruler}", "With {ruler}", "Yes, {ruler}"])
-  }
-
-  for start in starts {
-    expect reader.read("{start} I {verb}").text == "{reader.read(start).text} I {verb}"
-  }
-}
-
-test "so it is with its verb further on, and so is an initial" {
-  text = each(
-    "the book I, for one, liked",
-    "the part I and my wife liked",
-    "the class I in fact took",
-    "the book I of course liked",
-    "the book I... forget it",
-    "I told Mary I, too, would",
-    "For the most part I, like you, agree",
-    "One book I and Bob wrote",
-    "Mary I love you",
-    "John I need you",
-    "Mary I. Jones",
-  )
-
-  expect us(text) == text
 }
