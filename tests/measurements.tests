@@ -33,18 +33,6 @@ expect us("2 m³, 2 cm3") == "two cubic meters, two cubic centimeters"
 expect us("5kg-10kg, 1%-2%") == "five kilograms to ten kilograms, one percent to two percent"
 expect us("I put 20 in, then left") == "I put twenty in, then left"
 
-test "in is a preposition before an adjective that has a noun of its own" {
-  expect us("born in 1984 in deep poverty") == "born in nineteen eighty-four in deep poverty"
-  expect us("She scored 20 in high school") == "She scored twenty in high school"
-}
-
-test "in is still inches where the adjective is the amount's" {
-  expect us("5 in wide and 6 in long, or 2 in deep at most")
-    == "five inches wide and six inches long, or two inches deep at most"
-  expect us("a 5 in long nail") == "a five inch long nail"
-  expect us("5 in wide x 7 in high") == "five inches wide x seven inches high"
-}
-
 expect us("Sales rose 5%² in all.") == "Sales rose five percent superscript two in all."
 
 test "a superscript after a percentage leaves it as it sounds alone" {

@@ -94,3 +94,22 @@ test "a longer amount, a space or a rate after a small word still has seconds" {
   expect us("wait 30s. then go") == "wait thirty seconds then go"
   expect us("the 007s") == "the zero zero seven S"
 }
+
+test "a model's plural after a name and a hyphen isn't seconds" {
+  expect us("two F-16s and some MiG-21s") == "two F-sixteens and some MiG-twenty-ones"
+}
+
+test "a model's plural is its singular with an ending" {
+  reader = Reader.new()
+  name = each("F", "MiG", "AK", "Boeing")
+  for n in 1..1000 {
+    singular = reader.read("{name}-{n}").text
+    plural = reader.read("the {name}-{n}s flew").text
+    expect ["{singular}s", "{singular}es", "{singular.trim_suffix("y")}ies"].any(
+      words => plural == "the {words} flew"
+    )
+  }
+}
+
+expect us("100s of people, 10s of thousands, 10s of silence")
+  == "hundreds of people, tens of thousands, ten seconds of silence"

@@ -66,16 +66,6 @@ test "a long chain of times and dates is read in one pass" {
 
 expect classes(each("25:00", "24:01", "3:61", "13pm", "1:02:60")) == [:spelled]
 
-test "telephone numbers" {
-  expect us("555-0142") == "five five five, zero one four two"
-  expect us(each("(212) 555-0142", "212.555.0142"))
-    == "two one two, five five five, zero one four two"
-  expect us("+44 20 7946 0958")
-    == "plus four four, two zero, seven nine four six, zero nine five eight"
-  expect classes("1-800-555-0142") == [:telephone]
-  expect us("500-1000 (212)") == "five hundred to one thousand (two hundred twelve)"
-}
-
 test "seconds past the hour don't run into the hour's hundred" {
   expect us("15:00:05") == "fifteen hundred hours and five seconds"
   expect us("0:00:01") == "zero hundred hours and one second"

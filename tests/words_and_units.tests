@@ -3,6 +3,18 @@
 import aloud { Reader, Unit }
 import ./helpers { us, us_with }
 
+test "in is a preposition before an adjective that has a noun of its own" {
+  expect us("born in 1984 in deep poverty") == "born in nineteen eighty-four in deep poverty"
+  expect us("She scored 20 in high school") == "She scored twenty in high school"
+}
+
+test "in is still inches where the adjective is the amount's" {
+  expect us("5 in wide and 6 in long, or 2 in deep at most")
+    == "five inches wide and six inches long, or two inches deep at most"
+  expect us("a 5 in long nail") == "a five inch long nail"
+  expect us("5 in wide x 7 in high") == "five inches wide x seven inches high"
+}
+
 test "in stays a word before a hyphenated word" {
   expect us("There are 400 in long-term care.") == "There are four hundred in long-term care."
 }

@@ -82,13 +82,6 @@ test "a decade in a run is no count of seconds" {
   expect us("in their 20s–30s") == "in their twenties to thirties"
 }
 
-test "nor is the plural of a model" {
-  expect us("two F-16s and some MiG-21s") == "two F-sixteens and some MiG-twenty-ones"
-}
-
-expect us("100s of people, 10s of thousands, 10s of silence")
-  == "hundreds of people, tens of thousands, ten seconds of silence"
-
 test "a run that starts with seconds is still seconds" {
   expect us("wait 30s-60s") == "wait thirty seconds to sixty seconds"
   expect us("a sub-5s lap") == "a sub-five seconds lap"
@@ -107,17 +100,5 @@ test "each decade of any run sounds as it does alone, and the links are kept" (s
     }
 
     expect reader.read(written).text == spoken
-  }
-}
-
-test "a model's plural is its singular with an ending" {
-  reader = Reader.new()
-  name = each("F", "MiG", "AK", "Boeing")
-  for n in 1..1000 {
-    singular = reader.read("{name}-{n}").text
-    plural = reader.read("the {name}-{n}s flew").text
-    expect ["{singular}s", "{singular}es", "{singular.trim_suffix("y")}ies"].any(
-      words => plural == "the {words} flew"
-    )
   }
 }
