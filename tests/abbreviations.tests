@@ -22,12 +22,12 @@ test "a period stays only if it ends the sentence" {
   expect us("a city, e.g. Paris") == "a city, for example Paris"
 }
 
-test "some are abbreviations only before a number" {
+test "a form such as No. is an abbreviation only before a number" {
   expect us("No. 5, No.6, pp. 7-9") == "Number five, Number six, pages seven to nine"
   expect us("No. I ate a fig. 3 left") == "No. I ate a fig. three left"
 }
 
-test "initials" {
+test "initials are read as their letters" {
   expect us("the U.S. Army in the U.K.") == "the U S Army in the U K."
   expect us("in the U.S. It grew") == "in the U S. It grew"
   expect classes(each("a.b.com", "etc.txt")) == [:spelled]

@@ -3,7 +3,7 @@
 import aloud { Reader, Span, Way }
 import ./helpers { exists, months, ordinals, read_marked, roman, uk_with, us_with }
 
-test "it gets no second \"the\"" {
+test "what's left of a date gets no second \"the\"" {
   expect us_with("on the 4th of July «2024»", [:year]) == "on the fourth of July twenty twenty-four"
   expect uk_with("the 03/04/«2024»", [:year]) == "the third of April/twenty twenty-four"
   expect us_with("the 3rd «and the» 4th of July", [:words("and the")])
@@ -11,7 +11,7 @@ test "it gets no second \"the\"" {
   expect us_with("the «3rd» and 4th of July", [:ordinal]) == "the third and the fourth of July"
 }
 
-test "it starts as the whole date does" {
+test "what's left of a date starts as the whole date does" {
   reader = Reader.new(each(aloud.american, aloud.british))
   way = each(Way.year, Way.number, Way.characters)
   for before in ["", "on ", "the ", "The\n", "a ", "every ", "Ann's ", "my ", "her ", "the end, "] {
@@ -40,7 +40,7 @@ test "a short month loses its period before a hinted day" {
   expect us_with("Feb. «29», 2023", [:ordinal]) == "February two nine, twenty twenty-three"
 }
 
-test "so does every short month before every day, which is heard exactly when it exists" {
+test "every short month loses its period before a hinted day, which is heard only if it exists" {
   reader = Reader.new(each(aloud.american, aloud.british))
   for i, name in months {
     if name == "May" { continue }
@@ -54,7 +54,7 @@ test "so does every short month before every day, which is heard exactly when it
   }
 }
 
-test "any other period stays" {
+test "a month's period stays unless the month is short and a hinted day follows it" {
   expect us_with("by Feb. «28» came", [:number]) == "by February. twenty-eight came"
   expect us_with("in Jan. «100th» place", [:ordinal]) == "in Jan. one hundredth place"
   expect us_with("in Feb.\n\n«2» place", [:ordinal]) == "in February.\n\nsecond place"

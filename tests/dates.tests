@@ -28,7 +28,7 @@ test "an impossible date is spelled" {
 expect classes(each("1.2.10", "3/4-2024", "3/4/2024/5", "3/4/202")) == [:spelled]
 expect us("5 1/2/2024") == "five January second, twenty twenty-four"
 
-test "a date with a named month is said in the order that it's written" {
+test "a date with a named month is said in its written order, unless its year comes first" {
   expect uk("March 3rd, 2024") == "March third, twenty twenty-four"
   expect us("Sept. 21 1999") == "September twenty-first, nineteen ninety-nine"
   expect us("3 March 2024") == "the third of March, twenty twenty-four"
@@ -53,7 +53,7 @@ test "a month in digits and its year are a date from 1901 to 2099" {
   expect us("6/2100") == "six over two thousand one hundred"
 }
 
-test "a range of days" {
+test "a range of days in a named month is said with to" {
   expect us("March 3-5, 2024") == "March third to fifth, twenty twenty-four"
   expect us("3–5 March") == "the third to the fifth of March"
 }

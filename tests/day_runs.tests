@@ -59,7 +59,7 @@ test "a bare number after the month is a day before punctuation, the end or a sm
   expect us("In June 5 and 6 were hot") == "In June fifth and sixth were hot"
 }
 
-test "any other number after the month keeps its own reading" {
+test "a number after a month's day keeps its own reading if what follows shows that it's no day" {
   expect us("Feb 28 and 30 others") == "February twenty-eighth and thirty others"
 
   other = each(

@@ -1,6 +1,6 @@
 import ./helpers { classes, uk, us }
 
-test "fractions" {
+test "a fraction is said by the name of its parts" {
   expect us("1/2, 3/4, 2/3, 5/16") == "one half, three quarters, two thirds, five sixteenths"
   expect us("3/2, 7/100, 1/1000") == "three halves, seven hundredths, one thousandth"
   expect us("¾ or 1\u{2044}3") == "three quarters or one third"

@@ -9,7 +9,7 @@ test "a fraction of a measure is no date" {
   expect us("It runs on 1/2 gallon.") == "It runs on one half gallon."
 }
 
-test "any other date stays one before a unit's name" {
+test "a date stays one before a unit's plural, or if it's no common fraction" {
   expect us("On 12/25 yard waste stays.") == "On December twenty-fifth yard waste stays."
   expect us("On 3/4 hours change.") == "On March fourth hours change."
 }
@@ -61,7 +61,7 @@ test "a common fraction before a measure is heard as it is alone, whatever comes
   }
 }
 
-test "any other short date is read before those names as it is before any word" {
+test "a short date that's no common fraction of a measure is read as it is before any word" {
   reader = Reader.new(each(aloud.american, aloud.british))
   for first in 1..=17 {
     for second in 1..=17 {

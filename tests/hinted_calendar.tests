@@ -16,7 +16,7 @@ test "a hinted day or year counts with the month beside it" {
   expect hinted_kinds("June «31», «2/29» 2023", [:ordinal, :date(none)]) == [:spelled, :spelled]
 }
 
-test "so does one in a numeric date" {
+test "a hinted day or year counts with the rest of a numeric date" {
   expect us_with("2/«30»/2024", [:ordinal]) == "two/three zero/twenty twenty-four"
   expect us_with("2/29/«2023»", [:year]) == "two slash two nine/twenty twenty-three"
   expect us_with("«2/29», 23", [:date(none)]) == "two slash two nine, twenty-three"
@@ -36,7 +36,7 @@ test "only the days that don't exist are spelled" {
     == "two slash two nine to March thirty-first, twenty twenty-three"
 }
 
-test "a span that's hinted in another way is never a day or a year" {
+test "a span that's hinted as no date, ordinal or year is never a day or a year" {
   expect us_with("February «30»", [:number]) == "February thirty"
   expect us_with("June «12» and 31 were hurt", [:number]) == "June twelve and thirty-one were hurt"
   expect us_with("Feb 29, «10» were hurt", [:number]) == "February twenty-ninth, ten were hurt"
@@ -45,7 +45,7 @@ test "a span that's hinted in another way is never a day or a year" {
     == "February twenty-ninth one nine nine nine"
 }
 
-test "nor does it keep a February 29 spelled that no hint overlaps" {
+test "a number that's hinted as no year doesn't keep a February 29 near it spelled" {
   expect us_with("Feb 29: «1500» came", [:number])
     == "February twenty-ninth: one thousand five hundred came"
   expect us_with("«1999»: on 2/29", [:characters]) == "one nine nine nine: on February twenty-ninth"
@@ -54,7 +54,7 @@ test "nor does it keep a February 29 spelled that no hint overlaps" {
   expect us_with("Feb, 29th, «10» were hurt", [:number]) == "Feb, twenty-ninth, ten were hurt"
 }
 
-test "that day stays spelled if anything else rules it out" {
+test "February 29 stays spelled beside a hint if anything else rules it out" {
   expect us_with("Feb 29: «2023»", [:year]) == "Feb two nine: twenty twenty-three"
   expect us_with("In 2023, Feb 29: «1500» came", [:number]).contains("Feb two nine")
   expect us_with("In «MMXXIII», Feb 29: «1500» came", [:year, :number]).contains("Feb two nine")
@@ -71,7 +71,7 @@ test "a hint on another part of an impossible date doesn't let its day be heard"
   expect us_with("June 31st_«x»", [:characters]) == "June three one S T_X"
 }
 
-test "what's no day of that month is left alone" {
+test "a number that's no day of the month near it is left alone beside a hint" {
   expect us_with("Gate 31 «June 5»", [:date(none)]) == "Gate thirty-one June fifth"
   expect us_with("She came «31» in June", [:ordinal]) == "She came thirty-first in June"
   expect us_with("«June» 31st", [:words("Team")]) == "Team thirty-first"

@@ -39,7 +39,7 @@ test "a number is said as a count, in any form that the reader knows" {
   expect us_with("in «{written}»", [:number]) == "in {spoken}"
 }
 
-test "the region applies" {
+test "the region applies to a hinted count" {
   expect uk_with("«CV», «105th», «2005»", [:number, :ordinal, :year])
     == "one hundred and five, one hundred and fifth, two thousand and five"
   reader = Reader.new(Region { ..aloud.british, decimal_mark: :comma })
@@ -76,7 +76,7 @@ test "every number up to 3999 is heard, in digits or in Roman of either case" {
   }
 }
 
-test "no other row of up to five Roman letters is a number" {
+test "a row of up to five Roman letters fits a hint only if it's a standard numeral" {
   standard = Set.of(List.filled_by(3999, i => roman(i + 1)))
   reader = Reader.new()
   var rows: List<Text> = [""]

@@ -46,7 +46,7 @@ test "each part that's left of a phrase is read as a text by itself" {
   expect us_with("«A»«12»b", [:words("Gate"), :characters]) == "Gate one two b"
 }
 
-test "an empty list gives the same answer" (source: Text) {
+test "an empty list of hints gives what read does" (source: Text) {
   expect Reader.new().read_with_hints(source, []) == Reader.new().read(source)
 }
 
@@ -74,7 +74,7 @@ test "a faulty span is refused, with the reason and its place in the list" {
   expect_refused("a b c", [characters(2, 3), characters(0, 5)], 0, :overlap)
 }
 
-test "accents, emoji and other scripts have the same edges" {
+test "a hint's edge can't cut an accent, an emoji, or a word or number of another script" {
   expect_refused("e\u{301}t", [characters(0, 1)], 0, :cuts_character)
   expect_refused("e\u{301}t", [characters(3, 4)], 0, :between_letters)
   expect_refused("🇬🇧🇫🇷", [characters(0, 8), characters(8, 12)], 1, :cuts_character)

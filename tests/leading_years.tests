@@ -79,7 +79,7 @@ test "no number before February 29 frees it from a year after it that has no suc
   }
 }
 
-test "nor is it heard straight after a number that's said as a year with no such day" {
+test "February 29 isn't heard straight after a number that's said as a year with no such day" {
   reader = Reader.new()
   lead = each("In", "in the year", "Since", "until", "AD", "circa")
   for n in 1000..2200 {
@@ -101,7 +101,7 @@ test "dates whose year comes first each keep it, in a list or a range" {
   }
 }
 
-test "so they do in a long list, unless it ends in a year" {
+test "dates whose year comes first each keep it in a long list, unless that ends in a year" {
   expect us("2024 June 5\n".repeat(10_000)) == "June fifth, twenty twenty-four\n".repeat(10_000)
   expect us("Order 1549 Jan 15, 2009 Jan 20, 2009")
     == "Order fifteen forty-nine January fifteenth, two thousand nine January twentieth, "

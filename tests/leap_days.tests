@@ -12,7 +12,7 @@ test "February 29 is spelled if a listener would put it in a year that has none"
   expect us("on 2/29 and 3/1, 2023") == "on two slash two nine and March first, twenty twenty-three"
 }
 
-test "a year that belongs to something else leaves it a date" {
+test "a year that belongs to something else leaves February 29 a date" {
   text = each(
     "Since 2023, Feb 29 is a holiday",
     "from Dec 5, 2023 - Feb 29",

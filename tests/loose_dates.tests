@@ -137,11 +137,11 @@ test "an ordinal that's said to be in a month is heard exactly when it's a day o
   expect_heard_if_real("on the # {link} _{each("", " we left", ", 2023")}")
 }
 
-test "so is one that a tab parts from its month" {
+test "an ordinal that a tab parts from its month is heard exactly when it's a day of it" {
   expect_heard_if_real(each("_\t#", "#\t_", "_,\t#", "# of\t_", "_\t#\t2023"))
 }
 
-test "so is one that's joined to a date in any form" {
+test "an ordinal that's joined to a date in any form is heard exactly when it's a day of its month" {
   date = each("_ 20th", "_ 20", "20 _", "the 20th of _", "_ 20th, 2023", "20 _ 2023", "2023 _ 20")
   link = each(" to ", " to the ", " and the ", " or ", " till ", " thru the ", " - ", "—", " -- ")
   expect_heard_if_real("{date}{link}#{each("", " at noon", " of that year", " of this month")}")
@@ -203,7 +203,7 @@ test "a number that's no day of a month in digits is left alone" {
 
 expect us("the 32nd of 6/2024") == "the three two N D of June twenty twenty-four"
 
-test "a day that's joined to such a date is checked too" {
+test "a day that's joined to a date with its month in digits is checked too" {
   expect us("the 30th of 6/2024 and the 31st")
     == "the three zero T H of six slash two zero two four and the three one S T"
   expect us("the 30th of 7/2024 and the 31st")

@@ -10,7 +10,7 @@ test "a unit agrees with its amount" {
 
 expect uk("5 km, 1 L, 2%") == "five kilometres, one litre, two per cent"
 
-test "powers and rates" {
+test "a unit is said with its power and its rate" {
   expect us("60 km/h") == "sixty kilometers per hour"
   expect us("9.8 m/s²") == "nine point eight meters per second squared"
   expect us("5 mg/kg/day") == "five milligrams per kilogram per day"

@@ -69,12 +69,12 @@ test "a caller's m or M is that unit before any word, as it is after a space" {
   }
 }
 
-test "in doubt, the letter is part of the number's phrase" {
+test "an m that may be meters or millions is said as a letter, in its number's phrase" {
   expect uk("2.5m walls, 5-10m tons") == "two point five M walls, five to ten M tons"
   expect classes("30m makes, 400m races") == [:number, :measurement]
 }
 
-test "a price, a hint, a capital and the other scales are read as they were" {
+test "the word after an amount has no say in a price's m, a hinted m, a capital M, a k or a bn" {
   expect us("$30m makes, 30m EUR makes")
     == "thirty million dollars makes, thirty million euros makes"
   expect us("30M makes, 5k races, 2bn cables")

@@ -23,7 +23,7 @@ test "a scale comes before the currency" {
   expect us("5m people, 5m away, 2bn") == "five million people, five meters away, two billion"
 }
 
-test "ranges and rates" {
+test "a price may be a range, or have a rate" {
   expect us(each("$5-10 million", "$5–$10m")) == "five to ten million dollars"
   expect us("$0.50-$2") == "fifty cents to two dollars"
   expect us("$5-€6") == "five dollars-six euros"

@@ -1,7 +1,7 @@
 import aloud { Reader, Region }
 import ./helpers { classes, uk, us }
 
-test "cardinals" {
+test "a whole number is said in words" {
   expect us("I have 3.") == "I have three."
   expect us("1,234 or 2,00,000") == "one thousand two hundred thirty-four or two hundred thousand"
   expect uk("101 dogs") == "one hundred and one dogs"
@@ -9,7 +9,7 @@ test "cardinals" {
   expect us("#1") == "number one"
 }
 
-test "decimals" {
+test "decimals are said one by one" {
   expect us("3.140, 0.5 and .25") == "three point one four zero, zero point five and point two five"
   expect us("0.123456789") == "zero point one two three four five six seven eight nine"
   expect us("wait...5") == "wait...five"
@@ -26,12 +26,12 @@ test "a hyphen is a minus sign only where a number starts" {
   expect us("2+2=4") == "two plus two equals four"
 }
 
-test "ranges, scores and ratios" {
+test "a range, a score or a ratio is said with to" {
   expect us("pages 10-12, 1.5–2") == "pages ten to twelve, one point five to two"
   expect us("won 3-2 at 16:9") == "won three to two at sixteen to nine"
 }
 
-test "ordinals" {
+test "a number with its ending is said as an ordinal" {
   expect us("1st 22ND 3rd 11th 112th") == "first twenty-second third eleventh one hundred twelfth"
   expect us("the 1,000th") == "the one thousandth"
 }

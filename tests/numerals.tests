@@ -28,7 +28,7 @@ test "after every label, each numeral below XC but L is heard as its number" {
   }
 }
 
-test "no other row of up to five Roman letters is read" {
+test "a row of up to five Roman letters is read only if it's a standard numeral below XC" {
   (reader, standard) = (Reader.new(), Set.of(List.filled_by(89, i => roman(i + 1))))
   var rows: List<Text> = [""]
   for _ in 0..5 {
@@ -39,7 +39,7 @@ test "no other row of up to five Roman letters is read" {
   }
 }
 
-test "anywhere else, a numeral stays" {
+test "a numeral stays unless it's standard, in capitals and straight after a label or a ruler" {
   text = each(
     "Rocky II",
     "Acts II and III",
@@ -62,14 +62,14 @@ test "anywhere else, a numeral stays" {
 
 expect us("x_type II") == "X underscore T Y P E II"
 
-test "one that's joined to another by a dash or a slash stays" {
+test "a numeral that's joined to another by a dash or a slash stays" {
   link = each("-", "–", "—", "--", "/", " - ", " – ", " / ")
   (first, second) = each(("II", "III"), ("XLIX", "L"), ("LXXXIX", "XC"), ("II", "IIIb"))
   text = "{each("Phase", "Stage")} {first}{link}{second}"
   expect us(text) == text
 }
 
-test "a hyphen and a word are kept, and so is any other dash" {
+test "a numeral is read before a dash or a slash that joins it to no other numeral" {
   expect us("World War II-era, Title IV-D, Act II/Scene V")
     == "World War two-era, Title four-D, Act two/Scene five"
   expect us("Class II-C, Class III-Lab") == "Class two-C, Class three-Lab"
@@ -83,7 +83,7 @@ test "a letter that starts a word or a code stays" {
     == "a type X-ray, a Class V-neck, a type V-eight"
 }
 
-test "a caller's abbreviation comes first" {
+test "a caller's abbreviation comes before a numeral" {
   var reader = Reader.new()
   reader.add_abbreviation(Abbreviation { written: "IV", spoken: "intravenous" })
   expect reader.read("this type IV line").text == "this type intravenous line"
@@ -118,7 +118,7 @@ test "after every ruler, each numeral below XC but L is heard as its ordinal" {
   }
 }
 
-test "a label comes first if a word is both" {
+test "a word that's both a label and a ruler's name is taken for a label" {
   expect us("Stephen King Part II, Queen Act V") == "Stephen King Part two, Queen Act five"
 }
 
@@ -173,7 +173,7 @@ test "a possessive is kept, outside the numeral's phrase" {
   expect speech.phrases[1].source == Span { start: 6, end: 10 }
 }
 
-test "a possessive has the same neighbors as before" {
+test "a numeral's possessive counts as a name's, and has no numeral read that wouldn't be" {
   expect us("Henry VIII's 1536 reforms") == "Henry the eighth's fifteen thirty-six reforms"
   expect us("Chapter XX's 5 parts") == "Chapter twenty's five parts"
   expect us("Elizabeth I's reign") == "Elizabeth the first's reign"
@@ -280,7 +280,7 @@ test "beside a month, a numeral is heard exactly when that day exists" {
   }
 }
 
-test "a month that a hint makes counts too" {
+test "a numeral is checked against a month that a hint makes" {
   expect us_with("Louis XXXI of «6/2024»", [:date(none)])
     == "Louis X X X I of June twenty twenty-four"
   expect us_with("Louis XXXI of «Juni»", [:words("June")]) == "Louis X X X I of June"

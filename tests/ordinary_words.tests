@@ -35,7 +35,7 @@ test "an ordinary word is unchanged before and after any token" {
   }
 }
 
-test "so is a lower-case weekday or month that's also a word, unless it's before an ordinal" {
+test "a lower-case weekday or month that's also a word is unchanged, unless before an ordinal" {
   reader = Reader.new()
   word = each("sat", "sun", "wed", "may", "march", "mar")
   for token in tokens {
@@ -80,7 +80,7 @@ test "a capital and what a hyphen joins to it are read after any token as they a
   }
 }
 
-test "a scale is kept too, though it moves before a currency" {
+test "a scale's word is unchanged, though it moves before a currency" {
   for word in in_each_case(each("hundred", "thousand", "million", "billion", "lakh")) {
     expect us("$5 {word}") == "five {word} dollars"
     expect us("5 {word} kg") == "five {word} kilograms"

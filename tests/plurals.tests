@@ -9,7 +9,7 @@ test "a decade isn't seconds" {
   expect us("I love 80s music.") == "I love eighties music."
 }
 
-test "nor is an age group or a model" {
+test "an age group or a model isn't seconds" {
   expect us("The under-18s flew in two 747s, and the Boeing 737s waited 30s.")
     == "The under-eighteens flew in two seven hundred forty-sevens, and the Boeing seven hundred thirty-sevens waited thirty seconds."
 }

@@ -71,7 +71,7 @@ test "no digit is left, and the spans cover the text in order" (parts: List<Part
   check_rules(Reader.new(region), text_of(parts))
 }
 
-test "the same holds whatever a caller adds" (
+test "no digit is left, and the spans are in order, whatever a caller adds" (
   form: List<Part>,
   words: Text,
   place: Place,
@@ -87,7 +87,7 @@ test "the same holds whatever a caller adds" (
   check_rules(reader, "{written}{rest} Elm {written} 1/2 {written}{rest}{written}")
 }
 
-test "the same holds for many dense mixtures" {
+test "no digit is left, and the spans are in order, in many dense mixtures" {
   reader = Reader.new(each(aloud.american, aloud.british))
   var rng = random.new(1)
   for _ in 0..10_000 {
@@ -95,7 +95,7 @@ test "the same holds for many dense mixtures" {
   }
 }
 
-test "the same holds for every numeral and every space in Unicode" {
+test "no digit is left, and the spans are in order, for every numeral and space in Unicode" {
   reader = Reader.new()
   for code in 0..0x20000 {
     c = Char.of(u32(code)) else continue
@@ -197,7 +197,8 @@ test "no character of a web address is left out" {
   }
 }
 
-// The ticket's rule for the text outside the hints, worked out byte by byte.
+// A model of the text outside the hints, worked out byte by byte. A phrase that no hint overlaps is
+// as it is without hints, and each part that's left of any other is read as a text by itself.
 fn unhinted_phrases(reader: Reader, source: Str, hints: [Hint]) -> List<(Phrase, Text)> {
   plain = reader.read(source)
   var expected = List<(Phrase, Text)>()
@@ -295,7 +296,7 @@ fn check_hinted(reader: Reader, source: Str, hints: [Hint]) {
   }
 }
 
-test "with hints, each is one phrase, and the rest of the text is as it was" (
+test "each hint is one phrase, and the rest of the text matches the model" (
   parts: List<Part>,
   region: Region,
   seed: u64,
@@ -305,7 +306,7 @@ test "with hints, each is one phrase, and the rest of the text is as it was" (
   check_hinted(reader, source, draw_hints(edit rng, reader, source))
 }
 
-test "the same holds for many dense mixtures with hints" {
+test "each hint is one phrase, and the rest matches the model, in many dense mixtures" {
   reader = Reader.new(each(aloud.american, aloud.british))
   var rng = random.new(2)
   for _ in 0..5_000 {
@@ -314,7 +315,7 @@ test "the same holds for many dense mixtures with hints" {
   }
 }
 
-test "the same holds for dates and Roman numerals, and no \"the\" is doubled" {
+test "hints on dates and Roman numerals match the model, and no \"the\" is doubled" {
   reader = Reader.new(each(aloud.american, aloud.british))
   tokens = (
     "the 4th of July|the 4 Feb.|a 03/04/2024|Jan. 5|Feb. 28|Mar.|Sept.|mar.|2023|5|31|V|XX|XXXI|"

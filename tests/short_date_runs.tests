@@ -30,7 +30,7 @@ test "a dash between two real dates is said as to, with or without spaces" {
   expect us("1/2/24{dash}1/3/24") == "January second, twenty-four to January third, twenty-four"
 }
 
-test "any other dash beside a date stays" {
+test "a dash beside a date stays unless it's between two real dates" {
   expect us("Feb 28 - Feb 30") == "February twenty-eighth - Feb three zero"
   expect us("- June 5\n- June 7") == "- June fifth\n- June seventh"
 }

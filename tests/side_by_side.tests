@@ -16,7 +16,7 @@ test "a comma parts two numbers that would be heard as one" {
   expect us("20 5x") == "twenty, five X"
 }
 
-test "nothing is added where they can't be" {
+test "no comma parts two numbers that can't be heard as one" {
   expect us("2 $5 bills and 20 $10 bills") == "two five dollar bills and twenty ten dollar bills"
   expect us("a 20 point lead, a 20 second delay") == "a twenty point lead, a twenty second delay"
   expect us("20 million, 100 hundreds") == "twenty million, one hundred hundreds"

@@ -10,7 +10,7 @@ test "two days with a slash between them are a range" {
     == "the night of the fifth to the sixth of June, nineteen forty-four"
 }
 
-test "one impossible day has both spelled" {
+test "one impossible day has both sides of a slash spelled" {
   expect us("June 30/31") == "June three zero slash three one"
   expect us("In June 30/31 we left") == "In June three zero slash three one we left"
   expect us("June 29th / 31st") == "June two nine T H / three one S T"
@@ -77,7 +77,7 @@ test "no impossible day is heard on either side of a slash" {
   }
 }
 
-test "before of, a measure or a unit, it stays a fraction" {
+test "two days with a slash between them stay a fraction before of, a measure or a unit" {
   after = each(" of them", " cup", "-inch nails", " lb", "kg", "%", " gallon", " miles", " million")
   for fraction in ["1/2", "3/4", "30/31"] {
     expect us("By June {fraction}{after}") == "By June {us("{fraction}{after}")}"
@@ -86,7 +86,7 @@ test "before of, a measure or a unit, it stays a fraction" {
   expect us("5/6 of June") == "five sixths of June"
 }
 
-test "so do any other two numbers, and any two that aren't beside a month" {
+test "a slash makes a fraction unless it's between a day and the next, beside a month" {
   for first in 1..=33 {
     for second in 1..=33 {
       if second == first + 1 and second <= 31 { continue }

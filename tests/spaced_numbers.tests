@@ -10,7 +10,7 @@ test "groups of digits with spaces between them are one number" {
   expect us("12\u{202f}500 people") == "twelve thousand five hundred people"
 }
 
-test "with ordinary spaces, they're two unless the last is 000" {
+test "groups with ordinary spaces between them stay apart unless the last is 000" {
   expect us("Add 2 400 g cans.") == "Add two four hundred gram cans."
 }
 
@@ -59,7 +59,7 @@ test "a number sounds the same whether spaces or marks group its digits" (
   }
 }
 
-test "so does an ordinal, a ratio, and a token that fits no class" {
+test "an ordinal, a ratio or a spelled token sounds the same whether spaces or commas group it" {
   gap = each(" ", "\u{a0}")
   for text in ["the 10_000th", "1:25_000", "1:12_500_000", "1/10_000", "10_000x", "1_250_000x"] {
     expect us(text.replace("_", gap)) == us(text.replace("_", ",")).replace(" comma", "")
@@ -71,7 +71,7 @@ fn expect_apart(text: Str, gap: Str) {
   expect us(text.replace("_", gap)) == us(text.replace("_", gap + gap)).replace(gap + gap, gap)
 }
 
-test "any other digits with a space between them stay apart" {
+test "digits that aren't groups of thousands stay apart" {
   for text in ["2_400", "1_250_500", "1_000_500", "10_000_250 g"] { expect_apart(text, " ") }
   for gap in ["\n", "\t", "\u{2003}"] { expect_apart("10_000", gap) }
   for text in [

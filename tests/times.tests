@@ -1,7 +1,7 @@
 import aloud { Reader }
 import ./helpers { classes, months, us, weekday_forms }
 
-test "times" {
+test "a time is said as its hour, its minutes and its half of the day" {
   expect us("3:45, 3:05, 3:00") == "three forty-five, three oh five, three o'clock"
   expect us("15:00 or 09:30:01") == "fifteen hundred or nine thirty and one second"
   expect us("9:30:45") == "nine thirty and forty-five seconds"
@@ -23,7 +23,7 @@ test "the last period of a.m. or p.m. goes before the time's day or zone" {
     == "It opens at ten A M January fifth in the hall."
 }
 
-test "any other period after a time still ends the sentence" {
+test "the period after a time ends the sentence unless the time's day or zone follows" {
   expect us("We left at 5 p.m. April stayed.") == "We left at five P M. April stayed."
   expect us("We left at 5 pm. Tuesday was wet.") == "We left at five P M. Tuesday was wet."
   expect us("We left at 5:30. Tuesday was wet.") == "We left at five thirty. Tuesday was wet."

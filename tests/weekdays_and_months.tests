@@ -33,7 +33,7 @@ test "the last short form keeps a period that may end the sentence" {
   expect us("Shut Jan.-Mar. only") == "Shut January to March only"
 }
 
-test "anywhere else, a weekday or a month is an ordinary word" {
+test "a weekday or a month is an ordinary word with no run, date or time beside it" {
   text = each(
     "Jan and April sat in the Sun.",
     "Jan to Mar, or Jan, Feb and May",
@@ -159,7 +159,7 @@ test "two weekdays in capitals with a dash between them sound as they do when ca
   }
 }
 
-test "any other weekday in capitals stays" {
+test "a weekday in capitals stays unless a dash joins it to another" {
   text = each(
     "MON, WED and FRI",
     "MON TO FRI",

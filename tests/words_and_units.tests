@@ -27,7 +27,7 @@ test "a capital that a hyphen joins to a word or a bare number is no unit" {
 expect us("It is 5 in long, at 5 V-12 V.")
   == "It is five inches long, at five volts to twelve volts."
 
-test "in is still inches there after a, an or feet, or with no space before it" {
+test "in is inches before a hyphenated word after a, an or feet, or with no space before it" {
   before = each("a", "An", "6 ft", "6 ft.", "6 feet", "6 foot", "6'", "6′")
   expect us("{before} 8 in long-handled").contains("eight inch")
   expect us("8in long-handled, 8-in long-handled")
@@ -54,7 +54,7 @@ test "a capital is still a unit before a number that has one too" {
     == "one watt to two point five kilowatts, twenty degrees Celsius to twenty-five degrees Celsius"
 }
 
-test "so it is with no space before it, or with a dash after it" {
+test "a capital is a unit if it has no space before it, or has a dash after it" {
   expect us("5V-rated, 5-V-rated, 5 V–rated")
     == "five volts-rated, five volt-rated, five volts–rated"
   expect us("5 MW-class, 5 m-long") == "five megawatts-class, five meters-long"
@@ -65,7 +65,7 @@ expect us("Use a 90° F-clamp.") == "Use a ninety degree F-clamp."
 expect us_with("«12 V»-powered, «5 W-2 in»", [:measurement; 2])
   == "twelve volts-powered, five watts to two inches"
 
-test "a caller's letter is judged in the same way, unless the hyphen is part of its form" {
+test "a caller's letter is no unit in a hyphenated word, unless the hyphen is part of its form" {
   var reader = Reader.new()
   reader.add_unit(Unit { written: "N", singular: "newton", plural: "newtons" })
   expect reader.read("5 N-type, 5 N-8 N").text == "five N-type, five newtons to eight newtons"

@@ -12,14 +12,14 @@ test "the neighbors tell a year from a count" {
   expect classes(each("1066", "in 4500", "1,984", "1984.5")) == [:number]
 }
 
-test "ranges of years" {
+test "a range of years is said with to" {
   expect us("1914–1918") == "nineteen fourteen to nineteen eighteen"
   expect us("1990-95") == "nineteen ninety to ninety-five"
   expect us("2019/20") == "twenty nineteen to twenty"
   expect classes("1995-90") == [:spelled]
 }
 
-test "decades" {
+test "a decade is said as a plural" {
   expect us("the 1990s, 1800's and 2000s")
     == "the nineteen nineties, eighteen hundreds and two thousands"
   expect us("'80s music in her mid-30s") == "eighties music in her mid-thirties"
@@ -34,7 +34,7 @@ test "a year may come before a plural, after the or a possessive" {
   expect us("their 1990-95 seasons") == "their nineteen ninety to ninety-five seasons"
 }
 
-test "before a plural, any other number is still an amount" {
+test "before a plural, a number that's no year after the or a possessive is an amount" {
   expect us("It's 1750 miles, and 1984 people came.")
     == "It's one thousand seven hundred fifty miles, and one thousand nine hundred eighty-four people came."
   expect classes(each("the 1,968 riots", "the 1499 riots", "the 2200 riots", "the 1500 miles"))

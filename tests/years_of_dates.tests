@@ -29,7 +29,7 @@ test "any time or amount after a date is read as it is alone, and so is the date
   }
 }
 
-test "two digits are still a year before anything else" {
+test "two digits after a date are its year if they start no time, amount or count" {
   after = each("", ".", " at 5 pm", " 10:30", " to 5 pm", " in town", " $5 entry", " | News")
   expect us("29 Feb 24{after}") == "the twenty-ninth of February, twenty-four{us(after)}"
   expect us("29 Feb 23{after}") == "two nine Feb two three{us(after)}"
