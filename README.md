@@ -1,7 +1,8 @@
 # aloud
-Turns English text into the words that a speaker would say, for a speech synthesizer. It expands dates, times, money, measurements, fractions, numbers and abbreviations, uses their neighbors to settle what each one is, and ties each phrase to its span in the source.
+This Stet package turns English text into the words that a speaker would say, so that you can hand them to a speech synthesizer. It expands dates, times, money, measurements, fractions, numbers and abbreviations, and uses their neighbors to settle what each one is. It also tells you which part of your text each phrase came from.
 
-Add it to a project with `stet add PATH/TO/THIS/FOLDER text/aloud`.
+## Reading a text
+In your own project, run `stet add PATH/TO/THIS/FOLDER text/aloud`. Then put this in src/main.stet, and run it with `stet run src/main.stet`.
 
 ```stet
 import text/aloud { Abbreviation, Reader, Unit }
@@ -13,18 +14,107 @@ fn main() {
 
   source = "Adm. Lee paid $3.50 to sail at 12 kn."
   speech = reader.read(source)
-
-  // Admiral Lee paid three dollars and fifty cents to sail at twelve knots.
   Console.print(speech.text)
 
   for phrase in speech.phrases {
+    if phrase.kind is :word | :punctuation { continue }
     written = source[phrase.source.start..phrase.source.end]
     Console.print("{phrase.kind.name}: {written} -> {speech.words(phrase)}")
   }
 }
 ```
 
-To try it on your own text, build the demo with `stet build demo/main.stet -o tmp/demo`, and run `tmp/demo 'Meet at 9 Elm St. on 3/4.'`. With `-` it reads standard input.
+It prints the speech, and then each phrase that was changed.
+
+```text
+Admiral Lee paid three dollars and fifty cents to sail at twelve knots.
+abbreviation: Adm. -> Admiral
+money: $3.50 -> three dollars and fifty cents
+measurement: 12 kn -> twelve knots
+```
+
+To try a text of your own, run `stet run demo/main.stet -- 'Meet at 9 Elm St. on 3/4.'` in this folder. With `-` in place of the text, the demo reads standard input.
+
+## What's proved
+These hold for any text, with any region, units, abbreviations and hints:
+- **Every call comes to an end, and none panics,** short of running out of memory. The one exception is `speech.words`, if it's given a phrase that isn't that speech's own. How long a call takes isn't proved.
+- **The speech has no digit** of any script, nor a sign such as ² or ½. A number that's written in letters or as an emoji, such as XC, 三 or 🔟, may pass through.
+- **Spans are in order.** Neither source spans nor spoken spans overlap or go backward, and no source span is empty. Each lies within its text and cuts no character in two, so you can always slice by it.
+- **Everything but white space is in a phrase.** The white space outside the phrases is copied as it is. All that's ever added outside them is one space between two phrases that touched.
+- **A phrase of kind `:word` or `:punctuation` is said exactly as it's written.**
+- **Each hint is exactly one phrase, with exactly its span,** if your hints are accepted. No other phrase then shows as hinted.
+- **An empty list of hints is always accepted,** and gives what `read` does.
+- **The calendar check accepts a date exactly when all of its days exist,** leap years included. That covers both ends of a range, and every day of a run in one month.
+
+The proofs assume the claims of Stet's own `std` and `unicode`. They don't yet carry over to your program: `stet add` lists some loops as ones that may not end, and your own `must not panic` or `must terminate` can't be proved of a call to `read` or `read_with_hints`.
+
+## What's only tested
+**That the reading is right isn't proved.** The package judges by a few neighboring words and doesn't parse the sentence. The rules below are only tested, and some texts break them. [Known limits](#known-limits) has texts that break the first three.
+- **Ordinary words come out unchanged.** The proof covers only those that the reader takes for words. The tests put over 200 words before and after every class of token, and in generated sentences.
+- **The number, price or measurement that you hear is the one that was written.** A listener that shares no code with the package turns the speech back into numbers. It's tried on generated amounts of up to 36 digits, and on fractions, years, times and Roman numerals.
+- **You never hear an impossible date.** The proof covers the calendar check, but not finding a date in the text, or across a hint's edge, or wording it. The tests have a calendar of their own, and try every day of four years in nine formats. They also try runs, ranges, and February 29 with a year near it.
+- **A token that fits no class is read character by character,** with no letter or digit left out. The tests check that on generated text.
+- **A hint is refused only for the reasons that are listed, and is otherwise read in its way.** The text around generated hints is compared with a plain model of the rule. Without hints, no phrase shows as hinted.
+
+Which class a token gets, and how it's worded, are tested by examples and over ranges of input. Run `stet prove` to check the proofs, and `stet test` to run the tests.
+
+## Known limits
+Time and memory grow in step with the text, except for the pattern below. Ten megabytes of prose took about two seconds and 300 MB, and the worst other inputs that were tried took 20 seconds or 800 MB. So pass a very long text a chapter at a time. A hundred thousand hints in a megabyte or two took up to about two seconds and 160 MB.
+
+**One pattern takes quadratic time.** `'90s/` repeated, and then `x9`, took 1.5 seconds at 40 KB and 141 seconds at 400 KB. No ordinary text is like this, but a stranger's could be.
+
+These texts are known to be misread by an American reader. If you know what a span is, a [hint](#hints) settles it. Each rule further down lists its own limits too.
+
+| What goes wrong | Written | Heard |
+|-|-|-|
+| An impossible day is heard. | `June **31st**`, `Sunday April 30th to Monday 31st` | thirty-first |
+| Unicode's own hyphens don't join. | `June 30th‑31st` and `Phase II‑III`, with U+2011 | thirty-first; Phase two‑III |
+| An amount after a month becomes a day. | `By March 20 million people had left.`, `I gave Jan 20 dollars.` | March twentieth million; January twentieth dollars |
+| A fraction after "by" or "from" becomes a date. | `Sales fell by 1/6.` | by January sixth |
+| A date gets an article that it doesn't need. | `her 4th of July party` | her the fourth of July party |
+| A currency moves to the next number. | `It cost 50 € 2 years ago.` | fifty, two euro years ago |
+| A currency is doubled, or comes before its scale. | `$5 million dollars`, `$5 bln` | dollars dollars; five dollars bln |
+| A mixed number is split. | `100g/3½oz` | slash three one half of an ounce |
+| A line break or a thin space splits a mixed or a telephone number. | `$5 1/2 million`, with a line break after the 5 | five dollars one half million |
+| Amounts after a plus sign become a telephone number. | `Dow +152.34 1.25%` | plus one five two, three four, one, two five percent |
+| A telephone number takes the number after it. | `+1 212 555 0142 24 hours a day` | two four hours a day |
+| A range is made up, or lost. | `1-800-FLOWERS`, `5~10 kg` | one to eight hundred; five about ten |
+| Signs in a formula are misread. | `5-3=2`, `BMI>30` | five to three equals two; BMI>thirty |
+| Seconds become a decade. | `Wait 10s or 20s.` | ten seconds or twenties |
+| Minutes and seconds of arc become lengths. | `51° 30′ 26″ N` | thirty feet twenty-six inches |
+| A word, an initial or a label becomes a unit. | `Let 5 in.`, `In 2001 V. S. Naipaul won.`, `Seat 12L` | inches; volts; liters |
+| A name or a size becomes a ruler's numeral. | `King Size XL` | King Size the fortieth |
+| A title and a street are confused. | `Dear Dr. van Dyke`, `On May 5th Dr. Smith will see you.`, `Turn left at Elm St. Parking is free.` | Drive van Dyke; Drive. Smith; Elm Saint Parking |
+| A sentence loses its end. | `It rose to 30°C. 12 people died.` | Celsius twelve people died |
+| A stop is put inside a name. | `Mr. He spoke.` | Mister. He spoke. |
+| Only part of a mail or web address is spelled. | `john-doe@example.com`, `example.com/5/6` | john-D O E at; five sixths |
+| Your abbreviation is ignored before a name. | `The U.S. Army`, with `U.S.` added as "United States" | The U S Army |
+| Your unit gets its power in the wrong place. | `9.8 m/s²`, with `m/s` added as a unit | square meters per second |
+| Your abbreviation for a month escapes the calendar. | `Febr. 30th`, with `Febr.` added as "February" | February thirtieth |
+| A hint on one end of a range makes up a minus. | `1990-1995`, with 1990 hinted as a year | nineteen ninety minus one thousand nine hundred ninety-five |
+
+## Calls
+| Call | What it does |
+|-|-|
+| `Reader.new(region)` | Makes a reader, to use for any number of texts. The region is `aloud.american` unless you give another. |
+| `reader.add_unit(unit)` | Adds a unit, or replaces one that's written the same way. |
+| `reader.add_abbreviation(abbreviation)` | Adds a meaning that comes before the built-in ones. Its `place` is `:anywhere` (the default), `:before_name`, `:after_name` or `:before_number`. |
+| `reader.read(text)` | Returns a `Speech`, which has `text` and `phrases`. It never fails. |
+| `reader.read_with_hints(text, hints)` | Returns a `Speech`, or fails with `InvalidHint`. With no hints it's the same as `read`. |
+| `speech.words(phrase)` | Returns what's said for one of its phrases. |
+
+The two `add` calls fail with `InvalidEntry` if the written form is empty or has white space at one end, or if its words are blank or hold a digit.
+
+Every word, mark and expansion is a `Phrase`, with a `kind`, a `source` span in your text and a `spoken` span in the speech's. Spans are byte offsets. The white space between phrases is copied as it is.
+
+Start from `aloud.american` or `aloud.british` to make another region, as in `Region { ..aloud.british, decimal_mark: :comma }`.
+
+| Field | `american` | `british` |
+|-|-|-|
+| `date_order` | `:month_first`, so 3/4/2024 is in March | `:day_first`, so it's in April |
+| `says_and` | `false`: one hundred five | `true`: one hundred and five |
+| `spelling` | `:american`: meters | `:british`: metres |
+| `decimal_mark` | `:point`: 1,000.5 | `:point` |
 
 ## What it reads
 | Written | Spoken |
@@ -63,7 +153,7 @@ To try it on your own text, build the demo with `stet build demo/main.stet -o tm
 | `555-0142` | five five five, zero one four two |
 | `XJ9-42` | X J nine dash four two |
 
-It judges by a few neighboring words and doesn't parse the sentence, so it can choose the wrong reading: "Let 5 in." is taken for inches. A comma parts two numbers that would be heard as one, so `20 $5 bills` is "twenty, five dollar bills". Acronyms pass through as words, and so do Roman numerals, except [after a label or a ruler](#roman-numerals). If you know what a span is, give it a [hint](#hints).
+A comma parts two numbers that would be heard as one, so `20 $5 bills` is "twenty, five dollar bills". Acronyms pass through as words, and so do Roman numerals, except [after a label or a ruler](#roman-numerals).
 
 ### Runs
 Items are a *run* when they're joined by a dash, "to", "through", "until", "and", "or" or "&". Commas join them too, in a list whose last item comes after "and", "or" or "&". A dash between two real dates is said "to", and the joining words are kept. Two items with ", and" between them are taken for two clauses if a word follows, as in `on June 5, and 12 were hurt`.
@@ -188,7 +278,7 @@ A numeral that would be heard as an impossible day is spelled, as in `Louis XXXI
 - Next comes the end, a blank line, a single period, a colon, a semicolon, "?", "!", a closing bracket, a possessive, or a hyphen and a word.
 - Next comes "is", "has", "cancer", "clinical", "diabetes", "error", "trial" or "trials", or a comma and another label with its Roman numeral.
 
-Even then it stays if its neighbors suggest a clause, as in `the book I; no, we` or `the world war I fought in`. The limits:
+Even then it stays if its neighbors suggest a clause, as in `It is the part I: no more`, `I told Mary I; she left` or `the world war I fought in`. The limits:
 - `Charles I was tried`, `Elizabeth I of England`, `"Chapter I"`, `Act I, Scene 2` and `a phase I study` keep their I. Give it a [hint](#hints).
 - A heading may keep it too, if the next line starts with a word that could be its verb. That's so in `Henry I` above `Born in Selby`, and in `Chapter I` between `the end` and `Night fell`.
 - `After class I error-checked it`, `After class I-well-left` and `In World War I served as a nurse` have numerals. So has `Mary I` alone on a line above `and Tom left`.
@@ -254,78 +344,3 @@ The limits:
 | `:overlap` | It overlaps another. |
 | `:does_not_fit` | Its span as a whole doesn't fit its way. |
 | `:no_words`, `:digit_in_words` | Its words are blank, or hold a digit. |
-
-## Calls
-| Call | What it does |
-|-|-|
-| `Reader.new(region)` | Makes a reader, to use for any number of texts. The region is `aloud.american` unless you give another. |
-| `reader.add_unit(unit)` | Adds a unit, or replaces one that's written the same way. |
-| `reader.add_abbreviation(abbreviation)` | Adds a meaning that comes before the built-in ones. Its `place` is `:anywhere` (the default), `:before_name`, `:after_name` or `:before_number`. |
-| `reader.read(text)` | Returns a `Speech`, which has `text` and `phrases`. It never fails. |
-| `reader.read_with_hints(text, hints)` | Returns a `Speech`, or fails with `InvalidHint`. With no hints it's the same as `read`. |
-| `speech.words(phrase)` | Returns what's said for one of its phrases. |
-
-The two `add` calls fail with `InvalidEntry` if the written form is empty or has white space at one end, or if its words are blank or hold a digit.
-
-Every word, mark and expansion is a `Phrase`, with a `kind`, a `source` span in your text and a `spoken` span in the speech's. Spans are byte offsets. The white space between phrases is copied as it is.
-
-Start from `aloud.american` or `aloud.british` to make another region, as in `Region { ..aloud.british, decimal_mark: :comma }`.
-
-| Field | `american` | `british` |
-|-|-|-|
-| `date_order` | `:month_first`, so 3/4/2024 is in March | `:day_first`, so it's in April |
-| `says_and` | `false`: one hundred five | `true`: one hundred and five |
-| `spelling` | `:american`: meters | `:british`: metres |
-| `decimal_mark` | `:point`: 1,000.5 | `:point` |
-
-Time and memory grow in step with the text, but for one contrived pattern in [REVIEWS.md](REVIEWS.md). Ten megabytes of prose took about two seconds and 300 MB, and the worst inputs that were tried took 20 seconds or 800 MB. So pass a very long text a chapter at a time. A hundred thousand hints in a megabyte or two took up to about two seconds and 160 MB.
-
-## What's proved
-These hold for any text, with any region, units, abbreviations and hints:
-- **Every call comes to an end, and none panics,** short of running out of memory. The one exception is `speech.words`, if it's given a phrase that isn't that speech's own. How long a call takes isn't proved.
-- **The speech has no digit** of any script, nor a sign such as ² or ½. A number that's written in letters or as an emoji, such as XC, 三 or 🔟, may pass through.
-- **Spans are in order.** Neither source spans nor spoken spans overlap or go backward, and no source span is empty. Each lies within its text and cuts no character in two, so you can always slice by it.
-- **Everything but white space is in a phrase.** The white space outside the phrases is copied as it is. All that's ever added outside them is one space between two phrases that touched.
-- **A phrase of kind `:word` or `:punctuation` is said exactly as it's written.**
-- **Each hint is exactly one phrase, with exactly its span,** if your hints are accepted. No other phrase then shows as hinted.
-- **An empty list of hints is always accepted,** and gives what `read` does.
-- **The calendar check accepts a date exactly when all of its days exist,** leap years included. That covers both ends of a range, and every day of a run in one month.
-
-**That the reading is right isn't proved.** These rules are only tested, and [REVIEWS.md](REVIEWS.md) has texts that break the first three:
-- Ordinary words come out unchanged. The proof covers only those that the reader takes for words.
-- The number, price or measurement that you hear is the one that was written.
-- You never hear an impossible date. The proof covers the calendar check, but not finding a date in the text, or across a hint's edge, or wording it.
-- A hint is refused only for the reasons that are listed, and is otherwise read in its way. Without hints, no phrase shows as hinted.
-
-The proofs assume the claims of Stet's own `std` and `unicode`. They don't yet carry over to your program: `stet add` lists some loops as ones that may not end, and your own `must not panic` or `must terminate` can't be proved of a call to `read` or `read_with_hints`.
-
-## What's only tested
-- Over 200 ordinary words, in lower case, capitalized and in capitals, are unchanged before and after every class of token. In generated sentences, each is said by whichever phrase holds it. No phrase is blank in generated text.
-- A listener that shares nothing with the package hears the number that was written. It's tried on generated whole numbers of up to 36 digits, decimals, prices, measurements, ranges and telephone numbers, and on every count of cents, four-digit year, minute of the day and ordinal up to 2,100th. On a grid of fractions and mixed numbers, it can hear each in only one way.
-- Generated numbers with spaces between their groups sound as they do with commas, in forty places.
-- The same listener hears a sign or a leading point after each kind of opening mark, and none is said after a closing one. No two numbers up to 130 run together, unless a no-break space makes them one, and seconds are heard apart from their time.
-- A price's fractions and scales come before its currency, except that a slashed fraction after a space is heard apart unless it has a scale. A range with a currency at each end sounds as its ends do.
-- February 29 is heard exactly in a leap year, with the year in thirty places around it.
-- An ordinal with a mark, a tab or a few words between it and a month, or joined to a date, is heard exactly when the month has that day. Three impossible days go unheard in 13 forms among a range of neighbors.
-- A range of times and amounts after a date are read as they are alone, and so is the date.
-- Every number from 100 to 10,000 is tried before five dates that have a year, and every four-digit one before dates that have none. The last days of every month are tried before that month in digits, in 17 forms.
-- In nine formats, every month and day of four years is read as a date exactly when it exists.
-- In generated runs of short dates and of days that share a month, real days are said as dates, impossible ones are spelled, and the joining words are kept.
-- A slash between each day and the next sounds as a dash does, in twenty forms of date. No impossible day is heard on either side of it, among a range of neighbors.
-- Every range of days in a short date is read as dates exactly when both of its days exist, with a year or without.
-- Generated runs of weekdays, and every pair of months or of weekdays in capitals, are said in full where they should be. "Sun", "Sat", "Wed" and "Jan" are unchanged among a range of ordinary neighbors.
-- A range of times is tried before every weekday, month and zone.
-- Every number from 2 to 999 is tried with an s after a range of words, and is a plural exactly where the rules say.
-- Generated runs of decades are said as decades, and "in" stays a word before an adjective and its noun.
-- After every class of token, "in" stays a word before any hyphenated word, and every capital stays a letter before a hyphen and a word or a bare number.
-- An amount with an "m" is tried before over 200 words, and is "million" exactly where the rules say. A caller's "m" or "M" is that unit before all of them.
-- Each common fraction is tried before 17 measures, in ten places where it could be a date.
-- Every year from 1500 to 2199 is tried before a plural, and every capital letter before a range of streets.
-- A range of prices and measurements is tried between a range of neighbors. Generated numbers have the same words before a singular unit as before a plural one.
-- The listener hears every Roman numeral that's read, after every label and ruler, and hears no more of it in what follows. No other row of up to five Roman letters is read. The pronoun is kept after each label and ruler, before a range of verbs, and after each kind of them, before over 200 words with twelve kinds of mark or space. In nine forms of date, a numeral is heard as a day exactly when that exists.
-- A token that fits no class is read character by character, and no letter or digit of a spelled phrase is left out.
-- With generated hints on generated text, the phrases outside them match a plain model of the rule, but for a comma or a change for the calendar. The model has a cut date's "the" and a short month's period too. Ordinary words there are kept, and the hints' order makes no difference.
-- The listener hears every hinted number and ordinal up to 3999 and every year, in digits and in Roman, and every minute and second of a duration. No other row of up to five Roman letters is a number. A range of hinted fractions, measurements and dates sound as they do where they need no hint.
-- With a hint on its day, its year or both, a day is heard exactly when it exists, in 17 forms of date. Generated hints bring no impossible day next to February in generated text.
-- Each refusal is tested by examples, and so are a hundred thousand hints in one text.
-- Which class a token gets, and its wording, are tested by examples.
